@@ -1,0 +1,50 @@
+import ./length { inch }
+
+fn in_inches(length: Int, bends: [(Int, Int)], stock: Int = 120) -> List<Int>? {
+  spans = bends.map(((from, to)) => Span { from: from * inch, to: to * inch })
+  (try cut(length * inch, spans, stock * inch, 2 * inch)).map(end => end / inch)
+}
+
+test "a straight pipe is cut into whole stock lengths" {
+  expect in_inches(120, []) == some([0, 120])
+  expect in_inches(300, []) == some([0, 120, 240, 300])
+}
+
+test "a coupling that would land in a bend, or too near one, moves back before it" {
+  expect in_inches(200, [(110, 125)]) == some([0, 108, 200])
+  expect in_inches(200, [(121, 130)]) == some([0, 119, 200])
+  expect in_inches(200, [(110, 118)]) == some([0, 120, 200])
+}
+
+test "two bends with no room for a coupling between them stay on one piece" {
+  expect in_inches(200, [(100, 110), (113, 125)]) == some([0, 98, 200])
+  expect in_inches(200, [(100, 110), (114, 125)]) == some([0, 112, 200])
+}
+
+test "the last piece isn't left as a stub" {
+  expect in_inches(121, []) == some([0, 109, 121])
+  expect in_inches(121, [(100, 112)]) == some([0, 98, 121])
+}
+
+test "a pipe can't be cut if a bend is longer than the stock" {
+  expect in_inches(200, [(50, 107)], stock: 60) is none
+  expect in_inches(200, [(50, 106)], stock: 60) == some([0, 48, 108, 168, 200])
+}
+
+// Tries every place for every coupling.
+fn fewest_pieces(length: Int, bends: [Span], stock: Int) -> Int? {
+  var fewest: List<Int?> = [0]
+  for end in 1..=length {
+    is_allowed = end == length or bends.all(bend => end <= bend.from or end >= bend.to)
+    best = fewest[max(0, end - stock)..].filter_map(count => count).min()
+    fewest.push(if is_allowed { best.map(count => count + 1) } else { none })
+  }
+
+  fewest[length]
+}
+
+test "no other way to cut a pipe has fewer pieces" (length: u8, stock: u8, drawn: List<(u8, u8)>) {
+  bends = drawn.map(((from, size)) => Span { from, to: Int(from) + size % 32 })
+  ends = cut(Int(length) + 1, bends, Int(stock) + 1, 0)
+  expect ends.map(it => it.size - 1) == fewest_pieces(Int(length) + 1, bends, Int(stock) + 1)
+}
