@@ -1,0 +1,101 @@
+// All that the crew leader decides. Everything else on the page is worked out from this.
+import json { Json }
+import ./geometry { Line, Point, Quad, heading }
+import ./length { foot, inch, to_inches }
+import ./rack { Rack, fine_to_inches }
+import ./route { Route }
+
+pub const longest_wall = 200 * foot
+
+pub type WallLength = Int where 6 * foot <= it <= longest_wall
+pub type Position = Int where 0 <= it <= longest_wall
+pub type Thickness = Int where 2 * inch <= it <= longest_wall
+
+pub type Stock = Int where 2 * foot <= it <= 20 * foot
+pub type Margin = Int where inch / 2 <= it <= foot
+pub type BendLimit = Int where 0 <= it <= 1080, "Enter a whole number of degrees, from 0 to 1080."
+
+pub data Ceiling { width: WallLength = 30 * foot, depth: WallLength = 18 * foot }
+
+pub table ObstacleKind | label: Str {
+  beam                 | "Beam"
+  duct                 | "Duct"
+}
+
+// `x` and `y` are the distances from the left wall and the top wall.
+pub data Obstacle {
+  kind: ObstacleKind,
+  x: Position,
+  y: Position,
+  width: Thickness,
+  depth: Thickness,
+}
+
+pub data Crew {
+  stock: Stock = 10 * foot,
+  // The most degrees of bend between two boxes.
+  bend_limit: BendLimit = 360,
+  // The straight pipe that a coupling or a box's connector needs beside it.
+  margin: Margin = 2 * inch,
+}
+
+pub data Plan {
+  name: Text,
+  rack: Rack,
+  route: Route,
+  obstacles: List<Obstacle> = [],
+  ceiling: Ceiling = Ceiling {},
+  crew: Crew = Crew {},
+}
+
+pub Plan is Json
+
+// Something on the plan that can be pointed at, by its place in the route or among the obstacles.
+pub type Part = node(Int) | leg(Int) | obstacle(Int)
+
+pub fn Ceiling.far_corner(self) -> Point { Point { x: to_inches(@width), y: to_inches(@depth) } }
+
+pub fn Ceiling.nearest(self, point: Point) -> Point {
+  Point { x: point.x.clamp(0.0, to_inches(@width)), y: point.y.clamp(0.0, to_inches(@depth)) }
+}
+
+pub fn Ceiling.holds(self, shape: Quad) -> Bool {
+  shape.corners.all(corner => @nearest(corner).distance_to(corner) < 0.001)
+}
+
+pub fn Obstacle.origin(self) -> Point { Point { x: to_inches(@x), y: to_inches(@y) } }
+pub fn Obstacle.extent(self) -> Point { Point { x: to_inches(@width), y: to_inches(@depth) } }
+
+// The obstacle with `room` inches added on every side.
+pub fn Obstacle.outline(self, room: F64 = 0.0) -> Quad {
+  half = @extent() / 2.0
+  middle = Line { origin: @origin() + half, direction: heading(0.0) }
+  middle.band(-half.x - room, half.x + room, half.y + room)
+}
+
+// Each kind is numbered by itself, as in "Duct 2".
+pub fn Plan.obstacle_name(self, index: Int) -> Text {
+  kind = @obstacles[index].kind
+  "{kind.label} {@obstacles[..index].count(other => other.kind == kind) + 1}"
+}
+
+// Boxes are square, in even sizes from 8", with at least 2" to spare on each side of the group.
+pub fn Plan.box_size(self) -> F64 {
+  max(8.0, ((fine_to_inches(@rack.width()) + 4.0) / 2.0).ceil() * 2.0)
+}
+
+// A box is hung square to the pipes that arrive at it, or if it's the first, to those that leave.
+pub fn Plan.box_axis(self, node: Int) -> Line {
+  direction = if @route.leg_count() == 0 {
+    heading(0.0)
+  } else {
+    @route.leg(max(0, node - 1)).direction
+  }
+
+  Line { origin: @route.nodes[node].at, direction }
+}
+
+pub fn Plan.box_outline(self, node: Int) -> Quad {
+  half = @box_size() / 2.0
+  @box_axis(node).band(-half, half, half)
+}

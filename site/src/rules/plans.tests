@@ -1,0 +1,22 @@
+// Small plans for the tests of the rules.
+import ./geometry { Point }
+import ./length { inch }
+import ./plan { Obstacle, ObstacleKind, Plan }
+import ./rack { Rack, TradeSize }
+import ./route { Node, Route }
+
+// With one half-inch pipe, the radius is 4" and a box is 8" square.
+pub fn plan_of(take nodes: List<Node>, sizes: [TradeSize] = [:half]) -> Plan {
+  Plan { name: "Test", rack: Rack.of(sizes), route: Route { nodes } }
+}
+
+// East for 100", and then a right turn and south for 80".
+pub fn elbow(sizes: [TradeSize] = [:half]) -> Plan {
+  plan_of([Node.box(20.0, 20.0), Node.corner(120.0, 20.0), Node.box(120.0, 100.0)], sizes: sizes)
+}
+
+pub fn obstacle(kind: ObstacleKind, x: Int, y: Int, width: Int, depth: Int) -> Obstacle {
+  Obstacle { kind, x: x * inch, y: y * inch, width: width * inch, depth: depth * inch }
+}
+
+pub fn is_at(point: Point, x: F64, y: F64) -> Bool { point.distance_to(Point { x, y }) < 0.01 }
