@@ -1,0 +1,104 @@
+// How one pipe is bent to follow a track.
+//
+// A bender has one radius, and most pipes in a group need a wider one. So a wide bend is made as
+// several small ones, which the trade calls shots, with a little straight pipe between them. All
+// the lengths here are those of the pipe as it's really bent, and not of the ideal arc.
+import ./cutting { Span }
+import ./geometry { Point }
+import ./length { Sixteenths, Tenths, from_inches, to_inches }
+import ./rack { Fine, Lane, Side, fine_to_inches }
+import ./track { Curve, Track }
+
+// The most inches that the bent pipe may stray from its arc.
+pub const tolerance = 0.125
+
+const widest_shot = 900
+
+// `at` is where the shot's curve starts, measured from the start of the whole pipe.
+pub data Shot { at: Sixteenths, angle: Tenths }
+
+pub data Bend { span: Span, side: Side, angle: Tenths, radius: Fine, shots: List<Shot> }
+
+// One pipe from box to box, before it's cut. It has a bend for each of the track's curves.
+pub data Pipe { lane: Lane, length: Sixteenths, bends: List<Bend> }
+
+pub fn Pipe.along(track: Track, lane: Lane) -> Pipe {
+  // Only what's printed is rounded, so errors don't build up along the pipe.
+  var bends = List<Bend>(), reached = track.straights[0].length
+  for i, curve in track.curves {
+    (bend, length) = make_bend(curve, lane, reached)
+    bends.push(bend)
+    reached += length + track.straights[i + 1].length
+  }
+
+  Pipe { lane, length: from_inches(reached), bends }
+}
+
+// Also returns the inches of pipe that the bend takes.
+fn make_bend(curve: Curve, lane: Lane, start: F64) -> (Bend, F64) {
+  (radius, angle) = (curve.radius_of(lane), curve.angle.abs())
+  spare_radius = fine_to_inches(radius - lane.shoe)
+  count = shot_count(angle, spare_radius)
+
+  // Each shot has this much straight pipe before it, and as much after it.
+  radians = curve.degrees.abs().to_radians() / F64(count)
+  lead = spare_radius * (radians / 2.0).tan()
+  pitch = 2.0 * lead + fine_to_inches(lane.shoe) * radians
+
+  angles = share_out(angle, count)
+  shots = List.filled_by(count, i => Shot {
+    at: from_inches(start + lead + pitch * F64(i)),
+    angle: angles[i],
+  })
+
+  length = pitch * F64(count)
+  span = Span { from: from_inches(start), to: from_inches(start + length) }
+  (Bend { span, side: curve.side(), angle, radius, shots }, length)
+}
+
+// The fewest shots that stay within the tolerance, or a few more if that gives each a round angle.
+fn shot_count(angle: Tenths, spare_radius: F64) -> Int {
+  var fewest = max(1, angle.ceil_div(widest_shot))
+  while bulge(angle, fewest, spare_radius) > tolerance { fewest += 1 }
+  for count in fewest..=fewest + fewest / 2 {
+    if angle % (count * 5) == 0 { return count }
+  }
+
+  fewest
+}
+
+// How far the middle of each shot stands out from the arc.
+fn bulge(angle: Tenths, count: Int, spare_radius: F64) -> F64 {
+  half_shot = (F64(angle) / 20.0 / F64(count)).to_radians()
+  spare_radius * (1.0 / half_shot.cos() - 1.0)
+}
+
+// Divides an angle as evenly as whole tenths allow.
+fn share_out(angle: Tenths, count: Int) -> List<Tenths> {
+  require angle >= 0 and count > 0
+  claim result.size == count and result.sum() == angle
+
+  var shares = List<Tenths>(), left = angle
+  for i in 0..count {
+    invariant shares.sum() + left == angle and (i < count or left == 0)
+
+    share = left / (count - i)
+    shares.push(share)
+    left -= share
+  }
+
+  shares
+}
+
+// Where on the plan the pipe is, this far from its start.
+pub fn Pipe.point_at(self, track: Track, distance: Sixteenths) -> Point {
+  across = fine_to_inches(@lane.offset)
+  passed = @bends.count(bend => bend.span.to <= distance)
+  if @bends.get(passed) is some(bend) and bend.span.from < distance {
+    share = F64(distance - bend.span.from) / F64(bend.span.to - bend.span.from)
+    return track.curves[passed].at(share, across)
+  }
+
+  start = if passed == 0 { 0 } else { @bends[passed - 1].span.to }
+  track.straights[passed].line.at(to_inches(distance - start), across)
+}
