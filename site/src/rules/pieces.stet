@@ -1,0 +1,69 @@
+// The pieces that a pipe is cut into, and the pencil marks on each.
+import ./bending { Bend, Pipe }
+import ./cutting { cut }
+import ./length { Sixteenths, Tenths }
+import ./plan { Crew }
+import ./rack { Side }
+
+// `from` and `to` are measured along the whole pipe. A coupling joins each piece to the next.
+pub data Piece { from: Sixteenths, to: Sixteenths, bends: List<Bend> }
+
+pub fn Piece.length(self) -> Sixteenths { @to - @from }
+
+// The pieces make up the whole pipe, and none is longer than the stock.
+pub spec fn covers(pieces: [Piece], pipe: Pipe, crew: Crew) -> Bool {
+  pieces.size >= 1
+    and pieces[0].from == 0
+    and pieces[pieces.size - 1].to == pipe.length
+    and (every i in 1..pieces.size { pieces[i].from == pieces[i - 1].to })
+    and every piece in pieces { 0 < piece.to - piece.from <= crew.stock }
+}
+
+// Every coupling is outside every bend, by at least the crew's margin.
+pub spec fn spares_the_bends(pieces: [Piece], pipe: Pipe, crew: Crew) -> Bool {
+  every i in 1..pieces.size {
+    every bend in pipe.bends {
+      pieces[i].from + crew.margin <= bend.span.from or bend.span.to + crew.margin <= pieces[i].from
+    }
+  }
+}
+
+// Returns no pieces if some stock length of the pipe has no place for a coupling.
+pub fn cut_up(pipe: Pipe, crew: Crew) -> List<Piece> {
+  require pipe.length > 0
+  claim result.is_empty() or (covers(result, pipe, crew) and spares_the_bends(result, pipe, crew))
+  claim if result.is_empty() {
+    cutting.is_hopeless(pipe.length, pipe.bends.map(bend => bend.span), crew.stock, crew.margin)
+  }
+
+  // No bend is left off the piece that it's on.
+  claim every piece in result {
+    every bend in pipe.bends {
+      piece.bends.has(bend) == (piece.from <= bend.span.from < piece.to)
+    }
+  }
+
+  spans = pipe.bends.map(bend => bend.span)
+  ends = cut(pipe.length, spans, crew.stock, crew.margin) else return []
+  List.filled_by(ends.size - 1, i => piece_between(pipe, ends[i], ends[i + 1]))
+}
+
+fn piece_between(pipe: Pipe, from: Sixteenths, to: Sixteenths) -> Piece {
+  Piece { from, to, bends: pipe.bends.filter(bend => from <= bend.span.from < to) }
+}
+
+// `at` is measured from the start of the piece. The piece is rolled over, half a turn, before a
+// mark that bends the other way from the one before it.
+pub data Mark { at: Sixteenths, angle: Tenths, side: Side, is_rolled: Bool }
+
+pub fn Piece.marks(self) -> List<Mark> {
+  var marks = List<Mark>()
+  for bend in @bends {
+    for shot in bend.shots {
+      is_rolled = marks.last() is some(last) and last.side != bend.side
+      marks.push(Mark { at: shot.at - @from, angle: shot.angle, side: bend.side, is_rolled })
+    }
+  }
+
+  marks
+}
