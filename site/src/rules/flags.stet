@@ -1,0 +1,85 @@
+// What can be wrong with a run, and how each thing is found.
+import ./footprint { Patch }
+import ./geometry { Point }
+import ./length { Sixteenths, Tenths }
+import ./plan { Part, Plan }
+import ./route { Run }
+import ./track { Track }
+
+// The inches that pipes and boxes have to keep from a beam or a duct.
+pub const clearance = 1.0
+
+// A flaw in the drawing. Too much bend isn't one of these, since it's about a whole run.
+pub type Problem =
+  | cramped(short_by: Sixteenths)
+  | askew(turn: Tenths)
+  | crosses_itself
+  | hits(obstacle: Int)
+  | leaves_the_room
+  | uncuttable(pipe: Int)
+
+// `part` is what to move, and `at` is where to point.
+pub data Flag { problem: Problem, part: Part, at: Point }
+
+// With any of these the pipes have no shape, so there's nothing to draw or to mark.
+pub fn misfits(plan: Plan, run: Run, track: Track) -> List<Flag> {
+  var flags = List<Flag>()
+  turn = plan.route.turn(run.from)
+  if turn % 900 != 0 {
+    flags.push(Flag {
+      problem: :askew(turn),
+      part: :node(run.from),
+      at: plan.route.nodes[run.from].at,
+    })
+  }
+
+  for i, straight in track.straights {
+    missing = track.shortfall(i, plan)
+    if missing == 0.0 { continue }
+    short_by = (missing * 16.0 - 1e-6).ceil().to_int_clamped(1)
+    middle = plan.route.leg(straight.leg).at(plan.route.leg_length(straight.leg) / 2.0)
+    flags.push(Flag { problem: :cramped(short_by), part: :leg(straight.leg), at: middle })
+  }
+
+  flags
+}
+
+// `own` is the run's pipes and its two boxes, and `all` is those of the whole route.
+pub fn clashes(plan: Plan, own: [Patch], all: [Patch]) -> List<Flag> {
+  var flags = List<Flag>()
+  for index, obstacle in plan.obstacles {
+    in_the_way = Patch(:obstacle(index), obstacle.outline(room: clearance))
+    patch = own.first_where(it => it.overlaps(in_the_way)) else continue
+    flags.push(Flag {
+      problem: :hits(index),
+      part: patch.part,
+      at: patch.meeting_point(in_the_way),
+    })
+  }
+
+  if own.first_where(it => not plan.ceiling.holds(it.shape)) is some(patch) {
+    at = plan.ceiling.nearest(patch.shape.center())
+    flags.push(Flag { problem: :leaves_the_room, part: patch.part, at })
+  }
+
+  if crossing(own, all) is some(flag) { flags.push(flag) }
+  flags
+}
+
+fn crossing(own: [Patch], all: [Patch]) -> Flag? {
+  for patch in own {
+    other = all.first_where(it => patch.overlaps(it) and not are_joined(patch.part, it.part))
+      else continue
+    return Flag { problem: :crosses_itself, part: patch.part, at: patch.meeting_point(other) }
+  }
+
+  none
+}
+
+// A leg meets the box or the curve at each of its ends, which isn't a crossing.
+fn are_joined(one: Part, other: Part) -> Bool {
+  match (one, other) {
+    (:leg(leg), :node(node)) | (:node(node), :leg(leg)) => node == leg or node == leg + 1
+    else => one == other
+  }
+}

@@ -1,0 +1,60 @@
+// The part of the ceiling that a run takes up, as convex patches that can be tested for overlap.
+import ./geometry { Point, Quad, heading }
+import ./plan { Part, Plan }
+import ./rack { fine_to_inches }
+import ./track { Curve, Track }
+
+const facet_degrees = 15.0
+
+// The bounds make it quick to pass over patches that are far apart.
+pub type Patch { pub readonly part: Part, pub readonly shape: Quad, low: Point, high: Point }
+
+pub fn Patch.new(part: Part, shape: Quad) -> Patch {
+  ((left, right), (top, bottom)) = (shape.extent(heading(0.0)), shape.extent(heading(90.0)))
+  Patch { part, shape, low: Point { x: left, y: top }, high: Point { x: right, y: bottom } }
+}
+
+pub fn Patch.overlaps(self, other: Patch) -> Bool {
+  @low.x < other.high.x
+    and other.low.x < @high.x
+    and @low.y < other.high.y
+    and other.low.y < @high.y
+    and @shape.overlaps(other.shape)
+}
+
+// The middle of what two patches' bounds share, which is near enough to point at.
+pub fn Patch.meeting_point(self, other: Patch) -> Point {
+  low = Point { x: max(@low.x, other.low.x), y: max(@low.y, other.low.y) }
+  low.halfway_to(Point { x: min(@high.x, other.high.x), y: min(@high.y, other.high.y) })
+}
+
+pub fn of_box(plan: Plan, node: Int) -> Patch { Patch(:node(node), plan.box_outline(node)) }
+
+pub fn of_pipes(plan: Plan, track: Track) -> List<Patch> {
+  reach = fine_to_inches(plan.rack.width()) / 2.0
+  var patches = List<Patch>()
+  for i, straight in track.straights {
+    patches.push(Patch(:leg(straight.leg), straight.line.band(0.0, straight.length, reach)))
+    if track.curves.get(i) is some(curve) { patches.append(facets(curve, reach)) }
+  }
+
+  patches
+}
+
+// The outer corners are pushed out, so that the facets cover all of the curve.
+fn facets(curve: Curve, reach: F64) -> List<Patch> {
+  count = (curve.degrees.abs() / facet_degrees).ceil().to_int_clamped(0, 12)
+  (radius, inward) = (fine_to_inches(curve.radius), if curve.side() == :right { 1.0 } else { -1.0 })
+  outer_radius = (radius + reach) / (facet_degrees / 2.0).to_radians().cos()
+  (inner, outer) = (inward * reach, inward * (radius - outer_radius))
+  List.filled_by(count, i => {
+    (from, to) = (F64(i) / F64(count), F64(i + 1) / F64(count))
+    corners = [
+      curve.at(from, inner),
+      curve.at(from, outer),
+      curve.at(to, outer),
+      curve.at(to, inner),
+    ]
+    Patch(:node(curve.node), Quad { corners })
+  })
+}

@@ -1,0 +1,110 @@
+// Turns a plan into all that the page shows: each run's shape, its pieces and its flags.
+import ./bending { Pipe }
+import ./flags { Flag, clashes, misfits }
+import ./footprint { Patch }
+import ./length { Tenths }
+import ./pieces { Piece, covers, cut_up, spares_the_bends }
+import ./plan { Crew, Plan }
+import ./rack { Lane }
+import ./route { Run }
+import ./track { Track }
+
+// It has no pieces if it can't be cut.
+pub data CutPipe { pipe: Pipe, pieces: List<Piece> }
+
+pub data RunLayout {
+  run: Run,
+  name: Text,
+  total_bend: Tenths,
+  is_over_limit: Bool,
+  track: Track,
+  // These go from left to right. There are none if the run's bends or boxes don't fit.
+  pipes: List<CutPipe>,
+  flags: List<Flag>,
+}
+
+pub fn RunLayout.flag_count(self) -> Int {
+  @flags.size + (if @is_over_limit { 1 } else { 0 })
+}
+
+// A run that's flagged for another reason could still be bent, so it keeps its marks.
+pub fn RunLayout.has_marks(self) -> Bool {
+  not @pipes.is_empty()
+    and @pipes.all(it => not it.pieces.is_empty())
+    and not @flags.any(flag => flag.problem == :crosses_itself)
+}
+
+spec fn is_well_cut(cut: CutPipe, crew: Crew) -> Bool {
+  cut.pieces.is_empty()
+    or (covers(cut.pieces, cut.pipe, crew) and spares_the_bends(cut.pieces, cut.pipe, crew))
+}
+
+// The brief's three rules, for one run.
+spec fn keeps_the_rules(laid: RunLayout, plan: Plan, lanes: [Lane]) -> Bool {
+  laid.total_bend == plan.route.total_bend(laid.run.from, laid.run.to)
+    and laid.is_over_limit == (laid.total_bend > plan.crew.bend_limit * 10)
+    and (every cut in laid.pipes { is_well_cut(cut, plan.crew) })
+    and (laid.pipes.is_empty() or laid.pipes.size == lanes.size)
+    and every i, cut in laid.pipes { cut.pipe.lane == lanes[i] }
+}
+
+pub fn lay_out(plan: Plan) -> List<RunLayout> {
+  claim result.size == plan.route.runs().size
+  claim every i, laid in result {
+    laid.run == plan.route.runs()[i] and keeps_the_rules(laid, plan, plan.rack.lanes())
+  }
+
+  lanes = plan.rack.lanes()
+  drafts = plan.route.runs().map(run => lay_run(plan, run, lanes))
+  patches = drafts.map(laid => footprint_of(plan, laid))
+  all = patches.flat_map(own => own)
+  List.filled_by(drafts.size, i => {
+    RunLayout { ..drafts[i], flags: drafts[i].flags + clashes(plan, patches[i], all) }
+  })
+}
+
+// Finds all but the clashes, which depend on the other runs.
+fn lay_run(plan: Plan, run: Run, lanes: [Lane]) -> RunLayout {
+  require 0 <= run.from < run.to < plan.route.nodes.size
+  claim result.run == run and keeps_the_rules(result, plan, lanes)
+
+  track = Track.of(plan, run)
+  flaws = misfits(plan, run, track)
+  pipes: List<CutPipe> = if flaws.is_empty() {
+    lanes.map(lane => make_pipe(track, lane, plan.crew))
+  } else {
+    []
+  }
+
+  total_bend = plan.route.bend_in(run)
+  RunLayout {
+    run,
+    name: plan.route.run_name(run),
+    total_bend,
+    is_over_limit: total_bend > plan.crew.bend_limit * 10,
+    track,
+    pipes,
+    flags: flaws + uncut(track, pipes),
+  }
+}
+
+fn make_pipe(track: Track, lane: Lane, crew: Crew) -> CutPipe {
+  claim result.pipe.lane == lane and is_well_cut(result, crew)
+
+  pipe = Pipe.along(track, lane)
+  CutPipe { pieces: cut_up(pipe, crew), pipe }
+}
+
+// Flags the first pipe that can't be cut, at its longest bend. One flag is enough, since the same
+// change will mend the others.
+fn uncut(track: Track, pipes: [CutPipe]) -> List<Flag> {
+  index = pipes.find_where(it => it.pieces.is_empty()) else return []
+  curve =
+    track.curves.max_by(it => it.angle.abs()) else panic("a straight pipe can be cut anywhere")
+  [Flag { problem: :uncuttable(index), part: :node(curve.node), at: curve.at(0.5, 0.0) }]
+}
+
+fn footprint_of(plan: Plan, laid: RunLayout) -> List<Patch> {
+  boxes: List<Patch> = [footprint.of_box(plan, laid.run.from), footprint.of_box(plan, laid.run.to)]
+  if laid.pipes.is_empty() { boxes } else { footprint.of_pipes(plan, laid.track) + boxes }
+}

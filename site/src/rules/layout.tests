@@ -1,0 +1,96 @@
+import ./flags { Problem }
+import ./length { inch }
+import ./plans { elbow, is_at, obstacle, plan_of }
+import ./route { Node }
+
+fn problems(plan: Plan) -> List<Problem> {
+  lay_out(plan).flat_map(laid => laid.flags.map(flag => flag.problem))
+}
+
+fn stairs(middle: Node) -> Plan {
+  plan_of([
+    Node.box(10.0, 10.0),
+    Node.corner(50.0, 10.0),
+    Node.corner(50.0, 50.0),
+    middle,
+    Node.corner(90.0, 90.0),
+    Node.corner(130.0, 90.0),
+    Node.box(130.0, 130.0),
+  ])
+}
+
+test "a run is flagged when its bends are over the limit, and not when they equal it" {
+  var plan = stairs(Node.corner(90.0, 50.0))
+  expect lay_out(plan).map(laid => (laid.total_bend, laid.is_over_limit)) == [(4500, true)]
+  plan.crew.bend_limit = 450
+  expect not lay_out(plan)[0].is_over_limit
+  plan.crew.bend_limit = 449
+  expect lay_out(plan)[0].is_over_limit and lay_out(plan)[0].has_marks()
+}
+
+test "a box starts the count again" {
+  runs = lay_out(stairs(Node.box(90.0, 50.0)))
+  expect runs.map(laid => (laid.total_bend, laid.flag_count())) == [(1800, 0), (1800, 0)]
+}
+
+test "bends that overlap leave a run with no pipes, and it's still flagged for too much bend" {
+  var plan = plan_of([
+    Node.box(10.0, 10.0),
+    Node.corner(50.0, 10.0),
+    Node.corner(50.0, 17.0),
+    Node.box(90.0, 17.0),
+  ])
+  plan.crew.bend_limit = 90
+  expect problems(plan) == [Problem.cramped(inch)]
+  expect lay_out(plan)[0].pipes.is_empty() and lay_out(plan)[0].is_over_limit
+}
+
+test "pipes have to leave a box square to its wall" {
+  plan = plan_of([Node.box(10.0, 10.0), Node.box(50.0, 10.0), Node.box(90.0, 50.0)])
+  expect problems(plan) == [Problem.askew(450)]
+  expect lay_out(plan).map(laid => laid.has_marks()) == [true, false]
+}
+
+test "pipes keep an inch from an obstacle" {
+  var plan = elbow()
+  plan.obstacles = [obstacle(:duct, 50, 22, 10, 10)]
+  expect problems(plan).is_empty()
+  plan.obstacles.push(obstacle(:beam, 70, 21, 10, 10))
+  expect problems(plan) == [Problem.hits(1)]
+  expect lay_out(plan)[0].flags[0].at.x.is_near(75.0, 0.01)
+}
+
+test "a curve can hit an obstacle that the legs would miss" {
+  var plan = elbow(sizes: [:three])
+  plan.obstacles = [obstacle(:duct, 100, 23, 17, 17)]
+  expect lay_out(plan)[0].flags.map(flag => (flag.problem, flag.part)) == [(:hits(0), :node(1))]
+}
+
+test "a box that's partly through a wall is flagged" {
+  expect problems(plan_of([Node.box(4.0, 20.0), Node.box(90.0, 20.0)])).is_empty()
+  expect problems(plan_of([Node.box(3.0, 20.0), Node.box(90.0, 20.0)])) == [Problem.leaves_the_room]
+}
+
+test "where the route crosses itself, neither run gets marks" {
+  plan = plan_of([
+    Node.box(10.0, 50.0),
+    Node.box(90.0, 50.0),
+    Node.corner(90.0, 90.0),
+    Node.corner(50.0, 90.0),
+    Node.box(50.0, 10.0),
+  ])
+  expect problems(plan) == [Problem.crosses_itself, :crosses_itself]
+  expect lay_out(plan).all(laid => not laid.has_marks() and is_at(laid.flags[0].at, 50.0, 50.0))
+}
+
+test "a bend that's longer than the stock is flagged" {
+  var plan = elbow(sizes: [:half, :three])
+  plan.crew.stock = 30 * inch
+  expect problems(plan) == [Problem.uncuttable(0)]
+  expect not lay_out(plan)[0].has_marks()
+}
+
+test "nodes on top of each other are flagged, and don't panic" {
+  plan = plan_of([Node.box(50.0, 50.0), Node.corner(50.0, 50.0), Node.box(50.0, 50.0)])
+  expect problems(plan).any(problem => problem is :cramped(_))
+}
