@@ -73,18 +73,19 @@ fn bulge(angle: Tenths, count: Int, spare_radius: F64) -> F64 {
   spare_radius * (1.0 / half_shot.cos() - 1.0)
 }
 
-// Divides an angle as evenly as whole tenths allow.
+// Divides an angle into whole tenths. The odd ones are spread along the bend, since it would come
+// out lopsided if they were all at one end.
 fn share_out(angle: Tenths, count: Int) -> List<Tenths> {
   require angle >= 0 and count > 0
   claim result.size == count and result.sum() == angle
 
-  var shares = List<Tenths>(), left = angle
+  var shares = List<Tenths>(), turned = 0
   for i in 0..count {
-    invariant shares.sum() + left == angle and (i < count or left == 0)
+    invariant shares.sum() == turned and (i < count or turned == angle)
 
-    share = left / (count - i)
-    shares.push(share)
-    left -= share
+    due = (angle * (i + 1) + count / 2) / count
+    shares.push(due - turned)
+    turned = due
   }
 
   shares

@@ -29,7 +29,7 @@ test "the pipe outside it takes several, evenly spaced" {
 test "shots have round angles where a few more of them will give that" {
   expect shot_count(900, 18.0) == 9
   expect shot_count(450, 0.0) == 1
-  expect shot_count(373, 3.0) == 2 and share_out(373, 2) == [186, 187]
+  expect shot_count(373, 3.0) == 2 and share_out(373, 2) == [187, 186]
 }
 
 test "no shot is over 90°" { expect shot_count(1200, 0.0) == 2 }
