@@ -1,0 +1,47 @@
+// The text of the SVG paths that the plan is drawn with.
+import ../rules/geometry { Point }
+import ../rules/layout { CutPipe }
+import ../rules/rack { fine_to_inches }
+import ../rules/track { Track }
+
+fn pair(point: Point) -> Text { "{point.x.round_to(3)} {point.y.round_to(3)}" }
+
+pub fn through(points: [Point]) -> Text { "M" + points.map(pair).join("L") }
+
+// The line that keeps `across` inches to the right of a track.
+pub fn beside(track: Track, across: F64) -> Text {
+  var path = "M{pair(track.straights[0].line.at(0.0, across))}"
+  for i, straight in track.straights {
+    path += "L{pair(straight.line.at(straight.length, across))}"
+    curve = track.curves.get(i) else break
+    end = curve.at(1.0, across)
+    radius = end.distance_to(curve.center()).round_to(3)
+    path += "A{radius} {radius} 0 0 {if curve.side() == :right { 1 } else { 0 }} {pair(end)}"
+  }
+
+  path
+}
+
+// A short stroke along the pipe at each coupling, reaching `reach` sixteenths each way.
+pub fn couplings(track: Track, cut: CutPipe, reach: Int) -> List<Text> {
+  joints = cut.pieces.map(piece => piece.from).filter(at => at > 0)
+  joints.map(at => through([
+    cut.pipe.point_at(track, at - reach),
+    cut.pipe.point_at(track, at + reach),
+  ]))
+}
+
+// A stroke across the pipe at each pencil mark.
+pub fn marks(track: Track, cut: CutPipe) -> Text {
+  var path = ""
+  half = fine_to_inches(cut.pipe.lane.size.diameter) / 2.0
+  for i, bend in cut.pipe.bends {
+    for shot in bend.shots {
+      at = cut.pipe.point_at(track, shot.at)
+      inward = at.direction_to(track.curves[i].center()) * half
+      path += through([at - inward, at + inward])
+    }
+  }
+
+  path
+}
