@@ -1,13 +1,11 @@
-import ./rules/layout { lay_out }
-import ./rules/samples { Sample }
-import ./views/drawing { Drawing }
+import widgets/tooltips
+import ./views/top_bar { TopBar }
+import ./views/workspace { Workspace }
 
 view Page() {
-  live plan = Sample.workshop.plan()
-
-  <main class="dark">
-    <svg viewBox="-18 -18 396 252" role="img" aria-label="Ceiling plan">
-      <Drawing plan={@plan} runs={lay_out(@plan)} pixel={0.35}/>
-    </svg>
-  </main>
+  <div>
+    <TopBar/>
+    <main><Workspace/></main>
+    <tooltips.Tooltips/>
+  </div>
 }

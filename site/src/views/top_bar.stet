@@ -1,0 +1,49 @@
+import icons { Icon }
+import widgets/menus
+import ../rules/samples { Sample }
+import ../state/job
+
+pub view TopBar() {
+  <header>
+    <h1><Logo/><span>"Parallel Conduit Bends"</span></h1>
+    <div class="actions">
+      <button
+        class="ghost icon"
+        aria-label="Undo"
+        data-tip="Undo"
+        disabled={not job.can_undo}
+        on.click={job.step_back()}
+      >
+        <Icon name={icons.undo_2}/>
+      </button>
+      <button
+        class="ghost icon"
+        aria-label="Redo"
+        data-tip="Redo"
+        disabled={not job.can_redo}
+        on.click={job.step_forward()}
+      >
+        <Icon name={icons.redo_2}/>
+      </button>
+      <JobMenu/>
+    </div>
+  </header>
+}
+
+view JobMenu() {
+  <menus.Menu>
+    view label() { "Job" <Icon name={icons.chevron_down}/> }
+    for sample in Sample.all {
+      <menus.MenuItem on.click={job.save(sample.plan())}>{sample.label}</menus.MenuItem>
+    }
+  </menus.Menu>
+}
+
+view Logo() {
+  <svg class="logo dark" viewBox="0 0 32 32" aria-hidden="true">
+    <rect width="32" height="32" rx="7"/>
+    <path class="pipe-1" d="M5 8h5a14 14 0 0 1 14 14v5"/>
+    <path class="pipe-2" d="M5 13h5a9 9 0 0 1 9 9v5"/>
+    <path class="pipe-3" d="M5 18h5a4 4 0 0 1 4 4v5"/>
+  </svg>
+}
