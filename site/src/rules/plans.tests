@@ -20,3 +20,20 @@ pub fn obstacle(kind: ObstacleKind, x: Int, y: Int, width: Int, depth: Int) -> O
 }
 
 pub fn is_at(point: Point, x: F64, y: F64) -> Bool { point.distance_to(Point { x, y }) < 0.01 }
+
+// As in "[0 0] (10 0) [10 10]", where a box is in square brackets.
+pub fn sketch(route: Route?) -> Text {
+  places = (route else return "none").nodes.map(node => {
+    place = "{tenths(node.at.x)} {tenths(node.at.y)}"
+    if node.kind == :box { "[{place}]" } else { "({place})" }
+  })
+
+  places.join(" ")
+}
+
+fn tenths(inches: F64) -> Text {
+  text = (inches.round_to(1) + 0.0).to_fixed(1)
+  text.strip_suffix(".0") else text
+}
+
+pub fn straight() -> Plan { plan_of([Node.box(20.0, 100.0), Node.box(220.0, 100.0)]) }
