@@ -37,8 +37,8 @@ pub fn misfits(plan: Plan, run: Run, track: Track) -> List<Flag> {
     missing = track.shortfall(i, plan)
     if missing == 0.0 { continue }
     short_by = (missing * 16.0 - 1e-6).ceil().to_int_clamped(1)
-    middle = plan.route.leg(straight.leg).at(plan.route.leg_length(straight.leg) / 2.0)
-    flags.push(Flag { problem: :cramped(short_by), part: :leg(straight.leg), at: middle })
+    part = Part.leg(straight.leg)
+    flags.push(Flag { problem: :cramped(short_by), part, at: plan.middle_of(part) })
   }
 
   flags

@@ -17,9 +17,10 @@ pub type BendLimit = Int where 0 <= it <= 1080, "Enter a whole number of degrees
 
 pub data Ceiling { width: WallLength = 30 * foot, depth: WallLength = 18 * foot }
 
-pub table ObstacleKind | label: Str {
-  beam                 | "Beam"
-  duct                 | "Duct"
+// `thickness` is what a new one gets, until it's drawn or typed otherwise.
+pub table ObstacleKind | label: Str | thickness: Thickness {
+  beam                 | "Beam"     | 10 * inch
+  duct                 | "Duct"     | 24 * inch
 }
 
 // `x` and `y` are the distances from the left wall and the top wall.
@@ -71,6 +72,22 @@ pub fn Obstacle.outline(self, room: F64 = 0.0) -> Quad {
   half = @extent() / 2.0
   middle = Line { origin: @origin() + half, direction: heading(0.0) }
   middle.band(-half.x - room, half.x + room, half.y + room)
+}
+
+pub fn Plan.has(self, part: Part) -> Bool {
+  match part {
+    :node(node) => 0 <= node < @route.nodes.size
+    :leg(leg) => 0 <= leg < @route.leg_count()
+    :obstacle(index) => 0 <= index < @obstacles.size
+  }
+}
+
+pub fn Plan.middle_of(self, part: Part) -> Point {
+  match part {
+    :node(node) => @route.nodes[node].at
+    :leg(leg) => @route.nodes[leg].at.halfway_to(@route.nodes[leg + 1].at)
+    :obstacle(index) => @obstacles[index].outline().center()
+  }
 }
 
 // Each kind is numbered by itself, as in "Duct 2".

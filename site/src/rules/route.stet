@@ -33,6 +33,10 @@ pub fn Route.leg_count(self) -> Int { max(0, @nodes.size - 1) }
 pub fn Route.leg(self, leg: Int) -> Line { Line.through(@nodes[leg].at, @nodes[leg + 1].at) }
 pub fn Route.leg_length(self, leg: Int) -> F64 { @nodes[leg].at.distance_to(@nodes[leg + 1].at) }
 
+pub fn Route.nearest_on(self, leg: Int, point: Point) -> Point {
+  @leg(leg).at(@leg(leg).along(point).clamp(0.0, @leg_length(leg)))
+}
+
 // How many degrees the route turns at a node. A turn to the left is negative.
 pub fn Route.exact_turn(self, node: Int) -> F64 {
   if node == 0 or node == @nodes.size - 1 { return 0.0 }

@@ -1,0 +1,105 @@
+// What a drag does to a plan. It's always worked out from the plan as it was when the drag began,
+// so dragging back puts everything back.
+import ./geometry { Point }
+import ./length { from_inches, inch }
+import ./plan { Ceiling, Obstacle, ObstacleKind, Part, Plan, longest_wall }
+import ./route { Route }
+import ./snapping
+import ./steering { corner_at, move_box, slide_leg, splice }
+
+// What the pointer has hold of.
+pub type Grip =
+  | whole(Part)
+  | obstacle_corner(obstacle: Int, opposite: Point)
+  | new_corner(leg: Int)
+  | new_obstacle(ObstacleKind)
+
+// A changed plan, and the part of it that was changed, if that's still there.
+pub data Edit { plan: Plan, part: Part? = none }
+
+pub fn drag(plan: Plan, grip: Grip, from: Point, pointer: Point, reach: F64) -> Edit? {
+  to = plan.ceiling.nearest(pointer)
+  match grip {
+    :whole(:obstacle(index)) =>
+      with_obstacle(plan, index, moved(plan.obstacles[index], pointer - from, plan.ceiling))
+    :whole(:leg(leg)) => drag_leg(plan, leg, from, to, reach)
+    :whole(:node(node)) => drag_node(plan, node, plan.route.nodes[node].at + pointer - from, reach)
+    :obstacle_corner(index, opposite) =>
+      with_obstacle(plan, index, between(plan.obstacles[index].kind, opposite, to))
+    :new_obstacle(kind) =>
+      with_obstacle(plan, plan.obstacles.size, between(kind, plan.ceiling.nearest(from), to))
+    :new_corner(leg) => {
+      var nodes = copy plan.route.nodes
+      nodes.insert(leg + 1, corner_at(nodes[leg].at.halfway_to(nodes[leg + 1].at)))
+      drag_node(Plan { ..plan, route: try Route.of(nodes) }, leg + 1, to, reach)
+    }
+  }
+}
+
+// An arrow key or a typed position moves a part just as a drag does, with no snapping.
+pub fn nudge(plan: Plan, part: Part, by: Point) -> Edit? {
+  from = plan.middle_of(part)
+  drag(plan, :whole(part), from, from + by, 0.0)
+}
+
+fn drag_node(plan: Plan, node: Int, point: Point, reach: F64) -> Edit? {
+  inside = plan.ceiling.nearest(point)
+  if plan.route.nodes[node].kind == :box {
+    to = snapping.box_place(plan.route, node, inside, reach)
+    return at_node(plan, try move_box(plan, node, to), to)
+  }
+
+  to = snapping.corner_place(plan.route, node, inside, reach)
+  at_node(plan, try splice(plan.route, node, node + 1, [corner_at(to)]), to)
+}
+
+// A change can add and remove nodes, so the one that was moved is found again by where it is.
+pub fn at_node(plan: Plan, route: Route, at: Point) -> Edit {
+  node = route.nodes.find_where(it => it.at.distance_to(at) < 0.01)
+  Edit { plan: Plan { ..plan, route }, part: node.map(index => Part.node(index)) }
+}
+
+fn drag_leg(plan: Plan, leg: Int, from: Point, to: Point, reach: F64) -> Edit? {
+  line = plan.route.leg(leg)
+  distance = snapping.leg_distance(plan.route, leg, line.across(to) - line.across(from), reach)
+  route = try slide_leg(plan, leg, distance)
+  middle = plan.middle_of(:leg(leg)) + line.direction.right() * distance
+  legs = List.filled_by(route.leg_count(), i => i)
+  parallel = legs.filter(i => route.leg(i).direction.dot(line.direction).abs() > 0.999)
+  slid = parallel.min_by(i => route.nearest_on(i, middle).distance_to(middle))
+  Edit { plan: Plan { ..plan, route }, part: slid.map(index => Part.leg(index)) }
+}
+
+// An index that's past the last obstacle adds one.
+pub fn with_obstacle(plan: Plan, index: Int, obstacle: Obstacle) -> Edit {
+  var changed = copy plan
+  if index < plan.obstacles.size {
+    changed.obstacles[index] = obstacle
+  } else {
+    changed.obstacles.push(obstacle)
+  }
+
+  Edit { plan: changed, part: Part.obstacle(index) }
+}
+
+// Moves by whole inches, and stops at the walls.
+pub fn moved(obstacle: Obstacle, by: Point, ceiling: Ceiling) -> Obstacle {
+  x = (obstacle.x + from_inches(by.x.round())).clamp(0, max(0, ceiling.width - obstacle.width))
+  y = (obstacle.y + from_inches(by.y.round())).clamp(0, max(0, ceiling.depth - obstacle.depth))
+  Obstacle { ..obstacle, x, y }
+}
+
+// A stroke with no width to it, such as a line along a beam, gets the usual thickness.
+fn between(kind: ObstacleKind, fixed: Point, pointer: Point) -> Obstacle {
+  (x, width) = stretch(fixed.x.round(), pointer.x.round(), kind)
+  (y, depth) = stretch(fixed.y.round(), pointer.y.round(), kind)
+  Obstacle { kind, x, y, width, depth }
+}
+
+fn stretch(one: F64, other: F64, kind: ObstacleKind) -> (Int, Int) {
+  (start, size) = (from_inches(min(one, other)), from_inches((one - other).abs()))
+  (
+    start.clamp(0, longest_wall),
+    if size < 2 * inch { kind.thickness } else { min(size, longest_wall) },
+  )
+}
