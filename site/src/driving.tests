@@ -2,6 +2,7 @@
 import json
 import test_tabs { BrowserTab, css, open_blank_tab }
 import ./rules/plan { Plan }
+import ./rules/plans { sketch }
 
 pub fn open_with(plan: Plan) -> BrowserTab {
   tab = open_blank_tab()
@@ -17,3 +18,25 @@ pub fn choose(tab: BrowserTab, item: Str) {
 
 pub fn flags_on(tab: BrowserTab) -> List<Text> { tab.texts(css(".flag p")) }
 pub fn angles_on(tab: BrowserTab) -> List<Text> { tab.texts(css(".angle")) }
+
+// Places on the plan are in inches.
+pub fn point(tab: BrowserTab, x: Int, y: Int) { tab.point_at(css("#plan"), F64(x), F64(y)) }
+
+pub fn start_drag(tab: BrowserTab, from: (Int, Int), to: (Int, Int)) {
+  point(tab, from.0, from.1)
+  tab.pointer_down()
+  point(tab, to.0, to.1)
+}
+
+pub fn drag(tab: BrowserTab, from: (Int, Int), to: (Int, Int)) {
+  start_drag(tab, from, to)
+  tab.pointer_up()
+}
+
+pub fn click_at(tab: BrowserTab, x: Int, y: Int) { drag(tab, (x, y), (x, y)) }
+
+pub fn saved_plan(tab: BrowserTab) -> Plan {
+  json.try_decode<Plan>(tab.stored(:local, "plan") else "") else panic("no plan is saved")
+}
+
+pub fn saved_route(tab: BrowserTab) -> Text { sketch(saved_plan(tab).route) }

@@ -1,33 +1,66 @@
 // The plan that's open, which is saved in the browser at each change, and its history.
 import storage
 import extra/undo
+import ../rules/dragging { Edit }
 import ../rules/layout { lay_out }
-import ../rules/plan { Plan }
+import ../rules/plan { Part, Plan }
 import ../rules/samples { Sample }
 
-// Undo would erase what another tab has done, so the history ends there.
-live store = storage.slot("plan", Sample.workshop.plan(), on.outside_change: @history.clear())
+live store = storage.slot("plan", Sample.workshop.plan(), on.outside_change: start_afresh())
 var history = undo.History<Plan>.new(max_steps: 200)
+var chosen: Part? = none
 
-pub live plan = @store.value
+// What a drag would make of the plan. It's shown in place of the saved one until the drag ends.
+var draft: Edit? = none
+
+live shown = @draft else Edit { plan: @store.value, part: @chosen }
+
+pub live saved = @store.value
+pub live plan = @shown.plan
+pub live selected: Part? = if @shown.part is some(part) and @plan.has(part) { part } else { none }
 pub live runs = lay_out(@plan)
 pub live flag_count = @runs.sum(laid => laid.flag_count())
 pub live can_undo = @history.can_undo()
 pub live can_redo = @history.can_redo()
 
-// Makes this the plan, as one step for Undo.
-pub fn save(next: Plan) {
-  if next == @store.value { return }
+// Undo would erase what another tab has done, so the history ends there.
+fn start_afresh() {
+  @history.clear()
+  (@draft, @chosen) = (none, none)
+}
+
+pub fn select(part: Part?) { @chosen = part }
+
+// Makes the change, as one step for Undo.
+pub fn apply(change: Edit) {
+  (@draft, @chosen) = (none, change.part)
+  if change.plan == @store.value { return }
   @history.record(@store.value)
-  @store.set(next)
+  @store.set(change.plan)
+}
+
+pub fn preview(change: Edit) { @draft = change }
+pub fn discard_preview() { @draft = none }
+
+pub fn keep_preview() {
+  if replace(edit @draft, none) is some(change) { apply(change) }
 }
 
 pub fn step_back() {
   var earlier = copy @store.value
-  if @history.undo(edit earlier) { @store.set(earlier) }
+  if @history.undo(edit earlier) { return_to(earlier) }
 }
 
 pub fn step_forward() {
   var later = copy @store.value
-  if @history.redo(edit later) { @store.set(later) }
+  if @history.redo(edit later) { return_to(later) }
+}
+
+// Parts are known by their places, so the selection would jump if any were added or removed.
+fn return_to(version: Plan) {
+  has_same_parts = version.route.nodes.size == @saved.route.nodes.size
+    and version.obstacles.size == @saved.obstacles.size
+  if not has_same_parts { @chosen = none }
+  @draft = none
+  @store.set(version)
 }

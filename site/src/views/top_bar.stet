@@ -1,5 +1,6 @@
 import icons { Icon }
 import widgets/menus
+import ../rules/dragging { Edit }
 import ../rules/samples { Sample }
 import ../state/job
 
@@ -34,7 +35,9 @@ view JobMenu() {
   <menus.Menu>
     view label() { "Job" <Icon name={icons.chevron_down}/> }
     for sample in Sample.all {
-      <menus.MenuItem on.click={job.save(sample.plan())}>{sample.label}</menus.MenuItem>
+      <menus.MenuItem on.click={job.apply(Edit { plan: sample.plan() })}>
+        {sample.label}
+      </menus.MenuItem>
     }
   </menus.Menu>
 }

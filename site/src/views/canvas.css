@@ -1,0 +1,24 @@
+.canvas { position: relative; flex: 1; min-height: 0 }
+svg { position: absolute; inset: 0; width: 100%; height: 100%; touch-action: none; user-select: none }
+svg.dragging { cursor: grabbing }
+
+.handle { cursor: grab; outline: none }
+.outline { fill: transparent; stroke-width: calc(1.5 * var(--pixel)); stroke-linejoin: round }
+.handle:hover .outline { fill: #ffffff12 }
+.handle[aria-pressed="true"] .outline { fill: #ffb4541c; stroke: var(--plan-handle) }
+
+.reach { fill: transparent }
+.knob { fill: var(--plan-ground); stroke: #fff; stroke-width: calc(2 * var(--pixel)) }
+.handle:hover .reach { fill: #ffffff30 }
+.handle[aria-pressed="true"] .reach { fill: #ffb45455 }
+.handle[aria-pressed="true"] .knob { fill: var(--plan-handle) }
+
+.extra { cursor: crosshair; fill: var(--plan-handle); stroke: var(--plan-ground); stroke-width: 2 }
+
+.alarm { pointer-events: none; fill: #e5303c }
+.alarm .halo { opacity: 0.3 }
+.alarm path { stroke: #fff; stroke-width: 2.6; stroke-linecap: round }
+
+@media (max-width: 900px) {
+  .canvas { flex: none; aspect-ratio: 5 / 4 }
+}

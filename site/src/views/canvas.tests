@@ -1,0 +1,113 @@
+import test_tabs { css, open_tab }
+import ../driving {
+  angles_on, choose, click_at, drag, flags_on, open_with, point, saved_plan, saved_route,
+  start_drag,
+}
+import ../rules/plan { Plan }
+import ../rules/plans { elbow, obstacle, straight }
+
+with test_tabs
+
+fn blocked() -> Plan {
+  Plan { ..straight(), obstacles: [obstacle(:duct, 110, 60, 20, 45)] }
+}
+
+test "dragging a run sideways takes it round a duct, as one step for Undo" {
+  tab = open_with(blocked())
+  expect flags_on(tab) == ["Leg 1 runs into Duct 1."] and tab.count(css(".alarm")) == 1
+  start_drag(tab, (70, 100), (70, 130))
+  point(tab, 70, 115)
+  expect angles_on(tab) == ["30°", "30°", "30°", "30°"] and flags_on(tab).is_empty()
+  tab.pointer_up()
+  expect saved_route(tab) == "[20 100] (31.1 100) (57.1 115) (182.9 115) (208.9 100) [220 100]"
+  expect tab.is_focused("Leg 3")
+  tab.click("Undo")
+  expect saved_plan(tab) == blocked() and tab.is_disabled("Undo")
+}
+
+test "the pipes are drawn round one center, at their own radii" {
+  tab = open_with(elbow(sizes: [:half, :half]))
+  expect tab.attribute(css(".pipe-1 .tube"), "d")
+    == "M24 18.647L114.647 18.647A6.706 6.706 0 0 1 121.353 25.353L121.353 96"
+  expect tab.attribute(css(".pipe-2 .tube"), "d")
+    == "M24 21.353L114.647 21.353A4 4 0 0 1 118.647 25.353L118.647 96"
+}
+
+// The pipe leaves the box at 24", so its first length ends at 144".
+test "a coupling is drawn where the first length ends" {
+  expect open_with(straight()).attribute(css(".coupling"), "d") == "M142.625 100L145.375 100"
+}
+
+test "a corner that's dragged too near a box leaves the run with no pipes, and says why" {
+  tab = open_with(elbow(sizes: [:three]))
+  drag(tab, (120, 20), (29, 20))
+
+  // The leg is 9" long. It needs 4" for the box, 2" for the connector and 4.9" for the curve.
+  expect flags_on(tab) == [`Leg 1 is 1 15/16" too short for what's at its ends.`]
+  expect tab.count(css(".tube")) == 0 and tab.count(css(".unbuilt")) == 1
+}
+
+test "a selected leg has a handle that pulls out a new bend" {
+  tab = open_with(straight())
+  click_at(tab, 60, 100)
+  drag(tab, (120, 100), (121, 199))
+  expect angles_on(tab) == ["90°"] and tab.is_focused("Bend 1")
+}
+
+test "an obstacle is moved by its body, and resized by its corners" {
+  tab = open_with(blocked())
+  drag(tab, (120, 70), (150, 30))
+  drag(tab, (160, 65), (200, 50))
+  expect saved_plan(tab).obstacles == [obstacle(:duct, 140, 20, 60, 30)]
+}
+
+test "the arrow keys move what has the focus, by an inch or a foot" {
+  tab = open_with(elbow())
+  tab.press_in("Box B", "right")
+  tab.press("shift+down")
+  expect saved_route(tab) == "[20 20] (121 20) [121 112]"
+}
+
+test "a click selects a part without changing it, and a click on the ceiling clears that" {
+  tab = open_with(elbow())
+  click_at(tab, 120, 20)
+  expect tab.attribute("Bend 1", "aria-pressed") == "true" and tab.is_disabled("Undo")
+  click_at(tab, 250, 150)
+  expect tab.attribute("Bend 1", "aria-pressed") == "false"
+}
+
+test "a touch that's interrupted changes nothing" {
+  tab = open_with(straight())
+  tab.finger_down(css("#plan"), 70.0, 100.0)
+  tab.finger_move(css("#plan"), 70.0, 130.0)
+  expect angles_on(tab).size == 4
+  tab.cancel_touch()
+  expect angles_on(tab).is_empty() and tab.is_disabled("Undo")
+}
+
+test "a second finger turns a drag into a pinch" {
+  tab = open_with(straight())
+  tab.finger_down(css("#plan"), 70.0, 100.0)
+  tab.finger_move(css("#plan"), 70.0, 130.0)
+  tab.finger_down(css("#plan"), 150.0, 150.0, finger: 2)
+  tab.finger_move(css("#plan"), 200.0, 170.0, finger: 2)
+  tab.finger_up()
+  tab.finger_up(finger: 2)
+  expect saved_plan(tab) == straight() and tab.is_enabled("Zoom out")
+}
+
+test "a drag is dropped if another tab changes the plan under it" {
+  (tab, other) = (open_with(straight()), open_tab("/"))
+  start_drag(tab, (70, 100), (70, 130))
+  choose(other, "Plant room, with too many bends")
+  point(tab, 70, 140)
+  tab.pointer_up()
+  expect saved_plan(tab).name == "Plant room" and tab.is_disabled("Undo")
+}
+
+test "a drag lands in the right place when the plan is zoomed" {
+  tab = open_with(straight())
+  tab.click("Zoom in")
+  drag(tab, (220, 100), (180, 100))
+  expect saved_route(tab) == "[20 100] [180 100]"
+}
