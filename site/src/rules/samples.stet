@@ -18,6 +18,11 @@ pub fn Sample.plan(self) -> Plan {
   }
 }
 
+// An empty ceiling, for the same crew with the same pipes and benders.
+pub fn blank(previous: Plan) -> Plan {
+  Plan { name: "New job", rack: previous.rack, route: Route {}, crew: previous.crew }
+}
+
 fn obstacle(kind: ObstacleKind, x: Int, y: Int, width: Int, depth: Int) -> Obstacle {
   Obstacle { kind, x: x * inch, y: y * inch, width: width * inch, depth: depth * inch }
 }

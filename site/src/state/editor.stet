@@ -1,17 +1,27 @@
 // What the pointer and the arrow keys are doing to the plan.
 import extra/gestures
+import widgets/toasts
 import ../rules/dragging { Edit, Grip }
 import ../rules/geometry { Point }
-import ../rules/plan { Part, Plan }
+import ../rules/placing
+import ../rules/plan { ObstacleKind, Part, Plan }
 import ./job
 import ./viewport
 
 const snap_pixels = 10.0
 
+pub table Tool | label: Str | draws: ObstacleKind? {
+  move         | "Move"     | none
+  beam         | "Beam"     | :beam
+  duct         | "Duct"     | :duct
+  box          | "Box"      | none
+}
+
 // `base` is the plan that the grip's numbers refer to.
 data Hold { grip: Grip, from: Point, base: Plan }
 type Gesture = idle | panning | dragging(Hold)
 
+pub var tool = Tool.move
 var pointers = gestures.Pointers.new()
 var gesture = Gesture.idle
 
@@ -20,10 +30,22 @@ var offered: Grip? = none
 
 pub live is_dragging = @gesture is :dragging(_)
 
+pub fn pick_tool(picked: Tool) {
+  abandon()
+  @tool = picked
+  if picked != :move { job.select(none) }
+}
+
 pub fn offer(grip: Grip) { @offered = grip }
 
 pub fn press(event: PointerEvent) {
-  grip = replace(edit @offered, none)
+  under_pointer = replace(edit @offered, none)
+  grip = if @tool == :move {
+    under_pointer
+  } else {
+    @tool.draws.map(kind => Grip.new_obstacle(kind))
+  }
+
   if event.button != 0 { return }
   @pointers.press(event)
 
@@ -54,14 +76,37 @@ pub fn move(event: PointerEvent) {
 pub fn release(event: PointerEvent) {
   is_tap = @pointers.lift(event)
   if @pointers.count() > 0 { return }
-  match replace(edit @gesture, :idle) {
-    :idle => {}
-    :panning => if is_tap { job.select(none) }
-    :dragging(_) => {
-      job.keep_preview()
-      focus_selection()
-    }
+  ended = replace(edit @gesture, :idle)
+  if ended == :idle { return }
+  if is_tap and @tool != :move { return place(viewport.point_of(event)) }
+  if is_tap and ended == :panning { return job.select(none) }
+  if ended is :dragging(_) {
+    job.keep_preview()
+    @tool = :move
+    focus_selection()
   }
+}
+
+// Puts down what the tool makes.
+pub fn place(at: Point) {
+  reach = max(job.saved.box_size() / 2.0, snap_pixels * viewport.frame.pixel)
+  attempt(match @tool.draws {
+    some(kind) => placing.add_obstacle(job.saved, kind, at)
+    none => placing.add_box(job.saved, at, reach)
+  })
+
+  // One box is no use without a second.
+  if @tool != :box or job.saved.route.nodes.size > 1 { @tool = :move }
+}
+
+pub fn remove_selection() {
+  abandon()
+  apply(placing.remove(job.saved, job.selected else return) else return)
+}
+
+// Escape undoes one thing at a time.
+pub fn back_out() {
+  if @is_dragging { abandon() } else if @tool != :move { @tool = :move } else { job.select(none) }
 }
 
 pub fn interrupt(event: PointerEvent) {
@@ -94,6 +139,16 @@ pub fn nudge(event: KeyEvent) {
 pub fn apply(change: Edit) {
   job.apply(change)
   focus_selection()
+}
+
+pub fn attempt(change: Edit?) {
+  apply(change else return toasts.show("The route has as many bends and boxes as it can hold."))
+}
+
+// Opens another plan. Undo brings back the one that was open.
+pub fn open(plan: Plan) {
+  job.apply(Edit { plan })
+  pick_tool(if plan.route.nodes.size < 2 { :box } else { :move })
 }
 
 pub fn handle_id(part: Part) -> HtmlName {

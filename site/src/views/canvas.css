@@ -1,6 +1,8 @@
 .canvas { position: relative; flex: 1; min-height: 0 }
 svg { position: absolute; inset: 0; width: 100%; height: 100%; touch-action: none; user-select: none }
-svg.dragging { cursor: grabbing }
+svg.placing { cursor: crosshair }
+svg.placing .handle { pointer-events: none }
+svg.dragging:not(.placing), svg.dragging .handle { cursor: grabbing }
 
 .handle { cursor: grab; outline: none }
 .outline { fill: transparent; stroke-width: calc(1.5 * var(--pixel)); stroke-linejoin: round }

@@ -21,6 +21,7 @@ pub view Canvas() {
       viewBox={viewport.frame.view_box()}
       role="group"
       aria-label="Ceiling plan"
+      class.placing={editor.tool != :move}
       class.dragging={editor.is_dragging}
       style.--pixel="{@pixel}px"
       on.pointerdown={editor.press(event)}

@@ -1,7 +1,7 @@
 import icons { Icon }
 import widgets/menus
-import ../rules/dragging { Edit }
 import ../rules/samples { Sample }
+import ../state/editor
 import ../state/job
 
 pub view TopBar() {
@@ -34,10 +34,10 @@ pub view TopBar() {
 view JobMenu() {
   <menus.Menu>
     view label() { "Job" <Icon name={icons.chevron_down}/> }
+    <menus.MenuItem on.click={editor.open(samples.blank(job.saved))}>"New ceiling"</menus.MenuItem>
+    <hr/>
     for sample in Sample.all {
-      <menus.MenuItem on.click={job.apply(Edit { plan: sample.plan() })}>
-        {sample.label}
-      </menus.MenuItem>
+      <menus.MenuItem on.click={editor.open(sample.plan())}>{sample.label}</menus.MenuItem>
     }
   </menus.Menu>
 }
