@@ -28,3 +28,21 @@
 .pipe-8 { --pipe: light-dark(#a3a314, #e2e45c) }
 .pipe-9 { --pipe: light-dark(#17ab8b, #55e3bf) }
 .pipe-10 { --pipe: light-dark(#b08968, #dcb898) }
+
+/* A pipe's number, on a dot of its color. */
+.pipe-dot {
+  display: inline-grid;
+  flex: none;
+  place-items: center;
+  width: 1.45em;
+  height: 1.45em;
+  border-radius: 50%;
+  background: var(--pipe);
+  color: #0b1420;
+  font-size: 0.9em;
+  font-weight: 700;
+  line-height: 1;
+  print-color-adjust: exact;
+}
+
+.full-row { grid-column: 1 / -1; margin: 0 }

@@ -40,3 +40,10 @@ pub fn saved_plan(tab: BrowserTab) -> Plan {
 }
 
 pub fn saved_route(tab: BrowserTab) -> Text { sketch(saved_plan(tab).route) }
+
+pub fn enter(tab: BrowserTab, field: Str, text: Str) {
+  tab.type(field, text)
+  tab.press("enter")
+}
+
+pub fn unfold(tab: BrowserTab, title: Str) { tab.click(css("summary h2", text: title)) }

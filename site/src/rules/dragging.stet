@@ -1,8 +1,8 @@
 // What a drag does to a plan. It's always worked out from the plan as it was when the drag began,
 // so dragging back puts everything back.
 import ./geometry { Point }
-import ./length { from_inches, inch }
-import ./plan { Ceiling, Obstacle, ObstacleKind, Part, Plan, longest_wall }
+import ./length { from_inches }
+import ./plan { Ceiling, Obstacle, ObstacleKind, Part, Plan, longest_wall, thinnest_obstacle }
 import ./route { Route }
 import ./snapping
 import ./steering { corner_at, move_box, slide_leg, splice }
@@ -100,6 +100,6 @@ fn stretch(one: F64, other: F64, kind: ObstacleKind) -> (Int, Int) {
   (start, size) = (from_inches(min(one, other)), from_inches((one - other).abs()))
   (
     start.clamp(0, longest_wall),
-    if size < 2 * inch { kind.thickness } else { min(size, longest_wall) },
+    if size < thinnest_obstacle { kind.thickness } else { min(size, longest_wall) },
   )
 }

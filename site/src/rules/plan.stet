@@ -5,14 +5,19 @@ import ./length { foot, inch, to_inches }
 import ./rack { Rack, fine_to_inches }
 import ./route { Route }
 
+pub const shortest_wall = 6 * foot
 pub const longest_wall = 200 * foot
+pub const thinnest_obstacle = 2 * inch
+pub const shortest_stock = 2 * foot
+pub const longest_stock = 20 * foot
+pub const least_margin = inch / 2
 
-pub type WallLength = Int where 6 * foot <= it <= longest_wall
+pub type WallLength = Int where shortest_wall <= it <= longest_wall
 pub type Position = Int where 0 <= it <= longest_wall
-pub type Thickness = Int where 2 * inch <= it <= longest_wall
+pub type Thickness = Int where thinnest_obstacle <= it <= longest_wall
 
-pub type Stock = Int where 2 * foot <= it <= 20 * foot
-pub type Margin = Int where inch / 2 <= it <= foot
+pub type Stock = Int where shortest_stock <= it <= longest_stock
+pub type Margin = Int where least_margin <= it <= foot
 pub type BendLimit = Int where 0 <= it <= 1080, "Enter a whole number of degrees, from 0 to 1080."
 
 pub data Ceiling { width: WallLength = 30 * foot, depth: WallLength = 18 * foot }

@@ -10,9 +10,11 @@ pub type Fine = Int
 const sixteenth = 625
 
 pub const most_pipes = 10
+pub const narrowest_gap = inch / 4
+pub const widest_radius = 5 * foot
 
-pub type Gap = Int where 4 <= it <= foot
-pub type Radius = Int where 2 * inch <= it <= 5 * foot
+pub type Gap = Int where narrowest_gap <= it <= foot
+pub type Radius = Int where 4 * inch <= it <= widest_radius
 
 pub fn fine_to_inches(distance: Fine) -> F64 { F64(distance) / 10_000.0 }
 
@@ -34,12 +36,33 @@ pub data Conduit { key id: Int, size: TradeSize }
 
 // The pipes are listed from left to right, for someone who's walking the route on the plan.
 pub data Rack { pipes: List<Conduit>, gap: Gap = 2 * inch, shoes: Map<TradeSize, Radius> = Map() }
-  where 1 <= pipes.size <= most_pipes
+  where 1 <= pipes.size <= most_pipes and have_own_ids(pipes)
 
 pub Rack is Json
 
+fn have_own_ids(pipes: [Conduit]) -> Bool {
+  pipes.all(pipe => pipes.count(other => other.id == pipe.id) == 1)
+}
+
 pub fn Rack.of(sizes: [TradeSize]) -> Rack {
   Rack { pipes: List.filled_by(sizes.size, i => Conduit { id: i, size: sizes[i] }) }
+}
+
+// Adds a pipe on the right, of the same size as its neighbor, unless the group is full.
+pub fn Rack.add_pipe(edit self) {
+  if @pipes.size == most_pipes { return }
+  var id = 0
+  while @pipes.any(pipe => pipe.id == id) { id += 1 }
+  @pipes.push(Conduit { id, size: @pipes[@pipes.size - 1].size })
+}
+
+// The last pipe stays.
+pub fn Rack.remove_pipe(edit self, id: Int) {
+  if @pipes.size > 1 { @pipes = @pipes.filter(pipe => pipe.id != id) }
+}
+
+pub fn Rack.resize_pipe(edit self, id: Int, size: TradeSize) {
+  @pipes = @pipes.map(pipe => if pipe.id == id { Conduit { id, size } } else { pipe })
 }
 
 // The radius that the crew's bender gives a pipe of this size.

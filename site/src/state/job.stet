@@ -39,6 +39,13 @@ pub fn apply(change: Edit) {
   @store.set(change.plan)
 }
 
+// Changes a setting, and keeps the selection.
+pub fn adjust(change: fn(edit Plan)) {
+  var next = copy @store.value
+  change(edit next)
+  apply(Edit { plan: next, part: @chosen })
+}
+
 pub fn preview(change: Edit) { @draft = change }
 pub fn discard_preview() { @draft = none }
 

@@ -1,6 +1,8 @@
 // The screen on which the plan is drawn.
 import ./canvas { Canvas }
+import ./pipes { Pipes }
 import ./runs { Runs }
+import ./settings { CrewRules, JobDetails }
 import ./toolbar { Toolbar }
 
 pub view Workspace() {
@@ -9,6 +11,11 @@ pub view Workspace() {
       <Toolbar/>
       <Canvas/>
     </div>
-    <aside><Runs/></aside>
+    <aside>
+      <Runs/>
+      <Pipes/>
+      <CrewRules/>
+      <JobDetails/>
+    </aside>
   </div>
 }
