@@ -16,3 +16,4 @@ h3 { font-size: 0.93rem }
 
 .flag { display: grid; grid-template-columns: auto 1fr; gap: 4px 8px; margin-top: 2px; font-size: 0.9rem }
 .flag > :global(svg) { margin-top: 2px; color: var(--destructive) }
+.flag button { grid-column: 2; justify-self: start }

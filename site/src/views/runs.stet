@@ -1,7 +1,12 @@
 // Each run's total bend against the crew's limit, and its flags.
 import icons { Icon }
+import widgets/toasts
+import ../rules/dragging { Edit }
+import ../rules/fixes
+import ../rules/flags { Flag }
 import ../rules/layout { RunLayout }
 import ../rules/length { angle_text, feet_text }
+import ../state/editor
 import ../state/job
 import ./wording
 
@@ -36,10 +41,38 @@ view RunCard(laid: RunLayout) {
     </div>
     <Gauge laid={laid} limit={@limit}/>
     if laid.has_marks() { <p class="facts">{facts(laid)}</p> }
-    if laid.is_over_limit { <Warning text={wording.over_limit(laid, job.plan)}/> }
-    for i, flag in laid.flags key i { <Warning text={wording.describe(flag, job.plan)}/> }
+    if laid.is_over_limit {
+      <Warning text={wording.over_limit(laid, job.plan)}>
+        <button class="small" on.click={add_box(laid)}>"Add a box for me"</button>
+      </Warning>
+    }
+    for i, flag in laid.flags key i {
+      <Warning text={wording.describe(flag, job.plan)}>
+        if flag.problem is :hits(obstacle) {
+          <button class="small" on.click={steer_around(flag, obstacle)}>
+            "Steer around {job.plan.obstacle_name(obstacle)}"
+          </button>
+        }
+      </Warning>
+    }
   </article>
 }
+
+fn add_box(laid: RunLayout) {
+  apply_fix(
+    fixes.relieve(job.plan, laid),
+    "No box would help without causing another flag. Try moving the route.",
+  )
+}
+
+fn steer_around(flag: Flag, obstacle: Int) {
+  apply_fix(
+    fixes.steer_around(job.plan, flag.part, obstacle),
+    "No simple way round was found. Try dragging the route.",
+  )
+}
+
+fn apply_fix(fix: Edit?, otherwise: Str) { editor.apply(fix else return toasts.show(otherwise)) }
 
 fn facts(laid: RunLayout) -> Text {
   longest = laid.pipes.map(cut => cut.pipe.length).max() else 0
@@ -60,9 +93,10 @@ view Gauge(laid: RunLayout, limit: Int) {
   </div>
 }
 
-view Warning(text: Text) {
+view Warning(text: Text, children: view()) {
   <div class="flag">
     <Icon name={icons.triangle_alert}/>
     <p>{text}</p>
+    children()
   </div>
 }

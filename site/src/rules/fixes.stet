@@ -1,0 +1,115 @@
+// One-click answers to flags. Each proposes many changes, lays them all out, and takes the best of
+// those that make nothing else worse. It returns none if there's no such change.
+import ./dragging { Edit }
+import ./flags { Problem, clearance }
+import ./layout { RunLayout, lay_out }
+import ./placing { box_for_corner, box_on_leg }
+import ./plan { Part, Plan }
+import ./rack { fine_to_inches }
+import ./route { Route }
+import ./steering { advance, corner_at, sidestep_angles, slide_leg, splice, widest_setback }
+
+// The inches that a fix leaves beyond the least clearance.
+const elbow_room = 2.0
+
+// How good a plan is. `excess` is the bend that's over the limit, in all of its runs together.
+data Score {
+  problems: List<Problem>,
+  shapeless_runs: Int,
+  excess: Int,
+  bend_count: Int,
+  worst_run: Int,
+}
+
+fn score(plan: Plan) -> Score {
+  runs = lay_out(plan)
+  Score {
+    problems: runs.flat_map(laid => laid.flags.map(flag => flag.problem)),
+    shapeless_runs: runs.count(laid => laid.pipes.is_empty()),
+    excess: runs.sum(laid => max(0, laid.total_bend - plan.crew.bend_limit * 10)),
+    bend_count: runs.sum(laid => laid.track.curves.size),
+    worst_run: runs.map(laid => laid.total_bend).max() else 0,
+  }
+}
+
+fn Score.count(self, problem: Problem) -> Int { @problems.count(it => it == problem) }
+
+// A run that loses its shape hides its clashes, which mustn't pass for mending them.
+fn Score.is_no_worse_than(self, before: Score) -> Bool {
+  @shapeless_runs <= before.shapeless_runs and @problems.all(it => @count(it) <= before.count(it))
+}
+
+// The proposals that help, in the order they were made.
+fn sift(plan: Plan, proposals: [Edit], helps: fn(Score, Score) -> Bool) -> List<(Edit, Score)> {
+  before = score(plan)
+  scored = proposals.map(change => (change, score(change.plan)))
+  scored.filter(((_, after)) => after.is_no_worse_than(before) and helps(before, after))
+}
+
+// Takes the route round the obstacle that it hits, by sliding a leg or by adding a saddle.
+pub fn steer_around(plan: Plan, part: Part, obstacle: Int) -> Edit? {
+  legs: List<Int> = match part {
+    :leg(leg) => [leg]
+    :node(node) if plan.route.nodes[node].kind == :corner => [node - 1, node]
+    else => []
+  }
+
+  routes = legs.flat_map(leg => detours(plan, leg, obstacle))
+  good = sift(plan, routes.map(route => Edit { plan: Plan { ..plan, route } }), (before, after) => {
+    after.count(:hits(obstacle)) < before.count(:hits(obstacle))
+  })
+
+  // Of those that are equally good, the first has the shortest sidestep and the handiest angle.
+  good.min_by(((_, after)) => (after.excess, after.bend_count)).map(it => it.0)
+}
+
+fn detours(plan: Plan, leg: Int, obstacle: Int) -> List<Route> {
+  line = plan.route.leg(leg)
+  shape = plan.obstacles[obstacle].outline(room: clearance + elbow_room)
+  (start, end) = shape.extent(line.direction)
+  (left, right) = shape.extent(line.direction.right())
+  (along, across) = (line.origin.dot(line.direction), line.origin.dot(line.direction.right()))
+  reach = fine_to_inches(plan.rack.width()) / 2.0
+  (past_left, past_right) = ((left - across - reach).floor(), (right - across + reach).ceil())
+  sides: List<F64> = if -past_left < past_right {
+    [past_left, past_right]
+  } else {
+    [past_right, past_left]
+  }
+
+  // A curve that only clips the obstacle may be cleared by a short slide.
+  slides = sides + [-3.0, 3.0, -6.0, 6.0, -12.0, 12.0]
+  sides.flat_map(distance => saddles(plan, leg, start - along, end - along, distance))
+    + slides.filter_map(distance => slide_leg(plan, leg, distance))
+}
+
+// A saddle steps over by `distance`, runs straight from `from` to `to` along the leg, and steps
+// back.
+fn saddles(plan: Plan, leg: Int, from: F64, to: F64, distance: F64) -> List<Route> {
+  line = plan.route.leg(leg)
+  sidestep_angles.filter_map(degrees => {
+    (setback, slope) = (widest_setback(plan.rack.lanes(), degrees), advance(distance, degrees))
+    (first, last) = (from - setback, to + setback)
+    corners = [
+      line.at(first - slope),
+      line.at(first, distance),
+      line.at(last, distance),
+      line.at(last + slope),
+    ]
+    splice(plan.route, leg + 1, leg + 1, corners.map(corner_at))
+  })
+}
+
+// Adds a box to a run, where it takes the most off the excess and divides the bends most evenly.
+pub fn relieve(plan: Plan, laid: RunLayout) -> Edit? {
+  var proposals = laid.track.curves.filter_map(curve => box_for_corner(plan, curve.node))
+  for share in [0.5, 0.3, 0.7, 0.15, 0.85] {
+    for leg in laid.run.from..laid.run.to {
+      along = (plan.route.leg_length(leg) * share).round()
+      proposals.push(box_on_leg(plan, leg, along) else continue)
+    }
+  }
+
+  good = sift(plan, proposals, (before, after) => after.excess < before.excess)
+  good.min_by(((_, after)) => (after.excess, after.worst_run)).map(it => it.0)
+}

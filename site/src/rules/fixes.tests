@@ -1,0 +1,52 @@
+import ./plans { obstacle, plan_of, sketch, straight }
+import ./route { Node }
+import ./samples { Sample }
+
+fn steered(plan: Plan) -> Plan? {
+  flag = lay_out(plan)[0].flags[0]
+  :hits(index) = flag.problem else panic("the first flag isn't a clash")
+  steer_around(plan, flag.part, index)?.plan
+}
+
+// The duct is grown by 3", and the pipe's center passes 0.35" outside that, rounded up to the inch.
+test "a straight run gets a 30° saddle, on the nearer side" {
+  plan = Plan { ..straight(), obstacles: [obstacle(:duct, 110, 60, 20, 45)] }
+  expect sketch(steered(plan)?.route)
+    == "[20 100] (90.3 100) (105.9 109) (134.1 109) (149.7 100) [220 100]"
+}
+
+test "a leg between corners is slid, which takes no more bends" {
+  var plan = plan_of([
+    Node.box(10.0, 10.0), Node.corner(80.0, 10.0), Node.corner(80.0, 150.0), Node.box(200.0, 150.0),
+  ])
+  plan.obstacles = [obstacle(:beam, 70, 50, 30, 40)]
+  expect sketch(steered(plan)?.route) == "[10 10] (66 10) (66 150) [200 150]"
+}
+
+test "a way round one obstacle doesn't go through another" {
+  plan = Plan {
+    ..straight(),
+    obstacles: [obstacle(:duct, 110, 80, 20, 25), obstacle(:beam, 60, 106, 120, 110)],
+  }
+
+  fixed = steered(plan) else panic("there's a way on the other side")
+  expect lay_out(fixed)[0].flags.is_empty() and fixed.route.nodes[2].at.y < 80.0
+}
+
+test "there's no way round a beam that goes from wall to wall, or one that's on a box" {
+  expect steered(Plan { ..straight(), obstacles: [obstacle(:beam, 110, 0, 10, 216)] }) is none
+  expect steered(Plan { ..straight(), obstacles: [obstacle(:beam, 10, 90, 10, 20)] }) is none
+}
+
+test "a box goes where it divides the bends evenly" {
+  plan = Sample.plant_room.plan()
+  fixed = relieve(plan, lay_out(plan)[0]) else panic("there's room for a box")
+  expect lay_out(fixed.plan).map(laid => (laid.total_bend, laid.flag_count()))
+    == [(1800, 0), (1800, 0)]
+}
+
+test "no box is offered if it can't lessen the excess" {
+  var plan = plan_of([Node.box(10.0, 10.0), Node.corner(80.0, 10.0), Node.box(150.0, 80.0)])
+  plan.crew.bend_limit = 30
+  expect relieve(plan, lay_out(plan)[0]) is none
+}

@@ -1,0 +1,31 @@
+import test_tabs { css, open_tab }
+import ../driving { choose, flags_on, open_with }
+import ../rules/plan { Plan }
+import ../rules/plans { obstacle, straight }
+
+with test_tabs
+
+test "the corridor's clashes are mended by their buttons" {
+  tab = open_tab("/")
+  choose(tab, "Corridor, with ducts in the way")
+  tab.click("Steer around Duct 1")
+  expect tab.texts(css(".total")) == ["120° of 360°"]
+
+  // The second takes only two more bends, since the first saddle's way back can carry on across.
+  tab.click("Steer around Duct 2")
+  expect tab.is_visible("Ready to bend") and tab.texts(css(".total")) == ["180° of 360°"]
+}
+
+test "so is the plant room's excess" {
+  tab = open_tab("/")
+  choose(tab, "Plant room, with too many bends")
+  tab.click("Add a box for me")
+  expect tab.texts(css(".total")) == ["180° of 360°", "180° of 360°"] and flags_on(tab).is_empty()
+}
+
+test "when there's no way round, the page says so and changes nothing" {
+  tab = open_with(Plan { ..straight(), obstacles: [obstacle(:beam, 110, 0, 10, 216)] })
+  tab.click("Steer around Beam 1")
+  expect tab.is_visible("No simple way round was found. Try dragging the route.")
+  expect tab.is_disabled("Undo")
+}
