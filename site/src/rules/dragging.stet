@@ -36,21 +36,34 @@ pub fn drag(plan: Plan, grip: Grip, from: Point, pointer: Point, reach: F64) -> 
   }
 }
 
-// An arrow key or a typed position moves a part just as a drag does, with no snapping.
+// An arrow key moves a part just as a drag does. A node isn't rounded to the inch, since that would
+// tilt a leg that ends between two inches.
 pub fn nudge(plan: Plan, part: Part, by: Point) -> Edit? {
   from = plan.middle_of(part)
+  if part is :node(node) {
+    return move_node(plan, node, plan.ceiling.nearest(from + by))
+  }
+
   drag(plan, :whole(part), from, from + by, 0.0)
 }
 
 fn drag_node(plan: Plan, node: Int, point: Point, reach: F64) -> Edit? {
   inside = plan.ceiling.nearest(point)
-  if plan.route.nodes[node].kind == :box {
-    to = snapping.box_place(plan.route, node, inside, reach)
-    return at_node(plan, try move_box(plan, node, to), to)
+  to = match plan.route.nodes[node].kind {
+    :box => snapping.box_place(plan.route, node, inside, reach)
+    :corner => snapping.corner_place(plan.route, node, inside, reach)
   }
 
-  to = snapping.corner_place(plan.route, node, inside, reach)
-  at_node(plan, try splice(plan.route, node, node + 1, [corner_at(to)]), to)
+  move_node(plan, node, to)
+}
+
+pub fn move_node(plan: Plan, node: Int, to: Point) -> Edit? {
+  route = match plan.route.nodes[node].kind {
+    :box => move_box(plan, node, to)
+    :corner => splice(plan.route, node, node + 1, [corner_at(to)])
+  }
+
+  at_node(plan, try route, to)
 }
 
 // A change can add and remove nodes, so the one that was moved is found again by where it is.

@@ -7,10 +7,14 @@ svg.dragging:not(.placing), svg.dragging .handle { cursor: grabbing }
 .handle { cursor: grab; outline: none }
 .outline { fill: transparent; stroke-width: calc(1.5 * var(--pixel)); stroke-linejoin: round }
 .handle:hover .outline { fill: #ffffff12 }
-.handle[aria-pressed="true"] .outline { fill: #ffb4541c; stroke: var(--plan-handle) }
+.handle[aria-pressed="true"] .outline {
+  fill: #ffffff14;
+  stroke: #fff;
+  stroke-dasharray: calc(4 * var(--pixel)) calc(3 * var(--pixel));
+}
 
 .reach { fill: transparent }
-.knob { fill: var(--plan-ground); stroke: #fff; stroke-width: calc(2 * var(--pixel)) }
+.knob { fill: #fff; stroke: var(--plan-ground); stroke-width: calc(1.5 * var(--pixel)) }
 .handle:hover .reach { fill: #ffffff30 }
 .handle[aria-pressed="true"] .reach { fill: #ffb45455 }
 .handle[aria-pressed="true"] .knob { fill: var(--plan-handle) }

@@ -102,7 +102,7 @@ view Outline(shape: Quad) {
 
 view Knob(at: Point) {
   <circle class="reach" cx={at.x} cy={at.y} r={14.0 * @pixel}/>
-  <circle class="knob" cx={at.x} cy={at.y} r={5.0 * @pixel}/>
+  <circle class="knob" cx={at.x} cy={at.y} r={4.5 * @pixel}/>
 }
 
 // A handle that only the selected part has.

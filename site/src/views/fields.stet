@@ -6,7 +6,7 @@ import ../rules/length { Sixteenths, feet_text, parse }
 pub view LengthField(
   label: Str,
   current: Sixteenths,
-  least: Sixteenths,
+  least: Sixteenths = 0,
   most: Sixteenths,
   on.enter: Sixteenths,
 ) {

@@ -9,7 +9,7 @@ header {
 }
 
 h1 { display: flex; align-items: center; gap: 10px; margin: 0; font-size: 1.1rem; white-space: nowrap }
-.logo { flex: none; width: 30px }
+.logo { flex: none; width: 30px; background: none }
 .logo rect { fill: #11263f }
 .logo path { fill: none; stroke: var(--pipe); stroke-width: 2.6 }
 .actions { grid-column: 3; display: flex; justify-content: end; gap: 4px }

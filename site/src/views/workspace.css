@@ -1,5 +1,15 @@
 .workspace { display: grid; grid-template-columns: minmax(0, 1fr) 340px }
 .board { display: flex; flex-direction: column; min-height: 0; background: var(--plan-ground); color: var(--plan-ink) }
+
+/* The dock's height is fixed, so that the plan doesn't shift under the pointer when it's pressed. */
+.dock {
+  display: grid;
+  grid-template-columns: 350px minmax(0, 1fr);
+  height: 150px;
+  border-top: 1px solid var(--plan-grid);
+  background: var(--plan-ceiling);
+}
+
 aside { overflow-y: auto; border-left: 1px solid var(--border) }
 
 @media screen and (min-width: 901px) {
@@ -8,5 +18,6 @@ aside { overflow-y: auto; border-left: 1px solid var(--border) }
 
 @media (max-width: 900px) {
   .workspace { grid-template-columns: minmax(0, 1fr) }
+  .dock { grid-template-columns: minmax(0, 1fr); height: auto }
   aside { border-left: 0 }
 }

@@ -1,5 +1,6 @@
 // The screen on which the plan is drawn.
 import ./canvas { Canvas }
+import ./inspector { Inspector }
 import ./pipes { Pipes }
 import ./runs { Runs }
 import ./settings { CrewRules, JobDetails }
@@ -10,6 +11,7 @@ pub view Workspace() {
     <div class="board dark">
       <Toolbar/>
       <Canvas/>
+      <div class="dock"><Inspector/></div>
     </div>
     <aside>
       <Runs/>

@@ -1,0 +1,11 @@
+section { display: grid; align-content: start; gap: 7px; padding: 12px 16px }
+header { display: flex; align-items: center; gap: 6px }
+h2 { flex: 1; margin: 0; font-size: 1rem; line-height: 28px }
+p { margin: 0; color: var(--plan-faint); font-size: 0.9rem }
+.measure { color: var(--plan-ink) }
+
+.fields { display: grid; grid-auto-columns: 1fr; grid-auto-flow: column; gap: 6px }
+.fields :global(label) { gap: 2px; color: var(--plan-faint); font-size: 0.84rem }
+.fields :global(input) { padding-inline: 7px; background: var(--plan-ground); color: var(--plan-ink) }
+button { background: #ffffff1a }
+button:hover { background: #ffffff2e }

@@ -1,0 +1,134 @@
+// What's selected, with its exact measurements.
+import icons { Icon }
+import ../rules/dragging
+import ../rules/geometry { Point }
+import ../rules/length { angle_text, feet_text, from_inches, inches_text, to_inches }
+import ../rules/placing
+import ../rules/plan { Obstacle, Part, longest_wall, thinnest_obstacle }
+import ../rules/rack { fine_to_inches, turning_radius }
+import ../rules/track { side_of }
+import ../state/editor
+import ../state/job
+import ./fields { LengthField }
+import ./wording
+
+pub view Inspector() {
+  <section aria-label="Selection">
+    if job.selected is some(part) {
+      <Selected key={part} part={part}/>
+    } else {
+      <h2>"Nothing selected"</h2>
+      <p>
+        "Click anything on the plan to measure it. The arrow keys move it an inch, or a foot with Shift."
+      </p>
+    }
+  </section>
+}
+
+view Selected(part: Part) {
+  live name = wording.name_of(part, job.plan)
+
+  <header>
+    <h2>{@name}</h2>
+    match part {
+      :leg(leg) => <button class="small" on.click={add_box_to(leg)}>"Add a box here"</button>
+      :node(node) if job.plan.route.nodes[node].kind == :corner => {
+        <button class="small" on.click={editor.attempt(placing.box_for_corner(job.saved, node))}>
+          "Make it a box"
+        </button>
+      }
+      else => {}
+    }
+    if part is not :leg(_) {
+      <button class="small" aria-label="Remove {@name}" on.click={editor.remove_selection()}>
+        <Icon name={icons.trash}/>"Remove"
+      </button>
+    }
+  </header>
+  match part {
+    :obstacle(index) => <ObstacleFields index={index}/>
+    :node(node) => <NodeFields node={node}/>
+    :leg(leg) => {
+      <p class="measure">
+        "{feet_text(from_inches(job.plan.route.leg_length(leg)))} from point to point"
+      </p>
+      <p>"Drag it sideways to slide it, or drag its + to pull out a new bend."</p>
+    }
+  }
+}
+
+fn add_box_to(leg: Int) {
+  editor.attempt(
+    placing.box_on_leg(job.saved, leg, (job.saved.route.leg_length(leg) / 2.0).round())
+  )
+}
+
+view ObstacleFields(index: Int) {
+  live obstacle = job.plan.obstacles[index]
+
+  fn set(changed: Obstacle) { job.apply(dragging.with_obstacle(job.saved, index, changed)) }
+
+  <div class="fields">
+    <LengthField
+      label="From left"
+      current={@obstacle.x}
+      most={job.plan.ceiling.width}
+      on.enter={set(Obstacle { ..@obstacle, x: value })}
+    />
+    <LengthField
+      label="From top"
+      current={@obstacle.y}
+      most={job.plan.ceiling.depth}
+      on.enter={set(Obstacle { ..@obstacle, y: value })}
+    />
+    <LengthField
+      label="Width"
+      current={@obstacle.width}
+      least={thinnest_obstacle}
+      most={longest_wall}
+      on.enter={set(Obstacle { ..@obstacle, width: value })}
+    />
+    <LengthField
+      label="Depth"
+      current={@obstacle.depth}
+      least={thinnest_obstacle}
+      most={longest_wall}
+      on.enter={set(Obstacle { ..@obstacle, depth: value })}
+    />
+  </div>
+}
+
+view NodeFields(node: Int) {
+  live at = job.plan.route.nodes[node].at
+
+  fn move_to(to: Point) {
+    job.apply(dragging.move_node(job.saved, node, to) else return)
+  }
+
+  <div class="fields">
+    <LengthField
+      label="From left"
+      current={from_inches(@at.x)}
+      most={job.plan.ceiling.width}
+      on.enter={move_to(Point { ..@at, x: to_inches(value) })}
+    />
+    <LengthField
+      label="From top"
+      current={from_inches(@at.y)}
+      most={job.plan.ceiling.depth}
+      on.enter={move_to(Point { ..@at, y: to_inches(value) })}
+    />
+  </div>
+  <p class="measure">{describe_node(node)}</p>
+}
+
+fn describe_node(node: Int) -> Text {
+  if job.plan.route.nodes[node].kind == :box {
+    return "{inches_text(from_inches(job.plan.box_size()))} square, measured to its center"
+  }
+
+  (lanes, side) = (job.plan.rack.lanes(), side_of(job.plan.route.exact_turn(node)))
+  inside = if side == :left { lanes[0] } else { lanes[lanes.size - 1] }
+  radius = from_inches(fine_to_inches(inside.radius(turning_radius(lanes, side), side)))
+  "{angle_text(job.plan.route.turn(node))} {side.name}, with a radius of {inches_text(radius)} on the inside pipe"
+}

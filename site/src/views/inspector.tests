@@ -1,0 +1,61 @@
+import test_tabs { css }
+import ../driving { click_at, enter, open_with, saved_plan, saved_route }
+import ../rules/plan { Plan }
+import ../rules/plans { elbow, obstacle, straight }
+
+with test_tabs
+
+fn two_ducts() -> Plan {
+  Plan {
+    ..straight(),
+    obstacles: [obstacle(:duct, 10, 20, 30, 40), obstacle(:duct, 200, 20, 30, 40)],
+  }
+}
+
+test "an obstacle's place and size can be typed" {
+  tab = open_with(two_ducts())
+  tab.focus("Duct 1")
+  expect ["From left", "From top", "Width", "Depth"].map(it => tab.value(it))
+    == [`10"`, `1' 8"`, `2' 6"`, `3' 4"`]
+  for (field, text) in [("From left", "5'"), ("From top", "3"), ("Width", "1' 2"), ("Depth", "7")] {
+    enter(tab, field, text)
+  }
+
+  expect saved_plan(tab).obstacles[0] == obstacle(:duct, 60, 3, 14, 7)
+}
+
+test "a half-finished entry goes to the part that it was typed for" {
+  tab = open_with(two_ducts())
+  tab.focus("Duct 1")
+  tab.type("Width", "50")
+  click_at(tab, 210, 30)
+  expect saved_plan(tab).obstacles.map(it => it.width / 16) == [50, 30]
+  expect tab.value("Width") == `2' 6"` and tab.is_visible("Remove Duct 2")
+}
+
+test "a box can be placed to a fraction of an inch, and its corner follows" {
+  tab = open_with(elbow())
+  tab.focus("Box B")
+  expect tab.texts(css(".measure")) == [`8" square, measured to its center`]
+  enter(tab, "From left", `12' 6 1/2"`)
+  expect saved_route(tab) == "[20 20] (150.5 20) [150.5 100]"
+}
+
+// The large pipe on the outside sets the radius, which leaves 8.897" for the small one.
+test "a bend shows its angle and radius, and can become a box" {
+  tab = open_with(elbow(sizes: [:three, :half]))
+  tab.focus("Bend 1")
+  expect tab.texts(css(".measure")) == [`90° right, with a radius of 8 7/8" on the inside pipe`]
+  tab.click("Make it a box")
+  tab.focus("Box C")
+  tab.click("Remove Box C")
+  expect saved_route(tab) == "[20 20] [120 20]" and tab.is_visible("Nothing selected")
+}
+
+test "a leg shows its length, and can take a box" {
+  tab = open_with(elbow())
+  tab.focus("Leg 2")
+  expect tab.texts(css(".measure")) == [`6' 8" from point to point`]
+  tab.click("Add a box here")
+  expect saved_route(tab) == "[20 20] (120 20) [120 60] [120 100]"
+}
