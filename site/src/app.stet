@@ -1,13 +1,23 @@
+import widgets/tabs
 import widgets/toasts
 import widgets/tooltips
 import ./state/commands
+import ./state/screens
+import ./views/sheets { Sheets }
 import ./views/top_bar { TopBar }
 import ./views/workspace { Workspace }
 
 view Page() {
   <div on.keydown={commands.press(event)}>
     <TopBar/>
-    <main><Workspace/></main>
+    <main>
+      <tabs.Panel id="screens" class="screen">
+        match screens.current {
+          :plan => <Workspace/>
+          :sheets => <Sheets/>
+        }
+      </tabs.Panel>
+    </main>
     <toasts.ToastList/>
     <tooltips.Tooltips/>
   </div>

@@ -1,5 +1,6 @@
 // Bends real pipe, in effect. It's given only what a bend sheet prints and the bender's radius, and
 // the result is held up against the plan.
+import ./bending { Shot }
 import ./geometry { Line, Point, heading }
 import ./layout { lay_out }
 import ./length { to_inches }
@@ -28,17 +29,26 @@ fn Job.plan(self) -> Plan {
   plan
 }
 
+// The sign is 1 for a bend to the right. After the first bend, it goes by the rolls.
+fn signed_marks(piece: Piece) -> List<(Shot, F64)> {
+  var marks = List<(Shot, F64)>(), is_right = true
+  for i, step in piece.steps() {
+    is_right = if i == 0 { step.side == :right } else { is_right != step.is_rolled }
+    expect is_right == (step.side == :right)
+    for mark in step.marks {
+      marks.push((mark, if is_right { 1.0 } else { -1.0 }))
+    }
+  }
+
+  marks
+}
+
 // Returns points along the pipe, which are close together in its curves.
 fn bend_by_the_marks(start: Line, pieces: [Piece], shoe: F64) -> List<Point> {
   var points: List<Point> = [start.origin], at = start.origin, direction = start.direction
   for piece in pieces {
-    var used = 0.0, sign = 0.0
-    for i, mark in piece.marks() {
-      if i == 0 {
-        sign = if mark.side == :right { 1.0 } else { -1.0 }
-      }
-
-      if mark.is_rolled { sign = -sign }
+    var used = 0.0
+    for (mark, sign) in signed_marks(piece) {
       at = at + direction * (to_inches(mark.at) - used)
 
       // Where shots follow each other directly, rounding can put a mark just inside the last curve.

@@ -1,5 +1,5 @@
 // The pieces that a pipe is cut into, and the pencil marks on each.
-import ./bending { Bend, Pipe }
+import ./bending { Bend, Pipe, Shot }
 import ./cutting { cut }
 import ./length { Sixteenths, Tenths }
 import ./plan { Crew }
@@ -52,18 +52,15 @@ fn piece_between(pipe: Pipe, from: Sixteenths, to: Sixteenths) -> Piece {
   Piece { from, to, bends: pipe.bends.filter(bend => from <= bend.span.from < to) }
 }
 
-// `at` is measured from the start of the piece. The piece is rolled over, half a turn, before a
-// mark that bends the other way from the one before it.
-pub data Mark { at: Sixteenths, angle: Tenths, side: Side, is_rolled: Bool }
+// One bend, as it's printed. Its marks are measured from the start of the piece. The piece is
+// rolled over, half a turn, before a bend that goes the other way from the one before it.
+pub data Step { angle: Tenths, side: Side, is_rolled: Bool, marks: List<Shot> }
 
-pub fn Piece.marks(self) -> List<Mark> {
-  var marks = List<Mark>()
-  for bend in @bends {
-    for shot in bend.shots {
-      is_rolled = marks.last() is some(last) and last.side != bend.side
-      marks.push(Mark { at: shot.at - @from, angle: shot.angle, side: bend.side, is_rolled })
-    }
-  }
-
-  marks
+pub fn Piece.steps(self) -> List<Step> {
+  List.filled_by(@bends.size, i => Step {
+    angle: @bends[i].angle,
+    side: @bends[i].side,
+    is_rolled: i > 0 and @bends[i].side != @bends[i - 1].side,
+    marks: @bends[i].shots.map(shot => Shot { ..shot, at: shot.at - @from }),
+  })
 }

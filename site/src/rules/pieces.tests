@@ -17,13 +17,27 @@ fn staircase() -> Pipe {
 test "marks are measured from the start of their own piece" {
   [first, second] = cut_up(staircase(), Crew {}) else panic("it takes two pieces")
   expect (first.length(), second.length()) == (120 * inch, 72 * inch + 9)
-  expect first.marks() == [Mark { at: 100 * inch, angle: 900, side: :right, is_rolled: false }]
-  expect second.marks() == [Mark { at: 6 * inch + 5, angle: 900, side: :left, is_rolled: false }]
+  expect first.steps() == [
+    Step {
+      angle: 900,
+      side: :right,
+      is_rolled: false,
+      marks: [Shot { at: 100 * inch, angle: 900 }],
+    },
+  ]
+  expect second.steps() == [
+    Step {
+      angle: 900,
+      side: :left,
+      is_rolled: false,
+      marks: [Shot { at: 6 * inch + 5, angle: 900 }],
+    },
+  ]
 }
 
 test "a piece is rolled over between a right bend and a left one" {
   [piece] = cut_up(staircase(), Crew { stock: 240 * inch }) else panic("it takes one piece")
-  expect piece.marks().map(mark => mark.is_rolled) == [false, true]
+  expect piece.steps().map(step => step.is_rolled) == [false, true]
 }
 
 test "there are no pieces if the bends and their margins are longer than the stock" {

@@ -2,6 +2,7 @@
 import widgets/shortcuts { Command }
 import ./editor { Tool }
 import ./job
+import ./screens
 
 pub type Shortcut = pick(Tool) | remove | back_out | undo | redo
 
@@ -25,6 +26,8 @@ const other_spellings: List<Command<Shortcut>> = [
 var listener = shortcuts.Listener()
 
 pub fn press(event: KeyEvent) {
+  // Nothing should change the plan while it's out of sight.
+  if screens.current != :plan { return }
   shortcut = @listener.press(event, all + other_spellings) else return
   match shortcut {
     :pick(tool) => editor.pick_tool(tool)

@@ -1,6 +1,7 @@
 // The text of the SVG paths that the plan is drawn with.
-import ../rules/geometry { Point }
+import ../rules/geometry { Line, Point }
 import ../rules/layout { CutPipe }
+import ../rules/pieces { Piece }
 import ../rules/rack { fine_to_inches }
 import ../rules/track { Track }
 
@@ -44,4 +45,23 @@ pub fn marks(track: Track, cut: CutPipe) -> Text {
   }
 
   path
+}
+
+// Points along a piece once it's bent, with its start at the origin and pointing to the right.
+pub fn bent_shape(track: Track, cut: CutPipe, piece: Piece) -> List<Point> {
+  in_bends = piece.bends.flat_map(bend => {
+    List.filled_by(9, i => bend.span.from + (bend.span.to - bend.span.from) * i / 8)
+  })
+
+  points = ([piece.from] + in_bends + [piece.to]).map(at => cut.pipe.point_at(track, at))
+  start = Line.through(points[0], points[1])
+  points.map(point => Point { x: start.along(point), y: start.across(point) })
+}
+
+// A viewBox that holds all of the points, with a little room round them.
+pub fn box_round(points: [Point]) -> Text {
+  (xs, ys) = (points.map(point => point.x), points.map(point => point.y))
+  (left, top) = (xs.min() else 0.0, ys.min() else 0.0)
+  (width, height) = ((xs.max() else 0.0) - left, (ys.max() else 0.0) - top)
+  "{left - 6.0} {top - 6.0} {width + 12.0} {height + 12.0}"
 }

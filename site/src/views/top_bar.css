@@ -13,3 +13,15 @@ h1 { display: flex; align-items: center; gap: 10px; margin: 0; font-size: 1.1rem
 .logo rect { fill: #11263f }
 .logo path { fill: none; stroke: var(--pipe); stroke-width: 2.6 }
 .actions { grid-column: 3; display: flex; justify-content: end; gap: 4px }
+.screens { align-self: stretch; margin: 0; border: 0; box-shadow: none }
+
+@media (max-width: 700px) {
+  header { grid-template-columns: 1fr auto; gap: 0 4px; padding: 8px 12px 0 }
+  h1 { font-size: 0.95rem; white-space: normal; line-height: 1.1 }
+  .actions { grid-area: 1 / 2 }
+  .screens { grid-area: 2 / 1 / 3 / 3 }
+}
+
+@media print {
+  header { display: none }
+}

@@ -1,12 +1,24 @@
 import icons { Icon }
 import widgets/menus
+import widgets/tabs
 import ../rules/samples { Sample }
 import ../state/editor
 import ../state/job
+import ../state/screens { Screen }
 
 pub view TopBar() {
   <header>
     <h1><Logo/><span>"Parallel Conduit Bends"</span></h1>
+    <tabs.Tabs
+      id="screens"
+      class="screens"
+      aria-label="Screens"
+      items={Screen.all}
+      selected={screens.current}
+      on.select={screens.show(value)}
+    >
+      view label(screen) { {screen.label} }
+    </tabs.Tabs>
     <div class="actions">
       <button
         class="ghost icon"

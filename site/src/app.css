@@ -1,0 +1,1 @@
+.screen { margin: 0; padding: 0 }

@@ -1,0 +1,8 @@
+pub table Screen | label: Str {
+  plan           | "Plan"
+  sheets         | "Bend sheets"
+}
+
+pub var current = Screen.plan
+
+pub fn show(screen: Screen) { @current = screen }

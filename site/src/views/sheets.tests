@@ -1,0 +1,79 @@
+import test_tabs { BrowserTab, css, open_tab }
+import ../driving { choose, open_with }
+import ../rules/plan { Plan }
+import ../rules/plans { elbow, plan_of }
+import ../rules/route { Node }
+
+with test_tabs
+
+fn sheets_of(plan: Plan) -> BrowserTab {
+  tab = open_with(plan)
+  tab.click("Bend sheets")
+  tab
+}
+
+// The outer pipe is 90.647 + 10.634 + 70.647 inches long, and the inner one's curve is 6.283".
+test "each piece has its name, its length and its marks" {
+  tab = sheets_of(elbow(sizes: [:half, :half]))
+  expect tab.texts(css("h4 small"))
+    == [`14' 3 15/16" in all, on a 4" bender radius`, `13' 11 9/16" in all, on a 4" bender radius`]
+  expect tab.texts(css(".piece")) == [
+    `A1-1 Full 120" 90° right 91 3/8" 30° 94 15/16" 30° 98 7/16" 30°`,
+    `A1-2 Cut 51 15/16" Straight, with no bends.`,
+    `A2-1 Full 120" 90° right 90 5/8" 90°`,
+    `A2-2 Cut 47 9/16" Straight, with no bends.`,
+  ]
+}
+
+// The first straight is 116", so a whole length would end in the first bend.
+fn late_sidestep() -> Plan {
+  plan_of([
+    Node.box(10.0, 90.0), Node.corner(134.0, 90.0), Node.corner(134.0, 62.0), Node.box(172.0, 62.0),
+  ])
+}
+
+test "a piece stops short of a bend, and the next says when to roll it over" {
+  tab = sheets_of(late_sidestep())
+  expect tab.texts(css(".piece")) == [
+    `A1-1 Cut 114" Straight, with no bends.`,
+    `A1-2 Cut 64 9/16" 90° left 2" 90° Roll over, then 90° right 28 5/16" 90°`,
+  ]
+}
+
+test "the pictures of a piece agree with its marks" {
+  tab = sheets_of(late_sidestep())
+  expect (tab.attribute(css(".piece:last-child .stick"), "style") else "").contains(
+    "width: 53.802%"
+  )
+  expect (tab.attribute(css(".stick i:last-child"), "style") else "").contains("left: 43.853%")
+  shape = tab.attribute(css(".shape path:first-child"), "d") else ""
+  expect shape.starts_with("M0 0L2 0L") and shape.ends_with("L40 -28")
+}
+
+test "a flagged run's sheet carries its flag" {
+  tab = open_tab("/")
+  choose(tab, "Plant room, with too many bends")
+  tab.click("Bend sheets")
+  expect tab.texts(css(".alert")) == ["The bends add up to 450°, which is 90° over the limit."]
+  expect tab.count(css(".piece")) > 0
+}
+
+test "a run that can't be bent gets no marks, and the others keep theirs" {
+  tab = sheets_of(plan_of([Node.box(10.0, 10.0), Node.box(50.0, 10.0), Node.box(90.0, 50.0)]))
+  expect tab.texts(css(".piece")) == [`A1-1 Cut 32" Straight, with no bends.`]
+  expect tab.texts(css(".alert"))
+    == ["The route turns 45° in Box B. It has to leave square to a wall."]
+}
+
+test "with no runs there's nothing to print" {
+  tab = sheets_of(plan_of([]))
+  expect tab.is_disabled("Print") and tab.has_text(css(".empty"), "nothing to bend yet")
+}
+
+test "Delete does nothing while the plan is out of sight" {
+  tab = open_with(elbow())
+  tab.focus("Bend 1")
+  tab.click("Bend sheets")
+  tab.press("delete")
+  expect tab.is_disabled("Undo")
+}
