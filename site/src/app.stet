@@ -3,6 +3,7 @@ import widgets/toasts
 import widgets/tooltips
 import ./state/commands
 import ./state/screens
+import ./views/materials { Materials }
 import ./views/sheets { Sheets }
 import ./views/top_bar { TopBar }
 import ./views/workspace { Workspace }
@@ -15,6 +16,7 @@ view Page() {
         match screens.current {
           :plan => <Workspace/>
           :sheets => <Sheets/>
+          :materials => <Materials/>
         }
       </tabs.Panel>
     </main>

@@ -1,6 +1,7 @@
 pub table Screen | label: Str {
   plan           | "Plan"
   sheets         | "Bend sheets"
+  materials      | "Materials"
 }
 
 pub var current = Screen.plan

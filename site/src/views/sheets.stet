@@ -5,6 +5,7 @@ import ../rules/geometry { Point }
 import ../rules/layout { CutPipe, RunLayout }
 import ../rules/length { angle_text, feet_text, inches_text }
 import ../rules/pieces { Step }
+import ../rules/takeoff { piece_name }
 import ../state/job
 import ./drawing { Drawing }
 import ./paper { Paper }
@@ -81,7 +82,7 @@ view PipeSheet(laid: RunLayout, cut: CutPipe, index: Int) {
     for number, piece in cut.pieces key number {
       <article class="piece">
         <div class="label">
-          <h5>{wording.piece_name(job.plan, laid.run, index, number)}</h5>
+          <h5>{piece_name(job.plan, laid.run, index, number)}</h5>
           <p>
             if piece.length() == job.plan.crew.stock { "Full " } else { "Cut " }
             <b>{inches_text(piece.length())}</b>

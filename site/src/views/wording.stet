@@ -3,7 +3,6 @@ import ../rules/flags { Flag }
 import ../rules/layout { RunLayout }
 import ../rules/length { angle_text, feet_text, inches_text }
 import ../rules/plan { Part, Plan }
-import ../rules/route { Run }
 
 // Corners and legs are numbered along the whole route.
 pub fn name_of(part: Part, plan: Plan) -> Text {
@@ -33,9 +32,4 @@ pub fn describe(flag: Flag, plan: Plan) -> Text {
     :uncuttable(pipe) =>
       "Pipe {pipe + 1} has no place for a coupling within {feet_text(plan.crew.stock)} of stock."
   }
-}
-
-// As in "A2-3", for the third piece of the second pipe in the run that starts at box A.
-pub fn piece_name(plan: Plan, run: Run, pipe: Int, piece: Int) -> Text {
-  "{plan.route.box_name(run.from)}{pipe + 1}-{piece + 1}"
 }

@@ -1,0 +1,31 @@
+import test_tabs { css }
+import ../driving { open_with }
+import ../rules/plans { plan_of }
+import ../rules/route { Node }
+
+with test_tabs
+
+// The boxes are 12" square, so each pipe is 170" and then 40" long.
+test "the order counts lengths, couplings and connectors for each size, and uses the offcuts" {
+  nodes: List<Node> = [Node.box(10.0, 10.0), Node.box(192.0, 10.0), Node.box(192.0, 62.0)]
+  tab = open_with(plan_of(nodes, sizes: [:one, :half, :half]))
+  tab.click("Materials")
+  expect tab.texts(css(".order td")) == [`1/2"`, "4", "2", "8", `1"`, "2", "1", "4"]
+  expect tab.texts(css("ol li")) == [
+    `A2-1 120"`,
+    `A3-1 120"`,
+    `A2-2 50" A3-2 50"`,
+    `B2-1 40" B3-1 40"`,
+    `A1-1 120"`,
+    `A1-2 50" B1-1 40"`,
+  ]
+  expect tab.texts(css(".boxes td"))[8..] == ["C", `12" × 12"`, "16'", `5' 2"`]
+  expect tab.count(css(".alert")) == 0
+}
+
+test "a run that can't be bent is left out, and the page says so" {
+  tab = open_with(plan_of([Node.box(10.0, 10.0), Node.box(50.0, 10.0), Node.box(90.0, 50.0)]))
+  tab.click("Materials")
+  expect tab.texts(css(".alert")) == ["Run B–C can't be bent yet, so its pipe isn't counted here."]
+  expect tab.texts(css(".order td")) == [`1/2"`, "1", "0", "2"]
+}
