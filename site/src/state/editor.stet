@@ -145,8 +145,11 @@ pub fn attempt(change: Edit?) {
   apply(change else return toasts.show("The route has as many bends and boxes as it can hold."))
 }
 
-// Opens another plan. Undo brings back the one that was open.
 pub fn open(plan: Plan) {
+  if plan != job.saved {
+    toasts.show("Opened “{plan.name}”. Undo brings back “{job.saved.name}”.")
+  }
+
   job.apply(Edit { plan })
   pick_tool(if plan.route.nodes.size < 2 { :box } else { :move })
 }

@@ -1,6 +1,7 @@
 // The plan that's open, which is saved in the browser at each change, and its history.
 import storage
 import extra/undo
+import widgets/toasts
 import ../rules/dragging { Edit }
 import ../rules/layout { lay_out }
 import ../rules/plan { Part, Plan }
@@ -22,6 +23,15 @@ pub live runs = lay_out(@plan)
 pub live flag_count = @runs.sum(laid => laid.flag_count())
 pub live can_undo = @history.can_undo()
 pub live can_redo = @history.can_redo()
+
+task report_unreadable_plan {
+  if @store.is_unreadable {
+    toasts.show(
+      "The plan that was saved here couldn't be read, so this is a sample.",
+      kind: :warning,
+    )
+  }
+}
 
 // Undo would erase what another tab has done, so the history ends there.
 fn start_afresh() {

@@ -1,12 +1,17 @@
 import icons { Icon }
+import uploads
 import widgets/menus
 import widgets/tabs
 import ../rules/samples { Sample }
 import ../state/editor
+import ../state/files
 import ../state/job
 import ../state/screens { Screen }
+import ./help { Help }
 
 pub view TopBar() {
+  var shows_help = false
+
   <header>
     <h1><Logo/><span>"Parallel Conduit Bends"</span></h1>
     <tabs.Tabs
@@ -38,15 +43,30 @@ pub view TopBar() {
       >
         <Icon name={icons.redo_2}/>
       </button>
+      <button class="ghost icon" aria-label="Help" data-tip="Help" on.click={@shows_help = true}>
+        <Icon name={icons.circle_question_mark}/>
+      </button>
+      <uploads.FileButton
+        class="ghost icon"
+        aria-label="Open a job file"
+        data-tip="Open a job file"
+        accept=".json"
+        multiple={false}
+        on.files={for file in value { files.open(file) }}
+      >
+        <Icon name={icons.folder_open}/>
+      </uploads.FileButton>
       <JobMenu/>
     </div>
   </header>
+  if @shows_help { <Help on.close={@shows_help = false}/> }
 }
 
 view JobMenu() {
   <menus.Menu>
     view label() { "Job" <Icon name={icons.chevron_down}/> }
     <menus.MenuItem on.click={editor.open(samples.blank(job.saved))}>"New ceiling"</menus.MenuItem>
+    <menus.MenuItem on.click={files.download()}>"Save as a file"</menus.MenuItem>
     <hr/>
     for sample in Sample.all {
       <menus.MenuItem on.click={editor.open(sample.plan())}>{sample.label}</menus.MenuItem>
