@@ -46,3 +46,7 @@
 }
 
 .full-row { grid-column: 1 / -1; margin: 0 }
+
+@media print {
+  :root { color-scheme: light }
+}

@@ -48,3 +48,29 @@ test "Undo doesn't erase what another tab has done" {
   choose(second, "Plant room, with too many bends")
   expect first.is_disabled("Undo") and first.is_visible("1 flag")
 }
+
+test "every screen fits a phone" {
+  tab = open_tab("/")
+  tab.resize(360, 740)
+  tab.focus("Duct 1")
+  for screen in ["Plan", "Bend sheets", "Materials"] {
+    tab.click(screen)
+    expect not tab.overflows_horizontally(css("html"))
+  }
+
+  expect not tab.overflows_horizontally(css(".order, .boxes"))
+}
+
+test "a printed sheet has its marks, and none of the page's controls" {
+  tab = open_with(elbow())
+  tab.click("Bend sheets")
+  expect tab.is_visible("Print") and tab.is_visible("Job")
+  tab.set_printing(true)
+  expect tab.texts(css(".marks li")) == [`92" 90°`]
+  expect not tab.is_visible("Print") and not tab.is_visible("Job")
+}
+
+test "random clicks and keys never break the page" {
+  set_time_limit(2m)
+  open_tab("/").run_random_steps(80)
+}

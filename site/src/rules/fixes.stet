@@ -60,7 +60,7 @@ pub fn steer_around(plan: Plan, part: Part, obstacle: Int) -> Edit? {
   })
 
   // Of those that are equally good, the first has the shortest sidestep and the handiest angle.
-  good.min_by(((_, after)) => (after.excess, after.bend_count)).map(it => it.0)
+  (try good.min_by(((_, after)) => (after.excess, after.bend_count))).0
 }
 
 fn detours(plan: Plan, leg: Int, obstacle: Int) -> List<Route> {
@@ -111,5 +111,5 @@ pub fn relieve(plan: Plan, laid: RunLayout) -> Edit? {
   }
 
   good = sift(plan, proposals, (before, after) => after.excess < before.excess)
-  good.min_by(((_, after)) => (after.excess, after.worst_run)).map(it => it.0)
+  (try good.min_by(((_, after)) => (after.excess, after.worst_run))).0
 }

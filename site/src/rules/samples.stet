@@ -45,7 +45,7 @@ fn workshop() -> Plan {
     obstacle(:duct, 174, 162, 186, 26),
     obstacle(:duct, 296, 0, 34, 54),
     obstacle(:beam, 120, 0, 10, 136),
-    obstacle(:beam, 246, 72, 10, 144),
+    obstacle(:beam, 238, 72, 10, 144),
   ]
   rack = Rack.of([:one_and_a_quarter, :one, :three_quarters, :three_quarters])
   Plan { name: "Workshop feeders", rack, route: Route { nodes }, obstacles }

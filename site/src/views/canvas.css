@@ -6,7 +6,7 @@ svg.dragging:not(.placing), svg.dragging .handle { cursor: grabbing }
 
 .handle { cursor: grab; outline: none }
 .outline { fill: transparent; stroke-width: calc(1.5 * var(--pixel)); stroke-linejoin: round }
-.handle:hover .outline { fill: #ffffff12 }
+.handle:is(:hover, :focus-visible) .outline { fill: #ffffff12 }
 .handle[aria-pressed="true"] .outline {
   fill: #ffffff14;
   stroke: #fff;
@@ -15,7 +15,7 @@ svg.dragging:not(.placing), svg.dragging .handle { cursor: grabbing }
 
 .reach { fill: transparent }
 .knob { fill: #fff; stroke: var(--plan-ground); stroke-width: calc(1.5 * var(--pixel)) }
-.handle:hover .reach { fill: #ffffff30 }
+.handle:is(:hover, :focus-visible) .reach { fill: #ffffff30 }
 .handle[aria-pressed="true"] .reach { fill: #ffb45455 }
 .handle[aria-pressed="true"] .knob { fill: var(--plan-handle) }
 
@@ -27,4 +27,9 @@ svg.dragging:not(.placing), svg.dragging .handle { cursor: grabbing }
 
 @media (max-width: 900px) {
   .canvas { flex: none; aspect-ratio: 5 / 4 }
+}
+
+@media print {
+  .canvas { flex: none; aspect-ratio: 5 / 4 }
+  .handle, .extra { display: none }
 }

@@ -1,6 +1,5 @@
 // The plan on screen, with the handles that change it.
 import extra/gestures
-import extra/zoomable/buttons
 import ../rules/dragging { Grip }
 import ../rules/geometry { Point, Quad }
 import ../rules/plan { Part }
@@ -35,11 +34,6 @@ pub view Canvas() {
       <Handles/>
       for i, flag in job.runs.flat_map(laid => laid.flags) key i { <Alarm at={flag.at}/> }
     </svg>
-    <buttons.Buttons
-      can_zoom_in={viewport.can_zoom_in}
-      can_zoom_out={viewport.can_zoom_out}
-      on.zoom={viewport.zoom_by(value)}
-    />
   </div>
 }
 
@@ -91,6 +85,7 @@ view Handle(part: Part, children: view()) {
     aria-pressed={job.selected == part}
     on.pointerdown={editor.offer(:whole(part))}
     on.focus={job.select(part)}
+    on.keydown.enter={job.select(part)}
   >
     children()
   </g>

@@ -21,7 +21,7 @@ text {
   font-weight: 600;
   letter-spacing: 0.04em;
   stroke: var(--body);
-  stroke-width: calc(7 * var(--pixel));
+  stroke-width: calc(4 * var(--pixel));
   stroke-linejoin: round;
   paint-order: stroke;
 }
@@ -53,4 +53,12 @@ text {
 
 .access-box rect { fill: #d5dce5; stroke: #6b7887; stroke-width: calc(1.5 * var(--pixel)) }
 .access-box circle { fill: #6b7887 }
-.access-box text { fill: #14202e; font-size: calc(15 * var(--pixel)); font-weight: 800 }
+.access-box text {
+  font-size: calc(14 * var(--pixel));
+  font-weight: 800;
+  fill: #14202e;
+  stroke: #d5dce5;
+  stroke-width: calc(4 * var(--pixel));
+  stroke-linejoin: round;
+  paint-order: stroke;
+}

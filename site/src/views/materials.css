@@ -18,3 +18,7 @@ li p { display: flex; flex-wrap: wrap; gap: 0 14px; margin-top: 3px; font-varian
 }
 
 .stock span { border-right: 2px solid var(--background); background: linear-gradient(#9fb0c3, #cfd9e4 30%, #7d8fa4) }
+
+@media screen and (max-width: 760px) {
+  ol { grid-template-columns: 1fr 1fr }
+}

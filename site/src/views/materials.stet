@@ -53,7 +53,7 @@ view Order(supplies: List<Supplies>) {
   ]
   live table = data_table.table(@rows, row => row.size, @columns, is_paged: false)
 
-  <data_table.Table table={@table} label="To order" cards={false} class="order"/>
+  <data_table.Table table={@table} label="To order" class="order"/>
 }
 
 fn box_rows() -> List<BoxRow> {
@@ -77,7 +77,7 @@ view Boxes() {
   ]
   live table = data_table.table(box_rows(), row => row.name, @columns, is_paged: false)
 
-  <data_table.Table table={@table} label="Boxes" cards={false} class="boxes"/>
+  <data_table.Table table={@table} label="Boxes" class="boxes"/>
 }
 
 view CutList(needed: Supplies) {

@@ -1,5 +1,6 @@
 // The tools, and a line that says what to do with the one that's picked.
 import icons { Icon }
+import extra/zoomable/buttons
 import ../state/editor { Tool }
 import ../state/job
 import ../state/viewport
@@ -25,6 +26,11 @@ pub view Toolbar() {
         "Put one in the middle"
       </button>
     }
+    <buttons.Buttons
+      can_zoom_in={viewport.can_zoom_in}
+      can_zoom_out={viewport.can_zoom_out}
+      on.zoom={viewport.zoom_by(value)}
+    />
   </div>
 }
 

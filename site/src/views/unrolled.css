@@ -14,11 +14,16 @@ p { margin: 0; overflow: hidden; color: var(--plan-faint); font-size: 0.9rem; te
 .bars { display: grid; grid-auto-rows: minmax(0, 24px); gap: 2px }
 .bar { display: flex }
 .length { container-type: inline-size; display: flex; flex-direction: column; justify-content: end }
-.length div { flex: 0 1 8px; margin-right: 3px }
-.length small { color: var(--plan-ink); font-size: 10.5px; line-height: 13px; white-space: nowrap }
-.crowded small { display: none }
+.length div { position: relative; flex: 0 1 8px }
 
-@container (max-width: 46px) {
+/* A coupling joins each piece to the one before it. */
+.length + .length > div::after { content: ""; position: absolute; inset: -1px auto -1px -4px; width: 8px; background: #fff }
+
+.length small { padding-left: 6px; color: var(--plan-ink); font-size: 10.5px; line-height: 13px; white-space: nowrap }
+.length :global(.stick span) { background: repeating-linear-gradient(-60deg, #0b1a2ed0 0 2px, #0b1a2e30 2px 4px) }
+.length :global(.stick i), .crowded small { display: none }
+
+@container (max-width: 54px) {
   .length small { display: none }
 }
 

@@ -16,13 +16,16 @@ pub view Unrolled() {
     if @shown is some(laid) {
       <header>
         <h2>"Run {laid.name}, laid straight"</h2>
-        <p>"Pale parts are bends. Each break is a coupling."</p>
+        <p>"Bends are hatched, and couplings are white."</p>
       </header>
       if laid.has_marks() {
         <Bars laid={laid}/>
       } else {
         <p>"This run can't be cut until its flags are mended."</p>
       }
+    } else {
+      <h2>"No runs yet"</h2>
+      <p>"Each pipe's bends and couplings will show here."</p>
     }
   </section>
 }

@@ -21,3 +21,9 @@ aside { overflow-y: auto; border-left: 1px solid var(--border) }
   .dock { grid-template-columns: minmax(0, 1fr); height: auto }
   aside { border-left: 0 }
 }
+
+@media print {
+  .workspace { display: block }
+  .board { color-scheme: light }
+  .dock, aside { display: none }
+}
