@@ -114,6 +114,12 @@ pub fn interrupt(event: PointerEvent) {
   abandon()
 }
 
+// For when the canvas goes away, and so won't hear the pointers lift.
+pub fn let_go() {
+  @pointers = gestures.Pointers.new()
+  abandon()
+}
+
 // Ends a drag, and leaves the plan as it was.
 pub fn abandon() {
   @gesture = :idle

@@ -1,3 +1,5 @@
+import ./editor
+
 pub table Screen | label: Str {
   plan           | "Plan"
   sheets         | "Bend sheets"
@@ -6,4 +8,7 @@ pub table Screen | label: Str {
 
 pub var current = Screen.plan
 
-pub fn show(screen: Screen) { @current = screen }
+pub fn show(screen: Screen) {
+  editor.let_go()
+  @current = screen
+}

@@ -111,3 +111,15 @@ test "a drag lands in the right place when the plan is zoomed" {
   drag(tab, (220, 100), (180, 100))
   expect saved_route(tab) == "[20 100] [180 100]"
 }
+
+test "leaving the plan in the middle of a drag drops it, and the next drag works" {
+  tab = open_with(straight())
+  tab.finger_down(css("#plan"), 70.0, 100.0)
+  tab.finger_move(css("#plan"), 70.0, 130.0)
+  tab.press_in("Plan", "right")
+  tab.finger_up()
+  expect tab.is_visible("0° of bend")
+  tab.click("Plan")
+  drag(tab, (220, 100), (180, 100))
+  expect saved_route(tab) == "[20 100] [180 100]"
+}
