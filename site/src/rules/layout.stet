@@ -104,7 +104,9 @@ fn uncut(track: Track, pipes: [CutPipe]) -> List<Flag> {
   [Flag { problem: :uncuttable(index), part: :node(curve.node), at: curve.at(0.5, 0.0) }]
 }
 
+// The boxes come first, so that a flag names a box that's in trouble before the pipes that lead to
+// it.
 fn footprint_of(plan: Plan, laid: RunLayout) -> List<Patch> {
   boxes: List<Patch> = [footprint.of_box(plan, laid.run.from), footprint.of_box(plan, laid.run.to)]
-  if laid.pipes.is_empty() { boxes } else { footprint.of_pipes(plan, laid.track) + boxes }
+  if laid.pipes.is_empty() { boxes } else { boxes + footprint.of_pipes(plan, laid.track) }
 }

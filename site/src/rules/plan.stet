@@ -95,6 +95,17 @@ pub fn Plan.middle_of(self, part: Part) -> Point {
   }
 }
 
+// The bottom right corner of all that has to be in view. That's the ceiling's, unless it has been
+// shrunk and has left something outside, which then has to be within reach to be dragged back.
+pub fn Plan.far_corner(self) -> Point {
+  var far = @ceiling.far_corner()
+  for at in @route.nodes.map(node => node.at) + @obstacles.map(obstacle => obstacle.origin()) {
+    far = Point { x: max(far.x, at.x), y: max(far.y, at.y) }
+  }
+
+  far
+}
+
 // Each kind is numbered by itself, as in "Duct 2".
 pub fn Plan.obstacle_name(self, index: Int) -> Text {
   kind = @obstacles[index].kind

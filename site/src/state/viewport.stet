@@ -14,7 +14,10 @@ live screen = match @window_size {
   (width, _) => Point { x: F64(max(width, 240)), y: F64(max(width, 240)) * 0.8 }
 }
 
-pub live frame = @lens.frame(job.plan.ceiling, @screen)
+// This goes by the saved plan, so that the view holds still during a drag.
+live room = job.saved.far_corner()
+
+pub live frame = @lens.frame(@room, @screen)
 pub live can_zoom_in = @lens.zoom < closest_zoom
 pub live can_zoom_out = @lens.zoom > 1.0
 
@@ -45,5 +48,5 @@ pub fn zoom_by(scale: F64) {
 
 fn move(motion: Motion, element: Point) {
   before = copy @frame
-  @lens.follow(motion, before, element, job.plan.ceiling)
+  @lens.follow(motion, before, element, @room)
 }

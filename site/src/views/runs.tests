@@ -29,3 +29,8 @@ test "when there's no way round, the page says so and changes nothing" {
   expect tab.is_visible("No simple way round was found. Try dragging the route.")
   expect tab.is_disabled("Undo")
 }
+
+test "a box that's under a duct is named, and no way round is offered" {
+  tab = open_with(Plan { ..straight(), obstacles: [obstacle(:duct, 180, 80, 60, 40)] })
+  expect flags_on(tab) == ["Box B runs into Duct 1."] and tab.count(css(".flag button")) == 0
+}

@@ -1,5 +1,5 @@
 import test_tabs { BrowserTab, css, open_tab }
-import ../driving { enter, flags_on, open_with, saved_plan, unfold }
+import ../driving { drag, enter, flags_on, open_with, saved_plan, unfold }
 import ../rules/plans { elbow, straight }
 
 with test_tabs
@@ -63,11 +63,13 @@ test "the stock length and the bender's radius change the pieces" {
   expect tab.texts(css(".facts")) == [`1 bend · 3 pieces · longest pipe 13' 11 11/16"`]
 }
 
-test "shrinking the ceiling flags what's left outside it" {
+test "shrinking the ceiling flags what's left outside it, which can be dragged back" {
   tab = open_with(straight())
   unfold(tab, "Ceiling")
   enter(tab, "Ceiling width", "12'")
-  expect flags_on(tab) == ["Leg 1 goes through a wall."]
+  expect flags_on(tab) == ["Box B goes through a wall."]
+  drag(tab, (220, 100), (120, 100))
+  expect flags_on(tab).is_empty()
 }
 
 test "a letter that's typed in a field doesn't pick a tool" {
