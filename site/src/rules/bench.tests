@@ -65,7 +65,9 @@ fn bend_by_the_marks(start: Line, pieces: [Piece], shoe: F64) -> List<Point> {
       used = to_inches(mark.at) + shoe * degrees.to_radians()
     }
 
-    expect used <= to_inches(piece.length())
+    // The crew's margin is 2", less what rounding a mark and a cut can take from it.
+    expect piece.steps().all(step => step.marks[0].at >= 2 * 16)
+    expect piece.bends.is_empty() or to_inches(piece.length()) - used >= 2.0 - 1.0 / 16.0
     at = at + direction * (to_inches(piece.length()) - used)
     points.push(at)
   }

@@ -48,11 +48,17 @@ spec fn keeps_the_rules(laid: RunLayout, plan: Plan, lanes: [Lane]) -> Bool {
     and every i, cut in laid.pipes { cut.pipe.lane == lanes[i] }
 }
 
+// A pipe is never left without pieces unless a flag says why.
+spec fn is_accounted_for(laid: RunLayout) -> Bool {
+  laid.flags.size > 0 or (laid.pipes.size > 0 and every cut in laid.pipes { cut.pieces.size > 0 })
+}
+
 pub fn lay_out(plan: Plan) -> List<RunLayout> {
   claim result.size == plan.route.runs().size
   claim every i, laid in result {
     laid.run == plan.route.runs()[i] and keeps_the_rules(laid, plan, plan.rack.lanes())
   }
+  claim every laid in result { is_accounted_for(laid) }
 
   lanes = plan.rack.lanes()
   drafts = plan.route.runs().map(run => lay_run(plan, run, lanes))
@@ -67,6 +73,7 @@ pub fn lay_out(plan: Plan) -> List<RunLayout> {
 fn lay_run(plan: Plan, run: Run, lanes: [Lane]) -> RunLayout {
   require 0 <= run.from < run.to < plan.route.nodes.size
   claim result.run == run and keeps_the_rules(result, plan, lanes)
+  claim lanes.is_empty() or is_accounted_for(result)
 
   track = Track.of(plan, run)
   flaws = misfits(plan, run, track)
