@@ -58,6 +58,7 @@ pub fn lay_out(plan: Plan) -> List<RunLayout> {
   claim every i, laid in result {
     laid.run == plan.route.runs()[i] and keeps_the_rules(laid, plan, plan.rack.lanes())
   }
+
   claim every laid in result { is_accounted_for(laid) }
 
   lanes = plan.rack.lanes()

@@ -123,3 +123,12 @@ test "leaving the plan in the middle of a drag drops it, and the next drag works
   drag(tab, (220, 100), (180, 100))
   expect saved_route(tab) == "[20 100] [180 100]"
 }
+
+test "a bend snaps to a usual angle unless Shift is held" {
+  tab = open_with(elbow())
+  drag(tab, (120, 20), (42, 22))
+  expect saved_route(tab) == "[20 20] (40 20) [120 100]"
+  tab.key_down("shift")
+  drag(tab, (40, 20), (44, 23))
+  expect saved_route(tab) == "[20 20] (44 23) [120 100]"
+}

@@ -1,6 +1,6 @@
 import test_tabs { css }
 import ../driving { open_with }
-import ../rules/plans { plan_of }
+import ../rules/plans { elbow, plan_of }
 import ../rules/route { Node }
 
 with test_tabs
@@ -28,4 +28,13 @@ test "a run that can't be bent is left out, and the page says so" {
   tab.click("Materials")
   expect tab.texts(css(".alert")) == ["Run B–C can't be bent yet, so its pipe isn't counted here."]
   expect tab.texts(css(".order td")) == [`1/2"`, "1", "0", "2"]
+}
+
+test "a flagged run is counted, with a warning" {
+  var plan = elbow()
+  plan.crew.bend_limit = 45
+  tab = open_with(plan)
+  tab.click("Materials")
+  expect tab.texts(css(".alert")) == ["Run A–B is flagged, so these amounts may change."]
+  expect tab.texts(css(".order td")) == [`1/2"`, "2", "1", "2"]
 }

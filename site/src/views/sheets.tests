@@ -77,3 +77,15 @@ test "Delete does nothing while the plan is out of sight" {
   tab.press("delete")
   expect tab.is_disabled("Undo")
 }
+
+test "the title block gives the job's settings" {
+  expect sheets_of(elbow()).texts(css(".paper dd")) == ["1 EMT", `2"`, "10'", "360°"]
+}
+
+test "a pipe that can't be cut is named, and its run has no marks" {
+  var plan = elbow(sizes: [:half, :three])
+  plan.crew.stock = 30 * 16
+  tab = sheets_of(plan)
+  expect tab.texts(css(".alert")) == [`Pipe 1 has no place for a coupling within 2' 6" of stock.`]
+  expect tab.count(css(".piece")) == 0
+}
