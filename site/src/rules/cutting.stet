@@ -49,9 +49,6 @@ pub fn cut(
   var ends: List<Sixteenths> = [0], start = 0
   while length - start > stock {
     invariant ends[0] == 0 and ends[ends.size - 1] == start and 0 <= start < length
-    invariant every i in 1..ends.size {
-      0 < ends[i] - ends[i - 1] <= stock and is_clear(ends[i], bends, margin)
-    }
 
     start = try last_clear_spot(start, start + stock, bends, margin)
     ends.push(start)

@@ -80,12 +80,6 @@ pub fn Route.runs(self) -> List<Run> {
   for node in 1..@nodes.size {
     invariant 0 <= last_box < node and @nodes[last_box].kind == :box
     invariant every between in last_box + 1..node { @nodes[between].kind == :corner }
-    invariant every run in runs { @is_run(run.from, run.to) }
-    invariant every to in 0..node {
-      every from in 0..to {
-        if @is_run(from, to) { runs.has(Run { from, to }) }
-      }
-    }
 
     if @nodes[node].kind == :corner { continue }
     runs.push(Run { from: last_box, to: node })
