@@ -1,7 +1,8 @@
 import test_tabs { css, open_tab }
 import ../driving { choose, flags_on, open_with }
 import ../rules/plan { Plan }
-import ../rules/plans { obstacle, straight }
+import ../rules/plans { obstacle, plan_of, straight }
+import ../rules/route { Node }
 
 with test_tabs
 
@@ -33,4 +34,10 @@ test "when there's no way round, the page says so and changes nothing" {
 test "a box that's under a duct is named, and no way round is offered" {
   tab = open_with(Plan { ..straight(), obstacles: [obstacle(:duct, 180, 80, 60, 40)] })
   expect flags_on(tab) == ["Box B runs into Duct 1."] and tab.count(css(".flag button")) == 0
+}
+
+test "a route that doubles straight back is flagged in plain words" {
+  tab = open_with(plan_of([Node.box(20.0, 50.0), Node.corner(200.0, 50.0), Node.box(100.0, 50.0)]))
+  expect flags_on(tab)
+    == ["Leg 1 doubles back too sharply to bend.", "Leg 2 doubles back too sharply to bend."]
 }

@@ -2,7 +2,7 @@
 import ../rules/flags { Flag }
 import ../rules/layout { RunLayout }
 import ../rules/length { angle_text, feet_text, inches_text }
-import ../rules/plan { Part, Plan }
+import ../rules/plan { Part, Plan, longest_wall }
 
 // Corners and legs are numbered along the whole route.
 pub fn name_of(part: Part, plan: Plan) -> Text {
@@ -23,6 +23,8 @@ pub fn over_limit(laid: RunLayout, plan: Plan) -> Text {
 pub fn describe(flag: Flag, plan: Plan) -> Text {
   part = name_of(flag.part, plan)
   match flag.problem {
+    // A bend of nearly 180° would need a leg that's longer than any room.
+    :cramped(short_by) if short_by > longest_wall => "{part} doubles back too sharply to bend."
     :cramped(short_by) => "{part} is {inches_text(short_by)} too short for what's at its ends."
     :askew(turn) =>
       "The route turns {angle_text(turn)} in {part}. It has to leave square to a wall."
