@@ -31,7 +31,7 @@ be typed as `3' 6 1/2"` or `42.5`, and a bare number is in inches.
 | No piece is longer than the stock | Each pipe's pieces add up to its length, and none is over the stock. | The pipe's length, which comes from the geometry. |
 | No coupling falls inside a bend | Every coupling is at least the crew's margin from every bend, and each bend is listed on the piece where it starts. Cutting gives up only if a whole stock length has no place for a coupling. | Where each bend starts and ends along the pipe. That no other way has fewer pieces. |
 | A run with too much bend is flagged | Every stretch from one box to the next is a run. It's flagged exactly when its angles, left and right alike, add up to more than the limit. | The angle of each corner, which is rounded to 0.1° before it's added. |
-| Pipes keep their order, with even gaps | Every run has the same pipes in the same lanes, in the crew's order and exactly one gap apart. The radius that's chosen for a turn is the tightest that every pipe's bender can make, and pipes' radii differ by exactly their spacing. | That the drawn and the bent pipes follow those lanes. Finding where bends overlap, or where the route crosses itself. |
+| Pipes keep their order, with even gaps | Every run that's laid out has the same pipes in the same lanes, in the crew's order and exactly one gap apart. The radius that's chosen for a turn is the tightest that every pipe's bender can make, and pipes' radii differ by exactly their spacing. | That the drawn and the bent pipes follow those lanes and radii. Finding where bends overlap, or where the route crosses itself. |
 
 It's also proved that a pipe never lacks pieces unless its run is flagged, and that no stock length in
 the cut list is asked for more than it holds. The claims are about calls that return. `lay_out`, in
