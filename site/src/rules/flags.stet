@@ -44,7 +44,8 @@ pub fn misfits(plan: Plan, run: Run, track: Track) -> List<Flag> {
   flags
 }
 
-// `own` is the run's pipes and its two boxes, and `all` is those of the whole route.
+// `own` is the run's pipes and its two boxes, and `all` is those of the whole route, with a sketch
+// of each run that has no pipes.
 pub fn clashes(plan: Plan, own: [Patch], all: [Patch]) -> List<Flag> {
   var flags = List<Flag>()
   for index, obstacle in plan.obstacles {
@@ -68,18 +69,23 @@ pub fn clashes(plan: Plan, own: [Patch], all: [Patch]) -> List<Flag> {
 
 fn crossing(own: [Patch], all: [Patch]) -> Flag? {
   for patch in own {
-    other = all.first_where(it => patch.overlaps(it) and not are_joined(patch.part, it.part))
-      else continue
+    other = all.first_where(it => patch.overlaps(it) and not are_joined(patch, it)) else continue
     return Flag { problem: :crosses_itself, part: patch.part, at: patch.meeting_point(other) }
   }
 
   none
 }
 
-// A leg meets the box or the curve at each of its ends, which isn't a crossing.
-fn are_joined(one: Part, other: Part) -> Bool {
-  match (one, other) {
+// A leg meets the box or the curve at each of its ends, which isn't a crossing. Nor is it one if a
+// sketch cuts into its own box, as it does when a bend is too near, since that run has its own
+// flag.
+fn are_joined(own: Patch, other: Patch) -> Bool {
+  if other.sketch_of is some(run) {
+    return own.part == :node(run.from) or own.part == :node(run.to)
+  }
+
+  match (own.part, other.part) {
     (:leg(leg), :node(node)) | (:node(node), :leg(leg)) => node == leg or node == leg + 1
-    else => one == other
+    else => own.part == other.part
   }
 }

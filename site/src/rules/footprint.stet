@@ -2,12 +2,20 @@
 import ./geometry { Point, Quad, heading }
 import ./plan { Part, Plan }
 import ./rack { fine_to_inches }
+import ./route { Run }
 import ./track { Curve, Track }
 
 const facet_degrees = 15.0
 
 // The bounds make it quick to pass over patches that are far apart.
-pub type Patch { pub readonly part: Part, pub readonly shape: Quad, low: Point, high: Point }
+pub type Patch {
+  pub readonly part: Part,
+  pub readonly shape: Quad,
+  // The run that this is only a sketch of, if that run's pipes have no shape.
+  pub readonly sketch_of: Run? = none,
+  low: Point,
+  high: Point,
+}
 
 pub fn Patch.new(part: Part, shape: Quad) -> Patch {
   ((left, right), (top, bottom)) = (shape.extent(heading(0.0)), shape.extent(heading(90.0)))
@@ -39,6 +47,17 @@ pub fn of_pipes(plan: Plan, track: Track) -> List<Patch> {
   }
 
   patches
+}
+
+// A run whose bends don't fit is still in the way of the others. It's taken as it's drawn: as wide
+// as the group, and straight from node to node.
+pub fn of_sketch(plan: Plan, run: Run) -> List<Patch> {
+  reach = fine_to_inches(plan.rack.width()) / 2.0
+  List.filled_by(run.to - run.from, i => {
+    leg = run.from + i
+    band = plan.route.leg(leg).band(0.0, plan.route.leg_length(leg), reach)
+    Patch { ..Patch(:leg(leg), band), sketch_of: run }
+  })
 }
 
 // The outer corners are pushed out, so that the facets cover all of the curve.

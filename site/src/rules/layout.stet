@@ -64,7 +64,9 @@ pub fn lay_out(plan: Plan) -> List<RunLayout> {
   lanes = plan.rack.lanes()
   drafts = plan.route.runs().map(run => lay_run(plan, run, lanes))
   patches = drafts.map(laid => footprint_of(plan, laid))
+  shapeless = drafts.filter(laid => laid.pipes.is_empty())
   all = patches.flat_map(own => own)
+    + shapeless.flat_map(laid => footprint.of_sketch(plan, laid.run))
   List.filled_by(drafts.size, i => {
     RunLayout { ..drafts[i], flags: drafts[i].flags + clashes(plan, patches[i], all) }
   })

@@ -1,5 +1,6 @@
 import ./flags { Problem }
 import ./length { inch }
+import ./plan { Part }
 import ./plans { elbow, is_at, obstacle, plan_of }
 import ./route { Node }
 
@@ -81,6 +82,51 @@ test "where the route crosses itself, neither run gets marks" {
   ])
   expect problems(plan) == [Problem.crosses_itself, :crosses_itself]
   expect lay_out(plan).all(laid => not laid.has_marks() and is_at(laid.flags[0].at, 50.0, 50.0))
+}
+
+// Run A–B has a sidestep of 2", which is too short to bend.
+fn after_a_cramped_run(rest: List<Node>) -> Plan {
+  cramped: List<Node> = [
+    Node.box(20.0, 100.0), Node.corner(200.0, 100.0), Node.corner(200.0, 102.0),
+    Node.box(300.0, 102.0),
+  ]
+  plan_of(cramped + rest, sizes: [:three_quarters, :three_quarters])
+}
+
+fn crossings(plan: Plan) -> List<Part?> {
+  lay_out(plan).map(laid => laid.flags.first_where(flag => flag.problem == :crosses_itself)?.part)
+}
+
+test "a run gets no marks if it crosses one that can't be bent" {
+  plan = after_a_cramped_run([
+    Node.corner(300.0, 200.0), Node.corner(100.0, 200.0), Node.box(100.0, 20.0),
+  ])
+  [cramped, crossing] = lay_out(plan) else panic("there are two runs")
+  expect cramped.flags.size == 1 and cramped.flags[0].problem is :cramped(_)
+  expect crossing.flags.map(flag => (flag.problem, flag.part)) == [(:crosses_itself, :leg(5))]
+  expect is_at(crossing.flags[0].at, 100.0, 100.0) and not crossing.has_marks()
+}
+
+test "nor if its box is in that run's way, though it may stop just short" {
+  way_back: List<Node> = [Node.corner(300.0, 200.0), Node.corner(100.0, 200.0)]
+  expect crossings(after_a_cramped_run(way_back + [Node.box(100.0, 105.0)])) == [none, Part.node(6)]
+  expect crossings(after_a_cramped_run(way_back + [Node.box(100.0, 106.0)])) == [none, none]
+}
+
+test "nor if it doubles back along that run, or a later one leaves its box askew and crosses it" {
+  expect crossings(after_a_cramped_run([Node.box(250.0, 102.0)]))[1] is not none
+  askew = plan_of([
+    Node.box(10.0, 50.0), Node.box(90.0, 50.0), Node.corner(130.0, 90.0), Node.box(20.0, 20.0),
+  ])
+  expect crossings(askew) == [Part.leg(0), none]
+}
+
+test "a bend that's too near a box takes no marks from the run on the box's other side" {
+  plan = plan_of([
+    Node.box(50.0, 10.0), Node.corner(50.0, 50.0), Node.box(53.0, 50.0), Node.box(150.0, 50.0),
+  ])
+  expect problems(plan) == [Problem.cramped(7 * inch)]
+  expect lay_out(plan).map(laid => laid.has_marks()) == [false, true]
 }
 
 test "a bend that's longer than the stock is flagged" {
