@@ -21,8 +21,15 @@ pub type Problem =
 // `part` is what to move, and `at` is where to point.
 pub data Flag { problem: Problem, part: Part, at: Point }
 
+// The run leaves its first box square to a wall, and its bends fit between its boxes.
+pub spec fn can_be_shaped(plan: Plan, run: Run, track: Track) -> Bool {
+  plan.route.turn(run.from) is -1800 | -900 | 0 | 900 | 1800 and track.fits(plan.crew.margin)
+}
+
 // With any of these the pipes have no shape, so there's nothing to draw or to mark.
 pub fn misfits(plan: Plan, run: Run, track: Track) -> List<Flag> {
+  claim result.is_empty() == can_be_shaped(plan, run, track)
+
   var flags = List<Flag>()
   turn = plan.route.turn(run.from)
   if turn % 900 != 0 {

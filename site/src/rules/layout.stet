@@ -1,6 +1,6 @@
 // Turns a plan into all that the page shows: each run's shape, its pieces and its flags.
 import ./bending { Pipe }
-import ./flags { Flag, clashes, misfits }
+import ./flags { Flag, can_be_shaped, clashes, misfits }
 import ./footprint { Patch }
 import ./length { Tenths }
 import ./pieces { Piece, covers, cut_up, spares_the_bends }
@@ -60,6 +60,9 @@ pub fn lay_out(plan: Plan) -> List<RunLayout> {
   }
 
   claim every laid in result { is_accounted_for(laid) }
+  claim every laid in result {
+    laid.pipes.is_empty() != can_be_shaped(plan, laid.run, laid.track)
+  }
 
   lanes = plan.rack.lanes()
   drafts = plan.route.runs().map(run => lay_run(plan, run, lanes))
@@ -77,6 +80,7 @@ fn lay_run(plan: Plan, run: Run, lanes: [Lane]) -> RunLayout {
   require 0 <= run.from < run.to < plan.route.nodes.size
   claim result.run == run and keeps_the_rules(result, plan, lanes)
   claim lanes.is_empty() or is_accounted_for(result)
+  claim lanes.is_empty() or result.pipes.is_empty() != can_be_shaped(plan, run, result.track)
 
   track = Track.of(plan, run)
   flaws = misfits(plan, run, track)

@@ -2,7 +2,7 @@
 // at its own offset, so all of them start and finish each curve abreast.
 import ./geometry { Line, Point }
 import ./length { Tenths, to_inches }
-import ./plan { Plan }
+import ./plan { Margin, Plan }
 import ./rack { Fine, Lane, Side, fine_to_inches, turning_radius }
 import ./route { Run }
 
@@ -49,6 +49,16 @@ pub fn Track.of(plan: Plan, run: Run) -> Track {
   }
 
   Track { straights, curves }
+}
+
+// A millionth of an inch is allowed for floating-point error.
+pub spec fn Straight.is_at_least(self, inches: F64) -> Bool { inches - @length < 1e-6 }
+
+// No two curves overlap, and there's `margin` of straight pipe at each box.
+pub spec fn Track.fits(self, margin: Margin) -> Bool {
+  every i, straight in @straights {
+    straight.is_at_least(if 0 < i < @straights.size - 1 { 0.0 } else { F64(margin) / 16.0 })
+  }
 }
 
 // How many inches longer a straight would have to be, which is 0 if it's long enough. Two curves

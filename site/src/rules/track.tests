@@ -1,3 +1,5 @@
+import ./length { inch }
+import ./plan { Margin }
 import ./plans { elbow, is_at, plan_of }
 import ./route { Node }
 
@@ -20,6 +22,30 @@ test "a leg by a box needs room for the box, the connector and the curve" {
   plan = plan_of([Node.box(20.0, 20.0), Node.corner(29.0, 20.0), Node.box(29.0, 30.0)])
   track = Track.of(plan, Run { from: 0, to: 2 })
   expect [0, 1].map(i => track.shortfall(i, plan).round_to(6)) == [1.0, 0.0]
+}
+
+// The route goes east, south and east again. Each box and each end of a curve takes 4" from a leg.
+fn shortfalls(first: F64, middle: F64, last: F64, margin: Margin = 2 * inch) -> List<F64> {
+  var plan = plan_of([
+    Node.box(0.0, 0.0),
+    Node.corner(first, 0.0),
+    Node.corner(first, middle),
+    Node.box(first + last, middle),
+  ])
+  plan.crew.margin = margin
+  track = Track.of(plan, Run { from: 0, to: 3 })
+  List.filled_by(3, i => track.shortfall(i, plan).round_to(6))
+}
+
+test "the last box needs that room as much as the first" {
+  expect shortfalls(10.0, 8.0, 10.0) == [0.0, 0.0, 0.0]
+  expect shortfalls(10.0, 8.0, 8.0) == [0.0, 0.0, 2.0]
+}
+
+test "both boxes get the crew's own margin, and two curves need none between them" {
+  expect shortfalls(13.0, 8.0, 11.0, margin: 6 * inch) == [1.0, 0.0, 3.0]
+  expect shortfalls(20.0, 7.5, 19.0, margin: 12 * inch) == [0.0, 0.5, 1.0]
+  expect shortfalls(8.5, 8.0, 8.25, margin: inch / 2) == [0.0, 0.0, 0.25]
 }
 
 test "a box grows with the group" {
