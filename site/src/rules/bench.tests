@@ -1,14 +1,15 @@
 // Bends real pipe, in effect. It's given only what a bend sheet prints and the bender's radius, and
 // the result is held up against the plan.
-import ./bending { Shot }
 import ./geometry { Line, Point, heading }
-import ./layout { lay_out }
+import ./jobs { drawn_job, offset_of, shoe_of }
+import ./layout { RunLayout, lay_out }
 import ./length { to_inches }
 import ./pieces { Piece }
-import ./plan { Plan }
+import ./plan { Crew, Plan }
 import ./plans { plan_of }
 import ./rack { Gap, TradeSize }
 import ./route { Node }
+import ./samples { Sample }
 
 type Turn = Int where -1200 <= it <= 1200
 type Job { sizes: List<TradeSize>, gap: Gap, turns: List<(Turn, u8)> }
@@ -29,87 +30,95 @@ fn Job.plan(self) -> Plan {
   plan
 }
 
-// The sign is 1 for a bend to the right. After the first bend, it goes by the rolls.
-fn signed_marks(piece: Piece) -> List<(Shot, F64)> {
-  var marks = List<(Shot, F64)>(), is_right = true
-  for i, step in piece.steps() {
-    is_right = if i == 0 { step.side == :right } else { is_right != step.is_rolled }
-    expect is_right == (step.side == :right)
-    for mark in step.marks {
-      marks.push((mark, if is_right { 1.0 } else { -1.0 }))
-    }
-  }
+// A place on a bent pipe. The stretches are numbered along it, a straight and a bend in turn.
+data Spot { at: Point, direction: Point, stretch: Int = 0 }
 
-  marks
+fn Spot.go_straight(edit self, inches: F64) { @at = @at + @direction * inches }
+
+fn Spot.go_round(edit self, radius: F64, degrees: F64) {
+  center = @at + @direction.right() * radius.copysign(degrees)
+  @at = center + (@at - center).turned(degrees)
+  @direction = @direction.turned(degrees)
 }
 
-// Returns points along the pipe, which are close together in its curves.
-fn bend_by_the_marks(start: Line, pieces: [Piece], shoe: F64) -> List<Point> {
-  var points: List<Point> = [start.origin], at = start.origin, direction = start.direction
+// Returns spots along the pipe, which are close together in its curves.
+fn bend_by_the_marks(start: Spot, pieces: [Piece], shoe: F64, crew: Crew) -> List<Spot> {
+  var spots: List<Spot> = [start], spot = copy start
   for piece in pieces {
-    var used = 0.0
-    for (mark, sign) in signed_marks(piece) {
-      at = at + direction * (to_inches(mark.at) - used)
+    var used = 0.0, is_right = true
+    for i, step in piece.steps() {
+      // After a piece's first bend, the side goes by the rolls.
+      is_right = if i == 0 { step.side == :right } else { is_right != step.is_rolled }
+      expect is_right == (step.side == :right)
+      for k, mark in step.marks {
+        spot.go_straight(to_inches(mark.at) - used)
+        if k == 0 { spot.stretch += 1 }
+        spots.push(spot)
+        degrees = F64(mark.angle) / 10.0
+        for _ in 0..20 {
+          spot.go_round(shoe, (if is_right { degrees } else { -degrees }) / 20.0)
+          spots.push(spot)
+        }
 
-      // Where shots follow each other directly, rounding can put a mark just inside the last curve.
-      if to_inches(mark.at) > used { points.push(at) }
-
-      center = at + direction.right() * (sign * shoe)
-      degrees = F64(mark.angle) / 10.0
-      for _ in 0..20 {
-        at = center + (at - center).turned(sign * degrees / 20.0)
-        points.push(at)
+        used = to_inches(mark.at) + shoe * degrees.to_radians()
       }
 
-      direction = direction.turned(sign * degrees)
-      used = to_inches(mark.at) + shoe * degrees.to_radians()
+      spot.stretch += 1
+      spots.push(spot)
     }
 
-    // The crew's margin is 2", less what rounding a mark and a cut can take from it.
-    expect piece.steps().all(step => step.marks[0].at >= 2 * 16)
-    expect piece.bends.is_empty() or to_inches(piece.length()) - used >= 2.0 - 1.0 / 16.0
-    at = at + direction * (to_inches(piece.length()) - used)
-    points.push(at)
+    expect piece.length() <= crew.stock
+
+    // This is the crew's margin, less what rounding a mark and a cut can take from it.
+    expect piece.steps().all(step => step.marks[0].at >= crew.margin)
+    expect piece.bends.is_empty()
+      or to_inches(piece.length()) - used >= to_inches(crew.margin) - 1.0 / 16.0
+    spot.go_straight(to_inches(piece.length()) - used)
+    spots.push(spot)
   }
 
-  points
+  spots
 }
 
-// The distance to the nearest part of a pipe, which is negative if the point is on its left.
-fn distance_from(pipe: [Point], point: Point) -> F64 {
+// The distance to a pipe, which is negative if the spot is on its left. Only the stretches
+// alongside count, since a route that loops back can bring another part nearer.
+fn distance_from(pipe: [Spot], spot: Spot) -> F64 {
   var nearest = F64.infinity()
   for i in 1..pipe.size {
-    (line, length) = (Line.through(pipe[i - 1], pipe[i]), pipe[i - 1].distance_to(pipe[i]))
-    distance = line.at(line.along(point).clamp(0.0, length)).distance_to(point)
-    if length > 0.05 and distance < nearest.abs() {
-      nearest = distance.copysign(line.across(point))
+    (from, to) = (pipe[i - 1], pipe[i])
+    if (from.stretch - spot.stretch).abs() > 1 { continue }
+    (line, length) = (Line.through(from.at, to.at), from.at.distance_to(to.at))
+    distance = line.at(line.along(spot.at).clamp(0.0, length)).distance_to(spot.at)
+    if distance < nearest.abs() {
+      nearest = distance.copysign((spot.at - from.at).dot(from.direction.right()))
     }
   }
 
   nearest
 }
 
-fn diameter(size: TradeSize) -> F64 { F64(size.diameter) / 10_000.0 }
+// Returns false for a run that's flagged as one that can't be made.
+fn check_run(plan: Plan, laid: RunLayout) -> Bool {
+  if laid.flags.any(flag => flag.problem is :crosses_itself | :uncuttable(_)) { return false }
+  expect laid.has_marks() and laid.pipes.size == plan.rack.pipes.size
 
-fn check_on_the_bench(plan: Plan) {
-  laid = lay_out(plan)[0]
-  if laid.flags.any(flag => flag.problem == :crosses_itself) { return }
-  expect laid.has_marks()
-
-  (route, half_box, gap) = (plan.route, plan.box_size() / 2.0, to_inches(plan.rack.gap))
-  (first, last) = (route.leg(0), route.leg_count() - 1)
-  width = plan.rack.pipes.sum(pipe => diameter(pipe.size) + gap) - gap
+  (route, run, half_box) = (plan.route, laid.run, plan.box_size() / 2.0)
+  (first, last) = (route.leg(run.from), run.to - 1)
 
   // A tape is read to the nearest sixteenth, and each corner may add that error.
-  slack = F64(route.leg_count()) / 16.0
-  var edge = -width / 2.0, neighbor: (List<Point>, F64)? = none
+  slack = F64(run.to - run.from) / 16.0
+  var neighbor: (List<Spot>, F64)? = none
   for i, pipe in plan.rack.pipes {
-    across = edge + diameter(pipe.size) / 2.0
-    edge += diameter(pipe.size) + gap
-    start = Line { ..first, origin: first.at(half_box, across) }
-    bent = bend_by_the_marks(start, laid.pipes[i].pieces, to_inches(plan.rack.shoe(pipe.size)))
+    (pieces, across) = (laid.pipes[i].pieces, offset_of(plan.rack, i))
+    start = Spot { at: first.at(half_box, across), direction: first.direction }
+    bent = bend_by_the_marks(start, pieces, shoe_of(plan.rack, pipe.size), plan.crew)
     knockout = route.leg(last).at(route.leg_length(last) - half_box, across)
-    expect bent[bent.size - 1].distance_to(knockout) <= slack
+    expect bent[bent.size - 1].at.distance_to(knockout) <= slack
+
+    bent_in_all =
+      pieces.flat_map(piece => piece.steps()).flat_map(step => step.marks).sum(mark => mark.angle)
+    expect laid.total_bend == bent_in_all
+    expect laid.is_over_limit == (bent_in_all > plan.crew.bend_limit * 10)
 
     if neighbor is some((left, left_across)) {
       for k in 0..bent.size by 10 {
@@ -118,6 +127,14 @@ fn check_on_the_bench(plan: Plan) {
     }
 
     neighbor = (bent, across)
+  }
+
+  true
+}
+
+fn check_on_the_bench(plan: Plan) {
+  for laid in lay_out(plan) {
+    expect check_run(plan, laid) or laid.flags.any(flag => flag.problem == :crosses_itself)
   }
 }
 
@@ -132,4 +149,26 @@ test "so do the widest of them, through a sidestep and a corner" {
 
 test "so does a wide bend whose angle doesn't divide evenly among its shots" {
   check_on_the_bench(Job { sizes: [:half, :half, :half], gap: 122, turns: [(-1095, 181)] }.plan())
+}
+
+test "so does a route that loops back to just beside its first leg" {
+  turns: List<(Turn, u8)> = [(-519, 0), (-1178, 155), (-1048, 0), (-1139, 0)]
+  check_on_the_bench(Job { sizes: [:two], gap: 61, turns }.plan())
+}
+
+test "so do those of a whole job, with its own boxes, stock, margin and benders" (seed: Int) {
+  plan = drawn_job(seed)
+  for laid in lay_out(plan) {
+    expect not laid.pipes.is_empty()
+    _ = check_run(plan, laid)
+  }
+}
+
+test "few of those jobs' runs are kept off the bench by a flag" {
+  runs = List.filled_by(200, seed => lay_out(drawn_job(seed))).flat_map(job => job)
+  expect runs.count(laid => laid.has_marks()) * 100 >= runs.size * 80
+}
+
+test "the samples pass on the bench" {
+  for sample in Sample.all { check_on_the_bench(sample.plan()) }
 }
