@@ -44,7 +44,7 @@ fn Spot.go_round(edit self, radius: F64, degrees: F64) {
 // Returns spots along the pipe, which are close together in its curves.
 fn bend_by_the_marks(start: Spot, pieces: [Piece], shoe: F64, crew: Crew) -> List<Spot> {
   var spots: List<Spot> = [start], spot = copy start
-  for piece in pieces {
+  for number, piece in pieces {
     var used = 0.0, is_right = true
     for i, step in piece.steps() {
       // After a piece's first bend, the side goes by the rolls.
@@ -69,10 +69,12 @@ fn bend_by_the_marks(start: Spot, pieces: [Piece], shoe: F64, crew: Crew) -> Lis
 
     expect piece.length() <= crew.stock
 
-    // This is the crew's margin, less what rounding a mark and a cut can take from it.
+    // A coupling gets all of the margin. At a box, rounding a mark and a cut can take a little of
+    // it.
+    rounding = if number == pieces.size - 1 { 1.0 / 16.0 } else { 0.0 }
     expect piece.steps().all(step => step.marks[0].at >= crew.margin)
     expect piece.bends.is_empty()
-      or to_inches(piece.length()) - used >= to_inches(crew.margin) - 1.0 / 16.0
+      or to_inches(piece.length()) - used >= to_inches(crew.margin) - rounding
     spot.go_straight(to_inches(piece.length()) - used)
     spots.push(spot)
   }

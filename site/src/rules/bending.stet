@@ -6,7 +6,7 @@
 import ./cutting { Span }
 import ./geometry { Point }
 import ./length { Sixteenths, Tenths, from_inches, to_inches }
-import ./rack { Fine, Lane, Side, fine_to_inches }
+import ./rack { Fine, Lane, Side, fine_to_inches, sixteenth }
 import ./track { Curve, Track }
 
 // The most inches that the bent pipe may stray from its arc.
@@ -17,10 +17,42 @@ const widest_shot = 900
 // `at` is where the shot's curve starts, measured from the start of the whole pipe.
 pub data Shot { at: Sixteenths, angle: Tenths }
 
-pub data Bend { span: Span, side: Side, angle: Tenths, radius: Fine, shots: List<Shot> }
+pub type Bend {
+  // The part of the pipe that follows the track's curve.
+  drawn: Span,
+  // That, and all that's bent by the printed marks.
+  pub readonly span: Span,
+  pub readonly side: Side,
+  pub readonly angle: Tenths,
+  pub readonly radius: Fine,
+  pub readonly shots: List<Shot>,
+}
+  claim @shots.sum(shot => shot.angle) == @angle
 
 // One pipe from box to box, before it's cut. It has a bend for each of the track's curves.
-pub data Pipe { lane: Lane, length: Sixteenths, bends: List<Bend> }
+pub type Pipe {
+  pub readonly lane: Lane,
+  pub readonly length: Sixteenths,
+  pub readonly bends: List<Bend>,
+}
+  // Couplings are kept clear of the spans, so a span has to hold all that's bent by its marks.
+  claim every bend in @bends {
+    every shot in bend.shots { shot.is_between(bend.span.from, bend.span.to, @lane.shoe) }
+  }
+
+// Whether the whole of the shot's curve is between two places on the pipe, when it's made on a
+// bender of radius `shoe`. The curve is shoe × angle × π / 180° long, and 355 / 113 is just over π.
+pub spec fn Shot.is_between(self, from: Int, to: Int, shoe: Int) -> Bool {
+  from <= @at <= to and shoe * @angle * 355 <= (to - @at) * 625 * 1800 * 113
+}
+
+// Where the shot's curve ends, rounded up.
+fn Shot.end(self, shoe: Fine) -> Sixteenths {
+  require shoe >= 0 and @angle >= 0
+  claim @is_between(@at, result, shoe)
+
+  @at + (shoe * @angle * 355).ceil_div(113 * 1800 * sixteenth)
+}
 
 pub fn Pipe.along(track: Track, lane: Lane) -> Pipe {
   // Only what's printed is rounded, so errors don't build up along the pipe.
@@ -36,6 +68,10 @@ pub fn Pipe.along(track: Track, lane: Lane) -> Pipe {
 
 // Also returns the inches of pipe that the bend takes.
 fn make_bend(curve: Curve, lane: Lane, start: F64) -> (Bend, F64) {
+  claim every shot in result.0.shots {
+    shot.is_between(result.0.span.from, result.0.span.to, lane.shoe)
+  }
+
   (radius, angle) = (curve.radius_of(lane), curve.angle.abs())
   spare_radius = fine_to_inches(radius - lane.shoe)
   count = shot_count(angle, spare_radius)
@@ -52,8 +88,21 @@ fn make_bend(curve: Curve, lane: Lane, start: F64) -> (Bend, F64) {
   })
 
   length = pitch * F64(count)
-  span = Span { from: from_inches(start), to: from_inches(start + length) }
-  (Bend { span, side: curve.side(), angle, radius, shots }, length)
+  drawn = Span { from: from_inches(start), to: from_inches(start + length) }
+  span = widened(drawn, shots, lane.shoe)
+  (Bend { drawn, span, side: curve.side(), angle, radius, shots }, length)
+}
+
+// A shot's mark and its angle are both rounded, so its curve can reach a little past the drawn one.
+fn widened(drawn: Span, shots: [Shot], shoe: Fine) -> Span {
+  claim every shot in shots { shot.is_between(result.from, result.to, shoe) }
+
+  var span = drawn
+  for shot in shots {
+    span = Span { from: min(span.from, shot.at), to: max(span.to, shot.end(shoe)) }
+  }
+
+  span
 }
 
 // The fewest shots that stay within the tolerance, or a few more if that gives each a round angle.
@@ -94,12 +143,12 @@ fn share_out(angle: Tenths, count: Int) -> List<Tenths> {
 // Where on the plan the pipe is, this far from its start.
 pub fn Pipe.point_at(self, track: Track, distance: Sixteenths) -> Point {
   across = fine_to_inches(@lane.offset)
-  passed = @bends.count(bend => bend.span.to <= distance)
-  if @bends.get(passed) is some(bend) and bend.span.from < distance {
-    share = F64(distance - bend.span.from) / F64(bend.span.to - bend.span.from)
+  passed = @bends.count(bend => bend.drawn.to <= distance)
+  if @bends.get(passed) is some(bend) and bend.drawn.from < distance {
+    share = F64(distance - bend.drawn.from) / F64(bend.drawn.to - bend.drawn.from)
     return track.curves[passed].at(share, across)
   }
 
-  start = if passed == 0 { 0 } else { @bends[passed - 1].span.to }
+  start = if passed == 0 { 0 } else { @bends[passed - 1].drawn.to }
   track.straights[passed].line.at(to_inches(distance - start), across)
 }

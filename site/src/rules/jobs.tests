@@ -37,8 +37,9 @@ fn setback_of(rack: Rack, degrees: F64) -> F64 {
   radius_of(rack, degrees) * (degrees.abs() / 2.0).to_radians().tan()
 }
 
-// Three jobs in four are usual ones, and the rest take their settings from all that the page allows.
-// Every run's bends fit, though a run may cross another, or have a bend that's too long to cut.
+// Three jobs in four are usual ones, and the rest take their settings from all that the page
+// allows. Every run's bends fit, though a run may cross another, or have a bend that's too long to
+// cut.
 pub fn drawn_job(seed: Int) -> Plan {
   var rng = random.new(seed)
   is_usual = rng.chance(0.75)

@@ -43,3 +43,14 @@ test "a piece is rolled over between a right bend and a left one" {
 test "there are no pieces if the bends and their margins are longer than the stock" {
   expect cut_up(staircase(), Crew { stock: 24 * inch, margin: 12 * inch }).is_empty()
 }
+
+// The corner is 7.97°, and is printed as 8°. On a 48" radius that's 6.702" of curve, which from the
+// mark at 92 11/16" ends at 99.39". So a coupling needs 101.39", and a sixteenth less won't do.
+test "a coupling keeps its margin from the curve as it's printed, and not as it's drawn" {
+  var plan = plan_of([Node.box(20.0, 20.0), Node.corner(120.0, 20.0), Node.box(220.0, 34.0)])
+  plan.rack.shoes[:half] = 48 * inch
+  pipe = Pipe.along(Track.of(plan, Run { from: 0, to: 2 }), plan.rack.lanes()[0])
+  expect pipe.bends[0].shots == [Shot { at: 92 * inch + 11, angle: 80 }]
+  expect cut_up(pipe, Crew { stock: 101 * inch + 7 })[0].to == 101 * inch + 7
+  expect cut_up(pipe, Crew { stock: 101 * inch + 6 })[0].to == 90 * inch + 11
+}

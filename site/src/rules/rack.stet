@@ -7,7 +7,7 @@ import ./length { foot, inch }
 // a sixteenth are whole numbers.
 pub type Fine = Int
 
-const sixteenth = 625
+pub const sixteenth = 625
 
 pub const most_pipes = 10
 pub const narrowest_gap = inch / 4
