@@ -54,7 +54,18 @@ fn Shot.end(self, shoe: Fine) -> Sixteenths {
   @at + (shoe * @angle * 355).ceil_div(113 * 1800 * sixteenth)
 }
 
+// The pipe has each of the track's curves, at its own distance from that curve's center.
+pub spec fn Pipe.follows(self, track: Track) -> Bool {
+  @bends.size == track.curves.size and every i, curve in track.curves {
+    @bends[i].angle == curve.angle.abs()
+      and @bends[i].side == curve.side()
+      and @bends[i].radius == @lane.radius(curve.radius, curve.side())
+  }
+}
+
 pub fn Pipe.along(track: Track, lane: Lane) -> Pipe {
+  claim result.lane == lane and result.follows(track)
+
   // Only what's printed is rounded, so errors don't build up along the pipe.
   var bends = List<Bend>(), reached = track.straights[0].length
   for i, curve in track.curves {

@@ -3,7 +3,7 @@ import ./bending { Pipe }
 import ./flags { Flag, can_be_shaped, clashes, misfits }
 import ./footprint { Patch }
 import ./length { Tenths }
-import ./pieces { Piece, covers, cut_up, spares_the_bends }
+import ./pieces { Piece, covers, cut_up, holds_its_marks, spares_the_bends, total_angle }
 import ./plan { Crew, Plan }
 import ./rack { Lane }
 import ./route { Run }
@@ -39,6 +39,13 @@ spec fn is_well_cut(cut: CutPipe, crew: Crew) -> Bool {
     or (covers(cut.pieces, cut.pipe, crew) and spares_the_bends(cut.pieces, cut.pipe, crew))
 }
 
+// The pieces' marks are clear of the couplings, and add up to the angle that's held against the
+// limit.
+spec fn is_well_marked(cut: CutPipe, crew: Crew, total_bend: Int) -> Bool {
+  (every piece in cut.pieces { holds_its_marks(piece, cut.pipe, crew) })
+    and (cut.pieces.is_empty() or cut.pieces.sum(piece => total_angle(piece.bends)) == total_bend)
+}
+
 // The brief's three rules, for one run.
 spec fn keeps_the_rules(laid: RunLayout, plan: Plan, lanes: [Lane]) -> Bool {
   laid.total_bend == plan.route.total_bend(laid.run.from, laid.run.to)
@@ -57,6 +64,12 @@ pub fn lay_out(plan: Plan) -> List<RunLayout> {
   claim result.size == plan.route.runs().size
   claim every i, laid in result {
     laid.run == plan.route.runs()[i] and keeps_the_rules(laid, plan, plan.rack.lanes())
+  }
+
+  claim every laid in result {
+    every cut in laid.pipes {
+      cut.pipe.follows(laid.track) and is_well_marked(cut, plan.crew, laid.total_bend)
+    }
   }
 
   claim every laid in result { is_accounted_for(laid) }
@@ -79,15 +92,18 @@ pub fn lay_out(plan: Plan) -> List<RunLayout> {
 fn lay_run(plan: Plan, run: Run, lanes: [Lane]) -> RunLayout {
   require 0 <= run.from < run.to < plan.route.nodes.size
   claim result.run == run and keeps_the_rules(result, plan, lanes)
+  claim every cut in result.pipes {
+    cut.pipe.follows(result.track) and is_well_marked(cut, plan.crew, result.total_bend)
+  }
+
   claim lanes.is_empty() or is_accounted_for(result)
   claim lanes.is_empty() or result.pipes.is_empty() != can_be_shaped(plan, run, result.track)
 
   track = Track.of(plan, run)
   flaws = misfits(plan, run, track)
-  pipes: List<CutPipe> = if flaws.is_empty() {
-    lanes.map(lane => make_pipe(track, lane, plan.crew))
-  } else {
-    []
+  var pipes = List<CutPipe>()
+  if flaws.is_empty() {
+    for lane in lanes { pipes.push(make_pipe(track, lane, plan.crew)) }
   }
 
   total_bend = plan.route.bend_in(run)
@@ -104,6 +120,8 @@ fn lay_run(plan: Plan, run: Run, lanes: [Lane]) -> RunLayout {
 
 fn make_pipe(track: Track, lane: Lane, crew: Crew) -> CutPipe {
   claim result.pipe.lane == lane and is_well_cut(result, crew)
+  claim result.pipe.follows(track)
+  claim is_well_marked(result, crew, track.curves.sum(curve => curve.angle.abs()))
 
   pipe = Pipe.along(track, lane)
   CutPipe { pieces: cut_up(pipe, crew), pipe }

@@ -5,6 +5,8 @@ import ./length { Sixteenths, Tenths }
 import ./plan { Crew }
 import ./rack { Side }
 
+part proofs/pieces
+
 // `from` and `to` are measured along the whole pipe. A coupling joins each piece to the next.
 pub data Piece { from: Sixteenths, to: Sixteenths, bends: List<Bend> }
 
@@ -28,9 +30,22 @@ pub spec fn spares_the_bends(pieces: [Piece], pipe: Pipe, crew: Crew) -> Bool {
   }
 }
 
+// Every shot is wholly on the piece that lists it, and the crew's margin from any coupling at its
+// ends.
+pub spec fn holds_its_marks(piece: Piece, pipe: Pipe, crew: Crew) -> Bool {
+  first = if piece.from == 0 { 0 } else { piece.from + crew.margin }
+  last = if piece.to == pipe.length { piece.to } else { piece.to - crew.margin }
+  every bend in piece.bends {
+    every shot in bend.shots { shot.is_between(first, last, pipe.lane.shoe) }
+  }
+}
+
+pub spec fn total_angle(bends: [Bend]) -> Int { bends.sum(bend => bend.angle) }
+
 // Returns no pieces if some stock length of the pipe has no place for a coupling.
 pub fn cut_up(pipe: Pipe, crew: Crew) -> List<Piece> {
   require pipe.length > 0
+  require pipe.bends.all(bend => 0 <= bend.span.from <= bend.span.to < pipe.length)
   claim result.is_empty() or (covers(result, pipe, crew) and spares_the_bends(result, pipe, crew))
   claim if result.is_empty() {
     cutting.is_hopeless(pipe.length, pipe.bends.map(bend => bend.span), crew.stock, crew.margin)
@@ -43,9 +58,16 @@ pub fn cut_up(pipe: Pipe, crew: Crew) -> List<Piece> {
     }
   }
 
+  claim every piece in result { holds_its_marks(piece, pipe, crew) }
+  claim result.is_empty()
+    or result.sum(piece => total_angle(piece.bends)) == total_angle(pipe.bends)
+
   spans = pipe.bends.map(bend => bend.span)
   ends = cut(pipe.length, spans, crew.stock, crew.margin) else return []
-  List.filled_by(ends.size - 1, i => piece_between(pipe, ends[i], ends[i + 1]))
+  pieces = List.filled_by(ends.size - 1, i => piece_between(pipe, ends[i], ends[i + 1]))
+  proof angles_add_up(pieces, pipe.bends)
+  proof filter_all(pipe.bends, bend => 0 <= bend.span.from < pipe.length)
+  pieces
 }
 
 fn piece_between(pipe: Pipe, from: Sixteenths, to: Sixteenths) -> Piece {
@@ -57,6 +79,28 @@ fn piece_between(pipe: Pipe, from: Sixteenths, to: Sixteenths) -> Piece {
 pub data Step { angle: Tenths, side: Side, is_rolled: Bool, marks: List<Shot> }
 
 pub fn Piece.steps(self) -> List<Step> {
+  claim result.size == @bends.size
+  claim every i, step in result {
+    step.angle == @bends[i].angle
+      and step.side == @bends[i].side
+      and step.marks.size == @bends[i].shots.size
+  }
+
+  claim every i, step in result {
+    every k, mark in step.marks {
+      mark.at + @from == @bends[i].shots[k].at and mark.angle == @bends[i].shots[k].angle
+    }
+  }
+
+  claim every i, step in result {
+    step.is_rolled == (i > 0 and step.side != result[i - 1].side)
+  }
+
+  // The printed shots add up to the printed angles, and those to the piece's share of the run's
+  // total.
+  claim every step in result { step.marks.sum(mark => mark.angle) == step.angle }
+  claim result.sum(step => step.angle) == total_angle(@bends)
+
   List.filled_by(@bends.size, i => Step {
     angle: @bends[i].angle,
     side: @bends[i].side,

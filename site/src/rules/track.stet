@@ -26,10 +26,16 @@ pub fn setback(lanes: [Lane], degrees: F64) -> F64 {
 }
 
 pub fn Track.of(plan: Plan, run: Run) -> Track {
+  require 0 <= run.from < run.to < plan.route.nodes.size
+  claim result.curves.sum(curve => curve.angle.abs()) == plan.route.total_bend(run.from, run.to)
+
   (route, lanes) = (plan.route, plan.rack.lanes())
   var straights = List<Straight>(), curves = List<Curve>()
   var start = plan.box_size() / 2.0
   for leg in run.from..run.to {
+    invariant leg < run.to
+    invariant curves.sum(curve => curve.angle.abs()) == route.total_bend(run.from, leg + 1)
+
     (line, node) = (route.leg(leg), leg + 1)
     degrees = route.exact_turn(node)
     cut_back = if node == run.to { plan.box_size() / 2.0 } else { setback(lanes, degrees) }
