@@ -49,6 +49,11 @@ place in the next box, on its own side of its neighbor and at the right gap.
 - **Even gaps mean concentric bends.** Most pipes then need a wider radius than their bender has, so
   their bends are made as several shots, which stay within 1/8" of the true arc. A mark is where a
   shot's curve starts. Nothing is allowed for springback, stretch, or the stop inside a coupling.
+- **Marks are rounded to 1/16", and angles to 0.1°,** so even perfect bending leaves a pipe a little
+  off its place in the next box. The limit is 1/16" for each leg of the run, and for each corner,
+  another 1/8" for every 10' of route from there to the box. A corner that's a whole number of tenths,
+  as the usual angles are, doesn't add that second part. One of 9.46° is printed as 9.5°, and 100' on,
+  its pipes are 0.79" out. They swing together, so they keep their gaps. No flag is raised for this.
 - **The pipe is EMT,** from 1/2" to 3", and there can be ten of them. Each radius starts at the NEC's
   minimum for a full-shoe bender. Real benders differ, so enter your own under Crew's rules.
 - **A run that exactly meets the limit isn't flagged,** and a turn inside a box doesn't count.

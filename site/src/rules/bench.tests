@@ -1,14 +1,14 @@
 // Bends real pipe, in effect. It's given only what a bend sheet prints and the bender's radius, and
 // the result is held up against the plan.
 import ./geometry { Line, Point, heading }
-import ./jobs { drawn_job, offset_of, shoe_of }
+import ./jobs { drawn_job, offset_of, setback_of, shoe_of }
 import ./layout { RunLayout, lay_out }
 import ./length { to_inches }
 import ./pieces { Piece }
 import ./plan { Crew, Plan }
 import ./plans { plan_of }
-import ./rack { Gap, TradeSize }
-import ./route { Node }
+import ./rack { Gap, TradeSize, widest_radius }
+import ./route { Node, Route, Run, most_nodes }
 import ./samples { Sample }
 
 type Turn = Int where -1200 <= it <= 1200
@@ -99,13 +99,56 @@ fn distance_from(pipe: [Spot], spot: Spot) -> F64 {
   nearest
 }
 
+// The same route with each of a run's corners turned to the nearest 0.1°, which is what its marks
+// should make. Each leg keeps its length.
+fn with_rounded_angles(route: Route, run: Run) -> Route {
+  var nodes = copy route.nodes, direction = route.leg(run.from).direction
+  for node in run.from + 1..run.to {
+    direction = direction.turned(to_a_tenth(route.exact_turn(node)))
+    nodes[node + 1].at = nodes[node].at + direction * route.leg_length(node)
+  }
+
+  Route { nodes }
+}
+
+// That route swings about its corners, but a pipe swings about somewhere in its own curve, which in
+// a wide, sharp bend is feet away. This is the most that the difference can come to.
+fn pivot_error(plan: Plan, run: Run, across: F64) -> F64 {
+  var error = 0.0
+  for corner in run.from + 1..run.to {
+    degrees = plan.route.exact_turn(corner)
+    swing = (to_a_tenth(degrees) - degrees).abs().to_radians()
+    error += swing * Point { x: setback_of(plan.rack, degrees), y: across }.length()
+  }
+
+  error
+}
+
+fn to_a_tenth(degrees: F64) -> F64 { (degrees * 10.0).round() / 10.0 }
+
+fn knockout(route: Route, run: Run, half_box: F64, across: F64) -> Point {
+  route.leg(run.to - 1).at(route.leg_length(run.to - 1) - half_box, across)
+}
+
+// README.md's limit on what rounding the angles can do: for each corner, 1/8" for every 10' of the
+// route from there to the box.
+fn most_drift(route: Route, run: Run) -> F64 {
+  var drift = 0.0, remaining = 0.0
+  for corner in reverse run.from + 1..run.to {
+    remaining += route.leg_length(corner)
+    drift += remaining / 120.0 / 8.0
+  }
+
+  drift
+}
+
 // Returns false for a run that's flagged as one that can't be made.
 fn check_run(plan: Plan, laid: RunLayout) -> Bool {
   if laid.flags.any(flag => flag.problem is :crosses_itself | :uncuttable(_)) { return false }
   expect laid.has_marks() and laid.pipes.size == plan.rack.pipes.size
 
   (route, run, half_box) = (plan.route, laid.run, plan.box_size() / 2.0)
-  (first, last) = (route.leg(run.from), run.to - 1)
+  (first, rounded) = (route.leg(run.from), with_rounded_angles(route, run))
 
   // A tape is read to the nearest sixteenth, and each corner may add that error.
   slack = F64(run.to - run.from) / 16.0
@@ -114,8 +157,10 @@ fn check_run(plan: Plan, laid: RunLayout) -> Bool {
     (pieces, across) = (laid.pipes[i].pieces, offset_of(plan.rack, i))
     start = Spot { at: first.at(half_box, across), direction: first.direction }
     bent = bend_by_the_marks(start, pieces, shoe_of(plan.rack, pipe.size), plan.crew)
-    knockout = route.leg(last).at(route.leg_length(last) - half_box, across)
-    expect bent[bent.size - 1].at.distance_to(knockout) <= slack
+    end = bent[bent.size - 1].at
+    expect end.distance_to(knockout(rounded, run, half_box, across))
+      <= slack + pivot_error(plan, run, across)
+    expect end.distance_to(knockout(route, run, half_box, across)) <= slack + most_drift(route, run)
 
     bent_in_all =
       pieces.flat_map(piece => piece.steps()).flat_map(step => step.marks).sum(mark => mark.angle)
@@ -140,6 +185,14 @@ fn check_on_the_bench(plan: Plan) {
   }
 }
 
+fn check_drawn_job(seed: Int) {
+  plan = drawn_job(seed)
+  for laid in lay_out(plan) {
+    expect not laid.pipes.is_empty()
+    _ = check_run(plan, laid)
+  }
+}
+
 test "pipes that are bent by their marks reach the next box in order, with even gaps" (job: Job) {
   check_on_the_bench(job.plan())
 }
@@ -159,11 +212,7 @@ test "so does a route that loops back to just beside its first leg" {
 }
 
 test "so do those of a whole job, with its own boxes, stock, margin and benders" (seed: Int) {
-  plan = drawn_job(seed)
-  for laid in lay_out(plan) {
-    expect not laid.pipes.is_empty()
-    _ = check_run(plan, laid)
-  }
+  check_drawn_job(seed)
 }
 
 test "few of those jobs' runs are kept off the bench by a flag" {
@@ -173,4 +222,40 @@ test "few of those jobs' runs are kept off the bench by a flag" {
 
 test "the samples pass on the bench" {
   for sample in Sample.all { check_on_the_bench(sample.plan()) }
+}
+
+// The corner is 9.462°, and has 101' of pipe after it.
+test "an angle that's rounded moves the far end of a long leg, but by less than the limit" {
+  plan = plan_of([Node.box(20.0, 20.0), Node.corner(120.0, 20.0), Node.box(1320.0, 220.0)])
+  laid = lay_out(plan)[0]
+  start = Spot { at: Point { x: 24.0, y: 20.0 }, direction: heading(0.0) }
+  bent = bend_by_the_marks(start, laid.pipes[0].pieces, 4.0, plan.crew)
+  miss = bent[bent.size - 1].at.distance_to(knockout(plan.route, laid.run, 4.0, 0.0))
+  expect laid.total_bend == 95 and miss.is_near(0.79, 0.01)
+  expect most_drift(plan.route, laid.run).is_near(1.27, 0.01)
+  check_on_the_bench(plan)
+}
+
+test "the limit holds for the most corners that a run can have, all rounded the same way" {
+  var nodes: List<Node> = [Node.box(20.0, 20.0)]
+  for leg in 0..most_nodes - 1 {
+    at = nodes[leg].at + heading(0.549 * F64(leg)) * 20.0
+    nodes.push(Node { at, kind: if leg == most_nodes - 2 { :box } else { :corner } })
+  }
+
+  check_on_the_bench(plan_of(nodes, sizes: [:half, :one]))
+}
+
+test "and for a wide, sharp bend whose angle is rounded" { check_drawn_job(3135047130993) }
+
+test "an angle that's rounded up on a wide bender leaves the last box its margin" {
+  check_drawn_job(122790162268729)
+  for tenths in 100..900 {
+    var plan = plan_of([])
+    plan.rack.shoes[:half] = widest_radius
+    (degrees, corner) = (F64(tenths) / 10.0 - 0.049, Node.corner(120.0, 20.0))
+    at = corner.at + heading(degrees) * (setback_of(plan.rack, degrees) + 6.0)
+    plan.route = Route { nodes: [Node.box(20.0, 20.0), corner, Node { at, kind: :box }] }
+    check_on_the_bench(plan)
+  }
 }

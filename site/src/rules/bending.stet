@@ -6,6 +6,7 @@
 import ./cutting { Span }
 import ./geometry { Point }
 import ./length { Sixteenths, Tenths, from_inches, to_inches }
+import ./plan { Margin, least_margin }
 import ./rack { Fine, Lane, Side, fine_to_inches, sixteenth }
 import ./track { Curve, Track }
 
@@ -63,8 +64,15 @@ pub spec fn Pipe.follows(self, track: Track) -> Bool {
   }
 }
 
-pub fn Pipe.along(track: Track, lane: Lane) -> Pipe {
+// The last box's connector has its margin of straight pipe, to within the sixteenth that a tape
+// reads.
+pub spec fn Pipe.ends_straight(self, margin: Int) -> Bool {
+  if @bends.last() is some(last) { last.span.to + margin <= @length + 1 }
+}
+
+pub fn Pipe.along(track: Track, lane: Lane, margin: Margin = least_margin) -> Pipe {
   claim result.lane == lane and result.follows(track)
+  claim result.ends_straight(margin)
 
   // Only what's printed is rounded, so errors don't build up along the pipe.
   var bends = List<Bend>(), reached = track.straights[0].length
@@ -74,7 +82,9 @@ pub fn Pipe.along(track: Track, lane: Lane) -> Pipe {
     reached += length + track.straights[i + 1].length
   }
 
-  Pipe { lane, length: from_inches(reached), bends }
+  // On a tight last leg, a shot that was rounded up could otherwise eat into the margin.
+  shortest = bends.last().map(last => last.span.to + margin - 1) else 0
+  Pipe { lane, length: max(from_inches(reached), shortest), bends }
 }
 
 // Also returns the inches of pipe that the bend takes.

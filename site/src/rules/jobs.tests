@@ -33,7 +33,8 @@ fn radius_of(rack: Rack, degrees: F64) -> F64 {
   radius
 }
 
-fn setback_of(rack: Rack, degrees: F64) -> F64 {
+// How far before and after a corner its curve reaches.
+pub fn setback_of(rack: Rack, degrees: F64) -> F64 {
   radius_of(rack, degrees) * (degrees.abs() / 2.0).to_radians().tan()
 }
 
@@ -93,11 +94,12 @@ fn drawn_route(edit rng: Rng, plan: Plan) -> Route {
   Route { nodes }
 }
 
+// A dragged corner snaps to a usual angle, or else can have any.
 fn drawn_turn(edit rng: Rng) -> F64 {
   size = if rng.chance(0.5) {
     [10.0, 22.5, 30.0, 45.0, 60.0, 90.0][rng.below(6)]
   } else {
-    F64(rng.between(1, 1500)) / 10.0
+    150.0 * rng.float()
   }
 
   if rng.chance(0.5) { size } else { -size }

@@ -39,10 +39,11 @@ spec fn is_well_cut(cut: CutPipe, crew: Crew) -> Bool {
     or (covers(cut.pieces, cut.pipe, crew) and spares_the_bends(cut.pieces, cut.pipe, crew))
 }
 
-// The pieces' marks are clear of the couplings, and add up to the angle that's held against the
-// limit.
+// The pieces' marks are clear of the couplings and the last box, and add up to the angle that's
+// held against the limit.
 spec fn is_well_marked(cut: CutPipe, crew: Crew, total_bend: Int) -> Bool {
   (every piece in cut.pieces { holds_its_marks(piece, cut.pipe, crew) })
+    and cut.pipe.ends_straight(crew.margin)
     and (cut.pieces.is_empty() or cut.pieces.sum(piece => total_angle(piece.bends)) == total_bend)
 }
 
@@ -123,7 +124,7 @@ fn make_pipe(track: Track, lane: Lane, crew: Crew) -> CutPipe {
   claim result.pipe.follows(track)
   claim is_well_marked(result, crew, track.curves.sum(curve => curve.angle.abs()))
 
-  pipe = Pipe.along(track, lane)
+  pipe = Pipe.along(track, lane, margin: crew.margin)
   CutPipe { pieces: cut_up(pipe, crew), pipe }
 }
 

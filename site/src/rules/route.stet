@@ -45,6 +45,9 @@ pub fn Route.exact_turn(self, node: Int) -> F64 {
 
 // The turn as it's printed and bent.
 pub fn Route.turn(self, node: Int) -> Tenths {
+  spec exact = @exact_turn(node)
+  claim if exact.abs() <= 180.0 { (F64(result) / 10.0 - exact).abs() <= 0.05 + 1e-9 }
+
   (@exact_turn(node) * 10.0).round().to_int_clamped(-1800, 1800)
 }
 
