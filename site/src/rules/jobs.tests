@@ -24,7 +24,7 @@ pub fn offset_of(rack: Rack, pipe: Int) -> F64 {
   before + diameter(rack.pipes[pipe].size) / 2.0 - width_of(rack) / 2.0
 }
 
-fn radius_of(rack: Rack, degrees: F64) -> F64 {
+pub fn radius_of(rack: Rack, degrees: F64) -> F64 {
   var radius = 0.0
   for i, pipe in rack.pipes {
     radius = max(radius, shoe_of(rack, pipe.size) + offset_of(rack, i) * (1.0).copysign(degrees))
@@ -36,6 +36,25 @@ fn radius_of(rack: Rack, degrees: F64) -> F64 {
 // How far before and after a corner its curve reaches.
 pub fn setback_of(rack: Rack, degrees: F64) -> F64 {
   radius_of(rack, degrees) * (degrees.abs() / 2.0).to_radians().tan()
+}
+
+// Places along the middle of a run, from one box's wall to the next, each with its direction. The
+// middle is straight between them, to within a hair.
+pub fn center_line(plan: Plan, run: Run) -> List<Line> {
+  (route, half_box) = (plan.route, plan.box_size() / 2.0)
+  (first, last) = (route.leg(run.from), route.leg(run.to - 1))
+  var places: List<Line> = [Line { ..first, origin: first.at(half_box) }]
+  for corner in run.from + 1..run.to {
+    (before, degrees) = (route.leg(corner - 1).direction, route.exact_turn(corner))
+    radius = radius_of(plan.rack, degrees).copysign(degrees)
+    center = route.nodes[corner].at - before * setback_of(plan.rack, degrees) + before.right() * radius
+    for step in 0..=24 {
+      direction = before.turned(degrees * F64(step) / 24.0)
+      places.push(Line { origin: center - direction.right() * radius, direction })
+    }
+  }
+
+  places + [Line { ..last, origin: last.at(route.leg_length(run.to - 1) - half_box) }]
 }
 
 // Three jobs in four are usual ones, and the rest take their settings from all that the page

@@ -1,0 +1,133 @@
+// Holds the clashes that are flagged up against the plain model of where the pipes are.
+import ./geometry { Line }
+import ./jobs { center_line, drawn_job, radius_of, width_of }
+import ./layout { RunLayout, lay_out }
+import ./length { from_inches, inch }
+import ./plan { Obstacle, Position, WallLength }
+import ./plans { elbow, obstacle, plan_of }
+import ./route { Node }
+
+fn has(laid: RunLayout, problem: Problem) -> Bool {
+  laid.flags.any(flag => flag.problem == problem)
+}
+
+// Five pipes turn about (110.588, 29.412), and the outer one's edge is 15.177" from there. The
+// duct's corner is 16.14" away, and the middle of the group only 9.412".
+test "the outer pipe of a curve hits a duct that the rest of the group misses" {
+  var plan = elbow(sizes: [:half; 5])
+  plan.obstacles = [obstacle(:duct, 122, 8, 10, 10)]
+  expect lay_out(plan)[0].flags.map(flag => (flag.problem, flag.part)) == [(:hits(0), :node(1))]
+  plan.obstacles = [obstacle(:duct, 123, 7, 10, 10)]
+  expect lay_out(plan)[0].flags.is_empty()
+}
+
+// A 2" duct that has a corner at `at`, and lies on the far side of it.
+fn duct_beyond(at: Point, away: Point) -> Obstacle? {
+  x = try Position.of(from_inches(if away.x < 0.0 { at.x - 2.0 } else { at.x }))
+  y = try Position.of(from_inches(if away.y < 0.0 { at.y - 2.0 } else { at.y }))
+  Obstacle { kind: :duct, x, y, width: 2 * inch, depth: 2 * inch }
+}
+
+// Ducts all along both sides of a run, `room` inches from its outermost pipes.
+fn ducts_along(plan: Plan, places: [Line], room: F64) -> List<Obstacle> {
+  across = width_of(plan.rack) / 2.0 + room
+  places.flat_map(place => {
+    [-1.0, 1.0].filter_map(
+      side => duct_beyond(place.at(0.0, side * across), place.direction.right() * side)
+    )
+  })
+}
+
+test "any duct that's within an inch of a pipe is flagged" (seed: Int) {
+  plan = drawn_job(seed)
+  for i, run in plan.route.runs() {
+    ducts = ducts_along(plan, center_line(plan, run), 0.95)
+    laid = lay_out(Plan { ..plan, obstacles: ducts })[i]
+    expect laid.flags.count(flag => flag.problem is :hits(_)) == ducts.size
+  }
+}
+
+type Degrees = Int where -150 <= it <= 150
+
+// One curve, which is far from both boxes.
+fn one_corner(seed: Int, degrees: Degrees) -> Plan {
+  end = Point { x: 1200.0, y: 1200.0 } + geometry.heading(F64(degrees)) * 1000.0
+  nodes: List<Node> = [Node.box(200.0, 1200.0), Node.corner(1200.0, 1200.0), Node.box(end.x, end.y)]
+  Plan { ..drawn_job(seed), route: plan_of(nodes).route }
+}
+
+// The inch is added squarely, so it's 1.42" at a duct's corner. A curve's facets add 1% of its
+// radius.
+test "a duct that's clearly more than an inch away isn't" (seed: Int, degrees: Degrees) {
+  plan = one_corner(seed, degrees)
+  places = center_line(plan, Run { from: 0, to: 2 })
+  room = 1.5 + (radius_of(plan.rack, F64(degrees)) + width_of(plan.rack) / 2.0) / 100.0
+  across = (width_of(plan.rack) / 2.0 + room).copysign(-F64(degrees))
+  ducts = places[1..places.size - 1].filter_map(
+    place => duct_beyond(place.at(0.0, across), place.direction.right() * across)
+  )
+  expect ducts.size > 0
+  expect not lay_out(Plan { ..plan, obstacles: ducts })[0].flags
+    .any(flag => flag.problem is :hits(_))
+}
+
+test "a curve whose outer pipe is through a wall is flagged" (seed: Int) {
+  var plan = one_corner(seed, 135)
+  edges = center_line(plan, Run { from: 0, to: 2 })
+    .map(place => place.at(0.0, -width_of(plan.rack) / 2.0))
+  farthest = from_inches(edges.map(edge => edge.x).max() else panic("a run has places"))
+  plan.ceiling.width = WallLength(farthest - 1)
+  expect has(lay_out(plan)[0], :leaves_the_room)
+  plan.ceiling.width = WallLength(farthest + 3 * inch)
+  expect not has(lay_out(plan)[0], :leaves_the_room)
+}
+
+// On so small a grid, routes often cross, double back, leave boxes askew and have no room to bend.
+type Cell = Int where 0 <= it <= 5
+type Scribble = List<(Cell, Cell, Bool)> where 2 <= it.size <= 9
+
+fn scribbled(scribble: Scribble) -> Plan {
+  nodes = List.filled_by(scribble.size, i => {
+    (column, row, is_box) = scribble[i]
+    at = Point { x: 20.0 + 30.0 * F64(column), y: 20.0 + 30.0 * F64(row) }
+    Node { at, kind: if is_box or i == 0 or i == scribble.size - 1 { :box } else { :corner } }
+  })
+
+  plan_of(nodes, sizes: [:three_quarters, :three_quarters])
+}
+
+// A run's middle, as it's drawn.
+fn strokes(plan: Plan, laid: RunLayout) -> List<(Point, Point)> {
+  points = if laid.pipes.is_empty() {
+    plan.route.nodes[laid.run.from..laid.run.to + 1].map(node => node.at)
+  } else {
+    center_line(plan, laid.run).map(place => place.origin)
+  }
+
+  List.filled_by(points.size - 1, i => (points[i], points[i + 1]))
+}
+
+fn straddles(one: (Point, Point), other: (Point, Point)) -> Bool {
+  line = Line.through(other.0, other.1)
+  line.across(one.0) * line.across(one.1) < -1e-6
+}
+
+test "a run that crosses any part of the route has no marks" (scribble: Scribble) {
+  plan = scribbled(scribble)
+  runs = lay_out(plan)
+  all = runs.flat_map(laid => strokes(plan, laid))
+  for laid in runs {
+    if strokes(plan, laid)
+        .any(own => all.any(other => straddles(own, other) and straddles(other, own))) {
+      expect not laid.has_marks() and (laid.pipes.is_empty() or has(laid, :crosses_itself))
+    }
+  }
+}
+
+test "a route whose legs are all within 90° of each other never crosses itself" (seed: Int) {
+  plan = drawn_job(seed)
+  directions = List.filled_by(plan.route.leg_count(), leg => plan.route.leg(leg).direction)
+  if directions.all(one => directions.all(other => one.dot(other) > -1e-9)) {
+    expect not lay_out(plan).any(laid => has(laid, :crosses_itself))
+  }
+}
