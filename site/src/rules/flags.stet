@@ -29,6 +29,7 @@ pub spec fn can_be_shaped(plan: Plan, run: Run, track: Track) -> Bool {
 // With any of these the pipes have no shape, so there's nothing to draw or to mark.
 pub fn misfits(plan: Plan, run: Run, track: Track) -> List<Flag> {
   claim result.is_empty() == can_be_shaped(plan, run, track)
+  claim every flag in result { flag.problem is :cramped(_) | :askew(_) }
 
   var flags = List<Flag>()
   turn = plan.route.turn(run.from)
@@ -54,6 +55,10 @@ pub fn misfits(plan: Plan, run: Run, track: Track) -> List<Flag> {
 // `own` is the run's pipes and its two boxes, and `all` is those of the whole route, with a sketch
 // of each run that has no pipes.
 pub fn clashes(plan: Plan, own: [Patch], all: [Patch]) -> List<Flag> {
+  claim every flag in result {
+    flag.problem is :hits(_) | :leaves_the_room | :crosses_itself
+  }
+
   var flags = List<Flag>()
   for index, obstacle in plan.obstacles {
     in_the_way = Patch(:obstacle(index), obstacle.outline(room: clearance))

@@ -47,7 +47,8 @@ pub fn center_line(plan: Plan, run: Run) -> List<Line> {
   for corner in run.from + 1..run.to {
     (before, degrees) = (route.leg(corner - 1).direction, route.exact_turn(corner))
     radius = radius_of(plan.rack, degrees).copysign(degrees)
-    center = route.nodes[corner].at - before * setback_of(plan.rack, degrees) + before.right() * radius
+    center =
+      route.nodes[corner].at - before * setback_of(plan.rack, degrees) + before.right() * radius
     for step in 0..=24 {
       direction = before.turned(degrees * F64(step) / 24.0)
       places.push(Line { origin: center - direction.right() * radius, direction })

@@ -61,6 +61,13 @@ spec fn is_accounted_for(laid: RunLayout) -> Bool {
   laid.flags.size > 0 or (laid.pipes.size > 0 and every cut in laid.pipes { cut.pieces.size > 0 })
 }
 
+// With any other flag, the run could still be made as it's drawn.
+spec fn has_marks_unless_stopped(laid: RunLayout) -> Bool {
+  laid.has_marks() != any flag in laid.flags {
+    flag.problem is :cramped(_) | :askew(_) | :crosses_itself | :uncuttable(_)
+  }
+}
+
 pub fn lay_out(plan: Plan) -> List<RunLayout> {
   claim result.size == plan.route.runs().size
   claim every i, laid in result {
@@ -74,6 +81,8 @@ pub fn lay_out(plan: Plan) -> List<RunLayout> {
   }
 
   claim every laid in result { is_accounted_for(laid) }
+  claim every laid in result { has_marks_unless_stopped(laid) }
+
   claim every laid in result {
     laid.pipes.is_empty() != can_be_shaped(plan, laid.run, laid.track)
   }
@@ -84,9 +93,17 @@ pub fn lay_out(plan: Plan) -> List<RunLayout> {
   shapeless = drafts.filter(laid => laid.pipes.is_empty())
   all = patches.flat_map(own => own)
     + shapeless.flat_map(laid => footprint.of_sketch(plan, laid.run))
-  List.filled_by(drafts.size, i => {
-    RunLayout { ..drafts[i], flags: drafts[i].flags + clashes(plan, patches[i], all) }
-  })
+  List.filled_by(drafts.size, i => drafts[i].with_clashes(clashes(plan, patches[i], all)))
+}
+
+fn RunLayout.with_clashes(self, found: List<Flag>) -> RunLayout {
+  proved require every flag in found {
+    flag.problem is :hits(_) | :leaves_the_room | :crosses_itself
+  }
+
+  claim if has_marks_unless_stopped(self) { has_marks_unless_stopped(result) }
+
+  RunLayout { ..self, flags: @flags + found }
 }
 
 // Finds all but the clashes, which depend on the other runs.
@@ -98,6 +115,7 @@ fn lay_run(plan: Plan, run: Run, lanes: [Lane]) -> RunLayout {
   }
 
   claim lanes.is_empty() or is_accounted_for(result)
+  claim lanes.is_empty() or has_marks_unless_stopped(result)
   claim lanes.is_empty() or result.pipes.is_empty() != can_be_shaped(plan, run, result.track)
 
   track = Track.of(plan, run)
