@@ -80,6 +80,7 @@ pub fn lay_out(plan: Plan) -> List<RunLayout> {
     }
   }
 
+  claim every laid in result { laid.track.suits(plan.rack.lanes()) }
   claim every laid in result { is_accounted_for(laid) }
   claim every laid in result { has_marks_unless_stopped(laid) }
 
@@ -114,6 +115,7 @@ fn lay_run(plan: Plan, run: Run, lanes: [Lane]) -> RunLayout {
     cut.pipe.follows(result.track) and is_well_marked(cut, plan.crew, result.total_bend)
   }
 
+  claim result.track.suits(plan.rack.lanes())
   claim lanes.is_empty() or is_accounted_for(result)
   claim lanes.is_empty() or has_marks_unless_stopped(result)
   claim lanes.is_empty() or result.pipes.is_empty() != can_be_shaped(plan, run, result.track)

@@ -25,9 +25,18 @@ pub fn setback(lanes: [Lane], degrees: F64) -> F64 {
   radius * (degrees.abs() / 2.0).to_radians().tan()
 }
 
+// Each curve has the tightest radius that the whole group can turn on, to its own side.
+pub spec fn Track.suits(self, lanes: [Lane]) -> Bool {
+  every curve in @curves {
+    (every lane in lanes { lane.radius(curve.radius, curve.side()) >= lane.shoe })
+      and any lane in lanes { lane.radius(curve.radius, curve.side()) == lane.shoe }
+  }
+}
+
 pub fn Track.of(plan: Plan, run: Run) -> Track {
   require 0 <= run.from < run.to < plan.route.nodes.size
   claim result.curves.sum(curve => curve.angle.abs()) == plan.route.total_bend(run.from, run.to)
+  claim result.suits(plan.rack.lanes())
 
   (route, lanes) = (plan.route, plan.rack.lanes())
   var straights = List<Straight>(), curves = List<Curve>()
