@@ -64,7 +64,8 @@ place in the next box, on its own side of its neighbor and at the right gap.
 - **A run whose bends overlap, or that's askew, has no shape.** Only its boxes are checked for clashes
   until that's mended. Another run that crosses it, as it's drawn, is flagged and gets no marks.
 - **Pieces are as long as they can be,** except that a coupling moves back to avoid leaving less than a
-  foot. The cut list allows 1/16" for the saw, and may not use the fewest lengths.
+  foot. Where bends don't allow that, it moves as far as it can, and the short piece isn't flagged.
+  The cut list allows 1/16" for the saw, and may not use the fewest lengths.
 - **A route is one line of up to 120 bends and boxes,** with no branches, on a ceiling of up to 200'.
 
 ## The code

@@ -78,7 +78,26 @@ fn last_clear_spot(
   none
 }
 
-// Moves a coupling back if the piece after it is only a stub.
+// Searches from just after `low` on to `high`.
+fn first_clear_spot(
+  low: Sixteenths,
+  high: Sixteenths,
+  bends: [Span],
+  margin: Sixteenths,
+) -> Sixteenths? {
+  claim if result is some(found) { low < found <= high and is_clear(found, bends, margin) }
+
+  var spot = low + 1
+  while spot <= high {
+    in_the_way = bends.first_where(bend => bend.blocks(spot, margin)) else return spot
+    spot = in_the_way.to + margin
+  }
+
+  none
+}
+
+// Moves a coupling back if the piece after it is only a stub. If bends keep that piece from a handy
+// length, it gets as near as they allow.
 fn lengthen_stubs(
   edit ends: List<Sixteenths>,
   bends: [Span],
@@ -95,6 +114,9 @@ fn lengthen_stubs(
     (before, after) = (ends[i - 1], ends[i + 1])
     if after - ends[i] >= shortest_handy_piece { continue }
     low = max(before, after - stock - 1)
-    ends[i] = last_clear_spot(low, after - shortest_handy_piece, bends, margin) else continue
+    handy = after - shortest_handy_piece
+    ends[i] = last_clear_spot(low, handy, bends, margin)
+      else first_clear_spot(max(low, handy), ends[i], bends, margin)
+      else continue
   }
 }

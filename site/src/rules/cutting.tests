@@ -26,6 +26,11 @@ test "the last piece isn't left as a stub" {
   expect in_inches(121, [(100, 112)]) == some([0, 98, 121])
 }
 
+test "where bends leave no way to make it a foot, it's made as long as it can be" {
+  expect in_inches(121, [(2, 109)]) == some([0, 111, 121])
+  expect in_inches(121, [(2, 118)]) == some([0, 120, 121])
+}
+
 test "a pipe can't be cut if a bend is longer than the stock" {
   expect in_inches(200, [(50, 107)], stock: 60) is none
   expect in_inches(200, [(50, 106)], stock: 60) == some([0, 48, 108, 168, 200])
@@ -47,4 +52,18 @@ test "no other way to cut a pipe has fewer pieces" (length: u8, stock: u8, drawn
   bends = drawn.map(((from, size)) => Span { from, to: Int(from) + size % 32 })
   ends = cut(Int(length) + 1, bends, Int(stock) + 1, 0)
   expect ends.map(it => it.size - 1) == fewest_pieces(Int(length) + 1, bends, Int(stock) + 1)
+}
+
+test "a piece is under a foot only if the coupling before it can't move back" (
+  length: u8,
+  drawn: List<(u8, u8)>,
+) {
+  bends = drawn.map(((from, size)) => (Int(from), Int(from) + size % 24))
+  ends = in_inches(Int(length) + 1, bends, stock: 30) else return
+  for i in 1..ends.size - 1 {
+    if ends[i + 1] - ends[i] >= 12 { continue }
+    for spot in max(ends[i - 1] + 1, ends[i + 1] - 30)..ends[i] {
+      expect bends.any(((from, to)) => from - 2 < spot < to + 2)
+    }
+  }
 }
