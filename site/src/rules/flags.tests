@@ -38,10 +38,31 @@ fn ducts_along(plan: Plan, places: [Line], room: F64) -> List<Obstacle> {
   })
 }
 
+// Adds a place halfway between each two, so that the straights are tried too.
+fn with_middles(places: List<Line>) -> List<Line> {
+  places + List.filled_by(places.size - 1, i => Line {
+    ..places[i],
+    origin: places[i].origin.halfway_to(places[i + 1].origin),
+  })
+}
+
 test "any duct that's within an inch of a pipe is flagged" (seed: Int) {
   plan = drawn_job(seed)
   for i, run in plan.route.runs() {
-    ducts = ducts_along(plan, center_line(plan, run), 0.95)
+    ducts = ducts_along(plan, with_middles(center_line(plan, run)), 0.95)
+    laid = lay_out(Plan { ..plan, obstacles: ducts })[i]
+    expect laid.flags.count(flag => flag.problem is :hits(_)) == ducts.size
+  }
+}
+
+test "so is one that's within an inch of a corner of either box" (seed: Int) {
+  plan = drawn_job(seed)
+  for i, run in plan.route.runs() {
+    ducts = [run.from, run.to].flat_map(box => [45.0, 135.0, 225.0, 315.0].filter_map(degrees => {
+      away = plan.route.leg(max(0, box - 1)).direction.turned(degrees)
+      duct_beyond(plan.route.nodes[box].at + away * (plan.box_size() / (2.0).sqrt() + 0.95), away)
+    }))
+
     laid = lay_out(Plan { ..plan, obstacles: ducts })[i]
     expect laid.flags.count(flag => flag.problem is :hits(_)) == ducts.size
   }
@@ -122,6 +143,45 @@ test "a run that crosses any part of the route has no marks" (scribble: Scribble
       expect not laid.has_marks() and (laid.pipes.is_empty() or has(laid, :crosses_itself))
     }
   }
+}
+
+fn crossings(take nodes: List<Node>) -> List<Part> {
+  flags = lay_out(plan_of(nodes))[0].flags
+  flags.filter(flag => flag.problem == :crosses_itself).map(flag => flag.part)
+}
+
+// It goes round a loop, and ends heading north at `x`, with its box's corner by the first one's.
+fn loop_to(x: F64) -> List<Node> {
+  [
+    Node.box(50.0, 50.0),
+    Node.corner(90.0, 50.0),
+    Node.corner(90.0, 90.0),
+    Node.corner(x, 90.0),
+    Node.box(x, 57.0),
+  ]
+}
+
+test "two boxes that overlap are a crossing" {
+  expect crossings(loop_to(43.0)) == [Part.node(0)]
+  expect crossings(loop_to(42.0)).is_empty()
+}
+
+// Its first and last curves are back to back. They touch if `at` is under 48.16.
+fn back_to_back(at: F64) -> List<Node> {
+  [
+    Node.box(10.0, 50.0),
+    Node.corner(50.0, 50.0),
+    Node.corner(50.0, 10.0),
+    Node.corner(90.0, 10.0),
+    Node.corner(90.0, at),
+    Node.corner(at, at),
+    Node.box(at, 90.0),
+  ]
+}
+
+test "so are two curves that only graze each other" {
+  expect crossings(back_to_back(48.1)) == [Part.node(1)]
+  expect crossings(back_to_back(48.3)).is_empty()
 }
 
 test "a route whose legs are all within 90° of each other never crosses itself" (seed: Int) {

@@ -1,3 +1,4 @@
+import ./jobs { drawn_job, width_of }
 import ./length { inch }
 import ./plan { Margin }
 import ./plans { elbow, is_at, plan_of }
@@ -51,4 +52,10 @@ test "both boxes get the crew's own margin, and two curves need none between the
 test "a box grows with the group" {
   expect elbow().box_size() == 8.0
   expect elbow(sizes: [:two, :two, :two]).box_size() == 16.0
+}
+
+test "a box is the smallest even size from 8\" that has 2\" to spare on each side" (seed: Int) {
+  plan = drawn_job(seed)
+  needed = max(8.0, width_of(plan.rack) + 4.0)
+  expect needed - 1e-9 <= plan.box_size() < needed + 2.0 and plan.box_size() % 2.0 == 0.0
 }
