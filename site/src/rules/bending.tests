@@ -1,3 +1,6 @@
+import ./geometry { Line }
+import ./jobs { center_line, drawn_job, offset_of, radius_of, shoe_of, steps_in_a_curve }
+import ./layout { lay_out }
 import ./length { inch }
 import ./plan { Plan }
 import ./plans { elbow, is_at }
@@ -39,4 +42,41 @@ test "a distance along the pipe can be found on the plan" {
   expect is_at(pipe.point_at(track, 10 * inch), 34.0, 20.0)
   expect is_at(pipe.point_at(track, pipe.bends[0].span.to + 10 * inch), 120.0, 34.0)
   expect pipe.point_at(track, 95 * inch).distance_to(Point { x: 116.0, y: 24.0 }).is_near(4.0, 1e-6)
+}
+
+// Between shots the pipe touches its arc. So a shot's own circle sits in the wedge between two
+// tangents, and the middle of the shot is the part that's farthest from the arc's center.
+test "a bend has enough shots to stay within an eighth of an inch of its arc" (seed: Int) {
+  plan = drawn_job(seed)
+  for laid in lay_out(plan) {
+    for i, cut in laid.pipes {
+      shoe = shoe_of(plan.rack, plan.rack.pipes[i].size)
+      for k, bend in cut.pipe.bends {
+        degrees = plan.route.exact_turn(laid.run.from + 1 + k)
+        radius = radius_of(plan.rack, degrees) - offset_of(plan.rack, i) * (1.0).copysign(degrees)
+        shot = (F64(bend.angle) / 10.0 / F64(bend.shots.size)).to_radians()
+        expect (radius - shoe) / (shot / 2.0).cos() + shoe <= radius + 0.125 + 1e-9
+      }
+    }
+  }
+}
+
+test "each pipe is found in its own lane on the plan, at both boxes and in every bend" (seed: Int) {
+  plan = drawn_job(seed)
+  for laid in lay_out(plan) {
+    places = center_line(plan, laid.run)
+    for i, cut in laid.pipes {
+      var expected: List<(Int, Line)> = [(0, places[0]), (cut.pipe.length, places[places.size - 1])]
+      for k, bend in cut.pipe.bends {
+        middle = 1 + k * (steps_in_a_curve + 1) + steps_in_a_curve / 2
+        expected.push(((bend.drawn.from + bend.drawn.to) / 2, places[middle]))
+      }
+
+      for (distance, place) in expected {
+        found = cut.pipe.point_at(laid.track, distance)
+        expect place.across(found).is_near(offset_of(plan.rack, i), 0.005)
+        expect place.along(found).abs() <= 0.125
+      }
+    }
+  }
 }

@@ -8,6 +8,8 @@ import ./plans { plan_of }
 import ./rack { Rack, TradeSize }
 import ./route { Node, Route, Run }
 
+pub const steps_in_a_curve = 24
+
 pub fn diameter(size: TradeSize) -> F64 { F64(size.diameter) / 10_000.0 }
 
 pub fn shoe_of(rack: Rack, size: TradeSize) -> F64 {
@@ -49,8 +51,8 @@ pub fn center_line(plan: Plan, run: Run) -> List<Line> {
     radius = radius_of(plan.rack, degrees).copysign(degrees)
     center =
       route.nodes[corner].at - before * setback_of(plan.rack, degrees) + before.right() * radius
-    for step in 0..=24 {
-      direction = before.turned(degrees * F64(step) / 24.0)
+    for step in 0..=steps_in_a_curve {
+      direction = before.turned(degrees * F64(step) / F64(steps_in_a_curve))
       places.push(Line { origin: center - direction.right() * radius, direction })
     }
   }
