@@ -37,3 +37,15 @@ fn tenths(inches: F64) -> Text {
 }
 
 pub fn straight() -> Plan { plan_of([Node.box(20.0, 100.0), Node.box(220.0, 100.0)]) }
+
+// Run B–C crosses run A–B, which has a sidestep that's too short to bend.
+pub fn crossed() -> Plan {
+  plan_of(
+    [
+      Node.box(20.0, 100.0), Node.corner(200.0, 100.0), Node.corner(200.0, 102.0),
+      Node.box(300.0, 102.0), Node.corner(300.0, 200.0), Node.corner(100.0, 200.0),
+      Node.box(100.0, 20.0),
+    ],
+    sizes: [:three_quarters, :three_quarters],
+  )
+}

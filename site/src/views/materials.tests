@@ -1,6 +1,6 @@
 import test_tabs { css }
 import ../driving { open_with }
-import ../rules/plans { elbow, plan_of }
+import ../rules/plans { crossed, elbow, plan_of }
 import ../rules/route { Node }
 
 with test_tabs
@@ -37,4 +37,19 @@ test "a flagged run is counted, with a warning" {
   tab.click("Materials")
   expect tab.texts(css(".alert")) == ["Run A–B is flagged, so these amounts may change."]
   expect tab.texts(css(".order td")) == [`1/2"`, "2", "1", "2"]
+}
+
+test "a run that crosses another is left out too" {
+  tab = open_with(crossed())
+  tab.click("Materials")
+  expect tab.count(css(".alert")) == 2 and tab.texts(css(".order td")) == [`3/4"`, "0", "0", "0"]
+}
+
+test "the order is in the crew's own stock" {
+  var plan = elbow()
+  plan.crew.stock = 60 * 16
+  tab = open_with(plan)
+  tab.click("Materials")
+  expect tab.texts(css(".order td")) == [`1/2"`, "3", "2", "2"]
+  expect tab.texts(css("ol li")) == [`A1-1 60"`, `A1-2 60"`, `A1-3 50 5/16"`]
 }

@@ -1,7 +1,7 @@
 import test_tabs { BrowserTab, css, open_tab }
 import ../driving { choose, open_with }
 import ../rules/plan { Plan }
-import ../rules/plans { elbow, plan_of }
+import ../rules/plans { crossed, elbow, plan_of }
 import ../rules/route { Node }
 
 with test_tabs
@@ -88,4 +88,24 @@ test "a pipe that can't be cut is named, and its run has no marks" {
   tab = sheets_of(plan)
   expect tab.texts(css(".alert")) == [`Pipe 1 has no place for a coupling within 2' 6" of stock.`]
   expect tab.count(css(".piece")) == 0
+}
+
+test "a run that crosses another has its flag on the sheet, and no marks" {
+  tab = sheets_of(crossed())
+  expect tab.texts(css(".alert"))[1..] == ["Leg 6 runs into another part of the route."]
+  expect tab.count(css(".piece")) == 0
+}
+
+// The straights are 86" and 66", and the curve is 15.708".
+test "the sheet goes by the crew's own stock and bender" {
+  var plan = elbow()
+  plan.crew.stock = 60 * 16
+  plan.rack.shoes[:half] = 10 * 16
+  tab = sheets_of(plan)
+  expect tab.texts(css("h4 small")) == [`13' 11 11/16" in all, on a 10" bender radius`]
+  expect tab.texts(css(".piece")) == [
+    `A1-1 Full 60" Straight, with no bends.`,
+    `A1-2 Full 60" 90° right 26" 90°`,
+    `A1-3 Cut 47 11/16" Straight, with no bends.`,
+  ]
 }

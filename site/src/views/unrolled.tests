@@ -1,6 +1,6 @@
 import test_tabs { css }
 import ../driving { open_with, start_drag }
-import ../rules/plans { plan_of, straight }
+import ../rules/plans { crossed, plan_of, straight }
 import ../rules/route { Node }
 
 with test_tabs
@@ -16,4 +16,10 @@ test "it follows a drag before the drag ends" {
   tab = open_with(straight())
   start_drag(tab, (220, 100), (250, 100))
   expect tab.texts(css(".length")) == [`120"`, `102"`]
+}
+
+test "it has no pieces for a run that crosses another" {
+  tab = open_with(crossed())
+  tab.focus("Leg 6")
+  expect tab.is_visible("Run B–C, laid straight") and tab.count(css(".length")) == 0
 }
