@@ -71,14 +71,19 @@ pub spec fn Straight.is_at_least(self, inches: F64) -> Bool { inches - @length <
 
 // No two curves overlap, and there's `margin` of straight pipe at each box.
 pub spec fn Track.fits(self, margin: Margin) -> Bool {
-  every i, straight in @straights {
-    straight.is_at_least(if 0 < i < @straights.size - 1 { 0.0 } else { F64(margin) / 16.0 })
-  }
+  every i in 0..@straights.size { @is_long_enough(i, margin) }
+}
+
+pub spec fn Track.is_long_enough(self, index: Int, margin: Margin) -> Bool {
+  needed = if 0 < index < @straights.size - 1 { 0.0 } else { F64(margin) / 16.0 }
+  @straights.get(index) is some(straight) and straight.is_at_least(needed)
 }
 
 // How many inches longer a straight would have to be, which is 0 if it's long enough. Two curves
 // may follow each other directly, but a box's connector needs straight pipe.
 pub fn Track.shortfall(self, index: Int, plan: Plan) -> F64 {
+  claim (result == 0.0) == @is_long_enough(index, plan.crew.margin)
+
   is_at_box = index == 0 or index == @straights.size - 1
   missing = (if is_at_box { to_inches(plan.crew.margin) } else { 0.0 }) - @straights[index].length
   if missing < 1e-6 { 0.0 } else { missing }

@@ -19,16 +19,5 @@ proof fn angles_add_up(pieces: [Piece], bends: [Bend]) {
   claim pieces.sum(piece => total_angle(piece.bends))
     == angle_between(bends, pieces[0].from, last.to)
 
-  if pieces.size > 1 {
-    angles_add_up(pieces[..pieces.size - 1], bends)
-    angles_join(bends, pieces[0].from, last.from, last.to)
-  }
-}
-
-proof fn angles_join(bends: [Bend], from: Int, middle: Int, to: Int) {
-  require from <= middle <= to
-  claim angle_between(bends, from, middle) + angle_between(bends, middle, to)
-    == angle_between(bends, from, to)
-
-  if bends.size > 0 { angles_join(bends[..bends.size - 1], from, middle, to) }
+  if pieces.size > 1 { angles_add_up(pieces[..pieces.size - 1], bends) }
 }
