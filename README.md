@@ -28,24 +28,34 @@ be typed as `3' 6 1/2"` or `42.5`, and a bare number is in inches.
 
 | Rule | Proved | Only tested |
 |-|-|-|
-| No piece is longer than the stock | Each pipe's pieces add up to its length, and none is over the stock. | The pipe's length, which comes from the geometry. |
-| No coupling falls inside a bend | Every coupling is at least the crew's margin from every bend, and each bend is listed on the piece where it starts. Cutting gives up only if a whole stock length has no place for a coupling. | Where each bend starts and ends along the pipe. That no other way has fewer pieces. |
-| A run with too much bend is flagged | Every stretch from one box to the next is a run. It's flagged exactly when its angles, left and right alike, add up to more than the limit. | The angle of each corner, which is rounded to 0.1° before it's added. |
-| Pipes keep their order, with even gaps | Every run that's laid out has the same pipes in the same lanes, in the crew's order and exactly one gap apart. The radius that's chosen for a turn is the tightest that every pipe's bender can make, and pipes' radii differ by exactly their spacing. | That the drawn and the bent pipes follow those lanes and radii. Finding where bends overlap, or where the route crosses itself. |
+| No piece is longer than the stock | Each pipe's pieces add up to its length, and none is over the stock. No stock length in the cut list is asked for more than it holds. | The pipe's length, which comes from the geometry. That the cut list has every piece once. |
+| No coupling falls inside a bend | Each shot's whole curve, worked out from its mark, its angle and the bender's radius, is on the piece that lists it, and at least the crew's margin from the couplings. Cutting gives up only if a whole stock length has no place that's clear of the bends. | That a bend keeps couplings off no more pipe than it needs. That no other way has fewer pieces. |
+| A run with too much bend is flagged | Every stretch from one box to the next is a run. It's flagged exactly when its angles, left and right alike, add up to more than the limit. Each of those is within 0.05° of its corner's measured angle. On every pipe, the pieces' shots add up to that same total. | Measuring a corner's angle on the plan. |
+| Pipes keep their order, with even gaps | Every run that's laid out has the same pipes in the same lanes, in the crew's order and exactly one gap apart. At each curve they all turn the same way by the same angle. Its radius is the tightest that every pipe's bender can make, and pipes' radii differ by exactly their spacing. | That the drawn and the bent pipes follow those lanes and radii, and turn the way that the route does. |
+| Bends fit between the boxes | A run is laid out exactly when it leaves its box square, no straight between two curves is of negative length, and the straight at each box is at least the crew's margin. Measured from the last shot, the last box has that margin to within 1/16". | The straights' lengths, which come from the geometry. The margin before the first mark. |
+| A run that can't be made gets no marks | A run lacks marks exactly when it's flagged as too short, askew, crossing the route or impossible to cut. | Finding where the route crosses itself. That each screen leaves those marks out. |
 
-It's also proved that a pipe never lacks pieces unless its run is flagged, and that no stock length in
-the cut list is asked for more than it holds. The claims are about calls that return. `lay_out`, in
-[layout.stet](site/src/rules/layout.stet), gathers the main ones for the value that every screen draws.
+The claims are about calls that return. `lay_out`, in [layout.stet](site/src/rules/layout.stet),
+gathers the main ones for the value that every screen draws, and `Piece.steps` carries them to the
+numbers on a sheet. They stop there, so writing those numbers as text is only tested. One thing that
+they rely on is checked at run time, whenever a pipe is cut: that its bends lie between its two ends.
 
-Everything else is only tested: the marks, clashes, dragging, the fixes and all that the screens show.
-The strongest test is [bench.tests](site/src/rules/bench.tests). It bends imaginary pipe along
-generated routes, using only the marks and the bender's radius, and checks that each pipe reaches its
-place in the next box, on its own side of its neighbor and at the right gap.
+Everything else is only tested: where each mark goes, clashes, dragging, the fixes and all that the
+screens show. [jobs.tests](site/src/rules/jobs.tests) generates whole jobs, with up to ten pipes and
+nine legs, corners of any angle up to 150°, boxes with turns in them, and the crew's own stock, margin
+and radii. The strongest tests use those:
+
+- [bench.tests](site/src/rules/bench.tests) bends imaginary pipe, using only the marks and the bender's
+  radius. Each pipe has to reach its place in the next box, within the limit on rounding that's given
+  below, on its own side of its neighbor and at the right gap.
+- [flags.tests](site/src/rules/flags.tests) sets ducts and walls just inside and outside the pipes'
+  reach, by a separate model of where the pipes are, and looks for crossings that aren't flagged.
 
 ## What the brief left open
 
 - **The ceiling is flat.** The route goes round beams and ducts and never under them, so every bend is
-  to the left or the right. It's flagged if it comes within 1" of one.
+  to the left or the right. It's flagged if it's drawn within 1" of one, and may be from a little
+  farther off, at an obstacle's corner or round a wide curve.
 - **Even gaps mean concentric bends.** Most pipes then need a wider radius than their bender has, so
   their bends are made as several shots, which stay within 1/8" of the true arc. A mark is where a
   shot's curve starts. Nothing is allowed for springback, stretch, or the stop inside a coupling.
