@@ -31,6 +31,10 @@ test "where bends leave no way to make it a foot, it's made as long as it can be
   expect in_inches(121, [(2, 118)]) == some([0, 120, 121])
 }
 
+test "mending one stub doesn't leave a shorter one on the other side of the bends" {
+  expect in_inches(121, [(3, 109)]) == some([0, 111, 121])
+}
+
 test "a pipe can't be cut if a bend is longer than the stock" {
   expect in_inches(200, [(50, 107)], stock: 60) is none
   expect in_inches(200, [(50, 106)], stock: 60) == some([0, 48, 108, 168, 200])
