@@ -1,3 +1,4 @@
+import random
 import ./length { inch }
 
 fn in_inches(length: Int, bends: [(Int, Int)], stock: Int = 120) -> List<Int>? {
@@ -70,4 +71,38 @@ test "a piece is under a foot only if the coupling before it can't move back" (
       expect bends.any(((from, to)) => from - 2 < spot < to + 2)
     }
   }
+}
+
+// Tries every place for every coupling, in whole inches, with a margin of 2". Returns how long the
+// shortest of `count` pieces can be, up to a foot.
+fn best_shortest(length: Int, bends: [(Int, Int)], stock: Int, count: Int) -> Int {
+  var best = List.filled_by(length + 1, end => if end == 0 { 12 } else { 0 })
+  for _ in 0..count {
+    var next = List.filled(length + 1, 0)
+    for end in 1..=length {
+      if end < length and bends.any(((from, to)) => from - 2 < end < to + 2) { continue }
+      for start in max(0, end - stock)..end {
+        next[end] = max(next[end], min(best[start], end - start))
+      }
+    }
+
+    best = next
+  }
+
+  best[length]
+}
+
+// The bends are long and the straights short, which leaves the couplings little choice.
+test "no cut into as few pieces has a longer shortest piece, up to a foot" (seed: Int) {
+  var rng = random.new(seed), bends = List<(Int, Int)>()
+  var length = rng.between(2, 16)
+  for _ in 0..rng.between(1, 4) {
+    end = length + rng.between(1, 26)
+    bends.push((length, end))
+    length = end + rng.between(4, 24)
+  }
+
+  ends = in_inches(length, bends, stock: 30) else panic("each bend fits a stock length")
+  pieces = List.filled_by(ends.size - 1, i => ends[i + 1] - ends[i])
+  expect pieces.map(piece => min(piece, 12)).min() == best_shortest(length, bends, 30, pieces.size)
 }
