@@ -78,26 +78,8 @@ fn last_clear_spot(
   none
 }
 
-// Searches from just after `low` on to `high`.
-fn first_clear_spot(
-  low: Sixteenths,
-  high: Sixteenths,
-  bends: [Span],
-  margin: Sixteenths,
-) -> Sixteenths? {
-  claim if result is some(found) { low < found <= high and is_clear(found, bends, margin) }
-
-  var spot = low + 1
-  while spot <= high {
-    in_the_way = bends.first_where(bend => bend.blocks(spot, margin)) else return spot
-    spot = in_the_way.to + margin
-  }
-
-  none
-}
-
-// Moves a coupling back if the piece after it is only a stub. If bends keep that piece from a handy
-// length, it gets as near as they allow.
+// Moves couplings back until no piece is a stub, or as nearly as the bends allow. The stubs grow
+// together, a sixteenth at a time, so that none is mended by making a shorter one.
 fn lengthen_stubs(
   edit ends: List<Sixteenths>,
   bends: [Span],
@@ -110,13 +92,59 @@ fn lengthen_stubs(
     is_sound(ends, length, bends, stock, margin)
   }
 
-  for i in reverse 1..ends.size - 1 {
-    (before, after) = (ends[i - 1], ends[i + 1])
-    if after - ends[i] >= shortest_handy_piece { continue }
-    low = max(before, after - stock - 1)
-    handy = after - shortest_handy_piece
-    ends[i] = last_clear_spot(low, handy, bends, margin)
-      else first_clear_spot(max(low, handy), ends[i], bends, margin)
-      else continue
+  shortest = piece_lengths(ends).min() else panic("there's at least one piece")
+  for stub in shortest..shortest_handy_piece {
+    for piece in 0..ends.size - 1 {
+      if ends[piece + 1] - ends[piece] != stub { continue }
+      var least = piece_lengths(ends).map(other => min(other, stub + 1))
+      least[piece] = stub + 1
+      ends = refitted(ends, least, bends, stock, margin) else continue
+    }
   }
+}
+
+fn piece_lengths(ends: [Sixteenths]) -> List<Sixteenths> {
+  List.filled_by(ends.size - 1, i => ends[i + 1] - ends[i])
+}
+
+// Moves couplings back until each piece is from its `least` length to a stock length. Returns none
+// if that would move an end of the pipe.
+fn refitted(
+  ends: [Sixteenths],
+  least: [Sixteenths],
+  bends: [Span],
+  stock: Sixteenths,
+  margin: Sixteenths,
+) -> List<Sixteenths>? {
+  require ends.size >= 2 and least.all(it => it > 0)
+  spec length = ends[ends.size - 1]
+  claim if is_sound(ends, length, bends, stock, margin) and result is some(found) {
+    is_sound(found, length, bends, stock, margin)
+  }
+
+  var moved: List<Sixteenths> = ends, piece = 0
+  while piece < moved.size - 1 {
+    invariant moved.size == ends.size and moved[0] == ends[0] and moved[moved.size - 1] == length
+    invariant 0 <= piece < moved.size
+    invariant every i in 1..=piece { 0 < moved[i] - moved[i - 1] <= stock }
+    invariant every i in 0..moved.size { moved[i] == ends[i] or is_clear(moved[i], bends, margin) }
+
+    (from, to) = (moved[piece], moved[piece + 1])
+    if least[piece] <= to - from <= stock {
+      piece += 1
+      continue
+    }
+
+    (joint, latest) = if to - from > stock {
+      (piece + 1, from + stock)
+    } else {
+      (piece, to - least[piece])
+    }
+
+    if joint == 0 or joint == moved.size - 1 { return none }
+    moved[joint] = try last_clear_spot(0, latest, bends, margin)
+    piece = joint - 1
+  }
+
+  moved
 }

@@ -66,8 +66,11 @@ test "a piece is under a foot only if the coupling before it can't move back" (
   bends = drawn.map(((from, size)) => (Int(from), Int(from) + size % 24))
   ends = in_inches(Int(length) + 1, bends, stock: 30) else return
   for i in 1..ends.size - 1 {
-    if ends[i + 1] - ends[i] >= 12 { continue }
-    for spot in max(ends[i - 1] + 1, ends[i + 1] - 30)..ends[i] {
+    stub = ends[i + 1] - ends[i]
+    if stub >= 12 { continue }
+
+    // A spot that leaves as short a piece before it is no better.
+    for spot in max(ends[i - 1] + stub + 1, ends[i + 1] - 30)..ends[i] {
       expect bends.any(((from, to)) => from - 2 < spot < to + 2)
     }
   }
