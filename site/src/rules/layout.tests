@@ -136,6 +136,16 @@ test "a bend that's longer than the stock is flagged" {
   expect not lay_out(plan)[0].has_marks()
 }
 
+// The pipe is 25 7/16" long, and its bend leaves a coupling only the last 1/2" at either end.
+test "a piece that's too short for its coupling is flagged" {
+  nodes: List<Node> = [Node.box(20.0, 20.0), Node.corner(39.5, 20.0), Node.box(39.5, 39.5)]
+  var plan = plan_of(nodes, sizes: [:three])
+  plan.crew.stock = 25 * inch
+  laid = lay_out(plan)[0]
+  expect laid.pipes[0].pieces[1].length() == inch / 2
+  expect laid.flags.map(flag => flag.part) == [Part.leg(1)] and laid.has_marks()
+}
+
 test "nodes on top of each other are flagged, and don't panic" {
   plan = plan_of([Node.box(50.0, 50.0), Node.corner(50.0, 50.0), Node.box(50.0, 50.0)])
   expect problems(plan).any(problem => problem is :cramped(_))
