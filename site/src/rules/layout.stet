@@ -68,6 +68,13 @@ spec fn has_marks_unless_stopped(laid: RunLayout) -> Bool {
   }
 }
 
+// A coupling needs the crew's margin from the next coupling or box, as it does from a bend.
+spec fn has_room_for_fittings(laid: RunLayout, crew: Crew) -> Bool {
+  every cut in laid.pipes {
+    every piece in cut.pieces { piece.to - piece.from >= crew.margin }
+  }
+}
+
 pub fn lay_out(plan: Plan) -> List<RunLayout> {
   claim result.size == plan.route.runs().size
   claim every i, laid in result {
@@ -83,6 +90,7 @@ pub fn lay_out(plan: Plan) -> List<RunLayout> {
   claim every laid in result { laid.track.suits(plan.rack.lanes()) }
   claim every laid in result { is_accounted_for(laid) }
   claim every laid in result { has_marks_unless_stopped(laid) }
+  claim every laid in result { laid.flags.size > 0 or has_room_for_fittings(laid, plan.crew) }
 
   claim every laid in result {
     laid.pipes.is_empty() != can_be_shaped(plan, laid.run, laid.track)
@@ -116,6 +124,7 @@ fn lay_run(plan: Plan, run: Run, lanes: [Lane]) -> RunLayout {
   }
 
   claim result.track.suits(plan.rack.lanes())
+  claim result.flags.size > 0 or has_room_for_fittings(result, plan.crew)
   claim lanes.is_empty() or is_accounted_for(result)
   claim lanes.is_empty() or has_marks_unless_stopped(result)
   claim lanes.is_empty() or result.pipes.is_empty() != can_be_shaped(plan, run, result.track)
