@@ -17,6 +17,7 @@ pub type Problem =
   | hits(obstacle: Int)
   | leaves_the_room
   | uncuttable(pipe: Int)
+  | short_piece(pipe: Int)
 
 // `part` is what to move, and `at` is where to point.
 pub data Flag { problem: Problem, part: Part, at: Point }

@@ -69,8 +69,8 @@ spec fn has_marks_unless_stopped(laid: RunLayout) -> Bool {
 }
 
 // A coupling needs the crew's margin from the next coupling or box, as it does from a bend.
-spec fn has_room_for_fittings(laid: RunLayout, crew: Crew) -> Bool {
-  every cut in laid.pipes {
+spec fn has_room_for_fittings(pipes: [CutPipe], crew: Crew) -> Bool {
+  every cut in pipes {
     every piece in cut.pieces { piece.to - piece.from >= crew.margin }
   }
 }
@@ -90,7 +90,9 @@ pub fn lay_out(plan: Plan) -> List<RunLayout> {
   claim every laid in result { laid.track.suits(plan.rack.lanes()) }
   claim every laid in result { is_accounted_for(laid) }
   claim every laid in result { has_marks_unless_stopped(laid) }
-  claim every laid in result { laid.flags.size > 0 or has_room_for_fittings(laid, plan.crew) }
+  claim every laid in result {
+    laid.flags.size > 0 or has_room_for_fittings(laid.pipes, plan.crew)
+  }
 
   claim every laid in result {
     laid.pipes.is_empty() != can_be_shaped(plan, laid.run, laid.track)
@@ -124,7 +126,7 @@ fn lay_run(plan: Plan, run: Run, lanes: [Lane]) -> RunLayout {
   }
 
   claim result.track.suits(plan.rack.lanes())
-  claim result.flags.size > 0 or has_room_for_fittings(result, plan.crew)
+  claim result.flags.size > 0 or has_room_for_fittings(result.pipes, plan.crew)
   claim lanes.is_empty() or is_accounted_for(result)
   claim lanes.is_empty() or has_marks_unless_stopped(result)
   claim lanes.is_empty() or result.pipes.is_empty() != can_be_shaped(plan, run, result.track)
@@ -144,7 +146,7 @@ fn lay_run(plan: Plan, run: Run, lanes: [Lane]) -> RunLayout {
     is_over_limit: total_bend > plan.crew.bend_limit * 10,
     track,
     pipes,
-    flags: flaws + uncut(track, pipes),
+    flags: flaws + uncut(track, pipes) + short_pieces(track, pipes, plan.crew),
   }
 }
 
@@ -164,6 +166,21 @@ fn uncut(track: Track, pipes: [CutPipe]) -> List<Flag> {
   curve =
     track.curves.max_by(it => it.angle.abs()) else panic("a straight pipe can be cut anywhere")
   [Flag { problem: :uncuttable(index), part: :node(curve.node), at: curve.at(0.5, 0.0) }]
+}
+
+// Flags the first piece that's too short for the fittings at its ends.
+fn short_pieces(track: Track, pipes: [CutPipe], crew: Crew) -> List<Flag> {
+  claim result.is_empty() == has_room_for_fittings(pipes, crew)
+  claim every flag in result { flag.problem is :short_piece(_) }
+
+  for index, cut in pipes {
+    piece = cut.pieces.first_where(it => it.length() < crew.margin) else continue
+    straight = track.straights[cut.pipe.bends.count(bend => bend.span.to <= piece.from)]
+    at = cut.pipe.point_at(track, (piece.from + piece.to) / 2)
+    return [Flag { problem: :short_piece(index), part: :leg(straight.leg), at }]
+  }
+
+  []
 }
 
 // The boxes come first, so that a flag names a box that's in trouble before the pipes that lead to

@@ -109,3 +109,13 @@ test "the sheet goes by the crew's own stock and bender" {
     `A1-3 Cut 47 11/16" Straight, with no bends.`,
   ]
 }
+
+test "a piece that's too short for its fittings is flagged above the marks" {
+  nodes: List<Node> = [Node.box(20.0, 20.0), Node.corner(39.5, 20.0), Node.box(39.5, 39.5)]
+  var plan = plan_of(nodes, sizes: [:three])
+  plan.crew.stock = 25 * 16
+  tab = sheets_of(plan)
+  expect tab.texts(css(".alert"))
+    == [`Pipe 1 needs a piece under 2" on Leg 2, which is too short for its fittings.`]
+  expect tab.texts(css(".piece"))[1] == `A1-2 Cut 1/2" Straight, with no bends.`
+}
