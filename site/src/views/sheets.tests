@@ -119,3 +119,9 @@ test "a piece that's too short for its fittings is flagged above the marks" {
     == [`Pipe 1 needs a piece under 2" on Leg 2, which is too short for its fittings.`]
   expect tab.texts(css(".piece"))[1] == `A1-2 Cut 1/2" Straight, with no bends.`
 }
+
+test "a file can't put a 3\" pipe on a 4\" bender" {
+  var plan = elbow(sizes: [:three])
+  plan.rack.shoes[:three] = 4 * 16
+  expect sheets_of(plan).texts(css("h4 small")) == [`13' 10 7/16" in all, on a 13" bender radius`]
+}
