@@ -86,6 +86,9 @@ pub fn Rack.lanes(self) -> List<Lane> {
     lane.size == @pipes[i].size and lane.shoe == @shoe(lane.size) * sixteenth
   }
 
+  // No pipe is bent more tightly than the NEC allows.
+  claim every lane in result { lane.shoe >= lane.size.code_radius * sixteenth }
+
   claim every i in 1..result.size {
     result[i].left_edge() - result[i - 1].right_edge() == @gap * sixteenth
   }
