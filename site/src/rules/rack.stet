@@ -65,8 +65,11 @@ pub fn Rack.resize_pipe(edit self, id: Int, size: TradeSize) {
   @pipes = @pipes.map(pipe => if pipe.id == id { Conduit { id, size } } else { pipe })
 }
 
-// The radius that the crew's bender gives a pipe of this size.
-pub fn Rack.shoe(self, size: TradeSize) -> Radius { @shoes.get(size) else size.code_radius }
+// The radius that the crew's bender gives a pipe of this size. One that's under the NEC's minimum
+// can only have come from an edited file, and isn't used.
+pub fn Rack.shoe(self, size: TradeSize) -> Radius {
+  max(@shoes.get(size) else size.code_radius, size.code_radius)
+}
 
 // The sizes that are in the group, smallest first.
 pub fn Rack.sizes(self) -> List<TradeSize> {
