@@ -15,6 +15,10 @@ test "a box goes into the route if it's put on a leg or a corner" {
   expect boxed(elbow(), 21.0, 21.0) == elbow()
 }
 
+test "a click on the corner of the last box doesn't hide another under it" {
+  expect sketch(boxed(straight(), 223.8, 103.8).route) == "[20 100] [220 100]"
+}
+
 test "anywhere else, the route is carried on to it" {
   expect sketch(boxed(plan_of([]), 30.0, 30.0).route) == "[30 30]"
   expect sketch(boxed(straight(), 300.0, 103.0).route) == "[20 100] [220 100] [300 100]"
