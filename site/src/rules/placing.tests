@@ -1,4 +1,5 @@
 import ./dragging { Grip, drag }
+import ./jobs { drawn_job }
 import ./layout { lay_out }
 import ./plans { elbow, obstacle, plan_of, sketch, straight }
 import ./samples { Sample }
@@ -17,6 +18,16 @@ test "a box goes into the route if it's put on a leg or a corner" {
 
 test "a click on the corner of the last box doesn't hide another under it" {
   expect sketch(boxed(straight(), 223.8, 103.8).route) == "[20 100] [220 100]"
+}
+
+test "a click anywhere on any box only selects it" (seed: Int, along: i8, across: i8) {
+  plan = drawn_job(seed)
+  step = plan.box_size() / 258.0
+  for node in 0..plan.route.nodes.size {
+    if plan.route.nodes[node].kind == :corner { continue }
+    point = plan.box_axis(node).at(F64(along) * step, F64(across) * step)
+    expect add_box(plan, point, plan.box_size() / 2.0)?.plan == plan
+  }
 }
 
 test "anywhere else, the route is carried on to it" {
