@@ -48,3 +48,18 @@ test "an obstacle can be drawn from any corner, or as a line" {
   beam = dragged(straight(), :new_obstacle(:beam), (50.0, 0.0), (51.0, 80.0))
   expect beam.plan.obstacles == [obstacle(:beam, 50, 0, 10, 80)]
 }
+
+test "an arrow key doesn't pull in what reaches past a wall" {
+  var plan = Plan { ..straight(), obstacles: [obstacle(:beam, 100, 150, 360, 10)] }
+  plan.ceiling.width = 144 * 16
+  expect nudge(plan, :obstacle(0), Point { x: 0.0, y: -1.0 })?.plan.obstacles
+    == some([obstacle(:beam, 100, 149, 360, 10)])
+  expect sketch(nudge(plan, :node(1), Point { x: -1.0, y: 0.0 })?.plan.route)
+    == "[20 100] [219 100]"
+}
+
+test "resizing an obstacle keeps the fraction that was typed for its other corner" {
+  plan = Plan { ..straight(), obstacles: [Obstacle { ..obstacle(:duct, 10, 10, 20, 20), x: 168 }] }
+  grip = Grip.obstacle_corner(0, Point { x: 10.5, y: 10.0 })
+  expect dragged(plan, grip, (30.5, 30.0), (50.0, 50.0)).plan.obstacles[0].x == 168
+}
