@@ -1,3 +1,5 @@
+import random
+import ./plan { Position, Thickness, WallLength }
 import ./plans { elbow, obstacle, sketch, straight }
 
 fn dragged(plan: Plan, grip: Grip, from: (F64, F64), to: (F64, F64), reach: F64 = 4.0) -> Edit {
@@ -62,4 +64,39 @@ test "resizing an obstacle keeps the fraction that was typed for its other corne
   plan = Plan { ..straight(), obstacles: [Obstacle { ..obstacle(:duct, 10, 10, 20, 20), x: 168 }] }
   grip = Grip.obstacle_corner(0, Point { x: 10.5, y: 10.0 })
   expect dragged(plan, grip, (30.5, 30.0), (50.0, 50.0)).plan.obstacles[0].x == 168
+}
+
+// The duct and the route may each be inside the room, outside it or across a wall.
+fn scattered(seed: Int) -> Plan {
+  var rng = random.new(seed)
+  (x, y) = (Position(rng.below(4000)), Position(rng.below(4000)))
+  (width, depth) = (Thickness(rng.between(32, 2000)), Thickness(rng.between(32, 2000)))
+  wall = WallLength(rng.between(1152, 4000))
+  Plan {
+    ..straight(),
+    obstacles: [Obstacle { kind: :duct, x, y, width, depth }],
+    ceiling: Ceiling { width: wall, depth: wall },
+  }
+}
+
+test "an arrow key moves a part only its own way, and by at most its step" (seed: Int) {
+  plan = scattered(seed)
+  for part in [Part.obstacle(0), :node(0), :node(1), :leg(0)] {
+    for degrees in [0.0, 90.0, 180.0, 270.0] {
+      way = geometry.heading(degrees)
+      change = nudge(plan, part, way * 12.0) else panic("it's in range")
+      went = change.plan.middle_of(change.part else panic("it's kept")) - plan.middle_of(part)
+      expect went.dot(way.right()).abs() < 1e-6 and -1e-6 < went.dot(way) < 12.0 + 1e-6
+    }
+  }
+}
+
+test "dragging any corner of an obstacle leaves the opposite one where it is" (seed: Int) {
+  plan = Plan { ..scattered(seed), ceiling: Ceiling { width: longest_wall, depth: longest_wall } }
+  corners = plan.obstacles[0].outline().corners
+  for i in 0..4 {
+    (held, fixed) = (corners[i], corners[(i + 2) % 4])
+    change = dragged(plan, :obstacle_corner(0, fixed), (held.x, held.y), (400.3, 400.3))
+    expect change.plan.obstacles[0].outline().corners.any(it => it.distance_to(fixed) < 1e-6)
+  }
 }
