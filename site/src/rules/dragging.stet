@@ -22,12 +22,15 @@ pub fn drag(plan: Plan, grip: Grip, from: Point, pointer: Point, reach: F64) -> 
   match grip {
     :whole(:obstacle(index)) =>
       with_obstacle(plan, index, moved(plan.obstacles[index], pointer - from, plan.ceiling))
-    :whole(:leg(leg)) => drag_leg(plan, leg, from, to, reach)
+    :whole(:leg(leg)) => drag_leg(plan, leg, from, plan.ceiling.stop(from, pointer), reach)
     :whole(:node(node)) => drag_node(plan, node, plan.route.nodes[node].at + pointer - from, reach)
     :obstacle_corner(index, opposite) =>
       with_obstacle(plan, index, between(plan.obstacles[index].kind, opposite, to))
-    :new_obstacle(kind) =>
-      with_obstacle(plan, plan.obstacles.size, between(kind, plan.ceiling.nearest(from), to))
+    :new_obstacle(kind) => with_obstacle(
+      plan,
+      plan.obstacles.size,
+      between(kind, plan.ceiling.nearest(from).rounded(), to),
+    )
     :new_corner(leg) => {
       var nodes = copy plan.route.nodes
       nodes.insert(leg + 1, corner_at(nodes[leg].at.halfway_to(nodes[leg + 1].at)))
@@ -41,7 +44,7 @@ pub fn drag(plan: Plan, grip: Grip, from: Point, pointer: Point, reach: F64) -> 
 pub fn nudge(plan: Plan, part: Part, by: Point) -> Edit? {
   from = plan.middle_of(part)
   if part is :node(node) {
-    return move_node(plan, node, plan.ceiling.nearest(from + by))
+    return move_node(plan, node, plan.ceiling.stop(from, from + by))
   }
 
   drag(plan, :whole(part), from, from + by, 0.0)
@@ -95,17 +98,23 @@ pub fn with_obstacle(plan: Plan, index: Int, obstacle: Obstacle) -> Edit {
   Edit { plan: changed, part: Part.obstacle(index) }
 }
 
-// Moves by whole inches, and stops at the walls.
+// Moves by whole inches, and stops at the walls, or where it is if it's past one already.
 pub fn moved(obstacle: Obstacle, by: Point, ceiling: Ceiling) -> Obstacle {
-  x = (obstacle.x + from_inches(by.x.round())).clamp(0, max(0, ceiling.width - obstacle.width))
-  y = (obstacle.y + from_inches(by.y.round())).clamp(0, max(0, ceiling.depth - obstacle.depth))
+  x = (obstacle.x + from_inches(by.x.round())).clamp(
+    0,
+    max(obstacle.x, ceiling.width - obstacle.width),
+  )
+  y = (obstacle.y + from_inches(by.y.round())).clamp(
+    0,
+    max(obstacle.y, ceiling.depth - obstacle.depth),
+  )
   Obstacle { ..obstacle, x, y }
 }
 
 // A stroke with no width to it, such as a line along a beam, gets the usual thickness.
 fn between(kind: ObstacleKind, fixed: Point, pointer: Point) -> Obstacle {
-  (x, width) = stretch(fixed.x.round(), pointer.x.round(), kind)
-  (y, depth) = stretch(fixed.y.round(), pointer.y.round(), kind)
+  (x, width) = stretch(fixed.x, pointer.x.round(), kind)
+  (y, depth) = stretch(fixed.y, pointer.y.round(), kind)
   Obstacle { kind, x, y, width, depth }
 }
 

@@ -65,6 +65,14 @@ pub fn Ceiling.nearest(self, point: Point) -> Point {
   Point { x: point.x.clamp(0.0, to_inches(@width)), y: point.y.clamp(0.0, to_inches(@depth)) }
 }
 
+// A move stops at the walls. What's past one already can come back, but can't go farther.
+pub fn Ceiling.stop(self, from: Point, to: Point) -> Point {
+  Point {
+    x: to.x.clamp(min(from.x, 0.0), max(from.x, to_inches(@width))),
+    y: to.y.clamp(min(from.y, 0.0), max(from.y, to_inches(@depth))),
+  }
+}
+
 pub fn Ceiling.holds(self, shape: Quad) -> Bool {
   shape.corners.all(corner => @nearest(corner).distance_to(corner) < 0.001)
 }
