@@ -136,6 +136,18 @@ test "a bend that's longer than the stock is flagged" {
   expect not lay_out(plan)[0].has_marks()
 }
 
+// The corner fits on 30" of stock. The sidestep doesn't, and has no room for a coupling.
+test "that flag is on the bend that's in the way, which needn't be the largest" {
+  nodes: List<Node> = [
+    Node.box(20.0, 20.0), Node.corner(120.0, 20.0), Node.corner(120.0, 100.0),
+    Node.corner(134.0, 108.0), Node.box(134.0, 200.0),
+  ]
+  var plan = plan_of(nodes, sizes: [:three])
+  plan.crew.stock = 30 * inch
+  expect lay_out(plan)[0].flags.map(flag => (flag.problem, flag.part))
+    == [(:uncuttable(0), :node(2))]
+}
+
 // The pipe is 25 7/16" long, and its bend leaves a coupling only the last 1/2" at either end.
 test "a piece that's too short for its coupling is flagged" {
   nodes: List<Node> = [Node.box(20.0, 20.0), Node.corner(39.5, 20.0), Node.box(39.5, 39.5)]
