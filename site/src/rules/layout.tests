@@ -1,4 +1,5 @@
 import ./flags { Problem }
+import ./jobs { drawn_job }
 import ./length { inch }
 import ./plan { Part }
 import ./plans { elbow, is_at, obstacle, plan_of }
@@ -146,6 +147,22 @@ test "that flag is on the bend that's in the way, which needn't be the largest" 
   plan.crew.stock = 30 * inch
   expect lay_out(plan)[0].flags.map(flag => (flag.problem, flag.part))
     == [(:uncuttable(0), :node(2))]
+}
+
+test "a whole stock length from that bend has no place for a coupling" (seed: Int) {
+  var plan = drawn_job(seed)
+  plan.crew.stock = 36 * inch
+  (stock, margin) = (plan.crew.stock, plan.crew.margin)
+  for laid in lay_out(plan) {
+    for flag in laid.flags {
+      (:uncuttable(pipe), :node(node)) = (flag.problem, flag.part) else continue
+      spans = laid.pipes[pipe].pipe.bends.map(bend => bend.span)
+      start = spans[node - laid.run.from - 1].from - margin
+      for spot in start + 1..=start + stock {
+        expect spans.any(span => span.from - margin < spot < span.to + margin)
+      }
+    }
+  }
 }
 
 // The pipe is 25 7/16" long, and its bend leaves a coupling only the last 1/2" at either end.
