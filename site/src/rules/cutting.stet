@@ -59,6 +59,14 @@ pub fn cut(
   ends
 }
 
+// The first bend that starts a whole stock length with no place for a coupling.
+pub fn first_in_the_way(bends: [Span], stock: Sixteenths, margin: Sixteenths) -> Int? {
+  bends.find_where(bend => {
+    start = bend.from - margin
+    last_clear_spot(start, start + stock, bends, margin) is none
+  })
+}
+
 // Searches from `high` back to just after `low`.
 fn last_clear_spot(
   low: Sixteenths,

@@ -1,5 +1,6 @@
 // Turns a plan into all that the page shows: each run's shape, its pieces and its flags.
 import ./bending { Pipe }
+import ./cutting { first_in_the_way }
 import ./flags { Flag, can_be_shaped, clashes, misfits }
 import ./footprint { Patch }
 import ./length { Tenths }
@@ -146,7 +147,7 @@ fn lay_run(plan: Plan, run: Run, lanes: [Lane]) -> RunLayout {
     is_over_limit: total_bend > plan.crew.bend_limit * 10,
     track,
     pipes,
-    flags: flaws + uncut(track, pipes) + short_pieces(track, pipes, plan.crew),
+    flags: flaws + uncut(track, pipes, plan.crew) + short_pieces(track, pipes, plan.crew),
   }
 }
 
@@ -159,12 +160,14 @@ fn make_pipe(track: Track, lane: Lane, crew: Crew) -> CutPipe {
   CutPipe { pieces: cut_up(pipe, crew), pipe }
 }
 
-// Flags the first pipe that can't be cut, at its longest bend. One flag is enough, since the same
-// change will mend the others.
-fn uncut(track: Track, pipes: [CutPipe]) -> List<Flag> {
+// Flags the first pipe that can't be cut. One flag is enough, since the same change will mend the
+// others.
+fn uncut(track: Track, pipes: [CutPipe], crew: Crew) -> List<Flag> {
   index = pipes.find_where(it => it.pieces.is_empty()) else return []
-  curve =
-    track.curves.max_by(it => it.angle.abs()) else panic("a straight pipe can be cut anywhere")
+  spans = pipes[index].pipe.bends.map(bend => bend.span)
+  in_the_way =
+    first_in_the_way(spans, crew.stock, crew.margin) else panic("only bends can stop a cut")
+  curve = track.curves[in_the_way]
   [Flag { problem: :uncuttable(index), part: :node(curve.node), at: curve.at(0.5, 0.0) }]
 }
 
