@@ -39,6 +39,13 @@ test "a damaged file is refused, and the plan stays" {
   }
 }
 
+test "a slip in the Job menu doesn't lose the job at the next reload" {
+  tab = open_with(elbow())
+  choose(tab, "New ceiling")
+  tab.reload()
+  expect saved_plan(tab) == elbow()
+}
+
 test "a saved plan that can't be read is reported" {
   tab = open_blank_tab()
   tab.store(:local, "plan", "nonsense")
