@@ -1,7 +1,7 @@
 import json
 import test_tabs { BrowserTab, css, open_blank_tab, open_tab }
 import ../driving { choose, open_with, saved_plan }
-import ../rules/plans { elbow }
+import ../rules/plans { elbow, straight }
 
 with test_tabs
 
@@ -44,6 +44,23 @@ test "a slip in the Job menu doesn't lose the job at the next reload" {
   choose(tab, "New ceiling")
   tab.reload()
   expect saved_plan(tab) == elbow()
+}
+
+test "however a job is replaced, it stays until the person agrees" {
+  (way, answer) = (each("New ceiling", "Workshop feeders", "a file"), each("Cancel", "Replace it"))
+  tab = open_with(elbow())
+  if way == "a file" { open_file(tab, json.encode(straight())) } else { choose(tab, way) }
+  expect saved_plan(tab) == elbow() and tab.is_visible("Replace “Test”?")
+  tab.click(answer)
+  expect (saved_plan(tab) == elbow()) == (answer == "Cancel")
+}
+
+test "a sample is someone's work once it has been changed, and not before" {
+  tab = open_tab("/")
+  choose(tab, "Corridor, with ducts in the way")
+  tab.click("Add a pipe")
+  choose(tab, "Corridor, with ducts in the way")
+  expect tab.is_visible("Replace “Corridor”?") and saved_plan(tab).rack.pipes.size == 7
 }
 
 test "a saved plan that can't be read is reported" {
