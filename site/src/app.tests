@@ -35,6 +35,7 @@ test "the plan is kept after a reload, and opening another can be undone" {
   tab = open_with(elbow())
   expect tab.is_disabled("Undo")
   choose(tab, "Corridor, with ducts in the way")
+  tab.click("Replace it")
   tab.click("Undo")
   expect tab.texts(css(".total")) == ["90° of 360°"]
   tab.click("Redo")

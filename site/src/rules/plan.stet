@@ -87,6 +87,10 @@ pub fn Obstacle.outline(self, room: F64 = 0.0) -> Quad {
   middle.band(-half.x - room, half.x + room, half.y + room)
 }
 
+pub fn Plan.title(self) -> Text {
+  if @name.is_blank() { "Untitled job" } else { @name }
+}
+
 pub fn Plan.has(self, part: Part) -> Bool {
   match part {
     :node(node) => 0 <= node < @route.nodes.size

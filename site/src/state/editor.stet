@@ -1,10 +1,12 @@
 // What the pointer and the arrow keys are doing to the plan.
 import extra/gestures
+import widgets/dialog
 import widgets/toasts
 import ../rules/dragging { Edit, Grip }
 import ../rules/geometry { Point }
 import ../rules/placing
 import ../rules/plan { ObstacleKind, Part, Plan }
+import ../rules/samples { Sample }
 import ./job
 import ./viewport
 
@@ -151,9 +153,23 @@ pub fn attempt(change: Edit?) {
   apply(change else return toasts.show("The route has as many bends and boxes as it can hold."))
 }
 
-pub fn open(plan: Plan) {
+// The browser keeps one job, and Undo doesn't outlast a reload, so this asks before it replaces
+// anyone's work.
+pub action open(plan: Plan) {
+  queue if running
+
   if plan != job.saved {
-    toasts.show("Opened “{plan.name}”. Undo brings back “{job.saved.name}”.")
+    if not Sample.all.any(sample => sample.plan() == job.saved) {
+      is_agreed = await dialog.confirm(
+        "Replace “{job.saved.title()}”?",
+        detail: "This browser keeps only one job. To keep this one too, choose “Save as a file” first.",
+        accept: "Replace it",
+        is_destructive: true,
+      )
+      if not is_agreed { return }
+    }
+
+    toasts.show("Opened “{plan.title()}”. Undo brings back “{job.saved.title()}”.")
   }
 
   job.apply(Edit { plan })

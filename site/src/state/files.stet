@@ -10,8 +10,7 @@ import ./job
 const largest_file = 1_000_000
 
 pub fn download() {
-  name = if job.saved.name.is_blank() { "Untitled job" } else { copy job.saved.name }
-  Files.download(File([json.encode(job.saved)], "{name}.conduit.json"))
+  Files.download(File([json.encode(job.saved)], "{job.saved.title()}.conduit.json"))
 }
 
 pub action open(file: File) {

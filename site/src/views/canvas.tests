@@ -100,6 +100,7 @@ test "a drag is dropped if another tab changes the plan under it" {
   (tab, other) = (open_with(straight()), open_tab("/"))
   start_drag(tab, (70, 100), (70, 130))
   choose(other, "Plant room, with too many bends")
+  other.click("Replace it")
   point(tab, 70, 140)
   tab.pointer_up()
   expect saved_plan(tab).name == "Plant room" and tab.is_disabled("Undo")

@@ -10,9 +10,7 @@ pub view Paper(title: Str, children: view()) {
     <header>
       <hgroup>
         <p>{title}</p>
-        <h2>
-          if @plan.name.is_blank() { "Untitled job" } else { {@plan.name} }
-        </h2>
+        <h2>{@plan.title()}</h2>
       </hgroup>
       <dl>
         <div><dt>"Pipes"</dt><dd>"{@plan.rack.pipes.size} EMT"</dd></div>
