@@ -59,3 +59,10 @@ test "a leg shows its length, and can take a box" {
   tab.click("Add a box here")
   expect saved_route(tab) == "[20 20] (120 20) [120 60] [120 100]"
 }
+
+test "a duct can be resized with only the keyboard" {
+  tab = open_with(two_ducts())
+  tab.press_in("Duct 2", "enter")
+  for _ in 0..4 { tab.press("tab") }
+  expect tab.is_visible("Remove Duct 2") and tab.is_focused("Width")
+}
