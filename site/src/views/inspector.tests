@@ -66,3 +66,16 @@ test "a duct can be resized with only the keyboard" {
   for _ in 0..4 { tab.press("tab") }
   expect tab.is_visible("Remove Duct 2") and tab.is_focused("Width")
 }
+
+test "Enter and Tab lead from every kind of part to its own controls" {
+  (part, control) = each(
+    ("Duct 1", "Remove Duct 1"),
+    ("Leg 1", "Add a box here"),
+    ("Bend 1", "Make it a box"),
+    ("Box A", "Remove Box A"),
+  )
+  tab = open_with(Plan { ..two_ducts(), route: elbow().route })
+  tab.press_in(part, "enter")
+  tab.press("tab")
+  expect tab.is_visible(control) and tab.is_focused(control)
+}
