@@ -184,6 +184,12 @@ pub fn handle_id(part: Part) -> HtmlName {
   }
 }
 
+// Tab selects each part that it passes, so the keyboard needs its own way to a part's fields.
+pub fn inspect(part: Part) {
+  job.select(part)
+  Window.focus("selection")
+}
+
 fn focus_selection() {
   if job.selected is some(part) { Window.focus(handle_id(part)) }
 }

@@ -85,7 +85,7 @@ view Handle(part: Part, children: view()) {
     aria-pressed={job.selected == part}
     on.pointerdown={editor.offer(:whole(part))}
     on.focus={job.select(part)}
-    on.keydown.enter={job.select(part)}
+    on.keydown.enter={editor.inspect(part)}
   >
     children()
   </g>

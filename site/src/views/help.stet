@@ -20,6 +20,10 @@ pub view Help(on.close) {
           <b>"Scroll or pinch"</b>
           " to zoom in, as far as the pencil marks. Then drag the ceiling to pan."
         </li>
+        <li>
+          <b>"Tab to a part"</b>
+          " to select it. The arrow keys move it, and Enter goes to its measurements."
+        </li>
         <li><b>"Type lengths"</b>" as 3' 6 1/2\" or as 42.5. A bare number is in inches."</li>
       </ul>
       <shortcuts.Sheet commands={commands.all}/>

@@ -1,4 +1,5 @@
 section { display: grid; align-content: start; gap: 7px; padding: 12px 16px }
+section:focus-visible { outline-offset: -3px }
 header { display: flex; align-items: center; gap: 6px }
 h2 { flex: 1; margin: 0; font-size: 1rem; line-height: 28px }
 p { margin: 0; color: var(--plan-faint); font-size: 0.9rem }

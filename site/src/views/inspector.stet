@@ -13,7 +13,7 @@ import ./fields { LengthField }
 import ./wording
 
 pub view Inspector() {
-  <section aria-label="Selection">
+  <section id="selection" aria-label="Selection" tabindex="-1">
     if job.selected is some(part) {
       <Selected key={part} part={part}/>
     } else {
