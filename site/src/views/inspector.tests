@@ -1,7 +1,8 @@
 import test_tabs { css }
-import ../driving { click_at, enter, open_with, saved_plan, saved_route }
+import ../driving { click_at, drag, enter, open_with, saved_plan, saved_route }
 import ../rules/plan { Plan }
-import ../rules/plans { elbow, obstacle, straight }
+import ../rules/plans { elbow, obstacle, plan_of, straight }
+import ../rules/route { Node }
 
 with test_tabs
 
@@ -78,4 +79,21 @@ test "Enter and Tab lead from every kind of part to its own controls" {
   tab.press_in(part, "enter")
   tab.press("tab")
   expect tab.is_visible(control) and tab.is_focused(control)
+}
+
+test "Backspace in a box's next field doesn't remove its run" {
+  tab = open_with(straight())
+  tab.focus("Box B")
+  tab.type("From top", "120")
+  tab.click("From left")
+  tab.press("backspace")
+  expect saved_route(tab) == "[20 100] (102.7 100) (137.3 120) [220 120]"
+}
+
+test "a drag that ends an entry doesn't take hold of some other part" {
+  tab = open_with(plan_of([Node.box(20.0, 100.0), Node.box(150.0, 100.0), Node.box(300.0, 100.0)]))
+  tab.focus("Box A")
+  tab.type("From top", "120")
+  drag(tab, (300, 100), (260, 100))
+  expect saved_route(tab) == "[20 120] (67.7 120) (102.3 100) [150 100] [260 100]"
 }
