@@ -97,3 +97,39 @@ test "a drag that ends an entry doesn't take hold of some other part" {
   drag(tab, (300, 100), (260, 100))
   expect saved_route(tab) == "[20 120] (67.7 120) (102.3 100) [150 100] [260 100]"
 }
+
+// Box A has a sidestep. Its place decides whether the nodes after it keep their numbers.
+fn stepped(y: F64) -> Plan {
+  plan = plan_of([
+    Node.box(20.0, 100.0), Node.box(150.0, 100.0), Node.corner(300.0, 100.0),
+    Node.box(300.0, 180.0),
+  ])
+  dragging.move_node(plan, 0, Point { x: 20.0, y })?.plan else panic("it's in range")
+}
+
+test "whatever an entry does to the route, the click that ends it gets what it was aimed at" {
+  (before, typed) = each((100.0, "120"), (120.0, "100"), (120.0, "110"))
+  (x, y, measure) = each((300, 180, "square"), (300, 100, "90° right"), (300, 150, `6' 8" from`))
+  tab = open_with(stepped(before))
+  tab.focus("Box A")
+  tab.type("From top", typed)
+  click_at(tab, x, y)
+  expect tab.has_text(css(".measure"), measure) and not tab.is_visible("Remove Box A")
+}
+
+test "and a Tab that ends it goes to the next field" {
+  (before, typed) = each((100.0, "120"), (120.0, "100"), (120.0, "110"))
+  tab = open_with(stepped(before))
+  tab.focus("Box B")
+  tab.type("From top", typed)
+  tab.press("shift+tab")
+  expect tab.is_focused("From left") and tab.is_visible("Remove Box B")
+}
+
+test "a half-finished entry never goes to the part that a finger picks next" {
+  tab = open_with(two_ducts())
+  tab.focus("Duct 1")
+  tab.type("Width", "50")
+  tab.tap("Duct 2")
+  expect saved_plan(tab).obstacles[1] == two_ducts().obstacles[1] and tab.value("Width") == `2' 6"`
+}
