@@ -20,7 +20,7 @@ pub fn add_obstacle(plan: Plan, kind: ObstacleKind, middle: Point) -> Edit {
 pub fn add_box(plan: Plan, point: Point, reach: F64) -> Edit? {
   route = plan.route
   for node in 0..route.nodes.size {
-    if is_on_box(plan, node, point, reach) { return Edit { plan, part: Part.node(node) } }
+    if plan.is_on_box(node, point, reach) { return Edit { plan, part: Part.node(node) } }
   }
 
   if route.nodes.find_where(it => it.at.distance_to(point) <= reach) is some(node) {
@@ -34,12 +34,6 @@ pub fn add_box(plan: Plan, point: Point, reach: F64) -> Edit? {
 
   added = way_on(plan, plan.ceiling.nearest(point).rounded(), reach)
   at_node(plan, try tidy(route.nodes + added), added[added.size - 1].at)
-}
-
-fn is_on_box(plan: Plan, node: Int, point: Point, reach: F64) -> Bool {
-  axis = plan.box_axis(node)
-  plan.route.nodes[node].kind == :box
-    and max(axis.along(point).abs(), axis.across(point).abs()) <= reach
 }
 
 pub fn box_for_corner(plan: Plan, node: Int) -> Edit? {

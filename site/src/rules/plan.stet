@@ -144,3 +144,24 @@ pub fn Plan.box_outline(self, node: Int) -> Quad {
   half = @box_size() / 2.0
   @box_axis(node).band(-half, half, half)
 }
+
+// Whether the node is a box, and the point is in the square that goes `reach` each way from it.
+pub fn Plan.is_on_box(self, node: Int, point: Point, reach: F64) -> Bool {
+  axis = @box_axis(node)
+  @route.nodes[node].kind == :box and max(axis.along(point).abs(), axis.across(point).abs()) <= reach
+}
+
+// The last box that has the point in it or corner that's within `reach`, or else the nearest leg.
+pub fn Plan.route_part_at(self, point: Point, reach: F64) -> Part? {
+  for index, node in reverse @route.nodes {
+    is_hit = match node.kind {
+      :box => @is_on_box(index, point, @box_size() / 2.0)
+      :corner => node.at.distance_to(point) <= reach
+    }
+
+    if is_hit { return Part.node(index) }
+  }
+
+  legs = List.filled_by(@route.leg_count(), leg => leg)
+  Part.leg(try legs.min_by(leg => @route.nearest_on(leg, point).distance_to(point)))
+}

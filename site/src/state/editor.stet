@@ -12,6 +12,9 @@ import ./viewport
 
 const snap_pixels = 10.0
 
+// How near to a bend a press has to be to take hold of it.
+pub const knob_pixels = 14.0
+
 pub table Tool | label: Str | draws: ObstacleKind? {
   move         | "Move"     | none
   beam         | "Beam"     | :beam
@@ -40,10 +43,18 @@ pub fn pick_tool(picked: Tool) {
 
 pub fn offer(grip: Grip) { @offered = grip }
 
+// A press first ends any entry that's being typed, which can renumber the route. A handle's number
+// may then be another part's, so the part is found by where the pointer is.
+fn renumbered(grip: Grip, event: PointerEvent) -> Grip? {
+  if grip is not :whole(:node(_) | :leg(_)) { return grip }
+  reach = knob_pixels * viewport.frame.pixel
+  Grip.whole(try job.saved.route_part_at(viewport.point_of(event), reach))
+}
+
 pub fn press(event: PointerEvent) {
   under_pointer = replace(edit @offered, none)
   grip = if @tool == :move {
-    under_pointer
+    if under_pointer is some(aimed_at) { renumbered(aimed_at, event) } else { none }
   } else {
     @tool.draws.map(kind => Grip.new_obstacle(kind))
   }

@@ -11,6 +11,9 @@ live store = storage.slot("plan", Sample.workshop.plan(), on.outside_change: sta
 var history = undo.History<Plan>.new(max_steps: 200)
 var chosen: Part? = none
 
+// This changes when another part is picked, and not when the chosen one is only renumbered.
+pub var picks = 0
+
 // What a drag would make of the plan. It's shown in place of the saved one until the drag ends.
 var draft: Edit? = none
 
@@ -39,7 +42,10 @@ fn start_afresh() {
   (@draft, @chosen) = (none, none)
 }
 
-pub fn select(part: Part?) { @chosen = part }
+pub fn select(part: Part?) {
+  if part != @chosen { @picks += 1 }
+  @chosen = part
+}
 
 // Makes the change, as one step for Undo.
 pub fn apply(change: Edit) {

@@ -84,7 +84,7 @@ view Handle(part: Part, children: view()) {
     aria-label={wording.name_of(part, job.plan)}
     aria-pressed={job.selected == part}
     on.pointerdown={editor.offer(:whole(part))}
-    on.focus={job.select(part)}
+    on.focus={if not editor.is_dragging { job.select(part) }}
     on.keydown.enter={editor.inspect(part)}
   >
     children()
@@ -96,7 +96,7 @@ view Outline(shape: Quad) {
 }
 
 view Knob(at: Point) {
-  <circle class="reach" cx={at.x} cy={at.y} r={14.0 * @pixel}/>
+  <circle class="reach" cx={at.x} cy={at.y} r={editor.knob_pixels * @pixel}/>
   <circle class="knob" cx={at.x} cy={at.y} r={4.5 * @pixel}/>
 }
 

@@ -15,7 +15,7 @@ import ./wording
 pub view Inspector() {
   <section id="selection" aria-label="Selection" tabindex="-1">
     if job.selected is some(part) {
-      <Selected key={part} part={part}/>
+      <Selected key={job.picks} part={part}/>
     } else {
       <h2>"Nothing selected"</h2>
       <p>

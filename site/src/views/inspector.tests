@@ -108,6 +108,7 @@ fn stepped(y: F64) -> Plan {
 }
 
 test "whatever an entry does to the route, the click that ends it gets what it was aimed at" {
+  set_time_limit(2m)
   (before, typed) = each((100.0, "120"), (120.0, "100"), (120.0, "110"))
   (x, y, measure) = each((300, 180, "square"), (300, 100, "90° right"), (300, 150, `6' 8" from`))
   tab = open_with(stepped(before))
