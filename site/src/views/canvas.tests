@@ -1,8 +1,9 @@
-import test_tabs { css, open_tab }
+import test_tabs { BrowserTab, css, open_tab }
 import ../driving {
   angles_on, choose, click_at, drag, flags_on, open_with, point, saved_plan, saved_route,
   start_drag,
 }
+import ../rules/geometry { Point }
 import ../rules/plan { Plan }
 import ../rules/plans { elbow, obstacle, straight }
 
@@ -132,4 +133,18 @@ test "a bend snaps to a usual angle unless Shift is held" {
   tab.key_down("shift")
   drag(tab, (40, 20), (44, 23))
   expect saved_route(tab) == "[20 20] (44 23) [120 100]"
+}
+
+fn is_in_view(tab: BrowserTab, at: Point) -> Bool {
+  numbers =
+    (tab.attribute(css("#plan"), "viewBox") else "").words().list().filter_map(it => it.to_float())
+  [left, top, width, height] = numbers else panic("a viewBox has four numbers")
+  left <= at.x <= left + width and top <= at.y <= top + height
+}
+
+test "a bend that a slide pushes through the top wall stays in view" {
+  tab = open_tab("/")
+  drag(tab, (161, 150), (67, 13))
+  nodes = saved_plan(tab).route.nodes
+  expect nodes.any(node => node.at.y < -50.0) and nodes.all(node => is_in_view(tab, node.at))
 }
