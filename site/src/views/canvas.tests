@@ -5,7 +5,8 @@ import ../driving {
 }
 import ../rules/geometry { Point }
 import ../rules/plan { Plan }
-import ../rules/plans { elbow, obstacle, straight }
+import ../rules/plans { elbow, obstacle, plan_of, straight }
+import ../rules/route { Node }
 
 with test_tabs
 
@@ -147,4 +148,16 @@ test "a bend that a slide pushes through the top wall stays in view" {
   drag(tab, (161, 150), (67, 13))
   nodes = saved_plan(tab).route.nodes
   expect nodes.any(node => node.at.y < -50.0) and nodes.all(node => is_in_view(tab, node.at))
+}
+
+test "a bend that's past any wall can be seen, and dragged back" {
+  (x, y) = each((-90, 50), (120, -90), (450, 50), (120, 300))
+  tab = open_with(plan_of([
+    Node.box(20.0, 20.0),
+    Node.corner(F64(x), F64(y)),
+    Node.box(140.0, 100.0),
+  ]))
+  expect is_in_view(tab, Point { x: F64(x), y: F64(y) })
+  drag(tab, (x, y), (140, 20))
+  expect saved_route(tab) == "[20 20] (140 20) [140 100]"
 }
