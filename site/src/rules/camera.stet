@@ -1,6 +1,6 @@
 // Which part of the ceiling is in view.
 import extra/gestures { Motion }
-import ./geometry { Point }
+import ./geometry { Bounds, Point }
 
 pub const closest_zoom = 12.0
 
@@ -13,12 +13,12 @@ pub data Camera { zoom: F64 = 1.0, pan: Point = Point { x: 0.0, y: 0.0 } }
 // An SVG viewBox in inches, and how many of them a pixel covers.
 pub data Frame { middle: Point, extent: Point, pixel: F64 }
 
-// `room` is the plan's size in inches, and `screen` is about how many pixels there are for it,
+// `room` is the whole plan, in inches, and `screen` is about how many pixels there are for it,
 // across and down.
-pub fn Camera.frame(self, room: Point, screen: Point) -> Frame {
-  pixel = max(room.x / (screen.x - 2.0 * border), room.y / (screen.y - 2.0 * border))
-  extent = room + Point { x: border, y: border } * (2.0 * pixel)
-  Frame { middle: room / 2.0 + @pan, extent: extent / @zoom, pixel: pixel / @zoom }
+pub fn Camera.frame(self, room: Bounds, screen: Point) -> Frame {
+  pixel = max(room.extent.x / (screen.x - 2.0 * border), room.extent.y / (screen.y - 2.0 * border))
+  extent = room.extent + Point { x: border, y: border } * (2.0 * pixel)
+  Frame { middle: room.middle + @pan, extent: extent / @zoom, pixel: pixel / @zoom }
 }
 
 pub fn Frame.view_box(self) -> Text {
@@ -36,13 +36,12 @@ pub fn Frame.point_under(self, pointer: Point, element: Point) -> Point {
 }
 
 // What was under the gesture stays under it, unless the ceiling would slide out of view.
-pub fn Camera.follow(edit self, motion: Motion, frame: Frame, element: Point, room: Point) {
+pub fn Camera.follow(edit self, motion: Motion, frame: Frame, element: Point, room: Bounds) {
   pointer = Point { x: motion.x, y: motion.y }
   held = frame.point_under(pointer - Point { x: motion.dx, y: motion.dy }, element)
   zoom = (@zoom * motion.scale).clamp(1.0, closest_zoom)
   middle = held - (pointer - element / 2.0) * (frame.scale_in(element) * @zoom / zoom)
-  half = room / 2.0
-  (pan, most) = (middle - half, half * (1.0 - 1.0 / zoom))
+  (pan, most) = (middle - room.middle, room.extent / 2.0 * (1.0 - 1.0 / zoom))
   @zoom = zoom
   @pan = Point { x: pan.x.clamp(-most.x, most.x), y: pan.y.clamp(-most.y, most.y) }
 }

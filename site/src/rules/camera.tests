@@ -1,6 +1,6 @@
 import ./plans { is_at }
 
-const room = Point { x: 360.0, y: 216.0 }
+const room = Bounds { middle: Point { x: 180.0, y: 108.0 }, extent: Point { x: 360.0, y: 216.0 } }
 const screen = Point { x: 780.0, y: 600.0 }
 
 test "the whole ceiling is in view at first, with a border for the rulers" {

@@ -60,6 +60,9 @@ pub fn Line.meet(self, other: Line) -> Point? {
   if approach.abs() < 0.01 { none } else { @at(-other.across(@origin) / approach) }
 }
 
+// A rectangle that's square to the walls.
+pub data Bounds { middle: Point, extent: Point }
+
 // A convex shape with four corners, which are in order round it.
 pub data Quad { corners: [Point; 4] }
 

@@ -1,6 +1,6 @@
 // All that the crew leader decides. Everything else on the page is worked out from this.
 import json { Json }
-import ./geometry { Line, Point, Quad, heading }
+import ./geometry { Bounds, Line, Point, Quad, heading }
 import ./length { foot, inch, to_inches }
 import ./rack { Rack, fine_to_inches }
 import ./route { Route }
@@ -107,15 +107,16 @@ pub fn Plan.middle_of(self, part: Part) -> Point {
   }
 }
 
-// The bottom right corner of all that has to be in view. That's the ceiling's, unless it has been
-// shrunk and has left something outside, which then has to be within reach to be dragged back.
-pub fn Plan.far_corner(self) -> Point {
-  var far = @ceiling.far_corner()
+// All that has to be in view. A slide or a shrunken ceiling can leave something outside the walls,
+// which has to be within reach to be dragged back.
+pub fn Plan.bounds(self) -> Bounds {
+  var low = Point { x: 0.0, y: 0.0 }, high = @ceiling.far_corner()
   for at in @route.nodes.map(node => node.at) + @obstacles.map(obstacle => obstacle.origin()) {
-    far = Point { x: max(far.x, at.x), y: max(far.y, at.y) }
+    low = Point { x: min(low.x, at.x), y: min(low.y, at.y) }
+    high = Point { x: max(high.x, at.x), y: max(high.y, at.y) }
   }
 
-  far
+  Bounds { middle: low.halfway_to(high), extent: high - low }
 }
 
 // Each kind is numbered by itself, as in "Duct 2".

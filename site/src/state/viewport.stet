@@ -15,7 +15,7 @@ live screen = match @window_size {
 }
 
 // This goes by the saved plan, so that the view holds still during a drag.
-live room = job.saved.far_corner()
+live room = job.saved.bounds()
 
 pub live frame = @lens.frame(@room, @screen)
 pub live can_zoom_in = @lens.zoom < closest_zoom

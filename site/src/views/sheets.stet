@@ -14,7 +14,7 @@ import ./stick { Stick }
 import ./wording
 
 pub view Sheets() {
-  live frame = Camera {}.frame(job.plan.far_corner(), Point { x: 680.0, y: 440.0 })
+  live frame = Camera {}.frame(job.plan.bounds(), Point { x: 680.0, y: 440.0 })
 
   <Paper title="Bend sheets">
     <div class="overview">
