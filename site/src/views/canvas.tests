@@ -161,3 +161,18 @@ test "a bend that's past any wall can be seen, and dragged back" {
   drag(tab, (x, y), (140, 20))
   expect saved_route(tab) == "[20 20] (140 20) [140 100]"
 }
+
+test "with nothing selected, the arrow keys pan a zoomed plan to each of its corners" {
+  ((across, x), (down, y)) =
+    (each(("left", 0.0), ("right", 360.0)), each(("up", 0.0), ("down", 216.0)))
+  tab = open_with(elbow())
+  for _ in 0..2 { tab.press_in("Zoom in", "enter") }
+  tab.press_in("Box A", "escape")
+  expect not is_in_view(tab, Point { x, y })
+  for _ in 0..10 {
+    tab.press(across)
+    tab.press(down)
+  }
+
+  expect is_in_view(tab, Point { x, y }) and saved_plan(tab) == elbow()
+}
