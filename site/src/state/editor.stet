@@ -139,19 +139,21 @@ pub fn abandon() {
   job.discard_preview()
 }
 
+// An arrow key moves what's selected, or else the view.
 pub fn nudge(event: KeyEvent) {
-  step = if event.shift { 12.0 } else { 1.0 }
-  by = match event.key {
-    "ArrowLeft" => Point { x: -step, y: 0.0 }
-    "ArrowRight" => Point { x: step, y: 0.0 }
-    "ArrowUp" => Point { x: 0.0, y: -step }
-    "ArrowDown" => Point { x: 0.0, y: step }
+  direction = match event.key {
+    "ArrowLeft" => Point { x: -1.0, y: 0.0 }
+    "ArrowRight" => Point { x: 1.0, y: 0.0 }
+    "ArrowUp" => Point { x: 0.0, y: -1.0 }
+    "ArrowDown" => Point { x: 0.0, y: 1.0 }
     else => return
   }
 
-  part = job.selected else return
   event.prevent_default()
-  if not @is_dragging and dragging.nudge(job.saved, part, by) is some(change) { apply(change) }
+  if @is_dragging { return }
+  part = job.selected else return viewport.pan(direction)
+  step = if event.shift { 12.0 } else { 1.0 }
+  if dragging.nudge(job.saved, part, direction * step) is some(change) { apply(change) }
 }
 
 // Makes a change, and leaves the keys working on what was changed.

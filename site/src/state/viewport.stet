@@ -46,6 +46,12 @@ pub fn zoom_by(scale: F64) {
   move(Motion { x: @screen.x / 2.0, y: @screen.y / 2.0, scale }, @screen)
 }
 
+// Moves the view by about a quarter of its size.
+pub fn pan(direction: Point) {
+  (dx, dy) = (-direction.x * @screen.x / 4.0, -direction.y * @screen.y / 4.0)
+  move(Motion { x: @screen.x / 2.0, y: @screen.y / 2.0, dx, dy }, @screen)
+}
+
 fn move(motion: Motion, element: Point) {
   before = copy @frame
   @lens.follow(motion, before, element, @room)

@@ -23,6 +23,7 @@ pub view Help(on.close) {
         <li>
           <b>"Tab to a part"</b>
           " to select it. The arrow keys move it, and Enter goes to its measurements."
+          " After Escape, they pan."
         </li>
         <li><b>"Type lengths"</b>" as 3' 6 1/2\" or as 42.5. A bare number is in inches."</li>
       </ul>
