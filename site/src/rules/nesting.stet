@@ -9,15 +9,18 @@ pub data Cut { name: Text, length: Sixteenths }
 // The pieces that come out of one stock length.
 pub data StockLength { cuts: List<Cut> }
 
-pub fn StockLength.used(self) -> Sixteenths {
-  @cuts.sum(cut => cut.length) + (@cuts.size - 1) * kerf
+fn StockLength.used(self) -> Sixteenths { @cuts.sum(cut => cut.length) + (@cuts.size - 1) * kerf }
+
+// The pieces and a saw cut between each two come to no more than the stock.
+pub spec fn StockLength.fits(self, stock: Int) -> Bool {
+  @cuts.size > 0 and @cuts.sum(cut => cut.length) + @cuts.size - 1 <= stock
 }
 
 // Puts each piece, longest first, in the first length that has room for it. That wastes little, but
 // isn't always the fewest lengths.
 pub fn nest(cuts: [Cut], stock: Sixteenths) -> List<StockLength> {
   require cuts.all(cut => 0 < cut.length <= stock)
-  claim every length in result { length.used() <= stock }
+  claim every length in result { length.fits(stock) }
 
   var lengths = List<StockLength>()
   for cut in cuts.sorted_by(it => -it.length) {

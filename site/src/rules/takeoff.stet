@@ -16,7 +16,7 @@ pub fn piece_name(plan: Plan, run: Run, pipe: Int, piece: Int) -> Text {
 // Runs that have no marks are left out.
 pub fn take_off(plan: Plan, runs: [RunLayout]) -> List<Supplies> {
   claim every supplies in result {
-    every length in supplies.lengths { length.used() <= plan.crew.stock }
+    every length in supplies.lengths { length.fits(plan.crew.stock) }
   }
 
   marked = runs.filter(laid => laid.has_marks())
