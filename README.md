@@ -17,12 +17,16 @@ piece before you cut them all.
 - **Plan.** Drag a straight part of the route to slide it, a white dot to move a bend, or a box to
   have the route follow. Beside a box, a slide makes its own sidestep. The tools add beams, ducts and
   boxes, and the sidebar has the pipes, the gap and the crew's rules. A flag for a clash or for too
-  much bend has a button that looks for a fix.
+  much bend has a button that looks for a fix. A way round can add enough bend to need a box.
 - **Bend sheets** has a card for each piece, with its marks, angles and directions.
 - **Materials** has what to order, where the boxes hang, and which offcuts to use.
 
-The plan is kept in the browser. The Job menu saves it as a file, and has three samples. Lengths can
-be typed as `3' 6 1/2"` or `42.5`, and a bare number is in inches.
+The browser keeps one job, and the page asks before it replaces your work with another. A browser
+that crashes can lose the last minute's changes. The Job menu saves the job as a file, and has three
+samples. Lengths can be typed as `3' 6 1/2"` or `42.5`, and a bare number is in inches.
+
+With the keyboard, Tab selects each part of the plan, the arrow keys move it, and Enter goes to its
+measurements. After Escape, the arrow keys pan.
 
 ## The rules that it keeps
 
@@ -30,8 +34,9 @@ be typed as `3' 6 1/2"` or `42.5`, and a bare number is in inches.
 |-|-|-|
 | No piece is longer than the stock | Each pipe's pieces add up to its length, and none is over the stock. No stock length in the cut list is asked for more than it holds. | The pipe's length, which comes from the geometry. That the cut list has every piece once. |
 | No coupling falls inside a bend | Each shot's whole curve, worked out from its mark, its angle and the bender's radius, is on the piece that lists it, and at least the crew's margin from the couplings. Cutting gives up only if a whole stock length has no place that's clear of the bends. | That a bend keeps couplings off no more pipe than it needs. That no other way has fewer pieces. |
+| Each piece has room for its fittings | A run that has a piece shorter than the crew's margin is flagged. | That no cut into as few pieces has a longer shortest piece, up to a foot. |
 | A run with too much bend is flagged | Every stretch from one box to the next is a run. It's flagged exactly when its angles, left and right alike, add up to more than the limit. Each of those is within 0.05° of its corner's measured angle. On every pipe, the pieces' shots add up to that same total. | Measuring a corner's angle on the plan. |
-| Pipes keep their order, with even gaps | Every run that's laid out has the same pipes in the same lanes, in the crew's order and exactly one gap apart. At each curve they all turn the same way by the same angle. Its radius is the tightest that every pipe's bender can make, and pipes' radii differ by exactly their spacing. | That the drawn and the bent pipes follow those lanes and radii, and turn the way that the route does. |
+| Pipes keep their order, with even gaps | Every run that's laid out has the same pipes in the same lanes, in the crew's order and exactly one gap apart. At each curve they all turn the same way by the same angle. Its radius is the tightest that every pipe's bender can make, no pipe's is under the table's minimum for its size, and pipes' radii differ by exactly their spacing. | That the drawn and the bent pipes follow those lanes and radii, and turn the way that the route does. That the benders are the ones that the crew entered. |
 | Bends fit between the boxes | A run is laid out exactly when it leaves its box square, no straight between two curves is of negative length, and the straight at each box is at least the crew's margin. Measured from the last shot, the last box has that margin to within 1/16". | The straights' lengths, which come from the geometry. The margin before the first mark. |
 | A run that can't be made gets no marks | A run lacks marks exactly when it's flagged as too short, askew, crossing the route or impossible to cut. | Finding where the route crosses itself. That each screen leaves those marks out. |
 
@@ -39,6 +44,8 @@ The claims are about calls that return. `lay_out`, in [layout.stet](site/src/rul
 gathers the main ones for the value that every screen draws, and `Piece.steps` carries them to the
 numbers on a sheet. They stop there, so writing those numbers as text is only tested. One thing that
 they rely on is checked at run time, whenever a pipe is cut: that its bends lie between its two ends.
+The last box's margin holds because a pipe is lengthened where rounding would take from it. That the
+pipe still ends at the box is only tested.
 
 Everything else is only tested: where each mark goes, clashes, dragging, the fixes and all that the
 screens show. [jobs.tests](site/src/rules/jobs.tests) generates whole jobs, with up to ten pipes and
@@ -65,7 +72,8 @@ and radii. The strongest tests use those:
   as the usual angles are, doesn't add that second part. One of 9.46° is printed as 9.5°, and 100' on,
   its pipes are 0.79" out. They swing together, so they keep their gaps. No flag is raised for this.
 - **The pipe is EMT,** from 1/2" to 3", and there can be ten of them. Each radius starts at the NEC's
-  minimum for a full-shoe bender. Real benders differ, so enter your own under Crew's rules.
+  minimum for a full-shoe bender. Real benders differ, so enter your own under Crew's rules. If an
+  edited file has a tighter one, the minimum is used.
 - **A run that exactly meets the limit isn't flagged,** and a turn inside a box doesn't count.
 - **Boxes are square, and sized to fit the group** and not by the NEC's rules for pull boxes. Pipes end
   at a box's wall, and have to leave square to one.
@@ -74,7 +82,8 @@ and radii. The strongest tests use those:
 - **A run whose bends overlap, or that's askew, has no shape.** Only its boxes are checked for clashes
   until that's mended. Another run that crosses it, as it's drawn, is flagged and gets no marks.
 - **Pieces are as long as they can be,** except that a coupling moves back to avoid leaving less than a
-  foot. Where bends don't allow that, it moves as far as it can, and the short piece isn't flagged.
+  foot. Where bends don't allow that, the shortest piece is made as long as it can be. It's flagged if
+  it's under the crew's margin.
   The cut list allows 1/16" for the saw, and may not use the fewest lengths.
 - **A route is one line of up to 120 bends and boxes,** with no branches, on a ceiling of up to 200'.
 

@@ -1,5 +1,6 @@
 // One-click answers to flags. Each proposes many changes, lays them all out, and takes the best of
-// those that make nothing else worse. It returns none if there's no such change.
+// those that add no flaw to the drawing. It returns none if there's no such change. A way round may
+// still put a run over the limit, which a box can then mend.
 import ./dragging { Edit }
 import ./flags { Problem, clearance }
 import ./layout { RunLayout, lay_out }

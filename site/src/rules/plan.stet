@@ -149,7 +149,8 @@ pub fn Plan.box_outline(self, node: Int) -> Quad {
 // Whether the node is a box, and the point is in the square that goes `reach` each way from it.
 pub fn Plan.is_on_box(self, node: Int, point: Point, reach: F64) -> Bool {
   axis = @box_axis(node)
-  @route.nodes[node].kind == :box and max(axis.along(point).abs(), axis.across(point).abs()) <= reach
+  @route.nodes[node].kind == :box
+    and max(axis.along(point).abs(), axis.across(point).abs()) <= reach
 }
 
 // The last box that has the point in it or corner that's within `reach`, or else the nearest leg.

@@ -33,7 +33,6 @@ pub fn describe(flag: Flag, plan: Plan) -> Text {
     :leaves_the_room => "{part} goes through a wall."
     :uncuttable(pipe) =>
       "Pipe {pipe + 1} has no place for a coupling within {feet_text(plan.crew.stock)} of stock."
-    :short_piece(pipe) =>
-      "Pipe {pipe + 1} needs a piece under {inches_text(plan.crew.margin)} on {part}, which is too short for its fittings."
+    :short_piece(pipe) => "Pipe {pipe + 1} needs a piece under {inches_text(plan.crew.margin)} on {part}, which is too short for its fittings."
   }
 }
