@@ -133,7 +133,6 @@ fn refitted(
   var moved: List<Sixteenths> = ends, piece = 0
   while piece < moved.size - 1 {
     invariant moved.size == ends.size and moved[0] == ends[0] and moved[moved.size - 1] == length
-    invariant 0 <= piece < moved.size
     invariant every i in 1..=piece { 0 < moved[i] - moved[i - 1] <= stock }
     invariant every i in 0..moved.size { moved[i] == ends[i] or is_clear(moved[i], bends, margin) }
 
