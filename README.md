@@ -5,7 +5,8 @@ drag the route between them, and print the cut length and the pencil marks for e
 
 It's a web page with no server, written in Stet. Stet's pages are experimental, and this one has only
 been tried in Chromium. Its marks have been checked by calculation and never on real pipe, so bend one
-piece before you cut them all.
+piece before you cut them all. The EMT figures weren't checked against the code book. Fittings are
+given no width, so see that your couplings and locknuts fit in the gap.
 
     stet run --watch    # serves it at http://127.0.0.1:8080 (needs Node 22.15 or later)
     stet test           # some of the tests need Chromium
@@ -27,6 +28,28 @@ samples. Lengths can be typed as `3' 6 1/2"` or `42.5`, and a bare number is in 
 
 With the keyboard, Tab selects each part of the plan, the arrow keys move it, and Enter goes to its
 measurements. After Escape, the arrow keys pan.
+
+## Going under
+
+Each beam or duct is gone round or gone under. For under, enter how far it hangs below the top of the
+largest pipe, from 1/4" to 4', and pick 10°, 22.5°, 30°, 45° or 60°. Until that depth is entered, the
+clash stays. Both are remembered if you go back to going round.
+
+- **A saddle** is made wherever a straight comes within 1" of the obstacle, by the shortest way, square
+  or slantwise. The whole group drops by the depth plus 1", runs level and comes back up. Every pipe
+  bends down, up, up and down, each in one shot on its own bender.
+- **Its four corners are abreast** across the group. The level part is the shortest that has every pipe
+  straight and level wherever the group is within 1" of the obstacle, so the widest bender sets it.
+- **Saddles on one straight that would overlap become one,** with the deeper drop and the smaller
+  angle, until none overlap. They're joined in order along the run, and may touch without joining.
+- **Boxes and the route's own bends stay at full height,** so they still clash with what's gone under.
+  A saddle has to be clear of their curves, and the crew's margin from a box. If it isn't, or its drop
+  is too shallow for some pipe's curves, the run gets no marks, and its flag says what to change. Its
+  degrees still count, and the run is still checked for clashes.
+- **Its bends are like any other.** They count against the limit, keep couplings off and lengthen the
+  pipes.
+- **The plan is seen from above.** Between a sideways bend and an up or down one, a piece is rolled a
+  quarter turn. Clockwise is as you look along it, away from the end that's measured from.
 
 ## The rules that it keeps
 
@@ -60,9 +83,9 @@ and radii. The strongest tests use those:
 
 ## What the brief left open
 
-- **The ceiling is flat.** The route goes round beams and ducts and never under them, so every bend is
-  to the left or the right. It's flagged if it's drawn within 1" of one, and may be from a little
-  farther off, at an obstacle's corner or round a wide curve.
+- **The ceiling is flat,** and only a saddle leaves full height. The route is flagged if it's drawn
+  within 1" of a beam or a duct that it doesn't go under, and may be from a little farther off, at an
+  obstacle's corner or round a wide curve.
 - **Even gaps mean concentric bends.** Most pipes then need a wider radius than their bender has, so
   their bends are made as several shots, which stay within 1/8" of the true arc. A mark is where a
   shot's curve starts. Nothing is allowed for springback, stretch, or the stop inside a coupling.
@@ -70,15 +93,18 @@ and radii. The strongest tests use those:
   off its place in the next box. The limit is 1/16" for each leg of the run, and for each corner,
   another 1/8" for every 10' of route from there to the box. A corner that's a whole number of tenths,
   as the usual angles are, doesn't add that second part. One of 9.46° is printed as 9.5°, and 100' on,
-  its pipes are 0.79" out. They swing together, so they keep their gaps. No flag is raised for this.
+  its pipes are 0.79" out. They swing together, so they keep their gaps. Saddles add 1/16" for each
+  100° of their bends, and only that part can put a pipe too high or too low, at the box or under a
+  beam. No flag is raised for any of this.
 - **The pipe is EMT,** from 1/2" to 3", and there can be ten of them. Each radius starts at the NEC's
   minimum for a full-shoe bender. Real benders differ, so enter your own under Crew's rules. If an
   edited file has a tighter one, the minimum is used.
 - **A run that exactly meets the limit isn't flagged,** and a turn inside a box doesn't count.
 - **Boxes are square, and sized to fit the group** and not by the NEC's rules for pull boxes. Pipes end
   at a box's wall, and have to leave square to one.
-- **A run gets no marks** if its bends overlap, it leaves a box askew, it crosses the route, or it can't
-  be cut. With any other flag it keeps its marks, and the flag is printed above them.
+- **A run gets no marks** if its bends overlap, it leaves a box askew, it crosses the route, a saddle
+  can't be made, or it can't be cut. With any other flag it keeps its marks, and the flag is printed
+  above them.
 - **A run whose bends overlap, or that's askew, has no shape.** Only its boxes are checked for clashes
   until that's mended. Another run that crosses it, as it's drawn, is flagged and gets no marks.
 - **Pieces are as long as they can be,** except that a coupling moves back to avoid leaving less than a
