@@ -25,11 +25,11 @@ pub fn drag(plan: Plan, grip: Grip, from: Point, pointer: Point, reach: F64) -> 
     :whole(:leg(leg)) => drag_leg(plan, leg, from, plan.ceiling.stop(from, pointer), reach)
     :whole(:node(node)) => drag_node(plan, node, plan.route.nodes[node].at + pointer - from, reach)
     :obstacle_corner(index, opposite) =>
-      with_obstacle(plan, index, between(plan.obstacles[index].kind, opposite, to))
+      with_obstacle(plan, index, between(plan.obstacles[index], opposite, to))
     :new_obstacle(kind) => with_obstacle(
       plan,
       plan.obstacles.size,
-      between(kind, plan.ceiling.nearest(from).rounded(), to),
+      between(Obstacle.of(kind), plan.ceiling.nearest(from).rounded(), to),
     )
     :new_corner(leg) => {
       var nodes = copy plan.route.nodes
@@ -112,10 +112,10 @@ pub fn moved(obstacle: Obstacle, by: Point, ceiling: Ceiling) -> Obstacle {
 }
 
 // A stroke with no width to it, such as a line along a beam, gets the usual thickness.
-fn between(kind: ObstacleKind, fixed: Point, pointer: Point) -> Obstacle {
-  (x, width) = stretch(fixed.x, pointer.x.round(), kind)
-  (y, depth) = stretch(fixed.y, pointer.y.round(), kind)
-  Obstacle { kind, x, y, width, depth }
+fn between(obstacle: Obstacle, fixed: Point, pointer: Point) -> Obstacle {
+  (x, width) = stretch(fixed.x, pointer.x.round(), obstacle.kind)
+  (y, depth) = stretch(fixed.y, pointer.y.round(), obstacle.kind)
+  Obstacle { ..obstacle, x, y, width, depth }
 }
 
 fn stretch(one: F64, other: F64, kind: ObstacleKind) -> (Int, Int) {

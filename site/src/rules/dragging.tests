@@ -1,6 +1,6 @@
 import random
 import ./plan { Position, Thickness, WallLength }
-import ./plans { elbow, obstacle, sketch, straight }
+import ./plans { elbow, obstacle, sketch, straight, under }
 
 fn dragged(plan: Plan, grip: Grip, from: (F64, F64), to: (F64, F64), reach: F64 = 4.0) -> Edit {
   drag(plan, grip, Point { x: from.0, y: from.1 }, Point { x: to.0, y: to.1 }, reach)
@@ -64,6 +64,15 @@ test "resizing an obstacle keeps the fraction that was typed for its other corne
   plan = Plan { ..straight(), obstacles: [Obstacle { ..obstacle(:duct, 10, 10, 20, 20), x: 168 }] }
   grip = Grip.obstacle_corner(0, Point { x: 10.5, y: 10.0 })
   expect dragged(plan, grip, (30.5, 30.0), (50.0, 50.0)).plan.obstacles[0].x == 168
+}
+
+test "an obstacle that's moved or resized is still gone under in the same way" {
+  plan = Plan { ..straight(), obstacles: [under(obstacle(:duct, 10, 10, 20, 20), angle: :ten)] }
+  expect dragged(plan, :whole(:obstacle(0)), (15.0, 15.0), (20.0, 15.0)).plan.obstacles
+    == [under(obstacle(:duct, 15, 10, 20, 20), angle: :ten)]
+  grip = Grip.obstacle_corner(0, Point { x: 10.0, y: 10.0 })
+  expect dragged(plan, grip, (30.0, 30.0), (50.0, 60.0)).plan.obstacles
+    == [under(obstacle(:duct, 10, 10, 40, 50), angle: :ten)]
 }
 
 // The duct and the route may each be inside the room, outside it or across a wall.

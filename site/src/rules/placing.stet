@@ -1,13 +1,12 @@
 // Adding things to a plan with one click, and taking them away.
 import ./dragging { Edit, at_node, moved, with_obstacle }
 import ./geometry { Point }
-import ./length { foot }
 import ./plan { Obstacle, ObstacleKind, Part, Plan }
 import ./route { Node, Route }
 import ./steering { corner_at, splice, tidy }
 
 pub fn add_obstacle(plan: Plan, kind: ObstacleKind, middle: Point) -> Edit {
-  obstacle = Obstacle { kind, x: 0, y: 0, width: kind.thickness, depth: 6 * foot }
+  obstacle = Obstacle.of(kind)
   with_obstacle(
     plan,
     plan.obstacles.size,

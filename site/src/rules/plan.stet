@@ -1,7 +1,7 @@
 // All that the crew leader decides. Everything else on the page is worked out from this.
 import json { Json }
 import ./geometry { Bounds, Line, Point, Quad, heading }
-import ./length { foot, inch, to_inches }
+import ./length { Tenths, foot, inch, to_inches }
 import ./rack { Rack, fine_to_inches }
 import ./route { Route }
 
@@ -11,10 +11,15 @@ pub const thinnest_obstacle = 2 * inch
 pub const shortest_stock = 2 * foot
 pub const longest_stock = 20 * foot
 pub const least_margin = inch / 2
+pub const least_hang = inch / 4
+pub const most_hang = 4 * foot
 
 pub type WallLength = Int where shortest_wall <= it <= longest_wall
 pub type Position = Int where 0 <= it <= longest_wall
 pub type Thickness = Int where thinnest_obstacle <= it <= longest_wall
+
+// How far an obstacle hangs below the top of the largest pipe.
+pub type Hang = Int where least_hang <= it <= most_hang
 
 pub type Stock = Int where shortest_stock <= it <= longest_stock
 pub type Margin = Int where least_margin <= it <= foot
@@ -28,13 +33,28 @@ pub table ObstacleKind | label: Str | thickness: Thickness {
   duct                 | "Duct"     | 24 * inch
 }
 
-// `x` and `y` are the distances from the left wall and the top wall.
+// How the pipes get past an obstacle.
+pub type Way = round | under
+
+pub table SaddleAngle   | tenths: Tenths {
+  ten                   | 100
+  twenty_two_and_a_half | 225
+  thirty                | 300
+  forty_five            | 450
+  sixty                 | 600
+}
+
+// `x` and `y` are the distances from the left wall and the top wall. `hang` and `angle` are kept
+// while it's gone round, so that they needn't be entered again.
 pub data Obstacle {
   kind: ObstacleKind,
   x: Position,
   y: Position,
   width: Thickness,
   depth: Thickness,
+  way: Way = :round,
+  hang: Hang? = none,
+  angle: SaddleAngle = :thirty,
 }
 
 pub data Crew {
@@ -77,8 +97,18 @@ pub fn Ceiling.holds(self, shape: Quad) -> Bool {
   shape.corners.all(corner => @nearest(corner).distance_to(corner) < 0.001)
 }
 
+// A new one, before it's put anywhere.
+pub fn Obstacle.of(kind: ObstacleKind) -> Obstacle {
+  Obstacle { kind, x: 0, y: 0, width: kind.thickness, depth: 6 * foot }
+}
+
 pub fn Obstacle.origin(self) -> Point { Point { x: to_inches(@x), y: to_inches(@y) } }
 pub fn Obstacle.extent(self) -> Point { Point { x: to_inches(@width), y: to_inches(@depth) } }
+
+// How far it hangs, if the pipes go under it. Until that's entered, it's still in their way.
+pub fn Obstacle.hang_to_clear(self) -> Hang? {
+  if @way == :under { @hang } else { none }
+}
 
 // The obstacle with `room` inches added on every side.
 pub fn Obstacle.outline(self, room: F64 = 0.0) -> Quad {

@@ -1,7 +1,7 @@
 // Small plans for the tests of the rules.
 import ./geometry { Point }
 import ./length { inch }
-import ./plan { Obstacle, ObstacleKind, Plan }
+import ./plan { Obstacle, ObstacleKind, Plan, SaddleAngle }
 import ./rack { Rack, TradeSize }
 import ./route { Node, Route }
 
@@ -17,6 +17,11 @@ pub fn elbow(sizes: [TradeSize] = [:half]) -> Plan {
 
 pub fn obstacle(kind: ObstacleKind, x: Int, y: Int, width: Int, depth: Int) -> Obstacle {
   Obstacle { kind, x: x * inch, y: y * inch, width: width * inch, depth: depth * inch }
+}
+
+// `hang` is in inches.
+pub fn under(obstacle: Obstacle, hang: Int = 7, angle: SaddleAngle = :thirty) -> Obstacle {
+  Obstacle { ..obstacle, way: :under, hang: hang * inch, angle }
 }
 
 pub fn is_at(point: Point, x: F64, y: F64) -> Bool { point.distance_to(Point { x, y }) < 0.01 }

@@ -1,7 +1,7 @@
 import json
 import test_tabs { BrowserTab, css, open_blank_tab, open_tab }
 import ../driving { choose, open_with, saved_plan }
-import ../rules/plans { elbow, straight }
+import ../rules/plans { elbow, obstacle, straight, under }
 
 with test_tabs
 
@@ -37,6 +37,35 @@ test "a damaged file is refused, and the plan stays" {
     expect tab.is_visible("That file isn't a job that this page saved.")
       and saved_plan(tab) == elbow()
   }
+}
+
+test "a file keeps how each obstacle is passed, and is refused if one hangs 0 or over 4'" {
+  var plan = elbow()
+  plan.obstacles = [under(obstacle(:beam, 200, 0, 10, 216), angle: :sixty)]
+  (hang, is_taken) = each((112, true), (0, false), (769, false))
+  tab = open_tab("/")
+  choose(tab, "Corridor, with ducts in the way")
+  open_file(tab, json.encode(plan).replace(`"hang":112`, "\"hang\":{hang}"))
+  expect (saved_plan(tab) == plan) == is_taken
+  expect tab.is_visible("That file isn't a job that this page saved.") != is_taken
+}
+
+test "a job from before anything could be gone under opens with its clash and its marks" {
+  tab = open_blank_tab()
+  tab.store(
+    :local,
+    "plan",
+    `{"name":"Test","rack":{"pipes":[{"id":0,"size":"half"}],"gap":32,"shoes":[]},`
+      + `"route":{"nodes":[{"at":{"x":20,"y":20},"kind":"box"},`
+      + `{"at":{"x":120,"y":20},"kind":"corner"},{"at":{"x":120,"y":100},"kind":"box"}]},`
+      + `"obstacles":[{"kind":"beam","x":960,"y":0,"width":160,"depth":3456}],`
+      + `"ceiling":{"width":5760,"depth":3456},"crew":{"stock":1920,"bend_limit":360,"margin":32}}`,
+  )
+  tab.visit("/")
+  tab.click("Bend sheets")
+  expect tab.texts(css(".alert")) == ["Leg 1 runs into Beam 1."]
+  expect tab.texts(css(".piece"))
+    == [`A1-1 Full 120" 90° right 92" 90°`, `A1-2 Cut 50 5/16" Straight, with no bends.`]
 }
 
 test "a slip in the Job menu doesn't lose the job at the next reload" {
