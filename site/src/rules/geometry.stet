@@ -84,6 +84,35 @@ pub fn Quad.extent(self, direction: Point) -> (F64, F64) {
   (least, most)
 }
 
+// From where to where a band that reaches `reach` to each side of the line is within `room` of a
+// shape. Returns none if it never is.
+pub fn Line.stretch_near(self, shape: Quad, reach: F64, room: F64) -> (F64, F64)? {
+  corners = shape.corners.map(corner => Point { x: @along(corner), y: @across(corner) })
+  limit = reach + room - touching
+  if corners.all(it => it.y >= limit) or corners.all(it => it.y <= -limit) { return none }
+
+  // Each end is `room` from a corner, or else where an edge of the band is that far from a side.
+  var ends = List<F64>()
+  for i, corner in corners {
+    beside = max(0.0, corner.y.abs() - reach)
+    if beside <= room {
+      ahead = (room * room - beside * beside).sqrt()
+      ends.extend([corner.x - ahead, corner.x + ahead])
+    }
+
+    next = corners[(i + 1) % 4]
+    shift = corner.direction_to(next).right() * room
+    for (from, to) in [(corner + shift, next + shift), (corner - shift, next - shift)] {
+      for edge in [-reach, reach] {
+        if (from.y < edge) == (to.y < edge) { continue }
+        ends.push(from.x + (to.x - from.x) * (edge - from.y) / (to.y - from.y))
+      }
+    }
+  }
+
+  (try ends.min(), try ends.max())
+}
+
 // Two convex shapes are apart just when a side of one of them has the other wholly beyond it.
 pub fn Quad.overlaps(self, other: Quad) -> Bool {
   not @has_side_apart_from(other) and not other.has_side_apart_from(self)

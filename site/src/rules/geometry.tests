@@ -23,3 +23,13 @@ test "shapes overlap only if they share more than an edge" {
   expect square(0.0, 0.0).overlaps(square(2.3, 0.0, degrees: 45.0))
   expect not square(0.0, 0.0).overlaps(square(1.9, 1.9, degrees: 45.0))
 }
+
+// At 45°, the beam and an inch on each side take 12" × √2, and each edge of the band adds its
+// reach.
+test "a band is near a shape for longer when it crosses slantwise" {
+  beam = Line { origin: Point { x: 0.0, y: 0.0 }, direction: heading(90.0) }.band(-99.0, 99.0, 5.0)
+  (degrees, half) = each((0.0, 6.0), (45.0, 6.0 * (2.0).sqrt() + 3.0), (90.0, 100.0))
+  line = Line { origin: Point { x: 0.0, y: 0.0 }, direction: heading(degrees) }
+  (from, to) = line.stretch_near(beam, 3.0, 1.0) else panic("they meet")
+  expect from.is_near(-half, 1e-6) and to.is_near(half, 1e-6)
+}

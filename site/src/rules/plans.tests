@@ -24,6 +24,11 @@ pub fn under(obstacle: Obstacle, hang: Int = 7, angle: SaddleAngle = :thirty) ->
   Obstacle { ..obstacle, way: :under, hang: hang * inch, angle }
 }
 
+// It runs from the top wall to the bottom one, and covers the 10" from `x`.
+pub fn beam_at(x: Int, hang: Int = 7, angle: SaddleAngle = :thirty) -> Obstacle {
+  under(obstacle(:beam, x, 0, 10, 216), hang: hang, angle: angle)
+}
+
 pub fn is_at(point: Point, x: F64, y: F64) -> Bool { point.distance_to(Point { x, y }) < 0.01 }
 
 // As in "[0 0] (10 0) [10 10]", where a box is in square brackets.

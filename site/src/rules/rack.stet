@@ -71,6 +71,13 @@ pub fn Rack.shoe(self, size: TradeSize) -> Radius {
   max(@shoes.get(size) else size.code_radius, size.code_radius)
 }
 
+pub fn Rack.widest_shoe(self) -> Fine {
+  claim every lane in @lanes() { lane.shoe <= result }
+
+  shoes = @pipes.map(pipe => @shoe(pipe.size) * sixteenth)
+  shoes.max() else panic("there's at least one pipe")
+}
+
 // The sizes that are in the group, smallest first.
 pub fn Rack.sizes(self) -> List<TradeSize> {
   TradeSize.all.filter(size => @pipes.any(pipe => pipe.size == size))
