@@ -48,8 +48,9 @@ fn bend_by_the_marks(start: Spot, pieces: [Piece], shoe: F64, crew: Crew) -> Lis
     var used = 0.0, is_right = true
     for i, step in piece.steps() {
       // After a piece's first bend, the side goes by the rolls.
-      is_right = if i == 0 { step.side == :right } else { is_right != step.is_rolled }
-      expect is_right == (step.side == :right)
+      is_right = if i == 0 { step.direction == :right } else { is_right != (step.roll is not none) }
+      expect step.direction == (if is_right { :right } else { :left })
+      expect step.roll is none | some(:over)
       for k, mark in step.marks {
         spot.go_straight(to_inches(mark.at) - used)
         if k == 0 { spot.stretch += 1 }

@@ -7,8 +7,8 @@ import ./cutting { Span }
 import ./geometry { Point }
 import ./length { Sixteenths, Tenths, from_inches, to_inches }
 import ./plan { Margin, least_margin }
-import ./rack { Fine, Lane, Side, fine_to_inches, sixteenth }
-import ./track { Curve, Track }
+import ./rack { Fine, Lane, fine_to_inches, sixteenth }
+import ./track { Curve, Direction, Track }
 
 // The most inches that the bent pipe may stray from its arc.
 pub const tolerance = 0.125
@@ -23,7 +23,7 @@ pub type Bend {
   drawn: Span,
   // That, and all that's bent by the printed marks.
   pub readonly span: Span,
-  pub readonly side: Side,
+  pub readonly direction: Direction,
   pub readonly angle: Tenths,
   pub readonly radius: Fine,
   pub readonly shots: List<Shot>,
@@ -59,7 +59,7 @@ fn Shot.end(self, shoe: Fine) -> Sixteenths {
 pub spec fn Pipe.follows(self, track: Track) -> Bool {
   @bends.size == track.curves.size and every i, curve in track.curves {
     @bends[i].angle == curve.angle.abs()
-      and @bends[i].side == curve.side()
+      and @bends[i].direction == curve.direction()
       and @bends[i].radius == @lane.radius(curve.radius, curve.side())
   }
 }
@@ -111,7 +111,7 @@ fn make_bend(curve: Curve, lane: Lane, start: F64) -> (Bend, F64) {
   length = pitch * F64(count)
   drawn = Span { from: from_inches(start), to: from_inches(start + length) }
   span = widened(drawn, shots, lane.shoe)
-  (Bend { drawn, span, side: curve.side(), angle, radius, shots }, length)
+  (Bend { drawn, span, direction: curve.direction(), angle, radius, shots }, length)
 }
 
 // A shot's mark and its angle are both rounded, so its curve can reach a little past the drawn one.

@@ -3,7 +3,7 @@ import ./bending { Bend, Pipe, Shot }
 import ./cutting { cut }
 import ./length { Sixteenths, Tenths }
 import ./plan { Crew }
-import ./rack { Side }
+import ./track { Direction }
 
 part proofs/pieces
 
@@ -74,15 +74,49 @@ fn piece_between(pipe: Pipe, from: Sixteenths, to: Sixteenths) -> Piece {
   Piece { from, to, bends: pipe.bends.filter(bend => from <= bend.span.from < to) }
 }
 
-// One bend, as it's printed. Its marks are measured from the start of the piece. The piece is
-// rolled over, half a turn, before a bend that goes the other way from the one before it.
-pub data Step { angle: Tenths, side: Side, is_rolled: Bool, marks: List<Shot> }
+// How a piece is turned in the bender, as seen looking along it away from the end that's measured
+// from. `hours` is how far that is clockwise.
+pub table Roll     | hours: Int {
+  clockwise        | 3
+  over             | 6
+  counterclockwise | 9
+}
+
+table roll_between(last: Direction, next: Direction) -> Roll? {
+  :left  | :down  => :clockwise
+  :down  | :right => :clockwise
+  :right | :up    => :clockwise
+  :up    | :left  => :clockwise
+  :right | :down  => :counterclockwise
+  :down  | :left  => :counterclockwise
+  :left  | :up    => :counterclockwise
+  :up    | :right => :counterclockwise
+  :left  | :right => :over
+  :right | :left  => :over
+  :up    | :down  => :over
+  :down  | :up    => :over
+  _      | _      => none
+}
+
+// One bend, as it's printed. Its marks are measured from the start of the piece, which is rolled
+// first if the bend before it went another way.
+pub data Step { angle: Tenths, direction: Direction, roll: Roll?, marks: List<Shot> }
+
+// A bender always pulls the same way. So the roll has to bring the side of the pipe that this bend
+// goes toward round to where the last one's was.
+spec fn Step.is_rolled_from(self, last: Direction) -> Bool {
+  if @roll is some(roll) {
+    (@direction.hour + roll.hours) % 12 == last.hour % 12
+  } else {
+    @direction == last
+  }
+}
 
 pub fn Piece.steps(self) -> List<Step> {
   claim result.size == @bends.size
   claim every i, step in result {
     step.angle == @bends[i].angle
-      and step.side == @bends[i].side
+      and step.direction == @bends[i].direction
       and step.marks.size == @bends[i].shots.size
   }
 
@@ -93,7 +127,7 @@ pub fn Piece.steps(self) -> List<Step> {
   }
 
   claim every i, step in result {
-    step.is_rolled == (i > 0 and step.side != result[i - 1].side)
+    if i == 0 { step.roll is none } else { step.is_rolled_from(result[i - 1].direction) }
   }
 
   // The printed shots add up to the printed angles, and those to the piece's share of the run's
@@ -103,8 +137,8 @@ pub fn Piece.steps(self) -> List<Step> {
 
   List.filled_by(@bends.size, i => Step {
     angle: @bends[i].angle,
-    side: @bends[i].side,
-    is_rolled: i > 0 and @bends[i].side != @bends[i - 1].side,
+    direction: @bends[i].direction,
+    roll: if i == 0 { none } else { roll_between(@bends[i - 1].direction, @bends[i].direction) },
     marks: @bends[i].shots.map(shot => Shot { ..shot, at: shot.at - @from }),
   })
 }

@@ -20,16 +20,16 @@ test "marks are measured from the start of their own piece" {
   expect first.steps() == [
     Step {
       angle: 900,
-      side: :right,
-      is_rolled: false,
+      direction: :right,
+      roll: none,
       marks: [Shot { at: 100 * inch, angle: 900 }],
     },
   ]
   expect second.steps() == [
     Step {
       angle: 900,
-      side: :left,
-      is_rolled: false,
+      direction: :left,
+      roll: none,
       marks: [Shot { at: 6 * inch + 5, angle: 900 }],
     },
   ]
@@ -37,7 +37,14 @@ test "marks are measured from the start of their own piece" {
 
 test "a piece is rolled over between a right bend and a left one" {
   [piece] = cut_up(staircase(), Crew { stock: 240 * inch }) else panic("it takes one piece")
-  expect piece.steps().map(step => step.is_rolled) == [false, true]
+  expect piece.steps().map(step => step.roll) == [none, Roll.over]
+}
+
+test "between a sideways bend and a downward one, it's rolled a quarter turn" {
+  expect roll_between(:right, :down) == Roll.counterclockwise
+  expect roll_between(:left, :down) == Roll.clockwise
+  expect roll_between(:down, :right) == Roll.clockwise
+  expect roll_between(:up, :up) is none
 }
 
 test "there are no pieces if the bends and their margins are longer than the stock" {

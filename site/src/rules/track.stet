@@ -15,6 +15,15 @@ pub data Curve { node: Int, entry: Line, radius: Fine, degrees: F64, angle: Tent
 // Curve number i comes after straight number i.
 pub data Track { straights: List<Straight>, curves: List<Curve> }
 
+// Which way a bend goes, for someone who's upright and walking the route. `hour` is where that is on
+// a clock that they hold in front of them.
+pub table Direction | hour: Int {
+  right             | 3
+  down              | 6
+  left              | 9
+  up                | 12
+}
+
 pub fn side_of(degrees: F64) -> Side {
   if degrees < 0.0 { :left } else { :right }
 }
@@ -90,6 +99,10 @@ pub fn Track.shortfall(self, index: Int, plan: Plan) -> F64 {
 }
 
 pub fn Curve.side(self) -> Side { side_of(@degrees) }
+
+pub fn Curve.direction(self) -> Direction {
+  if @side() == :left { :left } else { :right }
+}
 
 pub fn Curve.radius_of(self, lane: Lane) -> Fine { lane.radius(@radius, @side()) }
 

@@ -4,7 +4,7 @@ import ../rules/camera { Camera }
 import ../rules/geometry { Point }
 import ../rules/layout { CutPipe, RunLayout }
 import ../rules/length { angle_text, feet_text, inches_text }
-import ../rules/pieces { Step }
+import ../rules/pieces { Roll, Step }
 import ../rules/takeoff { piece_name }
 import ../state/job
 import ./drawing { Drawing }
@@ -42,8 +42,12 @@ view HowTo() {
       "Each mark is where a curve starts. Keep the bender's hook toward the end that you measured from."
     </li>
     <li>
-      <b>"Keep it flat. "</b>
-      "A wide bend is several small shots, all the same way. Roll the piece half a turn only where it says so."
+      <b>"Roll it only where it says so. "</b>
+      "A wide bend is several small shots, all the same way. “Over” is half a turn. Clockwise is as you look along the pipe, away from the end that you measured from."
+    </li>
+    <li>
+      <b>"The plan is seen from above. "</b>
+      "So are left and right. Down is toward the floor."
     </li>
   </ol>
 }
@@ -99,13 +103,24 @@ view PipeSheet(laid: RunLayout, cut: CutPipe, index: Int) {
   </div>
 }
 
+table roll_text(roll: Roll) -> Str {
+  :over             => "Roll over"
+  :clockwise        => "Roll a quarter turn clockwise"
+  :counterclockwise => "Roll a quarter turn counterclockwise"
+}
+
 view BendStep(step: Step) {
   <div class="step">
     <p>
-      <Icon name={if step.side == :left { icons.corner_up_left } else { icons.corner_up_right }}/>
+      match step.direction {
+        :left => <Icon name={icons.corner_up_left}/>
+        :right => <Icon name={icons.corner_up_right}/>
+        :down => <Icon name={icons.corner_right_down}/>
+        :up => <Icon name={icons.corner_right_up}/>
+      }
       <span>
-        if step.is_rolled { <em>"Roll over, then "</em> }
-        <b>"{angle_text(step.angle)} {step.side.name}"</b>
+        if step.roll is some(roll) { <em>"{roll_text(roll)}, then "</em> }
+        <b>"{angle_text(step.angle)} {step.direction.name}"</b>
       </span>
     </p>
     <ol class="marks">

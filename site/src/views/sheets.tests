@@ -78,6 +78,15 @@ test "Delete does nothing while the plan is out of sight" {
   expect tab.is_disabled("Undo")
 }
 
+test "the sheets say which way the plan and a roll are seen" {
+  tab = sheets_of(elbow())
+  expect tab.has_text(css(".how-to"), "The plan is seen from above.")
+  expect tab.has_text(
+    css(".how-to"),
+    "look along the pipe, away from the end that you measured from",
+  )
+}
+
 test "the title block gives the job's settings" {
   expect sheets_of(elbow()).texts(css(".paper dd")) == ["1 EMT", `2"`, "10'", "360°"]
 }
