@@ -8,7 +8,7 @@ import ./geometry { Point }
 import ./length { Sixteenths, Tenths, from_inches, to_inches }
 import ./plan { Margin, least_margin }
 import ./rack { Fine, Lane, fine_to_inches, sixteenth }
-import ./track { Curve, Direction, Track }
+import ./track { Direction, Track, Turn }
 
 // The most inches that the bent pipe may stray from its arc.
 pub const tolerance = 0.125
@@ -19,7 +19,7 @@ const widest_shot = 900
 pub data Shot { at: Sixteenths, angle: Tenths }
 
 pub type Bend {
-  // The part of the pipe that follows the track's curve.
+  // The part of the pipe that follows the track's turn.
   drawn: Span,
   // That, and all that's bent by the printed marks.
   pub readonly span: Span,
@@ -30,7 +30,7 @@ pub type Bend {
 }
   claim @shots.sum(shot => shot.angle) == @angle
 
-// One pipe from box to box, before it's cut. It has a bend for each of the track's curves.
+// One pipe from box to box, before it's cut. It has a bend for each of the track's turns.
 pub type Pipe {
   pub readonly lane: Lane,
   pub readonly length: Sixteenths,
@@ -55,13 +55,24 @@ fn Shot.end(self, shoe: Fine) -> Sixteenths {
   @at + (shoe * @angle * 355).ceil_div(113 * 1800 * sixteenth)
 }
 
-// The pipe has each of the track's curves, at its own distance from that curve's center.
+// The pipe has each of the track's turns. A curve of the route is at the pipe's own distance from
+// that curve's center, and a saddle's bend is one shot on the pipe's own bender.
 pub spec fn Pipe.follows(self, track: Track) -> Bool {
-  @bends.size == track.curves.size and every i, curve in track.curves {
-    @bends[i].angle == curve.angle.abs()
-      and @bends[i].direction == curve.direction()
-      and @bends[i].radius == @lane.radius(curve.radius, curve.side())
+  @bends.size == track.turns.size and every i, turn in track.turns { @bends[i].makes(turn, @lane) }
+}
+
+spec fn Bend.makes(self, turn: Turn, lane: Lane) -> Bool {
+  match turn {
+    :sideways(curve) => @angle == curve.angle.abs()
+      and @direction == (if curve.side() == :left { :left } else { :right })
+      and @radius == lane.radius(curve.radius, curve.side())
+    :down(angle) => @direction == :down and @is_one_shot(angle.tenths, lane)
+    :up(angle) => @direction == :up and @is_one_shot(angle.tenths, lane)
   }
+}
+
+spec fn Bend.is_one_shot(self, angle: Int, lane: Lane) -> Bool {
+  @angle == angle and @radius == lane.shoe and @shots.size == 1
 }
 
 // The last box's connector has its margin of straight pipe, to within the sixteenth that a tape
@@ -75,11 +86,12 @@ pub fn Pipe.along(track: Track, lane: Lane, margin: Margin = least_margin) -> Pi
   claim result.ends_straight(margin)
 
   // Only what's printed is rounded, so errors don't build up along the pipe.
-  var bends = List<Bend>(), reached = track.straights[0].length
-  for i, curve in track.curves {
-    (bend, length) = make_bend(curve, lane, reached)
+  var bends = List<Bend>(), reached = track.stretches[0].length
+  for i, turn in track.turns {
+    setback = turn.setback_of(lane)
+    (bend, length) = make_bend(turn, lane, reached - setback)
     bends.push(bend)
-    reached += length + track.straights[i + 1].length
+    reached += length - 2.0 * setback + track.stretches[i + 1].length
   }
 
   // On a tight last leg, a shot that was rounded up could otherwise eat into the margin.
@@ -88,17 +100,17 @@ pub fn Pipe.along(track: Track, lane: Lane, margin: Margin = least_margin) -> Pi
 }
 
 // Also returns the inches of pipe that the bend takes.
-fn make_bend(curve: Curve, lane: Lane, start: F64) -> (Bend, F64) {
+fn make_bend(turn: Turn, lane: Lane, start: F64) -> (Bend, F64) {
   claim every shot in result.0.shots {
     shot.is_between(result.0.span.from, result.0.span.to, lane.shoe)
   }
 
-  (radius, angle) = (curve.radius_of(lane), curve.angle.abs())
+  (radius, angle) = (turn.radius_of(lane), turn.angle())
   spare_radius = fine_to_inches(radius - lane.shoe)
-  count = shot_count(angle, spare_radius)
+  count = if turn is :sideways(_) { shot_count(angle, spare_radius) } else { 1 }
 
   // Each shot has this much straight pipe before it, and as much after it.
-  radians = curve.degrees.abs().to_radians() / F64(count)
+  radians = turn.degrees().to_radians() / F64(count)
   lead = spare_radius * (radians / 2.0).tan()
   pitch = 2.0 * lead + fine_to_inches(lane.shoe) * radians
 
@@ -111,7 +123,7 @@ fn make_bend(curve: Curve, lane: Lane, start: F64) -> (Bend, F64) {
   length = pitch * F64(count)
   drawn = Span { from: from_inches(start), to: from_inches(start + length) }
   span = widened(drawn, shots, lane.shoe)
-  (Bend { drawn, span, direction: curve.direction(), angle, radius, shots }, length)
+  (Bend { drawn, span, direction: turn.direction(), angle, radius, shots }, length)
 }
 
 // A shot's mark and its angle are both rounded, so its curve can reach a little past the drawn one.
@@ -161,15 +173,34 @@ fn share_out(angle: Tenths, count: Int) -> List<Tenths> {
   shares
 }
 
-// Where on the plan the pipe is, this far from its start.
-pub fn Pipe.point_at(self, track: Track, distance: Sixteenths) -> Point {
+// `at` is on the plan, and `below` is how many inches lower than full height.
+pub data Place { at: Point, below: F64 }
+
+// Where the pipe is, this far from its start.
+pub fn Pipe.place_at(self, track: Track, distance: Sixteenths) -> Place {
   across = fine_to_inches(@lane.offset)
-  passed = @bends.count(bend => bend.drawn.to <= distance)
-  if @bends.get(passed) is some(bend) and bend.drawn.from < distance {
+  passed = @bends.partition_point(bend => bend.drawn.to <= distance)
+  stretch = track.stretches[passed]
+  side_view = if @bends.get(passed) is some(bend) and bend.drawn.from < distance {
     share = F64(distance - bend.drawn.from) / F64(bend.drawn.to - bend.drawn.from)
-    return track.curves[passed].at(share, across)
+    turn = track.turns[passed]
+    if turn is :sideways(curve) { return Place { at: curve.at(share, across), below: 0.0 } }
+
+    // From the side, down is a turn to the right.
+    (start, sign) =
+      (stretch.length - turn.setback_of(@lane), if turn is :down(_) { 1.0 } else { -1.0 })
+    center = stretch.profile.at(start, sign * fine_to_inches(@lane.shoe))
+    center + (stretch.profile.at(start) - center).turned(sign * turn.degrees() * share)
+  } else if passed == 0 {
+    stretch.profile.at(to_inches(distance))
+  } else {
+    since = to_inches(distance - @bends[passed - 1].drawn.to)
+    stretch.profile.at(track.turns[passed - 1].setback_of(@lane) + since)
   }
 
-  start = if passed == 0 { 0 } else { @bends[passed - 1].drawn.to }
-  track.straights[passed].line.at(to_inches(distance - start), across)
+  Place { at: stretch.line.at(side_view.x, across), below: side_view.y }
+}
+
+pub fn Pipe.point_at(self, track: Track, distance: Sixteenths) -> Point {
+  @place_at(track, distance).at
 }

@@ -1,10 +1,11 @@
 // What can be wrong with a run, and how each thing is found.
 import ./footprint { Patch }
 import ./geometry { Point }
-import ./length { Sixteenths, Tenths }
-import ./plan { Part, Plan }
+import ./length { Sixteenths, Tenths, inch, to_inches }
+import ./plan { Margin, Part, Plan, SaddleAngle }
 import ./route { Run }
-import ./track { Track }
+import ./saddle { Saddle }
+import ./track { Straight, Track }
 
 // The inches that pipes and boxes have to keep from a beam or a duct.
 pub const clearance = 1.0
@@ -13,11 +14,17 @@ pub const clearance = 1.0
 pub type Problem =
   | cramped(short_by: Sixteenths)
   | askew(turn: Tenths)
+  | crowded_saddle(under: List<Int>, short_by: Sixteenths, steeper: SaddleAngle?)
+  | shallow_saddle(under: List<Int>, cure: Cure)
   | crosses_itself
   | hits(obstacle: Int)
   | leaves_the_room
   | uncuttable(pipe: Int)
   | short_piece(pipe: Int)
+
+// What would mend a saddle that's too shallow: the steepest angle that suits it, or if none does,
+// the least hang.
+pub type Cure = flatten(SaddleAngle) | deepen(Sixteenths)
 
 // `part` is what to move, and `at` is where to point.
 pub data Flag { problem: Problem, part: Part, at: Point }
@@ -45,16 +52,73 @@ pub fn misfits(plan: Plan, run: Run, track: Track) -> List<Flag> {
   for i, straight in track.straights {
     missing = track.shortfall(i, plan)
     if missing == 0.0 { continue }
-    short_by = (missing * 16.0 - 1e-6).ceil().to_int_clamped(1)
     part = Part.leg(straight.leg)
-    flags.push(Flag { problem: :cramped(short_by), part, at: plan.middle_of(part) })
+    flags.push(Flag { problem: :cramped(rounded_up(missing)), part, at: plan.middle_of(part) })
   }
 
   flags
 }
 
+fn rounded_up(inches: F64) -> Sixteenths { (inches * 16.0 - 1e-6).ceil().to_int_clamped(1) }
+
+// With any of these there's nothing to mark either, though the run keeps its shape from above.
+pub fn saddle_misfits(track: Track, margin: Margin) -> List<Flag> {
+  claim result.is_empty() == track.holds_its_saddles(margin)
+  claim every flag in result { flag.problem is :crowded_saddle(..) | :shallow_saddle(..) }
+
+  var flags = List<Flag>()
+  for i, straight in track.straights {
+    before = if i == 0 { to_inches(margin) } else { 0.0 }
+    after = if i == track.straights.size - 1 { to_inches(margin) } else { 0.0 }
+    for saddle in straight.saddles { flags.append(misfits_of(saddle, straight, before, after)) }
+  }
+
+  flags
+}
+
+// `before` and `after` are the inches that have to stay straight at each end of the straight.
+fn misfits_of(saddle: Saddle, straight: Straight, before: F64, after: F64) -> List<Flag> {
+  claim result.is_empty() == straight.holds(saddle, before, after)
+  claim every flag in result { flag.problem is :crowded_saddle(..) | :shallow_saddle(..) }
+
+  // Mending this changes how much room it needs, so that can wait.
+  if not saddle.is_deep_enough_for(saddle.angle) {
+    at = straight.line.at(((saddle.from + saddle.to) / 2.0).clamp(0.0, straight.length))
+    return [Flag { problem: too_shallow(saddle), part: :leg(straight.leg), at }]
+  }
+
+  var flags = List<Flag>()
+  for (node, along, missing) in [
+    (straight.leg, 0.0, before - saddle.start()),
+    (straight.leg + 1, straight.length, saddle.end() + after - straight.length),
+  ] {
+    if missing < 1e-6 { continue }
+    at = straight.line.at(along)
+    flags.push(Flag { problem: crowded(saddle, missing), part: :node(node), at })
+  }
+
+  flags
+}
+
+fn too_shallow(saddle: Saddle) -> Problem {
+  cure = match SaddleAngle.all.last_where(angle => saddle.is_deep_enough_for(angle)) {
+    some(angle) => Cure.flatten(angle)
+    none => Cure.deepen(rounded_up(saddle.least_drop_at(saddle.angle)) - inch)
+  }
+
+  :shallow_saddle(saddle.obstacles(), cure)
+}
+
+fn crowded(saddle: Saddle, missing: F64) -> Problem {
+  room = saddle.ramp_at(saddle.angle) - missing
+  steeper = SaddleAngle.all.first_where(
+    angle => saddle.is_deep_enough_for(angle) and saddle.ramp_at(angle) <= room
+  )
+  :crowded_saddle(saddle.obstacles(), rounded_up(missing), steeper)
+}
+
 // `own` is the run's pipes and its two boxes, and `all` is those of the whole route, with a sketch
-// of each run that has no pipes.
+// of each run that has no shape.
 pub fn clashes(plan: Plan, own: [Patch], all: [Patch]) -> List<Flag> {
   claim every flag in result {
     flag.problem is :hits(_) | :leaves_the_room | :crosses_itself
@@ -63,7 +127,12 @@ pub fn clashes(plan: Plan, own: [Patch], all: [Patch]) -> List<Flag> {
   var flags = List<Flag>()
   for index, obstacle in plan.obstacles {
     in_the_way = Patch(:obstacle(index), obstacle.outline(room: clearance))
-    patch = own.first_where(it => it.overlaps(in_the_way)) else continue
+
+    // A straight dips under it, but boxes and curves stay at full height.
+    is_gone_under = obstacle.hang_to_clear() is not none
+    patch = own.first_where(
+      it => not (is_gone_under and it.part is :leg(_)) and it.overlaps(in_the_way)
+    ) else continue
     flags.push(Flag {
       problem: :hits(index),
       part: patch.part,

@@ -1,11 +1,11 @@
 // Turns a plan into all that the page shows: each run's shape, its pieces and its flags.
 import ./bending { Pipe }
 import ./cutting { first_in_the_way }
-import ./flags { Flag, can_be_shaped, clashes, misfits }
+import ./flags { Flag, can_be_shaped, clashes, misfits, saddle_misfits }
 import ./footprint { Patch }
 import ./length { Tenths }
 import ./pieces { Piece, covers, cut_up, holds_its_marks, spares_the_bends, total_angle }
-import ./plan { Crew, Plan }
+import ./plan { Crew, Part, Plan }
 import ./rack { Lane }
 import ./route { Run }
 import ./track { Track }
@@ -19,7 +19,7 @@ pub data RunLayout {
   total_bend: Tenths,
   is_over_limit: Bool,
   track: Track,
-  // These go from left to right. There are none if the run's bends or boxes don't fit.
+  // These go from left to right. There are none if the run's bends, boxes or saddles don't fit.
   pipes: List<CutPipe>,
   flags: List<Flag>,
 }
@@ -33,6 +33,11 @@ pub fn RunLayout.has_marks(self) -> Bool {
   not @pipes.is_empty()
     and @pipes.all(it => not it.pieces.is_empty())
     and not @flags.any(flag => flag.problem == :crosses_itself)
+}
+
+// Whether it's known where the run lies on the plan.
+fn RunLayout.has_shape(self) -> Bool {
+  not @flags.any(flag => flag.problem is :cramped(_) | :askew(_))
 }
 
 spec fn is_well_cut(cut: CutPipe, crew: Crew) -> Bool {
@@ -50,7 +55,7 @@ spec fn is_well_marked(cut: CutPipe, crew: Crew, total_bend: Int) -> Bool {
 
 // The brief's three rules, for one run.
 spec fn keeps_the_rules(laid: RunLayout, plan: Plan, lanes: [Lane]) -> Bool {
-  laid.total_bend == plan.route.total_bend(laid.run.from, laid.run.to)
+  laid.total_bend == plan.route.total_bend(laid.run.from, laid.run.to) + laid.track.saddle_bend()
     and laid.is_over_limit == (laid.total_bend > plan.crew.bend_limit * 10)
     and (every cut in laid.pipes { is_well_cut(cut, plan.crew) })
     and (laid.pipes.is_empty() or laid.pipes.size == lanes.size)
@@ -66,6 +71,7 @@ spec fn is_accounted_for(laid: RunLayout) -> Bool {
 spec fn has_marks_unless_stopped(laid: RunLayout) -> Bool {
   laid.has_marks() != any flag in laid.flags {
     flag.problem is :cramped(_) | :askew(_) | :crosses_itself | :uncuttable(_)
+      or flag.problem is :crowded_saddle(..) | :shallow_saddle(..)
   }
 }
 
@@ -74,6 +80,10 @@ spec fn has_room_for_fittings(pipes: [CutPipe], crew: Crew) -> Bool {
   every cut in pipes {
     every piece in cut.pieces { piece.to - piece.from >= crew.margin }
   }
+}
+
+spec fn can_be_bent(plan: Plan, run: Run, track: Track) -> Bool {
+  can_be_shaped(plan, run, track) and track.holds_its_saddles(plan.crew.margin)
 }
 
 pub fn lay_out(plan: Plan) -> List<RunLayout> {
@@ -88,7 +98,10 @@ pub fn lay_out(plan: Plan) -> List<RunLayout> {
     }
   }
 
-  claim every laid in result { laid.track.suits(plan.rack.lanes()) }
+  claim every laid in result {
+    laid.track.suits(plan.rack.lanes()) and laid.track.has_every_turn()
+  }
+
   claim every laid in result { is_accounted_for(laid) }
   claim every laid in result { has_marks_unless_stopped(laid) }
   claim every laid in result {
@@ -96,13 +109,13 @@ pub fn lay_out(plan: Plan) -> List<RunLayout> {
   }
 
   claim every laid in result {
-    laid.pipes.is_empty() != can_be_shaped(plan, laid.run, laid.track)
+    laid.pipes.is_empty() != can_be_bent(plan, laid.run, laid.track)
   }
 
   lanes = plan.rack.lanes()
   drafts = plan.route.runs().map(run => lay_run(plan, run, lanes))
   patches = drafts.map(laid => footprint_of(plan, laid))
-  shapeless = drafts.filter(laid => laid.pipes.is_empty())
+  shapeless = drafts.filter(laid => not laid.has_shape())
   all = patches.flat_map(own => own)
     + shapeless.flat_map(laid => footprint.of_sketch(plan, laid.run))
   List.filled_by(drafts.size, i => drafts[i].with_clashes(clashes(plan, patches[i], all)))
@@ -126,20 +139,20 @@ fn lay_run(plan: Plan, run: Run, lanes: [Lane]) -> RunLayout {
     cut.pipe.follows(result.track) and is_well_marked(cut, plan.crew, result.total_bend)
   }
 
-  claim result.track.suits(plan.rack.lanes())
+  claim result.track.suits(plan.rack.lanes()) and result.track.has_every_turn()
   claim result.flags.size > 0 or has_room_for_fittings(result.pipes, plan.crew)
   claim lanes.is_empty() or is_accounted_for(result)
   claim lanes.is_empty() or has_marks_unless_stopped(result)
-  claim lanes.is_empty() or result.pipes.is_empty() != can_be_shaped(plan, run, result.track)
+  claim lanes.is_empty() or result.pipes.is_empty() != can_be_bent(plan, run, result.track)
 
   track = Track.of(plan, run)
-  flaws = misfits(plan, run, track)
+  flaws = misfits(plan, run, track) + saddle_misfits(track, plan.crew.margin)
   var pipes = List<CutPipe>()
   if flaws.is_empty() {
     for lane in lanes { pipes.push(make_pipe(track, lane, plan.crew)) }
   }
 
-  total_bend = plan.route.bend_in(run)
+  total_bend = plan.route.bend_in(run) + track.saddle_bend()
   RunLayout {
     run,
     name: plan.route.run_name(run),
@@ -154,7 +167,7 @@ fn lay_run(plan: Plan, run: Run, lanes: [Lane]) -> RunLayout {
 fn make_pipe(track: Track, lane: Lane, crew: Crew) -> CutPipe {
   claim result.pipe.lane == lane and is_well_cut(result, crew)
   claim result.pipe.follows(track)
-  claim is_well_marked(result, crew, track.curves.sum(curve => curve.angle.abs()))
+  claim is_well_marked(result, crew, track.turns.sum(turn => turn.angle()))
 
   pipe = Pipe.along(track, lane, margin: crew.margin)
   CutPipe { pieces: cut_up(pipe, crew), pipe }
@@ -167,8 +180,15 @@ fn uncut(track: Track, pipes: [CutPipe], crew: Crew) -> List<Flag> {
   spans = pipes[index].pipe.bends.map(bend => bend.span)
   in_the_way =
     first_in_the_way(spans, crew.stock, crew.margin) else panic("only bends can stop a cut")
-  curve = track.curves[in_the_way]
-  [Flag { problem: :uncuttable(index), part: :node(curve.node), at: curve.at(0.5, 0.0) }]
+  (part, at) = match track.turns[in_the_way].curve() {
+    some(curve) => (Part.node(curve.node), curve.at(0.5, 0.0))
+    none => (
+      Part.leg(track.stretches[in_the_way].leg),
+      pipes[index].pipe.point_at(track, spans[in_the_way].from),
+    )
+  }
+
+  [Flag { problem: :uncuttable(index), part, at }]
 }
 
 // Flags the first piece that's too short for the fittings at its ends.
@@ -178,9 +198,9 @@ fn short_pieces(track: Track, pipes: [CutPipe], crew: Crew) -> List<Flag> {
 
   for index, cut in pipes {
     piece = cut.pieces.first_where(it => it.length() < crew.margin) else continue
-    straight = track.straights[cut.pipe.bends.count(bend => bend.span.to <= piece.from)]
+    stretch = track.stretches[cut.pipe.bends.count(bend => bend.span.to <= piece.from)]
     at = cut.pipe.point_at(track, (piece.from + piece.to) / 2)
-    return [Flag { problem: :short_piece(index), part: :leg(straight.leg), at }]
+    return [Flag { problem: :short_piece(index), part: :leg(stretch.leg), at }]
   }
 
   []
@@ -190,5 +210,5 @@ fn short_pieces(track: Track, pipes: [CutPipe], crew: Crew) -> List<Flag> {
 // it.
 fn footprint_of(plan: Plan, laid: RunLayout) -> List<Patch> {
   boxes: List<Patch> = [footprint.of_box(plan, laid.run.from), footprint.of_box(plan, laid.run.to)]
-  if laid.pipes.is_empty() { boxes } else { boxes + footprint.of_pipes(plan, laid.track) }
+  if laid.has_shape() { boxes + footprint.of_pipes(plan, laid.track) } else { boxes }
 }

@@ -29,6 +29,24 @@ pub fn beam_at(x: Int, hang: Int = 7, angle: SaddleAngle = :thirty) -> Obstacle 
   under(obstacle(:beam, x, 0, 10, 216), hang: hang, angle: angle)
 }
 
+// One 3/4" pipe runs east from a box at (24", 72") to one that's `to` inches from the left wall.
+pub fn across(
+  to: Int,
+  take obstacles: List<Obstacle>,
+  sizes: [TradeSize] = [:three_quarters],
+) -> Plan {
+  Plan { ..plan_of([Node.box(24.0, 72.0), Node.box(F64(to), 72.0)], sizes: sizes), obstacles }
+}
+
+// It heads for (60", 24") from `x`, and then south under a beam that runs from side to side.
+pub fn round_a_corner(x: F64) -> Plan {
+  nodes: List<Node> = [Node.box(x, 24.0), Node.corner(60.0, 24.0), Node.box(60.0, 140.0)]
+  Plan {
+    ..plan_of(nodes, sizes: [:three_quarters]),
+    obstacles: [under(obstacle(:beam, 0, 80, 360, 10))],
+  }
+}
+
 pub fn is_at(point: Point, x: F64, y: F64) -> Bool { point.distance_to(Point { x, y }) < 0.01 }
 
 // As in "[0 0] (10 0) [10 10]", where a box is in square brackets.

@@ -87,6 +87,8 @@ fn Saddle.joined(self, take later: Saddle) -> Saddle {
   }
 }
 
+pub fn Saddle.obstacles(self) -> List<Int> { @passes.map(pass => pass.obstacle) }
+
 // How far before and after its corner a single shot's curve reaches.
 pub fn shot_setback(shoe: Fine, angle: Tenths) -> F64 {
   fine_to_inches(shoe) * (radians(angle) / 2.0).tan()
@@ -97,6 +99,15 @@ fn radians(angle: Tenths) -> F64 { (F64(angle) / 10.0).to_radians() }
 // How far the way down would go along the straight at this angle, with both of its curves.
 pub fn Saddle.ramp_at(self, angle: SaddleAngle) -> F64 {
   to_inches(@drop) / radians(angle.tenths).tan() + 2.0 * shot_setback(@shoe, angle.tenths)
+}
+
+// The inches that it would have to drop at this angle, for the slope to hold both of its curves.
+pub fn Saddle.least_drop_at(self, angle: SaddleAngle) -> F64 {
+  2.0 * shot_setback(@shoe, angle.tenths) * radians(angle.tenths).sin()
+}
+
+pub fn Saddle.is_deep_enough_for(self, angle: SaddleAngle) -> Bool {
+  @least_drop_at(angle) - to_inches(@drop) < 1e-6
 }
 
 // Where the first pipe leaves full height, and where the last is back.

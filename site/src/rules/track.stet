@@ -1,22 +1,37 @@
 // A run's shape once its corners are rounded: straights and curves in turn. Every pipe follows it
-// at its own offset, so all of them start and finish each curve abreast.
+// at its own offset, so all of them start and finish each curve abreast. A straight may dip
+// under obstacles on its way.
 import ./geometry { Line, Point }
 import ./length { Tenths, to_inches }
-import ./plan { Margin, Plan }
+import ./plan { Margin, Plan, SaddleAngle }
 import ./rack { Fine, Lane, Side, fine_to_inches, turning_radius }
 import ./route { Run }
+import ./saddle { Saddle, saddles_along, shot_setback }
 
 // What's left of a leg between its curves or boxes. The length is negative if they don't fit.
-pub data Straight { leg: Int, line: Line, length: F64 }
+pub data Straight { leg: Int, line: Line, length: F64, saddles: List<Saddle> }
 
 // `entry` is where the curve starts, and the direction there. `degrees` is negative to the left.
 pub data Curve { node: Int, entry: Line, radius: Fine, degrees: F64, angle: Tenths }
 
-// Curve number i comes after straight number i.
-pub data Track { straights: List<Straight>, curves: List<Curve> }
+// A bend that every pipe makes: one of the route's curves, or one of a saddle's four.
+pub type Turn = sideways(Curve) | down(SaddleAngle) | up(SaddleAngle)
 
-// Which way a bend goes, for someone who's upright and walking the route. `hour` is where that is on
-// a clock that they hold in front of them.
+// A straight, or the part of it that ends at a saddle's corner. `line` is the whole straight's, and
+// `profile` is this part from the side.
+pub data Stretch { leg: Int, line: Line, profile: Line, length: F64 }
+
+// From above, curve number i comes after straight number i. Along a pipe, turn number i comes after
+// stretch number i.
+pub data Track {
+  straights: List<Straight>,
+  curves: List<Curve>,
+  stretches: List<Stretch>,
+  turns: List<Turn>,
+}
+
+// Which way a bend goes, for someone who's upright and walking the route. `hour` is where that is
+// on a clock that they hold in front of them.
 pub table Direction | hour: Int {
   right             | 3
   down              | 6
@@ -42,13 +57,20 @@ pub spec fn Track.suits(self, lanes: [Lane]) -> Bool {
   }
 }
 
+// The sideways turns are just the route's curves, in their order.
+pub spec fn Track.has_every_turn(self) -> Bool {
+  @turns.filter_map(turn => turn.curve()) == @curves
+}
+
 pub fn Track.of(plan: Plan, run: Run) -> Track {
   require 0 <= run.from < run.to < plan.route.nodes.size
   claim result.curves.sum(curve => curve.angle.abs()) == plan.route.total_bend(run.from, run.to)
-  claim result.suits(plan.rack.lanes())
+  claim result.turns.sum(turn => turn.angle())
+    == plan.route.total_bend(run.from, run.to) + result.saddle_bend()
+  claim result.suits(plan.rack.lanes()) and result.has_every_turn()
 
   (route, lanes) = (plan.route, plan.rack.lanes())
-  var straights = List<Straight>(), curves = List<Curve>()
+  var straights = List<Straight>(), curves = List<Curve>(), turns = List<Turn>()
   var start = plan.box_size() / 2.0
   for leg in run.from..run.to {
     invariant leg < run.to
@@ -58,21 +80,46 @@ pub fn Track.of(plan: Plan, run: Run) -> Track {
     degrees = route.exact_turn(node)
     cut_back = if node == run.to { plan.box_size() / 2.0 } else { setback(lanes, degrees) }
     end = route.leg_length(leg) - cut_back
-    straights.push(Straight {
-      leg,
-      line: Line { ..line, origin: line.at(start) },
-      length: end - start,
-    })
+    (onward, length) = (Line { ..line, origin: line.at(start) }, end - start)
+    saddles = saddles_along(plan, onward, length)
+    turns.append(saddles.flat_map(turns_of))
+    straights.push(Straight { leg, line: onward, length, saddles })
 
     if node == run.to { break }
 
     radius = turning_radius(lanes, side_of(degrees))
     entry = Line { ..line, origin: line.at(end) }
-    curves.push(Curve { node, entry, radius, degrees, angle: route.turn(node) })
+    curve = Curve { node, entry, radius, degrees, angle: route.turn(node) }
+    curves.push(curve)
+    turns.push(:sideways(curve))
     start = cut_back
   }
 
-  Track { straights, curves }
+  Track { straights, curves, stretches: straights.flat_map(stretches_of), turns }
+}
+
+fn turns_of(saddle: Saddle) -> List<Turn> {
+  [:down(saddle.angle), :up(saddle.angle), :up(saddle.angle), :down(saddle.angle)]
+}
+
+fn stretches_of(straight: Straight) -> List<Stretch> {
+  var corners: List<Point> = [Point { x: 0.0, y: 0.0 }]
+  for saddle in straight.saddles { corners.extend(saddle.corners()) }
+  corners.push(Point { x: straight.length, y: 0.0 })
+  List.filled_by(corners.size - 1, i => {
+    profile = Line.through(corners[i], corners[i + 1])
+    Stretch {
+      leg: straight.leg,
+      line: straight.line,
+      profile,
+      length: profile.along(corners[i + 1]),
+    }
+  })
+}
+
+// Each saddle has four bends.
+pub fn Track.saddle_bend(self) -> Tenths {
+  @straights.sum(straight => straight.saddles.sum(saddle => 4 * saddle.angle.tenths))
 }
 
 // A millionth of an inch is allowed for floating-point error.
@@ -98,11 +145,57 @@ pub fn Track.shortfall(self, index: Int, plan: Plan) -> F64 {
   if missing < 1e-6 { 0.0 } else { missing }
 }
 
-pub fn Curve.side(self) -> Side { side_of(@degrees) }
-
-pub fn Curve.direction(self) -> Direction {
-  if @side() == :left { :left } else { :right }
+// Every saddle is deep enough for its curves. It's on its straight, and `margin` from any box.
+pub spec fn Track.holds_its_saddles(self, margin: Margin) -> Bool {
+  every i, straight in @straights {
+    before = if i == 0 { F64(margin) / 16.0 } else { 0.0 }
+    after = if i == @straights.size - 1 { F64(margin) / 16.0 } else { 0.0 }
+    every saddle in straight.saddles { straight.holds(saddle, before, after) }
+  }
 }
+
+pub spec fn Straight.holds(self, saddle: Saddle, before: F64, after: F64) -> Bool {
+  saddle.is_deep_enough_for(saddle.angle)
+    and before - saddle.start() < 1e-6
+    and saddle.end() + after - @length < 1e-6
+}
+
+pub fn Turn.curve(self) -> Curve? {
+  if self is :sideways(curve) { curve } else { none }
+}
+
+pub fn Turn.direction(self) -> Direction {
+  match self {
+    :sideways(curve) => if curve.side() == :left { :left } else { :right }
+    :down(_) => :down
+    :up(_) => :up
+  }
+}
+
+pub fn Turn.angle(self) -> Tenths {
+  match self {
+    :sideways(curve) => curve.angle.abs()
+    :down(angle) | :up(angle) => angle.tenths
+  }
+}
+
+// The angle before it's rounded.
+pub fn Turn.degrees(self) -> F64 {
+  if self is :sideways(curve) { curve.degrees.abs() } else { F64(@angle()) / 10.0 }
+}
+
+// Pipes that go down side by side keep their gaps on any radius, so each uses its own bender's.
+pub fn Turn.radius_of(self, lane: Lane) -> Fine {
+  if self is :sideways(curve) { curve.radius_of(lane) } else { lane.shoe }
+}
+
+// How much of the stretch on each side of it a pipe's curve takes. Stretches already stop short for
+// the route's own curves.
+pub fn Turn.setback_of(self, lane: Lane) -> F64 {
+  if self is :sideways(_) { 0.0 } else { shot_setback(lane.shoe, @angle()) }
+}
+
+pub fn Curve.side(self) -> Side { side_of(@degrees) }
 
 pub fn Curve.radius_of(self, lane: Lane) -> Fine { lane.radius(@radius, @side()) }
 

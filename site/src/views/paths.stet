@@ -39,8 +39,12 @@ pub fn marks(track: Track, cut: CutPipe) -> Text {
   for i, bend in cut.pipe.bends {
     for shot in bend.shots {
       at = cut.pipe.point_at(track, shot.at)
-      inward = at.direction_to(track.curves[i].center()) * half
-      path += through([at - inward, at + inward])
+      across = match track.turns[i].curve() {
+        some(curve) => at.direction_to(curve.center())
+        none => track.stretches[i].line.direction.right()
+      }
+
+      path += through([at - across * half, at + across * half])
     }
   }
 

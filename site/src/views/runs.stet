@@ -81,7 +81,7 @@ fn apply_fix(fix: Edit?, otherwise: Str) { editor.apply(fix else return toasts.s
 
 fn facts(laid: RunLayout) -> Text {
   longest = laid.pipes.map(cut => cut.pipe.length).max() else 0
-  bends = laid.track.curves.size.with_noun("bend", "bends")
+  bends = laid.track.turns.size.with_noun("bend", "bends")
   pieces = laid.pipes.sum(cut => cut.pieces.size).with_noun("piece", "pieces")
   "{bends} · {pieces} · longest pipe {feet_text(longest)}"
 }
@@ -91,8 +91,8 @@ view Gauge(laid: RunLayout, limit: Int) {
   live whole = F64(max(1, max(limit, laid.total_bend)))
 
   <div class="gauge" class.over={laid.is_over_limit} aria-hidden="true">
-    for curve in laid.track.curves key curve.node {
-      <span style.width="{F64(curve.angle.abs()) / @whole * 100.0}%"></span>
+    for i, turn in laid.track.turns key i {
+      <span style.width="{F64(turn.angle()) / @whole * 100.0}%"></span>
     }
     <i style.left="{F64(limit) / @whole * 100.0}%"></i>
   </div>

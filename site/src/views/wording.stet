@@ -15,6 +15,13 @@ pub fn name_of(part: Part, plan: Plan) -> Text {
   }
 }
 
+// As in "Beam 1, Beam 2 and Duct 1".
+pub fn names_of(obstacles: [Int], plan: Plan) -> Text {
+  var names = obstacles.map(index => plan.obstacle_name(index))
+  last = names.pop() else ""
+  if names.is_empty() { last } else { "{names.join(", ")} and {last}" }
+}
+
 pub fn over_limit(laid: RunLayout, plan: Plan) -> Text {
   limit = plan.crew.bend_limit * 10
   "The bends add up to {angle_text(laid.total_bend)}, which is {angle_text(laid.total_bend - limit)} over the limit."
@@ -28,7 +35,17 @@ pub fn describe(flag: Flag, plan: Plan) -> Text {
     :cramped(short_by) => "{part} is {inches_text(short_by)} too short for what's at its ends."
     :askew(turn) =>
       "The route turns {angle_text(turn)} in {part}. It has to leave square to a wall."
+    :crowded_saddle(under, short_by, steeper) => {
+      other_way = steeper.map(angle => ", or go under at {angle_text(angle.tenths)}") else ""
+      "The saddle under {names_of(under, plan)} needs {inches_text(short_by)} more room beside {part}. Move them apart{other_way}."
+    }
+    :shallow_saddle(under, :flatten(angle)) =>
+      "The saddle under {names_of(under, plan)} is too shallow for the bender's curves. Go under at {angle_text(angle.tenths)} or less."
+    :shallow_saddle(under, :deepen(hang)) =>
+      "The saddle under {names_of(under, plan)} is too shallow for the bender's curves. Enter a hang of {inches_text(hang)} or more."
     :crosses_itself => "{part} runs into another part of the route."
+    :hits(obstacle) if plan.obstacles[obstacle].hang_to_clear() is some(_) =>
+      "{part} runs into {plan.obstacle_name(obstacle)}. Only a straight can go under it, so move them apart."
     :hits(obstacle) => "{part} runs into {plan.obstacle_name(obstacle)}."
     :leaves_the_room => "{part} goes through a wall."
     :uncuttable(pipe) =>
