@@ -133,7 +133,7 @@ fn knockout(route: Route, run: Run, half_box: F64, across: F64) -> Point {
 
 // README.md's limit on what rounding the angles can do: for each corner, 1/8" for every 10' of the
 // route from there to the box.
-fn most_drift(route: Route, run: Run) -> F64 {
+pub fn most_drift(route: Route, run: Run) -> F64 {
   var drift = 0.0, remaining = 0.0
   for corner in reverse run.from + 1..run.to {
     remaining += route.leg_length(corner)
