@@ -203,6 +203,13 @@ pub fn inspect(part: Part) {
   Window.focus("selection")
 }
 
+// How far it hangs is never guessed, so this goes to that field.
+pub fn go_under(index: Int) {
+  job.select(Part.obstacle(index))
+  job.adjust(plan => plan.obstacles[index].way = :under)
+  Window.focus("hang")
+}
+
 fn focus_selection() {
   if job.selected is some(part) { Window.focus(handle_id(part)) }
 }

@@ -10,7 +10,7 @@ var window_size = Window.size()
 // This follows the layout in workspace.css. It only sizes the lettering and the handles, so it
 // needn't be exact.
 live screen = match @window_size {
-  (width, height) if width > 900 => Point { x: F64(width - 340), y: F64(max(height, 592) - 254) }
+  (width, height) if width > 900 => Point { x: F64(width - 340), y: F64(max(height, 592) - 280) }
   (width, _) => Point { x: F64(max(width, 240)), y: F64(max(width, 240)) * 0.8 }
 }
 

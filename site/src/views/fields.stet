@@ -2,13 +2,15 @@
 import widgets/toasts
 import ../rules/length { Sixteenths, feet_text, parse }
 
-// Takes feet, inches and fractions. What it can't use is put back as it was, with a notice.
+// Takes feet, inches and fractions. What it can't use is put back as it was, with a notice. It's
+// blank if there's no length yet.
 pub view LengthField(
   label: Str,
-  current: Sixteenths,
+  current: Sixteenths?,
   least: Sixteenths = 0,
   most: Sixteenths,
   on.enter: Sixteenths,
+  ...input,
 ) {
   fn enter(typed: Str) {
     if parse(typed) is some(length) and least <= length <= most { return on.enter(length) }
@@ -16,10 +18,10 @@ pub view LengthField(
     toasts.show("“{label}” wasn't changed. Enter a length {range}.", kind: :warning)
   }
 
-  live text = feet_text(current)
+  live text = current.map(feet_text) else ""
 
   <label>
-    {label}<input value={@text} autocomplete="off" spellcheck="false" on.change={enter(value)}/>
+    {label}<input value={@text} autocomplete="off" spellcheck="false" on.change={enter(value)} .../>
   </label>
 }
 

@@ -17,6 +17,10 @@ pub view Help(on.close) {
         </li>
         <li><b>"Drag a box,"</b>" and the route follows it."</li>
         <li>
+          <b>"Select a beam or a duct"</b>
+          " to go under it, and enter how far it hangs below the top of the largest pipe."
+        </li>
+        <li>
           <b>"Scroll or pinch"</b>
           " to zoom in, as far as the pencil marks. Then drag the ceiling to pan."
         </li>

@@ -4,7 +4,7 @@ import ../rules/dragging
 import ../rules/geometry { Point }
 import ../rules/length { angle_text, feet_text, from_inches, inches_text, to_inches }
 import ../rules/placing
-import ../rules/plan { Obstacle, Part, longest_wall, thinnest_obstacle }
+import ../rules/plan { Obstacle, Part, SaddleAngle, Way, least_hang, longest_wall, most_hang, thinnest_obstacle }
 import ../rules/rack { fine_to_inches, turning_radius }
 import ../rules/track { side_of }
 import ../state/editor
@@ -95,6 +95,34 @@ view ObstacleFields(index: Int) {
       most={longest_wall}
       on.enter={set(Obstacle { ..@obstacle, depth: value })}
     />
+  </div>
+  <div class="fields passing">
+    <label>
+      "Pipes go"
+      <select value={@obstacle.way} on.change={set(Obstacle { ..@obstacle, way: value })}>
+        for way in Way.all { <option value={way.name}>{way.name}</option> }
+      </select>
+    </label>
+    if @obstacle.way == :under {
+      <LengthField
+        id="hang"
+        label="Hangs below the largest pipe's top"
+        placeholder="Measure it"
+        current={@obstacle.hang}
+        least={least_hang}
+        most={most_hang}
+        on.enter={set(Obstacle { ..@obstacle, hang: value })}
+      />
+      <select
+        aria-label="Saddle angle"
+        value={@obstacle.angle}
+        on.change={set(Obstacle { ..@obstacle, angle: value })}
+      >
+        for angle in SaddleAngle.all {
+          <option value={angle.name}>"{angle_text(angle.tenths)} bends"</option>
+        }
+      </select>
+    }
   </div>
 }
 

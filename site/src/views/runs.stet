@@ -53,6 +53,11 @@ view RunCard(laid: RunLayout) {
           <button class="small" on.click={steer_around(flag, obstacle)}>
             "Steer around {job.plan.obstacle_name(obstacle)}"
           </button>
+          if job.plan.obstacles[obstacle].hang_to_clear() is none {
+            <button class="small" on.click={editor.go_under(obstacle)}>
+              "Go under {job.plan.obstacle_name(obstacle)}"
+            </button>
+          }
         }
       </Warning>
     }

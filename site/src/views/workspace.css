@@ -5,7 +5,7 @@
 .dock {
   display: grid;
   grid-template-columns: 350px minmax(0, 1fr);
-  height: 150px;
+  height: 176px;
   border-top: 1px solid var(--plan-grid);
   background: var(--plan-ceiling);
 }
