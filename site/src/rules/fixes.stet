@@ -4,11 +4,13 @@
 import ./dragging { Edit }
 import ./flags { Problem, clearance }
 import ./layout { RunLayout, lay_out }
+import ./length { to_inches }
 import ./placing { box_for_corner, box_on_leg }
 import ./plan { Part, Plan }
 import ./rack { fine_to_inches }
 import ./route { Route }
 import ./steering { advance, corner_at, sidestep_angles, slide_leg, splice, widest_setback }
+import ./track { Straight }
 
 // The inches that a fix leaves beyond the least clearance.
 const elbow_room = 2.0
@@ -28,7 +30,7 @@ fn score(plan: Plan) -> Score {
     problems: runs.flat_map(laid => laid.flags.map(flag => flag.problem)),
     shapeless_runs: runs.count(laid => laid.pipes.is_empty()),
     excess: runs.sum(laid => max(0, laid.total_bend - plan.crew.bend_limit * 10)),
-    bend_count: runs.sum(laid => laid.track.curves.size),
+    bend_count: runs.sum(laid => laid.track.turns.size),
     worst_run: runs.map(laid => laid.total_bend).max() else 0,
   }
 }
@@ -47,7 +49,7 @@ fn sift(plan: Plan, proposals: [Edit], helps: fn(Score, Score) -> Bool) -> List<
   scored.filter(((_, after)) => after.is_no_worse_than(before) and helps(before, after))
 }
 
-// Takes the route round the obstacle that it hits, by sliding a leg or by adding a saddle.
+// Takes the route round the obstacle that it hits, by sliding a leg or by adding a bypass.
 pub fn steer_around(plan: Plan, part: Part, obstacle: Int) -> Edit? {
   legs: List<Int> = match part {
     :leg(leg) => [leg]
@@ -80,13 +82,13 @@ fn detours(plan: Plan, leg: Int, obstacle: Int) -> List<Route> {
 
   // A curve that only clips the obstacle may be cleared by a short slide.
   slides = sides + [-3.0, 3.0, -6.0, 6.0, -12.0, 12.0]
-  sides.flat_map(distance => saddles(plan, leg, start - along, end - along, distance))
+  sides.flat_map(distance => bypasses(plan, leg, start - along, end - along, distance))
     + slides.filter_map(distance => slide_leg(plan, leg, distance))
 }
 
-// A saddle steps over by `distance`, runs straight from `from` to `to` along the leg, and steps
+// A bypass steps over by `distance`, runs straight from `from` to `to` along the leg, and steps
 // back.
-fn saddles(plan: Plan, leg: Int, from: F64, to: F64, distance: F64) -> List<Route> {
+fn bypasses(plan: Plan, leg: Int, from: F64, to: F64, distance: F64) -> List<Route> {
   line = plan.route.leg(leg)
   sidestep_angles.filter_map(degrees => {
     (setback, slope) = (widest_setback(plan.rack.lanes(), degrees), advance(distance, degrees))
@@ -111,6 +113,29 @@ pub fn relieve(plan: Plan, laid: RunLayout) -> Edit? {
     }
   }
 
+  for straight in laid.track.straights {
+    for along in spots_beside_saddles(plan, straight) {
+      proposals.push(box_on_leg(plan, straight.leg, along) else continue)
+    }
+  }
+
   good = sift(plan, proposals, (before, after) => after.excess < before.excess)
   (try good.min_by(((_, after)) => (after.excess, after.worst_run))).0
+}
+
+// The middle of each part of a straight that its saddles leave at full height, if a box would fit
+// there. It's measured along the leg, to the inch where there's room to round.
+fn spots_beside_saddles(plan: Plan, straight: Straight) -> List<F64> {
+  if straight.saddles.is_empty() { return [] }
+  needed = plan.box_size() + 2.0 * to_inches(plan.crew.margin)
+  var spots = List<F64>()
+  for i in 0..=straight.saddles.size {
+    from = if i == 0 { 0.0 } else { straight.saddles[i - 1].end() }
+    to = straight.saddles.get(i)?.start() else straight.length
+    if to - from < needed { continue }
+    middle = plan.route.leg(straight.leg).along(straight.line.at((from + to) / 2.0))
+    spots.push(if to - from < needed + 1.0 { middle } else { middle.round() })
+  }
+
+  spots
 }

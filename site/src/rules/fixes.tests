@@ -1,4 +1,4 @@
-import ./plans { obstacle, plan_of, sketch, straight }
+import ./plans { across, beam_at, obstacle, plan_of, sketch, straight, under }
 import ./route { Node }
 import ./samples { Sample }
 
@@ -49,4 +49,30 @@ test "no box is offered if it can't lessen the excess" {
   var plan = plan_of([Node.box(10.0, 10.0), Node.corner(80.0, 10.0), Node.box(150.0, 80.0)])
   plan.crew.bend_limit = 30
   expect relieve(plan, lay_out(plan)[0]) is none
+}
+
+// The first saddle ends at 107.268", and the second starts 17.268" before its beam. A box
+// and its margins take 12".
+test "a box finds the only room between two saddles, however tight that is" {
+  (x, is_found) = each((137, true), (136, false))
+  var plan = across(336, [beam_at(80), beam_at(x)])
+  plan.crew.bend_limit = 180
+  fixed = relieve(plan, lay_out(plan)[0])
+  expect (fixed is not none) == is_found
+  if fixed is some(change) {
+    expect lay_out(change.plan).map(laid => (laid.total_bend, laid.flag_count()))
+      == [(1200, 0), (1200, 0)]
+  }
+}
+
+test "a way round a duct leaves room for the saddle beside it" {
+  plan = across(336, [obstacle(:duct, 130, 40, 20, 40), beam_at(80)])
+  fixed = steered(plan) else panic("a steeper sidestep fits")
+  expect lay_out(fixed)[0].flags.is_empty() and lay_out(fixed)[0].track.saddle_bend() == 1200
+}
+
+test "of two ways round, it takes the one that needs no saddle" {
+  plan = across(336, [obstacle(:duct, 130, 40, 100, 40), under(obstacle(:duct, 175, 83, 10, 40))])
+  fixed = steered(plan) else panic("the far side is clear")
+  expect lay_out(fixed)[0].flags.is_empty() and lay_out(fixed)[0].total_bend == 1200
 }

@@ -1,7 +1,7 @@
 import test_tabs { css, open_tab }
 import ../driving { choose, flags_on, open_with }
 import ../rules/plan { Plan }
-import ../rules/plans { obstacle, plan_of, straight }
+import ../rules/plans { across, beam_at, obstacle, plan_of, straight }
 import ../rules/route { Node }
 
 with test_tabs
@@ -12,7 +12,7 @@ test "the corridor's clashes are mended by their buttons" {
   tab.click("Steer around Duct 1")
   expect tab.texts(css(".total")) == ["120° of 360°"]
 
-  // The second takes only two more bends, since the first saddle's way back can carry on across.
+  // The second takes only two more bends, since the first bypass's way back can carry on across.
   tab.click("Steer around Duct 2")
   expect tab.is_visible("Ready to bend") and tab.texts(css(".total")) == ["180° of 360°"]
 }
@@ -22,6 +22,15 @@ test "so is the plant room's excess" {
   choose(tab, "Plant room, with too many bends")
   tab.click("Add a box for me")
   expect tab.texts(css(".total")) == ["180° of 360°", "180° of 360°"] and flags_on(tab).is_empty()
+}
+
+test "a box between two saddles leaves each its own run" {
+  var plan = across(336, [beam_at(80), beam_at(240, hang: 11)])
+  plan.crew.bend_limit = 180
+  tab = open_with(plan)
+  expect flags_on(tab) == ["The bends add up to 240°, which is 60° over the limit."]
+  tab.click("Add a box for me")
+  expect tab.texts(css(".total")) == ["120° of 180°", "120° of 180°"] and flags_on(tab).is_empty()
 }
 
 test "when there's no way round, the page says so and changes nothing" {
