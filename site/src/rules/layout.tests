@@ -1,8 +1,8 @@
 import ./flags { Problem }
 import ./jobs { drawn_job }
 import ./length { inch }
-import ./plan { Part }
-import ./plans { elbow, is_at, obstacle, plan_of }
+import ./plan { Obstacle, Part, SaddleAngle }
+import ./plans { across, beam_at, elbow, is_at, obstacle, plan_of, round_a_corner, under }
 import ./route { Node }
 
 fn problems(plan: Plan) -> List<Problem> {
@@ -178,4 +178,63 @@ test "a piece that's too short for its coupling is flagged" {
 test "nodes on top of each other are flagged, and don't panic" {
   plan = plan_of([Node.box(50.0, 50.0), Node.corner(50.0, 50.0), Node.box(50.0, 50.0)])
   expect problems(plan).any(problem => problem is :cramped(_))
+}
+
+fn flagged(plan: Plan) -> List<(Problem, Part)> {
+  lay_out(plan).flat_map(laid => laid.flags.map(flag => (flag.problem, flag.part)))
+}
+
+// A ramp takes 16.268" at 30°, 11.728" at 45° and 9.815" at 60°. Box B's margin starts at 138".
+test "a saddle needs the margin at the last box too, and its flag has an angle that would fit" {
+  (x, short_by, steeper) = each(
+    (111, 5, some(SaddleAngle.forty_five)),
+    (117, 101, some(SaddleAngle.sixty)),
+    (118, 117, none),
+  )
+  expect flagged(across(144, [beam_at(110)])).is_empty()
+  expect flagged(across(144, [beam_at(x)])) == [(:crowded_saddle([0], short_by, steeper), :node(1))]
+}
+
+// The curve ends 28 1/2" from the top wall.
+test "a saddle may start right after a curve, and not in it" {
+  var job = round_a_corner(24.0)
+  job.obstacles[0].y = 45 * inch + 13
+  expect flagged(job).is_empty()
+  job.obstacles[0].y = 45 * inch + 12
+  expect flagged(job) == [(:crowded_saddle([0], 1, :forty_five), :node(1))]
+  expect not lay_out(job)[0].has_marks() and lay_out(job)[0].total_bend == 2100
+}
+
+test "a curve or a box still clashes with what's gone under" {
+  on_curve = Plan { ..elbow(sizes: [:three]), obstacles: [under(obstacle(:duct, 117, 21, 2, 2))] }
+  expect flagged(on_curve) == [(:hits(0), :node(1))]
+  expect flagged(across(144, [beam_at(14)])) == [(:hits(0), :node(0))]
+}
+
+test "a saddle that doesn't fit hides no other clash" {
+  expect flagged(across(144, [beam_at(44), obstacle(:duct, 100, 60, 20, 20)]))
+    == [(:crowded_saddle([0], 53, :forty_five), :node(0)), (:hits(1), :leg(0))]
+}
+
+// At 60°, the two curves just meet when the drop is the bender's radius.
+test "a drop is deep enough when its curves meet" {
+  beam = Obstacle { ..beam_at(80, angle: :sixty), hang: 8 * inch + 8 }
+  expect flagged(across(144, [beam], sizes: [:half, :two])).is_empty()
+  expect flagged(across(144, [Obstacle { ..beam, hang: 8 * inch + 7 }], sizes: [:half, :two]))
+    == [(:shallow_saddle([0], :flatten(:forty_five)), :leg(0))]
+}
+
+// Two 10° curves on a 5' radius drop 1.823".
+test "if no angle suits a drop, the flag gives the least depth that would do" {
+  var job = across(336, [Obstacle { ..beam_at(150, angle: :ten), hang: 13 }])
+  job.rack.shoes[:three_quarters] = 60 * inch
+  expect flagged(job) == [(:shallow_saddle([0], :deepen(14)), :leg(0))]
+  job.obstacles[0].hang = 14
+  expect flagged(job).is_empty()
+}
+
+test "a saddle that has no place for a coupling is flagged on its leg" {
+  var job = round_a_corner(24.0)
+  (job.crew.stock, job.crew.margin) = (36 * inch, 8 * inch)
+  expect flagged(job) == [(:uncuttable(0), :leg(1))] and not lay_out(job)[0].has_marks()
 }

@@ -1,7 +1,7 @@
 import test_tabs { css, open_tab }
 import ../driving { choose, flags_on, open_with }
-import ../rules/plan { Plan }
-import ../rules/plans { across, beam_at, obstacle, plan_of, straight }
+import ../rules/plan { Obstacle, Plan }
+import ../rules/plans { across, beam_at, elbow, obstacle, plan_of, straight, under }
 import ../rules/route { Node }
 
 with test_tabs
@@ -49,4 +49,30 @@ test "a route that doubles straight back is flagged in plain words" {
   tab = open_with(plan_of([Node.box(20.0, 50.0), Node.corner(200.0, 50.0), Node.box(100.0, 50.0)]))
   expect flags_on(tab)
     == ["Leg 1 doubles back too sharply to bend.", "Leg 2 doubles back too sharply to bend."]
+}
+
+test "a joined saddle's flag names all that it goes under" {
+  obstacles: List<Obstacle> = [beam_at(36), beam_at(60), under(obstacle(:duct, 80, 60, 9, 24))]
+  expect flags_on(open_with(across(144, obstacles))) == [
+    `The saddle under Beam 1, Beam 2 and Duct 1 needs 11 5/16" more room beside Box A. Move them apart.`,
+  ]
+}
+
+test "a drop that suits no angle is flagged with the depth to enter" {
+  var plan = across(336, [Obstacle { ..beam_at(150, angle: :ten), hang: 4 }])
+  plan.rack.shoes[:three_quarters] = 60 * 16
+  expect flags_on(open_with(plan)) == [
+    `The saddle under Beam 1 is too shallow for the bender's curves. Enter a hang of 7/8" or more.`,
+  ]
+}
+
+test "a bend that's under a duct is told to move, and isn't offered the way under again" {
+  tab = open_with(Plan {
+    ..elbow(sizes: [:three]),
+    obstacles: [under(obstacle(:duct, 117, 21, 2, 2))],
+  })
+
+  expect flags_on(tab)
+    == ["Bend 1 runs into Duct 1. Only a straight can go under it, so move them apart."]
+  expect tab.texts(css(".flag button")) == ["Steer around Duct 1"]
 }
