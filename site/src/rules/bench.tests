@@ -221,8 +221,11 @@ test "few of those jobs' runs are kept off the bench by a flag" {
   expect runs.count(laid => laid.has_marks()) * 100 >= runs.size * 80
 }
 
+// This bench is flat, so the warehouse goes on the one in rolling.tests.
 test "the samples pass on the bench" {
-  for sample in Sample.all { check_on_the_bench(sample.plan()) }
+  for sample in Sample.all {
+    if sample != :warehouse { check_on_the_bench(sample.plan()) }
+  }
 }
 
 // The corner is 9.462°, and has 101' of pipe after it.

@@ -1,9 +1,9 @@
-import ./geometry { Line }
+import ./geometry { Line, Point }
 import ./jobs { center_line, drawn_job, offset_of, radius_of, shoe_of, steps_in_a_curve }
 import ./layout { lay_out }
 import ./length { inch }
 import ./plan { Plan }
-import ./plans { elbow, is_at }
+import ./plans { across, beam_at, elbow, is_at }
 import ./route { Run }
 
 fn pipes_of(plan: Plan) -> List<Pipe> {
@@ -42,6 +42,21 @@ test "a distance along the pipe can be found on the plan" {
   expect is_at(pipe.point_at(track, 10 * inch), 34.0, 20.0)
   expect is_at(pipe.point_at(track, pipe.bends[0].span.to + 10 * inch), 120.0, 34.0)
   expect pipe.point_at(track, 95 * inch).distance_to(Point { x: 116.0, y: 24.0 }).is_near(4.0, 1e-6)
+}
+
+// The coupling is 2" before the second bend, which is 3.206" up the slope from the corner at
+// 147.794".
+test "so can one along a saddle, with how low it is" {
+  laid = lay_out(across(336, [beam_at(150)]))[0]
+  pipe = laid.pipes[0].pipe
+  (distance, x, below) = each(
+    (118 * inch + 11, 145.018, 6.397),
+    (130 * inch, 155.96, 8.0),
+    (pipe.bends[2].drawn.to - 1, 163.2, 7.43),
+    (pipe.length, 332.0, 0.0),
+  )
+  place = pipe.place_at(laid.track, distance)
+  expect place.at.distance_to(Point { x, y: 72.0 }) < 0.07 and place.below.is_near(below, 0.04)
 }
 
 // Between shots the pipe touches its arc. So a shot's own circle sits in the wedge between two

@@ -8,6 +8,7 @@ import ./length { to_inches }
 import ./pieces { Piece }
 import ./plan { Ceiling, Crew, Obstacle, Plan, longest_wall }
 import ./plans { across, beam_at, round_a_corner }
+import ./samples { Sample }
 import ./track { Direction }
 import ./under { distance_to, job_going_under }
 
@@ -155,6 +156,8 @@ test "pipes that are bent and rolled by their sheets clear what they go under, a
 ) {
   check_on_the_bench(job_going_under(seed, true))
 }
+
+test "so do the warehouse's" { check_on_the_bench(Sample.warehouse.plan()) }
 
 test "many of those jobs' runs have saddles, joined saddles and quarter turns" {
   runs = List

@@ -1,6 +1,6 @@
 // Plans to start from.
 import ./length { foot, inch }
-import ./plan { Ceiling, Obstacle, ObstacleKind, Plan }
+import ./plan { Ceiling, Obstacle, ObstacleKind, Plan, SaddleAngle }
 import ./rack { Rack }
 import ./route { Node, Route }
 
@@ -8,6 +8,7 @@ pub table Sample | label: Str {
   workshop       | "Workshop feeders"
   corridor       | "Corridor, with ducts in the way"
   plant_room     | "Plant room, with too many bends"
+  warehouse      | "Warehouse, with wall-to-wall beams"
 }
 
 pub fn Sample.plan(self) -> Plan {
@@ -15,6 +16,7 @@ pub fn Sample.plan(self) -> Plan {
     :workshop => workshop()
     :corridor => corridor()
     :plant_room => plant_room()
+    :warehouse => warehouse()
   }
 }
 
@@ -25,6 +27,10 @@ pub fn blank(previous: Plan) -> Plan {
 
 fn obstacle(kind: ObstacleKind, x: Int, y: Int, width: Int, depth: Int) -> Obstacle {
   Obstacle { kind, x: x * inch, y: y * inch, width: width * inch, depth: depth * inch }
+}
+
+fn under(obstacle: Obstacle, hang: Int, angle: SaddleAngle) -> Obstacle {
+  Obstacle { ..obstacle, way: :under, hang: hang * inch, angle }
 }
 
 fn workshop() -> Plan {
@@ -80,6 +86,27 @@ fn plant_room() -> Plan {
   Plan {
     name: "Plant room",
     rack: Rack.of([:two, :two, :one_and_a_half]),
+    route: Route { nodes },
+    obstacles,
+  }
+}
+
+fn warehouse() -> Plan {
+  nodes: List<Node> = [
+    Node.box(30.0, 186.0),
+    Node.corner(30.0, 48.0),
+    Node.box(168.0, 48.0),
+    Node.corner(168.0, 156.0),
+    Node.box(336.0, 156.0),
+  ]
+  obstacles: List<Obstacle> = [
+    under(obstacle(:beam, 90, 0, 10, 216), 7, :thirty),
+    under(obstacle(:beam, 234, 0, 10, 216), 10, :forty_five),
+    under(obstacle(:duct, 258, 0, 20, 184), 6, :forty_five),
+  ]
+  Plan {
+    name: "Warehouse",
+    rack: Rack.of([:one, :three_quarters, :three_quarters]),
     route: Route { nodes },
     obstacles,
   }

@@ -42,7 +42,10 @@ text {
   stroke-dasharray: calc(6 * var(--pixel)) calc(4 * var(--pixel));
 }
 
-.angle {
+.dip path { fill: light-dark(#1a243020, #030a1450); stroke: var(--plan-ink); stroke-width: var(--pixel) }
+.dip .slopes { stroke-dasharray: calc(3 * var(--pixel)) }
+
+.angle, .dip text {
   font-size: calc(12.5 * var(--pixel));
   font-weight: 700;
   stroke: var(--plan-ceiling);

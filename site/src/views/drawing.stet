@@ -1,11 +1,12 @@
 // The plan as a drawing, in inches. It has no handlers, so the same one goes on screen and on
 // paper. `pixel` is how many inches one pixel covers, and keeps the lettering the same size at any
 // zoom.
-import ../rules/geometry { Point }
+import ../rules/geometry { Line, Point }
 import ../rules/layout { CutPipe, RunLayout }
-import ../rules/length { angle_text, foot }
+import ../rules/length { angle_text, foot, inches_text }
 import ../rules/plan { Ceiling, Obstacle, Plan }
 import ../rules/rack { fine_to_inches }
+import ../rules/saddle { Saddle }
 import ../rules/track { Track }
 import ./paths
 
@@ -89,6 +90,11 @@ view RunShape(plan: Plan, laid: RunLayout, pixel: F64) {
         pixel={pixel}
       />
     }
+    for straight in laid.track.straights key straight.leg {
+      for i, saddle in straight.saddles key i {
+        <Dip plan={plan} line={straight.line} saddle={saddle} pixel={pixel}/>
+      }
+    }
   }
   for curve in laid.track.curves key curve.node {
     if curve.angle == 0 { continue }
@@ -102,6 +108,29 @@ view RunShape(plan: Plan, laid: RunLayout, pixel: F64) {
     }
     <text class="angle" x={at.x} y={at.y}>{angle_text(curve.angle)}</text>
   }
+}
+
+// The group is shaded from corner to corner of a saddle, and twice where it's all the way down.
+view Dip(plan: Plan, line: Line, saddle: Saddle, pixel: F64) {
+  live reach = fine_to_inches(plan.rack.width()) / 2.0 + 3.5 * pixel
+  live corners = saddle.corners()
+
+  // An obstacle's name is at its middle, so the drop is written on the other side of the group.
+  middle = plan.middle_of(:obstacle(saddle.passes[0].obstacle))
+  aside = (@reach + (11.0 + 22.0 * line.direction.y.abs()) * pixel).copysign(-line.across(middle))
+  at = line.at((saddle.from + saddle.to) / 2.0, aside)
+
+  <g class="dip">
+    <path
+      class="slopes"
+      d="{paths.through(line.band(@corners[0].x, @corners[3].x, @reach).corners)}Z"
+    />
+    <path
+      class="low"
+      d="{paths.through(line.band(@corners[1].x, @corners[2].x, @reach).corners)}Z"
+    />
+    <text x={at.x} y={at.y}>"{inches_text(saddle.drop)} lower"</text>
+  </g>
 }
 
 view PipeShape(track: Track, cut: CutPipe, number: Int, margin: Int, pixel: F64) {

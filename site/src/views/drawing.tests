@@ -1,7 +1,7 @@
-import test_tabs { BrowserTab, css }
-import ../driving { open_with }
+import test_tabs { BrowserTab, css, open_tab }
+import ../driving { choose, open_with }
 import ../rules/plan { Plan }
-import ../rules/plans { elbow, obstacle, plan_of, straight }
+import ../rules/plans { across, beam_at, elbow, obstacle, plan_of, straight }
 import ../rules/route { Node }
 
 with test_tabs
@@ -44,4 +44,30 @@ test "a box is turned to face its pipes" {
 test "the cross-section has pipe 1 on the left" {
   tab = open_with(elbow(sizes: [:three, :half]))
   expect [1, 2].map(n => read_off(tab, ".cross-section .pipe-{n}", "cx")) == ["-1.353", "2.75"]
+}
+
+test "the plan and the key plan show where the group is low, and by how much" {
+  tab = open_with(across(336, [beam_at(80), beam_at(240, hang: 11)]))
+  for screen in ["Plan", "Bend sheets"] {
+    tab.click(screen)
+    expect tab.texts(css(".dip")) == [`8" lower`, `12" lower`]
+  }
+}
+
+// The marks are over where the curves start, each 1.206" of pipe before its corner.
+test "a saddle is shaded between its corners, and its marks are drawn" {
+  tab = open_with(across(144, [beam_at(80)]))
+  (slopes, low) = (read_off(tab, ".slopes", "d"), read_off(tab, ".low", "d"))
+  expect slopes.starts_with("M63.938 ") and slopes.contains("L106.062 ")
+  expect low.starts_with("M77.794 ") and low.contains("L92.206 ")
+  marks = read_off(tab, ".pencil", "d").split('M').list().filter_map(it => it.cut(' ').0.to_float())
+  expect marks.size == 4
+  for i, x in [62.732, 76.75, 91.0, 105.018] { expect marks[i].is_near(x, 0.07) }
+}
+
+test "the warehouse goes under its beams" {
+  tab = open_tab("/")
+  expect tab.count(css(".dip")) == 0
+  choose(tab, "Warehouse, with wall-to-wall beams")
+  expect tab.is_visible("Ready to bend") and tab.texts(css(".dip")) == [`8" lower`, `11" lower`]
 }
