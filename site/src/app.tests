@@ -62,6 +62,14 @@ test "every screen fits a phone" {
   expect not tab.overflows_horizontally(css(".order, .boxes"))
 }
 
+test "so do the sheets for saddles" {
+  tab = open_tab("/")
+  choose(tab, "Warehouse, with wall-to-wall beams")
+  tab.resize(360, 740)
+  tab.click("Bend sheets")
+  expect tab.count(css(".profile")) == 2 and not tab.overflows_horizontally(css("html"))
+}
+
 test "a printed sheet has its marks, and none of the page's controls" {
   tab = open_with(elbow())
   tab.click("Bend sheets")

@@ -1,8 +1,10 @@
 // The text of the SVG paths that the plan is drawn with.
+import ../rules/bending { Place }
 import ../rules/geometry { Line, Point }
 import ../rules/layout { CutPipe }
 import ../rules/pieces { Piece }
 import ../rules/rack { fine_to_inches }
+import ../rules/saddle { Saddle }
 import ../rules/track { Track }
 
 fn pair(point: Point) -> Text { "{point.x.round_to(3)} {point.y.round_to(3)}" }
@@ -21,6 +23,21 @@ pub fn beside(track: Track, across: F64) -> Text {
   }
 
   path
+}
+
+// A saddle and the straight on each side of it, from `from` to `to`, on the widest bender's curves.
+pub fn from_the_side(saddle: Saddle, from: F64, to: F64) -> Text {
+  var points: List<Point> = [Point { x: from, y: 0.0 }]
+  points.extend(saddle.corners())
+  points.push(Point { x: to, y: 0.0 })
+  setback = points[1].x - saddle.start()
+  var path = "M{pair(points[0])}"
+  for i in 1..=4 {
+    (before, after) = (Line.through(points[i], points[i - 1]), Line.through(points[i], points[i + 1]))
+    path += "L{pair(before.at(setback))}Q{pair(points[i])} {pair(after.at(setback))}"
+  }
+
+  path + "L{pair(points[5])}"
 }
 
 // A short stroke along the pipe at each coupling, reaching `reach` sixteenths each way.
@@ -51,15 +68,31 @@ pub fn marks(track: Track, cut: CutPipe) -> Text {
   path
 }
 
-// Points along a piece once it's bent, with its start at the origin and pointing to the right.
-pub fn bent_shape(track: Track, cut: CutPipe, piece: Piece) -> List<Point> {
+fn places_along(track: Track, cut: CutPipe, piece: Piece) -> List<Place> {
   in_bends = piece.bends.flat_map(bend => {
     List.filled_by(9, i => bend.span.from + (bend.span.to - bend.span.from) * i / 8)
   })
 
-  points = ([piece.from] + in_bends + [piece.to]).map(at => cut.pipe.point_at(track, at))
+  ([piece.from] + in_bends + [piece.to]).map(at => cut.pipe.place_at(track, at))
+}
+
+// Points along a piece once it's bent, from above. Its start is at the origin, pointing to the right.
+pub fn bent_shape(track: Track, cut: CutPipe, piece: Piece) -> List<Point> {
+  points = places_along(track, cut, piece).map(place => place.at)
   start = Line.through(points[0], points[1])
   points.map(point => Point { x: start.along(point), y: start.across(point) })
+}
+
+// The same from the side, as if its sideways bends were straightened out.
+pub fn bent_profile(track: Track, cut: CutPipe, piece: Piece) -> List<Point> {
+  places = places_along(track, cut, piece)
+  var points = List<Point>(), x = 0.0
+  for i, place in places {
+    if i > 0 { x += place.at.distance_to(places[i - 1].at) }
+    points.push(Point { x, y: place.below - places[0].below })
+  }
+
+  points
 }
 
 // A viewBox that holds all of the points, with a little room round them.

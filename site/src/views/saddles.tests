@@ -51,8 +51,8 @@ test "each pipe has its own marks for the same corners" {
 
 test "a coupling can go on the slope, between two bends" {
   expect sheets_of(across(336, [beam_at(150)])).texts(css(".piece")) == [
-    `A1-1 Cut 118 11/16" 30° down 104 3/4" 30°`,
-    `A1-2 Full 120" 30° up 2" 30° 30° up 16 3/8" 30° Roll over, then 30° down 32 5/16" 30°`,
+    `A1-1 Cut 118 11/16" 30° down 104 3/4" 30° from the side`,
+    `A1-2 Full 120" 30° up 2" 30° 30° up 16 3/8" 30° Roll over, then 30° down 32 5/16" 30° from the side`,
     `A1-3 Cut 69 3/8" Straight, with no bends.`,
   ]
 }
@@ -104,4 +104,38 @@ test "so does one that's too shallow for its angle" {
   gentler = sheets_of(across(144, [beam_at(80, hang: 2)], sizes: [:two]))
   expect alerts(gentler).is_empty()
   expect figures(gentler) == `113 1/8" 40 11/16" 46 5/8" 63 9/16" 69 7/16"`
+}
+
+fn number(tab: BrowserTab, selector: Str, name: Str) -> F64 {
+  tab.attribute(css(selector), name)?.to_float() else panic("{selector} has no {name}")
+}
+
+test "each saddle is shown from the side, with its obstacles and its drop" {
+  tab = sheets_of(across(336, [
+    beam_at(80, angle: :forty_five),
+    beam_at(120, hang: 11),
+    beam_at(240),
+  ]))
+  expect tab.texts(css(".profile figcaption")) == [
+    `12" drop at 30° under Beam 1 and Beam 2, on Leg 1`,
+    `8" drop at 30° under Beam 3, on Leg 1`,
+  ]
+  expect tab.texts(css(".profile text")) == [`12"`, `8"`] and tab.count(css(".hanging")) == 3
+  expect sheets_of(across(144, [beam_at(44)])).count(css(".profile")) == 0
+}
+
+// The straight starts at Box A's wall, 28" from the left one.
+test "that picture has the pipe level and an inch below the beam, from an inch before it" {
+  tab = sheets_of(across(144, [beam_at(80)]))
+  (x, width) = (number(tab, ".hanging", "x"), number(tab, ".hanging", "width"))
+  bottom = number(tab, ".hanging", "y") + number(tab, ".hanging", "height")
+  expect x.is_near(52.0, 1e-6) and width.is_near(10.0, 1e-6) and bottom.is_near(7.0, 1e-6)
+  expect (tab.attribute(css(".side-pipe"), "d") else "").contains("Q49.794 8 51 8L63 8Q64.206 8")
+}
+
+test "a piece is pictured from each way that shows a bend" {
+  tab = sheets_of(round_a_corner(24.0))
+  expect tab.texts(css(".shapes small")) == ["from above", "from the side"]
+  side = tab.attribute(css(".shape:last-of-type path:first-child"), "d") else ""
+  expect side.starts_with("M0 0L27.5 0L") and side.contains(" 8L")
 }

@@ -19,6 +19,9 @@ h3 { font-size: 1.35rem }
 h4 { display: flex; flex-wrap: wrap; align-items: center; gap: 2px 8px; padding: 8px 0; font-size: 1.05rem; break-after: avoid }
 h4 small { color: var(--muted-foreground); font-weight: 400 }
 
+.saddles { display: grid; grid-template-columns: repeat(auto-fill, minmax(min(300px, 100%), 1fr)); align-items: end; gap: 12px 24px }
+.saddles h4 { grid-column: 1 / -1 }
+
 .piece {
   display: grid;
   grid-template-columns: 116px minmax(0, 1fr) 120px;
@@ -40,7 +43,8 @@ h5 { font-size: 1.15rem; line-height: 1.2 }
 .marks li { margin: 0; padding: 2px 7px; border: 1px solid var(--border); border-radius: 5px; white-space: nowrap }
 .marks small { color: var(--muted-foreground) }
 
-.shape { width: 100%; height: 68px; align-self: center; overflow: visible }
+.shapes { display: grid; align-self: center; color: var(--muted-foreground); text-align: center }
+.shape { width: 100%; height: 68px; overflow: visible }
 .shape path { fill: none; stroke: var(--pipe); stroke-width: 4px; stroke-linejoin: round; vector-effect: non-scaling-stroke }
 .shape .start { stroke: var(--foreground); stroke-width: 8px; stroke-linecap: round }
 

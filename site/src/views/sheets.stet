@@ -4,12 +4,13 @@ import ../rules/camera { Camera }
 import ../rules/geometry { Point }
 import ../rules/layout { CutPipe, RunLayout }
 import ../rules/length { angle_text, feet_text, inches_text }
-import ../rules/pieces { Roll, Step }
+import ../rules/pieces { Piece, Roll, Step }
 import ../rules/takeoff { piece_name }
 import ../state/job
 import ./drawing { Drawing }
 import ./paper { Paper }
 import ./paths
+import ./profile { Profile }
 import ./stick { Stick }
 import ./wording
 
@@ -65,11 +66,24 @@ view RunSheet(laid: RunLayout) {
       <p class="alert danger">{wording.describe(flag, job.plan)}</p>
     }
     if laid.has_marks() {
+      if laid.track.saddle_bend() > 0 { <Saddles laid={laid}/> }
       for i, cut in laid.pipes key i { <PipeSheet laid={laid} cut={cut} index={i}/> }
     } else {
       <p class="empty">"This run has no marks until that's mended on the plan."</p>
     }
   </section>
+}
+
+view Saddles(laid: RunLayout) {
+  <div class="saddles">
+    <h4>
+      "From the side"
+      <small>"Box {job.plan.route.box_name(laid.run.from)} is toward the left"</small>
+    </h4>
+    for straight in laid.track.straights key straight.leg {
+      for i, saddle in straight.saddles key i { <Profile saddle={saddle} leg={straight.leg}/> }
+    }
+  </div>
 }
 
 view PipeSheet(laid: RunLayout, cut: CutPipe, index: Int) {
@@ -97,7 +111,7 @@ view PipeSheet(laid: RunLayout, cut: CutPipe, index: Int) {
           if piece.bends.is_empty() { <p class="muted">"Straight, with no bends."</p> }
           for i, step in piece.steps() key i { <BendStep step={step}/> }
         </div>
-        if not piece.bends.is_empty() { <Shape points={paths.bent_shape(laid.track, cut, piece)}/> }
+        <Shapes laid={laid} cut={cut} piece={piece}/>
       </article>
     }
   </div>
@@ -128,6 +142,22 @@ view BendStep(step: Step) {
         <li><b>{inches_text(mark.at)}</b>" "<small>{angle_text(mark.angle)}</small></li>
       }
     </ol>
+  </div>
+}
+
+// Up and down bends don't show from above, so a piece that has any is shown from the side.
+view Shapes(laid: RunLayout, cut: CutPipe, piece: Piece) {
+  live dips = piece.bends.any(bend => bend.direction is :down | :up)
+
+  <div class="shapes">
+    if piece.bends.any(bend => bend.direction is :left | :right) {
+      <Shape points={paths.bent_shape(laid.track, cut, piece)}/>
+      if @dips { <small>"from above"</small> }
+    }
+    if @dips {
+      <Shape points={paths.bent_profile(laid.track, cut, piece)}/>
+      <small>"from the side"</small>
+    }
   </div>
 }
 
