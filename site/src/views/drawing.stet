@@ -117,7 +117,7 @@ view Dip(plan: Plan, line: Line, saddle: Saddle, pixel: F64) {
 
   // An obstacle's name is at its middle, so the drop is written on the other side of the group.
   middle = plan.middle_of(:obstacle(saddle.passes[0].obstacle))
-  aside = (@reach + (11.0 + 22.0 * line.direction.y.abs()) * pixel).copysign(-line.across(middle))
+  aside = (@reach + (11.0 + 14.0 * line.direction.y.abs()) * pixel).copysign(-line.across(middle))
   at = line.at((saddle.from + saddle.to) / 2.0, aside)
 
   <g class="dip">
@@ -129,7 +129,7 @@ view Dip(plan: Plan, line: Line, saddle: Saddle, pixel: F64) {
       class="low"
       d="{paths.through(line.band(@corners[1].x, @corners[2].x, @reach).corners)}Z"
     />
-    <text x={at.x} y={at.y}>"{inches_text(saddle.drop)} lower"</text>
+    <text x={at.x} y={at.y}>"↓{inches_text(saddle.drop)}"</text>
   </g>
 }
 

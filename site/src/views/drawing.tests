@@ -50,7 +50,7 @@ test "the plan and the key plan show where the group is low, and by how much" {
   tab = open_with(across(336, [beam_at(80), beam_at(240, hang: 11)]))
   for screen in ["Plan", "Bend sheets"] {
     tab.click(screen)
-    expect tab.texts(css(".dip")) == [`8" lower`, `12" lower`]
+    expect tab.texts(css(".dip")) == [`↓8"`, `↓12"`]
   }
 }
 
@@ -69,5 +69,5 @@ test "the warehouse goes under its beams" {
   tab = open_tab("/")
   expect tab.count(css(".dip")) == 0
   choose(tab, "Warehouse, with wall-to-wall beams")
-  expect tab.is_visible("Ready to bend") and tab.texts(css(".dip")) == [`8" lower`, `11" lower`]
+  expect tab.is_visible("Ready to bend") and tab.texts(css(".dip")) == [`↓8"`, `↓11"`]
 }

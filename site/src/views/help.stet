@@ -19,6 +19,7 @@ pub view Help(on.close) {
         <li>
           <b>"Select a beam or a duct"</b>
           " to go under it, and enter how far it hangs below the top of the largest pipe."
+          " The plan is shaded where the pipes are low, and ↓ gives their drop."
         </li>
         <li>
           <b>"Scroll or pinch"</b>

@@ -48,7 +48,7 @@ view HowTo() {
     </li>
     <li>
       <b>"The plan is seen from above. "</b>
-      "So are left and right. Down is toward the floor."
+      "So are left and right. Down is toward the floor. Where the group is shaded, ↓ gives its drop."
     </li>
   </ol>
 }
