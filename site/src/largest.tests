@@ -2,7 +2,7 @@
 import test_tabs { css }
 import ./driving { open_with }
 import ./rules/plan { Ceiling, Plan, longest_wall }
-import ./rules/plans { obstacle, plan_of }
+import ./rules/plans { obstacle, plan_of, under }
 import ./rules/route { Node, most_nodes }
 
 with test_tabs
@@ -31,4 +31,25 @@ test "it lays out, takes no more nodes, and prints" {
   expect tab.texts(css(".order td"))[3] == "600"
   tab.click("Bend sheets")
   expect tab.count(css(".pipe-sheet")) == 300
+}
+
+// Each of its 60 long legs goes under four beams.
+fn under_beams() -> Plan {
+  var plan = largest()
+  plan.crew.bend_limit = 1080
+  for i in 0..4 {
+    plan.obstacles.push(
+      under(obstacle(:beam, 160 + 110 * i, 0, 10, 2400), angle: :twenty_two_and_a_half)
+    )
+  }
+
+  plan
+}
+
+test "so does one with 240 saddles" {
+  set_time_limit(2m)
+  tab = open_with(under_beams())
+  expect tab.is_visible("Ready to bend") and tab.count(css(".dip")) == 240
+  tab.click("Bend sheets")
+  expect tab.count(css(".profile")) == 240 and tab.count(css(".pipe-sheet")) == 300
 }
