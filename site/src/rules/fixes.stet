@@ -1,4 +1,4 @@
-// One-click answers to flags. Each proposes many changes, lays them all out, and takes the best of
+// One-click answers to flags. Each proposes many changes, lays them out, and takes the best of
 // those that add no flaw to the drawing. It returns none if there's no such change. A way round may
 // still put a run over the limit, which a box can then mend.
 import ./dragging { Edit }
@@ -10,19 +10,13 @@ import ./plan { Part, Plan }
 import ./rack { fine_to_inches }
 import ./route { Route }
 import ./steering { advance, corner_at, sidestep_angles, slide_leg, splice, widest_setback }
-import ./track { Straight }
+import ./track { Straight, Track }
 
 // The inches that a fix leaves beyond the least clearance.
 const elbow_room = 2.0
 
 // How good a plan is. `excess` is the bend that's over the limit, in all of its runs together.
-data Score {
-  problems: List<Problem>,
-  shapeless_runs: Int,
-  excess: Int,
-  bend_count: Int,
-  worst_run: Int,
-}
+data Score { problems: List<Problem>, shapeless_runs: Int, excess: Int, bend_count: Int }
 
 fn score(plan: Plan) -> Score {
   runs = lay_out(plan)
@@ -31,7 +25,6 @@ fn score(plan: Plan) -> Score {
     shapeless_runs: runs.count(laid => laid.pipes.is_empty()),
     excess: runs.sum(laid => max(0, laid.total_bend - plan.crew.bend_limit * 10)),
     bend_count: runs.sum(laid => laid.track.turns.size),
-    worst_run: runs.map(laid => laid.total_bend).max() else 0,
   }
 }
 
@@ -119,8 +112,21 @@ pub fn relieve(plan: Plan, laid: RunLayout) -> Edit? {
     }
   }
 
-  good = sift(plan, proposals, (before, after) => after.excess < before.excess)
-  (try good.min_by(((_, after)) => (after.excess, after.worst_run))).0
+  // Saddles make many places to try, and cutting the pipes for each would take minutes on a long
+  // route. So they're ranked by their bends first.
+  before = score(plan)
+  ranked = proposals.map(change => (change, burden(change.plan))).sorted_by(((_, rank)) => rank)
+  for (change, (excess, _)) in take ranked {
+    if excess < before.excess and score(change.plan).is_no_worse_than(before) { return change }
+  }
+
+  none
+}
+
+// The bend that's over the limit in all of the runs together, and the most that's in any one.
+fn burden(plan: Plan) -> (Int, Int) {
+  totals = plan.route.runs().map(run => plan.route.bend_in(run) + Track.of(plan, run).saddle_bend())
+  (totals.sum(total => max(0, total - plan.crew.bend_limit * 10)), totals.max() else 0)
 }
 
 // The middle of each part of a straight that its saddles leave at full height, if a box would fit
