@@ -4,7 +4,9 @@ import ../rules/dragging
 import ../rules/geometry { Point }
 import ../rules/length { angle_text, feet_text, from_inches, inches_text, to_inches }
 import ../rules/placing
-import ../rules/plan { Obstacle, Part, SaddleAngle, Way, least_hang, longest_wall, most_hang, thinnest_obstacle }
+import ../rules/plan {
+  Obstacle, Part, SaddleAngle, Way, least_hang, longest_wall, most_hang, thinnest_obstacle,
+}
 import ../rules/rack { fine_to_inches, turning_radius }
 import ../rules/track { side_of }
 import ../state/editor

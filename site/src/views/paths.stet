@@ -33,7 +33,8 @@ pub fn from_the_side(saddle: Saddle, from: F64, to: F64) -> Text {
   setback = points[1].x - saddle.start()
   var path = "M{pair(points[0])}"
   for i in 1..=4 {
-    (before, after) = (Line.through(points[i], points[i - 1]), Line.through(points[i], points[i + 1]))
+    (before, after) =
+      (Line.through(points[i], points[i - 1]), Line.through(points[i], points[i + 1]))
     path += "L{pair(before.at(setback))}Q{pair(points[i])} {pair(after.at(setback))}"
   }
 
@@ -76,7 +77,8 @@ fn places_along(track: Track, cut: CutPipe, piece: Piece) -> List<Place> {
   ([piece.from] + in_bends + [piece.to]).map(at => cut.pipe.place_at(track, at))
 }
 
-// Points along a piece once it's bent, from above. Its start is at the origin, pointing to the right.
+// Points along a piece once it's bent, from above. Its start is at the origin, pointing to the
+// right.
 pub fn bent_shape(track: Track, cut: CutPipe, piece: Piece) -> List<Point> {
   points = places_along(track, cut, piece).map(place => place.at)
   start = Line.through(points[0], points[1])

@@ -17,7 +17,8 @@ pub view Profile(saddle: Saddle, leg: Int) {
   live thickness = fine_to_inches(job.plan.rack.pipes.map(pipe => pipe.size.diameter).max() else 0)
   live low = to_inches(saddle.drop)
   live extent = Point { x: saddle.end() - saddle.start(), y: @low + @thickness }
-  live pixel = max(@extent.x / (picture.x - 2.0 * border.x), @extent.y / (picture.y - 2.0 * border.y))
+  live pixel =
+    max(@extent.x / (picture.x - 2.0 * border.x), @extent.y / (picture.y - 2.0 * border.y))
   live left = saddle.start() - border.x * @pixel
   live right = saddle.end() + border.x * @pixel
 
@@ -36,9 +37,7 @@ pub view Profile(saddle: Saddle, leg: Int) {
         stroke-width={max(@thickness, 2.0 * @pixel)}
       />
       <path class="guide" d="M{saddle.from} {@low}H{@left + 2.0 * @pixel}V0"/>
-      <text x={@left + 6.0 * @pixel} y={@low + 14.0 * @pixel}>
-        {inches_text(saddle.drop)}
-      </text>
+      <text x={@left + 6.0 * @pixel} y={@low + 14.0 * @pixel}>{inches_text(saddle.drop)}</text>
     </svg>
     <figcaption>
       <b>"{inches_text(saddle.drop)} drop at {angle_text(saddle.angle.tenths)}"</b>

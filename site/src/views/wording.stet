@@ -39,13 +39,10 @@ pub fn describe(flag: Flag, plan: Plan) -> Text {
       other_way = steeper.map(angle => ", or go under at {angle_text(angle.tenths)}") else ""
       "The saddle under {names_of(under, plan)} needs {inches_text(short_by)} more room beside {part}. Move them apart{other_way}."
     }
-    :shallow_saddle(under, :flatten(angle)) =>
-      "The saddle under {names_of(under, plan)} is too shallow for the bender's curves. Go under at {angle_text(angle.tenths)} or less."
-    :shallow_saddle(under, :deepen(hang)) =>
-      "The saddle under {names_of(under, plan)} is too shallow for the bender's curves. Enter a hang of {inches_text(hang)} or more."
+    :shallow_saddle(under, :flatten(angle)) => "The saddle under {names_of(under, plan)} is too shallow for the bender's curves. Go under at {angle_text(angle.tenths)} or less."
+    :shallow_saddle(under, :deepen(hang)) => "The saddle under {names_of(under, plan)} is too shallow for the bender's curves. Enter a hang of {inches_text(hang)} or more."
     :crosses_itself => "{part} runs into another part of the route."
-    :hits(obstacle) if plan.obstacles[obstacle].hang_to_clear() is some(_) =>
-      "{part} runs into {plan.obstacle_name(obstacle)}. Only a straight can go under it, so move them apart."
+    :hits(obstacle) if plan.obstacles[obstacle].hang_to_clear() is not none => "{part} runs into {plan.obstacle_name(obstacle)}. Only a straight can go under it, so move them apart."
     :hits(obstacle) => "{part} runs into {plan.obstacle_name(obstacle)}."
     :leaves_the_room => "{part} goes through a wall."
     :uncuttable(pipe) =>
