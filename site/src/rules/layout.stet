@@ -8,7 +8,7 @@ import ./pieces { Piece, covers, cut_up, holds_its_marks, spares_the_bends, tota
 import ./plan { Crew, Part, Plan }
 import ./rack { Lane }
 import ./route { Run }
-import ./track { Track }
+import ./track { Track, total_turn }
 
 // It has no pieces if it can't be cut.
 pub data CutPipe { pipe: Pipe, pieces: List<Piece> }
@@ -70,9 +70,12 @@ spec fn is_accounted_for(laid: RunLayout) -> Bool {
 // With any other flag, the run could still be made as it's drawn.
 spec fn has_marks_unless_stopped(laid: RunLayout) -> Bool {
   laid.has_marks() != any flag in laid.flags {
-    flag.problem is :cramped(_) | :askew(_) | :crosses_itself | :uncuttable(_)
-      or flag.problem is :crowded_saddle(..) | :shallow_saddle(..)
+    is_misfit(flag) or flag.problem is :crosses_itself | :uncuttable(_)
   }
+}
+
+spec fn is_misfit(flag: Flag) -> Bool {
+  flag.problem is :cramped(_) | :askew(_) | :crowded_saddle(..) | :shallow_saddle(..)
 }
 
 // A coupling needs the crew's margin from the next coupling or box, as it does from a bend.
@@ -147,10 +150,18 @@ fn lay_run(plan: Plan, run: Run, lanes: [Lane]) -> RunLayout {
 
   track = Track.of(plan, run)
   flaws = misfits(plan, run, track) + saddle_misfits(track, plan.crew.margin)
+  prove every flag in flaws { is_misfit(flag) }
   var pipes = List<CutPipe>()
-  if flaws.is_empty() {
-    for lane in lanes { pipes.push(make_pipe(track, lane, plan.crew)) }
-  }
+  if flaws.is_empty() { pipes = lanes.map(lane => make_pipe(track, lane, plan.crew)) }
+
+  stuck = uncut(track, pipes, plan.crew)
+  spec is_misfitted = not flaws.is_empty()
+  spec is_stuck = not stuck.is_empty()
+  flags = flaws + stuck + short_pieces(track, pipes, plan.crew)
+  prove every flag in flags { flag.problem is not :crosses_itself }
+  prove if is_misfitted { is_misfit(flags[0]) }
+  prove if is_stuck { flags[0].problem is :uncuttable(_) }
+  prove is_misfitted or is_stuck or every flag in flags { flag.problem is :short_piece(_) }
 
   total_bend = plan.route.bend_in(run) + track.saddle_bend()
   RunLayout {
@@ -160,14 +171,14 @@ fn lay_run(plan: Plan, run: Run, lanes: [Lane]) -> RunLayout {
     is_over_limit: total_bend > plan.crew.bend_limit * 10,
     track,
     pipes,
-    flags: flaws + uncut(track, pipes, plan.crew) + short_pieces(track, pipes, plan.crew),
+    flags,
   }
 }
 
 fn make_pipe(track: Track, lane: Lane, crew: Crew) -> CutPipe {
   claim result.pipe.lane == lane and is_well_cut(result, crew)
   claim result.pipe.follows(track)
-  claim is_well_marked(result, crew, track.turns.sum(turn => turn.angle()))
+  claim is_well_marked(result, crew, total_turn(track.turns))
 
   pipe = Pipe.along(track, lane, margin: crew.margin)
   CutPipe { pieces: cut_up(pipe, crew), pipe }
@@ -176,6 +187,9 @@ fn make_pipe(track: Track, lane: Lane, crew: Crew) -> CutPipe {
 // Flags the first pipe that can't be cut. One flag is enough, since the same change will mend the
 // others.
 fn uncut(track: Track, pipes: [CutPipe], crew: Crew) -> List<Flag> {
+  claim result.is_empty() == every cut in pipes { not cut.pieces.is_empty() }
+  claim every flag in result { flag.problem is :uncuttable(_) }
+
   index = pipes.find_where(it => it.pieces.is_empty()) else return []
   spans = pipes[index].pipe.bends.map(bend => bend.span)
   in_the_way =

@@ -27,17 +27,38 @@ pub type Saddle {
   claim every pass in @passes { @angle.tenths <= pass.angle.tenths }
   claim any pass in @passes { @angle == pass.angle }
 
+spec fn Pass.is_as_entered(self, plan: Plan) -> Bool {
+  plan.obstacles.get(@obstacle) is some(entered)
+    and entered.way == :under
+    and entered.hang == some(@hang)
+    and entered.angle == @angle
+}
+
+spec fn passes_of(saddles: [Saddle]) -> [Pass] { saddles.flat_map(saddle => saddle.passes) }
+
+spec fn are_apart(saddles: [Saddle]) -> Bool {
+  every i in 1..saddles.size { not saddles[i - 1].overlaps(saddles[i]) }
+}
+
 // The saddles of the straight that runs for `length` along `line`, in order. They may not fit on
 // it.
 pub fn saddles_along(plan: Plan, line: Line, length: F64) -> List<Saddle> {
+  // Joining loses no obstacle, and leaves no saddle overlapping the next.
+  claim identical(passes_of(result), passes_along(plan, line, length))
+  claim are_apart(result)
+
   passes = passes_along(plan, line, length)
   shoe = plan.rack.widest_shoe()
   var saddles = List<Saddle>()
-  for pass in passes {
+  for i, pass in passes {
+    invariant identical(passes_of(saddles), passes[..i]) and are_apart(saddles)
+
     var next = Saddle.under(pass, shoe)
 
     // Joining can lengthen the way down, and so reach the saddle before.
     while saddles.last() is some(last) and last.overlaps(next) {
+      invariant identical(passes_of(saddles) + next.passes, passes[..i + 1]) and are_apart(saddles)
+
       next = last.joined(next)
       saddles.pop()
     }
@@ -49,6 +70,9 @@ pub fn saddles_along(plan: Plan, line: Line, length: F64) -> List<Saddle> {
 }
 
 fn passes_along(plan: Plan, line: Line, length: F64) -> List<Pass> {
+  // A depth is never guessed.
+  claim every pass in result { pass.is_as_entered(plan) }
+
   reach = fine_to_inches(plan.rack.width()) / 2.0
   var passes = List<Pass>()
   for index, obstacle in plan.obstacles {

@@ -57,16 +57,29 @@ pub spec fn Track.suits(self, lanes: [Lane]) -> Bool {
   }
 }
 
-// The sideways turns are just the route's curves, in their order.
+// The sideways turns are just the route's curves, and the rest are four for each saddle, in order.
 pub spec fn Track.has_every_turn(self) -> Bool {
-  @turns.filter_map(turn => turn.curve()) == @curves
+  identical(sideways_among(@turns), @curves)
+    and identical(upright_among(@turns), saddle_turns(@straights))
 }
+
+spec fn sideways_among(turns: [Turn]) -> [Curve] { turns.filter_map(turn => turn.curve()) }
+spec fn upright_among(turns: [Turn]) -> [Turn] { turns.filter(turn => turn is not :sideways(_)) }
+
+spec fn saddle_turns(straights: [Straight]) -> [Turn] {
+  straights.flat_map(straight => four_each(straight.saddles))
+}
+
+spec fn four_each(saddles: [Saddle]) -> [Turn] {
+  saddles.flat_map(it => [Turn.down(it.angle), :up(it.angle), :up(it.angle), :down(it.angle)])
+}
+
+pub spec fn total_turn(turns: [Turn]) -> Int { turns.sum(turn => turn.angle()) }
 
 pub fn Track.of(plan: Plan, run: Run) -> Track {
   require 0 <= run.from < run.to < plan.route.nodes.size
   claim result.curves.sum(curve => curve.angle.abs()) == plan.route.total_bend(run.from, run.to)
-  claim result.turns.sum(turn => turn.angle())
-    == plan.route.total_bend(run.from, run.to) + result.saddle_bend()
+  claim total_turn(result.turns) == plan.route.total_bend(run.from, run.to) + result.saddle_bend()
   claim result.suits(plan.rack.lanes()) and result.has_every_turn()
 
   (route, lanes) = (plan.route, plan.rack.lanes())
@@ -75,6 +88,9 @@ pub fn Track.of(plan: Plan, run: Run) -> Track {
   for leg in run.from..run.to {
     invariant leg < run.to
     invariant curves.sum(curve => curve.angle.abs()) == route.total_bend(run.from, leg + 1)
+    invariant total_turn(turns) == route.total_bend(run.from, leg + 1) + straights.sum(bend_of)
+    invariant identical(sideways_among(turns), curves)
+    invariant identical(upright_among(turns), saddle_turns(straights))
 
     (line, node) = (route.leg(leg), leg + 1)
     degrees = route.exact_turn(node)
@@ -82,7 +98,7 @@ pub fn Track.of(plan: Plan, run: Run) -> Track {
     end = route.leg_length(leg) - cut_back
     (onward, length) = (Line { ..line, origin: line.at(start) }, end - start)
     saddles = saddles_along(plan, onward, length)
-    turns.append(saddles.flat_map(turns_of))
+    turns.append(turns_of(saddles))
     straights.push(Straight { leg, line: onward, length, saddles })
 
     if node == run.to { break }
@@ -98,8 +114,17 @@ pub fn Track.of(plan: Plan, run: Run) -> Track {
   Track { straights, curves, stretches: straights.flat_map(stretches_of), turns }
 }
 
-fn turns_of(saddle: Saddle) -> List<Turn> {
-  [:down(saddle.angle), :up(saddle.angle), :up(saddle.angle), :down(saddle.angle)]
+fn turns_of(saddles: [Saddle]) -> List<Turn> {
+  claim identical(upright_among(result), four_each(saddles)) and sideways_among(result).is_empty()
+  claim total_turn(result) == saddles.sum(saddle => 4 * saddle.angle.tenths)
+
+  var turns = List<Turn>()
+  for saddle in saddles {
+    (down, up) = (Turn.down(saddle.angle), Turn.up(saddle.angle))
+    turns.extend([down, up, up, down])
+  }
+
+  turns
 }
 
 fn stretches_of(straight: Straight) -> List<Stretch> {
@@ -117,10 +142,9 @@ fn stretches_of(straight: Straight) -> List<Stretch> {
   })
 }
 
-// Each saddle has four bends.
-pub fn Track.saddle_bend(self) -> Tenths {
-  @straights.sum(straight => straight.saddles.sum(saddle => 4 * saddle.angle.tenths))
-}
+pub fn Track.saddle_bend(self) -> Tenths { @straights.sum(bend_of) }
+
+fn bend_of(straight: Straight) -> Tenths { straight.saddles.sum(saddle => 4 * saddle.angle.tenths) }
 
 // A millionth of an inch is allowed for floating-point error.
 pub spec fn Straight.is_at_least(self, inches: F64) -> Bool { inches - @length < 1e-6 }
