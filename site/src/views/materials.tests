@@ -1,6 +1,6 @@
 import test_tabs { css }
 import ../driving { open_with }
-import ../rules/plans { crossed, elbow, plan_of }
+import ../rules/plans { across, beam_at, crossed, elbow, plan_of }
 import ../rules/route { Node }
 
 with test_tabs
@@ -52,4 +52,15 @@ test "the order is in the crew's own stock" {
   tab.click("Materials")
   expect tab.texts(css(".order td")) == [`1/2"`, "3", "2", "2"]
   expect tab.texts(css("ol li")) == [`A1-1 60"`, `A1-2 60"`, `A1-3 50 5/16"`]
+}
+
+// Straight across, the pipe would be 118" and take one length. The saddle adds 4 1/16".
+test "a saddle lengthens the pipe, and one that doesn't fit leaves its run out" {
+  tab = open_with(across(150, [beam_at(80)]))
+  tab.click("Materials")
+  expect tab.texts(css(".order td")) == [`3/4"`, "2", "1", "2"]
+  expect tab.texts(css("ol li")) == [`A1-1 110 1/16"`, `A1-2 12"`]
+  crowded = open_with(across(150, [beam_at(44)]))
+  crowded.click("Materials")
+  expect crowded.texts(css(".order td")) == [`3/4"`, "0", "0", "0"]
 }
