@@ -18,12 +18,14 @@ given no width, so see that your couplings and locknuts fit in the gap.
 - **Plan.** Drag a straight part of the route to slide it, a white dot to move a bend, or a box to
   have the route follow. Beside a box, a slide makes its own sidestep. The tools add beams, ducts and
   boxes, and the sidebar has the pipes, the gap and the crew's rules. A flag for a clash or for too
-  much bend has a button that looks for a fix. A way round can add enough bend to need a box.
-- **Bend sheets** has a card for each piece, with its marks, angles and directions.
+  much bend has a button that looks for a fix. A way round can add enough bend to need a box. A clash's
+  flag can also take you to going under, unless it's a box that's in the way.
+- **Bend sheets** has a card for each piece, with its marks, angles and directions, and shows each
+  saddle from the side.
 - **Materials** has what to order, where the boxes hang, and which offcuts to use.
 
 The browser keeps one job, and the page asks before it replaces your work with another. A browser
-that crashes can lose the last minute's changes. The Job menu saves the job as a file, and has three
+that crashes can lose the last minute's changes. The Job menu saves the job as a file, and has four
 samples. Lengths can be typed as `3' 6 1/2"` or `42.5`, and a bare number is in inches.
 
 With the keyboard, Tab selects each part of the plan, the arrow keys move it, and Enter goes to its
@@ -48,8 +50,9 @@ clash stays. Both are remembered if you go back to going round.
   degrees still count, and the run is still checked for clashes.
 - **Its bends are like any other.** They count against the limit, keep couplings off and lengthen the
   pipes.
-- **The plan is seen from above.** Between a sideways bend and an up or down one, a piece is rolled a
-  quarter turn. Clockwise is as you look along it, away from the end that's measured from.
+- **The plan is seen from above.** It's shaded where the group is low, and ↓8" is a drop of 8".
+  Between a sideways bend and an up or down one, a piece is rolled a quarter turn. Clockwise is as you
+  look along it, away from the end that's measured from.
 
 ## The rules that it keeps
 
@@ -58,10 +61,12 @@ clash stays. Both are remembered if you go back to going round.
 | No piece is longer than the stock | Each pipe's pieces add up to its length, and none is over the stock. No stock length in the cut list is asked for more than it holds. | The pipe's length, which comes from the geometry. That the cut list has every piece once. |
 | No coupling falls inside a bend | Each shot's whole curve, worked out from its mark, its angle and the bender's radius, is on the piece that lists it, and at least the crew's margin from the couplings. Cutting gives up only if a whole stock length has no place that's clear of the bends. | That a bend keeps couplings off no more pipe than it needs. That no other way has fewer pieces. |
 | Each piece has room for its fittings | A run that has a piece shorter than the crew's margin is flagged. | That no cut into as few pieces has a longer shortest piece, up to a foot. |
-| A run with too much bend is flagged | Every stretch from one box to the next is a run. It's flagged exactly when its angles, left and right alike, add up to more than the limit. Each of those is within 0.05° of its corner's measured angle. On every pipe, the pieces' shots add up to that same total. | Measuring a corner's angle on the plan. |
-| Pipes keep their order, with even gaps | Every run that's laid out has the same pipes in the same lanes, in the crew's order and exactly one gap apart. At each curve they all turn the same way by the same angle. Its radius is the tightest that every pipe's bender can make, no pipe's is under the table's minimum for its size, and pipes' radii differ by exactly their spacing. | That the drawn and the bent pipes follow those lanes and radii, and turn the way that the route does. That the benders are the ones that the crew entered. |
-| Bends fit between the boxes | A run is laid out exactly when it leaves its box square, no straight between two curves is of negative length, and the straight at each box is at least the crew's margin. Measured from the last shot, the last box has that margin to within 1/16". | The straights' lengths, which come from the geometry. The margin before the first mark. |
-| A run that can't be made gets no marks | A run lacks marks exactly when it's flagged as too short, askew, crossing the route or impossible to cut. | Finding where the route crosses itself. That each screen leaves those marks out. |
+| A run with too much bend is flagged | Every stretch from one box to the next is a run. It's flagged exactly when its angles, left and right alike, and four for each saddle that was found, add up to more than the limit. A corner's is within 0.05° of its measured angle. On every pipe, the pieces' shots add up to that same total. | Measuring a corner's angle on the plan. Finding the saddles. |
+| Pipes keep their order, with even gaps | Every run that's laid out has the same pipes in the same lanes, in the crew's order and exactly one gap apart. At each of the route's curves they all turn the same way by the same angle. Its radius is the tightest that every pipe's bender can make, no pipe's is under the table's minimum for its size, and pipes' radii differ by exactly their spacing. | That the drawn and the bent pipes follow those lanes and radii, and turn the way that the route does. That the benders are the ones that the crew entered. |
+| Bends fit between the boxes | A run is laid out exactly when it leaves its box square, no straight between two curves is of negative length, the straight at each box is at least the crew's margin, and each saddle is deep enough for its curves, on its straight and that margin from a box. Measured from the last shot, the last box has that margin to within 1/16". | The straights' lengths, and the length and the drop that a saddle needs, which come from the geometry. The margin before the first mark. |
+| A saddle clears what it goes under | A saddle's drop is 1" more than the deepest of its obstacles, and its angle is the smallest of theirs, all as they were entered. Joining loses no obstacle, and leaves no saddle overlapping the next. Every pipe bends down, up, up and down by that angle, each in one shot on its own bender. | Finding where a straight is within 1" of an obstacle, and that only saddles that overlap are joined. That the marks make that drop in that place, and bring the pipe back to full height with its gaps. |
+| A piece is rolled the right way | Each roll on a piece turns it from the last bend's direction to the next one's, and there's none between two that go the same way. | That this is clockwise or counterclockwise as the sheets say to look at it. |
+| A run that can't be made gets no marks | A run lacks marks exactly when it's flagged as too short, askew, crossing the route or impossible to cut, or for a saddle that's too shallow or has no room. | Finding where the route crosses itself. That each screen leaves those marks out. |
 
 The claims are about calls that return. `lay_out`, in [layout.stet](site/src/rules/layout.stet),
 gathers the main ones for the value that every screen draws, and `Piece.steps` carries them to the
@@ -78,6 +83,11 @@ and radii. The strongest tests use those:
 - [bench.tests](site/src/rules/bench.tests) bends imaginary pipe, using only the marks and the bender's
   radius. Each pipe has to reach its place in the next box, within the limit on rounding that's given
   below, on its own side of its neighbor and at the right gap.
+- [rolling.tests](site/src/rules/rolling.tests) does that in three dimensions, with the sheets' rolls.
+  Each pipe has to pass 1" below all that it goes under and reach the box at full height, within that
+  same limit.
+- [under.tests](site/src/rules/under.tests) finds the saddles by a separate model, with obstacles at
+  every slant, and compares their corners, degrees and flags.
 - [flags.tests](site/src/rules/flags.tests) sets ducts and walls just inside and outside the pipes'
   reach, by a separate model of where the pipes are, and looks for crossings that aren't flagged.
 
@@ -95,7 +105,8 @@ and radii. The strongest tests use those:
   as the usual angles are, doesn't add that second part. One of 9.46° is printed as 9.5°, and 100' on,
   its pipes are 0.79" out. They swing together, so they keep their gaps. Saddles add 1/16" for each
   100° of their bends, and only that part can put a pipe too high or too low, at the box or under a
-  beam. No flag is raised for any of this.
+  beam. From above, a saddle can be as far off its place as the rest of the pipe. No flag is raised for
+  any of this.
 - **The pipe is EMT,** from 1/2" to 3", and there can be ten of them. Each radius starts at the NEC's
   minimum for a full-shoe bender. Real benders differ, so enter your own under Crew's rules. If an
   edited file has a tighter one, the minimum is used.
@@ -116,8 +127,9 @@ and radii. The strongest tests use those:
 ## The code
 
 In site/src, rules/ has plain functions and all of the claims, state/ has the vars, and views/ has the
-markup and its styles. A `Plan` is rounded into a `Track` for each run. Each pipe follows that
-(bending.stet), and is cut up (cutting.stet and pieces.stet).
+markup and its styles. A `Plan` is rounded into a `Track` for each run, whose straights may have
+saddles (saddle.stet). Each pipe follows that (bending.stet), and is cut up (cutting.stet and
+pieces.stet).
 
 It uses Stet's look, tabs, menus, dialog, toasts, tooltips, shortcuts, icons, uploads, sortable,
 data_table, undo and gestures. Three parts that might have fitted were left:
