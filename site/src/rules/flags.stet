@@ -87,14 +87,16 @@ fn misfits_of(saddle: Saddle, straight: Straight, before: F64, after: F64) -> Li
     return [Flag { problem: too_shallow(saddle), part: :leg(straight.leg), at }]
   }
 
+  (at_start, at_end) = (before - saddle.start(), saddle.end() + after - straight.length)
   var flags = List<Flag>()
   for (node, along, missing) in [
-    (straight.leg, 0.0, before - saddle.start()),
-    (straight.leg + 1, straight.length, saddle.end() + after - straight.length),
+    (straight.leg, 0.0, at_start),
+    (straight.leg + 1, straight.length, at_end),
   ] {
     if missing < 1e-6 { continue }
-    at = straight.line.at(along)
-    flags.push(Flag { problem: crowded(saddle, missing), part: :node(node), at })
+    steeper = angle_that_saves(saddle, max(at_start, at_end))
+    problem = Problem.crowded_saddle(saddle.obstacles(), rounded_up(missing), steeper)
+    flags.push(Flag { problem, part: :node(node), at: straight.line.at(along) })
   }
 
   flags
@@ -109,12 +111,12 @@ fn too_shallow(saddle: Saddle) -> Problem {
   :shallow_saddle(saddle.obstacles(), cure)
 }
 
-fn crowded(saddle: Saddle, missing: F64) -> Problem {
-  room = saddle.ramp_at(saddle.angle) - missing
-  steeper = SaddleAngle.all.first_where(
+// The smallest angle that would take this many inches off each end of a saddle.
+fn angle_that_saves(saddle: Saddle, inches: F64) -> SaddleAngle? {
+  room = saddle.ramp_at(saddle.angle) - inches
+  SaddleAngle.all.first_where(
     angle => saddle.is_deep_enough_for(angle) and saddle.ramp_at(angle) <= room
   )
-  :crowded_saddle(saddle.obstacles(), rounded_up(missing), steeper)
 }
 
 // `own` is the run's pipes and its two boxes, and `all` is those of the whole route, with a sketch

@@ -195,6 +195,13 @@ test "a saddle needs the margin at the last box too, and its flag has an angle t
   expect flagged(across(144, [beam_at(x)])) == [(:crowded_saddle([0], short_by, steeper), :node(1))]
 }
 
+// There are 11" for the way down, and 15" for the way up.
+test "a saddle that's crowded at both ends is offered one angle, which fits both" {
+  expect flagged(across(74, [beam_at(42)]))
+    == [(:crowded_saddle([0], 85, :sixty), :node(0)), (:crowded_saddle([0], 21, :sixty), :node(1))]
+  expect flagged(across(74, [beam_at(42, angle: :sixty)])).is_empty()
+}
+
 // The curve ends 28 1/2" from the top wall.
 test "a saddle may start right after a curve, and not in it" {
   var job = round_a_corner(24.0)
