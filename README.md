@@ -31,6 +31,29 @@ samples. Lengths can be typed as `3' 6 1/2"` or `42.5`, and a bare number is in 
 With the keyboard, Tab selects each part of the plan, the arrow keys move it, and Enter goes to its
 measurements. After Escape, the arrow keys pan.
 
+## Concentric or one shot
+
+"Bends", under Crew's rules, is for the whole job, and is printed at the top of the sheets. A job starts
+at Concentric, even a new ceiling that keeps the crew's other rules.
+
+**Concentric** keeps the gaps even through every corner. Most pipes then need a wider radius than their
+bender has, so their bends are made as several shots, which stay within 1/8" of the true arc.
+
+**One shot** takes fewer marks, where looks matter less.
+
+- **Each pipe bends on its own bender's radius,** as a lone pipe does. That's one mark for up to 90°.
+  A sharper bend is split into shots that follow each other directly.
+- **Its straights stay in its lane,** so its curve rounds the corner where its own two lines would meet,
+  and the marks are staggered. Pipes of one size open out a little there. Cut lengths, couplings and
+  Materials follow from those curves.
+- **A bend takes the same room along its legs** as a concentric one, and all of that stays at full
+  height. So the same legs are too short, the same saddles fit, and a run has the same degrees.
+- **The outer pipes reach farther into the corner.** They're drawn that way, and clashes and their
+  fixes go by that shape, from the inner pipe to the outer one.
+- **Pipes still never touch or trade places.** A pipe on a wide bender cuts the corner, and so can run
+  into one on a tighter bender just inside it. Then the run gets no marks, and its flag gives the gap
+  that would part them. A gap that only narrows isn't flagged.
+
 ## Going under
 
 Each beam or duct is gone round or gone under. For under, enter how far it hangs below the top of the
@@ -96,9 +119,8 @@ and radii. The strongest tests use those:
 - **The ceiling is flat,** and only a saddle leaves full height. The route is flagged if it's drawn
   within 1" of a beam or a duct that it doesn't go under, and may be from a little farther off, at an
   obstacle's corner or round a wide curve.
-- **Even gaps mean concentric bends.** Most pipes then need a wider radius than their bender has, so
-  their bends are made as several shots, which stay within 1/8" of the true arc. A mark is where a
-  shot's curve starts. Nothing is allowed for springback, stretch, or the stop inside a coupling.
+- **A mark is where a shot's curve starts.** Nothing is allowed for springback, stretch, or the stop
+  inside a coupling.
 - **Marks are rounded to 1/16", and angles to 0.1°,** so even perfect bending leaves a pipe a little
   off its place in the next box. The limit is 1/16" for each leg of the run, and for each corner,
   another 1/8" for every 10' of route from there to the box. A corner that's a whole number of tenths,
@@ -113,9 +135,9 @@ and radii. The strongest tests use those:
 - **A run that exactly meets the limit isn't flagged,** and a turn inside a box doesn't count.
 - **Boxes are square, and sized to fit the group** and not by the NEC's rules for pull boxes. Pipes end
   at a box's wall, and have to leave square to one.
-- **A run gets no marks** if its bends overlap, it leaves a box askew, it crosses the route, a saddle
-  can't be made, or it can't be cut. With any other flag it keeps its marks, and the flag is printed
-  above them.
+- **A run gets no marks** if its bends overlap, it leaves a box askew, it crosses the route, two of
+  its pipes would touch, a saddle can't be made, or it can't be cut. With any other flag it keeps its
+  marks, and the flag is printed above them.
 - **A run whose bends overlap, or that's askew, has no shape.** Only its boxes are checked for clashes
   until that's mended. Another run that crosses it, as it's drawn, is flagged and gets no marks.
 - **Pieces are as long as they can be,** except that a coupling moves back to avoid leaving less than a
