@@ -1,8 +1,8 @@
 // How one pipe is bent to follow a track.
 //
-// A bender has one radius, and most pipes in a group need a wider one. So a wide bend is made as
-// several small ones, which the trade calls shots, with a little straight pipe between them. All
-// the lengths here are those of the pipe as it's really bent, and not of the ideal arc.
+// A bender has one radius, and most pipes in a concentric group need a wider one. So a wide bend is
+// made as several small ones, which the trade calls shots, with a little straight pipe between
+// them. All the lengths here are those of the pipe as it's really bent, and not of the ideal arc.
 import ./cutting { Span }
 import ./geometry { Point }
 import ./length { Sixteenths, Tenths, from_inches, to_inches }
@@ -55,8 +55,9 @@ fn Shot.end(self, shoe: Fine) -> Sixteenths {
   @at + (shoe * @angle * 355).ceil_div(113 * 1800 * sixteenth)
 }
 
-// The pipe has each of the track's turns. A curve of the route is at the pipe's own distance from
-// that curve's center, and a saddle's bend is one shot on the pipe's own bender.
+// The pipe has each of the track's turns. A concentric curve is at the pipe's own distance from
+// that curve's center. Any other bend is on the pipe's own bender, and is one shot if it's 90° or
+// less.
 pub spec fn Pipe.follows(self, track: Track) -> Bool {
   @bends.size == track.turns.size and every i, turn in track.turns { @bends[i].makes(turn, @lane) }
 }
@@ -65,7 +66,10 @@ spec fn Bend.makes(self, turn: Turn, lane: Lane) -> Bool {
   match turn {
     :sideways(curve) => @angle == curve.angle.abs()
       and @direction == (if curve.side() == :left { :left } else { :right })
-      and @radius == lane.radius(curve.radius, curve.side())
+      and match curve.style {
+        :concentric => @radius == lane.radius(curve.radius, curve.side())
+        :one_shot => @radius == lane.shoe and (@shots.size == 1) == (@angle <= 900)
+      }
     :down(angle) => @direction == :down and @is_one_shot(angle.tenths, lane)
     :up(angle) => @direction == :up and @is_one_shot(angle.tenths, lane)
   }
@@ -184,7 +188,9 @@ pub fn Pipe.place_at(self, track: Track, distance: Sixteenths) -> Place {
   side_view = if @bends.get(passed) is some(bend) and bend.drawn.from < distance {
     share = F64(distance - bend.drawn.from) / F64(bend.drawn.to - bend.drawn.from)
     turn = track.turns[passed]
-    if turn is :sideways(curve) { return Place { at: curve.at(share, across), below: 0.0 } }
+    if turn is :sideways(curve) {
+      return Place { at: curve.made_by(@lane).at(share, across), below: 0.0 }
+    }
 
     // From the side, down is a turn to the right.
     (start, sign) =

@@ -57,12 +57,20 @@ pub data Obstacle {
   angle: SaddleAngle = :thirty,
 }
 
+// How the pipes go round the route's bends: all about one center, or each on its own bender's
+// radius.
+pub table BendStyle | label: Str {
+  concentric        | "Concentric"
+  one_shot          | "One shot"
+}
+
 pub data Crew {
   stock: Stock = 10 * foot,
   // The most degrees of bend between two boxes.
   bend_limit: BendLimit = 360,
   // The straight pipe that a coupling or a box's connector needs beside it.
   margin: Margin = 2 * inch,
+  bends: BendStyle = :concentric,
 }
 
 pub data Plan {

@@ -1,7 +1,7 @@
 // Small plans for the tests of the rules.
 import ./geometry { Point }
 import ./length { inch }
-import ./plan { Obstacle, ObstacleKind, Plan, SaddleAngle }
+import ./plan { Crew, Obstacle, ObstacleKind, Plan, SaddleAngle }
 import ./rack { Rack, TradeSize }
 import ./route { Node, Route }
 
@@ -45,6 +45,20 @@ pub fn round_a_corner(x: F64) -> Plan {
     ..plan_of(nodes, sizes: [:three_quarters]),
     obstacles: [under(obstacle(:beam, 0, 80, 360, 10))],
   }
+}
+
+pub fn in_one_shot(plan: Plan) -> Plan {
+  Plan { ..plan, crew: Crew { ..plan.crew, bends: :one_shot } }
+}
+
+// One-shot bends through these places, with a box at the first and the last.
+pub fn one_shot_through(places: [(Int, Int)], sizes: [TradeSize] = [:three_quarters; 3]) -> Plan {
+  nodes = List.filled_by(places.size, i => {
+    (x, y) = (F64(places[i].0), F64(places[i].1))
+    if i == 0 or i == places.size - 1 { Node.box(x, y) } else { Node.corner(x, y) }
+  })
+
+  in_one_shot(plan_of(nodes, sizes: sizes))
 }
 
 pub fn is_at(point: Point, x: F64, y: F64) -> Bool { point.distance_to(Point { x, y }) < 0.01 }

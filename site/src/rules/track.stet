@@ -1,9 +1,10 @@
 // A run's shape once its corners are rounded: straights and curves in turn. Every pipe follows it
-// at its own offset, so all of them start and finish each curve abreast. A straight may dip
-// under obstacles on its way.
+// at its own offset, so all of them start and finish each curve abreast. With one-shot bends, a
+// pipe makes a tighter curve of its own between those two places. A straight may dip under
+// obstacles on its way.
 import ./geometry { Line, Point }
 import ./length { Tenths, to_inches }
-import ./plan { Margin, Plan, SaddleAngle }
+import ./plan { BendStyle, Margin, Plan, SaddleAngle }
 import ./rack { Fine, Lane, Side, fine_to_inches, turning_radius }
 import ./route { Run }
 import ./saddle { Saddle, saddles_along, shot_setback }
@@ -12,7 +13,14 @@ import ./saddle { Saddle, saddles_along, shot_setback }
 pub data Straight { leg: Int, line: Line, length: F64, saddles: List<Saddle> }
 
 // `entry` is where the curve starts, and the direction there. `degrees` is negative to the left.
-pub data Curve { node: Int, entry: Line, radius: Fine, degrees: F64, angle: Tenths }
+pub data Curve {
+  node: Int,
+  entry: Line,
+  radius: Fine,
+  degrees: F64,
+  angle: Tenths,
+  style: BendStyle,
+}
 
 // A bend that every pipe makes: one of the route's curves, or one of a saddle's four.
 pub type Turn = sideways(Curve) | down(SaddleAngle) | up(SaddleAngle)
@@ -105,7 +113,7 @@ pub fn Track.of(plan: Plan, run: Run) -> Track {
 
     radius = turning_radius(lanes, side_of(degrees))
     entry = Line { ..line, origin: line.at(end) }
-    curve = Curve { node, entry, radius, degrees, angle: route.turn(node) }
+    curve = Curve { node, entry, radius, degrees, angle: route.turn(node), style: plan.crew.bends }
     curves.push(curve)
     turns.push(:sideways(curve))
     start = cut_back
@@ -214,14 +222,33 @@ pub fn Turn.radius_of(self, lane: Lane) -> Fine {
 }
 
 // How much of the stretch on each side of it a pipe's curve takes. Stretches already stop short for
-// the route's own curves.
+// the route's own curves, so a tighter curve gives some back.
 pub fn Turn.setback_of(self, lane: Lane) -> F64 {
-  if self is :sideways(_) { 0.0 } else { shot_setback(lane.shoe, @angle()) }
+  if self is :sideways(curve) { -curve.lead_of(lane) } else { shot_setback(lane.shoe, @angle()) }
 }
 
 pub fn Curve.side(self) -> Side { side_of(@degrees) }
 
-pub fn Curve.radius_of(self, lane: Lane) -> Fine { lane.radius(@radius, @side()) }
+pub fn Curve.radius_of(self, lane: Lane) -> Fine {
+  if @style == :one_shot { lane.shoe } else { lane.radius(@radius, @side()) }
+}
+
+// How much tighter a pipe's curve is than a concentric one would be.
+fn Curve.tightening_of(self, lane: Lane) -> Fine {
+  lane.radius(@radius, @side()) - @radius_of(lane)
+}
+
+// The inches that a pipe goes straight on before its own curve starts, and again after it ends.
+pub fn Curve.lead_of(self, lane: Lane) -> F64 {
+  fine_to_inches(@tightening_of(lane)) * (@degrees.abs() / 2.0).to_radians().tan()
+}
+
+// The curve that one pipe follows at its offset. It's still measured to the route, so its radius is
+// negative if its center is between the route and the pipe.
+pub fn Curve.made_by(self, lane: Lane) -> Curve {
+  entry = Line { ..@entry, origin: @entry.at(@lead_of(lane)) }
+  Curve { ..self, entry, radius: @radius - @tightening_of(lane) }
+}
 
 pub fn Curve.center(self) -> Point {
   @entry.at(0.0, fine_to_inches(if @side() == :right { @radius } else { -@radius }))

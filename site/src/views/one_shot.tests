@@ -1,0 +1,91 @@
+// What the sheets say for the one-shot bends that the owner worked out by hand.
+import json
+import test_tabs { BrowserTab, css, open_blank_tab }
+import ../driving { open_with }
+import ../rules/plan { Plan }
+import ../rules/plans { one_shot_through }
+
+with test_tabs
+
+fn sheets_of(plan: Plan) -> BrowserTab {
+  tab = open_with(plan)
+  tab.click("Bend sheets")
+  tab
+}
+
+fn pieces(tab: BrowserTab) -> List<Text> { tab.texts(css(".piece")) }
+
+const square_corner: List<(Int, Int)> = [(24, 24), (84, 24), (84, 84)]
+
+test "each pipe has one mark for a 90° bend, and the marks are staggered" {
+  expect pieces(sheets_of(one_shot_through(square_corner))) == [
+    `A1-1 Cut 111 15/16" 90° right 52 7/16" 90°`,
+    `A2-1 Cut 106 1/16" 90° right 49 1/2" 90°`,
+    `A3-1 Cut 100 1/4" 90° right 46 9/16" 90°`,
+  ]
+}
+
+test "a job that was saved before there was a choice is concentric" {
+  older = json.encode(one_shot_through(square_corner)).replace(`,"bends":"one_shot"`, "")
+  expect not older.contains("bends")
+  tab = open_blank_tab()
+  tab.store(:local, "plan", older)
+  tab.visit("/")
+  tab.click("Bend sheets")
+  expect [1, 2, 3].map(pipe => tab.count(css(".pipe-{pipe} .marks li"))) == [4, 3, 1]
+}
+
+test "a sidestep leaves every pipe the same length" {
+  expect pieces(sheets_of(one_shot_through([(24, 72), (60, 72), (72, 84), (130, 84)]))) == [
+    `A1-1 Cut 98 9/16" 45° right 29 3/8" 45° Roll over, then 45° left 46 1/8" 45°`,
+    `A2-1 Cut 98 9/16" 45° right 28 1/8" 45° Roll over, then 45° left 44 15/16" 45°`,
+    `A3-1 Cut 98 9/16" 45° right 26 15/16" 45° Roll over, then 45° left 43 11/16" 45°`,
+  ]
+}
+
+test "each size bends on its own radius" {
+  expect pieces(sheets_of(one_shot_through(square_corner, sizes: [:three_quarters, :two])))
+    == [`A1-1 Cut 112 1/4" 90° right 52 5/8" 90°`, `A2-1 Cut 103" 90° right 44 1/16" 90°`]
+}
+
+test "a coupling is kept off its own pipe's curve, and Materials has those pieces" {
+  tab = sheets_of(one_shot_through([(24, 24), (144, 24), (144, 140)]))
+  expect pieces(tab) == [
+    `A1-1 Cut 110 7/16" Straight, with no bends.`,
+    `A1-2 Cut 117 1/2" 90° right 2" 90°`,
+    `A2-1 Full 120" 90° right 109 1/2" 90°`,
+    `A2-2 Cut 102 1/16" Straight, with no bends.`,
+    `A3-1 Full 120" 90° right 106 9/16" 90°`,
+    `A3-2 Cut 96 1/4" Straight, with no bends.`,
+  ]
+  tab.click("Materials")
+  expect tab.texts(css(".order td")) == [`3/4"`, "6", "3", "6"]
+  expect tab.texts(css("ol li")) == [
+    `A2-1 120"`,
+    `A3-1 120"`,
+    `A1-2 117 1/2"`,
+    `A1-1 110 7/16"`,
+    `A2-2 102 1/16"`,
+    `A3-2 96 1/4"`,
+  ]
+}
+
+test "a bend of over 90° is split as a lone pipe's is" {
+  tab = sheets_of(one_shot_through([(24, 24), (120, 24), (60, 84)], sizes: [:three_quarters; 2]))
+  expect tab.texts(css(".step"))
+    == [`135° right 84 11/16" 67.5° 89 15/16" 67.5°`, `135° right 77 5/8" 67.5° 82 15/16" 67.5°`]
+}
+
+test "six pipes round four 90s take 24 shots, in place of 112" {
+  var plan = one_shot_through(
+    [(20, 20), (100, 20), (100, 100), (200, 100), (200, 20), (300, 20)],
+    sizes: [:three_quarters; 6],
+  )
+  tab = sheets_of(plan)
+  expect tab.count(css(".marks li")) == 24 and tab.count(css(".alert")) == 0
+  expect tab.texts(css(".run-sheet > header span")) == ["360° of bend"]
+  expect tab.texts(css("h4 small"))
+    == List.filled(6, `34' 4 1/4" in all, on a 4 1/2" bender radius`)
+  plan.crew.bends = :concentric
+  expect sheets_of(plan).count(css(".marks li")) == 112
+}
