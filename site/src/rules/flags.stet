@@ -3,9 +3,10 @@ import ./footprint { Patch }
 import ./geometry { Point }
 import ./length { Sixteenths, Tenths, inch, to_inches }
 import ./plan { Margin, Part, Plan, SaddleAngle }
+import ./rack { Lane, sixteenth }
 import ./route { Run }
 import ./saddle { Saddle }
-import ./track { Straight, Track }
+import ./track { Curve, Straight, Track }
 
 // The inches that pipes and boxes have to keep from a beam or a duct.
 pub const clearance = 1.0
@@ -16,6 +17,7 @@ pub type Problem =
   | askew(turn: Tenths)
   | crowded_saddle(under: List<Int>, short_by: Sixteenths, steeper: SaddleAngle?)
   | shallow_saddle(under: List<Int>, cure: Cure)
+  | touches_next(pipe: Int, least_gap: Sixteenths)
   | crosses_itself
   | hits(obstacle: Int)
   | leaves_the_room
@@ -117,6 +119,32 @@ fn angle_that_saves(saddle: Saddle, inches: F64) -> SaddleAngle? {
   SaddleAngle.all.first_where(
     angle => saddle.is_deep_enough_for(angle) and saddle.ramp_at(angle) <= room
   )
+}
+
+// Pipes can't pass through each other, so with any of these there's nothing to mark either.
+pub fn touches(track: Track, lanes: [Lane]) -> List<Flag> {
+  claim result.is_empty() == track.keeps_apart(lanes)
+  claim every flag in result { flag.problem is :touches_next(..) }
+
+  track.curves.filter_map(curve => touch_in(curve, lanes))
+}
+
+// Flags the two pipes that need the widest gap, since that gap parts the others too.
+fn touch_in(curve: Curve, lanes: [Lane]) -> Flag? {
+  claim (result is none) == curve.keeps_apart(lanes)
+
+  if curve.style == :concentric { return none }
+  var worst: (Int, Int)? = none
+  for i in 1..lanes.size {
+    touching = curve.touching_gap(lanes[i - 1], lanes[i])
+    if lanes[i].left_edge() - lanes[i - 1].right_edge() > touching { continue }
+    if worst is some((_, widest)) and widest >= touching { continue }
+    worst = (i - 1, touching)
+  }
+
+  (pipe, gap) = try worst
+  problem = Problem.touches_next(pipe, gap / sixteenth + 1)
+  Flag { problem, part: :node(curve.node), at: curve.middle_of(lanes[pipe]) }
 }
 
 // `own` is the run's pipes and its two boxes, and `all` is those of the whole route, with a sketch

@@ -60,6 +60,28 @@ pub fn center_line(plan: Plan, run: Run) -> List<Line> {
   places + [Line { ..last, origin: last.at(route.leg_length(run.to - 1) - half_box) }]
 }
 
+// The same for one pipe's own middle, when its bends are one shot. Each curve rounds the corner
+// where the pipe's two lines meet.
+pub fn one_shot_line(plan: Plan, run: Run, pipe: Int) -> List<Line> {
+  (route, half_box, across) = (plan.route, plan.box_size() / 2.0, offset_of(plan.rack, pipe))
+  shoe = shoe_of(plan.rack, plan.rack.pipes[pipe].size)
+  (first, last) = (route.leg(run.from), route.leg(run.to - 1))
+  var places: List<Line> = [Line { ..first, origin: first.at(half_box, across) }]
+  for corner in run.from + 1..run.to {
+    (before, degrees) = (route.leg(corner - 1).direction, route.exact_turn(corner))
+    radius = shoe.copysign(degrees)
+    center = route.nodes[corner].at + before.turned(degrees / 2.0).right() * (
+      (across + radius) / (degrees / 2.0).to_radians().cos()
+    )
+    for step in 0..=steps_in_a_curve {
+      direction = before.turned(degrees * F64(step) / F64(steps_in_a_curve))
+      places.push(Line { origin: center - direction.right() * radius, direction })
+    }
+  }
+
+  places + [Line { ..last, origin: last.at(route.leg_length(run.to - 1) - half_box, across) }]
+}
+
 // Three jobs in four are usual ones, and the rest take their settings from all that the page
 // allows. Every run's bends fit, though a run may cross another, or have a bend that's too long to
 // cut.

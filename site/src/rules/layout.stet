@@ -1,7 +1,7 @@
 // Turns a plan into all that the page shows: each run's shape, its pieces and its flags.
 import ./bending { Pipe }
 import ./cutting { first_in_the_way }
-import ./flags { Flag, can_be_shaped, clashes, misfits, saddle_misfits }
+import ./flags { Flag, can_be_shaped, clashes, misfits, saddle_misfits, touches }
 import ./footprint { Patch }
 import ./length { Tenths }
 import ./pieces { Piece, covers, cut_up, holds_its_marks, spares_the_bends, total_angle }
@@ -19,7 +19,8 @@ pub data RunLayout {
   total_bend: Tenths,
   is_over_limit: Bool,
   track: Track,
-  // These go from left to right. There are none if the run's bends, boxes or saddles don't fit.
+  // These go from left to right. There are none if the run's bends, boxes or saddles don't fit, or
+  // if its pipes would touch.
   pipes: List<CutPipe>,
   flags: List<Flag>,
 }
@@ -75,7 +76,11 @@ spec fn has_marks_unless_stopped(laid: RunLayout) -> Bool {
 }
 
 spec fn is_misfit(flag: Flag) -> Bool {
-  flag.problem is :cramped(_) | :askew(_) | :crowded_saddle(..) | :shallow_saddle(..)
+  flag.problem is :cramped(_)
+    | :askew(_)
+    | :crowded_saddle(..)
+    | :shallow_saddle(..)
+    | :touches_next(..)
 }
 
 // A coupling needs the crew's margin from the next coupling or box, as it does from a bend.
@@ -85,8 +90,10 @@ spec fn has_room_for_fittings(pipes: [CutPipe], crew: Crew) -> Bool {
   }
 }
 
-spec fn can_be_bent(plan: Plan, run: Run, track: Track) -> Bool {
-  can_be_shaped(plan, run, track) and track.holds_its_saddles(plan.crew.margin)
+spec fn can_be_bent(plan: Plan, run: Run, track: Track, lanes: [Lane]) -> Bool {
+  can_be_shaped(plan, run, track)
+    and track.holds_its_saddles(plan.crew.margin)
+    and track.keeps_apart(lanes)
 }
 
 pub fn lay_out(plan: Plan) -> List<RunLayout> {
@@ -112,7 +119,7 @@ pub fn lay_out(plan: Plan) -> List<RunLayout> {
   }
 
   claim every laid in result {
-    laid.pipes.is_empty() != can_be_bent(plan, laid.run, laid.track)
+    laid.pipes.is_empty() != can_be_bent(plan, laid.run, laid.track, plan.rack.lanes())
   }
 
   lanes = plan.rack.lanes()
@@ -146,10 +153,11 @@ fn lay_run(plan: Plan, run: Run, lanes: [Lane]) -> RunLayout {
   claim result.flags.size > 0 or has_room_for_fittings(result.pipes, plan.crew)
   claim lanes.is_empty() or is_accounted_for(result)
   claim lanes.is_empty() or has_marks_unless_stopped(result)
-  claim lanes.is_empty() or result.pipes.is_empty() != can_be_bent(plan, run, result.track)
+  claim lanes.is_empty() or result.pipes.is_empty() != can_be_bent(plan, run, result.track, lanes)
 
   track = Track.of(plan, run)
-  flaws = misfits(plan, run, track) + saddle_misfits(track, plan.crew.margin)
+  flaws =
+    misfits(plan, run, track) + saddle_misfits(track, plan.crew.margin) + touches(track, lanes)
   prove every flag in flaws { is_misfit(flag) }
   var pipes = List<CutPipe>()
   if flaws.is_empty() { pipes = lanes.map(lane => make_pipe(track, lane, plan.crew)) }

@@ -192,6 +192,17 @@ pub spec fn Straight.holds(self, saddle: Saddle, before: F64, after: F64) -> Boo
     and saddle.end() + after - @length < 1e-6
 }
 
+// No pipe touches its neighbor in any curve. Concentric ones keep their whole gap.
+pub spec fn Track.keeps_apart(self, lanes: [Lane]) -> Bool {
+  every curve in @curves { curve.keeps_apart(lanes) }
+}
+
+pub spec fn Curve.keeps_apart(self, lanes: [Lane]) -> Bool {
+  @style == :concentric or every i in 1..lanes.size {
+    lanes[i].left_edge() - lanes[i - 1].right_edge() > @touching_gap(lanes[i - 1], lanes[i])
+  }
+}
+
 pub fn Turn.curve(self) -> Curve? {
   if self is :sideways(curve) { curve } else { none }
 }
@@ -250,6 +261,15 @@ pub fn Curve.made_by(self, lane: Lane) -> Curve {
   Curve { ..self, entry, radius: @radius - @tightening_of(lane) }
 }
 
+// The gap at which two neighbors' one-shot curves would just touch, halfway round. A wider bender
+// cuts more off the corner, so it's only positive if the outer pipe's is wider by more than their
+// two half diameters.
+pub fn Curve.touching_gap(self, left: Lane, right: Lane) -> Fine {
+  (outer, inner) = if @side() == :right { (left, right) } else { (right, left) }
+  excess = outer.shoe - inner.shoe - (outer.size.diameter + inner.size.diameter) / 2
+  (F64(excess) * (1.0 - (@degrees / 2.0).to_radians().cos())).ceil().to_int_clamped()
+}
+
 pub fn Curve.center(self) -> Point {
   @entry.at(0.0, fine_to_inches(if @side() == :right { @radius } else { -@radius }))
 }
@@ -257,4 +277,9 @@ pub fn Curve.center(self) -> Point {
 // The point that's `across` inches to the right of the route, and `share` of the way round.
 pub fn Curve.at(self, share: F64, across: F64) -> Point {
   @center() + (@entry.at(0.0, across) - @center()).turned(@degrees * share)
+}
+
+// Where one pipe is halfway round.
+pub fn Curve.middle_of(self, lane: Lane) -> Point {
+  @made_by(lane).at(0.5, fine_to_inches(lane.offset))
 }

@@ -89,3 +89,17 @@ test "six pipes round four 90s take 24 shots, in place of 112" {
   plan.crew.bends = :concentric
   expect sheets_of(plan).count(css(".marks li")) == 112
 }
+
+test "pipes that would run into each other get no marks, and their flag says what would part them" {
+  var plan = one_shot_through(square_corner, sizes: [:three, :half])
+  tab = sheets_of(plan)
+  expect pieces(tab).is_empty()
+    and tab.texts(css(".alert")) == [
+      `Pipes 1 and 2 would run into each other in Bend 1. Make the bends concentric, or widen the gap to 2 1/16" or more.`,
+    ]
+
+  // No gap that the page allows would do.
+  plan.rack.shoes[:three] = 48 * 16
+  expect sheets_of(plan).texts(css(".alert"))
+    == ["Pipes 1 and 2 would run into each other in Bend 1. Make the bends concentric."]
+}

@@ -1,0 +1,126 @@
+// Holds one-shot bends up against the plain model of where each pipe is, and against the same job
+// with concentric bends.
+import ./flags { Flag, Problem }
+import ./jobs { diameter, drawn_job, one_shot_line, steps_in_a_curve }
+import ./layout { RunLayout, lay_out }
+import ./length { inch }
+import ./plan { Part, Plan }
+import ./plans { elbow, in_one_shot, one_shot_through }
+import ./rack { Gap, Rack }
+import ./route { Run }
+import ./under { job_going_under }
+
+fn flagged(plan: Plan) -> List<(Problem, Part)> {
+  lay_out(plan).flat_map(laid => laid.flags.map(flag => (flag.problem, flag.part)))
+}
+
+fn has_touch(laid: RunLayout) -> Bool { laid.flags.any(flag => flag.problem is :touches_next(..)) }
+
+// The least space between any two pipes in a corner, which is negative if they overlap or have
+// traded places.
+fn least_space(plan: Plan, run: Run, corner: Int) -> F64 {
+  pipes = plan.rack.pipes
+  lines = List.filled_by(pipes.size, i => one_shot_line(plan, run, i))
+  start = 1 + (corner - run.from - 1) * (steps_in_a_curve + 1)
+  var least = F64.infinity()
+  for right in 0..pipes.size {
+    for left in 0..right {
+      halves = (diameter(pipes[left].size) + diameter(pipes[right].size)) / 2.0
+      for k in start..=start + steps_in_a_curve {
+        least = min(least, lines[left][k].across(lines[right][k].origin) - halves)
+      }
+    }
+  }
+
+  least
+}
+
+test "a bend is flagged just when two of its pipes would touch, and then has no marks" (seed: Int) {
+  plan = in_one_shot(drawn_job(seed))
+  for laid in lay_out(plan) {
+    for corner in laid.run.from + 1..laid.run.to {
+      space = least_space(plan, laid.run, corner)
+      is_flagged =
+        laid.flags.any(flag => flag.problem is :touches_next(..) and flag.part == :node(corner))
+      expect if is_flagged { space < 0.001 and laid.pipes.is_empty() } else { space > 0.0 }
+    }
+  }
+}
+
+test "some of those jobs' runs are flagged for that, and most aren't" {
+  runs = List.filled_by(200, seed => lay_out(in_one_shot(drawn_job(seed)))).flat_map(job => job)
+  expect runs.size / 20 <= runs.count(has_touch) <= runs.size / 2
+}
+
+test "the flag's gap is the least that parts them" (seed: Int) {
+  plan = in_one_shot(drawn_job(seed))
+  for laid in lay_out(plan) {
+    for flag in laid.flags {
+      (:touches_next(_, gap), :node(corner)) = (flag.problem, flag.part) else continue
+      var wider = copy plan
+      wider.rack.gap = Gap.of(gap) else continue
+      expect least_space(wider, laid.run, corner) > 0.0
+      wider.rack.gap -= 1
+      expect least_space(wider, laid.run, corner) < 0.001
+    }
+  }
+}
+
+// The radii are 13" and 4", and the pipes touch at a gap of 2.02".
+test "a large pipe runs into a small one that's inside it, and not one that's outside" {
+  var plan = in_one_shot(elbow(sizes: [:one, :three, :half]))
+  expect flagged(plan) == [(:touches_next(1, 2 * inch + 1), :node(1))]
+  expect not lay_out(plan)[0].has_marks()
+  plan.rack.gap += 1
+  expect flagged(plan).is_empty()
+  expect flagged(in_one_shot(elbow(sizes: [:half, :three]))).is_empty()
+  expect flagged(one_shot_through([(20, 100), (120, 100), (120, 20)], sizes: [:half, :three]))
+    == [(:touches_next(0, 2 * inch + 1), :node(1))]
+}
+
+test "each pipe is found on its own curve, at both boxes and in every bend" (seed: Int) {
+  plan = in_one_shot(drawn_job(seed))
+  for laid in lay_out(plan) {
+    for i, cut in laid.pipes {
+      places = one_shot_line(plan, laid.run, i)
+      var expected: List<(Int, Int)> = [(0, 0), (cut.pipe.length, places.size - 1)]
+      for k, bend in cut.pipe.bends {
+        (start, from, to) = (1 + k * (steps_in_a_curve + 1), bend.drawn.from, bend.drawn.to)
+        expected.extend([
+          (from, start),
+          ((from + to) / 2, start + steps_in_a_curve / 2),
+          (to, start + steps_in_a_curve),
+        ])
+      }
+
+      for (distance, k) in expected {
+        found = cut.pipe.point_at(laid.track, distance)
+        expect places[k].across(found).abs() <= 0.005 and places[k].along(found).abs() <= 0.125
+      }
+    }
+  }
+}
+
+fn misfits(laid: RunLayout) -> List<Flag> {
+  laid.flags.filter(
+    flag => flag.problem is :cramped(_) | :askew(_) | :crowded_saddle(..) | :shallow_saddle(..)
+  )
+}
+
+// A wider gap takes more room than the job was drawn with.
+test "the same legs are too short, and the saddles and degrees are the same" (seed: Int, gap: Gap) {
+  var plan = job_going_under(seed, false)
+  plan.rack.gap = gap
+  (concentric, one_shot) = (lay_out(plan), lay_out(in_one_shot(plan)))
+  for i, laid in one_shot {
+    expect laid.track.straights == concentric[i].track.straights
+    expect misfits(laid) == misfits(concentric[i]) and laid.total_bend == concentric[i].total_bend
+  }
+}
+
+test "a lone pipe is the same either way" (seed: Int) {
+  var plan = job_going_under(seed, true)
+  plan.rack = Rack { ..plan.rack, pipes: plan.rack.pipes[..1] }
+  expect lay_out(in_one_shot(plan)).map(laid => laid.pipes) == lay_out(plan).map(laid => laid.pipes)
+  expect flagged(in_one_shot(plan)) == flagged(plan)
+}
