@@ -53,6 +53,9 @@ bender has, so their bends are made as several shots, which stay within 1/8" of 
 - **Pipes still never touch or trade places.** A pipe on a wide bender cuts the corner, and so can run
   into one on a tighter bender just inside it. Then the run gets no marks, and its flag gives the gap
   that would part them. A gap that only narrows isn't flagged.
+- **The limit on rounding, below, is the same.** In a wide group, the outer pipes' corners can be so far
+  beyond the route's that a rounded angle would swing them past it. Their curves are then nudged along
+  the first leg, by just enough. For ten 3/4" pipes 2" apart, that's under 1/16" up to 150°.
 
 ## Going under
 

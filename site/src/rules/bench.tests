@@ -1,13 +1,14 @@
 // Bends real pipe, in effect. It's given only what a bend sheet prints and the bender's radius, and
 // the result is held up against the plan.
 import ./geometry { Line, Point, heading }
-import ./jobs { drawn_job, offset_of, setback_of, shoe_of }
+import ./jobs { diameter, drawn_job, offset_of, setback_of, shoe_of }
 import ./layout { RunLayout, lay_out }
 import ./length { to_inches }
+import ./one_shot { has_touch }
 import ./pieces { Piece }
 import ./plan { Crew, Plan }
-import ./plans { plan_of }
-import ./rack { Gap, TradeSize, widest_radius }
+import ./plans { in_one_shot, plan_of }
+import ./rack { Gap, Rack, TradeSize, widest_radius }
 import ./route { Node, Route, Run, most_nodes }
 import ./samples { Sample }
 
@@ -146,6 +147,7 @@ pub fn most_drift(route: Route, run: Run) -> F64 {
 // Returns false for a run that's flagged as one that can't be made.
 fn check_run(plan: Plan, laid: RunLayout) -> Bool {
   if laid.flags.any(flag => flag.problem is :crosses_itself | :uncuttable(_)) { return false }
+  if plan.crew.bends == :one_shot and has_touch(laid) { return false }
   expect laid.has_marks() and laid.pipes.size == plan.rack.pipes.size
 
   (route, run, half_box) = (plan.route, laid.run, plan.box_size() / 2.0)
@@ -169,8 +171,13 @@ fn check_run(plan: Plan, laid: RunLayout) -> Bool {
     expect laid.is_over_limit == (bent_in_all > plan.crew.bend_limit * 10)
 
     if neighbor is some((left, left_across)) {
+      halves = (diameter(plan.rack.pipes[i - 1].size) + diameter(pipe.size)) / 2.0
       for k in 0..bent.size by 10 {
-        expect distance_from(left, bent[k]).is_near(across - left_across, 0.125 + slack)
+        distance = distance_from(left, bent[k])
+        match plan.crew.bends {
+          :concentric => expect distance.is_near(across - left_across, 0.125 + slack)
+          :one_shot => expect distance >= halves - slack
+        }
       }
     }
 
@@ -216,6 +223,11 @@ test "so do those of a whole job, with its own boxes, stock, margin and benders"
   check_drawn_job(seed)
 }
 
+test "one-shot pipes reach the next box too, and stay clear of their neighbors" (seed: Int) {
+  plan = in_one_shot(drawn_job(seed))
+  for laid in lay_out(plan) { _ = check_run(plan, laid) }
+}
+
 test "few of those jobs' runs are kept off the bench by a flag" {
   runs = List.filled_by(200, seed => lay_out(drawn_job(seed))).flat_map(job => job)
   expect runs.count(laid => laid.has_marks()) * 100 >= runs.size * 80
@@ -224,7 +236,9 @@ test "few of those jobs' runs are kept off the bench by a flag" {
 // This bench is flat, so the warehouse goes on the one in rolling.tests.
 test "the samples pass on the bench" {
   for sample in Sample.all {
-    if sample != :warehouse { check_on_the_bench(sample.plan()) }
+    if sample == :warehouse { continue }
+    check_on_the_bench(sample.plan())
+    check_on_the_bench(in_one_shot(sample.plan()))
   }
 }
 
@@ -261,5 +275,36 @@ test "an angle that's rounded up on a wide bender leaves the last box its margin
     at = corner.at + heading(degrees) * (setback_of(plan.rack, degrees) + 6.0)
     plan.route = Route { nodes: [Node.box(20.0, 20.0), corner, Node { at, kind: :box }] }
     check_on_the_bench(plan)
+  }
+}
+
+// The legs are as short as they can be, but for `spare` inches, so the limit is tight.
+fn hairpin(rack: Rack, degrees: F64, spare: F64 = 0.0) -> Plan {
+  var plan = in_one_shot(Plan { ..plan_of([]), rack })
+  plan.crew.stock = 240 * 16
+  leg = setback_of(rack, degrees) + plan.box_size() / 2.0 + 2.001 + spare
+  at = heading(degrees) * leg
+  plan.route = Route { nodes: [Node.box(-leg, 0.0), Node.corner(0.0, 0.0), Node.box(at.x, at.y)] }
+  plan
+}
+
+test "a wide group's outer pipe keeps to the limit in a sharp one-shot bend whose angle is rounded" {
+  rack = Rack { ..Rack.of([each(TradeSize.half, :three); 10]), gap: each(2 * 16, 12 * 16) }
+  degrees = each(10.0, 90.0, 135.0, 150.0, 170.0, -176.0) + each(-0.049, 0.049)
+  check_on_the_bench(hairpin(rack, degrees))
+}
+
+// These corners aren't rounded, so the limit is just 1/16" for each leg.
+test "so does a wide bender's, when the angle doesn't divide evenly among its shots" {
+  var rack = Rack.of([:half])
+  rack.shoes[:half] = widest_radius
+  for tenths in 1501..1700 by 2 {
+    for spare in 0..16 {
+      plan = hairpin(rack, F64(tenths) / 10.0, spare: F64(spare) / 61.0)
+      (laid, first) = (lay_out(plan)[0], plan.route.leg(0))
+      start = Spot { at: first.at(4.0), direction: first.direction }
+      bent = bend_by_the_marks(start, laid.pipes[0].pieces, 60.0, plan.crew)
+      expect bent[bent.size - 1].at.distance_to(knockout(plan.route, laid.run, 4.0, 0.0)) <= 0.125
+    }
   }
 }

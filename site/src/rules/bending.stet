@@ -120,7 +120,7 @@ fn make_bend(turn: Turn, lane: Lane, start: F64) -> (Bend, F64) {
 
   angles = share_out(angle, count)
   shots = List.filled_by(count, i => Shot {
-    at: from_inches(start + lead + pitch * F64(i)),
+    at: from_inches(start + lead + pitch * F64(i) + overrun(turn, angles, i, lane)),
     angle: angles[i],
   })
 
@@ -128,6 +128,17 @@ fn make_bend(turn: Turn, lane: Lane, start: F64) -> (Bend, F64) {
   drawn = Span { from: from_inches(start), to: from_inches(start + length) }
   span = widened(drawn, shots, lane.shoe)
   (Bend { drawn, span, direction: turn.direction(), angle, radius, shots }, length)
+}
+
+// Shots are evenly spaced, though one may be a tenth larger than the next. On a wide bender that
+// can be too much for a corner that's a whole number of tenths, whose limit on rounding is the
+// tightest. So in a one-shot bend of that kind, a shot starts this many inches later, where the
+// last one ends.
+fn overrun(turn: Turn, angles: [Tenths], shot: Int, lane: Lane) -> F64 {
+  curve = turn.curve() else return 0.0
+  if curve.style == :concentric or curve.rounding().abs() > 1e-6 { return 0.0 }
+  even_share = turn.degrees() * F64(shot) / F64(angles.size)
+  fine_to_inches(lane.shoe) * (F64(angles[..shot].sum()) / 10.0 - even_share).to_radians()
 }
 
 // A shot's mark and its angle are both rounded, so its curve can reach a little past the drawn one.

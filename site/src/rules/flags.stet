@@ -122,15 +122,15 @@ fn angle_that_saves(saddle: Saddle, inches: F64) -> SaddleAngle? {
 }
 
 // Pipes can't pass through each other, so with any of these there's nothing to mark either.
-pub fn touches(track: Track, lanes: [Lane]) -> List<Flag> {
+pub fn touches(plan: Plan, track: Track, lanes: [Lane]) -> List<Flag> {
   claim result.is_empty() == track.keeps_apart(lanes)
   claim every flag in result { flag.problem is :touches_next(..) }
 
-  track.curves.filter_map(curve => touch_in(curve, lanes))
+  track.curves.filter_map(curve => touch_in(plan, curve, lanes))
 }
 
 // Flags the two pipes that need the widest gap, since that gap parts the others too.
-fn touch_in(curve: Curve, lanes: [Lane]) -> Flag? {
+fn touch_in(plan: Plan, curve: Curve, lanes: [Lane]) -> Flag? {
   claim (result is none) == curve.keeps_apart(lanes)
 
   if curve.style == :concentric { return none }
@@ -143,8 +143,8 @@ fn touch_in(curve: Curve, lanes: [Lane]) -> Flag? {
   }
 
   (pipe, gap) = try worst
-  problem = Problem.touches_next(pipe, gap / sixteenth + 1)
-  Flag { problem, part: :node(curve.node), at: curve.middle_of(lanes[pipe]) }
+  part = Part.node(curve.node)
+  Flag { problem: :touches_next(pipe, gap / sixteenth + 1), part, at: plan.middle_of(part) }
 }
 
 // `own` is the run's pipes and its two boxes, and `all` is those of the whole route, with a sketch

@@ -61,25 +61,37 @@ pub fn center_line(plan: Plan, run: Run) -> List<Line> {
 }
 
 // The same for one pipe's own middle, when its bends are one shot. Each curve rounds the corner
-// where the pipe's two lines meet.
-pub fn one_shot_line(plan: Plan, run: Run, pipe: Int) -> List<Line> {
+// where the pipe's two lines meet, but for any nudge.
+pub fn one_shot_line(plan: Plan, run: Run, pipe: Int, is_nudged: Bool = true) -> List<Line> {
   (route, half_box, across) = (plan.route, plan.box_size() / 2.0, offset_of(plan.rack, pipe))
   shoe = shoe_of(plan.rack, plan.rack.pipes[pipe].size)
   (first, last) = (route.leg(run.from), route.leg(run.to - 1))
   var places: List<Line> = [Line { ..first, origin: first.at(half_box, across) }]
   for corner in run.from + 1..run.to {
     (before, degrees) = (route.leg(corner - 1).direction, route.exact_turn(corner))
+    nudge = before * (if is_nudged { nudge_of(plan.rack, pipe, degrees) } else { 0.0 })
     radius = shoe.copysign(degrees)
     center = route.nodes[corner].at + before.turned(degrees / 2.0).right() * (
       (across + radius) / (degrees / 2.0).to_radians().cos()
     )
     for step in 0..=steps_in_a_curve {
       direction = before.turned(degrees * F64(step) / F64(steps_in_a_curve))
-      places.push(Line { origin: center - direction.right() * radius, direction })
+      places.push(Line { origin: center + nudge - direction.right() * radius, direction })
     }
   }
 
   places + [Line { ..last, origin: last.at(route.leg_length(run.to - 1) - half_box, across) }]
+}
+
+// Where the bend's room ends, its rounded angle has taken a pipe some way out of its lane. This is
+// how far its curve has to move along the first leg for that to be within the limit.
+pub fn nudge_of(rack: Rack, pipe: Int, degrees: F64) -> F64 {
+  (size, inward) = (degrees.abs(), offset_of(rack, pipe) * (1.0).copysign(degrees))
+  arm = setback_of(rack, degrees)
+    - (inward + shoe_of(rack, rack.pipes[pipe].size)) * (size / 2.0).to_radians().tan()
+  stray = arm * ((size * 10.0).round() / 10.0 - size).to_radians()
+  too_much = stray.abs() - setback_of(rack, degrees) / 120.0 / 8.0
+  if too_much > 0.0 { too_much.copysign(stray) / size.to_radians().sin() } else { 0.0 }
 }
 
 // Three jobs in four are usual ones, and the rest take their settings from all that the page

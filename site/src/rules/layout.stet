@@ -156,8 +156,9 @@ fn lay_run(plan: Plan, run: Run, lanes: [Lane]) -> RunLayout {
   claim lanes.is_empty() or result.pipes.is_empty() != can_be_bent(plan, run, result.track, lanes)
 
   track = Track.of(plan, run)
-  flaws =
-    misfits(plan, run, track) + saddle_misfits(track, plan.crew.margin) + touches(track, lanes)
+  flaws = misfits(plan, run, track)
+    + saddle_misfits(track, plan.crew.margin)
+    + touches(plan, track, lanes)
   prove every flag in flaws { is_misfit(flag) }
   var pipes = List<CutPipe>()
   if flaws.is_empty() { pipes = lanes.map(lane => make_pipe(track, lane, plan.crew)) }

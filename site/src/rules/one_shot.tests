@@ -1,7 +1,7 @@
 // Holds one-shot bends up against the plain model of where each pipe is, and against the same job
 // with concentric bends.
 import ./flags { Flag, Problem }
-import ./jobs { diameter, drawn_job, one_shot_line, steps_in_a_curve }
+import ./jobs { diameter, drawn_job, nudge_of, one_shot_line, steps_in_a_curve }
 import ./layout { RunLayout, lay_out }
 import ./length { inch }
 import ./plan { Part, Plan }
@@ -14,13 +14,15 @@ fn flagged(plan: Plan) -> List<(Problem, Part)> {
   lay_out(plan).flat_map(laid => laid.flags.map(flag => (flag.problem, flag.part)))
 }
 
-fn has_touch(laid: RunLayout) -> Bool { laid.flags.any(flag => flag.problem is :touches_next(..)) }
+pub fn has_touch(laid: RunLayout) -> Bool {
+  laid.flags.any(flag => flag.problem is :touches_next(..))
+}
 
 // The least space between any two pipes in a corner, which is negative if they overlap or have
 // traded places.
 fn least_space(plan: Plan, run: Run, corner: Int) -> F64 {
   pipes = plan.rack.pipes
-  lines = List.filled_by(pipes.size, i => one_shot_line(plan, run, i))
+  lines = List.filled_by(pipes.size, i => one_shot_line(plan, run, i, is_nudged: false))
   start = 1 + (corner - run.from - 1) * (steps_in_a_curve + 1)
   var least = F64.infinity()
   for right in 0..pipes.size {
@@ -78,8 +80,7 @@ test "a large pipe runs into a small one that's inside it, and not one that's ou
     == [(:touches_next(0, 2 * inch + 1), :node(1))]
 }
 
-test "each pipe is found on its own curve, at both boxes and in every bend" (seed: Int) {
-  plan = in_one_shot(drawn_job(seed))
+fn check_places(plan: Plan) {
   for laid in lay_out(plan) {
     for i, cut in laid.pipes {
       places = one_shot_line(plan, laid.run, i)
@@ -89,7 +90,7 @@ test "each pipe is found on its own curve, at both boxes and in every bend" (see
         expected.extend([
           (from, start),
           ((from + to) / 2, start + steps_in_a_curve / 2),
-          (to, start + steps_in_a_curve),
+          (to - 1, start + steps_in_a_curve),
         ])
       }
 
@@ -99,6 +100,18 @@ test "each pipe is found on its own curve, at both boxes and in every bend" (see
       }
     }
   }
+}
+
+test "each pipe is found on its own curve, at both boxes and in every bend" (seed: Int) {
+  check_places(in_one_shot(drawn_job(seed)))
+}
+
+// The corner is 169.956°, and the outer pipe's lines meet 54' beyond it.
+test "so is one whose curve is nudged" {
+  var plan = one_shot_through([(0, 0), (1000, 0), (12, 175)], sizes: [:half; 10])
+  (plan.rack.gap, plan.crew.stock) = (12 * inch, 240 * inch)
+  expect lay_out(plan)[0].has_marks() and nudge_of(plan.rack, 0, plan.route.exact_turn(1)) > 0.5
+  check_places(plan)
 }
 
 fn misfits(laid: RunLayout) -> List<Flag> {

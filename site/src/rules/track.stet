@@ -9,6 +9,10 @@ import ./rack { Fine, Lane, Side, fine_to_inches, turning_radius }
 import ./route { Run }
 import ./saddle { Saddle, saddles_along, shot_setback }
 
+// How far a rounded angle may put a pipe off its place: 1/8" for every 10' of route after the
+// corner.
+const most_drift = 0.125 / 120.0
+
 // What's left of a leg between its curves or boxes. The length is negative if they don't fit.
 pub data Straight { leg: Int, line: Line, length: F64, saddles: List<Saddle> }
 
@@ -240,6 +244,9 @@ pub fn Turn.setback_of(self, lane: Lane) -> F64 {
 
 pub fn Curve.side(self) -> Side { side_of(@degrees) }
 
+// How many degrees farther it's bent than it's drawn.
+pub fn Curve.rounding(self) -> F64 { F64(@angle.abs()) / 10.0 - @degrees.abs() }
+
 pub fn Curve.radius_of(self, lane: Lane) -> Fine {
   if @style == :one_shot { lane.shoe } else { lane.radius(@radius, @side()) }
 }
@@ -251,7 +258,15 @@ fn Curve.tightening_of(self, lane: Lane) -> Fine {
 
 // The inches that a pipe goes straight on before its own curve starts, and again after it ends.
 pub fn Curve.lead_of(self, lane: Lane) -> F64 {
-  fine_to_inches(@tightening_of(lane)) * (@degrees.abs() / 2.0).to_radians().tan()
+  (tightening, half) = (fine_to_inches(@tightening_of(lane)), (@degrees.abs() / 2.0).to_radians())
+
+  // Rounding the angle swings a pipe about its own curve. In a wide group that can be far beyond
+  // the route's corner, so the curve is nudged along its leg to take up any swing that's over the
+  // limit.
+  swing = tightening * @rounding().to_radians()
+  limit = fine_to_inches(@radius) * most_drift
+  nudge = (swing - swing.clamp(-limit, limit)) / (2.0 * half.cos() * half.cos())
+  tightening * half.tan() + nudge
 }
 
 // The curve that one pipe follows at its offset. It's still measured to the route, so its radius is
@@ -277,9 +292,4 @@ pub fn Curve.center(self) -> Point {
 // The point that's `across` inches to the right of the route, and `share` of the way round.
 pub fn Curve.at(self, share: F64, across: F64) -> Point {
   @center() + (@entry.at(0.0, across) - @center()).turned(@degrees * share)
-}
-
-// Where one pipe is halfway round.
-pub fn Curve.middle_of(self, lane: Lane) -> Point {
-  @made_by(lane).at(0.5, fine_to_inches(lane.offset))
 }
