@@ -1,11 +1,13 @@
 // Holds the clashes that are flagged up against the plain model of where the pipes are.
 import ./geometry { Line }
-import ./jobs { center_line, drawn_job, radius_of, width_of }
+import ./jobs { center_line, diameter, drawn_job, one_shot_line, radius_of, shoe_of, width_of }
 import ./layout { RunLayout, lay_out }
 import ./length { from_inches, inch }
+import ./one_shot { has_touch }
 import ./plan { Obstacle, Position, WallLength }
-import ./plans { elbow, obstacle, plan_of }
+import ./plans { elbow, in_one_shot, obstacle, one_shot_through, plan_of, under }
 import ./route { Node }
+import ./under as saddle_model { distance_to }
 
 fn has(laid: RunLayout, problem: Problem) -> Bool {
   laid.flags.any(flag => flag.problem == problem)
@@ -103,6 +105,96 @@ test "a curve whose outer pipe is through a wall is flagged" (seed: Int) {
   expect not has(lay_out(plan)[0], :leaves_the_room)
 }
 
+// Ducts along one side of a one-shot pipe, `room` inches from it. `side` is 1 for its right.
+fn ducts_beside(plan: Plan, places: [Line], pipe: Int, side: F64, room: F64) -> List<Obstacle> {
+  across = side * (diameter(plan.rack.pipes[pipe].size) / 2.0 + room)
+  places.filter_map(place => duct_beyond(place.at(0.0, across), place.direction.right() * side))
+}
+
+// Adds the middles, and places near both ends of each straight.
+fn with_leads(places: List<Line>) -> List<Line> {
+  var all = with_middles(places)
+  for i in 1..places.size {
+    (line, length) = (
+      Line.through(places[i - 1].origin, places[i].origin),
+      places[i - 1].origin.distance_to(places[i].origin),
+    )
+    if length < 24.0 { continue }
+    for along in [3.0, 12.0, length - 12.0, length - 3.0] {
+      all.push(Line { ..line, origin: line.at(along) })
+    }
+  }
+
+  all
+}
+
+test "any duct that's within an inch of a one-shot pipe is flagged" (seed: Int) {
+  plan = in_one_shot(drawn_job(seed))
+  last = plan.rack.pipes.size - 1
+  for i, run in plan.route.runs() {
+    ducts = [(0, -1.0), (last / 2, 1.0), (last, 1.0)].flat_map(((pipe, side)) => {
+      ducts_beside(plan, with_leads(one_shot_line(plan, run, pipe)), pipe, side, 0.95)
+    })
+
+    laid = lay_out(Plan { ..plan, obstacles: ducts })[i]
+    expect has_touch(laid) or laid.flags.count(flag => flag.problem is :hits(_)) == ducts.size
+  }
+}
+
+// On the inside of a bend, a duct's other corners can be nearer the pipe than the one that's
+// placed. So each is measured from the curve, and from every inch of the two feet at each end of
+// it.
+fn clear_ducts(plan: Plan, pipe: Int, side: F64) -> List<Obstacle> {
+  size = plan.rack.pipes[pipe].size
+  room = 1.5 + shoe_of(plan.rack, size) / 100.0
+  places = one_shot_line(plan, Run { from: 0, to: 2 }, pipe)
+  curve = places[1..places.size - 1]
+  points = curve.map(place => place.origin)
+    + List.filled_by(24, i => curve[0].at(-F64(i)))
+    + List.filled_by(24, i => curve[curve.size - 1].at(F64(i)))
+  ducts = [room + 0.1, room + 1.0].flat_map(it => ducts_beside(plan, curve, pipe, side, it))
+  ducts.filter(duct => points.all(point => distance_to(duct, point) > diameter(size) / 2.0 + room))
+}
+
+test "one that's clearly farther from the outer or the inner pipe isn't" (
+  seed: Int,
+  degrees: Degrees,
+) {
+  plan = in_one_shot(one_corner(seed, degrees))
+  ducts = clear_ducts(plan, 0, -1.0) + clear_ducts(plan, plan.rack.pipes.size - 1, 1.0)
+  laid = lay_out(Plan { ..plan, obstacles: ducts })[0]
+  expect ducts.size > 0
+  expect has_touch(laid) or laid.flags.all(flag => flag.problem is not :hits(_))
+}
+
+test "a one-shot pipe that's through a wall is flagged" (seed: Int) {
+  var plan = in_one_shot(one_corner(seed, 135))
+  if has_touch(lay_out(plan)[0]) { return }
+  edges = one_shot_line(plan, Run { from: 0, to: 2 }, 0)
+    .map(place => place.at(0.0, -diameter(plan.rack.pipes[0].size) / 2.0))
+  farthest = from_inches(edges.map(edge => edge.x).max() else panic("a run has places"))
+  plan.ceiling.width = WallLength(farthest - 1)
+  expect has(lay_out(plan)[0], :leaves_the_room)
+  plan.ceiling.width = WallLength(farthest + inch)
+  expect not has(lay_out(plan)[0], :leaves_the_room)
+}
+
+test "a one-shot bend reaches a duct that a concentric one misses, and can't go under it" {
+  var plan = one_shot_through([(24, 40), (100, 40), (100, 140)], sizes: [:three_quarters; 6])
+  plan.obstacles = [each(obstacle(:duct, 105, 11, 24, 24), under(obstacle(:duct, 105, 11, 24, 24)))]
+  expect lay_out(plan)[0].flags.map(flag => (flag.problem, flag.part)) == [(:hits(0), :node(1))]
+  plan.crew.bends = :concentric
+  expect lay_out(plan)[0].flags.is_empty()
+}
+
+// The large pipe puts the small one on a radius of 13.897", and its own is 4".
+test "a small inner pipe leaves more room inside the corner" {
+  var plan = elbow(sizes: [:three, :half])
+  (plan.rack.gap, plan.rack.shoes[:three]) = (6 * inch, 22 * inch)
+  plan.obstacles = [obstacle(:duct, 102, 28, 10, 10)]
+  expect has(lay_out(plan)[0], :hits(0)) and lay_out(in_one_shot(plan))[0].flags.is_empty()
+}
+
 // On so small a grid, routes often cross, double back, leave boxes askew and have no room to bend.
 type Cell = Int where 0 <= it <= 5
 type Scribble = List<(Cell, Cell, Bool)> where 2 <= it.size <= 9
@@ -184,10 +276,17 @@ test "so are two curves that only graze each other" {
   expect crossings(back_to_back(48.3)).is_empty()
 }
 
+// The corners are in one place. Each outer pipe reaches 0.61" past it, or stops 0.51" short.
+test "so are two one-shot curves that would be clear if they were concentric" {
+  plan = plan_of(back_to_back(50.0), sizes: [:half, :half])
+  expect lay_out(plan)[0].has_marks() and has(lay_out(in_one_shot(plan))[0], :crosses_itself)
+}
+
 test "a route whose legs are all within 90° of each other never crosses itself" (seed: Int) {
   plan = drawn_job(seed)
   directions = List.filled_by(plan.route.leg_count(), leg => plan.route.leg(leg).direction)
   if directions.all(one => directions.all(other => one.dot(other) > -1e-9)) {
     expect not lay_out(plan).any(laid => has(laid, :crosses_itself))
+    expect not lay_out(in_one_shot(plan)).any(laid => has(laid, :crosses_itself))
   }
 }

@@ -1,7 +1,7 @@
 // The part of the ceiling that a run takes up, as convex patches that can be tested for overlap.
 import ./geometry { Point, Quad, heading }
 import ./plan { Part, Plan }
-import ./rack { fine_to_inches }
+import ./rack { Lane, fine_to_inches }
 import ./route { Run }
 import ./track { Curve, Track }
 
@@ -39,11 +39,11 @@ pub fn Patch.meeting_point(self, other: Patch) -> Point {
 pub fn of_box(plan: Plan, node: Int) -> Patch { Patch(:node(node), plan.box_outline(node)) }
 
 pub fn of_pipes(plan: Plan, track: Track) -> List<Patch> {
-  reach = fine_to_inches(plan.rack.width()) / 2.0
+  (reach, lanes) = (fine_to_inches(plan.rack.width()) / 2.0, plan.rack.lanes())
   var patches = List<Patch>()
   for i, straight in track.straights {
     patches.push(Patch(:leg(straight.leg), straight.line.band(0.0, straight.length, reach)))
-    if track.curves.get(i) is some(curve) { patches.append(facets(curve, reach)) }
+    if track.curves.get(i) is some(curve) { patches.append(of_curve(curve, lanes, reach)) }
   }
 
   patches
@@ -60,20 +60,42 @@ pub fn of_sketch(plan: Plan, run: Run) -> List<Patch> {
   })
 }
 
+// All that's between the inner pipe and the outer one. With one-shot bends they go straight on at
+// each end, as far as their own curves.
+fn of_curve(curve: Curve, lanes: [Lane], reach: F64) -> List<Patch> {
+  (inside, outside) = curve.inner_and_outer(lanes[0], lanes[lanes.size - 1])
+  (inner, outer) = (curve.made_by(inside), curve.made_by(outside))
+  var quads = facets(inner, outer, reach)
+  if inner != curve or outer != curve {
+    edge = curve.inward() * reach
+    for end in [0.0, 1.0] {
+      corners = [
+        curve.at(end, edge),
+        curve.at(end, -edge),
+        outer.at(end, -edge),
+        inner.at(end, edge),
+      ]
+      quads.push(Quad { corners })
+    }
+  }
+
+  quads.map(quad => Patch(:node(curve.node), quad))
+}
+
 // The outer corners are pushed out, so that the facets cover all of the curve.
-fn facets(curve: Curve, reach: F64) -> List<Patch> {
-  count = (curve.degrees.abs() / facet_degrees).ceil().to_int_clamped(0, 12)
-  (radius, inward) = (fine_to_inches(curve.radius), if curve.side() == :right { 1.0 } else { -1.0 })
+fn facets(inner: Curve, outer: Curve, reach: F64) -> List<Quad> {
+  count = (outer.degrees.abs() / facet_degrees).ceil().to_int_clamped(0, 12)
+  (radius, inward) = (fine_to_inches(outer.radius), outer.inward())
   outer_radius = (radius + reach) / (facet_degrees / 2.0).to_radians().cos()
-  (inner, outer) = (inward * reach, inward * (radius - outer_radius))
+  (inner_edge, outer_edge) = (inward * reach, inward * (radius - outer_radius))
   List.filled_by(count, i => {
     (from, to) = (F64(i) / F64(count), F64(i + 1) / F64(count))
     corners = [
-      curve.at(from, inner),
-      curve.at(from, outer),
-      curve.at(to, outer),
-      curve.at(to, inner),
+      inner.at(from, inner_edge),
+      outer.at(from, outer_edge),
+      outer.at(to, outer_edge),
+      inner.at(to, inner_edge),
     ]
-    Patch(:node(curve.node), Quad { corners })
+    Quad { corners }
   })
 }

@@ -204,7 +204,7 @@ fn uncut(track: Track, pipes: [CutPipe], crew: Crew) -> List<Flag> {
   in_the_way =
     first_in_the_way(spans, crew.stock, crew.margin) else panic("only bends can stop a cut")
   (part, at) = match track.turns[in_the_way].curve() {
-    some(curve) => (Part.node(curve.node), curve.at(0.5, 0.0))
+    some(curve) => (Part.node(curve.node), curve.made_by(pipes[index].pipe.lane).at(0.5, 0.0))
     none => (
       Part.leg(track.stretches[in_the_way].leg),
       pipes[index].pipe.point_at(track, spans[in_the_way].from),

@@ -7,7 +7,7 @@ import ./layout { RunLayout, lay_out }
 import ./length { to_inches }
 import ./pieces { Piece }
 import ./plan { Ceiling, Crew, Obstacle, Plan, longest_wall }
-import ./plans { across, beam_at, round_a_corner }
+import ./plans { across, beam_at, in_one_shot, round_a_corner }
 import ./samples { Sample }
 import ./track { Direction }
 import ./under { distance_to, job_going_under }
@@ -157,7 +157,14 @@ test "pipes that are bent and rolled by their sheets clear what they go under, a
   check_on_the_bench(job_going_under(seed, true))
 }
 
-test "so do the warehouse's" { check_on_the_bench(Sample.warehouse.plan()) }
+test "so do one-shot pipes" (seed: Int) {
+  check_on_the_bench(in_one_shot(job_going_under(seed, true)))
+}
+
+test "so do the warehouse's" {
+  check_on_the_bench(Sample.warehouse.plan())
+  check_on_the_bench(in_one_shot(Sample.warehouse.plan()))
+}
 
 test "many of those jobs' runs have saddles, joined saddles and quarter turns" {
   runs = List

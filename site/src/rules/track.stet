@@ -244,6 +244,15 @@ pub fn Turn.setback_of(self, lane: Lane) -> F64 {
 
 pub fn Curve.side(self) -> Side { side_of(@degrees) }
 
+// The sign of a distance across the route that's toward the inside of the curve.
+pub fn Curve.inward(self) -> F64 {
+  if @side() == :right { 1.0 } else { -1.0 }
+}
+
+pub fn Curve.inner_and_outer(self, left: Lane, right: Lane) -> (Lane, Lane) {
+  if @side() == :right { (right, left) } else { (left, right) }
+}
+
 // How many degrees farther it's bent than it's drawn.
 pub fn Curve.rounding(self) -> F64 { F64(@angle.abs()) / 10.0 - @degrees.abs() }
 
@@ -280,7 +289,7 @@ pub fn Curve.made_by(self, lane: Lane) -> Curve {
 // cuts more off the corner, so it's only positive if the outer pipe's is wider by more than their
 // two half diameters.
 pub fn Curve.touching_gap(self, left: Lane, right: Lane) -> Fine {
-  (outer, inner) = if @side() == :right { (left, right) } else { (right, left) }
+  (inner, outer) = @inner_and_outer(left, right)
   excess = outer.shoe - inner.shoe - (outer.size.diameter + inner.size.diameter) / 2
   (F64(excess) * (1.0 - (@degrees / 2.0).to_radians().cos())).ceil().to_int_clamped()
 }
