@@ -50,7 +50,8 @@ pub fn steer_around(plan: Plan, part: Part, obstacle: Int) -> Edit? {
     else => []
   }
 
-  routes = legs.flat_map(leg => detours(plan, leg, obstacle))
+  slides = short_slides(plan, part)
+  routes = legs.flat_map(leg => detours(plan, leg, obstacle, slides))
   good = sift(plan, routes.map(route => Edit { plan: Plan { ..plan, route } }), (before, after) => {
     after.count(:hits(obstacle)) < before.count(:hits(obstacle))
   })
@@ -59,7 +60,24 @@ pub fn steer_around(plan: Plan, part: Part, obstacle: Int) -> Edit? {
   (try good.min_by(((_, after)) => (after.excess, after.bend_count))).0
 }
 
-fn detours(plan: Plan, leg: Int, obstacle: Int) -> List<Route> {
+// A curve that only clips the obstacle may be cleared by a short slide. A one-shot bend reaches
+// farther into its corner, so longer ones are tried too, by up to as far as its pipes go straight
+// on.
+fn short_slides(plan: Plan, part: Part) -> List<F64> {
+  var distances: List<F64> = [3.0, 6.0, 12.0]
+  curves = plan.route.runs().flat_map(run => Track.of(plan, run).curves)
+  if curves.first_where(it => part == :node(it.node) and it.style == :one_shot) is some(curve) {
+    lead = plan.rack.lanes().map(lane => curve.lead_of(lane)).max() else panic("there's a pipe")
+    for eighths in 1..=8 {
+      distance = 12.0 + (lead * F64(eighths) / 8.0).round()
+      if not distances.has(distance) { distances.push(distance) }
+    }
+  }
+
+  distances.flat_map(distance => [-distance, distance])
+}
+
+fn detours(plan: Plan, leg: Int, obstacle: Int, slides: List<F64>) -> List<Route> {
   line = plan.route.leg(leg)
   shape = plan.obstacles[obstacle].outline(room: clearance + elbow_room)
   (start, end) = shape.extent(line.direction)
@@ -73,10 +91,8 @@ fn detours(plan: Plan, leg: Int, obstacle: Int) -> List<Route> {
     [past_right, past_left]
   }
 
-  // A curve that only clips the obstacle may be cleared by a short slide.
-  slides = sides + [-3.0, 3.0, -6.0, 6.0, -12.0, 12.0]
   sides.flat_map(distance => bypasses(plan, leg, start - along, end - along, distance))
-    + slides.filter_map(distance => slide_leg(plan, leg, distance))
+    + (sides + slides).filter_map(distance => slide_leg(plan, leg, distance))
 }
 
 // A bypass steps over by `distance`, runs straight from `from` to `to` along the leg, and steps

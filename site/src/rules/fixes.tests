@@ -1,4 +1,6 @@
-import ./plans { across, beam_at, obstacle, plan_of, sketch, straight, under }
+import ./plans {
+  across, beam_at, in_one_shot, obstacle, one_shot_through, plan_of, sketch, straight, under,
+}
 import ./route { Node }
 import ./samples { Sample }
 
@@ -75,4 +77,37 @@ test "of two ways round, it takes the one that needs no saddle" {
   plan = across(336, [obstacle(:duct, 130, 40, 100, 40), under(obstacle(:duct, 175, 83, 10, 40))])
   fixed = steered(plan) else panic("the far side is clear")
   expect lay_out(fixed)[0].flags.is_empty() and lay_out(fixed)[0].total_bend == 1200
+}
+
+test "a one-shot bend is slid clear of a duct that only its outer pipe reaches" {
+  var plan = one_shot_through([(24, 40), (100, 40), (100, 140)], sizes: [:three_quarters; 6])
+  plan.obstacles = [obstacle(:duct, 105, 11, 24, 24)]
+  fixed = steered(plan) else panic("there's room to slide")
+  expect lay_out(fixed)[0].flags.is_empty() and fixed.crew.bends == :one_shot
+}
+
+// The outer pipe reaches 211.7" from the left wall, or 191.1" if it's concentric. A slide of a foot
+// takes it back only 17".
+test "a sharp one-shot bend is slid back from a wall-to-wall beam, by more than a foot" {
+  var plan =
+    one_shot_through([(30, 40), (200, 40), (100, 140), (30, 140)], sizes: [:three_quarters; 6])
+  plan.obstacles = [obstacle(:beam, 193, 0, 10, 216)]
+  fixed = steered(plan) else panic("there's room to slide")
+  expect lay_out(fixed)[0].flags.is_empty() and fixed.route.nodes.size == 4
+}
+
+// With 1/4" between them, these pipes touch in a bend of 30°, and not in one of 22.5°.
+test "a way round takes an angle at which one-shot pipes stay apart" {
+  var plan = across(336, [obstacle(:duct, 170, 40, 20, 45)], sizes: [:three, :half])
+  (plan.rack.gap, plan.rack.shoes[:three]) = (4, 16 * 16)
+  expect lay_out(steered(plan) else panic("there's a way"))[0].total_bend == 1200
+  laid = lay_out(steered(in_one_shot(plan)) else panic("there's a way"))[0]
+  expect laid.flags.is_empty() and laid.total_bend == 900
+}
+
+test "a box is added to a one-shot run too" {
+  plan = in_one_shot(Sample.plant_room.plan())
+  fixed = relieve(plan, lay_out(plan)[0]) else panic("there's room for a box")
+  expect lay_out(fixed.plan).map(laid => (laid.total_bend, laid.flag_count()))
+    == [(1800, 0), (1800, 0)]
 }
