@@ -69,18 +69,14 @@ view Obstruction(obstacle: Obstacle, name: Text) {
 
 view RunShape(plan: Plan, laid: RunLayout, pixel: F64) {
   live width = fine_to_inches(plan.rack.width())
+  live lanes = plan.rack.lanes()
 
   if laid.pipes.is_empty() {
     outline = paths.through(plan.route.nodes[laid.run.from..laid.run.to + 1].map(node => node.at))
     <path class="unbuilt" d={outline} stroke-width={@width}/>
     <path class="unbuilt-line" d={outline}/>
   } else {
-    <path
-      class="bed"
-      class.over-limit={laid.is_over_limit}
-      d={paths.beside(laid.track, 0.0)}
-      stroke-width={@width + 7.0 * pixel}
-    />
+    <Bed plan={plan} laid={laid} pixel={pixel}/>
     for i, cut in laid.pipes key i {
       <PipeShape
         track={laid.track}
@@ -98,16 +94,34 @@ view RunShape(plan: Plan, laid: RunLayout, pixel: F64) {
   }
   for curve in laid.track.curves key curve.node {
     if curve.angle == 0 { continue }
-    outward = if curve.side() == :right { -1.0 } else { 1.0 }
-    across = outward * (@width / 2.0 + 20.0 * pixel)
+    across = -curve.inward() * (@width / 2.0 + 20.0 * pixel)
     at = if laid.pipes.is_empty() {
       plan.route.nodes[curve.node].at
         + curve.entry.direction.turned(curve.degrees / 2.0).right() * across
     } else {
-      curve.at(0.5, across)
+      (_, outer) = curve.inner_and_outer(@lanes[0], @lanes[@lanes.size - 1])
+      curve.made_by(outer).at(0.5, across)
     }
     <text class="angle" x={at.x} y={at.y}>{angle_text(curve.angle)}</text>
   }
+}
+
+// The shade under a run. One-shot pipes don't make an even band, so it goes under each of them.
+view Bed(plan: Plan, laid: RunLayout, pixel: F64) {
+  (path, width) = match plan.crew.bends {
+    :concentric => (paths.middle(laid.track), plan.rack.width())
+    :one_shot => (
+      laid.pipes.map(cut => paths.pipe(laid.track, cut.pipe.lane)).join(""),
+      plan.rack.pipes.map(pipe => pipe.size.diameter).max() else 0,
+    )
+  }
+
+  <path
+    class="bed"
+    class.over-limit={laid.is_over_limit}
+    d={path}
+    stroke-width={fine_to_inches(width) + 7.0 * pixel}
+  />
 }
 
 // The group is shaded from corner to corner of a saddle, and twice where it's all the way down.
@@ -134,7 +148,7 @@ view Dip(plan: Plan, line: Line, saddle: Saddle, pixel: F64) {
 }
 
 view PipeShape(track: Track, cut: CutPipe, number: Int, margin: Int, pixel: F64) {
-  live path = paths.beside(track, fine_to_inches(cut.pipe.lane.offset))
+  live path = paths.pipe(track, cut.pipe.lane)
   live thickness = max(fine_to_inches(cut.pipe.lane.size.diameter), pixel)
 
   <g class="conduit pipe-{number}">

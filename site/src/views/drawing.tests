@@ -1,7 +1,7 @@
 import test_tabs { BrowserTab, css, open_tab }
 import ../driving { choose, open_with }
 import ../rules/plan { Plan }
-import ../rules/plans { across, beam_at, elbow, obstacle, plan_of, straight }
+import ../rules/plans { across, beam_at, elbow, in_one_shot, obstacle, plan_of, straight }
 import ../rules/route { Node }
 
 with test_tabs
@@ -26,6 +26,21 @@ test "each pencil mark is drawn across its pipe" {
   outer = read_off(tab, ".pipe-1 .pencil", "d")
   expect outer.starts_with("M115.4") and outer.bytes.count(c => c == 'M') == 3
   expect read_off(tab, ".pipe-2 .pencil", "d").starts_with("M114.6")
+}
+
+// The lanes are 1.353" each side of the route, and each curve starts 4" before its own corner.
+test "one-shot pipes and their marks are drawn on their own curves, on the plan and the key plan" {
+  tab = open_with(in_one_shot(elbow(sizes: [:half, :half])))
+  for screen in ["Plan", "Bend sheets"] {
+    tab.click(screen)
+    tubes = [1, 2].map(n => read_off(tab, ".conduit.pipe-{n} .tube", "d"))
+    expect tubes == [
+      "M24 18.647L117.353 18.647A4 4 0 0 1 121.353 22.647L121.353 96",
+      "M24 21.353L114.647 21.353A4 4 0 0 1 118.647 25.353L118.647 96",
+    ]
+    expect read_off(tab, ".bed", "d") == tubes.join("")
+    expect read_off(tab, ".pipe-1 .pencil", "d") == "M117.377 18.294L117.373 19"
+  }
 }
 
 test "an obstacle is drawn where it is, and a ruler's numbers are at their feet" {

@@ -159,6 +159,10 @@ fn describe_node(node: Int) -> Text {
 
   (lanes, side) = (job.plan.rack.lanes(), side_of(job.plan.route.exact_turn(node)))
   inside = if side == :left { lanes[0] } else { lanes[lanes.size - 1] }
-  radius = from_inches(fine_to_inches(inside.radius(turning_radius(lanes, side), side)))
+  radius = from_inches(fine_to_inches(match job.plan.crew.bends {
+    :concentric => inside.radius(turning_radius(lanes, side), side)
+    :one_shot => inside.shoe
+  }))
+
   "{angle_text(job.plan.route.turn(node))} {side.name}, with a radius of {inches_text(radius)} on the inside pipe"
 }

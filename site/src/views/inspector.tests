@@ -1,7 +1,7 @@
 import test_tabs { css }
 import ../driving { click_at, drag, enter, open_with, saved_plan, saved_route }
 import ../rules/plan { Plan }
-import ../rules/plans { elbow, obstacle, plan_of, straight }
+import ../rules/plans { elbow, in_one_shot, obstacle, plan_of, straight }
 import ../rules/route { Node }
 
 with test_tabs
@@ -40,6 +40,12 @@ test "a box can be placed to a fraction of an inch, and its corner follows" {
   expect tab.texts(css(".measure")) == [`8" square, measured to its center`]
   enter(tab, "From left", `12' 6 1/2"`)
   expect saved_route(tab) == "[20 20] (150.5 20) [150.5 100]"
+}
+
+test "a one-shot bend shows the inside pipe's own radius" {
+  tab = open_with(in_one_shot(elbow(sizes: [:two, :half])))
+  tab.focus("Bend 1")
+  expect tab.texts(css(".measure")) == [`90° right, with a radius of 4" on the inside pipe`]
 }
 
 // The large pipe on the outside sets the radius, which leaves 8.897" for the small one.

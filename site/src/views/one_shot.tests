@@ -103,3 +103,14 @@ test "pipes that would run into each other get no marks, and their flag says wha
   expect sheets_of(plan).texts(css(".alert"))
     == ["Pipes 1 and 2 would run into each other in Bend 1. Make the bends concentric."]
 }
+
+// The pipe's two lines are each 56.922" long. Its curve starts at its mark, and is halfway round
+// 1.318" inside each of them.
+test "a piece's picture has the pipe's own curve" {
+  tab = sheets_of(one_shot_through(square_corner))
+  shape = tab.attribute(css(".pipe-sheet.pipe-1 .shape path:first-child"), "d") else ""
+  numbers = shape.replace("M", " ").replace("L", " ").words().list().filter_map(it => it.to_float())
+  for (point, x, y) in [(1, 52.422, 0.0), (5, 55.604, 1.318), (10, 56.922, 56.922)] {
+    expect numbers[2 * point].is_near(x, 0.07) and numbers[2 * point + 1].is_near(y, 0.07)
+  }
+}

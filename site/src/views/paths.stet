@@ -3,26 +3,32 @@ import ../rules/bending { Place }
 import ../rules/geometry { Line, Point }
 import ../rules/layout { CutPipe }
 import ../rules/pieces { Piece }
-import ../rules/rack { fine_to_inches }
+import ../rules/rack { Lane, fine_to_inches }
 import ../rules/saddle { Saddle }
-import ../rules/track { Track }
+import ../rules/track { Curve, Track }
 
 fn pair(point: Point) -> Text { "{point.x.round_to(3)} {point.y.round_to(3)}" }
 
 pub fn through(points: [Point]) -> Text { "M" + points.map(pair).join("L") }
 
-// The line that keeps `across` inches to the right of a track.
-pub fn beside(track: Track, across: F64) -> Text {
+pub fn middle(track: Track) -> Text { beside(track, track.curves, 0.0) }
+
+pub fn pipe(track: Track, lane: Lane) -> Text {
+  beside(track, track.curves.map(curve => curve.made_by(lane)), fine_to_inches(lane.offset))
+}
+
+// The line that keeps `across` inches to the right of a track, as it goes round these curves.
+fn beside(track: Track, curves: [Curve], across: F64) -> Text {
   var path = "M{pair(track.straights[0].line.at(0.0, across))}"
-  for i, straight in track.straights {
-    path += "L{pair(straight.line.at(straight.length, across))}"
-    curve = track.curves.get(i) else break
+  for curve in curves {
+    path += "L{pair(curve.entry.at(0.0, across))}"
     end = curve.at(1.0, across)
     radius = end.distance_to(curve.center()).round_to(3)
     path += "A{radius} {radius} 0 0 {if curve.side() == :right { 1 } else { 0 }} {pair(end)}"
   }
 
-  path
+  last = track.straights[track.straights.size - 1]
+  path + "L{pair(last.line.at(last.length, across))}"
 }
 
 // A saddle and the straight on each side of it, from `from` to `to`, on the widest bender's curves.
@@ -58,7 +64,7 @@ pub fn marks(track: Track, cut: CutPipe) -> Text {
     for shot in bend.shots {
       at = cut.pipe.point_at(track, shot.at)
       across = match track.turns[i].curve() {
-        some(curve) => at.direction_to(curve.center())
+        some(curve) => at.direction_to(curve.made_by(cut.pipe.lane).center())
         none => track.stretches[i].line.direction.right()
       }
 
