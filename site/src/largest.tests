@@ -2,7 +2,7 @@
 import test_tabs { css }
 import ./driving { open_with }
 import ./rules/plan { Ceiling, Plan, longest_wall }
-import ./rules/plans { obstacle, plan_of, under }
+import ./rules/plans { in_one_shot, obstacle, plan_of, under }
 import ./rules/route { Node, most_nodes }
 
 with test_tabs
@@ -52,4 +52,12 @@ test "so does one with 240 saddles" {
   expect tab.is_visible("Ready to bend") and tab.count(css(".dip")) == 240
   tab.click("Bend sheets")
   expect tab.count(css(".profile")) == 240 and tab.count(css(".pipe-sheet")) == 300
+}
+
+test "so does one with one-shot bends" {
+  set_time_limit(2m)
+  tab = open_with(in_one_shot(largest()))
+  expect tab.is_visible("Ready to bend")
+  tab.click("Bend sheets")
+  expect tab.count(css(".pipe-sheet")) == 300 and tab.count(css(".marks li")) == 890
 }

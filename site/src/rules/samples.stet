@@ -1,6 +1,6 @@
 // Plans to start from.
 import ./length { foot, inch }
-import ./plan { Ceiling, Obstacle, ObstacleKind, Plan, SaddleAngle }
+import ./plan { Ceiling, Crew, Obstacle, ObstacleKind, Plan, SaddleAngle }
 import ./rack { Rack }
 import ./route { Node, Route }
 
@@ -20,9 +20,11 @@ pub fn Sample.plan(self) -> Plan {
   }
 }
 
-// An empty ceiling, for the same crew with the same pipes and benders.
+// An empty ceiling, for the same crew with the same pipes and benders. How bends are made is chosen
+// for each job.
 pub fn blank(previous: Plan) -> Plan {
-  Plan { name: "New job", rack: previous.rack, route: Route {}, crew: previous.crew }
+  crew = Crew { ..previous.crew, bends: :concentric }
+  Plan { name: "New job", rack: previous.rack, route: Route {}, crew }
 }
 
 fn obstacle(kind: ObstacleKind, x: Int, y: Int, width: Int, depth: Int) -> Obstacle {

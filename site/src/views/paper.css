@@ -12,7 +12,7 @@ header {
 hgroup { flex: 1 1 14rem; min-width: 0 }
 hgroup p, dt { margin: 0; color: var(--muted-foreground); font-size: 0.8rem; letter-spacing: 0.06em; text-transform: uppercase }
 h2 { margin: 0; font-size: 1.75rem; overflow-wrap: anywhere }
-dl { display: flex; gap: 24px; margin: 0 }
+dl { display: flex; flex-wrap: wrap; gap: 8px 24px; margin: 0 }
 dl div { display: block }
 dd { margin: 0; font-size: 1.05rem; font-weight: 700 }
 

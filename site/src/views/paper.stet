@@ -17,6 +17,7 @@ pub view Paper(title: Str, children: view()) {
         <div><dt>"Gap"</dt><dd>{inches_text(@plan.rack.gap)}</dd></div>
         <div><dt>"Stock"</dt><dd>{feet_text(@plan.crew.stock)}</dd></div>
         <div><dt>"Limit"</dt><dd>"{@plan.crew.bend_limit}°"</dd></div>
+        <div><dt>"Bends"</dt><dd>{@plan.crew.bends.label}</dd></div>
       </dl>
       <button class="primary" disabled={job.runs.is_empty()} on.click={Window.print()}>
         <Icon name={icons.printer}/>"Print"

@@ -1,1 +1,1 @@
-input { width: 100% }
+input, select { width: 100% }

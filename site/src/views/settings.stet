@@ -1,7 +1,7 @@
 // The crew's rules, and the job's name and size.
 import ../rules/length { feet_text, foot }
 import ../rules/plan {
-  BendLimit, least_margin, longest_stock, longest_wall, shortest_stock, shortest_wall,
+  BendLimit, BendStyle, least_margin, longest_stock, longest_wall, shortest_stock, shortest_wall,
 }
 import ../rules/rack { widest_radius }
 import ../state/job
@@ -11,6 +11,7 @@ pub view CrewRules() {
   live crew = job.plan.crew
 
   <Fold title="Crew's rules" gist="{@crew.bend_limit}° a run, {feet_text(@crew.stock)} stock">
+    <BendsField style={@crew.bends}/>
     <LimitField limit={@crew.bend_limit}/>
     <LengthField
       label="Stock length"
@@ -41,6 +42,15 @@ pub view CrewRules() {
       "Each radius starts at the NEC's minimum. Enter your own bender's centerline radius before you bend."
     </small>
   </Fold>
+}
+
+view BendsField(style: BendStyle) {
+  <label class="full-row">
+    "Bends"
+    <select value={style} on.change={job.adjust(plan => plan.crew.bends = value)}>
+      for choice in BendStyle.all { <option value={choice.name}>{choice.label}</option> }
+    </select>
+  </label>
 }
 
 view LimitField(limit: BendLimit) {

@@ -44,7 +44,11 @@ view HowTo() {
     </li>
     <li>
       <b>"Roll it only where it says so. "</b>
-      "A wide bend is several small shots, all the same way. “Over” is half a turn. Clockwise is as you look along the pipe, away from the end that you measured from."
+      match job.plan.crew.bends {
+        :concentric => "A wide bend is several small shots, all the same way. "
+        :one_shot => "A bend is one shot unless it's over 90°, and then its shots all go the same way. "
+      }
+      "“Over” is half a turn. Clockwise is as you look along the pipe, away from the end that you measured from."
     </li>
     <li>
       <b>"The plan is seen from above. "</b>

@@ -88,7 +88,7 @@ test "the sheets say which way the plan and a roll are seen" {
 }
 
 test "the title block gives the job's settings" {
-  expect sheets_of(elbow()).texts(css(".paper dd")) == ["1 EMT", `2"`, "10'", "360°"]
+  expect sheets_of(elbow()).texts(css(".paper dd")) == ["1 EMT", `2"`, "10'", "360°", "Concentric"]
 }
 
 test "a pipe that can't be cut is named, and its run has no marks" {
