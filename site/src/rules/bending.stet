@@ -105,6 +105,7 @@ pub fn Pipe.along(track: Track, lane: Lane, margin: Margin = least_margin) -> Pi
 
 // Also returns the inches of pipe that the bend takes.
 fn make_bend(turn: Turn, lane: Lane, start: F64) -> (Bend, F64) {
+  claim result.0.makes(turn, lane)
   claim every shot in result.0.shots {
     shot.is_between(result.0.span.from, result.0.span.to, lane.shoe)
   }
@@ -155,6 +156,8 @@ fn widened(drawn: Span, shots: [Shot], shoe: Fine) -> Span {
 
 // The fewest shots that stay within the tolerance, or a few more if that gives each a round angle.
 fn shot_count(angle: Tenths, spare_radius: F64) -> Int {
+  claim if spare_radius == 0.0 { (result == 1) == (angle <= 900) }
+
   var fewest = max(1, angle.ceil_div(widest_shot))
   while bulge(angle, fewest, spare_radius) > tolerance { fewest += 1 }
   for count in fewest..=fewest + fewest / 2 {

@@ -132,6 +132,7 @@ pub fn touches(plan: Plan, track: Track, lanes: [Lane]) -> List<Flag> {
 // Flags the two pipes that need the widest gap, since that gap parts the others too.
 fn touch_in(plan: Plan, curve: Curve, lanes: [Lane]) -> Flag? {
   claim (result is none) == curve.keeps_apart(lanes)
+  claim if result is some(flag) { flag.problem is :touches_next(..) }
 
   if curve.style == :concentric { return none }
   var worst: (Int, Int)? = none

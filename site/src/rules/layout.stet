@@ -112,6 +112,7 @@ pub fn lay_out(plan: Plan) -> List<RunLayout> {
     laid.track.suits(plan.rack.lanes()) and laid.track.has_every_turn()
   }
 
+  claim every laid in result { laid.track.is_bent_as(plan.crew.bends) }
   claim every laid in result { is_accounted_for(laid) }
   claim every laid in result { has_marks_unless_stopped(laid) }
   claim every laid in result {
@@ -150,6 +151,7 @@ fn lay_run(plan: Plan, run: Run, lanes: [Lane]) -> RunLayout {
   }
 
   claim result.track.suits(plan.rack.lanes()) and result.track.has_every_turn()
+  claim result.track.is_bent_as(plan.crew.bends)
   claim result.flags.size > 0 or has_room_for_fittings(result.pipes, plan.crew)
   claim lanes.is_empty() or is_accounted_for(result)
   claim lanes.is_empty() or has_marks_unless_stopped(result)

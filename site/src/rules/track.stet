@@ -61,12 +61,17 @@ pub fn setback(lanes: [Lane], degrees: F64) -> F64 {
   radius * (degrees.abs() / 2.0).to_radians().tan()
 }
 
-// Each curve has the tightest radius that the whole group can turn on, to its own side.
+// Each curve has the tightest radius that the whole group can turn on, to its own side. One-shot
+// bends take the same room.
 pub spec fn Track.suits(self, lanes: [Lane]) -> Bool {
   every curve in @curves {
     (every lane in lanes { lane.radius(curve.radius, curve.side()) >= lane.shoe })
       and any lane in lanes { lane.radius(curve.radius, curve.side()) == lane.shoe }
   }
+}
+
+pub spec fn Track.is_bent_as(self, style: BendStyle) -> Bool {
+  every curve in @curves { curve.style == style }
 }
 
 // The sideways turns are just the route's curves, and the rest are four for each saddle, in order.
@@ -93,6 +98,7 @@ pub fn Track.of(plan: Plan, run: Run) -> Track {
   claim result.curves.sum(curve => curve.angle.abs()) == plan.route.total_bend(run.from, run.to)
   claim total_turn(result.turns) == plan.route.total_bend(run.from, run.to) + result.saddle_bend()
   claim result.suits(plan.rack.lanes()) and result.has_every_turn()
+  claim result.is_bent_as(plan.crew.bends)
 
   (route, lanes) = (plan.route, plan.rack.lanes())
   var straights = List<Straight>(), curves = List<Curve>(), turns = List<Turn>()
