@@ -50,12 +50,15 @@ bender has, so their bends are made as several shots, which stay within 1/8" of 
   height. So the same legs are too short, the same saddles fit, and a run has the same degrees.
 - **The outer pipes reach farther into the corner.** They're drawn that way, and clashes and their
   fixes go by that shape, from the inner pipe to the outer one.
-- **Pipes still never touch or trade places.** A pipe on a wide bender cuts the corner, and so can run
-  into one on a tighter bender just inside it. Then the run gets no marks, and its flag gives the gap
-  that would part them. A gap that only narrows isn't flagged.
+- **Pipes still keep their order.** A pipe on a wide bender cuts the corner, and so can run into one on
+  a tighter bender just inside it, as a 3" pipe does a 1/2" one in a 90° with a 2" gap. If they would
+  touch, the run gets no marks, and its flag gives the least gap that would part them. A gap that only
+  narrows isn't flagged, however little is left, so allow some more for rounding and fittings.
 - **The limit on rounding, below, is the same.** In a wide group, the outer pipes' corners can be so far
   beyond the route's that a rounded angle would swing them past it. Their curves are then nudged along
-  the first leg, by just enough. For ten 3/4" pipes 2" apart, that's under 1/16" up to 150°.
+  the first leg, by just enough. For ten 3/4" pipes 2" apart, that's under 1/16" up to 150°. And if a
+  corner of exactly 102.5°, say, is split into shots that differ by a tenth, the second starts just
+  where the first ends, which can be 1/16" from a concentric lone pipe's mark.
 
 ## Going under
 
@@ -88,11 +91,12 @@ clash stays. Both are remembered if you go back to going round.
 | No coupling falls inside a bend | Each shot's whole curve, worked out from its mark, its angle and the bender's radius, is on the piece that lists it, and at least the crew's margin from the couplings. Cutting gives up only if a whole stock length has no place that's clear of the bends. | That a bend keeps couplings off no more pipe than it needs. That no other way has fewer pieces. |
 | Each piece has room for its fittings | A run that has a piece shorter than the crew's margin is flagged. | That no cut into as few pieces has a longer shortest piece, up to a foot. |
 | A run with too much bend is flagged | Every stretch from one box to the next is a run. It's flagged exactly when its angles, left and right alike, and four for each saddle that was found, add up to more than the limit. A corner's is within 0.05° of its measured angle. On every pipe, the pieces' shots add up to that same total. | Measuring a corner's angle on the plan. Finding the saddles. |
-| Pipes keep their order, with even gaps | Every run that's laid out has the same pipes in the same lanes, in the crew's order and exactly one gap apart. At each of the route's curves they all turn the same way by the same angle. Its radius is the tightest that every pipe's bender can make, no pipe's is under the table's minimum for its size, and pipes' radii differ by exactly their spacing. | That the drawn and the bent pipes follow those lanes and radii, and turn the way that the route does. That the benders are the ones that the crew entered. |
-| Bends fit between the boxes | A run is laid out exactly when it leaves its box square, no straight between two curves is of negative length, the straight at each box is at least the crew's margin, and each saddle is deep enough for its curves, on its straight and that margin from a box. Measured from the last shot, the last box has that margin to within 1/16". | The straights' lengths, and the length and the drop that a saddle needs, which come from the geometry. The margin before the first mark. |
+| Pipes keep their order, with even gaps | Every run that's laid out has the same pipes in the same lanes, in the crew's order and exactly one gap apart. At each of the route's curves they all turn the same way by the same angle. If it's concentric, its radius is the tightest that every pipe's bender can make, and pipes' radii differ by exactly their spacing. No pipe's is under the table's minimum for its size. | That the drawn and the bent pipes follow those lanes and radii, and turn the way that the route does. That the benders are the ones that the crew entered. |
+| One-shot bends are as they were chosen | Every curve is made the way that the job says. With One shot, each pipe's is on its own bender's radius, and has one mark exactly when it's 90° or less. No run is laid out unless each two neighbors' gap is more than the one that was worked out for them to touch at. | Working out that gap, and so that the pipes really stay apart, and that no others are flagged. Where each curve starts. That the same legs and saddles fit either way. |
+| Bends fit between the boxes | A run is laid out exactly when it leaves its box square, its pipes are found not to touch, no straight between two curves is of negative length, the straight at each box is at least the crew's margin, and each saddle is deep enough for its curves, on its straight and that margin from a box. Measured from the last shot, the last box has that margin to within 1/16". | The straights' lengths, and the length and the drop that a saddle needs, which come from the geometry. The margin before the first mark. |
 | A saddle clears what it goes under | A saddle's drop is 1" more than the deepest of its obstacles, and its angle is the smallest of theirs, all as they were entered. Joining loses no obstacle, and leaves no saddle overlapping the next. Every pipe bends down, up, up and down by that angle, each in one shot on its own bender. | Finding where a straight is within 1" of an obstacle, and that only saddles that overlap are joined. That the marks make that drop in that place, and bring the pipe back to full height with its gaps. |
 | A piece is rolled the right way | Each roll on a piece turns it from the last bend's direction to the next one's, and there's none between two that go the same way. | That this is clockwise or counterclockwise as the sheets say to look at it. |
-| A run that can't be made gets no marks | A run lacks marks exactly when it's flagged as too short, askew, crossing the route or impossible to cut, or for a saddle that's too shallow or has no room. | Finding where the route crosses itself. That each screen leaves those marks out. |
+| A run that can't be made gets no marks | A run lacks marks exactly when it's flagged as too short, askew, crossing the route or impossible to cut, for pipes that would touch, or for a saddle that's too shallow or has no room. | Finding where the route crosses itself. That each screen leaves those marks out. |
 
 The claims are about calls that return. `lay_out`, in [layout.stet](site/src/rules/layout.stet),
 gathers the main ones for the value that every screen draws, and `Piece.steps` carries them to the
@@ -108,12 +112,14 @@ and radii. The strongest tests use those:
 
 - [bench.tests](site/src/rules/bench.tests) bends imaginary pipe, using only the marks and the bender's
   radius. Each pipe has to reach its place in the next box, within the limit on rounding that's given
-  below, on its own side of its neighbor and at the right gap.
+  below, on its own side of its neighbor and at the right gap. One-shot pipes only have to keep clear.
 - [rolling.tests](site/src/rules/rolling.tests) does that in three dimensions, with the sheets' rolls.
   Each pipe has to pass 1" below all that it goes under and reach the box at full height, within that
   same limit.
 - [under.tests](site/src/rules/under.tests) finds the saddles by a separate model, with obstacles at
   every slant, and compares their corners, degrees and flags.
+- [one_shot.tests](site/src/rules/one_shot.tests) finds each one-shot pipe by a separate model, and
+  measures the space between every two in each corner. It also lays each job out both ways.
 - [flags.tests](site/src/rules/flags.tests) sets ducts and walls just inside and outside the pipes'
   reach, by a separate model of where the pipes are, and looks for crossings that aren't flagged.
 

@@ -209,10 +209,12 @@ fn scribbled(scribble: Scribble) -> Plan {
   plan_of(nodes, sizes: [:three_quarters, :three_quarters])
 }
 
-// A run's middle, as it's drawn.
+// A run's middle as it's drawn, or with one-shot bends its first pipe's.
 fn strokes(plan: Plan, laid: RunLayout) -> List<(Point, Point)> {
   points = if laid.pipes.is_empty() {
     plan.route.nodes[laid.run.from..laid.run.to + 1].map(node => node.at)
+  } else if plan.crew.bends == :one_shot {
+    one_shot_line(plan, laid.run, 0).map(place => place.origin)
   } else {
     center_line(plan, laid.run).map(place => place.origin)
   }
@@ -225,8 +227,7 @@ fn straddles(one: (Point, Point), other: (Point, Point)) -> Bool {
   line.across(one.0) * line.across(one.1) < -1e-6
 }
 
-test "a run that crosses any part of the route has no marks" (scribble: Scribble) {
-  plan = scribbled(scribble)
+fn check_crossings(plan: Plan) {
   runs = lay_out(plan)
   all = runs.flat_map(laid => strokes(plan, laid))
   for laid in runs {
@@ -235,6 +236,11 @@ test "a run that crosses any part of the route has no marks" (scribble: Scribble
       expect not laid.has_marks() and (laid.pipes.is_empty() or has(laid, :crosses_itself))
     }
   }
+}
+
+test "a run that crosses any part of the route has no marks" (scribble: Scribble) {
+  check_crossings(scribbled(scribble))
+  check_crossings(in_one_shot(scribbled(scribble)))
 }
 
 fn crossings(take nodes: List<Node>) -> List<Part> {

@@ -175,3 +175,9 @@ test "a new ceiling starts at concentric, and keeps the crew's other rules" {
   tab.click("Replace it")
   expect saved_plan(tab).crew == Crew { bend_limit: 270, bends: :concentric }
 }
+
+test "a route that doubles straight back is flagged, and still drawn" {
+  tab = open_with(one_shot_through([(24, 24), (120, 24), (60, 24)], sizes: [:three, :half]))
+  expect flags_on(tab)[0] == "Leg 1 doubles back too sharply to bend."
+  expect tab.count(css(".unbuilt")) == 1 and tab.count(css(".tube")) == 0
+}
