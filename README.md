@@ -85,30 +85,41 @@ clash stays. Both are remembered if you go back to going round.
 
 ## The rules that it keeps
 
+"Proved" means that Stet has checked it for every possible job. The proofs are about the numbers behind
+the sheets, and these parts of every rule are only tested:
+
+- **The geometry.** That's how long each pipe is, the angle of a corner on the plan, and where each mark
+  goes. So it isn't proved that pipe bent by the marks follows the drawing, or reaches the next box.
+- **Finding things on the plan:** clashes with beams, ducts and walls, places where the route crosses
+  itself, and where a saddle is needed.
+- **The screens.** That's reading what you type, dragging, the one-click fixes, and all that's drawn or
+  printed, including the flags.
+
 | Rule | Proved | Only tested |
 |-|-|-|
-| No piece is longer than the stock | Each pipe's pieces add up to its length, and none is over the stock. No stock length in the cut list is asked for more than it holds. | The pipe's length, which comes from the geometry. That the cut list has every piece once. |
-| No coupling falls inside a bend | Each shot's whole curve, worked out from its mark, its angle and the bender's radius, is on the piece that lists it, and at least the crew's margin from the couplings. Cutting gives up only if a whole stock length has no place that's clear of the bends. | That a bend keeps couplings off no more pipe than it needs. That no other way has fewer pieces. |
-| Each piece has room for its fittings | A run that has a piece shorter than the crew's margin is flagged. | That no cut into as few pieces has a longer shortest piece, up to a foot. |
-| A run with too much bend is flagged | Every stretch from one box to the next is a run. It's flagged exactly when its angles, left and right alike, and four for each saddle that was found, add up to more than the limit. A corner's is within 0.05° of its measured angle. On every pipe, the pieces' shots add up to that same total. | Measuring a corner's angle on the plan. Finding the saddles. |
-| Pipes keep their order, with even gaps | Every run that's laid out has the same pipes in the same lanes, in the crew's order and exactly one gap apart. At each of the route's curves they all turn the same way by the same angle. If it's concentric, its radius is the tightest that every pipe's bender can make, and pipes' radii differ by exactly their spacing. No pipe's is under the table's minimum for its size. | That the drawn and the bent pipes follow those lanes and radii, and turn the way that the route does. That the benders are the ones that the crew entered. |
-| One-shot bends are as they were chosen | Every curve is made the way that the job says. With One shot, each pipe's is on its own bender's radius, and has one mark exactly when it's 90° or less. No run is laid out unless each two neighbors' gap is more than the one that was worked out for them to touch at. | Working out that gap, and so that the pipes really stay apart, and that no others are flagged. Where each curve starts. That the same legs and saddles fit either way. |
-| Bends fit between the boxes | A run is laid out exactly when it leaves its box square, its pipes are found not to touch, no straight between two curves is of negative length, the straight at each box is at least the crew's margin, and each saddle is deep enough for its curves, on its straight and that margin from a box. Measured from the last shot, the last box has that margin to within 1/16". | The straights' lengths, and the length and the drop that a saddle needs, which come from the geometry. The margin before the first mark. |
-| A saddle clears what it goes under | A saddle's drop is 1" more than the deepest of its obstacles, and its angle is the smallest of theirs, all as they were entered. Joining loses no obstacle, and leaves no saddle overlapping the next. Every pipe bends down, up, up and down by that angle, each in one shot on its own bender. | Finding where a straight is within 1" of an obstacle, and that only saddles that overlap are joined. That the marks make that drop in that place, and bring the pipe back to full height with its gaps. |
-| A piece is rolled the right way | Each roll on a piece turns it from the last bend's direction to the next one's, and there's none between two that go the same way. | That this is clockwise or counterclockwise as the sheets say to look at it. |
-| A run that can't be made gets no marks | A run lacks marks exactly when it's flagged as too short, askew, crossing the route or impossible to cut, for pipes that would touch, or for a saddle that's too shallow or has no room. | Finding where the route crosses itself. That each screen leaves those marks out. |
+| No piece is longer than the stock | A pipe's pieces add up to its length, and none is over the stock. The cut list never takes more from a stock length than it holds. | That the cut list has every piece once. |
+| No coupling falls inside a bend | Every bend is wholly on one piece, and at least the crew's margin from any coupling. That goes by its marks, its angles and the bender's radius. Cutting gives up only if the bends leave no place for a coupling in a whole stock length. | That a bend keeps couplings off no more pipe than it needs. That no other way has fewer pieces. |
+| A piece that's too short is flagged | A run is flagged if any piece is shorter than the crew's margin. That's one margin for the whole piece, and not one for each end. | That the shortest piece is as long as it can be, up to a foot, without adding a piece. |
+| A run with too much bend is flagged | Every stretch from one box to the next is a run. It's flagged exactly when its bends add up to more than the limit. Left and right both count, each rounded to 0.1°, and so do a saddle's four. Each pipe's shots add up to that same total. | Just the parts above. |
+| Pipes keep their order | Every run with marks has the same pipes in the crew's order, in lanes that are exactly one gap apart. At each bend they all turn the same way, by the same angle. None is given a radius under the minimum for its size. | That they turn the way that the route does. That the benders are the ones that the crew entered. |
+| Concentric bends keep the gaps even | Two pipes' radii differ by exactly their spacing, and are the tightest that all of the benders can make. | That the shots stay within 1/8" of those arcs. |
+| One-shot bends use each pipe's own bender | Every corner is made the way that the job says. With One shot, each pipe bends on its own bender's radius, with one mark up to 90° and more beyond that. If two pipes are found to touch, the run gets no marks. | Finding whether they touch. That goes by the drawing, so rounded marks can still bring two close pipes together. That the same legs and saddles fit either way. |
+| Bends fit between the boxes | A run gets no marks unless it leaves its box square, its curves don't overlap, and it has the crew's margin of straight pipe at each box. After the last shot, that margin may be 1/16" short. A saddle has to fit in the same way, and be deep enough for its curves. | The room that each curve and saddle needs. The margin before the first mark. |
+| A saddle clears what it goes under | Its drop is 1" more than the deepest hang that was entered for its obstacles, and its angle is the smallest of theirs. Joining saddles loses no obstacle, and leaves none overlapping the next. Every pipe bends down, up, up and down by that angle, in one shot each. | That the marks make that drop in the right place, and bring the pipes back to full height with their gaps. That only saddles that overlap are joined. |
+| A piece is rolled the right way | Each roll turns the piece from the last bend's direction to the next one's. There's none between two bends that go the same way. | That "clockwise" matches the way that the sheets say to look along the pipe. |
+| A run that can't be bent gets no marks | A run has no marks exactly when it has one of these flags: a leg is too short, it leaves a box askew, it crosses the route, its pipes would touch, a saddle can't be made, or it can't be cut. A run that hits a beam, a duct or a wall, or is over the limit, still has its marks. | Just the parts above. |
 
-The claims are about calls that return. `lay_out`, in [layout.stet](site/src/rules/layout.stet),
-gathers the main ones for the value that every screen draws, and `Piece.steps` carries them to the
-numbers on a sheet. They stop there, so writing those numbers as text is only tested. One thing that
-they rely on is checked at run time, whenever a pipe is cut: that its bends lie between its two ends.
-The last box's margin holds because a pipe is lengthened where rounding would take from it. That the
-pipe still ends at the box is only tested.
+One thing is checked each time that a pipe is cut, and isn't proved: that its bends lie between its two
+ends. If they didn't, the page would fail and give no marks. And the last box keeps its margin because
+a pipe is lengthened where rounding would take from it.
 
-Everything else is only tested: where each mark goes, clashes, dragging, the fixes and all that the
-screens show. [jobs.tests](site/src/rules/jobs.tests) generates whole jobs, with up to ten pipes and
-nine legs, corners of any angle up to 150°, boxes with turns in them, and the crew's own stock, margin
-and radii. The strongest tests use those:
+The main claims are on `lay_out`, in [layout.stet](site/src/rules/layout.stet), which works out what
+every screen draws. `Piece.steps`, in [pieces.stet](site/src/rules/pieces.stet), carries them to the
+numbers on a sheet.
+
+For what's only tested, [jobs.tests](site/src/rules/jobs.tests) generates whole jobs, with up to ten
+pipes and nine legs, corners of any angle up to 150°, boxes with turns in them, and the crew's own
+stock, margin and radii. The strongest tests use those:
 
 - [bench.tests](site/src/rules/bench.tests) bends imaginary pipe, using only the marks and the bender's
   radius. Each pipe has to reach its place in the next box, within the limit on rounding that's given
