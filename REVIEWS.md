@@ -74,3 +74,69 @@ README.md allows each of these, but each could cost a crew some pipe. All show "
 - **Fittings get little or no room.** A gap of 1/4" is taken, though couplings and locknuts have some width.
   And the margin is counted once for a piece's two ends: boxes at (24, 60) and (38, 60) get 2" pieces, each
   with two connectors that need 2".
+
+## 2027-01-09, a second look, at 9b0e92e
+
+Two more bugs were found, both in typing a measurement. The code hasn't changed since the review above,
+so its bugs and gaps still stand. Cases have the same defaults as they do there.
+
+### What was tried
+
+All of it was in the built page, in Chromium. Touch was Chromium's emulation, and not a real phone.
+
+- Touch, at a phone's size and a tablet's: taps, drags, pinches, a canceled drag and entries left half
+  typed. About 5,700 random touches, keys, entries and fixes caused no panic, and 85 jobs that were
+  edited that way had the same runs and flags after a reload.
+- Printing to PDF, with the pages looked at: from dark mode, with saddles, with a flag, and with 60 boxes.
+  Nothing was seen cut off.
+- 8,000 generated jobs in the older format, against a build from before One shot (4e5e89a). Every mark
+  and flag was the same.
+- 15,000 pipes against a search of every way to cut them. None could have had fewer pieces, and no piece
+  under a foot could have been longer without adding one.
+- Taking a saddle flag's advice on the angle, in about 1,600 jobs. It never went round in a circle.
+- Odd ways to type a length or a limit, odd job names through a file and back, unreadable storage,
+  reordering the pipes, and long runs of arrow keys.
+
+### Bugs
+
+**1. On a touch screen, a measurement is lost without a word if you tap the plan after typing it.** The
+old one stays, and the sheets are printed from that.
+
+- Input: the route goes from (24, 100) to (336, 100), under a beam at (170, 0) that's 10" by 216" and
+  hangs 7". On a phone or a tablet, tap the beam, tap its hang, and type 11. Then tap an empty part of
+  the ceiling, as you would to put the keyboard away.
+- Right answer: a hang of 11" and a drop of 12". The same steps with a mouse give that, and so does a tap
+  on "Bend sheets" or on a tool. The ticket for saddles says that these choices are saved, and work on a
+  phone.
+- What it did: the field closed, the hang stayed at 7", and no notice was shown. The page says "Ready to
+  bend", and the sheet says `8" drop at 30° under Beam 1`, which puts the pipes 3" into an 11" beam.
+- A tap on a leg or on another obstacle loses it too. An obstacle's width and a box's place are lost in
+  the same way, but the gap, in the sidebar, is kept.
+
+**2. Typing a bend's new place can remove the bend and move a box.**
+
+- Input: the route goes from (24, 24) by (120, 24) to (120, 140). To take the corner the other way round,
+  select Bend 1, type 24 in "From left", press Tab, type 140 in "From top", and press Enter.
+- Right answer: the bend is at (24, 140), and the boxes haven't moved, as when it's dragged there. At the
+  least, a number that's typed for a bend shouldn't go to a box.
+- What it did: the Tab removed the bend, and left the cursor in Box A's "From top". Only the panel's
+  heading and caption tell it from the bend's. Box A then moved 9' 8", and the route became (24, 140),
+  (43.5, 163.6), (100.5, 116.4), (120, 140), with 180° of bend and "Ready to bend".
+- Typing "From top" first moves Box B instead. The arrow keys do it too: with Bend 1 selected, the eighth
+  Shift+Left removes it, and the ninth moves Box A.
+
+### Gaps, for the owner to decide
+
+- **A hang isn't questioned when the largest pipe changes.** It's measured from that pipe's top, and the
+  sidebar shows the pipes resting on a strut. In bug 1's job, make pipe 1 a 3" one. The drop stays 8",
+  with "Ready to bend". If the strut stays where it was, that pipe is about 1 9/16" into the beam. Should
+  the page ask for the hang again?
+- **Nothing gives the angle that a box has to hang at.** From (24, 24) straight to (120, 140), both boxes
+  are turned 50.4°. The key plan draws that, but Materials has only their sizes and centers.
+- **A printed page can't be read alone.** Only the first names the job, and a flag is printed once, above
+  its run. Four pipes of 2", 1", 3/4" and 1/2" go from (24, 36) by (90, 36) and (90, 162) to (300, 162),
+  through a duct at (200, 150) that's 24" by 40". On Letter paper, page 3 has nine marks for A4-2, with no
+  pipe size, bender radius or flag.
+- **"Steer around" gives up on a duct that one run hits twice.** The route goes from (24, 60) by (300, 60)
+  and (300, 120) to (24, 120), and the duct is at (150, 50) and is 24" by 80". Only Leg 1 is flagged, and
+  the button finds "No simple way round". Drag that leg up 20", and the same button clears the other.
