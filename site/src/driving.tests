@@ -35,6 +35,11 @@ pub fn drag(tab: BrowserTab, from: (Int, Int), to: (Int, Int)) {
 
 pub fn click_at(tab: BrowserTab, x: Int, y: Int) { drag(tab, (x, y), (x, y)) }
 
+pub fn tap_at(tab: BrowserTab, x: Int, y: Int) {
+  tab.finger_down(css("#plan"), F64(x), F64(y))
+  tab.finger_up()
+}
+
 pub fn saved_plan(tab: BrowserTab) -> Plan {
   json.try_decode<Plan>(tab.stored(:local, "plan") else "") else panic("no plan is saved")
 }
