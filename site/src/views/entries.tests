@@ -1,9 +1,9 @@
 // What's typed for a part goes to that part and no other, or else a notice says that it didn't.
 import test_tabs { BrowserTab, css }
-import ../driving { open_with, saved_plan, tap_at }
+import ../driving { click_at, enter, open_with, saved_plan, tap_at }
 import ../rules/plan { Plan }
 import ../rules/plans { beam_at, obstacle, plan_of }
-import ../rules/route { Node }
+import ../rules/route { Node, most_nodes }
 
 with test_tabs
 
@@ -40,4 +40,88 @@ test "a hang that a tap ends is refused with the usual notice" {
   tap_at(tab, 80, 180)
   expect saved_plan(tab) == under_a_beam()
   expect tab.is_visible("“{hang}” wasn't changed. Enter a length from 1/4\" to 4'.")
+}
+
+// All that can come next, once something has been typed.
+type Ending =
+  | tab_key
+  | escape
+  | click_ceiling
+  | click_part
+  | tap_ceiling
+  | tap_part
+  | tap_tool
+  | tap_sheets
+  | drag_part
+  | pinch
+
+fn end_by(tab: BrowserTab, ending: Ending) {
+  match ending {
+    :tab_key => tab.press("tab")
+    :escape => tab.press("escape")
+    :click_ceiling => click_at(tab, 80, 200)
+    :click_part => click_at(tab, 275, 170)
+    :tap_ceiling => tap_at(tab, 80, 200)
+    :tap_part => tap_at(tab, 275, 170)
+    :tap_tool => tab.tap("Duct")
+    :tap_sheets => tab.tap("Bend sheets")
+    :drag_part => {
+      tab.finger_down(css("#plan"), 275.0, 170.0)
+      tab.finger_move(css("#plan"), 245.0, 170.0)
+      tab.finger_up()
+    }
+    :pinch => {
+      tab.finger_down(css("#plan"), 275.0, 170.0)
+      tab.finger_down(css("#plan"), 100.0, 200.0, finger: 2)
+      tab.finger_move(css("#plan"), 60.0, 200.0, finger: 2)
+      tab.finger_up()
+      tab.finger_up(finger: 2)
+    }
+  }
+}
+
+fn with_every_kind_of_part() -> Plan {
+  nodes: List<Node> = [Node.box(24.0, 100.0), Node.corner(336.0, 100.0), Node.box(336.0, 180.0)]
+  Plan { ..under_a_beam(), route: plan_of(nodes).route }
+}
+
+test "however an entry ends, it does what Enter does, or a notice says that it did nothing" {
+  set_time_limit(5m)
+  (part, field, text) =
+    each(("Beam 1", hang, "11"), ("Box A", "From top", "60"), ("Bend 1", "From left", "300"))
+  (ending, before) = (each(Ending.all), with_every_kind_of_part())
+  tab = open_with(before)
+  tab.focus(part)
+  tab.type(field, text)
+  end_by(tab, ending)
+  ended = saved_plan(tab)
+  if ending == :escape {
+    expect ended == before and tab.is_visible("“{field}” wasn't changed.")
+    return
+  }
+
+  tab.close()
+  model = open_with(before)
+  model.focus(part)
+  enter(model, field, text)
+  end_by(model, ending)
+  expect ended == saved_plan(model) and ended != before
+}
+
+test "Escape has nothing to say if nothing was typed, or if it was entered" {
+  tab = open_with(under_a_beam())
+  tab.focus("Beam 1")
+  if each(true, false) { enter(tab, hang, "11") } else { tab.click(hang) }
+  tab.press("escape")
+  expect tab.is_visible("Nothing selected") and not tab.has_text(css("body"), "wasn't changed")
+}
+
+// The box would need a sidestep.
+test "a place that the route has no room for is refused with a notice" {
+  nodes = List.filled_by(most_nodes, i => Node.box(24.0 + 100.0 * F64(min(i, 1)) + F64(i), 100.0))
+  tab = open_with(plan_of(nodes))
+  tab.focus("Box A")
+  enter(tab, "From top", "120")
+  expect saved_plan(tab) == plan_of(nodes) and tab.value("From top") == `8' 4"`
+  expect tab.is_visible("Box A wasn't moved. The route has as many bends and boxes as it can hold.")
 }
