@@ -31,6 +31,9 @@ samples. Lengths can be typed as `3' 6 1/2"` or `42.5`, and a bare number is in 
 With the keyboard, Tab selects each part of the plan, the arrow keys move it, and Enter goes to its
 measurements. After Escape, the arrow keys pan.
 
+A part's measurement is entered by Enter, by leaving its field, or by any press on the plan, with a
+mouse or a finger. Escape cancels it. If it's canceled or can't be used, a notice says so.
+
 ## Concentric or one shot
 
 "Bends", under Crew's rules, is for the whole job, and is printed at the top of the sheets. A job starts

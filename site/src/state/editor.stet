@@ -15,6 +15,8 @@ const snap_pixels = 10.0
 // How near to a bend a press has to be to take hold of it.
 pub const knob_pixels = 14.0
 
+pub const route_is_full = "The route has as many bends and boxes as it can hold."
+
 pub table Tool | label: Str | draws: ObstacleKind? {
   move         | "Move"     | none
   beam         | "Beam"     | :beam
@@ -162,9 +164,7 @@ pub fn apply(change: Edit) {
   focus_selection()
 }
 
-pub fn attempt(change: Edit?) {
-  apply(change else return toasts.show("The route has as many bends and boxes as it can hold."))
-}
+pub fn attempt(change: Edit?) { apply(change else return toasts.show(route_is_full)) }
 
 // The browser keeps one job, and Undo doesn't outlast a reload, so this asks before it replaces
 // anyone's work.

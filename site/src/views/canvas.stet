@@ -1,4 +1,5 @@
 // The plan on screen, with the handles that change it.
+import browser
 import extra/gestures
 import ../rules/dragging { Grip }
 import ../rules/geometry { Point, Quad }
@@ -13,8 +14,13 @@ import ./wording
 
 live pixel = viewport.frame.pixel
 
+// A press can take a field away, so its entry has to end first. Stet only sees to that for a mouse.
+fn end_entries_at_each_press(canvas: HTMLElement) {
+  canvas.on_pointerdown(_ => document.query_selector("input:focus")?.blur(), capture: true)
+}
+
 pub view Canvas() {
-  <div class="canvas">
+  <div class="canvas" on.mount={end_entries_at_each_press(element)}>
     <svg
       id="plan"
       viewBox={viewport.frame.view_box()}

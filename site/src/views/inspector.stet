@@ -1,8 +1,9 @@
 // What's selected, with its exact measurements.
 import icons { Icon }
+import widgets/toasts
 import ../rules/dragging
 import ../rules/geometry { Point }
-import ../rules/length { angle_text, feet_text, from_inches, inches_text, to_inches }
+import ../rules/length { Sixteenths, angle_text, feet_text, from_inches, inches_text, to_inches }
 import ../rules/placing
 import ../rules/plan {
   Obstacle, Part, SaddleAngle, Way, least_hang, longest_wall, most_hang, thinnest_obstacle,
@@ -65,32 +66,57 @@ fn add_box_to(leg: Int) {
   )
 }
 
+// Escape ends the selection, and so takes this field away with whatever has been typed in it.
+view PartField(
+  label: Str,
+  current: Sixteenths?,
+  least: Sixteenths = 0,
+  most: Sixteenths,
+  on.enter: Sixteenths,
+  ...input,
+) {
+  fn cancel(typed: Str) {
+    if typed == (current.map(feet_text) else "") { return }
+    toasts.show("“{label}” wasn't changed.", kind: :warning)
+  }
+
+  <LengthField
+    label={label}
+    current={current}
+    least={least}
+    most={most}
+    on.enter={on.enter(value)}
+    on.keydown.escape={cancel(value)}
+    ...
+  />
+}
+
 view ObstacleFields(index: Int) {
   live obstacle = job.plan.obstacles[index]
 
   fn set(changed: Obstacle) { job.apply(dragging.with_obstacle(job.saved, index, changed)) }
 
   <div class="fields">
-    <LengthField
+    <PartField
       label="From left"
       current={@obstacle.x}
       most={job.plan.ceiling.width}
       on.enter={set(Obstacle { ..@obstacle, x: value })}
     />
-    <LengthField
+    <PartField
       label="From top"
       current={@obstacle.y}
       most={job.plan.ceiling.depth}
       on.enter={set(Obstacle { ..@obstacle, y: value })}
     />
-    <LengthField
+    <PartField
       label="Width"
       current={@obstacle.width}
       least={thinnest_obstacle}
       most={longest_wall}
       on.enter={set(Obstacle { ..@obstacle, width: value })}
     />
-    <LengthField
+    <PartField
       label="Depth"
       current={@obstacle.depth}
       least={thinnest_obstacle}
@@ -106,7 +132,7 @@ view ObstacleFields(index: Int) {
       </select>
     </label>
     if @obstacle.way == :under {
-      <LengthField
+      <PartField
         id="hang"
         label="Hangs below the largest pipe's top"
         placeholder="Measure it"
@@ -132,17 +158,22 @@ view NodeFields(node: Int) {
   live at = job.plan.route.nodes[node].at
 
   fn move_to(to: Point) {
-    job.apply(dragging.move_node(job.saved, node, to) else return)
+    change = dragging.move_node(job.saved, node, to) else {
+      name = wording.name_of(:node(node), job.saved)
+      return toasts.show("{name} wasn't moved. {editor.route_is_full}", kind: :warning)
+    }
+
+    job.apply(change)
   }
 
   <div class="fields">
-    <LengthField
+    <PartField
       label="From left"
       current={from_inches(@at.x)}
       most={job.plan.ceiling.width}
       on.enter={move_to(Point { ..@at, x: to_inches(value) })}
     />
-    <LengthField
+    <PartField
       label="From top"
       current={from_inches(@at.y)}
       most={job.plan.ceiling.depth}
