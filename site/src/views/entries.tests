@@ -1,6 +1,6 @@
 // What's typed for a part goes to that part and no other, or else a notice says that it didn't.
 import test_tabs { BrowserTab, css }
-import ../driving { click_at, enter, open_with, saved_plan, tap_at }
+import ../driving { click_at, enter, open_with, saved_plan, saved_route, tap_at }
 import ../rules/plan { Plan }
 import ../rules/plans { beam_at, obstacle, plan_of }
 import ../rules/route { Node, most_nodes }
@@ -28,7 +28,7 @@ test "a tap on the ceiling, a leg or another obstacle keeps a hang that was bein
   (x, y, heading) = each((80, 180, "Nothing selected"), (80, 100, "Leg 1"), (275, 170, "Duct 1"))
   tab = with_hang_typed("11")
   tap_at(tab, x, y)
-  expect tab.texts(css("#selection h2")) == [heading]
+  expect selection(tab) == heading
   tab.reload()
   expect saved_plan(tab).obstacles == [beam_at(170, hang: 11), under_a_beam().obstacles[1]]
   tab.click("Bend sheets")
@@ -124,4 +124,35 @@ test "a place that the route has no room for is refused with a notice" {
   enter(tab, "From top", "120")
   expect saved_plan(tab) == plan_of(nodes) and tab.value("From top") == `8' 4"`
   expect tab.is_visible("Box A wasn't moved. The route has as many bends and boxes as it can hold.")
+}
+
+fn corner() -> Plan {
+  nodes: List<Node> = [Node.box(24.0, 24.0), Node.corner(120.0, 24.0), Node.box(120.0, 140.0)]
+  plan_of(nodes, sizes: [:three_quarters; 3])
+}
+
+fn selection(tab: BrowserTab) -> Text { tab.texts(css("#selection h2"))[0] }
+
+test "a bend can be typed round the other way, whichever field comes first" {
+  (first, key, second) = each(
+    (("From left", "24"), "tab", ("From top", "140")),
+    (("From top", "140"), "shift+tab", ("From left", "24")),
+  )
+  tab = open_with(corner())
+  tab.focus("Bend 1")
+  tab.type(first.0, first.1)
+  tab.press(key)
+  expect selection(tab) == "Bend 1" and tab.is_focused(second.0)
+  enter(tab, second.0, second.1)
+  expect saved_route(tab) == "[24 24] (24 140) [120 140]" and tab.texts(css(".total b")) == ["90°"]
+  expect selection(tab) == "Bend 1"
+  tab.click("Undo")
+  expect saved_plan(tab) == corner()
+}
+
+test "the arrow keys don't go on to move the box that a bend has been pushed onto" {
+  tab = open_with(corner())
+  tab.focus("Bend 1")
+  for _ in 0..9 { tab.press("shift+left") }
+  expect saved_route(tab) == "[24 24] [120 140]" and selection(tab) == "Nothing selected"
 }
