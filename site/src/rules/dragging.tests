@@ -1,6 +1,8 @@
 import random
+import ./flags { Scribble, scribbled }
 import ./plan { Position, Thickness, WallLength }
-import ./plans { elbow, obstacle, sketch, straight, under }
+import ./plans { elbow, obstacle, plan_of, sketch, straight, under }
+import ./route { Node }
 
 fn dragged(plan: Plan, grip: Grip, from: (F64, F64), to: (F64, F64), reach: F64 = 4.0) -> Edit {
   drag(plan, grip, Point { x: from.0, y: from.1 }, Point { x: to.0, y: to.1 }, reach)
@@ -108,4 +110,41 @@ test "dragging any corner of an obstacle leaves the opposite one where it is" (s
     change = dragged(plan, :obstacle_corner(0, fixed), (held.x, held.y), (400.3, 400.3))
     expect change.plan.obstacles[0].outline().corners.any(it => it.distance_to(fixed) < 1e-6)
   }
+}
+
+fn boxes_of(plan: Plan) -> List<Node> { plan.route.nodes.filter(node => node.kind == :box) }
+
+test "a node that's moved onto any other stays selected, or else nothing does" (
+  scribble: Scribble,
+) {
+  plan = scribbled(scribble)
+  nodes = plan.route.nodes
+  for node, moving in nodes {
+    for other, target in nodes {
+      change = move_node(plan, node, target.at) else panic("it's in range")
+      (route, placed) = (change.plan.route, Node { ..moving, at: target.at })
+      var expected = copy nodes
+      expected[node] = placed
+      expect boxes_of(change.plan) == expected.filter(it => it.kind == :box)
+      if change.part is some(:node(found)) {
+        expect route.nodes[found] == placed and route.box_name(found) == plan.route.box_name(node)
+        expect moving.kind == :box or (other - node).abs() != 1
+      } else {
+        expect moving.kind == :corner and route.nodes.size < nodes.size
+      }
+    }
+  }
+}
+
+// The top of the hump is 2" long, and its sides are at 45°. The last leg is parallel to it, and may
+// be in line with where it goes.
+test "a leg that's slid until nothing is left of it leaves nothing selected" {
+  y = each(100.0, 79.0)
+  plan = plan_of([
+    Node.box(20.0, 100.0), Node.corner(60.0, 100.0), Node.corner(80.0, 80.0),
+    Node.corner(82.0, 80.0), Node.corner(122.0, 120.0), Node.corner(160.0, y), Node.box(220.0, y),
+  ])
+  expect nudge(plan, :leg(2), Point { x: 0.0, y: 1.0 })?.part == Part.leg(2)
+  change = nudge(plan, :leg(2), Point { x: 0.0, y: -1.0 }) else panic("it's in range")
+  expect change.plan.route.nodes.size == 6 and change.part is none
 }

@@ -196,10 +196,10 @@ test "a small inner pipe leaves more room inside the corner" {
 }
 
 // On so small a grid, routes often cross, double back, leave boxes askew and have no room to bend.
-type Cell = Int where 0 <= it <= 5
-type Scribble = List<(Cell, Cell, Bool)> where 2 <= it.size <= 9
+pub type Cell = Int where 0 <= it <= 5
+pub type Scribble = List<(Cell, Cell, Bool)> where 2 <= it.size <= 9
 
-fn scribbled(scribble: Scribble) -> Plan {
+pub fn scribbled(scribble: Scribble) -> Plan {
   nodes = List.filled_by(scribble.size, i => {
     (column, row, is_box) = scribble[i]
     at = Point { x: 20.0 + 30.0 * F64(column), y: 20.0 + 30.0 * F64(row) }

@@ -1,6 +1,8 @@
 // What's typed for a part goes to that part and no other, or else a notice says that it didn't.
 import test_tabs { BrowserTab, css }
 import ../driving { click_at, enter, open_with, saved_plan, saved_route, tap_at }
+import ../rules/dragging
+import ../rules/geometry { Point }
 import ../rules/plan { Plan }
 import ../rules/plans { beam_at, obstacle, plan_of }
 import ../rules/route { Node, most_nodes }
@@ -155,4 +157,85 @@ test "the arrow keys don't go on to move the box that a bend has been pushed ont
   tab.focus("Bend 1")
   for _ in 0..9 { tab.press("shift+left") }
   expect saved_route(tab) == "[24 24] [120 140]" and selection(tab) == "Nothing selected"
+}
+
+fn zigzag() -> Plan {
+  plan_of([
+    Node.box(24.0, 24.0), Node.corner(120.0, 24.0), Node.corner(120.0, 120.0),
+    Node.corner(216.0, 120.0), Node.box(216.0, 24.0),
+  ])
+}
+
+// On this grid, either number alone can put Bend 2 on a part, or in line with two.
+type Column = Int where 0 <= it <= 4
+type Row = Int where 0 <= it <= 3
+
+test "two numbers do to a bend just what a drag to that place does" (
+  column: Column,
+  row: Row,
+  is_top_first: Bool,
+) {
+  (x, y) = (24 + 48 * column, 24 + 48 * row)
+  tab = open_with(zigzag())
+  tab.focus("Bend 2")
+  tab.type(
+    if is_top_first { "From top" } else { "From left" },
+    "{if is_top_first { y } else { x }}",
+  )
+  tab.press(if is_top_first { "shift+tab" } else { "tab" })
+  enter(
+    tab,
+    if is_top_first { "From left" } else { "From top" },
+    "{if is_top_first { x } else { y }}",
+  )
+  dragged =
+    dragging.move_node(zigzag(), 2, Point { x: F64(x), y: F64(y) }) else panic("it's in range")
+  expect saved_plan(tab) == dragged.plan
+  expect (selection(tab) == "Nothing selected") == (dragged.part is none)
+}
+
+test "a click or a tap on the other field, or on its label, keeps the bend too" {
+  tab = open_with(corner())
+  tab.focus("Bend 1")
+  tab.type("From left", "24")
+  box = tab.bounding_box("From top")
+  (is_finger, y) = (each(false, true), each(box.height / 2.0, -10.0))
+  if is_finger {
+    tab.finger_down("From top", 10.0, y)
+    tab.finger_up()
+  } else {
+    tab.point_at("From top", 10.0, y)
+    tab.pointer_down()
+    tab.pointer_up()
+  }
+
+  expect tab.is_focused("From top")
+  enter(tab, "From top", "140")
+  expect saved_route(tab) == "[24 24] (24 140) [120 140]"
+}
+
+test "a bend that's left on a box goes, however the entry is finished" {
+  set_time_limit(2m)
+  tab = open_with(corner())
+  tab.focus("Bend 1")
+  tab.type("From left", "24")
+  tab.press("tab")
+  if each(Ending.all.map(it => some(it)) + [none]) is some(ending) {
+    end_by(tab, ending)
+  } else {
+    tab.press("enter")
+  }
+
+  expect saved_route(tab) == "[24 24] [120 140]"
+  tab.click("Plan")
+  expect selection(tab) == "Nothing selected" and tab.texts(css(".total b")) == ["0°"]
+}
+
+test "an Undo that removes the selected box leaves nothing selected" {
+  tab = open_with(corner())
+  tab.focus("Bend 1")
+  tab.click("Make it a box")
+  expect selection(tab) == "Box B"
+  tab.press("ctrl+z")
+  expect saved_plan(tab) == corner() and selection(tab) == "Nothing selected"
 }
