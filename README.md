@@ -34,6 +34,10 @@ measurements. After Escape, the arrow keys pan.
 A part's measurement is entered by Enter, by leaving its field, or by any press on the plan, with a
 mouse or a finger. Escape cancels it. If it's canceled or can't be used, a notice says so.
 
+A bend goes if it's left on the box or bend next to it, or in line between the two. Its "From left" and
+"From top" can be typed in either order, since it only goes at Enter or once both fields are left. When
+the selected part goes, nothing is selected.
+
 ## Concentric or one shot
 
 "Bends", under Crew's rules, is for the whole job, and is printed at the top of the sheets. A job starts

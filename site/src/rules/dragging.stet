@@ -5,7 +5,7 @@ import ./length { from_inches }
 import ./plan { Ceiling, Obstacle, ObstacleKind, Part, Plan, longest_wall, thinnest_obstacle }
 import ./route { Route }
 import ./snapping
-import ./steering { corner_at, move_box, slide_leg, splice }
+import ./steering { corner_at, is_on, move_box, needed, slid_middle, slide_leg, tidy }
 
 // What the pointer has hold of.
 pub type Grip =
@@ -61,25 +61,36 @@ fn drag_node(plan: Plan, node: Int, point: Point, reach: F64) -> Edit? {
 }
 
 pub fn move_node(plan: Plan, node: Int, to: Point) -> Edit? {
-  route = match plan.route.nodes[node].kind {
-    :box => move_box(plan, node, to)
-    :corner => splice(plan.route, node, node + 1, [corner_at(to)])
+  if plan.route.nodes[node].kind == :box {
+    return with_box(plan, try move_box(plan, node, to), node)
   }
 
-  at_node(plan, try route, to)
+  // A corner that's put on the next node is the one that goes, whichever of the two is kept.
+  nodes = (try put_corner(plan, node, to)).plan.route.nodes
+  found = if is_on(to, nodes[node + 1].at) { none } else { needed(nodes).find(node) }
+  Edit { plan: Plan { ..plan, route: try tidy(nodes) }, part: found.map(it => Part.node(it)) }
 }
 
-// A change can add and remove nodes, so the one that was moved is found again by where it is.
-pub fn at_node(plan: Plan, route: Route, at: Point) -> Edit {
-  node = route.nodes.find_where(it => it.at.distance_to(at) < 0.01)
-  Edit { plan: Plan { ..plan, route }, part: node.map(index => Part.node(index)) }
+// Moves a corner without tidying the route, so that every node keeps its number.
+pub fn put_corner(plan: Plan, node: Int, to: Point) -> Edit? {
+  var nodes = copy plan.route.nodes
+  nodes[node].at = to
+  Edit { plan: Plan { ..plan, route: try Route.of(nodes) }, part: Part.node(node) }
+}
+
+// `route` has a box that was moved or added at this node of the plan's. Corners may have come and
+// gone before it, and other nodes may be in the same place, so it's found by counting boxes.
+pub fn with_box(plan: Plan, route: Route, node: Int) -> Edit {
+  boxes = List.filled_by(route.nodes.size, i => i).filter(i => route.nodes[i].kind == :box)
+  number = plan.route.nodes[..node].count(it => it.kind == :box)
+  Edit { plan: Plan { ..plan, route }, part: Part.node(boxes[number]) }
 }
 
 fn drag_leg(plan: Plan, leg: Int, from: Point, to: Point, reach: F64) -> Edit? {
   line = plan.route.leg(leg)
   distance = snapping.leg_distance(plan.route, leg, line.across(to) - line.across(from), reach)
   route = try slide_leg(plan, leg, distance)
-  middle = plan.middle_of(:leg(leg)) + line.direction.right() * distance
+  middle = slid_middle(plan, leg, distance) else return Edit { plan: Plan { ..plan, route } }
   legs = List.filled_by(route.leg_count(), i => i)
   parallel = legs.filter(i => route.leg(i).direction.dot(line.direction).abs() > 0.999)
   slid = parallel.min_by(i => route.nearest_on(i, middle).distance_to(middle))

@@ -1,5 +1,5 @@
 // Adding things to a plan with one click, and taking them away.
-import ./dragging { Edit, at_node, moved, with_obstacle }
+import ./dragging { Edit, moved, with_box, with_obstacle }
 import ./geometry { Point }
 import ./plan { Obstacle, ObstacleKind, Part, Plan }
 import ./route { Node, Route }
@@ -32,17 +32,17 @@ pub fn add_box(plan: Plan, point: Point, reach: F64) -> Edit? {
   }
 
   added = way_on(plan, plan.ceiling.nearest(point).rounded(), reach)
-  at_node(plan, try tidy(route.nodes + added), added[added.size - 1].at)
+  with_box(plan, try tidy(route.nodes + added), route.nodes.size)
 }
 
 pub fn box_for_corner(plan: Plan, node: Int) -> Edit? {
   at = plan.route.nodes[node].at
-  at_node(plan, try splice(plan.route, node, node + 1, [Node { at, kind: :box }]), at)
+  with_box(plan, try splice(plan.route, node, node + 1, [Node { at, kind: :box }]), node)
 }
 
 pub fn box_on_leg(plan: Plan, leg: Int, along: F64) -> Edit? {
   at = plan.route.leg(leg).at(along)
-  at_node(plan, try splice(plan.route, leg + 1, leg + 1, [Node { at, kind: :box }]), at)
+  with_box(plan, try splice(plan.route, leg + 1, leg + 1, [Node { at, kind: :box }]), leg + 1)
 }
 
 // The nodes that lead on from the last box to a new one, with at most one square corner.

@@ -13,26 +13,31 @@ pub const sidestep_angles = [30.0, 45.0, 22.5, 10.0, 60.0, 90.0]
 pub fn corner_at(at: Point) -> Node { Node { at, kind: :corner } }
 
 // Makes a route without any corner that doesn't turn, or that's on top of its neighbor.
-pub fn tidy(nodes: [Node]) -> Route? {
-  var kept = List<Node>()
-  for node in nodes {
-    if node.kind == :corner and kept.last() is some(last) and last.at.distance_to(node.at) < 0.01 {
+pub fn tidy(nodes: [Node]) -> Route? { Route.of(needed(nodes).map(index => nodes[index])) }
+
+// The numbers of the nodes that `tidy` keeps.
+pub fn needed(nodes: [Node]) -> List<Int> {
+  var kept = List<Int>()
+  for index, node in nodes {
+    if node.kind == :corner and kept.last() is some(last) and is_on(nodes[last].at, node.at) {
       continue
     }
 
-    while kept.size >= 2 and is_needless(kept[kept.size - 2].at, kept[kept.size - 1], node.at) {
+    while kept is [.., before, last] and is_needless(nodes[before].at, nodes[last], node.at) {
       kept.pop()
     }
 
-    kept.push(node)
+    kept.push(index)
   }
 
-  Route.of(kept)
+  kept
 }
+
+pub fn is_on(one: Point, other: Point) -> Bool { one.distance_to(other) < 0.01 }
 
 fn is_needless(before: Point, node: Node, after: Point) -> Bool {
   turn = before.direction_to(node.at).turn_to(node.at.direction_to(after))
-  node.kind == :corner and (node.at.distance_to(after) < 0.01 or turn.abs() < 0.05)
+  node.kind == :corner and (is_on(node.at, after) or turn.abs() < 0.05)
 }
 
 // Puts `added` in place of the nodes from `from` up to, but not including, `to`.
@@ -46,6 +51,13 @@ pub fn slide_leg(plan: Plan, leg: Int, distance: F64) -> Route? {
   start = slid_end(plan, leg, leg + 1, distance)
   end = slid_end(plan, leg + 1, leg, -distance)
   splice(plan.route, leg, leg + 2, start + end.reversed())
+}
+
+// Where the middle of that leg goes, unless its ends meet and leave nothing of it.
+pub fn slid_middle(plan: Plan, leg: Int, distance: F64) -> Point? {
+  start = try slid_end(plan, leg, leg + 1, distance).last()
+  end = try slid_end(plan, leg + 1, leg, -distance).last()
+  if is_on(start.at, end.at) { none } else { start.at.halfway_to(end.at) }
 }
 
 // What takes the place of one end of a sliding leg, in order from that end toward the other.

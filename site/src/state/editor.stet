@@ -54,6 +54,7 @@ fn renumbered(grip: Grip, event: PointerEvent) -> Grip? {
 }
 
 pub fn press(event: PointerEvent) {
+  job.finish_entry()
   under_pointer = replace(edit @offered, none)
   grip = if @tool == :move {
     if under_pointer is some(aimed_at) { renumbered(aimed_at, event) } else { none }
@@ -121,6 +122,7 @@ pub fn remove_selection() {
 
 // Escape undoes one thing at a time.
 pub fn back_out() {
+  job.finish_entry()
   if @is_dragging { abandon() } else if @tool != :move { @tool = :move } else { job.select(none) }
 }
 
@@ -135,8 +137,9 @@ pub fn let_go() {
   abandon()
 }
 
-// Ends a drag, and leaves the plan as it was.
+// Ends a drag, and leaves the plan as it was. What's been typed is kept.
 pub fn abandon() {
+  job.finish_entry()
   @gesture = :idle
   job.discard_preview()
 }

@@ -17,7 +17,12 @@ pub var picks = 0
 // What a drag would make of the plan. It's shown in place of the saved one until the drag ends.
 var draft: Edit? = none
 
-live shown = @draft else Edit { plan: @store.value, part: @chosen }
+// A bend's place is typed as two numbers, and the first alone may put it where it isn't needed. So
+// the bend is shown there, and the change that would remove it waits until the entry is finished.
+data Entry { shown: Edit, change: Edit }
+var entry: Entry? = none
+
+live shown = @draft else @entry?.shown else Edit { plan: @store.value, part: @chosen }
 
 pub live saved = @store.value
 pub live plan = @shown.plan
@@ -39,7 +44,7 @@ task report_unreadable_plan {
 // Undo would erase what another tab has done, so the history ends there.
 fn start_afresh() {
   @history.clear()
-  (@draft, @chosen) = (none, none)
+  (@draft, @entry, @chosen) = (none, none, none)
 }
 
 pub fn select(part: Part?) {
@@ -49,7 +54,7 @@ pub fn select(part: Part?) {
 
 // Makes the change, as one step for Undo.
 pub fn apply(change: Edit) {
-  (@draft, @chosen) = (none, change.part)
+  (@draft, @entry, @chosen) = (none, none, change.part)
   if change.plan == @store.value { return }
   @history.record(@store.value)
   @store.set(change.plan)
@@ -57,6 +62,7 @@ pub fn apply(change: Edit) {
 
 // Changes a setting, and keeps the selection.
 pub fn adjust(change: fn(edit Plan)) {
+  finish_entry()
   var next = copy @store.value
   change(edit next)
   apply(Edit { plan: next, part: @chosen })
@@ -69,6 +75,12 @@ pub fn keep_preview() {
   if replace(edit @draft, none) is some(change) { apply(change) }
 }
 
+pub fn hold_entry(shown: Edit, change: Edit) { @entry = Entry { shown, change } }
+
+pub fn finish_entry() {
+  if replace(edit @entry, none) is some(finished) { apply(finished.change) }
+}
+
 pub fn step_back() {
   var earlier = copy @store.value
   if @history.undo(edit earlier) { return_to(earlier) }
@@ -79,11 +91,11 @@ pub fn step_forward() {
   if @history.redo(edit later) { return_to(later) }
 }
 
-// Parts are known by their places, so the selection would jump if any were added or removed.
+// Parts are known by their places, so the selection would jump if any had come or gone.
 fn return_to(version: Plan) {
-  has_same_parts = version.route.nodes.size == @saved.route.nodes.size
-    and version.obstacles.size == @saved.obstacles.size
+  has_same_parts = version.route.nodes.map(it => it.kind) == @saved.route.nodes.map(it => it.kind)
+    and version.obstacles.map(it => it.kind) == @saved.obstacles.map(it => it.kind)
   if not has_same_parts { @chosen = none }
-  @draft = none
+  (@draft, @entry) = (none, none)
   @store.set(version)
 }

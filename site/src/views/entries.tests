@@ -167,27 +167,17 @@ fn zigzag() -> Plan {
 }
 
 // On this grid, either number alone can put Bend 2 on a part, or in line with two.
-type Column = Int where 0 <= it <= 4
-type Row = Int where 0 <= it <= 3
-
-test "two numbers do to a bend just what a drag to that place does" (
-  column: Column,
-  row: Row,
-  is_top_first: Bool,
-) {
-  (x, y) = (24 + 48 * column, 24 + 48 * row)
+test "two numbers do to a bend just what a drag to that place does" {
+  set_time_limit(5m)
+  (x, y) = (24 + 48 * each(0..5), 24 + 48 * each(0..4))
+  left = ("From left", "{x}")
+  top = ("From top", "{y}")
+  (first, key, second) = each((left, "tab", top), (top, "shift+tab", left))
   tab = open_with(zigzag())
   tab.focus("Bend 2")
-  tab.type(
-    if is_top_first { "From top" } else { "From left" },
-    "{if is_top_first { y } else { x }}",
-  )
-  tab.press(if is_top_first { "shift+tab" } else { "tab" })
-  enter(
-    tab,
-    if is_top_first { "From left" } else { "From top" },
-    "{if is_top_first { x } else { y }}",
-  )
+  tab.type(first.0, first.1)
+  tab.press(key)
+  enter(tab, second.0, second.1)
   dragged =
     dragging.move_node(zigzag(), 2, Point { x: F64(x), y: F64(y) }) else panic("it's in range")
   expect saved_plan(tab) == dragged.plan
@@ -198,13 +188,13 @@ test "a click or a tap on the other field, or on its label, keeps the bend too" 
   tab = open_with(corner())
   tab.focus("Bend 1")
   tab.type("From left", "24")
-  box = tab.bounding_box("From top")
-  (is_finger, y) = (each(false, true), each(box.height / 2.0, -10.0))
+  (label, is_finger) = (css("label", text: "From top"), each(false, true))
+  y = each(5.0, tab.bounding_box(label).height - 5.0)
   if is_finger {
-    tab.finger_down("From top", 10.0, y)
+    tab.finger_down(label, 10.0, y)
     tab.finger_up()
   } else {
-    tab.point_at("From top", 10.0, y)
+    tab.point_at(label, 10.0, y)
     tab.pointer_down()
     tab.pointer_up()
   }
@@ -238,4 +228,14 @@ test "an Undo that removes the selected box leaves nothing selected" {
   expect selection(tab) == "Box B"
   tab.press("ctrl+z")
   expect saved_plan(tab) == corner() and selection(tab) == "Nothing selected"
+}
+
+test "the press that finishes such an entry gets the part that it was aimed at" {
+  tab = open_with(zigzag())
+  tab.focus("Bend 1")
+  tab.type("From left", "24")
+  tab.press("tab")
+  if each(false, true) { tap_at(tab, 216, 120) } else { click_at(tab, 216, 120) }
+  expect saved_route(tab) == "[24 24] (120 120) (216 120) [216 24]"
+  expect selection(tab) == "Bend 2" and tab.value("From left") == "18'"
 }

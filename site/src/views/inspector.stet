@@ -1,4 +1,5 @@
 // What's selected, with its exact measurements.
+import browser
 import icons { Icon }
 import widgets/toasts
 import ../rules/dragging
@@ -16,7 +17,13 @@ import ./fields { LengthField }
 import ./wording
 
 pub view Inspector() {
-  <section id="selection" aria-label="Selection" tabindex="-1">
+  <section
+    id="selection"
+    aria-label="Selection"
+    tabindex="-1"
+    on.keyup.enter={job.finish_entry()}
+    on.focusout={if not stays_with_the_fields(event) { job.finish_entry() }}
+  >
     if job.selected is some(part) {
       <Selected key={job.picks} part={part}/>
     } else {
@@ -26,6 +33,13 @@ pub view Inspector() {
       </p>
     }
   </section>
+}
+
+// A press on a field's label gives the section the focus on the way. A field keeps it if it's only
+// the window that's left.
+fn stays_with_the_fields(event: BasicEvent) -> Bool {
+  next = browser.event_of(event.handle)?.as<FocusEvent>()?.related_target?.as<HTMLElement>()
+  (next else document.active_element else return false).matches("#selection, #selection input")
 }
 
 view Selected(part: Part) {
@@ -163,7 +177,13 @@ view NodeFields(node: Int) {
       return toasts.show("{name} wasn't moved. {editor.route_is_full}", kind: :warning)
     }
 
-    job.apply(change)
+    is_bend = job.saved.route.nodes[node].kind == :corner
+    removes_any = change.plan.route.nodes.size < job.saved.route.nodes.size
+    if is_bend and removes_any and dragging.put_corner(job.saved, node, to) is some(shown) {
+      job.hold_entry(shown, change)
+    } else {
+      job.apply(change)
+    }
   }
 
   <div class="fields">
