@@ -1,5 +1,5 @@
 import test_tabs { css, open_tab }
-import ../driving { choose, flags_on, open_with }
+import ../driving { choose, flags_on, open_with, saved_plan }
 import ../rules/plan { Obstacle, Plan }
 import ../rules/plans { across, beam_at, elbow, obstacle, plan_of, straight, under }
 import ../rules/route { Node }
@@ -75,4 +75,40 @@ test "a bend that's under a duct is told to move, and isn't offered the way unde
   expect flags_on(tab)
     == ["Bend 1 runs into Duct 1. Only a straight can go under it, so move them apart."]
   expect tab.texts(css(".flag button")) == ["Steer around Duct 1"]
+}
+
+fn from_the_wall(in_the_way: Obstacle) -> Plan {
+  nodes: List<Node> = [Node.box(4.0, 100.0), Node.box(336.0, 100.0)]
+  Plan { ..plan_of(nodes, sizes: [:three_quarters; 3]), obstacles: [in_the_way] }
+}
+
+fn expect_no_way_round(plan: Plan, name: Str, flags: [Text]) {
+  tab = open_with(plan)
+  expect flags_on(tab) == flags
+  tab.click("Steer around {name}")
+  expect saved_plan(tab) == plan and flags_on(tab) == flags
+  expect tab.is_visible("No simple way round was found. Try dragging the route.")
+}
+
+test "a box that's in a wall doesn't let a way round leave the room" {
+  expect_no_way_round(from_the_wall(obstacle(:beam, 170, 0, 10, 216)), "Beam 1", [
+    "Leg 1 runs into Beam 1.",
+    "Box A goes through a wall.",
+  ])
+}
+
+test "nor does it stop a good one" {
+  tab = open_with(from_the_wall(obstacle(:duct, 170, 80, 24, 40)))
+  tab.click("Steer around Duct 1")
+  expect flags_on(tab) == ["Box A goes through a wall."] and tab.texts(css(".total b")) == ["120°"]
+}
+
+test "a box that's against a duct doesn't let a way round go through that duct" {
+  nodes: List<Node> = [Node.box(24.0, 100.0), Node.corner(300.0, 100.0), Node.box(300.0, 80.0)]
+  plan = Plan {
+    ..plan_of(nodes, sizes: [:three_quarters; 3]),
+    obstacles: [obstacle(:duct, 110, 85, 20, 131), obstacle(:duct, 60, 0, 240, 78)],
+  }
+
+  expect_no_way_round(plan, "Duct 1", ["Leg 1 runs into Duct 1.", "Box B runs into Duct 2."])
 }
