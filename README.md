@@ -19,7 +19,9 @@ given no width, so see that your couplings and locknuts fit in the gap.
   have the route follow. Beside a box, a slide makes its own sidestep. The tools add beams, ducts and
   boxes, and the sidebar has the pipes, the gap and the crew's rules. A flag for a clash or for too
   much bend has a button that looks for a fix. A way round can add enough bend to need a box. A clash's
-  flag can also take you to going under, unless it's a box that's in the way.
+  flag can also take you to going under, unless it's a box that's in the way. A fix never takes the
+  pipes into a wall, a beam or a duct that they were clear of, whatever is flagged already. The leg or
+  bend that's steered round one obstacle may still hit another that it hit before.
 - **Bend sheets** has a card for each piece, with its marks, angles and directions, and shows each
   saddle from the side.
 - **Materials** has what to order, where the boxes hang, and which offcuts to use.
@@ -140,6 +142,9 @@ stock, margin and radii. The strongest tests use those:
   measures the space between every two in each corner. It also lays each job out both ways.
 - [flags.tests](site/src/rules/flags.tests) sets ducts and walls just inside and outside the pipes'
   reach, by a separate model of where the pipes are, and looks for crossings that aren't flagged.
+
+[safe_fixes.tests](site/src/rules/safe_fixes.tests) presses every fix on jobs that already have flags,
+and measures by that model how near the pipes come to each wall and duct.
 
 ## What the brief left open
 

@@ -2,26 +2,27 @@
 // those that add no flaw to the drawing. It returns none if there's no such change. A way round may
 // still put a run over the limit, which a box can then mend.
 import ./dragging { Edit }
-import ./flags { Problem, clearance }
-import ./layout { RunLayout, lay_out }
+import ./flags { Clash, Problem, clearance, every_clash }
+import ./layout { RunLayout, footprint_of, lay_out }
 import ./length { to_inches }
 import ./placing { box_for_corner, box_on_leg }
 import ./plan { Part, Plan }
 import ./rack { fine_to_inches }
 import ./route { Route }
-import ./steering { advance, corner_at, sidestep_angles, slide_leg, splice, widest_setback }
+import ./steering { advance, corner_at, is_on, sidestep_angles, slide_leg, splice, widest_setback }
 import ./track { Straight, Track }
 
 // The inches that a fix leaves beyond the least clearance.
 const elbow_room = 2.0
 
 // How good a plan is. `excess` is the bend that's over the limit, in all of its runs together.
-data Score { problems: List<Problem>, shapeless_runs: Int, excess: Int, bend_count: Int }
+data Score { problems: List<Problem>, clashes: List<Clash>, shapeless_runs: Int, excess: Int, bend_count: Int }
 
 fn score(plan: Plan) -> Score {
   runs = lay_out(plan)
   Score {
     problems: runs.flat_map(laid => laid.flags.map(flag => flag.problem)),
+    clashes: every_clash(plan, runs.flat_map(laid => footprint_of(plan, laid))),
     shapeless_runs: runs.count(laid => laid.pipes.is_empty()),
     excess: runs.sum(laid => max(0, laid.total_bend - plan.crew.bend_limit * 10)),
     bend_count: runs.sum(laid => laid.track.turns.size),
@@ -30,16 +31,23 @@ fn score(plan: Plan) -> Score {
 
 fn Score.count(self, problem: Problem) -> Int { @problems.count(it => it == problem) }
 
-// A run that loses its shape hides its clashes, which mustn't pass for mending them.
-fn Score.is_no_worse_than(self, before: Score) -> Bool {
-  @shapeless_runs <= before.shapeless_runs and @problems.all(it => @count(it) <= before.count(it))
+// A run that loses its shape hides its clashes, which mustn't pass for mending them. And a flag that
+// was there before can hide a new clash, so those are compared one by one.
+fn Score.is_no_worse_than(self, before: Score, steered: [Part] = []) -> Bool {
+  @shapeless_runs <= before.shapeless_runs
+    and @problems.all(it => @count(it) <= before.count(it))
+    and @clashes.all(clash => before.clashes.any(earlier => is_same(earlier, clash, steered)))
 }
 
-// The proposals that help, in the order they were made.
-fn sift(plan: Plan, proposals: [Edit], helps: fn(Score, Score) -> Bool) -> List<(Edit, Score)> {
-  before = score(plan)
-  scored = proposals.map(change => (change, score(change.plan)))
-  scored.filter(((_, after)) => after.is_no_worse_than(before) and helps(before, after))
+// A clash isn't new if it's where one was already. A part that's steered round one obstacle may
+// also go on hitting another, wherever that takes it.
+fn is_same(earlier: Clash, clash: Clash, steered: [Part]) -> Bool {
+  if earlier.barrier != clash.barrier or earlier.is_box != clash.is_box { return false }
+
+  // A straight between two curves can be too short to overlap anything.
+  earlier.patch.overlaps(clash.patch)
+    or is_on(earlier.patch.shape.center(), clash.patch.shape.center())
+    or (clash.barrier is :obstacle(_) and steered.has(earlier.patch.part))
 }
 
 // Takes the route round the obstacle that it hits, by sliding a leg or by adding a bypass.
@@ -50,11 +58,18 @@ pub fn steer_around(plan: Plan, part: Part, obstacle: Int) -> Edit? {
     else => []
   }
 
-  slides = short_slides(plan, part)
-  routes = legs.flat_map(leg => detours(plan, leg, obstacle, slides))
-  good = sift(plan, routes.map(route => Edit { plan: Plan { ..plan, route } }), (before, after) => {
-    after.count(:hits(obstacle)) < before.count(:hits(obstacle))
-  })
+  (slides, before) = (short_slides(plan, part), score(plan))
+  var good = List<(Edit, Score)>()
+  for leg in legs {
+    for route in detours(plan, leg, obstacle, slides) {
+      change = Edit { plan: Plan { ..plan, route } }
+      after = score(change.plan)
+      helps = after.count(:hits(obstacle)) < before.count(:hits(obstacle))
+      if helps and after.is_no_worse_than(before, steered: [part, :leg(leg)]) {
+        good.push((change, after))
+      }
+    }
+  }
 
   // Of those that are equally good, the first has the shortest sidestep and the handiest angle.
   (try good.min_by(((_, after)) => (after.excess, after.bend_count))).0

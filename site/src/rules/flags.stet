@@ -2,7 +2,7 @@
 import ./footprint { Patch }
 import ./geometry { Point }
 import ./length { Sixteenths, Tenths, inch, to_inches }
-import ./plan { Margin, Part, Plan, SaddleAngle }
+import ./plan { Margin, Obstacle, Part, Plan, SaddleAngle, Wall }
 import ./rack { Lane, sixteenth }
 import ./route { Run }
 import ./saddle { Saddle }
@@ -158,12 +158,8 @@ pub fn clashes(plan: Plan, own: [Patch], all: [Patch]) -> List<Flag> {
   var flags = List<Flag>()
   for index, obstacle in plan.obstacles {
     in_the_way = Patch(:obstacle(index), obstacle.outline(room: clearance))
-
-    // A straight dips under it, but boxes and curves stay at full height.
-    is_gone_under = obstacle.hang_to_clear() is not none
-    patch = own.first_where(
-      it => not (is_gone_under and it.part is :leg(_)) and it.overlaps(in_the_way)
-    ) else continue
+    patch = own.first_where(it => it.overlaps(in_the_way) and not dips_under(it, obstacle))
+      else continue
     flags.push(Flag {
       problem: :hits(index),
       part: patch.part,
@@ -178,6 +174,37 @@ pub fn clashes(plan: Plan, own: [Patch], all: [Patch]) -> List<Flag> {
 
   if crossing(own, all) is some(flag) { flags.push(flag) }
   flags
+}
+
+// A straight does, but boxes and curves stay at full height.
+fn dips_under(patch: Patch, obstacle: Obstacle) -> Bool {
+  patch.part is :leg(_) and obstacle.hang_to_clear() is not none
+}
+
+pub type Barrier = wall(Wall) | obstacle(Int)
+pub data Clash { barrier: Barrier, patch: Patch, is_box: Bool }
+
+// A run's flags only give its first clash with each obstacle, and with any wall. This has them all.
+pub fn every_clash(plan: Plan, patches: [Patch]) -> List<Clash> {
+  var found = List<(Barrier, Patch)>()
+  for index, obstacle in plan.obstacles {
+    in_the_way = Patch(:obstacle(index), obstacle.outline(room: clearance))
+    for patch in patches {
+      if patch.overlaps(in_the_way) and not dips_under(patch, obstacle) {
+        found.push((:obstacle(index), patch))
+      }
+    }
+  }
+
+  for patch in patches {
+    for wall in Wall.all {
+      if patch.shape.corners.any(it => plan.ceiling.is_past(wall, it)) {
+        found.push((:wall(wall), patch))
+      }
+    }
+  }
+
+  found.map(((barrier, patch)) => Clash { barrier, patch, is_box: plan.is_box(patch.part) })
 }
 
 fn crossing(own: [Patch], all: [Patch]) -> Flag? {

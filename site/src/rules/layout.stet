@@ -233,7 +233,7 @@ fn short_pieces(track: Track, pipes: [CutPipe], crew: Crew) -> List<Flag> {
 
 // The boxes come first, so that a flag names a box that's in trouble before the pipes that lead to
 // it.
-fn footprint_of(plan: Plan, laid: RunLayout) -> List<Patch> {
+pub fn footprint_of(plan: Plan, laid: RunLayout) -> List<Patch> {
   boxes: List<Patch> = [footprint.of_box(plan, laid.run.from), footprint.of_box(plan, laid.run.to)]
   if laid.has_shape() { boxes + footprint.of_pipes(plan, laid.track) } else { boxes }
 }

@@ -105,6 +105,18 @@ pub fn Ceiling.holds(self, shape: Quad) -> Bool {
   shape.corners.all(corner => @nearest(corner).distance_to(corner) < 0.001)
 }
 
+pub type Wall = left | right | top | bottom
+
+pub fn Ceiling.is_past(self, wall: Wall, point: Point) -> Bool {
+  beyond = point - @nearest(point)
+  0.001 <= match wall {
+    :left => -beyond.x
+    :right => beyond.x
+    :top => -beyond.y
+    :bottom => beyond.y
+  }
+}
+
 // A new one, before it's put anywhere.
 pub fn Obstacle.of(kind: ObstacleKind) -> Obstacle {
   Obstacle { kind, x: 0, y: 0, width: kind.thickness, depth: 6 * foot }
@@ -135,6 +147,10 @@ pub fn Plan.has(self, part: Part) -> Bool {
     :leg(leg) => 0 <= leg < @route.leg_count()
     :obstacle(index) => 0 <= index < @obstacles.size
   }
+}
+
+pub fn Plan.is_box(self, part: Part) -> Bool {
+  part is :node(node) and @route.nodes[node].kind == :box
 }
 
 pub fn Plan.middle_of(self, part: Part) -> Point {

@@ -113,13 +113,9 @@ test "no fix takes the pipes into a wall or a duct that they were clear of" (see
   }
 }
 
-fn is_box(plan: Plan, part: Part) -> Bool {
-  part is :node(node) and plan.route.nodes[node].kind == :box
-}
-
 test "many of those jobs have a flagged box, and still get a fix" {
   plans = List.filled_by(200, troubled_job).filter(plan => {
-    lay_out(plan).any(laid => laid.flags.any(flag => is_box(plan, flag.part)))
+    lay_out(plan).any(laid => laid.flags.any(flag => plan.is_box(flag.part)))
   })
 
   expect plans.count(plan => not fixed_plans(plan).is_empty()) >= 20
@@ -127,7 +123,8 @@ test "many of those jobs have a flagged box, and still get a fix" {
 
 fn way_round(plan: Plan) -> Text { sketch(steer_around(plan, :leg(0), 0)?.plan.route) }
 
-type Reach = Int where 1 <= it <= 99
+// A wider way round can start by going back behind the box, where the other duct is in its way.
+type Reach = Int where 1 <= it <= 40
 
 test "a duct that's only against a box makes no difference to the way round" (
   up: Reach,
@@ -169,8 +166,10 @@ test "a leg that crosses a beam may still cross it on the way round a duct" {
 
 // The duct is outside the curve, and the box that would take its place is clear of it.
 test "nor does a new box straighten the pipes into a duct that another box is against" {
-  var plan = plan_of([Node.box(24.0, 24.0), Node.corner(90.0, 24.0), Node.box(90.0, 90.0)])
+  var plan = plan_of([Node.box(24.0, 34.0), Node.corner(90.0, 24.0), Node.box(100.0, 90.0)])
   (plan.rack.shoes[:half], plan.crew.bend_limit) = (60 * 16, 0)
-  plan.obstacles = [obstacle(:duct, 10, 13, 70, 10)]
+  expect relieve(plan, lay_out(plan)[0]) is not none
+  plan.obstacles = [obstacle(:duct, 10, 13, 70, 16)]
+  expect distances(plan)[4] > 2.0 and lay_out(plan)[0].flags.map(it => it.part) == [Part.node(0)]
   expect relieve(plan, lay_out(plan)[0]) is none
 }

@@ -177,7 +177,7 @@ view NodeFields(node: Int) {
       return toasts.show("{name} wasn't moved. {editor.route_is_full}", kind: :warning)
     }
 
-    is_bend = job.saved.route.nodes[node].kind == :corner
+    is_bend = not job.saved.is_box(:node(node))
     removes_any = change.plan.route.nodes.size < job.saved.route.nodes.size
     if is_bend and removes_any and dragging.put_corner(job.saved, node, to) is some(shown) {
       job.hold_entry(shown, change)

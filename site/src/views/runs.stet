@@ -6,7 +6,6 @@ import ../rules/fixes
 import ../rules/flags { Flag }
 import ../rules/layout { RunLayout }
 import ../rules/length { angle_text, feet_text }
-import ../rules/plan { Part }
 import ../state/editor
 import ../state/job
 import ./wording
@@ -49,7 +48,7 @@ view RunCard(laid: RunLayout) {
     }
     for i, flag in laid.flags key i {
       <Warning text={wording.describe(flag, job.plan)}>
-        if flag.problem is :hits(obstacle) and not is_box(flag.part) {
+        if flag.problem is :hits(obstacle) and not job.plan.is_box(flag.part) {
           <button class="small" on.click={steer_around(flag, obstacle)}>
             "Steer around {job.plan.obstacle_name(obstacle)}"
           </button>
@@ -62,10 +61,6 @@ view RunCard(laid: RunLayout) {
       </Warning>
     }
   </article>
-}
-
-fn is_box(part: Part) -> Bool {
-  part is :node(node) and job.plan.route.nodes[node].kind == :box
 }
 
 fn add_box(laid: RunLayout) {
