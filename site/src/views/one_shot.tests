@@ -4,6 +4,7 @@ import test_tabs { BrowserTab, css, open_blank_tab, open_tab }
 import ../driving { choose, flags_on, open_with, saved_plan, unfold }
 import ../rules/plan { Crew, Plan }
 import ../rules/plans { obstacle, one_shot_through }
+import ../rules/rack { Gap, TradeSize }
 
 with test_tabs
 
@@ -102,6 +103,34 @@ test "pipes that would run into each other get no marks, and their flag says wha
   plan.rack.shoes[:three] = 48 * 16
   expect sheets_of(plan).texts(css(".alert"))
     == ["Pipes 1 and 2 would run into each other in Bend 1. Make the bends concentric."]
+}
+
+fn with_gap(sizes: [TradeSize], gap: Gap) -> Plan {
+  var plan = one_shot_through([(24, 24), (124, 24), (124, 124)], sizes: sizes)
+  plan.rack.gap = gap
+  plan
+}
+
+test "neighbors need 1/4\" between them in a bend, and are advised the least gap that leaves it" {
+  (outer, inner, gap, least, advice) = each(
+    (TradeSize.two, TradeSize.half, 19, 22, `1 3/8"`),
+    (TradeSize.two, TradeSize.half, 21, 22, `1 3/8"`),
+    (TradeSize.three, TradeSize.half, 35, 36, `2 1/4"`),
+    (TradeSize.three, TradeSize.one_and_a_half, 12, 13, `13/16"`),
+  )
+  tab = sheets_of(with_gap([outer, inner], gap))
+  expect pieces(tab).is_empty()
+    and tab.texts(css(".alert")) == [
+      "Pipes 1 and 2 would be too close in Bend 1. Make the bends concentric, or widen the gap to {advice} or more.",
+    ]
+  wider = sheets_of(with_gap([outer, inner], least))
+  expect wider.count(css(".marks li")) == 2 and wider.count(css(".alert")) == 0
+}
+
+test "the narrowest gap is enough if the bend doesn't narrow it" {
+  sizes: List<TradeSize> = if each(true, false) { [:three_quarters; 3] } else { [:half, :two] }
+  tab = sheets_of(with_gap(sizes, 4))
+  expect tab.count(css(".marks li")) == sizes.size and tab.count(css(".alert")) == 0
 }
 
 // The pipe's two lines are each 56.922" long. Its curve starts at its mark, and is halfway round
