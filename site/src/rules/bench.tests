@@ -279,7 +279,7 @@ test "an angle that's rounded up on a wide bender leaves the last box its margin
 }
 
 // The legs are as short as they can be, but for `spare` inches, so the limit is tight.
-fn hairpin(rack: Rack, degrees: F64, spare: F64 = 0.0) -> Plan {
+pub fn hairpin(rack: Rack, degrees: F64, spare: F64 = 0.0) -> Plan {
   var plan = in_one_shot(Plan { ..plan_of([]), rack })
   plan.crew.stock = 240 * 16
   leg = setback_of(rack, degrees) + plan.box_size() / 2.0 + 2.001 + spare

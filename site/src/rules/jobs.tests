@@ -62,20 +62,20 @@ pub fn center_line(plan: Plan, run: Run) -> List<Line> {
 
 // The same for one pipe's own middle, when its bends are one shot. Each curve rounds the corner
 // where the pipe's two lines meet, but for any nudge.
-pub fn one_shot_line(plan: Plan, run: Run, pipe: Int, is_nudged: Bool = true) -> List<Line> {
+pub fn one_shot_line(plan: Plan, run: Run, pipe: Int, steps: Int = steps_in_a_curve) -> List<Line> {
   (route, half_box, across) = (plan.route, plan.box_size() / 2.0, offset_of(plan.rack, pipe))
   shoe = shoe_of(plan.rack, plan.rack.pipes[pipe].size)
   (first, last) = (route.leg(run.from), route.leg(run.to - 1))
   var places: List<Line> = [Line { ..first, origin: first.at(half_box, across) }]
   for corner in run.from + 1..run.to {
     (before, degrees) = (route.leg(corner - 1).direction, route.exact_turn(corner))
-    nudge = before * (if is_nudged { nudge_of(plan.rack, pipe, degrees) } else { 0.0 })
+    nudge = before * nudge_of(plan.rack, pipe, degrees)
     radius = shoe.copysign(degrees)
     center = route.nodes[corner].at + before.turned(degrees / 2.0).right() * (
       (across + radius) / (degrees / 2.0).to_radians().cos()
     )
-    for step in 0..=steps_in_a_curve {
-      direction = before.turned(degrees * F64(step) / F64(steps_in_a_curve))
+    for step in 0..=steps {
+      direction = before.turned(degrees * F64(step) / F64(steps))
       places.push(Line { origin: center + nudge - direction.right() * radius, direction })
     }
   }

@@ -1,12 +1,13 @@
 // Holds one-shot bends up against the plain model of where each pipe is, and against the same job
 // with concentric bends.
+import ./bench { hairpin }
 import ./flags { Flag, Problem }
 import ./jobs { diameter, drawn_job, nudge_of, one_shot_line, steps_in_a_curve }
 import ./layout { RunLayout, lay_out }
 import ./length { inch }
 import ./plan { Part, Plan }
 import ./plans { elbow, in_one_shot, one_shot_through }
-import ./rack { Gap, Rack }
+import ./rack { Gap, Rack, TradeSize }
 import ./route { Run }
 import ./under { job_going_under }
 
@@ -18,17 +19,20 @@ pub fn has_touch(laid: RunLayout) -> Bool {
   laid.flags.any(flag => flag.problem is :touches_next(..))
 }
 
-// The least space between any two pipes in a corner, which is negative if they overlap or have
-// traded places.
-fn least_space(plan: Plan, run: Run, corner: Int) -> F64 {
+// With this many steps, the nearest is found to within 0.001".
+const fine_steps = 720
+
+// The least space between any two pipes as they're drawn in a corner, which is negative if they
+// overlap or have traded places.
+fn least_space(plan: Plan, corner: Int) -> F64 {
   pipes = plan.rack.pipes
-  lines = List.filled_by(pipes.size, i => one_shot_line(plan, run, i, is_nudged: false))
-  start = 1 + (corner - run.from - 1) * (steps_in_a_curve + 1)
+  around = Run { from: corner - 1, to: corner + 1 }
+  lines = List.filled_by(pipes.size, i => one_shot_line(plan, around, i, steps: fine_steps))
   var least = F64.infinity()
   for right in 0..pipes.size {
     for left in 0..right {
       halves = (diameter(pipes[left].size) + diameter(pipes[right].size)) / 2.0
-      for k in start..=start + steps_in_a_curve {
+      for k in 1..=1 + fine_steps {
         least = min(least, lines[left][k].across(lines[right][k].origin) - halves)
       }
     }
@@ -37,16 +41,21 @@ fn least_space(plan: Plan, run: Run, corner: Int) -> F64 {
   least
 }
 
-test "a bend is flagged just when two of its pipes would touch, and then has no marks" (seed: Int) {
-  plan = in_one_shot(drawn_job(seed))
+fn check_flags(plan: Plan) {
   for laid in lay_out(plan) {
     for corner in laid.run.from + 1..laid.run.to {
-      space = least_space(plan, laid.run, corner)
+      space = least_space(plan, corner)
       is_flagged =
         laid.flags.any(flag => flag.problem is :touches_next(..) and flag.part == :node(corner))
-      expect if is_flagged { space < 0.001 and laid.pipes.is_empty() } else { space > 0.0 }
+      expect if is_flagged { space < 0.251 and laid.pipes.is_empty() } else { space > 0.2499 }
     }
   }
+}
+
+test "a bend is flagged just when two pipes would be under 1/4\" apart, and then has no marks" (
+  seed: Int,
+) {
+  check_flags(in_one_shot(drawn_job(seed)))
 }
 
 test "some of those jobs' runs are flagged for that, and most aren't" {
@@ -54,17 +63,31 @@ test "some of those jobs' runs are flagged for that, and most aren't" {
   expect runs.size / 20 <= runs.count(has_touch) <= runs.size / 2
 }
 
-test "the flag's gap is the least that parts them" (seed: Int) {
-  plan = in_one_shot(drawn_job(seed))
+fn check_advice(plan: Plan) {
   for laid in lay_out(plan) {
     for flag in laid.flags {
       (:touches_next(_, gap), :node(corner)) = (flag.problem, flag.part) else continue
       var wider = copy plan
       wider.rack.gap = Gap.of(gap) else continue
-      expect least_space(wider, laid.run, corner) > 0.0
+      expect least_space(wider, corner) > 0.2499
       wider.rack.gap -= 1
-      expect least_space(wider, laid.run, corner) < 0.001
+      expect least_space(wider, corner) < 0.251
     }
+  }
+}
+
+test "the flag's gap is the least that leaves that much" (seed: Int) {
+  check_advice(in_one_shot(drawn_job(seed)))
+}
+
+// The outer two are nudged by different amounts, which moves them together or apart.
+test "both hold for a wide group in a sharp bend whose angle is rounded" {
+  rack = Rack.of([each(TradeSize.two, :three)] + List.filled(9, TradeSize.half))
+  degrees = each(90.0, 150.0, 170.0, 176.0) + each(-0.049, 0.049)
+  for gap in 4..=128 by 4 {
+    plan = hairpin(Rack { ..rack, gap: Gap(gap) }, degrees)
+    check_flags(plan)
+    check_advice(plan)
   }
 }
 
