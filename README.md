@@ -59,10 +59,12 @@ bender has, so their bends are made as several shots, which stay within 1/8" of 
   height. So the same legs are too short, the same saddles fit, and a run has the same degrees.
 - **The outer pipes reach farther into the corner.** They're drawn that way, and clashes and their
   fixes go by that shape, from the inner pipe to the outer one.
-- **Pipes still keep their order.** A pipe on a wide bender cuts the corner, and so can run into one on
-  a tighter bender just inside it, as a 3" pipe does a 1/2" one in a 90° with a 2" gap. If they would
-  touch, the run gets no marks, and its flag gives the least gap that would part them. A gap that only
-  narrows isn't flagged, however little is left, so allow some more for rounding and fittings.
+- **Neighbors keep at least 1/4" between them, as drawn,** which is the least gap that can be entered.
+  A pipe on a wide bender cuts the corner, and so can close in on one on a tighter bender just inside
+  it, as a 3" pipe does a 1/2" one in a 90° with a 2" gap. Exactly 1/4" is enough. With less, the bend
+  is flagged as too close and the run gets no marks. The flag gives the least gap that keeps the 1/4",
+  if that's a foot or less. Rounding the marks can still take from that space, so allow some more for
+  that and for fittings.
 - **The limit on rounding, below, is the same.** In a wide group, the outer pipes' corners can be so far
   beyond the route's that a rounded angle would swing them past it. Their curves are then nudged along
   the first leg, by just enough. For ten 3/4" pipes 2" apart, that's under 1/16" up to 150°. And if a
@@ -112,11 +114,11 @@ the sheets, and these parts of every rule are only tested:
 | A run with too much bend is flagged | Every stretch from one box to the next is a run. It's flagged exactly when its bends add up to more than the limit. Left and right both count, each rounded to 0.1°, and so do a saddle's four. Each pipe's shots add up to that same total. | Just the parts above. |
 | Pipes keep their order | Every run with marks has the same pipes in the crew's order, in lanes that are exactly one gap apart. At each bend they all turn the same way, by the same angle. None is given a radius under the minimum for its size. | That they turn the way that the route does. That the benders are the ones that the crew entered. |
 | Concentric bends keep the gaps even | Two pipes' radii differ by exactly their spacing, and are the tightest that all of the benders can make. | That the shots stay within 1/8" of those arcs. |
-| One-shot bends use each pipe's own bender | Every corner is made the way that the job says. With One shot, each pipe bends on its own bender's radius, with one mark up to 90° and more beyond that. If two pipes are found to touch, the run gets no marks. | Finding whether they touch. That goes by the drawing, so rounded marks can still bring two close pipes together. That the same legs and saddles fit either way. |
+| One-shot bends use each pipe's own bender | Every corner is made the way that the job says. With One shot, each pipe bends on its own bender's radius, with one mark up to 90° and more beyond that. If two neighbors are found to be under 1/4" apart, the run gets no marks. | Measuring that space, and the gap that the flag advises. They go by the drawing, so rounded marks can still take from the space. That the same legs and saddles fit either way. |
 | Bends fit between the boxes | A run gets no marks unless it leaves its box square, its curves don't overlap, and it has the crew's margin of straight pipe at each box. After the last shot, that margin may be 1/16" short. A saddle has to fit in the same way, and be deep enough for its curves. | The room that each curve and saddle needs. The margin before the first mark. |
 | A saddle clears what it goes under | Its drop is 1" more than the deepest hang that was entered for its obstacles, and its angle is the smallest of theirs. Joining saddles loses no obstacle, and leaves none overlapping the next. Every pipe bends down, up, up and down by that angle, in one shot each. | That the marks make that drop in the right place, and bring the pipes back to full height with their gaps. That only saddles that overlap are joined. |
 | A piece is rolled the right way | Each roll turns the piece from the last bend's direction to the next one's. There's none between two bends that go the same way. | That "clockwise" matches the way that the sheets say to look along the pipe. |
-| A run that can't be bent gets no marks | A run has no marks exactly when it has one of these flags: a leg is too short, it leaves a box askew, it crosses the route, its pipes would touch, a saddle can't be made, or it can't be cut. A run that hits a beam, a duct or a wall, or is over the limit, still has its marks. | Just the parts above. |
+| A run that can't be bent gets no marks | A run has no marks exactly when it has one of these flags: a leg is too short, it leaves a box askew, it crosses the route, its pipes would be too close, a saddle can't be made, or it can't be cut. A run that hits a beam, a duct or a wall, or is over the limit, still has its marks. | Just the parts above. |
 
 One thing is checked each time that a pipe is cut, and isn't proved: that its bends lie between its two
 ends. If they didn't, the page would fail and give no marks. And the last box keeps its margin because
@@ -168,7 +170,7 @@ and measures by that model how near the pipes come to each wall and duct.
 - **Boxes are square, and sized to fit the group** and not by the NEC's rules for pull boxes. Pipes end
   at a box's wall, and have to leave square to one.
 - **A run gets no marks** if its bends overlap, it leaves a box askew, it crosses the route, two of
-  its pipes would touch, a saddle can't be made, or it can't be cut. With any other flag it keeps its
+  its pipes would be too close, a saddle can't be made, or it can't be cut. With any other flag it keeps its
   marks, and the flag is printed above them.
 - **A run whose bends overlap, or that's askew, has no shape.** Only its boxes are checked for clashes
   until that's mended. Another run that crosses it, as it's drawn, is flagged and gets no marks.

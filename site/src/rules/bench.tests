@@ -4,7 +4,7 @@ import ./geometry { Line, Point, heading }
 import ./jobs { diameter, drawn_job, offset_of, setback_of, shoe_of }
 import ./layout { RunLayout, lay_out }
 import ./length { to_inches }
-import ./one_shot { has_touch }
+import ./one_shot { is_too_close }
 import ./pieces { Piece }
 import ./plan { Crew, Plan }
 import ./plans { in_one_shot, plan_of }
@@ -147,7 +147,7 @@ pub fn most_drift(route: Route, run: Run) -> F64 {
 // Returns false for a run that's flagged as one that can't be made.
 fn check_run(plan: Plan, laid: RunLayout) -> Bool {
   if laid.flags.any(flag => flag.problem is :crosses_itself | :uncuttable(_)) { return false }
-  if plan.crew.bends == :one_shot and has_touch(laid) { return false }
+  if plan.crew.bends == :one_shot and is_too_close(laid) { return false }
   expect laid.has_marks() and laid.pipes.size == plan.rack.pipes.size
 
   (route, run, half_box) = (plan.route, laid.run, plan.box_size() / 2.0)

@@ -16,7 +16,13 @@ import ./track { Straight, Track }
 const elbow_room = 2.0
 
 // How good a plan is. `excess` is the bend that's over the limit, in all of its runs together.
-data Score { problems: List<Problem>, clashes: List<Clash>, shapeless_runs: Int, excess: Int, bend_count: Int }
+data Score {
+  problems: List<Problem>,
+  clashes: List<Clash>,
+  shapeless_runs: Int,
+  excess: Int,
+  bend_count: Int,
+}
 
 fn score(plan: Plan) -> Score {
   runs = lay_out(plan)
@@ -31,8 +37,8 @@ fn score(plan: Plan) -> Score {
 
 fn Score.count(self, problem: Problem) -> Int { @problems.count(it => it == problem) }
 
-// A run that loses its shape hides its clashes, which mustn't pass for mending them. And a flag that
-// was there before can hide a new clash, so those are compared one by one.
+// A run that loses its shape hides its clashes, which mustn't pass for mending them. And a flag
+// that was there before can hide a new clash, so those are compared one by one.
 fn Score.is_no_worse_than(self, before: Score, steered: [Part] = []) -> Bool {
   @shapeless_runs <= before.shapeless_runs
     and @problems.all(it => @count(it) <= before.count(it))

@@ -96,10 +96,10 @@ test "a sharp one-shot bend is slid back from a wall-to-wall beam, by more than 
   expect lay_out(fixed)[0].flags.is_empty() and fixed.route.nodes.size == 4
 }
 
-// With 1/4" between them, these pipes touch in a bend of 30°, and not in one of 22.5°.
+// With 1/2" between them, these pipes are too close in a bend of 30°, and not in one of 22.5°.
 test "a way round takes an angle at which one-shot pipes stay apart" {
   var plan = across(336, [obstacle(:duct, 170, 40, 20, 45)], sizes: [:three, :half])
-  (plan.rack.gap, plan.rack.shoes[:three]) = (4, 16 * 16)
+  (plan.rack.gap, plan.rack.shoes[:three]) = (8, 16 * 16)
   expect lay_out(steered(plan) else panic("there's a way"))[0].total_bend == 1200
   laid = lay_out(steered(in_one_shot(plan)) else panic("there's a way"))[0]
   expect laid.flags.is_empty() and laid.total_bend == 900

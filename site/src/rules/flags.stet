@@ -1,9 +1,9 @@
 // What can be wrong with a run, and how each thing is found.
 import ./footprint { Patch }
 import ./geometry { Point }
-import ./length { Sixteenths, Tenths, inch, to_inches }
+import ./length { Sixteenths, Tenths, foot, inch, to_inches }
 import ./plan { Margin, Obstacle, Part, Plan, SaddleAngle, Wall }
-import ./rack { Lane, sixteenth }
+import ./rack { Gap, Lane, Rack, narrowest_gap, sixteenth, turning_radius }
 import ./route { Run }
 import ./saddle { Saddle }
 import ./track { Curve, Straight, Track }
@@ -17,7 +17,7 @@ pub type Problem =
   | askew(turn: Tenths)
   | crowded_saddle(under: List<Int>, short_by: Sixteenths, steeper: SaddleAngle?)
   | shallow_saddle(under: List<Int>, cure: Cure)
-  | touches_next(pipe: Int, least_gap: Sixteenths)
+  | too_close(pipe: Int, least_gap: Gap?)
   | crosses_itself
   | hits(obstacle: Int)
   | leaves_the_room
@@ -121,31 +121,46 @@ fn angle_that_saves(saddle: Saddle, inches: F64) -> SaddleAngle? {
   )
 }
 
-// Pipes can't pass through each other, so with any of these there's nothing to mark either.
-pub fn touches(plan: Plan, track: Track, lanes: [Lane]) -> List<Flag> {
+// Pipes that are this close may not pass each other once they're bent, so with any of these there's
+// nothing to mark either.
+pub fn pinches(plan: Plan, track: Track, lanes: [Lane]) -> List<Flag> {
   claim result.is_empty() == track.keeps_apart(lanes)
-  claim every flag in result { flag.problem is :touches_next(..) }
+  claim every flag in result { flag.problem is :too_close(..) }
 
-  track.curves.filter_map(curve => touch_in(plan, curve, lanes))
+  track.curves.filter_map(curve => pinch_in(plan, curve, lanes))
 }
 
-// Flags the two pipes that need the widest gap, since that gap parts the others too.
-fn touch_in(plan: Plan, curve: Curve, lanes: [Lane]) -> Flag? {
+fn pinch_in(plan: Plan, curve: Curve, lanes: [Lane]) -> Flag? {
   claim (result is none) == curve.keeps_apart(lanes)
-  claim if result is some(flag) { flag.problem is :touches_next(..) }
+  claim if result is some(flag) { flag.problem is :too_close(..) }
+
+  (pipe, part) = (try pinched_pipe(curve, lanes), Part.node(curve.node))
+  Flag { problem: :too_close(pipe, least_gap(plan.rack, curve)), part, at: plan.middle_of(part) }
+}
+
+// The left one of the two closest pipes, if they have less than the narrowest gap between them.
+fn pinched_pipe(curve: Curve, lanes: [Lane]) -> Int? {
+  claim (result is none) == curve.keeps_apart(lanes)
 
   if curve.style == :concentric { return none }
-  var worst: (Int, Int)? = none
+  var pinched: Int? = none, least = narrowest_gap * sixteenth
   for i in 1..lanes.size {
-    touching = curve.touching_gap(lanes[i - 1], lanes[i])
-    if lanes[i].left_edge() - lanes[i - 1].right_edge() > touching { continue }
-    if worst is some((_, widest)) and widest >= touching { continue }
-    worst = (i - 1, touching)
+    space = curve.space_between(lanes[i - 1], lanes[i])
+    if space < least { (pinched, least) = (i - 1, space) }
   }
 
-  (pipe, gap) = try worst
-  part = Part.node(curve.node)
-  Flag { problem: :touches_next(pipe, gap / sixteenth + 1), part, at: plan.middle_of(part) }
+  pinched
+}
+
+// The gap sets the curve's radius and its nudges too, so each one is tried on a curve of its own.
+fn least_gap(rack: Rack, curve: Curve) -> Gap? {
+  wider = List.filled_by(foot - rack.gap, i => Gap(rack.gap + 1 + i))
+  first = wider.partition_point(gap => {
+    lanes = Rack { ..rack, gap }.lanes()
+    pinched_pipe(Curve { ..curve, radius: turning_radius(lanes, curve.side()) }, lanes) is not none
+  })
+
+  wider.get(first)
 }
 
 // `own` is the run's pipes and its two boxes, and `all` is those of the whole route, with a sketch
@@ -158,8 +173,8 @@ pub fn clashes(plan: Plan, own: [Patch], all: [Patch]) -> List<Flag> {
   var flags = List<Flag>()
   for index, obstacle in plan.obstacles {
     in_the_way = Patch(:obstacle(index), obstacle.outline(room: clearance))
-    patch = own.first_where(it => it.overlaps(in_the_way) and not dips_under(it, obstacle))
-      else continue
+    patch =
+      own.first_where(it => it.overlaps(in_the_way) and not dips_under(it, obstacle)) else continue
     flags.push(Flag {
       problem: :hits(index),
       part: patch.part,

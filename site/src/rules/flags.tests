@@ -3,7 +3,7 @@ import ./geometry { Line }
 import ./jobs { center_line, diameter, drawn_job, one_shot_line, radius_of, shoe_of, width_of }
 import ./layout { RunLayout, lay_out }
 import ./length { from_inches, inch }
-import ./one_shot { has_touch }
+import ./one_shot { is_too_close }
 import ./plan { Obstacle, Position, WallLength }
 import ./plans { elbow, in_one_shot, obstacle, one_shot_through, plan_of, under }
 import ./route { Node }
@@ -137,7 +137,7 @@ test "any duct that's within an inch of a one-shot pipe is flagged" (seed: Int) 
     })
 
     laid = lay_out(Plan { ..plan, obstacles: ducts })[i]
-    expect has_touch(laid) or laid.flags.count(flag => flag.problem is :hits(_)) == ducts.size
+    expect is_too_close(laid) or laid.flags.count(flag => flag.problem is :hits(_)) == ducts.size
   }
 }
 
@@ -164,12 +164,12 @@ test "one that's clearly farther from the outer or the inner pipe isn't" (
   ducts = clear_ducts(plan, 0, -1.0) + clear_ducts(plan, plan.rack.pipes.size - 1, 1.0)
   laid = lay_out(Plan { ..plan, obstacles: ducts })[0]
   expect ducts.size > 0
-  expect has_touch(laid) or laid.flags.all(flag => flag.problem is not :hits(_))
+  expect is_too_close(laid) or laid.flags.all(flag => flag.problem is not :hits(_))
 }
 
 test "a one-shot pipe that's through a wall is flagged" (seed: Int) {
   var plan = in_one_shot(one_corner(seed, 135))
-  if has_touch(lay_out(plan)[0]) { return }
+  if is_too_close(lay_out(plan)[0]) { return }
   edges = one_shot_line(plan, Run { from: 0, to: 2 }, 0)
     .map(place => place.at(0.0, -diameter(plan.rack.pipes[0].size) / 2.0))
   farthest = from_inches(edges.map(edge => edge.x).max() else panic("a run has places"))

@@ -1,7 +1,7 @@
 // Turns a plan into all that the page shows: each run's shape, its pieces and its flags.
 import ./bending { Pipe }
 import ./cutting { first_in_the_way }
-import ./flags { Flag, can_be_shaped, clashes, misfits, saddle_misfits, touches }
+import ./flags { Flag, can_be_shaped, clashes, misfits, pinches, saddle_misfits }
 import ./footprint { Patch }
 import ./length { Tenths }
 import ./pieces { Piece, covers, cut_up, holds_its_marks, spares_the_bends, total_angle }
@@ -20,7 +20,7 @@ pub data RunLayout {
   is_over_limit: Bool,
   track: Track,
   // These go from left to right. There are none if the run's bends, boxes or saddles don't fit, or
-  // if its pipes would touch.
+  // if its pipes would be too close.
   pipes: List<CutPipe>,
   flags: List<Flag>,
 }
@@ -80,7 +80,7 @@ spec fn is_misfit(flag: Flag) -> Bool {
     | :askew(_)
     | :crowded_saddle(..)
     | :shallow_saddle(..)
-    | :touches_next(..)
+    | :too_close(..)
 }
 
 // A coupling needs the crew's margin from the next coupling or box, as it does from a bend.
@@ -160,7 +160,7 @@ fn lay_run(plan: Plan, run: Run, lanes: [Lane]) -> RunLayout {
   track = Track.of(plan, run)
   flaws = misfits(plan, run, track)
     + saddle_misfits(track, plan.crew.margin)
-    + touches(plan, track, lanes)
+    + pinches(plan, track, lanes)
   prove every flag in flaws { is_misfit(flag) }
   var pipes = List<CutPipe>()
   if flaws.is_empty() { pipes = lanes.map(lane => make_pipe(track, lane, plan.crew)) }

@@ -15,8 +15,8 @@ fn flagged(plan: Plan) -> List<(Problem, Part)> {
   lay_out(plan).flat_map(laid => laid.flags.map(flag => (flag.problem, flag.part)))
 }
 
-pub fn has_touch(laid: RunLayout) -> Bool {
-  laid.flags.any(flag => flag.problem is :touches_next(..))
+pub fn is_too_close(laid: RunLayout) -> Bool {
+  laid.flags.any(flag => flag.problem is :too_close(..))
 }
 
 // With this many steps, the nearest is found to within 0.001".
@@ -46,7 +46,7 @@ fn check_flags(plan: Plan) {
     for corner in laid.run.from + 1..laid.run.to {
       space = least_space(plan, corner)
       is_flagged =
-        laid.flags.any(flag => flag.problem is :touches_next(..) and flag.part == :node(corner))
+        laid.flags.any(flag => flag.problem is :too_close(..) and flag.part == :node(corner))
       expect if is_flagged { space < 0.251 and laid.pipes.is_empty() } else { space > 0.2499 }
     }
   }
@@ -60,15 +60,20 @@ test "a bend is flagged just when two pipes would be under 1/4\" apart, and then
 
 test "some of those jobs' runs are flagged for that, and most aren't" {
   runs = List.filled_by(200, seed => lay_out(in_one_shot(drawn_job(seed)))).flat_map(job => job)
-  expect runs.size / 20 <= runs.count(has_touch) <= runs.size / 2
+  expect runs.size / 20 <= runs.count(is_too_close) <= runs.size / 2
 }
 
 fn check_advice(plan: Plan) {
   for laid in lay_out(plan) {
     for flag in laid.flags {
-      (:touches_next(_, gap), :node(corner)) = (flag.problem, flag.part) else continue
+      (:too_close(_, advice), :node(corner)) = (flag.problem, flag.part) else continue
       var wider = copy plan
-      wider.rack.gap = Gap.of(gap) else continue
+      wider.rack.gap = advice else (12 * inch)
+      if advice is none {
+        expect least_space(wider, corner) < 0.251
+        continue
+      }
+
       expect least_space(wider, corner) > 0.2499
       wider.rack.gap -= 1
       expect least_space(wider, corner) < 0.251
@@ -91,16 +96,24 @@ test "both hold for a wide group in a sharp bend whose angle is rounded" {
   }
 }
 
-// The radii are 13" and 4", and the pipes touch at a gap of 2.02".
+// The radii are 13" and 4", and a gap of 2.197" leaves 1/4".
 test "a large pipe runs into a small one that's inside it, and not one that's outside" {
   var plan = in_one_shot(elbow(sizes: [:one, :three, :half]))
-  expect flagged(plan) == [(:touches_next(1, 2 * inch + 1), :node(1))]
+  expect flagged(plan) == [(:too_close(1, 2 * inch + 4), :node(1))]
   expect not lay_out(plan)[0].has_marks()
-  plan.rack.gap += 1
+  plan.rack.gap += 4
   expect flagged(plan).is_empty()
   expect flagged(in_one_shot(elbow(sizes: [:half, :three]))).is_empty()
   expect flagged(one_shot_through([(20, 100), (120, 100), (120, 20)], sizes: [:half, :three]))
-    == [(:touches_next(0, 2 * inch + 1), :node(1))]
+    == [(:too_close(0, 2 * inch + 4), :node(1))]
+}
+
+// The radii are 16 3/16" and 10 1/2", so a gap of 1 3/8" leaves 2 3/4" less 2 1/2" at 120°.
+test "exactly 1/4\" is enough" {
+  var rack = Rack.of([:three, :two_and_a_half])
+  (rack.gap, rack.shoes[:three]) = (22, 16 * inch + 3)
+  expect lay_out(hairpin(rack, 120.0))[0].has_marks()
+  expect not lay_out(hairpin(rack, 120.01))[0].has_marks()
 }
 
 fn check_places(plan: Plan) {

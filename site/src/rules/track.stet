@@ -202,15 +202,14 @@ pub spec fn Straight.holds(self, saddle: Saddle, before: F64, after: F64) -> Boo
     and saddle.end() + after - @length < 1e-6
 }
 
-// No pipe touches its neighbor in any curve. Concentric ones keep their whole gap.
+// Neighbors keep 1/4" between them in every curve. Concentric ones keep their whole gap.
 pub spec fn Track.keeps_apart(self, lanes: [Lane]) -> Bool {
   every curve in @curves { curve.keeps_apart(lanes) }
 }
 
 pub spec fn Curve.keeps_apart(self, lanes: [Lane]) -> Bool {
-  @style == :concentric or every i in 1..lanes.size {
-    lanes[i].left_edge() - lanes[i - 1].right_edge() > @touching_gap(lanes[i - 1], lanes[i])
-  }
+  @style == :concentric
+    or every i in 1..lanes.size { @space_between(lanes[i - 1], lanes[i]) >= 2_500 }
 }
 
 pub fn Turn.curve(self) -> Curve? {
@@ -291,13 +290,22 @@ pub fn Curve.made_by(self, lane: Lane) -> Curve {
   Curve { ..self, entry, radius: @radius - @tightening_of(lane) }
 }
 
-// The gap at which two neighbors' one-shot curves would just touch, halfway round. A wider bender
-// cuts more off the corner, so it's only positive if the outer pipe's is wider by more than their
-// two half diameters.
-pub fn Curve.touching_gap(self, left: Lane, right: Lane) -> Fine {
+// The least space between two neighbors in the curve, as they're drawn.
+pub fn Curve.space_between(self, left: Lane, right: Lane) -> Fine {
   (inner, outer) = @inner_and_outer(left, right)
-  excess = outer.shoe - inner.shoe - (outer.size.diameter + inner.size.diameter) / 2
-  (F64(excess) * (1.0 - (@degrees / 2.0).to_radians().cos())).ceil().to_int_clamped()
+
+  // The inner pipe's center is this far ahead of the outer one's, and this much nearer the first
+  // leg. They're closest where they cross the line through both centers, or else at an end.
+  ahead = @lead_of(inner) - @lead_of(outer)
+  outward = fine_to_inches(@tightening_of(inner) - @tightening_of(outer))
+  whole = @degrees.abs().to_radians()
+  var lost = 0.0
+  for turned in [ahead.atan2(outward).clamp(0.0, whole), whole] {
+    lost = max(lost, ahead * turned.sin() - outward * (1.0 - turned.cos()))
+  }
+
+  // A millionth of an inch is allowed for floating-point error.
+  right.left_edge() - left.right_edge() - ((lost - 1e-6) * 10_000.0).ceil().to_int_clamped()
 }
 
 pub fn Curve.center(self) -> Point {

@@ -96,13 +96,13 @@ test "pipes that would run into each other get no marks, and their flag says wha
   tab = sheets_of(plan)
   expect pieces(tab).is_empty()
     and tab.texts(css(".alert")) == [
-      `Pipes 1 and 2 would run into each other in Bend 1. Make the bends concentric, or widen the gap to 2 1/16" or more.`,
+      `Pipes 1 and 2 would be too close in Bend 1. Make the bends concentric, or widen the gap to 2 1/4" or more.`,
     ]
 
   // No gap that the page allows would do.
   plan.rack.shoes[:three] = 48 * 16
   expect sheets_of(plan).texts(css(".alert"))
-    == ["Pipes 1 and 2 would run into each other in Bend 1. Make the bends concentric."]
+    == ["Pipes 1 and 2 would be too close in Bend 1. Make the bends concentric."]
 }
 
 fn with_gap(sizes: [TradeSize], gap: Gap) -> Plan {

@@ -1,7 +1,7 @@
 // The sentences that describe a plan, which the screen and the sheets share.
 import ../rules/flags { Flag }
 import ../rules/layout { RunLayout }
-import ../rules/length { angle_text, feet_text, foot, inches_text }
+import ../rules/length { angle_text, feet_text, inches_text }
 import ../rules/plan { Part, Plan, longest_wall }
 
 // Corners and legs are numbered along the whole route.
@@ -41,14 +41,9 @@ pub fn describe(flag: Flag, plan: Plan) -> Text {
     }
     :shallow_saddle(under, :flatten(angle)) => "The saddle under {names_of(under, plan)} is too shallow for the bender's curves. Go under at {angle_text(angle.tenths)} or less."
     :shallow_saddle(under, :deepen(hang)) => "The saddle under {names_of(under, plan)} is too shallow for the bender's curves. Enter a hang of {inches_text(hang)} or more."
-    :touches_next(pipe, least_gap) => {
-      other_way = if least_gap > foot {
-        ""
-      } else {
-        ", or widen the gap to {inches_text(least_gap)} or more"
-      }
-
-      "Pipes {pipe + 1} and {pipe + 2} would run into each other in {part}. Make the bends concentric{other_way}."
+    :too_close(pipe, least_gap) => {
+      other_way = least_gap.map(gap => ", or widen the gap to {inches_text(gap)} or more") else ""
+      "Pipes {pipe + 1} and {pipe + 2} would be too close in {part}. Make the bends concentric{other_way}."
     }
     :crosses_itself => "{part} runs into another part of the route."
     :hits(obstacle) if plan.obstacles[obstacle].hang_to_clear() is not none => "{part} runs into {plan.obstacle_name(obstacle)}. Only a straight can go under it, so move them apart."
