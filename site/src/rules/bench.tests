@@ -53,6 +53,7 @@ fn bend_by_the_marks(start: Spot, pieces: [Piece], shoe: F64, crew: Crew) -> Lis
       expect step.direction == (if is_right { :right } else { :left })
       expect step.roll is none | some(:over)
       for k, mark in step.marks {
+        expect mark.angle > 0
         spot.go_straight(to_inches(mark.at) - used)
         if k == 0 { spot.stretch += 1 }
         spots.push(spot)
@@ -228,6 +229,15 @@ test "one-shot pipes reach the next box too, and stay clear of their neighbors" 
   for laid in lay_out(plan) { _ = check_run(plan, laid) }
 }
 
+test "so do pipes that go straight through corners that round to 0°" (
+  seed: Int,
+  is_one_shot: Bool,
+) {
+  drawn = drawn_job(seed, has_slight_corners: true)
+  plan = if is_one_shot { in_one_shot(drawn) } else { drawn }
+  for laid in lay_out(plan) { _ = check_run(plan, laid) }
+}
+
 test "few of those jobs' runs are kept off the bench by a flag" {
   runs = List.filled_by(200, seed => lay_out(drawn_job(seed))).flat_map(job => job)
   expect runs.count(laid => laid.has_marks()) * 100 >= runs.size * 80
@@ -255,9 +265,10 @@ test "an angle that's rounded moves the far end of a long leg, but by less than 
 }
 
 test "the limit holds for the most corners that a run can have, all rounded the same way" {
+  degrees = each(0.549, 0.049)
   var nodes: List<Node> = [Node.box(20.0, 20.0)]
   for leg in 0..most_nodes - 1 {
-    at = nodes[leg].at + heading(0.549 * F64(leg)) * 20.0
+    at = nodes[leg].at + heading(degrees * F64(leg)) * 20.0
     nodes.push(Node { at, kind: if leg == most_nodes - 2 { :box } else { :corner } })
   }
 

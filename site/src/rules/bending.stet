@@ -29,6 +29,8 @@ pub type Bend {
   pub readonly shots: List<Shot>,
 }
   claim @shots.sum(shot => shot.angle) == @angle
+  // Nobody can bend 0°.
+  claim @angle > 0 and every shot in @shots { shot.angle > 0 }
 
 // One pipe from box to box, before it's cut. It has a bend for each of the track's turns.
 pub type Pipe {

@@ -96,8 +96,8 @@ pub fn nudge_of(rack: Rack, pipe: Int, degrees: F64) -> F64 {
 
 // Three jobs in four are usual ones, and the rest take their settings from all that the page
 // allows. Every run's bends fit, though a run may cross another, or have a bend that's too long to
-// cut.
-pub fn drawn_job(seed: Int) -> Plan {
+// cut. With `has_slight_corners`, half of the corners are under 0.1°.
+pub fn drawn_job(seed: Int, has_slight_corners: Bool = false) -> Plan {
   var rng = random.new(seed)
   is_usual = rng.chance(0.75)
   var plan = Plan {
@@ -111,7 +111,7 @@ pub fn drawn_job(seed: Int) -> Plan {
     },
   }
 
-  plan.route = drawn_route(edit rng, plan)
+  plan.route = drawn_route(edit rng, plan, has_slight_corners)
   plan
 }
 
@@ -132,13 +132,20 @@ fn drawn_rack(edit rng: Rng, is_usual: Bool) -> Rack {
 }
 
 // One leg in four has only 0.001" to spare, which it needs since lanes are rounded to 0.0001".
-fn drawn_route(edit rng: Rng, plan: Plan) -> Route {
+fn drawn_route(edit rng: Rng, plan: Plan, has_slight_corners: Bool) -> Route {
   var nodes: List<Node> = [Node.box(1200.0, 1200.0)], degrees = 15.0 * F64(rng.below(24))
   var taken = plan.box_size() / 2.0
   for legs_left in reverse 0..rng.between(1, 9) {
     last = nodes[nodes.size - 1]
     is_box = legs_left == 0 or rng.chance(0.3)
-    turn = if is_box { 90.0 * F64(rng.between(-1, 1)) } else { drawn_turn(edit rng) }
+    turn = if is_box {
+      90.0 * F64(rng.between(-1, 1))
+    } else if has_slight_corners and rng.chance(0.5) {
+      0.2 * (rng.float() - 0.5)
+    } else {
+      drawn_turn(edit rng)
+    }
+
     needed = if is_box { plan.box_size() / 2.0 } else { setback_of(plan.rack, turn) }
     margin = if is_box or last.kind == :box { to_inches(plan.crew.margin) } else { 0.0 }
     spare = if rng.chance(0.25) { 0.001 } else { 300.0 * rng.float() * rng.float() }
