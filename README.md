@@ -117,6 +117,7 @@ the sheets, and these parts of every rule are only tested:
 | One-shot bends use each pipe's own bender | Every corner is made the way that the job says. With One shot, each pipe bends on its own bender's radius, with one mark up to 90° and more beyond that. If two neighbors are found to be under 1/4" apart, the run gets no marks. | Measuring that space, and the gap that the flag advises. They go by the drawing, so rounded marks can still take from the space. That the same legs and saddles fit either way. |
 | Bends fit between the boxes | A run gets no marks unless it leaves its box square, its curves don't overlap, and it has the crew's margin of straight pipe at each box. After the last shot, that margin may be 1/16" short. A saddle has to fit in the same way, and be deep enough for its curves. | The room that each curve and saddle needs. The margin before the first mark. |
 | A saddle clears what it goes under | Its drop is 1" more than the deepest hang that was entered for its obstacles, and its angle is the smallest of theirs. Joining saddles loses no obstacle, and leaves none overlapping the next. Every pipe bends down, up, up and down by that angle, in one shot each. | That the marks make that drop in the right place, and bring the pipes back to full height with their gaps. That only saddles that overlap are joined. |
+| No mark is for 0° | Every bend on a piece, and each of its marks, is for at least 0.1°. Every corner that rounds to that much is bent. | The count of bends on a run's card. |
 | A piece is rolled the right way | Each roll turns the piece from the last bend's direction to the next one's. There's none between two bends that go the same way. | That "clockwise" matches the way that the sheets say to look along the pipe. |
 | A run that can't be bent gets no marks | A run has no marks exactly when it has one of these flags: a leg is too short, it leaves a box askew, it crosses the route, its pipes would be too close, a saddle can't be made, or it can't be cut. A run that hits a beam, a duct or a wall, or is over the limit, still has its marks. | Just the parts above. |
 
@@ -163,6 +164,9 @@ and measures by that model how near the pipes come to each wall and duct.
   100° of their bends, and only that part can put a pipe too high or too low, at the box or under a
   beam. From above, a saddle can be as far off its place as the rest of the pipe. No flag is raised for
   any of this.
+- **A corner that rounds to 0° isn't a bend.** It gets no mark, isn't counted and keeps no coupling off,
+  and the pipes go straight through it. The limit on rounding still applies to it. It can only come from
+  an opened job, since a change to the route removes it.
 - **The pipe is EMT,** from 1/2" to 3", and there can be ten of them. Each radius starts at the NEC's
   minimum for a full-shoe bender. Real benders differ, so enter your own under Crew's rules. If an
   edited file has a tighter one, the minimum is used.

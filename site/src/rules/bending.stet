@@ -8,7 +8,7 @@ import ./geometry { Point }
 import ./length { Sixteenths, Tenths, from_inches, to_inches }
 import ./plan { Margin, least_margin }
 import ./rack { Fine, Lane, fine_to_inches, sixteenth }
-import ./track { Direction, Track, Turn }
+import ./track { Direction, Track, Turn, total_turn }
 
 // The most inches that the bent pipe may stray from its arc.
 pub const tolerance = 0.125
@@ -19,9 +19,9 @@ const widest_shot = 900
 pub data Shot { at: Sixteenths, angle: Tenths }
 
 pub type Bend {
-  // The part of the pipe that follows the track's turn.
-  drawn: Span,
-  // That, and all that's bent by the printed marks.
+  // The number of the track's turn that it makes.
+  pub readonly turn: Int,
+  // The part of the pipe that follows that turn, and all that's bent by the printed marks.
   pub readonly span: Span,
   pub readonly direction: Direction,
   pub readonly angle: Tenths,
@@ -32,11 +32,14 @@ pub type Bend {
   // Nobody can bend 0°.
   claim @angle > 0 and every shot in @shots { shot.angle > 0 }
 
-// One pipe from box to box, before it's cut. It has a bend for each of the track's turns.
+// One pipe from box to box, before it's cut. It has a bend for each of the track's turns, but for
+// any that round to 0°.
 pub type Pipe {
   pub readonly lane: Lane,
   pub readonly length: Sixteenths,
   pub readonly bends: List<Bend>,
+  // The part of the pipe that follows each turn, whether or not it's bent there.
+  drawn: List<Span>,
 }
   // Couplings are kept clear of the spans, so a span has to hold all that's bent by its marks.
   claim every bend in @bends {
@@ -57,11 +60,15 @@ fn Shot.end(self, shoe: Fine) -> Sixteenths {
   @at + (shoe * @angle * 355).ceil_div(113 * 1800 * sixteenth)
 }
 
-// The pipe has each of the track's turns. A concentric curve is at the pipe's own distance from
+// The pipe has each of the track's bends. A concentric curve is at the pipe's own distance from
 // that curve's center. Any other bend is on the pipe's own bender, and is one shot if it's 90° or
 // less.
 pub spec fn Pipe.follows(self, track: Track) -> Bool {
-  @bends.size == track.turns.size and every i, turn in track.turns { @bends[i].makes(turn, @lane) }
+  are_made(@bends, track.turns.filter(turn => turn.is_bend()), @lane)
+}
+
+spec fn are_made(bends: [Bend], turns: [Turn], lane: Lane) -> Bool {
+  bends.size == turns.size and every i, turn in turns { bends[i].makes(turn, lane) }
 }
 
 spec fn Bend.makes(self, turn: Turn, lane: Lane) -> Bool {
@@ -90,23 +97,40 @@ pub spec fn Pipe.ends_straight(self, margin: Int) -> Bool {
 pub fn Pipe.along(track: Track, lane: Lane, margin: Margin = least_margin) -> Pipe {
   claim result.lane == lane and result.follows(track)
   claim result.ends_straight(margin)
+  claim result.bends.sum(bend => bend.angle) == total_turn(track.turns)
 
   // Only what's printed is rounded, so errors don't build up along the pipe.
-  var bends = List<Bend>(), reached = track.stretches[0].length
+  var bends = List<Bend>(), drawn = List<Span>(), reached = track.stretches[0].length
   for i, turn in track.turns {
+    invariant are_made(bends, track.turns[..i].filter(it => it.is_bend()), lane)
+    invariant bends.sum(bend => bend.angle) == total_turn(track.turns[..i])
+
     setback = turn.setback_of(lane)
-    (bend, length) = make_bend(turn, lane, reached - setback)
-    bends.push(bend)
+    start = reached - setback
+    length = if turn.is_bend() {
+      (bend, taken) = make_bend(turn, i, lane, start)
+      bends.push(bend)
+      taken
+    } else {
+      fine_to_inches(turn.radius_of(lane)) * turn.degrees().to_radians()
+    }
+
+    drawn.push(span_of(start, length))
     reached += length - 2.0 * setback + track.stretches[i + 1].length
   }
 
   // On a tight last leg, a shot that was rounded up could otherwise eat into the margin.
   shortest = bends.last().map(last => last.span.to + margin - 1) else 0
-  Pipe { lane, length: max(from_inches(reached), shortest), bends }
+  Pipe { lane, length: max(from_inches(reached), shortest), bends, drawn }
+}
+
+fn span_of(start: F64, length: F64) -> Span {
+  Span { from: from_inches(start), to: from_inches(start + length) }
 }
 
 // Also returns the inches of pipe that the bend takes.
-fn make_bend(turn: Turn, lane: Lane, start: F64) -> (Bend, F64) {
+fn make_bend(turn: Turn, number: Int, lane: Lane, start: F64) -> (Bend, F64) {
+  proved require turn.is_bend()
   claim result.0.makes(turn, lane)
   claim every shot in result.0.shots {
     shot.is_between(result.0.span.from, result.0.span.to, lane.shoe)
@@ -128,9 +152,8 @@ fn make_bend(turn: Turn, lane: Lane, start: F64) -> (Bend, F64) {
   })
 
   length = pitch * F64(count)
-  drawn = Span { from: from_inches(start), to: from_inches(start + length) }
-  span = widened(drawn, shots, lane.shoe)
-  (Bend { drawn, span, direction: turn.direction(), angle, radius, shots }, length)
+  span = widened(span_of(start, length), shots, lane.shoe)
+  (Bend { turn: number, span, direction: turn.direction(), angle, radius, shots }, length)
 }
 
 // Shots are evenly spaced, though one may be a tenth larger than the next. On a wide bender that
@@ -157,11 +180,13 @@ fn widened(drawn: Span, shots: [Shot], shoe: Fine) -> Span {
 }
 
 // The fewest shots that stay within the tolerance, or a few more if that gives each a round angle.
+// No shot is under a tenth of a degree.
 fn shot_count(angle: Tenths, spare_radius: F64) -> Int {
+  claim if angle > 0 { result <= angle }
   claim if spare_radius == 0.0 { (result == 1) == (angle <= 900) }
 
   var fewest = max(1, angle.ceil_div(widest_shot))
-  while bulge(angle, fewest, spare_radius) > tolerance { fewest += 1 }
+  while fewest < angle and bulge(angle, fewest, spare_radius) > tolerance { fewest += 1 }
   for count in fewest..=fewest + fewest / 2 {
     if angle % (count * 5) == 0 { return count }
   }
@@ -180,6 +205,9 @@ fn bulge(angle: Tenths, count: Int, spare_radius: F64) -> F64 {
 fn share_out(angle: Tenths, count: Int) -> List<Tenths> {
   require angle >= 0 and count > 0
   claim result.size == count and result.sum() == angle
+  claim if count <= angle {
+    every share in result { share > 0 }
+  }
 
   var shares = List<Tenths>(), turned = 0
   for i in 0..count {
@@ -196,13 +224,18 @@ fn share_out(angle: Tenths, count: Int) -> List<Tenths> {
 // `at` is on the plan, and `below` is how many inches lower than full height.
 pub data Place { at: Point, below: F64 }
 
+// How many of the track's turns have ended this far from the pipe's start.
+pub fn Pipe.turns_before(self, distance: Sixteenths) -> Int {
+  @drawn.partition_point(span => span.to <= distance)
+}
+
 // Where the pipe is, this far from its start.
 pub fn Pipe.place_at(self, track: Track, distance: Sixteenths) -> Place {
   across = fine_to_inches(@lane.offset)
-  passed = @bends.partition_point(bend => bend.drawn.to <= distance)
+  passed = @turns_before(distance)
   stretch = track.stretches[passed]
-  side_view = if @bends.get(passed) is some(bend) and bend.drawn.from < distance {
-    share = F64(distance - bend.drawn.from) / F64(bend.drawn.to - bend.drawn.from)
+  side_view = if @drawn.get(passed) is some(span) and span.from < distance {
+    share = F64(distance - span.from) / F64(span.to - span.from)
     turn = track.turns[passed]
     if turn is :sideways(curve) {
       return Place { at: curve.made_by(@lane).at(share, across), below: 0.0 }
@@ -216,7 +249,7 @@ pub fn Pipe.place_at(self, track: Track, distance: Sixteenths) -> Place {
   } else if passed == 0 {
     stretch.profile.at(to_inches(distance))
   } else {
-    since = to_inches(distance - @bends[passed - 1].drawn.to)
+    since = to_inches(distance - @drawn[passed - 1].to)
     stretch.profile.at(track.turns[passed - 1].setback_of(@lane) + since)
   }
 

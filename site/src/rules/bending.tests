@@ -52,7 +52,7 @@ test "so can one along a saddle, with how low it is" {
   (distance, x, below) = each(
     (118 * inch + 11, 145.018, 6.397),
     (130 * inch, 155.96, 8.0),
-    (pipe.bends[2].drawn.to - 1, 163.2, 7.43),
+    (pipe.drawn[2].to - 1, 163.2, 7.43),
     (pipe.length, 332.0, 0.0),
   )
   place = pipe.place_at(laid.track, distance)
@@ -66,8 +66,8 @@ test "a bend has enough shots to stay within an eighth of an inch of its arc" (s
   for laid in lay_out(plan) {
     for i, cut in laid.pipes {
       shoe = shoe_of(plan.rack, plan.rack.pipes[i].size)
-      for k, bend in cut.pipe.bends {
-        degrees = plan.route.exact_turn(laid.run.from + 1 + k)
+      for bend in cut.pipe.bends {
+        degrees = plan.route.exact_turn(laid.run.from + 1 + bend.turn)
         radius = radius_of(plan.rack, degrees) - offset_of(plan.rack, i) * (1.0).copysign(degrees)
         shot = (F64(bend.angle) / 10.0 / F64(bend.shots.size)).to_radians()
         expect (radius - shoe) / (shot / 2.0).cos() + shoe <= radius + 0.125 + 1e-9
@@ -76,15 +76,18 @@ test "a bend has enough shots to stay within an eighth of an inch of its arc" (s
   }
 }
 
-test "each pipe is found in its own lane on the plan, at both boxes and in every bend" (seed: Int) {
-  plan = drawn_job(seed)
+test "each pipe is found in its own lane on the plan, at both boxes and in every bend" (
+  seed: Int,
+  is_slight: Bool,
+) {
+  plan = drawn_job(seed, has_slight_corners: is_slight)
   for laid in lay_out(plan) {
     places = center_line(plan, laid.run)
     for i, cut in laid.pipes {
       var expected: List<(Int, Line)> = [(0, places[0]), (cut.pipe.length, places[places.size - 1])]
-      for k, bend in cut.pipe.bends {
+      for k, span in cut.pipe.drawn {
         middle = 1 + k * (steps_in_a_curve + 1) + steps_in_a_curve / 2
-        expected.push(((bend.drawn.from + bend.drawn.to) / 2, places[middle]))
+        expected.push(((span.from + span.to) / 2, places[middle]))
       }
 
       for (distance, place) in expected {

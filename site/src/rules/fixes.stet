@@ -31,7 +31,7 @@ fn score(plan: Plan) -> Score {
     clashes: every_clash(plan, runs.flat_map(laid => footprint_of(plan, laid))),
     shapeless_runs: runs.count(laid => laid.pipes.is_empty()),
     excess: runs.sum(laid => max(0, laid.total_bend - plan.crew.bend_limit * 10)),
-    bend_count: runs.sum(laid => laid.track.turns.size),
+    bend_count: runs.sum(laid => laid.track.bend_count()),
   }
 }
 

@@ -142,9 +142,14 @@ fn pinch_in(plan: Plan, curve: Curve, lanes: [Lane]) -> Flag? {
 fn pinched_pipe(curve: Curve, lanes: [Lane]) -> Int? {
   claim (result is none) == curve.keeps_apart(lanes)
 
-  if curve.style == :concentric { return none }
+  if curve.style == :concentric or curve.angle == 0 { return none }
   var pinched: Int? = none, least = narrowest_gap * sixteenth
   for i in 1..lanes.size {
+    invariant pinched is not none or least == narrowest_gap * sixteenth
+    invariant least <= narrowest_gap * sixteenth
+    invariant (pinched is none)
+      == every k in 1..i { curve.space_between(lanes[k - 1], lanes[k]) >= 2_500 }
+
     space = curve.space_between(lanes[i - 1], lanes[i])
     if space < least { (pinched, least) = (i - 1, space) }
   }
@@ -156,7 +161,7 @@ fn pinched_pipe(curve: Curve, lanes: [Lane]) -> Int? {
 fn least_gap(rack: Rack, curve: Curve) -> Gap? {
   wider = List.filled_by(foot - rack.gap, i => Gap(rack.gap + 1 + i))
   first = wider.partition_point(gap => {
-    lanes = Rack { ..rack, gap }.lanes()
+    lanes = Rack { ..copy rack, gap }.lanes()
     pinched_pipe(Curve { ..curve, radius: turning_radius(lanes, curve.side()) }, lanes) is not none
   })
 

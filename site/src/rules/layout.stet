@@ -205,10 +205,11 @@ fn uncut(track: Track, pipes: [CutPipe], crew: Crew) -> List<Flag> {
   spans = pipes[index].pipe.bends.map(bend => bend.span)
   in_the_way =
     first_in_the_way(spans, crew.stock, crew.margin) else panic("only bends can stop a cut")
-  (part, at) = match track.turns[in_the_way].curve() {
+  turn = pipes[index].pipe.bends[in_the_way].turn
+  (part, at) = match track.turns[turn].curve() {
     some(curve) => (Part.node(curve.node), curve.made_by(pipes[index].pipe.lane).at(0.5, 0.0))
     none => (
-      Part.leg(track.stretches[in_the_way].leg),
+      Part.leg(track.stretches[turn].leg),
       pipes[index].pipe.point_at(track, spans[in_the_way].from),
     )
   }
@@ -223,7 +224,7 @@ fn short_pieces(track: Track, pipes: [CutPipe], crew: Crew) -> List<Flag> {
 
   for index, cut in pipes {
     piece = cut.pieces.first_where(it => it.length() < crew.margin) else continue
-    stretch = track.stretches[cut.pipe.bends.count(bend => bend.span.to <= piece.from)]
+    stretch = track.stretches[cut.pipe.turns_before(piece.from)]
     at = cut.pipe.point_at(track, (piece.from + piece.to) / 2)
     return [Flag { problem: :short_piece(index), part: :leg(stretch.leg), at }]
   }

@@ -149,15 +149,19 @@ test "that flag is on the bend that's in the way, which needn't be the largest" 
     == [(:uncuttable(0), :node(2))]
 }
 
-test "a whole stock length from that bend has no place for a coupling" (seed: Int) {
-  var plan = drawn_job(seed)
+test "a whole stock length from that bend has no place for a coupling" (
+  seed: Int,
+  is_slight: Bool,
+) {
+  var plan = drawn_job(seed, has_slight_corners: is_slight)
   plan.crew.stock = 36 * inch
   (stock, margin) = (plan.crew.stock, plan.crew.margin)
   for laid in lay_out(plan) {
     for flag in laid.flags {
       (:uncuttable(pipe), :node(node)) = (flag.problem, flag.part) else continue
       spans = laid.pipes[pipe].pipe.bends.map(bend => bend.span)
-      start = spans[node - laid.run.from - 1].from - margin
+      earlier = laid.track.curves.count(curve => curve.node < node and curve.angle != 0)
+      start = spans[earlier].from - margin
       for spot in start + 1..=start + stock {
         expect spans.any(span => span.from - margin < spot < span.to + margin)
       }
@@ -244,4 +248,23 @@ test "a saddle that has no place for a coupling is flagged on its leg" {
   var job = round_a_corner(24.0)
   (job.crew.stock, job.crew.margin) = (36 * inch, 8 * inch)
   expect flagged(job) == [(:uncuttable(0), :leg(1))] and not lay_out(job)[0].has_marks()
+}
+
+// The pipe's first length ends at 144", right on the corner, which is 0.026° to the left.
+test "a corner that rounds to 0° keeps no coupling off, and has no roll after it" {
+  var plan = plan_of([
+    Node.box(20.0, 21.0), Node.corner(144.0, 21.0), Node.corner(188.0, 20.98),
+    Node.box(188.0, 80.0),
+  ])
+  expect lay_out(plan)[0].pipes[0].pieces[0].length() == 120 * inch
+  plan.crew.stock = 240 * inch
+  steps = lay_out(plan)[0].pipes[0].pieces[0].steps()
+  expect steps.map(step => (step.angle, step.roll)) == [(900, none)]
+}
+
+test "nor does it bring one-shot pipes too close" {
+  nodes: List<Node> = [Node.box(20.0, 20.0), Node.corner(120.0, 20.0), Node.box(220.0, 20.08)]
+  var plan = plan_of(nodes, sizes: [:three, :half])
+  (plan.crew.bends, plan.rack.gap, plan.rack.shoes[:three]) = (:one_shot, inch / 4, 60 * inch)
+  expect lay_out(plan)[0].has_marks()
 }

@@ -121,8 +121,8 @@ fn check_places(plan: Plan) {
     for i, cut in laid.pipes {
       places = one_shot_line(plan, laid.run, i)
       var expected: List<(Int, Int)> = [(0, 0), (cut.pipe.length, places.size - 1)]
-      for k, bend in cut.pipe.bends {
-        (start, from, to) = (1 + k * (steps_in_a_curve + 1), bend.drawn.from, bend.drawn.to)
+      for k, span in cut.pipe.drawn {
+        (start, from, to) = (1 + k * (steps_in_a_curve + 1), span.from, span.to)
         expected.extend([
           (from, start),
           ((from + to) / 2, start + steps_in_a_curve / 2),

@@ -131,7 +131,9 @@ pub fn Piece.steps(self) -> List<Step> {
   }
 
   // No step and no mark is for 0°.
-  claim every step in result { step.angle > 0 and every mark in step.marks { mark.angle > 0 } }
+  claim every step in result {
+    step.angle > 0 and every mark in step.marks { mark.angle > 0 }
+  }
 
   // The printed shots add up to the printed angles, and those to the piece's share of the run's
   // total.

@@ -26,7 +26,7 @@ pub data Curve {
   style: BendStyle,
 }
 
-// A bend that every pipe makes: one of the route's curves, or one of a saddle's four.
+// A turn that every pipe makes: one of the route's curves, or one of a saddle's four.
 pub type Turn = sideways(Curve) | down(SaddleAngle) | up(SaddleAngle)
 
 // A straight, or the part of it that ends at a saddle's corner. `line` is the whole straight's, and
@@ -160,6 +160,8 @@ fn stretches_of(straight: Straight) -> List<Stretch> {
   })
 }
 
+pub fn Track.bend_count(self) -> Int { @turns.count(turn => turn.is_bend()) }
+
 pub fn Track.saddle_bend(self) -> Tenths { @straights.sum(bend_of) }
 
 fn bend_of(straight: Straight) -> Tenths { straight.saddles.sum(saddle => 4 * saddle.angle.tenths) }
@@ -202,13 +204,14 @@ pub spec fn Straight.holds(self, saddle: Saddle, before: F64, after: F64) -> Boo
     and saddle.end() + after - @length < 1e-6
 }
 
-// Neighbors keep 1/4" between them in every curve. Concentric ones keep their whole gap.
+// Neighbors keep 1/4" between them in every bend. Concentric ones keep their whole gap.
 pub spec fn Track.keeps_apart(self, lanes: [Lane]) -> Bool {
   every curve in @curves { curve.keeps_apart(lanes) }
 }
 
 pub spec fn Curve.keeps_apart(self, lanes: [Lane]) -> Bool {
   @style == :concentric
+    or @angle == 0
     or every i in 1..lanes.size { @space_between(lanes[i - 1], lanes[i]) >= 2_500 }
 }
 
@@ -230,6 +233,9 @@ pub fn Turn.angle(self) -> Tenths {
     :down(angle) | :up(angle) => angle.tenths
   }
 }
+
+// The pipes go straight through a corner that rounds to 0°.
+pub fn Turn.is_bend(self) -> Bool { @angle() > 0 }
 
 // The angle before it's rounded.
 pub fn Turn.degrees(self) -> F64 {

@@ -208,6 +208,8 @@ fn describe_node(node: Int) -> Text {
     return "{inches_text(from_inches(job.plan.box_size()))} square, measured to its center"
   }
 
+  if job.plan.route.turn(node) == 0 { return "Too slight to bend, so it has no mark" }
+
   (lanes, side) = (job.plan.rack.lanes(), side_of(job.plan.route.exact_turn(node)))
   inside = if side == :left { lanes[0] } else { lanes[lanes.size - 1] }
   radius = from_inches(fine_to_inches(match job.plan.crew.bends {

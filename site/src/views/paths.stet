@@ -60,12 +60,12 @@ pub fn couplings(track: Track, cut: CutPipe, reach: Int) -> List<Text> {
 pub fn marks(track: Track, cut: CutPipe) -> Text {
   var path = ""
   half = fine_to_inches(cut.pipe.lane.size.diameter) / 2.0
-  for i, bend in cut.pipe.bends {
+  for bend in cut.pipe.bends {
     for shot in bend.shots {
       at = cut.pipe.point_at(track, shot.at)
-      across = match track.turns[i].curve() {
+      across = match track.turns[bend.turn].curve() {
         some(curve) => at.direction_to(curve.made_by(cut.pipe.lane).center())
-        none => track.stretches[i].line.direction.right()
+        none => track.stretches[bend.turn].line.direction.right()
       }
 
       path += through([at - across * half, at + across * half])

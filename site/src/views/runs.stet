@@ -81,7 +81,7 @@ fn apply_fix(fix: Edit?, otherwise: Str) { editor.apply(fix else return toasts.s
 
 fn facts(laid: RunLayout) -> Text {
   longest = laid.pipes.map(cut => cut.pipe.length).max() else 0
-  bends = laid.track.turns.size.with_noun("bend", "bends")
+  bends = laid.track.bend_count().with_noun("bend", "bends")
   pieces = laid.pipes.sum(cut => cut.pieces.size).with_noun("piece", "pieces")
   "{bends} · {pieces} · longest pipe {feet_text(longest)}"
 }
@@ -92,6 +92,7 @@ view Gauge(laid: RunLayout, limit: Int) {
 
   <div class="gauge" class.over={laid.is_over_limit} aria-hidden="true">
     for i, turn in laid.track.turns key i {
+      if not turn.is_bend() { continue }
       <span style.width="{F64(turn.angle()) / @whole * 100.0}%"></span>
     }
     <i style.left="{F64(limit) / @whole * 100.0}%"></i>
