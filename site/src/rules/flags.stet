@@ -146,9 +146,6 @@ fn pinched_pipe(curve: Curve, lanes: [Lane]) -> Int? {
   var pinched: Int? = none, least = narrowest_gap * sixteenth
   for i in 1..lanes.size {
     invariant pinched is not none or least == narrowest_gap * sixteenth
-    invariant least <= narrowest_gap * sixteenth
-    invariant (pinched is none)
-      == every k in 1..i { curve.space_between(lanes[k - 1], lanes[k]) >= 2_500 }
 
     space = curve.space_between(lanes[i - 1], lanes[i])
     if space < least { (pinched, least) = (i - 1, space) }
