@@ -51,14 +51,18 @@ pub fn in_one_shot(plan: Plan) -> Plan {
   Plan { ..plan, crew: Crew { ..plan.crew, bends: :one_shot } }
 }
 
-// One-shot bends through these places, with a box at the first and the last.
-pub fn one_shot_through(places: [(Int, Int)], sizes: [TradeSize] = [:three_quarters; 3]) -> Plan {
+// A route through these places, with a box at the first and the last.
+pub fn through(places: [(Int, Int)], sizes: [TradeSize] = [:three_quarters; 3]) -> Plan {
   nodes = List.filled_by(places.size, i => {
     (x, y) = (F64(places[i].0), F64(places[i].1))
     if i == 0 or i == places.size - 1 { Node.box(x, y) } else { Node.corner(x, y) }
   })
 
-  in_one_shot(plan_of(nodes, sizes: sizes))
+  plan_of(nodes, sizes: sizes)
+}
+
+pub fn one_shot_through(places: [(Int, Int)], sizes: [TradeSize] = [:three_quarters; 3]) -> Plan {
+  in_one_shot(through(places, sizes: sizes))
 }
 
 pub fn is_at(point: Point, x: F64, y: F64) -> Bool { point.distance_to(Point { x, y }) < 0.01 }

@@ -152,6 +152,36 @@ test "a bend can be typed round the other way, whichever field comes first" {
   expect saved_plan(tab) == corner()
 }
 
+test "a number that's refused in a bend's other field doesn't let the bend go" {
+  tab = open_with(corner())
+  tab.focus("Bend 1")
+  tab.type("From left", "24")
+  tab.press("tab")
+  tab.type("From top", "abc")
+  tab.press("shift+tab")
+  expect tab.has_text(css("body"), "“From top” wasn't changed.") and selection(tab) == "Bend 1"
+  tab.press("tab")
+  enter(tab, "From top", "140")
+  expect saved_route(tab) == "[24 24] (24 140) [120 140]"
+  tab.click("Undo")
+  expect saved_plan(tab) == corner()
+}
+
+test "a bend that's left on a box for a setting goes first, as its own step for Undo" {
+  tab = open_with(corner())
+  tab.focus("Bend 1")
+  tab.type("From left", "24")
+  tab.press("tab")
+  tab.click("Gap between pipes")
+  enter(tab, "Gap between pipes", "3")
+  expect saved_route(tab) == "[24 24] [120 140]" and selection(tab) == "Nothing selected"
+  expect tab.value("Gap between pipes") == `3"`
+  tab.click("Undo")
+  expect saved_route(tab) == "[24 24] [120 140]" and tab.value("Gap between pipes") == `2"`
+  tab.click("Undo")
+  expect saved_plan(tab) == corner()
+}
+
 test "the arrow keys don't go on to move the box that a bend has been pushed onto" {
   tab = open_with(corner())
   tab.focus("Bend 1")

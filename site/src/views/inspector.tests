@@ -1,7 +1,8 @@
 import test_tabs { css }
 import ../driving { click_at, drag, enter, open_with, saved_plan, saved_route }
 import ../rules/plan { Plan }
-import ../rules/plans { elbow, in_one_shot, obstacle, plan_of, straight }
+import ../rules/plans { elbow, in_one_shot, obstacle, plan_of, straight, through }
+import ../rules/rack { Rack }
 import ../rules/route { Node }
 
 with test_tabs
@@ -57,6 +58,14 @@ test "a bend shows its angle and radius, and can become a box" {
   tab.focus("Box C")
   tab.click("Remove Box C")
   expect saved_route(tab) == "[20 20] [120 20]" and tab.is_visible("Nothing selected")
+}
+
+test "a bend to the left has pipe 1 on its inside" {
+  plan = through([(24, 124), (124, 124), (124, 24)], sizes: [:half, :three])
+  (job, radius) = each((plan, `7 7/8"`), (in_one_shot(plan), `4"`))
+  tab = open_with(Plan { ..job, rack: Rack { ..job.rack, gap: 3 * 16 } })
+  tab.focus("Bend 1")
+  expect tab.texts(css(".measure")) == ["90° left, with a radius of {radius} on the inside pipe"]
 }
 
 test "a leg shows its length, and can take a box" {

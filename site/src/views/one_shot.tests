@@ -127,6 +127,15 @@ test "neighbors need 1/4\" between them in a bend, and are advised the least gap
   expect wider.count(css(".marks li")) == 2 and wider.count(css(".alert")) == 0
 }
 
+test "of two pairs of pipes that are too close, the flag names the closer" {
+  sizes: List<TradeSize> = [:two, :half, :three, :half]
+  expect flags_on(open_with(with_gap(sizes, 16))) == [
+    `Pipes 3 and 4 would be too close in Bend 1. Make the bends concentric, or widen the gap to 2 1/4" or more.`,
+  ]
+  wider = sheets_of(with_gap(sizes, 36))
+  expect wider.count(css(".marks li")) == 4 and wider.count(css(".alert")) == 0
+}
+
 test "the narrowest gap is enough if the bend doesn't narrow it" {
   sizes: List<TradeSize> = if each(true, false) { [:three_quarters; 3] } else { [:half, :two] }
   tab = sheets_of(with_gap(sizes, 4))

@@ -1,7 +1,7 @@
 import test_tabs { css, open_tab }
 import ../driving { choose, flags_on, open_with, saved_plan }
 import ../rules/plan { Obstacle, Plan }
-import ../rules/plans { across, beam_at, elbow, obstacle, plan_of, straight, under }
+import ../rules/plans { across, beam_at, elbow, obstacle, plan_of, straight, through, under }
 import ../rules/route { Node }
 
 with test_tabs
@@ -111,4 +111,17 @@ test "a box that's against a duct doesn't let a way round go through that duct" 
   }
 
   expect_no_way_round(plan, "Duct 1", ["Leg 1 runs into Duct 1.", "Box B runs into Duct 2."])
+}
+
+test "a way round isn't found for a duct that one run hits twice" {
+  var plan = through([(24, 60), (300, 60), (300, 120), (24, 120)])
+  plan.obstacles = [obstacle(:duct, 150, 50, 24, 80)]
+  expect_no_way_round(plan, "Duct 1", ["Leg 1 runs into Duct 1."])
+}
+
+test "pipes that go through two walls have one flag, and keep their marks" {
+  tab = open_with(through([(24, 100), (358, 100), (358, 214), (200, 214), (200, 150)]))
+  expect flags_on(tab) == ["Bend 1 goes through a wall."] and tab.texts(css(".total b")) == ["270°"]
+  tab.click("Bend sheets")
+  expect tab.count(css(".step")) == 9
 }
