@@ -1,6 +1,6 @@
 import test_tabs { css, open_tab }
-import ./driving { choose, flags_on, open_with }
-import ./rules/plans { elbow }
+import ./testing/driving { choose, flags_on, open_with }
+import ./testing/plans { elbow }
 
 with test_tabs
 

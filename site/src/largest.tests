@@ -1,9 +1,9 @@
 // The largest job that the page allows: a full route of ten pipes, to and fro across a whole floor.
 import test_tabs { css }
-import ./driving { open_with }
 import ./rules/plan { Ceiling, Plan, longest_wall }
-import ./rules/plans { in_one_shot, obstacle, plan_of, under }
 import ./rules/route { Node, most_nodes }
+import ./testing/driving { open_with }
+import ./testing/plans { in_one_shot, obstacle, plan_of, under }
 
 with test_tabs
 

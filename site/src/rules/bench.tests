@@ -1,13 +1,14 @@
 // Bends real pipe, in effect. It's given only what a bend sheet prints and the bender's radius, and
 // the result is held up against the plan.
+import ../testing/flagging { is_too_close }
+import ../testing/jobs { drawn_job, hairpin }
+import ../testing/model { diameter, most_drift, offset_of, setback_of, shoe_of }
+import ../testing/plans { in_one_shot, plan_of }
 import ./geometry { Line, Point, heading }
-import ./jobs { diameter, drawn_job, offset_of, setback_of, shoe_of }
 import ./layout { RunLayout, lay_out }
 import ./length { to_inches }
-import ./one_shot { is_too_close }
 import ./pieces { Piece }
 import ./plan { Crew, Plan }
-import ./plans { in_one_shot, plan_of }
 import ./rack { Gap, Rack, TradeSize, widest_radius }
 import ./route { Node, Route, Run, most_nodes }
 import ./samples { Sample }
@@ -131,18 +132,6 @@ fn to_a_tenth(degrees: F64) -> F64 { (degrees * 10.0).round() / 10.0 }
 
 fn knockout(route: Route, run: Run, half_box: F64, across: F64) -> Point {
   route.leg(run.to - 1).at(route.leg_length(run.to - 1) - half_box, across)
-}
-
-// README.md's limit on what rounding the angles can do: for each corner, 1/8" for every 10' of the
-// route from there to the box.
-pub fn most_drift(route: Route, run: Run) -> F64 {
-  var drift = 0.0, remaining = 0.0
-  for corner in reverse run.from + 1..run.to {
-    remaining += route.leg_length(corner)
-    drift += remaining / 120.0 / 8.0
-  }
-
-  drift
 }
 
 // Returns false for a run that's flagged as one that can't be made.
@@ -287,16 +276,6 @@ test "an angle that's rounded up on a wide bender leaves the last box its margin
     plan.route = Route { nodes: [Node.box(20.0, 20.0), corner, Node { at, kind: :box }] }
     check_on_the_bench(plan)
   }
-}
-
-// The legs are as short as they can be, but for `spare` inches, so the limit is tight.
-pub fn hairpin(rack: Rack, degrees: F64, spare: F64 = 0.0) -> Plan {
-  var plan = in_one_shot(Plan { ..plan_of([]), rack })
-  plan.crew.stock = 240 * 16
-  leg = setback_of(rack, degrees) + plan.box_size() / 2.0 + 2.001 + spare
-  at = heading(degrees) * leg
-  plan.route = Route { nodes: [Node.box(-leg, 0.0), Node.corner(0.0, 0.0), Node.box(at.x, at.y)] }
-  plan
 }
 
 test "a wide group's outer pipe keeps to the limit in a sharp one-shot bend whose angle is rounded" {

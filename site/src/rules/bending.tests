@@ -1,9 +1,10 @@
+import ../testing/jobs { drawn_job }
+import ../testing/model { center_line, offset_of, radius_of, shoe_of, steps_in_a_curve }
+import ../testing/plans { across, beam_at, elbow, is_at }
 import ./geometry { Line, Point }
-import ./jobs { center_line, drawn_job, offset_of, radius_of, shoe_of, steps_in_a_curve }
 import ./layout { lay_out }
 import ./length { inch }
 import ./plan { Plan }
-import ./plans { across, beam_at, elbow, is_at }
 import ./route { Run }
 
 fn pipes_of(plan: Plan) -> List<Pipe> {

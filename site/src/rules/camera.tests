@@ -1,4 +1,4 @@
-import ./plans { is_at }
+import ../testing/plans { is_at }
 
 const room = Bounds { middle: Point { x: 180.0, y: 108.0 }, extent: Point { x: 360.0, y: 216.0 } }
 const screen = Point { x: 780.0, y: 600.0 }

@@ -1,7 +1,7 @@
 import random
-import ./flags { Scribble, scribbled }
+import ../testing/jobs { Scribble, scribbled }
+import ../testing/plans { elbow, obstacle, plan_of, sketch, straight, under }
 import ./plan { Position, Thickness, WallLength }
-import ./plans { elbow, obstacle, plan_of, sketch, straight, under }
 import ./route { Node }
 
 fn dragged(plan: Plan, grip: Grip, from: (F64, F64), to: (F64, F64), reach: F64 = 4.0) -> Edit {

@@ -1,4 +1,4 @@
-import ./plans {
+import ../testing/plans {
   across, beam_at, in_one_shot, obstacle, one_shot_through, plan_of, sketch, straight, under,
 }
 import ./route { Node }

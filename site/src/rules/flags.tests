@@ -1,24 +1,22 @@
 // Holds the clashes that are flagged up against the plain model of where the pipes are.
+import ../testing/flagging { flagged, has, is_too_close }
+import ../testing/jobs { Scribble, drawn_job, scribbled }
+import ../testing/model {
+  center_line, diameter, distance_to, one_shot_line, radius_of, shoe_of, width_of,
+}
+import ../testing/plans { elbow, in_one_shot, obstacle, one_shot_through, plan_of, under }
 import ./geometry { Line }
-import ./jobs { center_line, diameter, drawn_job, one_shot_line, radius_of, shoe_of, width_of }
 import ./layout { RunLayout, lay_out }
 import ./length { from_inches, inch }
-import ./one_shot { is_too_close }
 import ./plan { Obstacle, Position, WallLength }
-import ./plans { elbow, in_one_shot, obstacle, one_shot_through, plan_of, under }
 import ./route { Node }
-import ./under as saddle_model { distance_to }
-
-fn has(laid: RunLayout, problem: Problem) -> Bool {
-  laid.flags.any(flag => flag.problem == problem)
-}
 
 // Five pipes turn about (110.588, 29.412), and the outer one's edge is 15.177" from there. The
 // duct's corner is 16.14" away, and the middle of the group only 9.412".
 test "the outer pipe of a curve hits a duct that the rest of the group misses" {
   var plan = elbow(sizes: [:half; 5])
   plan.obstacles = [obstacle(:duct, 122, 8, 10, 10)]
-  expect lay_out(plan)[0].flags.map(flag => (flag.problem, flag.part)) == [(:hits(0), :node(1))]
+  expect flagged(plan) == [(:hits(0), :node(1))]
   plan.obstacles = [obstacle(:duct, 123, 7, 10, 10)]
   expect lay_out(plan)[0].flags.is_empty()
 }
@@ -182,7 +180,7 @@ test "a one-shot pipe that's through a wall is flagged" (seed: Int) {
 test "a one-shot bend reaches a duct that a concentric one misses, and can't go under it" {
   var plan = one_shot_through([(24, 40), (100, 40), (100, 140)], sizes: [:three_quarters; 6])
   plan.obstacles = [each(obstacle(:duct, 105, 11, 24, 24), under(obstacle(:duct, 105, 11, 24, 24)))]
-  expect lay_out(plan)[0].flags.map(flag => (flag.problem, flag.part)) == [(:hits(0), :node(1))]
+  expect flagged(plan) == [(:hits(0), :node(1))]
   plan.crew.bends = :concentric
   expect lay_out(plan)[0].flags.is_empty()
 }
@@ -193,20 +191,6 @@ test "a small inner pipe leaves more room inside the corner" {
   (plan.rack.gap, plan.rack.shoes[:three]) = (6 * inch, 22 * inch)
   plan.obstacles = [obstacle(:duct, 102, 28, 10, 10)]
   expect has(lay_out(plan)[0], :hits(0)) and lay_out(in_one_shot(plan))[0].flags.is_empty()
-}
-
-// On so small a grid, routes often cross, double back, leave boxes askew and have no room to bend.
-pub type Cell = Int where 0 <= it <= 5
-pub type Scribble = List<(Cell, Cell, Bool)> where 2 <= it.size <= 9
-
-pub fn scribbled(scribble: Scribble) -> Plan {
-  nodes = List.filled_by(scribble.size, i => {
-    (column, row, is_box) = scribble[i]
-    at = Point { x: 20.0 + 30.0 * F64(column), y: 20.0 + 30.0 * F64(row) }
-    Node { at, kind: if is_box or i == 0 or i == scribble.size - 1 { :box } else { :corner } }
-  })
-
-  plan_of(nodes, sizes: [:three_quarters, :three_quarters])
 }
 
 // A run's middle as it's drawn, or with one-shot bends its first pipe's.

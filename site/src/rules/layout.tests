@@ -1,13 +1,10 @@
+import ../testing/flagging { flagged, problems }
+import ../testing/jobs { drawn_job }
+import ../testing/plans { across, beam_at, elbow, is_at, obstacle, plan_of, round_a_corner, under }
 import ./flags { Problem }
-import ./jobs { drawn_job }
 import ./length { inch }
 import ./plan { Obstacle, Part, SaddleAngle }
-import ./plans { across, beam_at, elbow, is_at, obstacle, plan_of, round_a_corner, under }
 import ./route { Node }
-
-fn problems(plan: Plan) -> List<Problem> {
-  lay_out(plan).flat_map(laid => laid.flags.map(flag => flag.problem))
-}
 
 fn stairs(middle: Node) -> Plan {
   plan_of([
@@ -65,7 +62,7 @@ test "pipes keep an inch from an obstacle" {
 test "a curve can hit an obstacle that the legs would miss" {
   var plan = elbow(sizes: [:three])
   plan.obstacles = [obstacle(:duct, 100, 23, 17, 17)]
-  expect lay_out(plan)[0].flags.map(flag => (flag.problem, flag.part)) == [(:hits(0), :node(1))]
+  expect flagged(plan) == [(:hits(0), :node(1))]
 }
 
 test "a box that's partly through a wall is flagged" {
@@ -145,8 +142,7 @@ test "that flag is on the bend that's in the way, which needn't be the largest" 
   ]
   var plan = plan_of(nodes, sizes: [:three])
   plan.crew.stock = 30 * inch
-  expect lay_out(plan)[0].flags.map(flag => (flag.problem, flag.part))
-    == [(:uncuttable(0), :node(2))]
+  expect flagged(plan) == [(:uncuttable(0), :node(2))]
 }
 
 test "a whole stock length from that bend has no place for a coupling" (
@@ -182,10 +178,6 @@ test "a piece that's too short for its coupling is flagged" {
 test "nodes on top of each other are flagged, and don't panic" {
   plan = plan_of([Node.box(50.0, 50.0), Node.corner(50.0, 50.0), Node.box(50.0, 50.0)])
   expect problems(plan).any(problem => problem is :cramped(_))
-}
-
-fn flagged(plan: Plan) -> List<(Problem, Part)> {
-  lay_out(plan).flat_map(laid => laid.flags.map(flag => (flag.problem, flag.part)))
 }
 
 // A ramp takes 16.268" at 30°, 11.728" at 45° and 9.815" at 60°. Box B's margin starts at 138".

@@ -1,23 +1,15 @@
 // Holds one-shot bends up against the plain model of where each pipe is, and against the same job
 // with concentric bends.
-import ./bench { hairpin }
-import ./flags { Flag, Problem }
-import ./jobs { diameter, drawn_job, nudge_of, one_shot_line, steps_in_a_curve }
+import ../testing/flagging { flagged, is_too_close }
+import ../testing/jobs { drawn_job, hairpin, job_going_under }
+import ../testing/model { diameter, nudge_of, one_shot_line, steps_in_a_curve }
+import ../testing/plans { elbow, in_one_shot, one_shot_through }
+import ./flags { Flag }
 import ./layout { RunLayout, lay_out }
 import ./length { inch }
-import ./plan { Part, Plan }
-import ./plans { elbow, in_one_shot, one_shot_through }
+import ./plan { Plan }
 import ./rack { Gap, Rack, TradeSize }
 import ./route { Run }
-import ./under { job_going_under }
-
-fn flagged(plan: Plan) -> List<(Problem, Part)> {
-  lay_out(plan).flat_map(laid => laid.flags.map(flag => (flag.problem, flag.part)))
-}
-
-pub fn is_too_close(laid: RunLayout) -> Bool {
-  laid.flags.any(flag => flag.problem is :too_close(..))
-}
 
 // With this many steps, the nearest is found to within 0.001".
 const fine_steps = 720

@@ -1,5 +1,5 @@
+import ../testing/plans { plan_of }
 import ./length { inch }
-import ./plans { plan_of }
 import ./route { Node, Run }
 import ./track { Track }
 

@@ -1,7 +1,7 @@
+import ../testing/jobs { drawn_job }
+import ../testing/plans { elbow, obstacle, plan_of, sketch, straight }
 import ./dragging { Grip, drag }
-import ./jobs { drawn_job }
 import ./layout { lay_out }
-import ./plans { elbow, obstacle, plan_of, sketch, straight }
 import ./samples { Sample }
 
 fn boxed(plan: Plan, x: F64, y: F64) -> Plan {

@@ -1,16 +1,15 @@
 // The bench again, in three dimensions. Each piece is bent and rolled just as its sheet says, and
 // the pipe is then held up against the obstacles and the next box.
-import ./bench { most_drift }
+import ../testing/jobs { job_going_under }
+import ../testing/model { diameter, distance_to, most_drift, offset_of, shoe_of }
+import ../testing/plans { across, beam_at, in_one_shot, round_a_corner }
 import ./geometry { Point }
-import ./jobs { offset_of, shoe_of }
 import ./layout { RunLayout, lay_out }
 import ./length { to_inches }
 import ./pieces { Piece }
 import ./plan { Ceiling, Crew, Obstacle, Plan, longest_wall }
-import ./plans { across, beam_at, in_one_shot, round_a_corner }
 import ./samples { Sample }
 import ./track { Direction }
-import ./under { distance_to, job_going_under }
 
 // East, south and toward the floor, which are in the order of a right hand's fingers.
 data Space { x: F64, y: F64, z: F64 }
@@ -135,7 +134,7 @@ fn check_run(plan: Plan, laid: RunLayout) {
       expect spots.all(spot => first.across(spot.at.on_plan()).is_near(offset, 0.001))
     }
 
-    radius = jobs.diameter(pipe.size) / 2.0
+    radius = diameter(pipe.size) / 2.0
     for obstacle in plan.obstacles {
       least = to_inches(obstacle.hang else panic("all are gone under")) + 1.0 - in_height
       expect spots.all(

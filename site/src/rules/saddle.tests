@@ -1,5 +1,5 @@
+import ../testing/plans { beam_at, is_at, obstacle, plan_of, under }
 import ./plan { Obstacle }
-import ./plans { beam_at, is_at, obstacle, plan_of, under }
 import ./rack { TradeSize }
 
 // The straight runs east from the left wall, 72" from the top one.

@@ -1,14 +1,13 @@
 // Presses every fix on jobs that already have flags, and holds the result up against the plain
 // model of where the pipes are.
 import random { Rng }
+import ../testing/model { center_line, diameter, distance_to, offset_of, one_shot_line }
+import ../testing/plans { in_one_shot, obstacle, plan_of, sketch, straight }
 import ./fixes { relieve, steer_around }
-import ./geometry { Line, Point, heading }
-import ./jobs { center_line, diameter, offset_of, one_shot_line }
+import ./geometry { Point }
 import ./layout { lay_out }
 import ./plan { Obstacle, Part, Plan }
-import ./plans { in_one_shot, obstacle, plan_of, sketch, straight, under }
 import ./route { Node }
-import ./under as saddle_model { distance_to }
 
 // One place in three is at a wall, or just past it.
 fn drawn_place(edit rng: Rng, wall: Int) -> F64 {

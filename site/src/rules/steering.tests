@@ -1,4 +1,4 @@
-import ./plans { elbow, plan_of, sketch, straight }
+import ../testing/plans { elbow, plan_of, sketch, straight }
 
 fn turns(route: Route?) -> List<Int> {
   found = route else panic("there's no route")

@@ -1,7 +1,8 @@
-import ./jobs { drawn_job, width_of }
+import ../testing/jobs { drawn_job }
+import ../testing/model { width_of }
+import ../testing/plans { elbow, is_at, plan_of }
 import ./length { inch }
 import ./plan { Margin }
-import ./plans { elbow, is_at, plan_of }
 import ./route { Node }
 
 test "the straights stop at the boxes' walls and where the curve begins" {

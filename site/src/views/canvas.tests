@@ -1,12 +1,12 @@
 import test_tabs { BrowserTab, css, open_tab }
-import ../driving {
+import ../rules/geometry { Point }
+import ../rules/plan { Plan }
+import ../rules/route { Node }
+import ../testing/driving {
   angles_on, choose, click_at, drag, flags_on, open_with, point, saved_plan, saved_route,
   start_drag,
 }
-import ../rules/geometry { Point }
-import ../rules/plan { Plan }
-import ../rules/plans { elbow, obstacle, plan_of, straight }
-import ../rules/route { Node }
+import ../testing/plans { elbow, obstacle, plan_of, straight }
 
 with test_tabs
 

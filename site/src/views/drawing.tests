@@ -1,8 +1,8 @@
 import test_tabs { BrowserTab, css, open_tab }
-import ../driving { choose, open_with }
 import ../rules/plan { Plan }
-import ../rules/plans { across, beam_at, elbow, in_one_shot, obstacle, plan_of, straight }
 import ../rules/route { Node }
+import ../testing/driving { choose, open_with }
+import ../testing/plans { across, beam_at, elbow, in_one_shot, obstacle, plan_of, straight }
 
 with test_tabs
 

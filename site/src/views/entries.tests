@@ -1,15 +1,15 @@
 // What's typed for a part goes to that part and no other, or else a notice says that it didn't.
 import test_tabs { BrowserTab, css }
-import ../driving { click_at, enter, open_with, saved_plan, saved_route, tap_at }
 import ../rules/dragging
 import ../rules/geometry { Point }
 import ../rules/plan { Plan }
-import ../rules/plans { beam_at, obstacle, plan_of }
 import ../rules/route { Node, most_nodes }
+import ../testing/driving {
+  click_at, enter, hang_field, open_with, saved_plan, saved_route, selection_on, tap_at,
+}
+import ../testing/plans { beam_at, obstacle, plan_of }
 
 with test_tabs
-
-const hang = "Hangs below the largest pipe's top"
 
 fn under_a_beam() -> Plan {
   Plan {
@@ -21,8 +21,8 @@ fn under_a_beam() -> Plan {
 fn with_hang_typed(text: Str) -> BrowserTab {
   tab = open_with(under_a_beam())
   tap_at(tab, 175, 40)
-  tab.tap(hang)
-  tab.type(hang, text)
+  tab.tap(hang_field)
+  tab.type(hang_field, text)
   tab
 }
 
@@ -30,7 +30,7 @@ test "a tap on the ceiling, a leg or another obstacle keeps a hang that was bein
   (x, y, heading) = each((80, 180, "Nothing selected"), (80, 100, "Leg 1"), (275, 170, "Duct 1"))
   tab = with_hang_typed("11")
   tap_at(tab, x, y)
-  expect selection(tab) == heading
+  expect selection_on(tab) == heading
   tab.reload()
   expect saved_plan(tab).obstacles == [beam_at(170, hang: 11), under_a_beam().obstacles[1]]
   tab.click("Bend sheets")
@@ -41,7 +41,7 @@ test "a hang that a tap ends is refused with the usual notice" {
   tab = with_hang_typed("59")
   tap_at(tab, 80, 180)
   expect saved_plan(tab) == under_a_beam()
-  expect tab.is_visible("“{hang}” wasn't changed. Enter a length from 1/4\" to 4'.")
+  expect tab.is_visible("“{hang_field}” wasn't changed. Enter a length from 1/4\" to 4'.")
 }
 
 // All that can come next, once something has been typed.
@@ -90,7 +90,7 @@ fn with_every_kind_of_part() -> Plan {
 test "however an entry ends, it does what Enter does, or a notice says that it did nothing" {
   set_time_limit(5m)
   (part, field, text) =
-    each(("Beam 1", hang, "11"), ("Box A", "From top", "60"), ("Bend 1", "From left", "300"))
+    each(("Beam 1", hang_field, "11"), ("Box A", "From top", "60"), ("Bend 1", "From left", "300"))
   (ending, before) = (each(Ending.all), with_every_kind_of_part())
   tab = open_with(before)
   tab.focus(part)
@@ -113,7 +113,7 @@ test "however an entry ends, it does what Enter does, or a notice says that it d
 test "Escape has nothing to say if nothing was typed, or if it was entered" {
   tab = open_with(under_a_beam())
   tab.focus("Beam 1")
-  if each(true, false) { enter(tab, hang, "11") } else { tab.click(hang) }
+  if each(true, false) { enter(tab, hang_field, "11") } else { tab.click(hang_field) }
   tab.press("escape")
   expect tab.is_visible("Nothing selected") and not tab.has_text(css("body"), "wasn't changed")
 }
@@ -133,8 +133,6 @@ fn corner() -> Plan {
   plan_of(nodes, sizes: [:three_quarters; 3])
 }
 
-fn selection(tab: BrowserTab) -> Text { tab.texts(css("#selection h2"))[0] }
-
 test "a bend can be typed round the other way, whichever field comes first" {
   (first, key, second) = each(
     (("From left", "24"), "tab", ("From top", "140")),
@@ -144,10 +142,10 @@ test "a bend can be typed round the other way, whichever field comes first" {
   tab.focus("Bend 1")
   tab.type(first.0, first.1)
   tab.press(key)
-  expect selection(tab) == "Bend 1" and tab.is_focused(second.0)
+  expect selection_on(tab) == "Bend 1" and tab.is_focused(second.0)
   enter(tab, second.0, second.1)
   expect saved_route(tab) == "[24 24] (24 140) [120 140]" and tab.texts(css(".total b")) == ["90°"]
-  expect selection(tab) == "Bend 1"
+  expect selection_on(tab) == "Bend 1"
   tab.click("Undo")
   expect saved_plan(tab) == corner()
 }
@@ -159,7 +157,7 @@ test "a number that's refused in a bend's other field doesn't let the bend go" {
   tab.press("tab")
   tab.type("From top", "abc")
   tab.press("shift+tab")
-  expect tab.has_text(css("body"), "“From top” wasn't changed.") and selection(tab) == "Bend 1"
+  expect tab.has_text(css("body"), "“From top” wasn't changed.") and selection_on(tab) == "Bend 1"
   tab.press("tab")
   enter(tab, "From top", "140")
   expect saved_route(tab) == "[24 24] (24 140) [120 140]"
@@ -174,7 +172,7 @@ test "a bend that's left on a box for a setting goes first, as its own step for 
   tab.press("tab")
   tab.click("Gap between pipes")
   enter(tab, "Gap between pipes", "3")
-  expect saved_route(tab) == "[24 24] [120 140]" and selection(tab) == "Nothing selected"
+  expect saved_route(tab) == "[24 24] [120 140]" and selection_on(tab) == "Nothing selected"
   expect tab.value("Gap between pipes") == `3"`
   tab.click("Undo")
   expect saved_route(tab) == "[24 24] [120 140]" and tab.value("Gap between pipes") == `2"`
@@ -186,7 +184,7 @@ test "the arrow keys don't go on to move the box that a bend has been pushed ont
   tab = open_with(corner())
   tab.focus("Bend 1")
   for _ in 0..9 { tab.press("shift+left") }
-  expect saved_route(tab) == "[24 24] [120 140]" and selection(tab) == "Nothing selected"
+  expect saved_route(tab) == "[24 24] [120 140]" and selection_on(tab) == "Nothing selected"
 }
 
 fn zigzag() -> Plan {
@@ -211,7 +209,7 @@ test "two numbers do to a bend just what a drag to that place does" {
   dragged =
     dragging.move_node(zigzag(), 2, Point { x: F64(x), y: F64(y) }) else panic("it's in range")
   expect saved_plan(tab) == dragged.plan
-  expect (selection(tab) == "Nothing selected") == (dragged.part is none)
+  expect (selection_on(tab) == "Nothing selected") == (dragged.part is none)
 }
 
 test "a click or a tap on the other field, or on its label, keeps the bend too" {
@@ -248,16 +246,16 @@ test "a bend that's left on a box goes, however the entry is finished" {
 
   expect saved_route(tab) == "[24 24] [120 140]"
   tab.click("Plan")
-  expect selection(tab) == "Nothing selected" and tab.texts(css(".total b")) == ["0°"]
+  expect selection_on(tab) == "Nothing selected" and tab.texts(css(".total b")) == ["0°"]
 }
 
 test "an Undo that removes the selected box leaves nothing selected" {
   tab = open_with(corner())
   tab.focus("Bend 1")
   tab.click("Make it a box")
-  expect selection(tab) == "Box B"
+  expect selection_on(tab) == "Box B"
   tab.press("ctrl+z")
-  expect saved_plan(tab) == corner() and selection(tab) == "Nothing selected"
+  expect saved_plan(tab) == corner() and selection_on(tab) == "Nothing selected"
 }
 
 test "the press that finishes such an entry gets the part that it was aimed at" {
@@ -267,5 +265,5 @@ test "the press that finishes such an entry gets the part that it was aimed at" 
   tab.press("tab")
   if each(false, true) { tap_at(tab, 216, 120) } else { click_at(tab, 216, 120) }
   expect saved_route(tab) == "[24 24] (120 120) (216 120) [216 24]"
-  expect selection(tab) == "Bend 2" and tab.value("From left") == "18'"
+  expect selection_on(tab) == "Bend 2" and tab.value("From left") == "18'"
 }

@@ -1,9 +1,9 @@
 import test_tabs { css }
-import ../driving { click_at, drag, enter, open_with, saved_plan, saved_route }
 import ../rules/plan { Plan }
-import ../rules/plans { elbow, in_one_shot, obstacle, plan_of, straight, through }
 import ../rules/rack { Rack }
 import ../rules/route { Node }
+import ../testing/driving { click_at, drag, enter, open_with, saved_plan, saved_route }
+import ../testing/plans { elbow, in_one_shot, obstacle, plan_of, straight, through }
 
 with test_tabs
 

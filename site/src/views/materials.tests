@@ -1,7 +1,7 @@
 import test_tabs { css }
-import ../driving { open_with }
-import ../rules/plans { across, beam_at, crossed, elbow, plan_of }
 import ../rules/route { Node }
+import ../testing/driving { alerts_on, open_with }
+import ../testing/plans { across, beam_at, crossed, elbow, plan_of }
 
 with test_tabs
 
@@ -26,7 +26,7 @@ test "the order counts lengths, couplings and connectors for each size, and uses
 test "a run that can't be bent is left out, and the page says so" {
   tab = open_with(plan_of([Node.box(10.0, 10.0), Node.box(50.0, 10.0), Node.box(90.0, 50.0)]))
   tab.click("Materials")
-  expect tab.texts(css(".alert")) == ["Run B–C can't be bent yet, so its pipe isn't counted here."]
+  expect alerts_on(tab) == ["Run B–C can't be bent yet, so its pipe isn't counted here."]
   expect tab.texts(css(".order td")) == [`1/2"`, "1", "0", "2"]
 }
 
@@ -35,7 +35,7 @@ test "a flagged run is counted, with a warning" {
   plan.crew.bend_limit = 45
   tab = open_with(plan)
   tab.click("Materials")
-  expect tab.texts(css(".alert")) == ["Run A–B is flagged, so these amounts may change."]
+  expect alerts_on(tab) == ["Run A–B is flagged, so these amounts may change."]
   expect tab.texts(css(".order td")) == [`1/2"`, "2", "1", "2"]
 }
 

@@ -1,25 +1,20 @@
 // Choosing one-shot bends, and what the sheets say for those that the owner worked out by hand.
 import json
 import test_tabs { BrowserTab, css, open_blank_tab, open_tab }
-import ../driving { choose, flags_on, open_with, saved_plan, unfold }
 import ../rules/plan { Crew, Plan }
-import ../rules/plans { obstacle, one_shot_through }
 import ../rules/rack { Gap, TradeSize }
+import ../testing/driving {
+  alerts_on, choose, figures_on, flags_on, open_with, pieces_on, saved_plan, sheets_of, totals_on,
+  unfold,
+}
+import ../testing/plans { obstacle, one_shot_through }
 
 with test_tabs
-
-fn sheets_of(plan: Plan) -> BrowserTab {
-  tab = open_with(plan)
-  tab.click("Bend sheets")
-  tab
-}
-
-fn pieces(tab: BrowserTab) -> List<Text> { tab.texts(css(".piece")) }
 
 const square_corner: List<(Int, Int)> = [(24, 24), (84, 24), (84, 84)]
 
 test "each pipe has one mark for a 90° bend, and the marks are staggered" {
-  expect pieces(sheets_of(one_shot_through(square_corner))) == [
+  expect pieces_on(sheets_of(one_shot_through(square_corner))) == [
     `A1-1 Cut 111 15/16" 90° right 52 7/16" 90°`,
     `A2-1 Cut 106 1/16" 90° right 49 1/2" 90°`,
     `A3-1 Cut 100 1/4" 90° right 46 9/16" 90°`,
@@ -37,7 +32,7 @@ test "a job that was saved before there was a choice is concentric" {
 }
 
 test "a sidestep leaves every pipe the same length" {
-  expect pieces(sheets_of(one_shot_through([(24, 72), (60, 72), (72, 84), (130, 84)]))) == [
+  expect pieces_on(sheets_of(one_shot_through([(24, 72), (60, 72), (72, 84), (130, 84)]))) == [
     `A1-1 Cut 98 9/16" 45° right 29 3/8" 45° Roll over, then 45° left 46 1/8" 45°`,
     `A2-1 Cut 98 9/16" 45° right 28 1/8" 45° Roll over, then 45° left 44 15/16" 45°`,
     `A3-1 Cut 98 9/16" 45° right 26 15/16" 45° Roll over, then 45° left 43 11/16" 45°`,
@@ -45,13 +40,13 @@ test "a sidestep leaves every pipe the same length" {
 }
 
 test "each size bends on its own radius" {
-  expect pieces(sheets_of(one_shot_through(square_corner, sizes: [:three_quarters, :two])))
+  expect pieces_on(sheets_of(one_shot_through(square_corner, sizes: [:three_quarters, :two])))
     == [`A1-1 Cut 112 1/4" 90° right 52 5/8" 90°`, `A2-1 Cut 103" 90° right 44 1/16" 90°`]
 }
 
 test "a coupling is kept off its own pipe's curve, and Materials has those pieces" {
   tab = sheets_of(one_shot_through([(24, 24), (144, 24), (144, 140)]))
-  expect pieces(tab) == [
+  expect pieces_on(tab) == [
     `A1-1 Cut 110 7/16" Straight, with no bends.`,
     `A1-2 Cut 117 1/2" 90° right 2" 90°`,
     `A2-1 Full 120" 90° right 109 1/2" 90°`,
@@ -84,7 +79,7 @@ test "six pipes round four 90s take 24 shots, in place of 112" {
   )
   tab = sheets_of(plan)
   expect tab.count(css(".marks li")) == 24 and tab.count(css(".alert")) == 0
-  expect tab.texts(css(".run-sheet > header span")) == ["360° of bend"]
+  expect totals_on(tab) == ["360° of bend"]
   expect tab.texts(css("h4 small"))
     == List.filled(6, `34' 4 1/4" in all, on a 4 1/2" bender radius`)
   plan.crew.bends = :concentric
@@ -94,14 +89,14 @@ test "six pipes round four 90s take 24 shots, in place of 112" {
 test "pipes that would run into each other get no marks, and their flag says what would part them" {
   var plan = one_shot_through(square_corner, sizes: [:three, :half])
   tab = sheets_of(plan)
-  expect pieces(tab).is_empty()
-    and tab.texts(css(".alert")) == [
+  expect pieces_on(tab).is_empty()
+    and alerts_on(tab) == [
       `Pipes 1 and 2 would be too close in Bend 1. Make the bends concentric, or widen the gap to 2 1/4" or more.`,
     ]
 
   // No gap that the page allows would do.
   plan.rack.shoes[:three] = 48 * 16
-  expect sheets_of(plan).texts(css(".alert"))
+  expect alerts_on(sheets_of(plan))
     == ["Pipes 1 and 2 would be too close in Bend 1. Make the bends concentric."]
 }
 
@@ -119,8 +114,8 @@ test "neighbors need 1/4\" between them in a bend, and are advised the least gap
     (TradeSize.three, TradeSize.one_and_a_half, 12, 13, `13/16"`),
   )
   tab = sheets_of(with_gap([outer, inner], gap))
-  expect pieces(tab).is_empty()
-    and tab.texts(css(".alert")) == [
+  expect pieces_on(tab).is_empty()
+    and alerts_on(tab) == [
       "Pipes 1 and 2 would be too close in Bend 1. Make the bends concentric, or widen the gap to {advice} or more.",
     ]
   wider = sheets_of(with_gap([outer, inner], least))
@@ -174,8 +169,7 @@ test "the choice is kept after a reload, and is printed at the top of the sheets
   tab.set_printing(true)
   expect printed_choice(tab) == "Bends One shot"
     and tab.has_text(css(".how-to"), "A bend is one shot")
-  expect tab.texts(css(".label b, .marks b")).join(" ")
-    == `111 15/16" 52 7/16" 106 1/16" 49 1/2" 100 1/4" 46 9/16"`
+  expect figures_on(tab) == `111 15/16" 52 7/16" 106 1/16" 49 1/2" 100 1/4" 46 9/16"`
 }
 
 test "the choice can bring a clash, which its flag can mend" {
@@ -193,16 +187,16 @@ test "the warehouse keeps its saddles and its degrees, and one Undo brings back 
   tab = open_tab("/")
   choose(tab, "Warehouse, with wall-to-wall beams")
   tab.click("Bend sheets")
-  before = pieces(tab)
+  before = pieces_on(tab)
   tab.click("Plan")
   pick(tab, "One shot")
   expect tab.is_visible("Ready to bend") and tab.texts(css(".dip")) == [`↓8"`, `↓11"`]
   tab.click("Bend sheets")
-  expect tab.texts(css(".run-sheet > header span")) == ["210° of bend", "270° of bend"]
+  expect totals_on(tab) == ["210° of bend", "270° of bend"]
   expect tab.texts(css(".marks small")).count(angle => angle == "90°") == 6
-  expect tab.count(css(".marks li")) == 6 + 3 * 8 and pieces(tab) != before
+  expect tab.count(css(".marks li")) == 6 + 3 * 8 and pieces_on(tab) != before
   tab.click("Undo")
-  expect pieces(tab) == before and printed_choice(tab) == "Bends Concentric"
+  expect pieces_on(tab) == before and printed_choice(tab) == "Bends Concentric"
 }
 
 test "a new ceiling starts at concentric, and keeps the crew's other rules" {

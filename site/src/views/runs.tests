@@ -1,8 +1,8 @@
 import test_tabs { css, open_tab }
-import ../driving { choose, flags_on, open_with, saved_plan }
 import ../rules/plan { Obstacle, Plan }
-import ../rules/plans { across, beam_at, elbow, obstacle, plan_of, straight, through, under }
 import ../rules/route { Node }
+import ../testing/driving { choose, flags_on, open_with, saved_plan }
+import ../testing/plans { across, beam_at, elbow, obstacle, plan_of, straight, through, under }
 
 with test_tabs
 

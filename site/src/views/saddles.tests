@@ -1,33 +1,21 @@
 // What the sheets say for the saddles that the owner worked out by hand.
 import test_tabs { BrowserTab, css }
-import ../driving { open_with }
-import ../rules/plan { Obstacle, Plan }
-import ../rules/plans { across, beam_at, round_a_corner }
+import ../rules/plan { Obstacle }
+import ../testing/driving { alerts_on, figures_on, pieces_on, sheets_of, totals_on }
+import ../testing/plans { across, beam_at, round_a_corner }
 
 with test_tabs
-
-fn sheets_of(plan: Plan) -> BrowserTab {
-  tab = open_with(plan)
-  tab.click("Bend sheets")
-  tab
-}
-
-fn alerts(tab: BrowserTab) -> List<Text> { tab.texts(css(".alert")) }
-fn totals(tab: BrowserTab) -> List<Text> { tab.texts(css(".run-sheet > header span")) }
-
-// Each piece's length, and then its marks.
-fn figures(tab: BrowserTab) -> Text { tab.texts(css(".label b, .marks b")).join(" ") }
 
 test "a beam is a clash while it's gone round, or has no depth" {
   beam = each(Obstacle { ..beam_at(80), way: :round }, Obstacle { ..beam_at(80), hang: none })
   tab = sheets_of(across(144, [beam]))
-  expect alerts(tab) == ["Leg 1 runs into Beam 1."]
-  expect tab.texts(css(".piece")) == [`A1-1 Cut 112" Straight, with no bends.`]
+  expect alerts_on(tab) == ["Leg 1 runs into Beam 1."]
+  expect pieces_on(tab) == [`A1-1 Cut 112" Straight, with no bends.`]
 }
 
 test "a saddle's bends read down, up, up and down" {
   tab = sheets_of(across(144, [beam_at(80)]))
-  expect alerts(tab).is_empty() and totals(tab) == ["120° of bend"]
+  expect alerts_on(tab).is_empty() and totals_on(tab) == ["120° of bend"]
   expect tab.texts(css(".label b")) == [`116 1/16"`]
   expect tab.texts(css(".step")) == [
     `30° down 34 3/4" 30°`,
@@ -39,13 +27,13 @@ test "a saddle's bends read down, up, up and down" {
 
 test "a steeper one is shorter, and takes more bend" {
   tab = sheets_of(across(144, [beam_at(80, angle: :forty_five)]))
-  expect totals(tab) == ["180° of bend"]
-  expect figures(tab) == `117 7/8" 39 1/4" 50 3/8" 65 15/16" 77 1/16"`
+  expect totals_on(tab) == ["180° of bend"]
+  expect figures_on(tab) == `117 7/8" 39 1/4" 50 3/8" 65 15/16" 77 1/16"`
 }
 
 test "each pipe has its own marks for the same corners" {
   tab = sheets_of(across(144, [beam_at(80)], sizes: [:three_quarters, :two]))
-  expect figures(tab)
+  expect figures_on(tab)
     == `114 1/16" 32 3/8" 48 5/16" 65 3/8" 81 5/16" 113 13/16" 31 1/16" 46 15/16" 63 15/16" 79 13/16"`
 }
 
@@ -59,24 +47,24 @@ test "a coupling can go on the slope, between two bends" {
 
 test "two beams that are close share a saddle" {
   tab = sheets_of(across(336, [beam_at(80, angle: :forty_five), beam_at(120, hang: 11)]))
-  expect totals(tab) == ["120° of bend"]
-  expect figures(tab) == `120" 27 13/16" 51 3/4" 106 1/8" 120" 10 1/16" 70 3/16"`
+  expect totals_on(tab) == ["120° of bend"]
+  expect figures_on(tab) == `120" 27 13/16" 51 3/4" 106 1/8" 120" 10 1/16" 70 3/16"`
 }
 
 test "saddles count against the limit, and a run that's over it keeps its marks" {
   var plan = across(336, [beam_at(80), beam_at(240, hang: 11)])
   plan.crew.bend_limit = 240
-  expect alerts(sheets_of(plan)).is_empty()
+  expect alerts_on(sheets_of(plan)).is_empty()
   plan.crew.bend_limit = 180
   tab = sheets_of(plan)
-  expect alerts(tab) == ["The bends add up to 240°, which is 60° over the limit."]
+  expect alerts_on(tab) == ["The bends add up to 240°, which is 60° over the limit."]
   expect tab.has_text(css("h4 small"), `26' 2 1/4" in all`) and tab.count(css(".step")) == 8
 }
 
 test "after a sideways bend, the piece is rolled a quarter turn" {
   (x, side, roll) = each((24.0, "right", "counterclockwise"), (96.0, "left", "clockwise"))
   tab = sheets_of(round_a_corner(x))
-  expect totals(tab) == ["210° of bend"] and tab.texts(css(".label b")) == [`120"`, `26 1/8"`]
+  expect totals_on(tab) == ["210° of bend"] and tab.texts(css(".label b")) == [`120"`, `26 1/8"`]
   expect tab.texts(css(".step")) == [
     "90° {side} 27 1/2\" 90°",
     "Roll a quarter turn {roll}, then 30° down 68 13/16\" 30°",
@@ -88,22 +76,23 @@ test "after a sideways bend, the piece is rolled a quarter turn" {
 
 test "a saddle that would start inside a box leaves its run with no marks" {
   tab = sheets_of(across(144, [beam_at(44)]))
-  expect alerts(tab) == [
+  expect alerts_on(tab) == [
     `The saddle under Beam 1 needs 3 5/16" more room beside Box A. Move them apart, or go under at 45°.`,
   ]
-  expect figures(tab) == ""
+  expect figures_on(tab) == ""
   moved = sheets_of(across(144, [beam_at(48)]))
-  expect alerts(moved).is_empty() and figures(moved) == `116 1/16" 2 3/4" 18 11/16" 33 1/16" 49"`
+  expect alerts_on(moved).is_empty()
+    and figures_on(moved) == `116 1/16" 2 3/4" 18 11/16" 33 1/16" 49"`
 }
 
 test "so does one that's too shallow for its angle" {
   tab = sheets_of(across(144, [beam_at(80, hang: 2, angle: :sixty)], sizes: [:two]))
-  expect alerts(tab)
+  expect alerts_on(tab)
     == ["The saddle under Beam 1 is too shallow for the bender's curves. Go under at 30° or less."]
-  expect figures(tab) == ""
+  expect figures_on(tab) == ""
   gentler = sheets_of(across(144, [beam_at(80, hang: 2)], sizes: [:two]))
-  expect alerts(gentler).is_empty()
-  expect figures(gentler) == `113 1/8" 40 11/16" 46 5/8" 63 9/16" 69 7/16"`
+  expect alerts_on(gentler).is_empty()
+  expect figures_on(gentler) == `113 1/8" 40 11/16" 46 5/8" 63 9/16" 69 7/16"`
 }
 
 fn number(tab: BrowserTab, selector: Str, name: Str) -> F64 {

@@ -1,6 +1,6 @@
 import test_tabs { BrowserTab, css, open_tab }
-import ../driving { drag, enter, flags_on, open_with, saved_plan, unfold }
-import ../rules/plans { elbow, straight }
+import ../testing/driving { drag, enter, flags_on, open_with, saved_plan, unfold }
+import ../testing/plans { elbow, straight }
 
 with test_tabs
 

@@ -1,23 +1,17 @@
-import test_tabs { BrowserTab, css, open_tab }
-import ../driving { choose, open_with }
+import test_tabs { css, open_tab }
 import ../rules/plan { Plan }
-import ../rules/plans { crossed, elbow, plan_of }
 import ../rules/route { Node }
+import ../testing/driving { alerts_on, choose, open_with, pieces_on, sheets_of }
+import ../testing/plans { crossed, elbow, plan_of }
 
 with test_tabs
-
-fn sheets_of(plan: Plan) -> BrowserTab {
-  tab = open_with(plan)
-  tab.click("Bend sheets")
-  tab
-}
 
 // The outer pipe is 90.647 + 10.634 + 70.647 inches long, and the inner one's curve is 6.283".
 test "each piece has its name, its length and its marks" {
   tab = sheets_of(elbow(sizes: [:half, :half]))
   expect tab.texts(css("h4 small"))
     == [`14' 3 15/16" in all, on a 4" bender radius`, `13' 11 9/16" in all, on a 4" bender radius`]
-  expect tab.texts(css(".piece")) == [
+  expect pieces_on(tab) == [
     `A1-1 Full 120" 90° right 91 3/8" 30° 94 15/16" 30° 98 7/16" 30°`,
     `A1-2 Cut 51 15/16" Straight, with no bends.`,
     `A2-1 Full 120" 90° right 90 5/8" 90°`,
@@ -34,7 +28,7 @@ fn late_sidestep() -> Plan {
 
 test "a piece stops short of a bend, and the next says when to roll it over" {
   tab = sheets_of(late_sidestep())
-  expect tab.texts(css(".piece")) == [
+  expect pieces_on(tab) == [
     `A1-1 Cut 114" Straight, with no bends.`,
     `A1-2 Cut 64 9/16" 90° left 2" 90° Roll over, then 90° right 28 5/16" 90°`,
   ]
@@ -54,15 +48,14 @@ test "a flagged run's sheet carries its flag" {
   tab = open_tab("/")
   choose(tab, "Plant room, with too many bends")
   tab.click("Bend sheets")
-  expect tab.texts(css(".alert")) == ["The bends add up to 450°, which is 90° over the limit."]
+  expect alerts_on(tab) == ["The bends add up to 450°, which is 90° over the limit."]
   expect tab.count(css(".piece")) > 0
 }
 
 test "a run that can't be bent gets no marks, and the others keep theirs" {
   tab = sheets_of(plan_of([Node.box(10.0, 10.0), Node.box(50.0, 10.0), Node.box(90.0, 50.0)]))
-  expect tab.texts(css(".piece")) == [`A1-1 Cut 32" Straight, with no bends.`]
-  expect tab.texts(css(".alert"))
-    == ["The route turns 45° in Box B. It has to leave square to a wall."]
+  expect pieces_on(tab) == [`A1-1 Cut 32" Straight, with no bends.`]
+  expect alerts_on(tab) == ["The route turns 45° in Box B. It has to leave square to a wall."]
 }
 
 test "with no runs there's nothing to print" {
@@ -95,13 +88,13 @@ test "a pipe that can't be cut is named, and its run has no marks" {
   var plan = elbow(sizes: [:half, :three])
   plan.crew.stock = 30 * 16
   tab = sheets_of(plan)
-  expect tab.texts(css(".alert")) == [`Pipe 1 has no place for a coupling within 2' 6" of stock.`]
+  expect alerts_on(tab) == [`Pipe 1 has no place for a coupling within 2' 6" of stock.`]
   expect tab.count(css(".piece")) == 0
 }
 
 test "a run that crosses another has its flag on the sheet, and no marks" {
   tab = sheets_of(crossed())
-  expect tab.texts(css(".alert"))[1..] == ["Leg 6 runs into another part of the route."]
+  expect alerts_on(tab)[1..] == ["Leg 6 runs into another part of the route."]
   expect tab.count(css(".piece")) == 0
 }
 
@@ -112,7 +105,7 @@ test "the sheet goes by the crew's own stock and bender" {
   plan.rack.shoes[:half] = 10 * 16
   tab = sheets_of(plan)
   expect tab.texts(css("h4 small")) == [`13' 11 11/16" in all, on a 10" bender radius`]
-  expect tab.texts(css(".piece")) == [
+  expect pieces_on(tab) == [
     `A1-1 Full 60" Straight, with no bends.`,
     `A1-2 Full 60" 90° right 26" 90°`,
     `A1-3 Cut 47 11/16" Straight, with no bends.`,
@@ -124,9 +117,9 @@ test "a piece that's too short for its fittings is flagged above the marks" {
   var plan = plan_of(nodes, sizes: [:three])
   plan.crew.stock = 25 * 16
   tab = sheets_of(plan)
-  expect tab.texts(css(".alert"))
+  expect alerts_on(tab)
     == [`Pipe 1 needs a piece under 2" on Leg 2, which is too short for its fittings.`]
-  expect tab.texts(css(".piece"))[1] == `A1-2 Cut 1/2" Straight, with no bends.`
+  expect pieces_on(tab)[1] == `A1-2 Cut 1/2" Straight, with no bends.`
 }
 
 test "a file can't put a 3\" pipe on a 4\" bender" {

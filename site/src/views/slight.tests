@@ -1,9 +1,9 @@
 // A corner that rounds to 0° can only come from an opened job, and isn't a bend.
 import test_tabs { BrowserTab, css }
-import ../driving { flags_on, open_with }
 import ../rules/plan { Ceiling, Plan, longest_wall }
-import ../rules/plans { beam_at, plan_of }
 import ../rules/route { Node }
+import ../testing/driving { flags_on, open_with }
+import ../testing/plans { beam_at, plan_of }
 
 with test_tabs
 

@@ -1,8 +1,8 @@
 import test_tabs { css, open_tab }
-import ../driving {
+import ../testing/driving {
   angles_on, choose, click_at, drag, open_with, point, saved_plan, saved_route, start_drag,
 }
-import ../rules/plans { elbow, obstacle, straight }
+import ../testing/plans { elbow, obstacle, straight }
 
 with test_tabs
 

@@ -1,7 +1,7 @@
 import json
 import test_tabs { BrowserTab, css, open_blank_tab, open_tab }
-import ../driving { choose, open_with, saved_plan }
-import ../rules/plans { elbow, obstacle, straight, under }
+import ../testing/driving { alerts_on, choose, open_with, pieces_on, saved_plan }
+import ../testing/plans { elbow, obstacle, straight, under }
 
 with test_tabs
 
@@ -63,8 +63,8 @@ test "a job from before anything could be gone under opens with its clash and it
   )
   tab.visit("/")
   tab.click("Bend sheets")
-  expect tab.texts(css(".alert")) == ["Leg 1 runs into Beam 1."]
-  expect tab.texts(css(".piece"))
+  expect alerts_on(tab) == ["Leg 1 runs into Beam 1."]
+  expect pieces_on(tab)
     == [`A1-1 Full 120" 90° right 92" 90°`, `A1-2 Cut 50 5/16" Straight, with no bends.`]
 }
 

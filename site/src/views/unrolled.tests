@@ -1,7 +1,7 @@
 import test_tabs { css }
-import ../driving { open_with, start_drag }
-import ../rules/plans { crossed, plan_of, straight }
 import ../rules/route { Node }
+import ../testing/driving { open_with, start_drag }
+import ../testing/plans { crossed, plan_of, straight }
 
 with test_tabs
 

@@ -1,12 +1,10 @@
-// Whole jobs, drawn at random, and a plain model of where their pipes belong. The model is worked
-// out from README.md, and on purpose shares nothing with the lanes or the track.
-import random { Rng }
-import ./geometry { Line, Point, heading }
-import ./length { foot, inch, to_inches }
-import ./plan { Ceiling, Crew, Plan, longest_wall }
-import ./plans { plan_of }
-import ./rack { Rack, TradeSize }
-import ./route { Node, Route, Run }
+// A plain model of where a job's pipes belong. It's worked out from README.md, and on purpose
+// shares nothing with the lanes or the track.
+import ../rules/geometry { Line, Point }
+import ../rules/length { to_inches }
+import ../rules/plan { Obstacle, Plan }
+import ../rules/rack { Rack, TradeSize }
+import ../rules/route { Route, Run }
 
 pub const steps_in_a_curve = 24
 
@@ -94,76 +92,19 @@ pub fn nudge_of(rack: Rack, pipe: Int, degrees: F64) -> F64 {
   if too_much > 0.0 { too_much.copysign(stray) / size.to_radians().sin() } else { 0.0 }
 }
 
-// Three jobs in four are usual ones, and the rest take their settings from all that the page
-// allows. Every run's bends fit, though a run may cross another, or have a bend that's too long to
-// cut. With `has_slight_corners`, half of the corners are under 0.1°.
-pub fn drawn_job(seed: Int, has_slight_corners: Bool = false) -> Plan {
-  var rng = random.new(seed)
-  is_usual = rng.chance(0.75)
-  var plan = Plan {
-    ..plan_of([]),
-    rack: drawn_rack(edit rng, is_usual),
-    ceiling: Ceiling { width: longest_wall, depth: longest_wall },
-    crew: Crew {
-      stock: if is_usual { 10 * foot } else { rng.between(2 * foot, 20 * foot) },
-      margin: rng.between(inch / 2, if is_usual { 6 * inch } else { foot }),
-      bend_limit: 90 * rng.between(1, 4),
-    },
-  }
-
-  plan.route = drawn_route(edit rng, plan, has_slight_corners)
-  plan
+pub fn distance_to(obstacle: Obstacle, point: Point) -> F64 {
+  (low, high) = (obstacle.origin(), obstacle.origin() + obstacle.extent())
+  point.distance_to(Point { x: point.x.clamp(low.x, high.x), y: point.y.clamp(low.y, high.y) })
 }
 
-fn drawn_rack(edit rng: Rng, is_usual: Bool) -> Rack {
-  var sizes = List<TradeSize>()
-  for _ in 0..rng.between(1, if is_usual { 6 } else { 10 }) {
-    sizes.push(TradeSize.all[rng.below(TradeSize.all.size)])
+// README.md's limit on what rounding the angles can do: for each corner, 1/8" for every 10' of the
+// route from there to the box.
+pub fn most_drift(route: Route, run: Run) -> F64 {
+  var drift = 0.0, remaining = 0.0
+  for corner in reverse run.from + 1..run.to {
+    remaining += route.leg_length(corner)
+    drift += remaining / 120.0 / 8.0
   }
 
-  var rack = Rack.of(sizes)
-  rack.gap = rng.between(inch / 4, if is_usual { 3 * inch } else { foot })
-  for size in sizes {
-    widest = if is_usual { 2 * size.code_radius } else { 5 * foot }
-    if rng.chance(0.75) { rack.shoes[size] = rng.between(size.code_radius, widest) }
-  }
-
-  rack
-}
-
-// One leg in four has only 0.001" to spare, which it needs since lanes are rounded to 0.0001".
-fn drawn_route(edit rng: Rng, plan: Plan, has_slight_corners: Bool) -> Route {
-  var nodes: List<Node> = [Node.box(1200.0, 1200.0)], degrees = 15.0 * F64(rng.below(24))
-  var taken = plan.box_size() / 2.0
-  for legs_left in reverse 0..rng.between(1, 9) {
-    last = nodes[nodes.size - 1]
-    is_box = legs_left == 0 or rng.chance(0.3)
-    turn = if is_box {
-      90.0 * F64(rng.between(-1, 1))
-    } else if has_slight_corners and rng.chance(0.5) {
-      0.2 * (rng.float() - 0.5)
-    } else {
-      drawn_turn(edit rng)
-    }
-
-    needed = if is_box { plan.box_size() / 2.0 } else { setback_of(plan.rack, turn) }
-    margin = if is_box or last.kind == :box { to_inches(plan.crew.margin) } else { 0.0 }
-    spare = if rng.chance(0.25) { 0.001 } else { 300.0 * rng.float() * rng.float() }
-    at = last.at + heading(degrees) * (taken + margin + spare + needed)
-    nodes.push(Node { at, kind: if is_box { :box } else { :corner } })
-    (degrees, taken) = (degrees + turn, needed)
-  }
-
-  Route { nodes }
-}
-
-// A dragged corner snaps to a usual angle, or else can have any.
-fn drawn_turn(edit rng: Rng) -> F64 {
-  size = if rng.chance(0.5) {
-    [10.0, 22.5, 30.0, 45.0, 60.0, 90.0][rng.below(6)]
-  } else {
-    150.0 * rng.float()
-  }
-
-  if rng.chance(0.5) { size } else { -size }
+  drift
 }

@@ -1,55 +1,12 @@
-// Whole jobs that go under things, and a plain model of their saddles. The model is worked out from
-// README.md by searching, and on purpose shares nothing with saddle.stet.
-import random { Rng }
+// Holds the saddles up against a plain model of them. It's worked out from README.md by searching,
+// and on purpose shares nothing with saddle.stet.
+import ../testing/jobs { job_going_under }
+import ../testing/model { center_line, distance_to, shoe_of, steps_in_a_curve, width_of }
 import ./geometry { Line, Point }
-import ./jobs { center_line, drawn_job, shoe_of, steps_in_a_curve, width_of }
 import ./layout { lay_out }
-import ./length { from_inches, inch, to_inches }
-import ./plan { Hang, Obstacle, Plan, Position, SaddleAngle, Thickness, least_hang, most_hang }
-import ./route { Node, Route, Run }
-
-// It's on a leg or just beside one. Legs go every way, so most cross it slantwise.
-fn drawn_obstacle(edit rng: Rng, plan: Plan) -> Obstacle? {
-  leg = rng.below(plan.route.leg_count())
-  aside = (rng.float() - 0.5) * (width_of(plan.rack) + 8.0)
-  at = plan.route.leg(leg).at(plan.route.leg_length(leg) * rng.float(), aside)
-  (width, depth) = (rng.between(2 * inch, 12 * inch), rng.between(2 * inch, 40 * inch))
-  Obstacle {
-    kind: :beam,
-    x: try Position.of(from_inches(at.x) - width / 2),
-    y: try Position.of(from_inches(at.y) - depth / 2),
-    width: Thickness(width),
-    depth: Thickness(depth),
-    way: :under,
-    hang: Hang(rng.between(least_hang, if rng.chance(0.8) { 10 * inch } else { most_hang })),
-    angle: SaddleAngle.all[rng.below(SaddleAngle.all.size)],
-  }
-}
-
-// With `must_fit`, an obstacle is only kept if it adds no flag but for too much bend.
-pub fn job_going_under(seed: Int, must_fit: Bool) -> Plan {
-  var plan = drawn_job(seed), rng = random.new(seed)
-  plan.crew.bend_limit = 90 * rng.between(4, 12)
-
-  // Most of those jobs' straights are too short for a saddle.
-  (start, scale) = (plan.route.nodes[0].at, max(1.0, 4.0 * rng.float()))
-  plan.route = Route {
-    nodes: plan.route.nodes.map(node => Node { ..node, at: start + (node.at - start) * scale }),
-  }
-
-  flag_count = lay_out(plan).sum(laid => laid.flags.size)
-  for _ in 0..(if must_fit { 16 } else { 5 }) {
-    plan.obstacles.push(drawn_obstacle(edit rng, plan) else continue)
-    if must_fit and lay_out(plan).sum(laid => laid.flags.size) > flag_count { plan.obstacles.pop() }
-  }
-
-  plan
-}
-
-pub fn distance_to(obstacle: Obstacle, point: Point) -> F64 {
-  (low, high) = (obstacle.origin(), obstacle.origin() + obstacle.extent())
-  point.distance_to(Point { x: point.x.clamp(low.x, high.x), y: point.y.clamp(low.y, high.y) })
-}
+import ./length { to_inches }
+import ./plan { Obstacle, Plan }
+import ./route { Run }
 
 // Where a function that only falls and then rises is least.
 fn lowest(from: F64, to: F64, f: fn(F64) -> F64) -> F64 {

@@ -1,13 +1,21 @@
 // Steps and questions that the page tests share.
 import json
 import test_tabs { BrowserTab, css, open_blank_tab }
-import ./rules/plan { Plan }
-import ./rules/plans { sketch }
+import ../rules/plan { Plan }
+import ./plans { sketch }
+
+pub const hang_field = "Hangs below the largest pipe's top"
 
 pub fn open_with(plan: Plan) -> BrowserTab {
   tab = open_blank_tab()
   tab.store(:local, "plan", json.encode(plan))
   tab.visit("/")
+  tab
+}
+
+pub fn sheets_of(plan: Plan) -> BrowserTab {
+  tab = open_with(plan)
+  tab.click("Bend sheets")
   tab
 }
 
@@ -18,6 +26,15 @@ pub fn choose(tab: BrowserTab, item: Str) {
 
 pub fn flags_on(tab: BrowserTab) -> List<Text> { tab.texts(css(".flag p")) }
 pub fn angles_on(tab: BrowserTab) -> List<Text> { tab.texts(css(".angle")) }
+pub fn selection_on(tab: BrowserTab) -> Text { tab.texts(css("#selection h2"))[0] }
+
+// These read the bend sheets.
+pub fn alerts_on(tab: BrowserTab) -> List<Text> { tab.texts(css(".alert")) }
+pub fn pieces_on(tab: BrowserTab) -> List<Text> { tab.texts(css(".piece")) }
+pub fn totals_on(tab: BrowserTab) -> List<Text> { tab.texts(css(".run-sheet > header span")) }
+
+// Each piece's length, and then its marks.
+pub fn figures_on(tab: BrowserTab) -> Text { tab.texts(css(".label b, .marks b")).join(" ") }
 
 // Places on the plan are in inches.
 pub fn point(tab: BrowserTab, x: Int, y: Int) { tab.point_at(css("#plan"), F64(x), F64(y)) }

@@ -1,9 +1,9 @@
 // Small plans for the tests of the rules.
-import ./geometry { Point }
-import ./length { inch }
-import ./plan { Crew, Obstacle, ObstacleKind, Plan, SaddleAngle }
-import ./rack { Rack, TradeSize }
-import ./route { Node, Route }
+import ../rules/geometry { Point }
+import ../rules/length { inch }
+import ../rules/plan { Crew, Obstacle, ObstacleKind, Plan, SaddleAngle }
+import ../rules/rack { Rack, TradeSize }
+import ../rules/route { Node, Route }
 
 // With one half-inch pipe, the radius is 4" and a box is 8" square.
 pub fn plan_of(take nodes: List<Node>, sizes: [TradeSize] = [:half]) -> Plan {
