@@ -17,6 +17,9 @@ pub type Grip =
 // A changed plan, and the part of it that was changed, if that's still there.
 pub data Edit { plan: Plan, part: Part? = none }
 
+// A change that's shown but isn't made yet. `shown` is what's drawn while it waits.
+pub data Draft { shown: Edit, change: Edit }
+
 pub fn drag(plan: Plan, grip: Grip, from: Point, pointer: Point, reach: F64) -> Edit? {
   to = plan.ceiling.nearest(pointer)
   match grip {

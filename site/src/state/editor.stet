@@ -2,11 +2,12 @@
 import extra/gestures
 import widgets/dialog
 import widgets/toasts
-import ../rules/dragging { Edit, Grip }
+import ../rules/dragging { Draft, Edit, Grip }
 import ../rules/geometry { Point }
 import ../rules/placing
 import ../rules/plan { ObstacleKind, Part, Plan }
 import ../rules/samples { Sample }
+import ./entries
 import ./job
 import ./viewport
 
@@ -25,8 +26,8 @@ pub table Tool | label: Str | draws: ObstacleKind? {
 }
 
 // `base` is the plan that the grip's numbers refer to.
-data Hold { grip: Grip, from: Point, base: Plan }
-type Gesture = idle | panning | dragging(Hold)
+data Drag { grip: Grip, from: Point, base: Plan }
+type Gesture = idle | panning | dragging(Drag)
 
 pub var tool = Tool.move
 var pointers = gestures.Pointers.new()
@@ -45,8 +46,8 @@ pub fn pick_tool(picked: Tool) {
 
 pub fn offer(grip: Grip) { @offered = grip }
 
-// A press first ends any entry that's being typed, which can renumber the route. A handle's number
-// may then be another part's, so the part is found by where the pointer is.
+// A press first ends any entry and releases any held bend, which can renumber the route. A handle's
+// number may then be another part's, so the part is found by where the pointer is.
 fn renumbered(grip: Grip, event: PointerEvent) -> Grip? {
   if grip is not :whole(:node(_) | :leg(_)) { return grip }
   reach = knob_pixels * viewport.frame.pixel
@@ -54,22 +55,21 @@ fn renumbered(grip: Grip, event: PointerEvent) -> Grip? {
 }
 
 pub fn press(event: PointerEvent) {
-  job.finish_entry()
   under_pointer = replace(edit @offered, none)
+  if event.button != 0 { return }
+  @pointers.press(event)
+
+  // A second finger turns a drag into a pinch.
+  abandon()
   grip = if @tool == :move {
     if under_pointer is some(aimed_at) { renumbered(aimed_at, event) } else { none }
   } else {
     @tool.draws.map(kind => Grip.new_obstacle(kind))
   }
 
-  if event.button != 0 { return }
-  @pointers.press(event)
-
-  // A second finger turns a drag into a pinch.
-  abandon()
-  @gesture = if grip is some(held) and @pointers.count() == 1 {
-    if held is :whole(part) { job.select(part) }
-    :dragging(Hold { grip: held, from: viewport.point_of(event), base: job.saved })
+  @gesture = if grip is some(taken) and @pointers.count() == 1 {
+    if taken is :whole(part) { job.select(part) }
+    :dragging(Drag { grip: taken, from: viewport.point_of(event), base: job.saved })
   } else {
     :panning
   }
@@ -80,11 +80,12 @@ pub fn move(event: PointerEvent) {
   match @gesture {
     :idle => {}
     :panning => viewport.follow(motion, event)
-    :dragging(hold) => {
-      if hold.base != job.saved { return abandon() }
+    :dragging(drag) => {
+      if drag.base != job.saved { return abandon() }
       reach = if event.shift { 0.0 } else { snap_pixels * viewport.frame.pixel }
       to = viewport.point_of(event)
-      job.preview(dragging.drag(hold.base, hold.grip, hold.from, to, reach) else return)
+      change = dragging.drag(drag.base, drag.grip, drag.from, to, reach) else return
+      job.show_draft(:drag, Draft { shown: change, change })
     }
   }
 }
@@ -97,7 +98,7 @@ pub fn release(event: PointerEvent) {
   if is_tap and @tool != :move { return place(viewport.point_of(event)) }
   if is_tap and ended == :panning { return job.select(none) }
   if ended is :dragging(_) {
-    job.keep_preview()
+    job.keep_draft(:drag)
     @tool = :move
     focus_selection()
   }
@@ -122,7 +123,7 @@ pub fn remove_selection() {
 
 // Escape undoes one thing at a time.
 pub fn back_out() {
-  job.finish_entry()
+  entries.release_bend()
   if @is_dragging { abandon() } else if @tool != :move { @tool = :move } else { job.select(none) }
 }
 
@@ -137,11 +138,11 @@ pub fn let_go() {
   abandon()
 }
 
-// Ends a drag, and leaves the plan as it was. What's been typed is kept.
+// Makes way for something else. A drag is dropped, but a held bend's move is made.
 pub fn abandon() {
-  job.finish_entry()
+  entries.release_bend()
   @gesture = :idle
-  job.discard_preview()
+  job.drop_draft(:drag)
 }
 
 // An arrow key moves what's selected, or else the view.

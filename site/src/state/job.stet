@@ -2,7 +2,7 @@
 import storage
 import extra/undo
 import widgets/toasts
-import ../rules/dragging { Edit }
+import ../rules/dragging { Draft, Edit }
 import ../rules/layout { lay_out }
 import ../rules/plan { Part, Plan }
 import ../rules/samples { Sample }
@@ -14,15 +14,13 @@ var chosen: Part? = none
 // This changes when another part is picked, and not when the chosen one is only renumbered.
 pub var picks = 0
 
-// What a drag would make of the plan. It's shown in place of the saved one until the drag ends.
-var draft: Edit? = none
+// A draft is shown in place of the saved plan, until it's kept or dropped. Saving any change drops
+// them all.
+pub type Source = drag | held_bend
+var drafts = Map<Source, Draft>()
 
-// A bend's place is typed as two numbers, and the first alone may put it where it isn't needed. So
-// the bend is shown there, and the change that would remove it waits until the entry is finished.
-data Entry { shown: Edit, change: Edit }
-var entry: Entry? = none
-
-live shown = @draft else @entry?.shown else Edit { plan: @store.value, part: @chosen }
+live draft = @drafts.get(:drag) else @drafts.get(:held_bend)
+live shown = @draft?.shown else Edit { plan: @store.value, part: @chosen }
 
 pub live saved = @store.value
 pub live plan = @shown.plan
@@ -44,7 +42,8 @@ task report_unreadable_plan {
 // Undo would erase what another tab has done, so the history ends there.
 fn start_afresh() {
   @history.clear()
-  (@draft, @entry, @chosen) = (none, none, none)
+  @drafts.clear()
+  @chosen = none
 }
 
 pub fn select(part: Part?) {
@@ -54,7 +53,8 @@ pub fn select(part: Part?) {
 
 // Makes the change, as one step for Undo.
 pub fn apply(change: Edit) {
-  (@draft, @entry, @chosen) = (none, none, change.part)
+  @drafts.clear()
+  @chosen = change.part
   if change.plan == @store.value { return }
   @history.record(@store.value)
   @store.set(change.plan)
@@ -62,23 +62,17 @@ pub fn apply(change: Edit) {
 
 // Changes a setting, and keeps the selection.
 pub fn adjust(change: fn(edit Plan)) {
-  finish_entry()
+  keep_draft(:held_bend)
   var next = copy @store.value
   change(edit next)
   apply(Edit { plan: next, part: @chosen })
 }
 
-pub fn preview(change: Edit) { @draft = change }
-pub fn discard_preview() { @draft = none }
+pub fn show_draft(source: Source, draft: Draft) { @drafts[source] = draft }
+pub fn drop_draft(source: Source) { _ = @drafts.swap_remove(source) }
 
-pub fn keep_preview() {
-  if replace(edit @draft, none) is some(change) { apply(change) }
-}
-
-pub fn hold_entry(shown: Edit, change: Edit) { @entry = Entry { shown, change } }
-
-pub fn finish_entry() {
-  if replace(edit @entry, none) is some(finished) { apply(finished.change) }
+pub fn keep_draft(source: Source) {
+  if @drafts.swap_remove(source) is some(draft) { apply(draft.change) }
 }
 
 pub fn step_back() {
@@ -96,6 +90,6 @@ fn return_to(version: Plan) {
   has_same_parts = version.route.nodes.map(it => it.kind) == @saved.route.nodes.map(it => it.kind)
     and version.obstacles.map(it => it.kind) == @saved.obstacles.map(it => it.kind)
   if not has_same_parts { @chosen = none }
-  (@draft, @entry) = (none, none)
+  @drafts.clear()
   @store.set(version)
 }

@@ -95,3 +95,10 @@ pub fn crossed() -> Plan {
     sizes: [:three_quarters, :three_quarters],
   )
 }
+
+pub fn two_ducts() -> Plan {
+  Plan {
+    ..straight(),
+    obstacles: [obstacle(:duct, 10, 20, 30, 40), obstacle(:duct, 200, 20, 30, 40)],
+  }
+}

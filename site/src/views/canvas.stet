@@ -6,6 +6,7 @@ import ../rules/geometry { Point, Quad }
 import ../rules/plan { Part }
 import ../rules/rack { fine_to_inches }
 import ../state/editor
+import ../state/entries
 import ../state/job
 import ../state/viewport
 import ./drawing { Drawing }
@@ -14,13 +15,8 @@ import ./wording
 
 live pixel = viewport.frame.pixel
 
-// A press can take a field away, so its entry has to end first. Stet only sees to that for a mouse.
-fn end_entries_at_each_press(canvas: HTMLElement) {
-  canvas.on_pointerdown(_ => document.query_selector("input:focus")?.blur(), capture: true)
-}
-
 pub view Canvas() {
-  <div class="canvas" on.mount={end_entries_at_each_press(element)}>
+  <div class="canvas" on.mount={entries.end_at_each_press(element)}>
     <svg
       id="plan"
       viewBox={viewport.frame.view_box()}

@@ -4,9 +4,9 @@ import ../rules/plan { Plan }
 import ../rules/route { Node }
 import ../testing/driving {
   angles_on, choose, click_at, drag, flags_on, open_with, point, saved_plan, saved_route,
-  start_drag,
+  selection_on, start_drag,
 }
-import ../testing/plans { elbow, obstacle, plan_of, straight }
+import ../testing/plans { elbow, obstacle, plan_of, straight, through }
 
 with test_tabs
 
@@ -175,4 +175,22 @@ test "with nothing selected, the arrow keys pan a zoomed plan to each of its cor
   }
 
   expect is_in_view(tab, Point { x, y }) and saved_plan(tab) == elbow()
+}
+
+test "the arrow keys don't go on to move the box that a bend has been pushed onto" {
+  plan = through([(24, 24), (120, 24), (120, 140)])
+  tab = open_with(plan)
+  tab.focus("Bend 1")
+  for _ in 0..9 { tab.press("shift+left") }
+  expect saved_route(tab) == "[24 24] [120 140]" and selection_on(tab) == "Nothing selected"
+}
+
+test "an Undo that removes the selected box leaves nothing selected" {
+  plan = through([(24, 24), (120, 24), (120, 140)])
+  tab = open_with(plan)
+  tab.focus("Bend 1")
+  tab.click("Make it a box")
+  expect selection_on(tab) == "Box B"
+  tab.press("ctrl+z")
+  expect saved_plan(tab) == plan and selection_on(tab) == "Nothing selected"
 }

@@ -1,5 +1,4 @@
 // What's selected, with its exact measurements.
-import browser
 import icons { Icon }
 import widgets/toasts
 import ../rules/dragging
@@ -12,6 +11,7 @@ import ../rules/plan {
 import ../rules/rack { fine_to_inches, turning_radius }
 import ../rules/track { side_of }
 import ../state/editor
+import ../state/entries
 import ../state/job
 import ./fields { LengthField }
 import ./wording
@@ -21,8 +21,8 @@ pub view Inspector() {
     id="selection"
     aria-label="Selection"
     tabindex="-1"
-    on.keyup.enter={job.finish_entry()}
-    on.focusout={if not stays_with_the_fields(event) { job.finish_entry() }}
+    on.keyup.enter={entries.release_bend()}
+    on.focusout={entries.follow_focus(event)}
   >
     if job.selected is some(part) {
       <Selected key={job.picks} part={part}/>
@@ -33,13 +33,6 @@ pub view Inspector() {
       </p>
     }
   </section>
-}
-
-// A press on a field's label gives the section the focus on the way. A field keeps it if it's only
-// the window that's left.
-fn stays_with_the_fields(event: BasicEvent) -> Bool {
-  next = browser.event_of(event.handle)?.as<FocusEvent>()?.related_target?.as<HTMLElement>()
-  (next else document.active_element else return false).matches("#selection, #selection input")
 }
 
 view Selected(part: Part) {
@@ -172,18 +165,9 @@ view NodeFields(node: Int) {
   live at = job.plan.route.nodes[node].at
 
   fn move_to(to: Point) {
-    change = dragging.move_node(job.saved, node, to) else {
-      name = wording.name_of(:node(node), job.saved)
-      return toasts.show("{name} wasn't moved. {editor.route_is_full}", kind: :warning)
-    }
-
-    is_bend = not job.saved.is_box(:node(node))
-    removes_any = change.plan.route.nodes.size < job.saved.route.nodes.size
-    if is_bend and removes_any and dragging.put_corner(job.saved, node, to) is some(shown) {
-      job.hold_entry(shown, change)
-    } else {
-      job.apply(change)
-    }
+    if entries.place_node(node, to) { return }
+    name = wording.name_of(:node(node), job.saved)
+    toasts.show("{name} wasn't moved. {editor.route_is_full}", kind: :warning)
   }
 
   <div class="fields">

@@ -5,9 +5,9 @@ import ../rules/geometry { Point }
 import ../rules/plan { Plan }
 import ../rules/route { Node, most_nodes }
 import ../testing/driving {
-  click_at, enter, hang_field, open_with, saved_plan, saved_route, selection_on, tap_at,
+  click_at, drag, enter, hang_field, open_with, saved_plan, saved_route, selection_on, tap_at,
 }
-import ../testing/plans { beam_at, obstacle, plan_of }
+import ../testing/plans { beam_at, obstacle, plan_of, straight, through, two_ducts }
 
 with test_tabs
 
@@ -128,10 +128,70 @@ test "a place that the route has no room for is refused with a notice" {
   expect tab.is_visible("Box A wasn't moved. The route has as many bends and boxes as it can hold.")
 }
 
-fn corner() -> Plan {
-  nodes: List<Node> = [Node.box(24.0, 24.0), Node.corner(120.0, 24.0), Node.box(120.0, 140.0)]
-  plan_of(nodes, sizes: [:three_quarters; 3])
+test "a half-finished entry goes to the part that it was typed for" {
+  tab = open_with(two_ducts())
+  tab.focus("Duct 1")
+  tab.type("Width", "50")
+  click_at(tab, 210, 30)
+  expect saved_plan(tab).obstacles.map(it => it.width / 16) == [50, 30]
+  expect tab.value("Width") == `2' 6"` and tab.is_visible("Remove Duct 2")
 }
+
+test "a half-finished entry never goes to the part that a finger picks next" {
+  tab = open_with(two_ducts())
+  tab.focus("Duct 1")
+  tab.type("Width", "50")
+  tab.tap("Duct 2")
+  expect saved_plan(tab).obstacles[1] == two_ducts().obstacles[1] and tab.value("Width") == `2' 6"`
+}
+
+test "Backspace in a box's next field doesn't remove its run" {
+  tab = open_with(straight())
+  tab.focus("Box B")
+  tab.type("From top", "120")
+  tab.click("From left")
+  tab.press("backspace")
+  expect saved_route(tab) == "[20 100] (102.7 100) (137.3 120) [220 120]"
+}
+
+test "a drag that ends an entry doesn't take hold of some other part" {
+  tab = open_with(plan_of([Node.box(20.0, 100.0), Node.box(150.0, 100.0), Node.box(300.0, 100.0)]))
+  tab.focus("Box A")
+  tab.type("From top", "120")
+  drag(tab, (300, 100), (260, 100))
+  expect saved_route(tab) == "[20 120] (67.7 120) (102.3 100) [150 100] [260 100]"
+}
+
+// Box A has a sidestep. Its place decides whether the nodes after it keep their numbers.
+fn stepped(y: F64) -> Plan {
+  plan = plan_of([
+    Node.box(20.0, 100.0), Node.box(150.0, 100.0), Node.corner(300.0, 100.0),
+    Node.box(300.0, 180.0),
+  ])
+  dragging.move_node(plan, 0, Point { x: 20.0, y })?.plan else panic("it's in range")
+}
+
+test "whatever an entry does to the route, the click that ends it gets what it was aimed at" {
+  set_time_limit(2m)
+  (before, typed) = each((100.0, "120"), (120.0, "100"), (120.0, "110"))
+  (x, y, measure) = each((300, 180, "square"), (300, 100, "90° right"), (300, 150, `6' 8" from`))
+  tab = open_with(stepped(before))
+  tab.focus("Box A")
+  tab.type("From top", typed)
+  click_at(tab, x, y)
+  expect tab.has_text(css(".measure"), measure) and not tab.is_visible("Remove Box A")
+}
+
+test "whatever an entry does to the route, the Tab that ends it goes to the next field" {
+  (before, typed) = each((100.0, "120"), (120.0, "100"), (120.0, "110"))
+  tab = open_with(stepped(before))
+  tab.focus("Box B")
+  tab.type("From top", typed)
+  tab.press("shift+tab")
+  expect tab.is_focused("From left") and tab.is_visible("Remove Box B")
+}
+
+fn corner() -> Plan { through([(24, 24), (120, 24), (120, 140)]) }
 
 test "a bend can be typed round the other way, whichever field comes first" {
   (first, key, second) = each(
@@ -150,7 +210,7 @@ test "a bend can be typed round the other way, whichever field comes first" {
   expect saved_plan(tab) == corner()
 }
 
-test "a number that's refused in a bend's other field doesn't let the bend go" {
+test "a number that's refused in a bend's other field keeps the bend held" {
   tab = open_with(corner())
   tab.focus("Bend 1")
   tab.type("From left", "24")
@@ -165,7 +225,7 @@ test "a number that's refused in a bend's other field doesn't let the bend go" {
   expect saved_plan(tab) == corner()
 }
 
-test "a bend that's left on a box for a setting goes first, as its own step for Undo" {
+test "a held bend goes before a setting is changed, as its own step for Undo" {
   tab = open_with(corner())
   tab.focus("Bend 1")
   tab.type("From left", "24")
@@ -178,13 +238,6 @@ test "a bend that's left on a box for a setting goes first, as its own step for 
   expect saved_route(tab) == "[24 24] [120 140]" and tab.value("Gap between pipes") == `2"`
   tab.click("Undo")
   expect saved_plan(tab) == corner()
-}
-
-test "the arrow keys don't go on to move the box that a bend has been pushed onto" {
-  tab = open_with(corner())
-  tab.focus("Bend 1")
-  for _ in 0..9 { tab.press("shift+left") }
-  expect saved_route(tab) == "[24 24] [120 140]" and selection_on(tab) == "Nothing selected"
 }
 
 fn zigzag() -> Plan {
@@ -212,7 +265,7 @@ test "two numbers do to a bend just what a drag to that place does" {
   expect (selection_on(tab) == "Nothing selected") == (dragged.part is none)
 }
 
-test "a click or a tap on the other field, or on its label, keeps the bend too" {
+test "a click or a tap on the other field, or on its label, keeps a bend held" {
   tab = open_with(corner())
   tab.focus("Bend 1")
   tab.type("From left", "24")
@@ -232,7 +285,7 @@ test "a click or a tap on the other field, or on its label, keeps the bend too" 
   expect saved_route(tab) == "[24 24] (24 140) [120 140]"
 }
 
-test "a bend that's left on a box goes, however the entry is finished" {
+test "a bend that's held on a box goes, whatever comes next" {
   set_time_limit(2m)
   tab = open_with(corner())
   tab.focus("Bend 1")
@@ -249,16 +302,7 @@ test "a bend that's left on a box goes, however the entry is finished" {
   expect selection_on(tab) == "Nothing selected" and tab.texts(css(".total b")) == ["0°"]
 }
 
-test "an Undo that removes the selected box leaves nothing selected" {
-  tab = open_with(corner())
-  tab.focus("Bend 1")
-  tab.click("Make it a box")
-  expect selection_on(tab) == "Box B"
-  tab.press("ctrl+z")
-  expect saved_plan(tab) == corner() and selection_on(tab) == "Nothing selected"
-}
-
-test "the press that finishes such an entry gets the part that it was aimed at" {
+test "the press that releases a held bend gets the part that it was aimed at" {
   tab = open_with(zigzag())
   tab.focus("Bend 1")
   tab.type("From left", "24")
