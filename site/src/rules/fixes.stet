@@ -1,12 +1,13 @@
 // One-click answers to flags. Each proposes many changes, lays them out, and takes the best of
 // those that add no flaw to the drawing. It returns none if there's no such change. A way round may
 // still put a run over the limit, which a box can then mend.
+import ./clashes { Clash, every_clash }
 import ./dragging { Edit }
-import ./flags { Clash, Problem, clearance, every_clash }
+import ./flags { Problem }
 import ./layout { RunLayout, footprint_of, lay_out }
 import ./length { to_inches }
 import ./placing { box_for_corner, box_on_leg }
-import ./plan { Part, Plan }
+import ./plan { Part, Plan, clearance }
 import ./rack { fine_to_inches }
 import ./route { Route }
 import ./steering { advance, corner_at, is_on, sidestep_angles, slide_leg, splice, widest_setback }

@@ -1,10 +1,13 @@
 // Turns a plan into all that the page shows: each run's shape, its pieces and its flags.
 import ./bending { Pipe }
+import ./clashes { clashes }
 import ./cutting { first_in_the_way }
-import ./flags { Flag, can_be_shaped, clashes, misfits, pinches, saddle_misfits }
+import ./flags { Flag }
 import ./footprint { Patch }
 import ./length { Tenths }
+import ./misfits { can_be_shaped, saddle_misfits, shape_misfits }
 import ./pieces { Piece, covers, cut_up, holds_its_marks, spares_the_bends, total_angle }
+import ./pinches { pinches }
 import ./plan { Crew, Part, Plan }
 import ./rack { Lane }
 import ./route { Run }
@@ -158,7 +161,7 @@ fn lay_run(plan: Plan, run: Run, lanes: [Lane]) -> RunLayout {
   claim lanes.is_empty() or result.pipes.is_empty() != can_be_bent(plan, run, result.track, lanes)
 
   track = Track.of(plan, run)
-  flaws = misfits(plan, run, track)
+  flaws = shape_misfits(plan, run, track)
     + saddle_misfits(track, plan.crew.margin)
     + pinches(plan, track, lanes)
   prove every flag in flaws { is_misfit(flag) }

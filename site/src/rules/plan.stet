@@ -14,6 +14,9 @@ pub const least_margin = inch / 2
 pub const least_hang = inch / 4
 pub const most_hang = 4 * foot
 
+// The inches that pipes and boxes have to keep from a beam or a duct.
+pub const clearance = 1.0
+
 pub type WallLength = Int where shortest_wall <= it <= longest_wall
 pub type Position = Int where 0 <= it <= longest_wall
 pub type Thickness = Int where thinnest_obstacle <= it <= longest_wall

@@ -1,10 +1,9 @@
 // Where a straight goes under beams and ducts, and the shape of each saddle from the side. Places
 // are in inches along the straight, and in a side view y is how far the pipes are below full
 // height.
-import ./flags { clearance }
 import ./geometry { Line, Point }
 import ./length { Sixteenths, Tenths, inch, to_inches }
-import ./plan { Hang, Plan, SaddleAngle }
+import ./plan { Hang, Plan, SaddleAngle, clearance }
 import ./rack { Fine, fine_to_inches }
 
 // From `from` to `to`, the group is within an inch of an obstacle that it goes under.

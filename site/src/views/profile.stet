@@ -1,8 +1,8 @@
 // A saddle from the side, to scale, with what it goes under. It's in inches along its straight, and
 // down from the top of the largest pipe.
-import ../rules/flags { clearance }
 import ../rules/geometry { Point }
 import ../rules/length { angle_text, inches_text, to_inches }
+import ../rules/plan { clearance }
 import ../rules/rack { fine_to_inches }
 import ../rules/saddle { Pass, Saddle }
 import ../state/job

@@ -1,15 +1,49 @@
-// Holds the clashes that are flagged up against the plain model of where the pipes are.
-import ../testing/flagging { flagged, has, is_too_close }
+// The generated tests hold the flags up against the plain model of where the pipes are.
+import ../testing/flagging { flagged, has, is_too_close, problems }
 import ../testing/jobs { Scribble, drawn_job, scribbled }
 import ../testing/model {
   center_line, diameter, distance_to, one_shot_line, radius_of, shoe_of, width_of,
 }
-import ../testing/plans { elbow, in_one_shot, obstacle, one_shot_through, plan_of, under }
-import ./geometry { Line }
+import ../testing/plans {
+  across, beam_at, elbow, in_one_shot, is_at, obstacle, one_shot_through, plan_of, under,
+}
+import ./flags { Problem }
+import ./geometry { Line, Point }
 import ./layout { RunLayout, lay_out }
 import ./length { from_inches, inch }
-import ./plan { Obstacle, Position, WallLength }
-import ./route { Node }
+import ./plan { Obstacle, Part, Position, WallLength }
+import ./route { Node, Run }
+
+test "pipes keep an inch from an obstacle" {
+  var plan = elbow()
+  plan.obstacles = [obstacle(:duct, 50, 22, 10, 10)]
+  expect problems(plan).is_empty()
+  plan.obstacles.push(obstacle(:beam, 70, 21, 10, 10))
+  expect problems(plan) == [Problem.hits(1)]
+  expect lay_out(plan)[0].flags[0].at.x.is_near(75.0, 0.01)
+}
+
+test "a curve can hit an obstacle that the legs would miss" {
+  var plan = elbow(sizes: [:three])
+  plan.obstacles = [obstacle(:duct, 100, 23, 17, 17)]
+  expect flagged(plan) == [(:hits(0), :node(1))]
+}
+
+test "a box that's partly through a wall is flagged" {
+  expect problems(plan_of([Node.box(4.0, 20.0), Node.box(90.0, 20.0)])).is_empty()
+  expect problems(plan_of([Node.box(3.0, 20.0), Node.box(90.0, 20.0)])) == [Problem.leaves_the_room]
+}
+
+test "a curve or a box still clashes with what's gone under" {
+  on_curve = Plan { ..elbow(sizes: [:three]), obstacles: [under(obstacle(:duct, 117, 21, 2, 2))] }
+  expect flagged(on_curve) == [(:hits(0), :node(1))]
+  expect flagged(across(144, [beam_at(14)])) == [(:hits(0), :node(0))]
+}
+
+test "a saddle that doesn't fit hides no other clash" {
+  expect flagged(across(144, [beam_at(44), obstacle(:duct, 100, 60, 20, 20)]))
+    == [(:crowded_saddle([0], 53, :forty_five), :node(0)), (:hits(1), :leg(0))]
+}
 
 // Five pipes turn about (110.588, 29.412), and the outer one's edge is 15.177" from there. The
 // duct's corner is 16.14" away, and the middle of the group only 9.412".
@@ -227,7 +261,7 @@ test "a run that crosses any part of the route has no marks" (scribble: Scribble
   check_crossings(in_one_shot(scribbled(scribble)))
 }
 
-fn crossings(take nodes: List<Node>) -> List<Part> {
+fn crossing_parts(take nodes: List<Node>) -> List<Part> {
   flags = lay_out(plan_of(nodes))[0].flags
   flags.filter(flag => flag.problem == :crosses_itself).map(flag => flag.part)
 }
@@ -244,8 +278,8 @@ fn loop_to(x: F64) -> List<Node> {
 }
 
 test "two boxes that overlap are a crossing" {
-  expect crossings(loop_to(43.0)) == [Part.node(0)]
-  expect crossings(loop_to(42.0)).is_empty()
+  expect crossing_parts(loop_to(43.0)) == [Part.node(0)]
+  expect crossing_parts(loop_to(42.0)).is_empty()
 }
 
 // Its first and last curves are back to back. They touch if `at` is under 48.16.
@@ -262,8 +296,8 @@ fn back_to_back(at: F64) -> List<Node> {
 }
 
 test "so are two curves that only graze each other" {
-  expect crossings(back_to_back(48.1)) == [Part.node(1)]
-  expect crossings(back_to_back(48.3)).is_empty()
+  expect crossing_parts(back_to_back(48.1)) == [Part.node(1)]
+  expect crossing_parts(back_to_back(48.3)).is_empty()
 }
 
 // The corners are in one place. Each outer pipe reaches 0.61" past it, or stops 0.51" short.
@@ -279,4 +313,62 @@ test "a route whose legs are all within 90° of each other never crosses itself"
     expect not lay_out(plan).any(laid => has(laid, :crosses_itself))
     expect not lay_out(in_one_shot(plan)).any(laid => has(laid, :crosses_itself))
   }
+}
+
+test "where the route crosses itself, neither run gets marks" {
+  plan = plan_of([
+    Node.box(10.0, 50.0),
+    Node.box(90.0, 50.0),
+    Node.corner(90.0, 90.0),
+    Node.corner(50.0, 90.0),
+    Node.box(50.0, 10.0),
+  ])
+  expect problems(plan) == [Problem.crosses_itself, :crosses_itself]
+  expect lay_out(plan).all(laid => not laid.has_marks() and is_at(laid.flags[0].at, 50.0, 50.0))
+}
+
+// Run A–B has a sidestep of 2", which is too short to bend.
+fn after_a_cramped_run(rest: List<Node>) -> Plan {
+  cramped: List<Node> = [
+    Node.box(20.0, 100.0), Node.corner(200.0, 100.0), Node.corner(200.0, 102.0),
+    Node.box(300.0, 102.0),
+  ]
+  plan_of(cramped + rest, sizes: [:three_quarters, :three_quarters])
+}
+
+fn crossings_by_run(plan: Plan) -> List<Part?> {
+  lay_out(plan).map(laid => laid.flags.first_where(flag => flag.problem == :crosses_itself)?.part)
+}
+
+test "a run gets no marks if it crosses one that can't be bent" {
+  plan = after_a_cramped_run([
+    Node.corner(300.0, 200.0), Node.corner(100.0, 200.0), Node.box(100.0, 20.0),
+  ])
+  [cramped, crossing] = lay_out(plan) else panic("there are two runs")
+  expect cramped.flags.size == 1 and cramped.flags[0].problem is :cramped(_)
+  expect crossing.flags.map(flag => (flag.problem, flag.part)) == [(:crosses_itself, :leg(5))]
+  expect is_at(crossing.flags[0].at, 100.0, 100.0) and not crossing.has_marks()
+}
+
+test "nor if its box is in that run's way, though it may stop just short" {
+  way_back: List<Node> = [Node.corner(300.0, 200.0), Node.corner(100.0, 200.0)]
+  expect crossings_by_run(after_a_cramped_run(way_back + [Node.box(100.0, 105.0)]))
+    == [none, Part.node(6)]
+  expect crossings_by_run(after_a_cramped_run(way_back + [Node.box(100.0, 106.0)])) == [none, none]
+}
+
+test "nor if it doubles back along that run, or a later one leaves its box askew and crosses it" {
+  expect crossings_by_run(after_a_cramped_run([Node.box(250.0, 102.0)]))[1] is not none
+  askew = plan_of([
+    Node.box(10.0, 50.0), Node.box(90.0, 50.0), Node.corner(130.0, 90.0), Node.box(20.0, 20.0),
+  ])
+  expect crossings_by_run(askew) == [Part.leg(0), none]
+}
+
+test "a bend that's too near a box takes no marks from the run on the box's other side" {
+  plan = plan_of([
+    Node.box(50.0, 10.0), Node.corner(50.0, 50.0), Node.box(53.0, 50.0), Node.box(150.0, 50.0),
+  ])
+  expect problems(plan) == [Problem.cramped(7 * inch)]
+  expect lay_out(plan).map(laid => laid.has_marks()) == [false, true]
 }
