@@ -1,34 +1,38 @@
 // Finds where a run hits a beam, a duct or a wall, or crosses the route.
-import ./flags { Flag }
+import ./flags { Flag, Problem }
 import ./footprint { Patch }
 import ./plan { Obstacle, Plan, Wall, clearance }
 
-// `own` is the run's pipes and its two boxes, and `all` is those of the whole route, with a sketch
-// of each run that has no shape.
-pub fn clashes(plan: Plan, own: [Patch], all: [Patch]) -> List<Flag> {
-  claim every flag in result {
-    flag.problem is :hits(_) | :leaves_the_room | :crosses_itself
-  }
+pub type Barrier = wall(Wall) | obstacle(Int)
+pub data Clash { barrier: Barrier, patch: Patch, is_box: Bool }
 
-  var flags = List<Flag>()
+// Every patch that's in each obstacle in turn, and then every one that's through a wall.
+pub fn clashes_of(plan: Plan, patches: [Patch]) -> List<Clash> {
+  var found = List<Clash>()
   for index, obstacle in plan.obstacles {
-    in_the_way = Patch(:obstacle(index), obstacle.outline(room: clearance))
-    patch =
-      own.first_where(it => it.overlaps(in_the_way) and not dips_under(it, obstacle)) else continue
-    flags.push(Flag {
-      problem: :hits(index),
-      part: patch.part,
-      at: patch.meeting_point(in_the_way),
-    })
+    in_the_way = room_for(plan, index)
+    for patch in patches {
+      if patch.overlaps(in_the_way) and not dips_under(patch, obstacle) {
+        found.push(Clash.of(plan, :obstacle(index), patch))
+      }
+    }
   }
 
-  if own.first_where(it => not plan.ceiling.holds(it.shape)) is some(patch) {
-    at = plan.ceiling.nearest(patch.shape.center())
-    flags.push(Flag { problem: :leaves_the_room, part: patch.part, at })
+  for patch in patches {
+    for wall in plan.ceiling.walls_crossed_by(patch.shape) {
+      found.push(Clash.of(plan, :wall(wall), patch))
+    }
   }
 
-  if crossing(own, all) is some(flag) { flags.push(flag) }
-  flags
+  found
+}
+
+fn Clash.of(plan: Plan, barrier: Barrier, patch: Patch) -> Clash {
+  Clash { barrier, patch, is_box: plan.is_box(patch.part) }
+}
+
+fn room_for(plan: Plan, obstacle: Int) -> Patch {
+  Patch(:obstacle(obstacle), plan.obstacles[obstacle].outline(room: clearance))
 }
 
 // A straight does, but boxes and curves stay at full height.
@@ -36,39 +40,39 @@ fn dips_under(patch: Patch, obstacle: Obstacle) -> Bool {
   patch.part is :leg(_) and obstacle.hang_to_clear() is not none
 }
 
-pub type Barrier = wall(Wall) | obstacle(Int)
-pub data Clash { barrier: Barrier, patch: Patch, is_box: Bool }
+// A run's flags only give its first clash with each obstacle, and its first with any wall.
+pub fn clash_flags(plan: Plan, clashes: [Clash]) -> List<Flag> {
+  claim every flag in result { flag.problem is :hits(_) | :leaves_the_room }
 
-// A run's flags only give its first clash with each obstacle, and with any wall. This has them all.
-pub fn every_clash(plan: Plan, patches: [Patch]) -> List<Clash> {
-  var found = List<(Barrier, Patch)>()
-  for index, obstacle in plan.obstacles {
-    in_the_way = Patch(:obstacle(index), obstacle.outline(room: clearance))
-    for patch in patches {
-      if patch.overlaps(in_the_way) and not dips_under(patch, obstacle) {
-        found.push((:obstacle(index), patch))
-      }
+  var flags = List<Flag>()
+  for clash in clashes {
+    if flags.last()?.problem == clash.problem() { continue }
+    at = match clash.barrier {
+      :obstacle(index) => clash.patch.meeting_point(room_for(plan, index))
+      :wall(_) => plan.ceiling.nearest(clash.patch.shape.center())
     }
+
+    flags.push(Flag { problem: clash.problem(), part: clash.patch.part, at })
   }
 
-  for patch in patches {
-    for wall in Wall.all {
-      if patch.shape.corners.any(it => plan.ceiling.is_past(wall, it)) {
-        found.push((:wall(wall), patch))
-      }
-    }
-  }
-
-  found.map(((barrier, patch)) => Clash { barrier, patch, is_box: plan.is_box(patch.part) })
+  flags
 }
 
-fn crossing(own: [Patch], all: [Patch]) -> Flag? {
+fn Clash.problem(self) -> Problem {
+  if @barrier is :obstacle(index) { :hits(index) } else { :leaves_the_room }
+}
+
+// Flags the first place where a run crosses the route. `own` is the run's pipes and its two boxes,
+// and `all` is those of the whole route, with a sketch of each run that has no shape.
+pub fn crossing_flags(own: [Patch], all: [Patch]) -> List<Flag> {
+  claim every flag in result { flag.problem == :crosses_itself }
+
   for patch in own {
     other = all.first_where(it => patch.overlaps(it) and not are_joined(patch, it)) else continue
-    return Flag { problem: :crosses_itself, part: patch.part, at: patch.meeting_point(other) }
+    return [Flag { problem: :crosses_itself, part: patch.part, at: patch.meeting_point(other) }]
   }
 
-  none
+  []
 }
 
 // A leg meets the box or the curve at each of its ends, which isn't a crossing. Nor is it one if a

@@ -5,7 +5,7 @@ import ../testing/model {
   center_line, diameter, distance_to, one_shot_line, radius_of, shoe_of, width_of,
 }
 import ../testing/plans {
-  across, beam_at, elbow, in_one_shot, is_at, obstacle, one_shot_through, plan_of, under,
+  across, beam_at, elbow, in_one_shot, is_at, obstacle, one_shot_through, plan_of, through, under,
 }
 import ./flags { Problem }
 import ./geometry { Line, Point }
@@ -32,6 +32,21 @@ test "a curve can hit an obstacle that the legs would miss" {
 test "a box that's partly through a wall is flagged" {
   expect problems(plan_of([Node.box(4.0, 20.0), Node.box(90.0, 20.0)])).is_empty()
   expect problems(plan_of([Node.box(3.0, 20.0), Node.box(90.0, 20.0)])) == [Problem.leaves_the_room]
+}
+
+// The box's corner is `out` inches past both the left wall and the top one.
+test "a box may be a thousandth of an inch out of the room, measured straight from its corner" {
+  (out, is_flagged) = each((0.0007, false), (0.0008, true))
+  plan = plan_of([Node.box(4.0 - out, 4.0 - out), Node.box(90.0, 4.0 - out)])
+  expect has(lay_out(plan)[0], :leaves_the_room) == is_flagged
+}
+
+test "a run has every clash with each wall, though it's flagged only for the first" {
+  plan = through([(24, 100), (358, 100), (358, 214), (200, 214), (200, 150)])
+  expect flagged(plan) == [(:leaves_the_room, :node(1))]
+  found = lay_out(plan)[0].clashes.map(clash => (clash.barrier, clash.patch.part))
+  expect found.has((:wall(:right), :leg(1))) and found.has((:wall(:bottom), :leg(2)))
+  expect not found.has((:wall(:bottom), :leg(1))) and not found.has((:wall(:right), :leg(2)))
 }
 
 test "a curve or a box still clashes with what's gone under" {

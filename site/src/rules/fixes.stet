@@ -1,11 +1,12 @@
 // One-click answers to flags. Each proposes many changes, lays them out, and takes the best of
 // those that add no flaw to the drawing. It returns none if there's no such change. A way round may
 // still put a run over the limit, which a box can then mend.
-import ./clashes { Clash, every_clash }
+import ./clashes { Clash }
 import ./dragging { Edit }
 import ./flags { Problem }
-import ./layout { RunLayout, footprint_of, lay_out }
-import ./length { to_inches }
+import ./footprint { Patch }
+import ./layout { RunLayout, lay_out }
+import ./length { Tenths, to_inches }
 import ./placing { box_for_corner, box_on_leg }
 import ./plan { Part, Plan, clearance }
 import ./rack { fine_to_inches }
@@ -16,12 +17,12 @@ import ./track { Straight, Track }
 // The inches that a fix leaves beyond the least clearance.
 const elbow_room = 2.0
 
-// How good a plan is. `excess` is the bend that's over the limit, in all of its runs together.
+// How good a plan is.
 data Score {
   problems: List<Problem>,
   clashes: List<Clash>,
-  shapeless_runs: Int,
-  excess: Int,
+  runs_without_pipes: Int,
+  excess: Tenths,
   bend_count: Int,
 }
 
@@ -29,32 +30,39 @@ fn score(plan: Plan) -> Score {
   runs = lay_out(plan)
   Score {
     problems: runs.flat_map(laid => laid.flags.map(flag => flag.problem)),
-    clashes: every_clash(plan, runs.flat_map(laid => footprint_of(plan, laid))),
-    shapeless_runs: runs.count(laid => laid.pipes.is_empty()),
-    excess: runs.sum(laid => max(0, laid.total_bend - plan.crew.bend_limit * 10)),
+    clashes: runs.flat_map(laid => laid.clashes),
+    runs_without_pipes: runs.count(laid => laid.pipes.is_empty()),
+    excess: excess_of(plan, runs.map(laid => laid.total_bend)),
     bend_count: runs.sum(laid => laid.track.bend_count()),
   }
 }
 
-fn Score.count(self, problem: Problem) -> Int { @problems.count(it => it == problem) }
-
-// A run that loses its shape hides its clashes, which mustn't pass for mending them. And a flag
-// that was there before can hide a new clash, so those are compared one by one.
-fn Score.is_no_worse_than(self, before: Score, steered: [Part] = []) -> Bool {
-  @shapeless_runs <= before.shapeless_runs
-    and @problems.all(it => @count(it) <= before.count(it))
-    and @clashes.all(clash => before.clashes.any(earlier => is_same(earlier, clash, steered)))
+// The bend that's over the limit, in all of the runs together.
+fn excess_of(plan: Plan, totals: [Tenths]) -> Tenths {
+  totals.sum(total => max(0, total - plan.crew.bend_limit * 10))
 }
 
-// A clash isn't new if it's where one was already. A part that's steered round one obstacle may
-// also go on hitting another, wherever that takes it.
-fn is_same(earlier: Clash, clash: Clash, steered: [Part]) -> Bool {
-  if earlier.barrier != clash.barrier or earlier.is_box != clash.is_box { return false }
+fn Score.count(self, problem: Problem) -> Int { @problems.count(it => it == problem) }
 
-  // A straight between two curves can be too short to overlap anything.
-  earlier.patch.overlaps(clash.patch)
-    or is_on(earlier.patch.shape.center(), clash.patch.shape.center())
+// A run that loses its pipes may hide its clashes, which mustn't pass for mending them. And a flag
+// that was there before can hide a new clash, so those are compared one by one.
+fn Score.is_no_worse_than(self, before: Score, steered: [Part] = []) -> Bool {
+  @runs_without_pipes <= before.runs_without_pipes
+    and @problems.all(it => @count(it) <= before.count(it))
+    and @clashes.all(clash => before.clashes.any(earlier => excuses(earlier, clash, steered)))
+}
+
+// A fix may leave a clash where there was one already. A part that's steered round one obstacle may
+// also go on hitting another, wherever that takes it.
+fn excuses(earlier: Clash, clash: Clash, steered: [Part]) -> Bool {
+  if earlier.barrier != clash.barrier or earlier.is_box != clash.is_box { return false }
+  are_in_one_place(earlier.patch, clash.patch)
     or (clash.barrier is :obstacle(_) and steered.has(earlier.patch.part))
+}
+
+// A straight between two curves can be too short to overlap anything.
+fn are_in_one_place(one: Patch, other: Patch) -> Bool {
+  one.overlaps(other) or is_on(one.shape.center(), other.shape.center())
 }
 
 // Takes the route round the obstacle that it hits, by sliding a leg or by adding a bypass.
@@ -161,10 +169,10 @@ pub fn relieve(plan: Plan, laid: RunLayout) -> Edit? {
   none
 }
 
-// The bend that's over the limit in all of the runs together, and the most that's in any one.
-fn burden(plan: Plan) -> (Int, Int) {
+// A plan's excess, and the most bend that's in any one run. It cuts no pipes, so it's quick.
+fn burden(plan: Plan) -> (Tenths, Tenths) {
   totals = plan.route.runs().map(run => plan.route.bend_in(run) + Track.of(plan, run).saddle_bend())
-  (totals.sum(total => max(0, total - plan.crew.bend_limit * 10)), totals.max() else 0)
+  (excess_of(plan, totals), totals.max() else 0)
 }
 
 // The middle of each part of a straight that its saddles leave at full height, if a box would fit

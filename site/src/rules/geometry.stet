@@ -2,7 +2,7 @@
 import json { Json }
 
 // Shapes that only share an edge don't overlap, even after rounding.
-const touching = 0.001
+pub const touching = 0.001
 
 pub data Point { x: F64, y: F64 }
 pub Point is vector

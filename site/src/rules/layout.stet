@@ -1,6 +1,6 @@
 // Turns a plan into all that the page shows: each run's shape, its pieces and its flags.
 import ./bending { Pipe }
-import ./clashes { clashes }
+import ./clashes { Clash, clash_flags, clashes_of, crossing_flags }
 import ./cutting { first_in_the_way }
 import ./flags { Flag }
 import ./footprint { Patch }
@@ -26,6 +26,8 @@ pub data RunLayout {
   // if its pipes would be too close.
   pipes: List<CutPipe>,
   flags: List<Flag>,
+  // This has all of them, where the flags only give the first with each thing.
+  clashes: List<Clash> = [],
 }
 
 pub fn RunLayout.flag_count(self) -> Int {
@@ -132,17 +134,15 @@ pub fn lay_out(plan: Plan) -> List<RunLayout> {
   shapeless = drafts.filter(laid => not laid.has_shape())
   all = patches.flat_map(own => own)
     + shapeless.flat_map(laid => footprint.of_sketch(plan, laid.run))
-  List.filled_by(drafts.size, i => drafts[i].with_clashes(clashes(plan, patches[i], all)))
+  List.filled_by(drafts.size, i => drafts[i].with_clashes(plan, patches[i], all))
 }
 
-fn RunLayout.with_clashes(self, found: List<Flag>) -> RunLayout {
-  proved require every flag in found {
-    flag.problem is :hits(_) | :leaves_the_room | :crosses_itself
-  }
-
+fn RunLayout.with_clashes(self, plan: Plan, own: [Patch], all: [Patch]) -> RunLayout {
   claim if has_marks_unless_stopped(self) { has_marks_unless_stopped(result) }
 
-  RunLayout { ..self, flags: @flags + found }
+  clashes = clashes_of(plan, own)
+  flags = @flags + clash_flags(plan, clashes) + crossing_flags(own, all)
+  RunLayout { ..self, flags, clashes }
 }
 
 // Finds all but the clashes, which depend on the other runs.
@@ -237,7 +237,7 @@ fn short_pieces(track: Track, pipes: [CutPipe], crew: Crew) -> List<Flag> {
 
 // The boxes come first, so that a flag names a box that's in trouble before the pipes that lead to
 // it.
-pub fn footprint_of(plan: Plan, laid: RunLayout) -> List<Patch> {
+fn footprint_of(plan: Plan, laid: RunLayout) -> List<Patch> {
   boxes: List<Patch> = [footprint.of_box(plan, laid.run.from), footprint.of_box(plan, laid.run.to)]
   if laid.has_shape() { boxes + footprint.of_pipes(plan, laid.track) } else { boxes }
 }

@@ -1,6 +1,6 @@
 // All that the crew leader decides. Everything else on the page is worked out from this.
 import json { Json }
-import ./geometry { Bounds, Line, Point, Quad, heading }
+import ./geometry { Bounds, Line, Point, Quad, heading, touching }
 import ./length { Tenths, foot, inch, to_inches }
 import ./rack { Rack, fine_to_inches }
 import ./route { Route }
@@ -104,20 +104,30 @@ pub fn Ceiling.stop(self, from: Point, to: Point) -> Point {
   }
 }
 
-pub fn Ceiling.holds(self, shape: Quad) -> Bool {
-  shape.corners.all(corner => @nearest(corner).distance_to(corner) < 0.001)
-}
-
 pub type Wall = left | right | top | bottom
 
-pub fn Ceiling.is_past(self, wall: Wall, point: Point) -> Bool {
-  beyond = point - @nearest(point)
-  0.001 <= match wall {
-    :left => -beyond.x
-    :right => beyond.x
-    :top => -beyond.y
-    :bottom => beyond.y
+// The walls that a shape goes through. It doesn't go through any if it only touches them.
+pub fn Ceiling.walls_crossed_by(self, shape: Quad) -> List<Wall> {
+  var crossed = List<Wall>()
+  for corner in shape.corners {
+    beyond = corner - @nearest(corner)
+    if beyond.length() < touching { continue }
+
+    // Outside a corner of the room, the wall that it's farther past always counts.
+    enough = min(touching, max(beyond.x.abs(), beyond.y.abs()))
+    for wall in Wall.all {
+      if distance_past(wall, beyond) >= enough and not crossed.has(wall) { crossed.push(wall) }
+    }
   }
+
+  crossed
+}
+
+table distance_past(wall: Wall, beyond: Point) -> F64 {
+  :left   | _ => -beyond.x
+  :right  | _ => beyond.x
+  :top    | _ => -beyond.y
+  :bottom | _ => beyond.y
 }
 
 // A new one, before it's put anywhere.
