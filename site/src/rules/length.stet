@@ -13,6 +13,12 @@ pub fn to_inches(length: Sixteenths) -> F64 { F64(length) / 16.0 }
 
 pub fn from_inches(inches: F64) -> Sixteenths { (inches * 16.0).round().to_int_clamped() }
 
+// The angle as it's printed and bent. No turn is over 180°.
+pub fn to_tenths(degrees: F64) -> Tenths { (degrees * 10.0).round().to_int_clamped(-1800, 1800) }
+
+// The pipes go straight through a corner that rounds to 0°.
+pub fn is_bend(angle: Tenths) -> Bool { angle != 0 }
+
 // As in 47 3/16", which is how marks are measured.
 pub fn inches_text(length: Sixteenths) -> Text {
   if length < 0 { return "-{inches_text(-length)}" }

@@ -12,6 +12,11 @@ test "angles are written without a sign or a needless point" {
   expect angle_text(900) == "90°"
 }
 
+test "a corner is a bend from 0.05° either way" {
+  expect [-0.05, -0.0499, 0.0, 0.0499, 0.05].map(degrees => is_bend(to_tenths(degrees)))
+    == [true, false, false, false, true]
+}
+
 test "a length can be typed in any of the usual ways" {
   for typed in [`3' 6 1/2"`, `3'-6-1/2"`, "3’6.5”", "42.5", " 42 1/2 in ", "3 FT 6.5", "85/2"] {
     expect parse(typed) == 42 * inch + 8

@@ -1,6 +1,6 @@
 // Finds the one-shot bends that leave two neighbors too close, and the gap that would part them.
 import ./flags { Flag }
-import ./length { foot }
+import ./length { foot, is_bend }
 import ./plan { Part, Plan }
 import ./rack { Gap, Lane, Rack, narrowest_gap, sixteenth, turning_radius }
 import ./track { Curve, Track }
@@ -26,7 +26,7 @@ fn pinch_in(plan: Plan, curve: Curve, lanes: [Lane]) -> Flag? {
 fn pinched_pipe(curve: Curve, lanes: [Lane]) -> Int? {
   claim (result is none) == curve.keeps_apart(lanes)
 
-  if curve.style == :concentric or curve.angle == 0 { return none }
+  if curve.style == :concentric or not is_bend(curve.angle) { return none }
   var pinched: Int? = none, least = narrowest_gap * sixteenth
   for i in 1..lanes.size {
     invariant pinched is not none or least == narrowest_gap * sixteenth

@@ -1,7 +1,7 @@
 // The line that the middle of the group follows, and the runs that its access boxes divide it into.
 import json { Json }
 import ./geometry { Line, Point }
-import ./length { Tenths }
+import ./length { Tenths, to_tenths }
 
 pub const most_nodes = 120
 
@@ -48,7 +48,7 @@ pub fn Route.turn(self, node: Int) -> Tenths {
   spec exact = @exact_turn(node)
   claim if exact.abs() <= 180.0 { (F64(result) / 10.0 - exact).abs() <= 0.05 + 1e-9 }
 
-  (@exact_turn(node) * 10.0).round().to_int_clamped(-1800, 1800)
+  to_tenths(@exact_turn(node))
 }
 
 // Boxes are lettered along the route: A to Z, and then AA, AB and so on.

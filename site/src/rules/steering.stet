@@ -1,7 +1,7 @@
 // Changes to the route that keep its angles, so that a drag leaves bends that a crew can make. Each
 // returns none if the route would be too long or too far away to keep.
 import ./geometry { Line, Point }
-import ./length { to_inches }
+import ./length { is_bend, to_inches, to_tenths }
 import ./plan { Plan }
 import ./rack { Lane }
 import ./route { Node, Route }
@@ -37,7 +37,7 @@ pub fn is_on(one: Point, other: Point) -> Bool { one.distance_to(other) < 0.01 }
 
 fn is_needless(before: Point, node: Node, after: Point) -> Bool {
   turn = before.direction_to(node.at).turn_to(node.at.direction_to(after))
-  node.kind == :corner and (is_on(node.at, after) or turn.abs() < 0.05)
+  node.kind == :corner and (is_on(node.at, after) or not is_bend(to_tenths(turn)))
 }
 
 // Puts `added` in place of the nodes from `from` up to, but not including, `to`.

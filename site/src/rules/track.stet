@@ -3,7 +3,7 @@
 // pipe makes a tighter curve of its own between those two places. A straight may dip under
 // obstacles on its way.
 import ./geometry { Line, Point }
-import ./length { Tenths, to_inches }
+import ./length { Tenths, is_bend, to_inches }
 import ./plan { BendStyle, Margin, Plan, SaddleAngle }
 import ./rack { Fine, Lane, Side, fine_to_inches, turning_radius }
 import ./route { Run }
@@ -234,8 +234,7 @@ pub fn Turn.angle(self) -> Tenths {
   }
 }
 
-// The pipes go straight through a corner that rounds to 0°.
-pub fn Turn.is_bend(self) -> Bool { @angle() > 0 }
+pub fn Turn.is_bend(self) -> Bool { is_bend(@angle()) }
 
 // The angle before it's rounded.
 pub fn Turn.degrees(self) -> F64 {

@@ -3,7 +3,7 @@
 // zoom.
 import ../rules/geometry { Line, Point }
 import ../rules/layout { CutPipe, RunLayout }
-import ../rules/length { angle_text, foot, inches_text }
+import ../rules/length { angle_text, foot, inches_text, is_bend }
 import ../rules/plan { Ceiling, Obstacle, Plan }
 import ../rules/rack { fine_to_inches }
 import ../rules/saddle { Saddle }
@@ -93,7 +93,7 @@ view RunShape(plan: Plan, laid: RunLayout, pixel: F64) {
     }
   }
   for curve in laid.track.curves key curve.node {
-    if curve.angle == 0 { continue }
+    if not is_bend(curve.angle) { continue }
     across = -curve.inward() * (@width / 2.0 + 20.0 * pixel)
     at = if laid.pipes.is_empty() {
       plan.route.nodes[curve.node].at

@@ -3,7 +3,9 @@ import icons { Icon }
 import widgets/toasts
 import ../rules/dragging
 import ../rules/geometry { Point }
-import ../rules/length { Sixteenths, angle_text, feet_text, from_inches, inches_text, to_inches }
+import ../rules/length {
+  Sixteenths, angle_text, feet_text, from_inches, inches_text, is_bend, to_inches,
+}
 import ../rules/placing
 import ../rules/plan {
   Obstacle, Part, SaddleAngle, Way, least_hang, longest_wall, most_hang, thinnest_obstacle,
@@ -192,7 +194,7 @@ fn describe_node(node: Int) -> Text {
     return "{inches_text(from_inches(job.plan.box_size()))} square, measured to its center"
   }
 
-  if job.plan.route.turn(node) == 0 { return "Too slight to bend, so it has no mark" }
+  if not is_bend(job.plan.route.turn(node)) { return "Too slight to bend, so it has no mark" }
 
   (lanes, side) = (job.plan.rack.lanes(), side_of(job.plan.route.exact_turn(node)))
   inside = if side == :left { lanes[0] } else { lanes[lanes.size - 1] }
