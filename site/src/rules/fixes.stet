@@ -97,9 +97,9 @@ fn short_slides(plan: Plan, part: Part) -> List<F64> {
   var distances: List<F64> = [3.0, 6.0, 12.0]
   curves = plan.route.runs().flat_map(run => Track.of(plan, run).curves)
   if curves.first_where(it => part == :node(it.node) and it.style == :one_shot) is some(curve) {
-    lead = plan.rack.lanes().map(lane => curve.lead_of(lane)).max() else panic("there's a pipe")
+    inset = plan.rack.lanes().map(lane => curve.inset_of(lane)).max() else panic("there's a pipe")
     for eighths in 1..=8 {
-      distance = 12.0 + (lead * F64(eighths) / 8.0).round()
+      distance = 12.0 + (inset * F64(eighths) / 8.0).round()
       if not distances.has(distance) { distances.push(distance) }
     }
   }

@@ -1,9 +1,10 @@
 // The part of the ceiling that a run takes up, as convex patches that can be tested for overlap.
+import ./curve { Curve }
 import ./geometry { Point, Quad, heading }
 import ./plan { Part, Plan }
 import ./rack { Lane, fine_to_inches }
 import ./route { Run }
-import ./track { Curve, Track }
+import ./track { Track }
 
 const facet_degrees = 15.0
 

@@ -1,9 +1,10 @@
 // Finds the one-shot bends that leave two neighbors too close, and the gap that would part them.
+import ./curve { Curve }
 import ./flags { Flag }
 import ./length { foot, is_bend }
 import ./plan { Part, Plan }
 import ./rack { Gap, Lane, Rack, narrowest_gap, sixteenth, turning_radius }
-import ./track { Curve, Track }
+import ./track { Track }
 
 // Pipes that are this close may not pass each other once they're bent, so with any of these there's
 // nothing to mark either.

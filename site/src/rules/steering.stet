@@ -1,11 +1,11 @@
 // Changes to the route that keep its angles, so that a drag leaves bends that a crew can make. Each
 // returns none if the route would be too long or too far away to keep.
+import ./curve { setback }
 import ./geometry { Line, Point }
 import ./length { is_bend, to_inches, to_tenths }
 import ./plan { Plan }
 import ./rack { Lane }
 import ./route { Node, Route }
-import ./track { setback }
 
 // The angles that are marked on a bender, with the ones that crews like best for a sidestep first.
 pub const sidestep_angles = [30.0, 45.0, 22.5, 10.0, 60.0, 90.0]

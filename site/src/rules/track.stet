@@ -1,30 +1,15 @@
 // A run's shape once its corners are rounded: straights and curves in turn. Every pipe follows it
-// at its own offset, so all of them start and finish each curve abreast. With one-shot bends, a
-// pipe makes a tighter curve of its own between those two places. A straight may dip under
-// obstacles on its way.
+// at its own offset. A straight may dip under obstacles on its way.
+import ./curve { Curve, setback, side_of }
 import ./geometry { Line, Point }
 import ./length { Tenths, is_bend, to_inches }
 import ./plan { BendStyle, Margin, Plan, SaddleAngle }
-import ./rack { Fine, Lane, Side, fine_to_inches, turning_radius }
+import ./rack { Fine, Lane, turning_radius }
 import ./route { Run }
 import ./saddle { Saddle, saddles_along, shot_setback }
 
-// How far a rounded angle may put a pipe off its place: 1/8" for every 10' of route after the
-// corner.
-const most_drift = 0.125 / 120.0
-
 // What's left of a leg between its curves or boxes. The length is negative if they don't fit.
 pub data Straight { leg: Int, line: Line, length: F64, saddles: List<Saddle> }
-
-// `entry` is where the curve starts, and the direction there. `degrees` is negative to the left.
-pub data Curve {
-  node: Int,
-  entry: Line,
-  radius: Fine,
-  degrees: F64,
-  angle: Tenths,
-  style: BendStyle,
-}
 
 // A turn that every pipe makes: one of the route's curves, or one of a saddle's four.
 pub type Turn = sideways(Curve) | down(SaddleAngle) | up(SaddleAngle)
@@ -49,16 +34,6 @@ pub table Direction | hour: Int {
   down              | 6
   left              | 9
   up                | 12
-}
-
-pub fn side_of(degrees: F64) -> Side {
-  if degrees < 0.0 { :left } else { :right }
-}
-
-// How far before and after a corner its curve reaches.
-pub fn setback(lanes: [Lane], degrees: F64) -> F64 {
-  radius = fine_to_inches(turning_radius(lanes, side_of(degrees)))
-  radius * (degrees.abs() / 2.0).to_radians().tan()
 }
 
 // Each curve has the tightest radius that the whole group can turn on, to its own side. One-shot
@@ -209,12 +184,6 @@ pub spec fn Track.keeps_apart(self, lanes: [Lane]) -> Bool {
   every curve in @curves { curve.keeps_apart(lanes) }
 }
 
-pub spec fn Curve.keeps_apart(self, lanes: [Lane]) -> Bool {
-  @style == :concentric
-    or @angle == 0
-    or every i in 1..lanes.size { @space_between(lanes[i - 1], lanes[i]) >= 2_500 }
-}
-
 pub fn Turn.curve(self) -> Curve? {
   if self is :sideways(curve) { curve } else { none }
 }
@@ -249,75 +218,5 @@ pub fn Turn.radius_of(self, lane: Lane) -> Fine {
 // How much of the stretch on each side of it a pipe's curve takes. Stretches already stop short for
 // the route's own curves, so a tighter curve gives some back.
 pub fn Turn.setback_of(self, lane: Lane) -> F64 {
-  if self is :sideways(curve) { -curve.lead_of(lane) } else { shot_setback(lane.shoe, @angle()) }
-}
-
-pub fn Curve.side(self) -> Side { side_of(@degrees) }
-
-// The sign of a distance across the route that's toward the inside of the curve.
-pub fn Curve.inward(self) -> F64 {
-  if @side() == :right { 1.0 } else { -1.0 }
-}
-
-pub fn Curve.inner_and_outer(self, left: Lane, right: Lane) -> (Lane, Lane) {
-  if @side() == :right { (right, left) } else { (left, right) }
-}
-
-// How many degrees farther it's bent than it's drawn.
-pub fn Curve.rounding(self) -> F64 { F64(@angle.abs()) / 10.0 - @degrees.abs() }
-
-pub fn Curve.radius_of(self, lane: Lane) -> Fine {
-  if @style == :one_shot { lane.shoe } else { lane.radius(@radius, @side()) }
-}
-
-// How much tighter a pipe's curve is than a concentric one would be.
-fn Curve.tightening_of(self, lane: Lane) -> Fine {
-  lane.radius(@radius, @side()) - @radius_of(lane)
-}
-
-// The inches that a pipe goes straight on before its own curve starts, and again after it ends.
-pub fn Curve.lead_of(self, lane: Lane) -> F64 {
-  (tightening, half) = (fine_to_inches(@tightening_of(lane)), (@degrees.abs() / 2.0).to_radians())
-
-  // Rounding the angle swings a pipe about its own curve. In a wide group that can be far beyond
-  // the route's corner, so the curve is nudged along its leg to take up any swing that's over the
-  // limit.
-  swing = tightening * @rounding().to_radians()
-  limit = fine_to_inches(@radius) * most_drift
-  nudge = (swing - swing.clamp(-limit, limit)) / (2.0 * half.cos() * half.cos())
-  tightening * half.tan() + nudge
-}
-
-// The curve that one pipe follows at its offset. It's still measured to the route, so its radius is
-// negative if its center is between the route and the pipe.
-pub fn Curve.made_by(self, lane: Lane) -> Curve {
-  entry = Line { ..@entry, origin: @entry.at(@lead_of(lane)) }
-  Curve { ..self, entry, radius: @radius - @tightening_of(lane) }
-}
-
-// The least space between two neighbors in the curve, as they're drawn.
-pub fn Curve.space_between(self, left: Lane, right: Lane) -> Fine {
-  (inner, outer) = @inner_and_outer(left, right)
-
-  // The inner pipe's center is this far ahead of the outer one's, and this much nearer the first
-  // leg. They're closest where they cross the line through both centers, or else at an end.
-  ahead = @lead_of(inner) - @lead_of(outer)
-  outward = fine_to_inches(@tightening_of(inner) - @tightening_of(outer))
-  whole = @degrees.abs().to_radians()
-  var lost = 0.0
-  for turned in [ahead.atan2(outward).clamp(0.0, whole), whole] {
-    lost = max(lost, ahead * turned.sin() - outward * (1.0 - turned.cos()))
-  }
-
-  // A millionth of an inch is allowed for floating-point error.
-  right.left_edge() - left.right_edge() - ((lost - 1e-6) * 10_000.0).ceil().to_int_clamped()
-}
-
-pub fn Curve.center(self) -> Point {
-  @entry.at(0.0, fine_to_inches(if @side() == :right { @radius } else { -@radius }))
-}
-
-// The point that's `across` inches to the right of the route, and `share` of the way round.
-pub fn Curve.at(self, share: F64, across: F64) -> Point {
-  @center() + (@entry.at(0.0, across) - @center()).turned(@degrees * share)
+  if self is :sideways(curve) { -curve.inset_of(lane) } else { shot_setback(lane.shoe, @angle()) }
 }

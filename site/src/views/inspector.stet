@@ -1,6 +1,7 @@
 // What's selected, with its exact measurements.
 import icons { Icon }
 import widgets/toasts
+import ../rules/curve { side_of }
 import ../rules/dragging
 import ../rules/geometry { Point }
 import ../rules/length {
@@ -11,7 +12,6 @@ import ../rules/plan {
   Obstacle, Part, SaddleAngle, Way, least_hang, longest_wall, most_hang, thinnest_obstacle,
 }
 import ../rules/rack { fine_to_inches, turning_radius }
-import ../rules/track { side_of }
 import ../state/editor
 import ../state/entries
 import ../state/job

@@ -1,11 +1,12 @@
 // The text of the SVG paths that the plan is drawn with.
 import ../rules/bending { Place }
+import ../rules/curve { Curve }
 import ../rules/geometry { Line, Point }
 import ../rules/layout { CutPipe }
 import ../rules/pieces { Piece }
 import ../rules/rack { Lane, fine_to_inches }
 import ../rules/saddle { Saddle }
-import ../rules/track { Curve, Track }
+import ../rules/track { Track }
 
 fn pair(point: Point) -> Text { "{point.x.round_to(3)} {point.y.round_to(3)}" }
 
