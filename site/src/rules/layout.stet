@@ -194,7 +194,7 @@ fn make_pipe(track: Track, lane: Lane, crew: Crew) -> CutPipe {
   claim result.pipe.follows(track)
   claim is_well_marked(result, crew, total_turn(track.turns))
 
-  pipe = Pipe.along(track, lane, margin: crew.margin)
+  pipe = Pipe.along(track, lane, crew.margin)
   CutPipe { pieces: cut_up(pipe, crew), pipe }
 }
 
@@ -213,7 +213,7 @@ fn uncut(track: Track, pipes: [CutPipe], crew: Crew) -> List<Flag> {
     some(curve) => (Part.node(curve.node), curve.made_by(pipes[index].pipe.lane).at(0.5, 0.0))
     none => (
       Part.leg(track.stretches[turn].leg),
-      pipes[index].pipe.point_at(track, spans[in_the_way].from),
+      pipes[index].pipe.course.point_at(track, spans[in_the_way].from),
     )
   }
 
@@ -227,8 +227,8 @@ fn short_pieces(track: Track, pipes: [CutPipe], crew: Crew) -> List<Flag> {
 
   for index, cut in pipes {
     piece = cut.pieces.first_where(it => it.length() < crew.margin) else continue
-    stretch = track.stretches[cut.pipe.turns_before(piece.from)]
-    at = cut.pipe.point_at(track, (piece.from + piece.to) / 2)
+    stretch = track.stretches[cut.pipe.course.turns_before(piece.from)]
+    at = cut.pipe.course.point_at(track, (piece.from + piece.to) / 2)
     return [Flag { problem: :short_piece(index), part: :leg(stretch.leg), at }]
   }
 

@@ -11,7 +11,7 @@ fn staircase() -> Pipe {
     Node.corner(108.0, 28.0),
     Node.box(176.0, 28.0),
   ])
-  Pipe.along(Track.of(plan, Run { from: 0, to: 3 }), plan.rack.lanes()[0])
+  Pipe.along(Track.of(plan, Run { from: 0, to: 3 }), plan.rack.lanes()[0], plan.crew.margin)
 }
 
 test "marks are measured from the start of their own piece" {
@@ -56,7 +56,7 @@ test "there are no pieces if the bends and their margins are longer than the sto
 test "a coupling keeps its margin from the curve as it's printed, and not as it's drawn" {
   var plan = plan_of([Node.box(20.0, 20.0), Node.corner(120.0, 20.0), Node.box(220.0, 34.0)])
   plan.rack.shoes[:half] = 48 * inch
-  pipe = Pipe.along(Track.of(plan, Run { from: 0, to: 2 }), plan.rack.lanes()[0])
+  pipe = Pipe.along(Track.of(plan, Run { from: 0, to: 2 }), plan.rack.lanes()[0], plan.crew.margin)
   expect pipe.bends[0].shots == [Shot { at: 92 * inch + 11, angle: 80 }]
   expect cut_up(pipe, Crew { stock: 101 * inch + 7 })[0].to == 101 * inch + 7
   expect cut_up(pipe, Crew { stock: 101 * inch + 6 })[0].to == 90 * inch + 11

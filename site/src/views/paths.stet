@@ -1,5 +1,5 @@
 // The text of the SVG paths that the plan is drawn with.
-import ../rules/bending { Place }
+import ../rules/course { Place }
 import ../rules/curve { Curve }
 import ../rules/geometry { Line, Point }
 import ../rules/layout { CutPipe }
@@ -52,8 +52,8 @@ pub fn from_the_side(saddle: Saddle, from: F64, to: F64) -> Text {
 pub fn couplings(track: Track, cut: CutPipe, reach: Int) -> List<Text> {
   joints = cut.pieces.map(piece => piece.from).filter(at => at > 0)
   joints.map(at => through([
-    cut.pipe.point_at(track, at - reach),
-    cut.pipe.point_at(track, at + reach),
+    cut.pipe.course.point_at(track, at - reach),
+    cut.pipe.course.point_at(track, at + reach),
   ]))
 }
 
@@ -63,7 +63,7 @@ pub fn marks(track: Track, cut: CutPipe) -> Text {
   half = fine_to_inches(cut.pipe.lane.size.diameter) / 2.0
   for bend in cut.pipe.bends {
     for shot in bend.shots {
-      at = cut.pipe.point_at(track, shot.at)
+      at = cut.pipe.course.point_at(track, shot.at)
       across = match track.turns[bend.turn].curve() {
         some(curve) => at.direction_to(curve.made_by(cut.pipe.lane).center())
         none => track.stretches[bend.turn].line.direction.right()
@@ -81,7 +81,7 @@ fn places_along(track: Track, cut: CutPipe, piece: Piece) -> List<Place> {
     List.filled_by(9, i => bend.span.from + (bend.span.to - bend.span.from) * i / 8)
   })
 
-  ([piece.from] + in_bends + [piece.to]).map(at => cut.pipe.place_at(track, at))
+  ([piece.from] + in_bends + [piece.to]).map(at => cut.pipe.course.place_at(track, at))
 }
 
 // Points along a piece once it's bent, from above. Its start is at the origin, pointing to the
