@@ -1,7 +1,7 @@
 // The bends that take one pipe along its course, with the pencil mark and the angle of each shot.
 import ./course { Course, Sweep }
 import ./cutting { Span }
-import ./length { Sixteenths, Tenths, from_inches }
+import ./length { Sixteenths, Tenths, from_inches, slack_degrees }
 import ./plan { Margin }
 import ./rack { Fine, Lane, fine_to_inches, sixteenth }
 import ./track { Direction, Track, Turn, total_turn }
@@ -125,7 +125,7 @@ fn make_bend(turn: Turn, number: Int, lane: Lane, sweep: Sweep) -> Bend {
 // last one ends.
 fn overrun(turn: Turn, angles: [Tenths], shot: Int, lane: Lane) -> F64 {
   curve = turn.curve() else return 0.0
-  if curve.style == :concentric or curve.rounding().abs() > 1e-6 { return 0.0 }
+  if curve.style == :concentric or curve.rounding().abs() > slack_degrees { return 0.0 }
   even_share = turn.degrees() * F64(shot) / F64(angles.size)
   fine_to_inches(lane.shoe) * (F64(angles[..shot].sum()) / 10.0 - even_share).to_radians()
 }

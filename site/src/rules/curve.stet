@@ -2,7 +2,7 @@
 // pipes start and finish it abreast. With one-shot bends, a pipe makes a tighter curve of its own
 // between those two places.
 import ./geometry { Line, Point }
-import ./length { Tenths }
+import ./length { Tenths, slack_inches }
 import ./plan { BendStyle }
 import ./rack { Fine, Lane, Side, fine_to_inches, turning_radius }
 
@@ -30,10 +30,13 @@ pub fn setback(lanes: [Lane], degrees: F64) -> F64 {
   radius * (degrees.abs() / 2.0).to_radians().tan()
 }
 
+// The claims have their own figure for this, so that a slip in the narrowest gap would break them.
+const quarter_of_an_inch: Fine = 2_500
+
 pub spec fn Curve.keeps_apart(self, lanes: [Lane]) -> Bool {
   @style == :concentric
     or @angle == 0
-    or every i in 1..lanes.size { @space_between(lanes[i - 1], lanes[i]) >= 2_500 }
+    or every i in 1..lanes.size { @space_between(lanes[i - 1], lanes[i]) >= quarter_of_an_inch }
 }
 
 pub fn Curve.side(self) -> Side { side_of(@degrees) }
@@ -43,8 +46,16 @@ pub fn Curve.inward(self) -> F64 {
   if @side() == :right { 1.0 } else { -1.0 }
 }
 
-pub fn Curve.inner_and_outer(self, left: Lane, right: Lane) -> (Lane, Lane) {
+fn Curve.inner_and_outer(self, left: Lane, right: Lane) -> (Lane, Lane) {
   if @side() == :right { (right, left) } else { (left, right) }
+}
+
+pub fn Curve.innermost(self, lanes: [Lane]) -> Lane {
+  @inner_and_outer(lanes[0], lanes[lanes.size - 1]).0
+}
+
+pub fn Curve.outermost(self, lanes: [Lane]) -> Lane {
+  @inner_and_outer(lanes[0], lanes[lanes.size - 1]).1
 }
 
 // How many degrees farther it's bent than it's drawn.
@@ -101,8 +112,7 @@ pub fn Curve.space_between(self, left: Lane, right: Lane) -> Fine {
     lost = max(lost, ahead * turned.sin() - outward * (1.0 - turned.cos()))
   }
 
-  // A millionth of an inch is allowed for floating-point error.
-  right.left_edge() - left.right_edge() - ((lost - 1e-6) * 10_000.0).ceil().to_int_clamped()
+  right.left_edge() - left.right_edge() - ((lost - slack_inches) * 10_000.0).ceil().to_int_clamped()
 }
 
 pub fn Curve.center(self) -> Point {

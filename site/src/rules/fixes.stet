@@ -9,7 +9,6 @@ import ./layout { RunLayout, lay_out }
 import ./length { Tenths, to_inches }
 import ./placing { box_for_corner, box_on_leg }
 import ./plan { Part, Plan, clearance }
-import ./rack { fine_to_inches }
 import ./route { Route }
 import ./steering { advance, corner_at, is_on, sidestep_angles, slide_leg, splice, widest_setback }
 import ./track { Straight, Track }
@@ -39,7 +38,7 @@ fn score(plan: Plan) -> Score {
 
 // The bend that's over the limit, in all of the runs together.
 fn excess_of(plan: Plan, totals: [Tenths]) -> Tenths {
-  totals.sum(total => max(0, total - plan.crew.bend_limit * 10))
+  totals.sum(total => max(0, total - plan.crew.limit_in_tenths()))
 }
 
 fn Score.count(self, problem: Problem) -> Int { @problems.count(it => it == problem) }
@@ -113,7 +112,7 @@ fn detours(plan: Plan, leg: Int, obstacle: Int, slides: List<F64>) -> List<Route
   (start, end) = shape.extent(line.direction)
   (left, right) = shape.extent(line.direction.right())
   (along, across) = (line.origin.dot(line.direction), line.origin.dot(line.direction.right()))
-  reach = fine_to_inches(plan.rack.width()) / 2.0
+  reach = plan.rack.half_width()
   (past_left, past_right) = ((left - across - reach).floor(), (right - across + reach).ceil())
   sides: List<F64> = if -past_left < past_right {
     [past_left, past_right]

@@ -40,7 +40,7 @@ pub fn Patch.meeting_point(self, other: Patch) -> Point {
 pub fn of_box(plan: Plan, node: Int) -> Patch { Patch(:node(node), plan.box_outline(node)) }
 
 pub fn of_pipes(plan: Plan, track: Track) -> List<Patch> {
-  (reach, lanes) = (fine_to_inches(plan.rack.width()) / 2.0, plan.rack.lanes())
+  (reach, lanes) = (plan.rack.half_width(), plan.rack.lanes())
   var patches = List<Patch>()
   for i, straight in track.straights {
     patches.push(Patch(:leg(straight.leg), straight.line.band(0.0, straight.length, reach)))
@@ -53,7 +53,7 @@ pub fn of_pipes(plan: Plan, track: Track) -> List<Patch> {
 // A run whose bends don't fit is still in the way of the others. It's taken as it's drawn: as wide
 // as the group, and straight from node to node.
 pub fn of_sketch(plan: Plan, run: Run) -> List<Patch> {
-  reach = fine_to_inches(plan.rack.width()) / 2.0
+  reach = plan.rack.half_width()
   List.filled_by(run.to - run.from, i => {
     leg = run.from + i
     band = plan.route.leg(leg).band(0.0, plan.route.leg_length(leg), reach)
@@ -64,8 +64,7 @@ pub fn of_sketch(plan: Plan, run: Run) -> List<Patch> {
 // All that's between the inner pipe and the outer one. With one-shot bends they go straight on at
 // each end, as far as their own curves.
 fn of_curve(curve: Curve, lanes: [Lane], reach: F64) -> List<Patch> {
-  (inside, outside) = curve.inner_and_outer(lanes[0], lanes[lanes.size - 1])
-  (inner, outer) = (curve.made_by(inside), curve.made_by(outside))
+  (inner, outer) = (curve.made_by(curve.innermost(lanes)), curve.made_by(curve.outermost(lanes)))
   var quads = facets(inner, outer, reach)
   if inner != curve or outer != curve {
     edge = curve.inward() * reach

@@ -182,7 +182,7 @@ fn lay_run(plan: Plan, run: Run, lanes: [Lane]) -> RunLayout {
     run,
     name: plan.route.run_name(run),
     total_bend,
-    is_over_limit: total_bend > plan.crew.bend_limit * 10,
+    is_over_limit: total_bend > plan.crew.limit_in_tenths(),
     track,
     pipes,
     flags,

@@ -9,6 +9,11 @@ pub const foot = 12 * inch
 // Angles are whole tenths of a degree, so a run's total is exactly the sum of the printed angles.
 pub type Tenths = Int
 
+// What's allowed for floating-point error, in each unit that's measured that finely.
+pub const slack_inches = 1e-6
+pub const slack_sixteenths = 1e-6
+pub const slack_degrees = 1e-6
+
 pub fn to_inches(length: Sixteenths) -> F64 { F64(length) / 16.0 }
 
 pub fn from_inches(inches: F64) -> Sixteenths { (inches * 16.0).round().to_int_clamped() }

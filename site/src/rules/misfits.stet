@@ -1,6 +1,6 @@
 // Finds the legs, boxes and saddles that don't fit, and what would mend each.
 import ./flags { Cure, Flag, Problem }
-import ./length { Sixteenths, inch, to_inches }
+import ./length { Sixteenths, inch, slack_inches, slack_sixteenths, to_inches }
 import ./plan { Margin, Part, Plan, SaddleAngle }
 import ./route { Run }
 import ./saddle { Saddle }
@@ -36,7 +36,9 @@ pub fn shape_misfits(plan: Plan, run: Run, track: Track) -> List<Flag> {
   flags
 }
 
-fn rounded_up(inches: F64) -> Sixteenths { (inches * 16.0 - 1e-6).ceil().to_int_clamped(1) }
+fn rounded_up(inches: F64) -> Sixteenths {
+  (inches * 16.0 - slack_sixteenths).ceil().to_int_clamped(1)
+}
 
 // With any of these there's nothing to mark either, though the run keeps its shape from above.
 pub fn saddle_misfits(track: Track, margin: Margin) -> List<Flag> {
@@ -70,7 +72,7 @@ fn misfits_of(saddle: Saddle, straight: Straight, before: F64, after: F64) -> Li
     (straight.leg, 0.0, at_start),
     (straight.leg + 1, straight.length, at_end),
   ] {
-    if missing < 1e-6 { continue }
+    if missing < slack_inches { continue }
     steeper = angle_that_saves(saddle, max(at_start, at_end))
     problem = Problem.crowded_saddle(saddle.obstacles(), rounded_up(missing), steeper)
     flags.push(Flag { problem, part: :node(node), at: straight.line.at(along) })

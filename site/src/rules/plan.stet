@@ -90,6 +90,8 @@ pub Plan is Json
 // Something on the plan that can be pointed at, by its place in the route or among the obstacles.
 pub type Part = node(Int) | leg(Int) | obstacle(Int)
 
+pub fn Crew.limit_in_tenths(self) -> Tenths { @bend_limit * 10 }
+
 pub fn Ceiling.far_corner(self) -> Point { Point { x: to_inches(@width), y: to_inches(@depth) } }
 
 pub fn Ceiling.nearest(self, point: Point) -> Point {

@@ -122,6 +122,13 @@ pub fn Rack.width(self) -> Fine {
   @pipes.sum(pipe => pipe.size.diameter) + (@pipes.size - 1) * @gap * sixteenth
 }
 
+// The inches from the route to either edge of the group.
+pub fn Rack.half_width(self) -> F64 { fine_to_inches(@width()) / 2.0 }
+
+pub fn Rack.largest_diameter(self) -> Fine {
+  @pipes.map(pipe => pipe.size.diameter).max() else panic("there's at least one pipe")
+}
+
 pub type Side = left | right
 
 // Every pipe goes round the same center, which is what keeps the gaps even through a bend.

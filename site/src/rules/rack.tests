@@ -4,6 +4,11 @@ test "the group is centered on the route, with the same gap between pipes of any
   expect rack.lanes().map(lane => lane.offset) == [-36_800, -2_285, 34_515]
 }
 
+test "the group's half width and its largest pipe go by all of its sizes" {
+  rack = Rack.of([:half, :two, :one])
+  expect rack.half_width().is_near(4.033, 1e-9) and rack.largest_diameter() == 21_970
+}
+
 test "the pipe on the inside sets the radius when the pipes are alike" {
   lanes = Rack.of([:half, :half, :half]).lanes()
   radius = turning_radius(lanes, :right)

@@ -2,7 +2,7 @@
 // are in inches along the straight, and in a side view y is how far the pipes are below full
 // height.
 import ./geometry { Line, Point }
-import ./length { Sixteenths, Tenths, inch, to_inches }
+import ./length { Sixteenths, Tenths, inch, slack_inches, to_inches }
 import ./plan { Hang, Plan, SaddleAngle, clearance }
 import ./rack { Fine, fine_to_inches }
 
@@ -72,7 +72,7 @@ fn passes_along(plan: Plan, line: Line, length: F64) -> List<Pass> {
   // A depth is never guessed.
   claim every pass in result { pass.is_as_entered(plan) }
 
-  reach = fine_to_inches(plan.rack.width()) / 2.0
+  reach = plan.rack.half_width()
   var passes = List<Pass>()
   for index, obstacle in plan.obstacles {
     hang = obstacle.hang_to_clear() else continue
@@ -96,8 +96,7 @@ fn Saddle.under(pass: Pass, shoe: Fine) -> Saddle {
   }
 }
 
-// A millionth of an inch is allowed for floating-point error.
-fn Saddle.overlaps(self, later: Saddle) -> Bool { @end() - later.start() > 1e-6 }
+fn Saddle.overlaps(self, later: Saddle) -> Bool { @end() - later.start() > slack_inches }
 
 fn Saddle.joined(self, take later: Saddle) -> Saddle {
   Saddle {
@@ -130,7 +129,7 @@ pub fn Saddle.least_drop_at(self, angle: SaddleAngle) -> F64 {
 }
 
 pub fn Saddle.is_deep_enough_for(self, angle: SaddleAngle) -> Bool {
-  @least_drop_at(angle) - to_inches(@drop) < 1e-6
+  @least_drop_at(angle) - to_inches(@drop) < slack_inches
 }
 
 // Where the first pipe leaves full height, and where the last is back.

@@ -2,11 +2,15 @@
 // at its own offset. A straight may dip under obstacles on its way.
 import ./curve { Curve, setback, side_of }
 import ./geometry { Line, Point }
-import ./length { Tenths, is_bend, to_inches }
+import ./length { Tenths, is_bend, slack_inches, to_inches }
 import ./plan { BendStyle, Margin, Plan, SaddleAngle }
 import ./rack { Fine, Lane, turning_radius }
 import ./route { Run }
 import ./saddle { Saddle, saddles_along, shot_setback }
+
+// What the claims allow for floating-point error. It's apart from the code's own slack, so that
+// loosening that would break them.
+const millionth_of_an_inch = 1e-6
 
 // What's left of a leg between its curves or boxes. The length is negative if they don't fit.
 pub data Straight { leg: Int, line: Line, length: F64, saddles: List<Saddle> }
@@ -141,8 +145,9 @@ pub fn Track.saddle_bend(self) -> Tenths { @straights.sum(bend_of) }
 
 fn bend_of(straight: Straight) -> Tenths { straight.saddles.sum(saddle => 4 * saddle.angle.tenths) }
 
-// A millionth of an inch is allowed for floating-point error.
-pub spec fn Straight.is_at_least(self, inches: F64) -> Bool { inches - @length < 1e-6 }
+pub spec fn Straight.is_at_least(self, inches: F64) -> Bool {
+  inches - @length < millionth_of_an_inch
+}
 
 // No two curves overlap, and there's `margin` of straight pipe at each box.
 pub spec fn Track.fits(self, margin: Margin) -> Bool {
@@ -161,7 +166,7 @@ pub fn Track.shortfall(self, index: Int, plan: Plan) -> F64 {
 
   is_at_box = index == 0 or index == @straights.size - 1
   missing = (if is_at_box { to_inches(plan.crew.margin) } else { 0.0 }) - @straights[index].length
-  if missing < 1e-6 { 0.0 } else { missing }
+  if missing < slack_inches { 0.0 } else { missing }
 }
 
 // Every saddle is deep enough for its curves. It's on its straight, and `margin` from any box.
@@ -175,8 +180,8 @@ pub spec fn Track.holds_its_saddles(self, margin: Margin) -> Bool {
 
 pub spec fn Straight.holds(self, saddle: Saddle, before: F64, after: F64) -> Bool {
   saddle.is_deep_enough_for(saddle.angle)
-    and before - saddle.start() < 1e-6
-    and saddle.end() + after - @length < 1e-6
+    and before - saddle.start() < millionth_of_an_inch
+    and saddle.end() + after - @length < millionth_of_an_inch
 }
 
 // Neighbors keep 1/4" between them in every bend. Concentric ones keep their whole gap.

@@ -68,12 +68,11 @@ view Obstruction(obstacle: Obstacle, name: Text) {
 }
 
 view RunShape(plan: Plan, laid: RunLayout, pixel: F64) {
-  live width = fine_to_inches(plan.rack.width())
   live lanes = plan.rack.lanes()
 
   if laid.pipes.is_empty() {
     outline = paths.through(plan.route.nodes[laid.run.from..laid.run.to + 1].map(node => node.at))
-    <path class="unbuilt" d={outline} stroke-width={@width}/>
+    <path class="unbuilt" d={outline} stroke-width={fine_to_inches(plan.rack.width())}/>
     <path class="unbuilt-line" d={outline}/>
   } else {
     <Bed plan={plan} laid={laid} pixel={pixel}/>
@@ -94,13 +93,12 @@ view RunShape(plan: Plan, laid: RunLayout, pixel: F64) {
   }
   for curve in laid.track.curves key curve.node {
     if not is_bend(curve.angle) { continue }
-    across = -curve.inward() * (@width / 2.0 + 20.0 * pixel)
+    across = -curve.inward() * (plan.rack.half_width() + 20.0 * pixel)
     at = if laid.pipes.is_empty() {
       plan.route.nodes[curve.node].at
         + curve.entry.direction.turned(curve.degrees / 2.0).right() * across
     } else {
-      (_, outer) = curve.inner_and_outer(@lanes[0], @lanes[@lanes.size - 1])
-      curve.made_by(outer).at(0.5, across)
+      curve.made_by(curve.outermost(@lanes)).at(0.5, across)
     }
     <text class="angle" x={at.x} y={at.y}>{angle_text(curve.angle)}</text>
   }
@@ -112,7 +110,7 @@ view Bed(plan: Plan, laid: RunLayout, pixel: F64) {
     :concentric => (paths.middle(laid.track), plan.rack.width())
     :one_shot => (
       laid.pipes.map(cut => paths.pipe(laid.track, cut.pipe.lane)).join(""),
-      plan.rack.pipes.map(pipe => pipe.size.diameter).max() else 0,
+      plan.rack.largest_diameter(),
     )
   }
 
@@ -126,7 +124,7 @@ view Bed(plan: Plan, laid: RunLayout, pixel: F64) {
 
 // The group is shaded from corner to corner of a saddle, and twice where it's all the way down.
 view Dip(plan: Plan, line: Line, saddle: Saddle, pixel: F64) {
-  live reach = fine_to_inches(plan.rack.width()) / 2.0 + 3.5 * pixel
+  live reach = plan.rack.half_width() + 3.5 * pixel
   live corners = saddle.corners()
 
   // An obstacle's name is at its middle, so the drop is written on the other side of the group.

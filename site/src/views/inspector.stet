@@ -1,7 +1,6 @@
 // What's selected, with its exact measurements.
 import icons { Icon }
 import widgets/toasts
-import ../rules/curve { side_of }
 import ../rules/dragging
 import ../rules/geometry { Point }
 import ../rules/length {
@@ -11,7 +10,7 @@ import ../rules/placing
 import ../rules/plan {
   Obstacle, Part, SaddleAngle, Way, least_hang, longest_wall, most_hang, thinnest_obstacle,
 }
-import ../rules/rack { fine_to_inches, turning_radius }
+import ../rules/rack { fine_to_inches }
 import ../state/editor
 import ../state/entries
 import ../state/job
@@ -190,18 +189,11 @@ view NodeFields(node: Int) {
 }
 
 fn describe_node(node: Int) -> Text {
-  if job.plan.route.nodes[node].kind == :box {
-    return "{inches_text(from_inches(job.plan.box_size()))} square, measured to its center"
-  }
+  // Every corner has a curve, and a box has none.
+  curve = job.runs.filter_map(laid => laid.track.curves.first_where(it => it.node == node)).first()
+    else return "{inches_text(from_inches(job.plan.box_size()))} square, measured to its center"
+  if not is_bend(curve.angle) { return "Too slight to bend, so it has no mark" }
 
-  if not is_bend(job.plan.route.turn(node)) { return "Too slight to bend, so it has no mark" }
-
-  (lanes, side) = (job.plan.rack.lanes(), side_of(job.plan.route.exact_turn(node)))
-  inside = if side == :left { lanes[0] } else { lanes[lanes.size - 1] }
-  radius = from_inches(fine_to_inches(match job.plan.crew.bends {
-    :concentric => inside.radius(turning_radius(lanes, side), side)
-    :one_shot => inside.shoe
-  }))
-
-  "{angle_text(job.plan.route.turn(node))} {side.name}, with a radius of {inches_text(radius)} on the inside pipe"
+  radius = from_inches(fine_to_inches(curve.radius_of(curve.innermost(job.plan.rack.lanes()))))
+  "{angle_text(curve.angle)} {curve.side().name}, with a radius of {inches_text(radius)} on the inside pipe"
 }

@@ -74,8 +74,8 @@ view PipeRow(pipe: Conduit) {
 
 // The group cut through, to scale, on its strut.
 view CrossSection(rack: Rack) {
-  live half = fine_to_inches(rack.width()) / 2.0 + 1.0
-  live tallest = fine_to_inches(rack.pipes.map(pipe => pipe.size.diameter).max() else 0)
+  live half = rack.half_width() + 1.0
+  live tallest = fine_to_inches(rack.largest_diameter())
 
   <svg
     class="cross-section full-row dark"

@@ -14,7 +14,7 @@ const picture = Point { x: 320.0, y: 120.0 }
 const border = Point { x: 44.0, y: 20.0 }
 
 pub view Profile(saddle: Saddle, leg: Int) {
-  live thickness = fine_to_inches(job.plan.rack.pipes.map(pipe => pipe.size.diameter).max() else 0)
+  live thickness = fine_to_inches(job.plan.rack.largest_diameter())
   live low = to_inches(saddle.drop)
   live extent = Point { x: saddle.end() - saddle.start(), y: @low + @thickness }
   live pixel =

@@ -30,7 +30,7 @@ pub view Runs() {
 }
 
 view RunCard(laid: RunLayout) {
-  live limit = job.plan.crew.bend_limit * 10
+  live limit = job.plan.crew.limit_in_tenths()
 
   <article class="run" class.flagged={laid.flag_count() > 0}>
     <div class="run-title">

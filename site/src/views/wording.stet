@@ -23,7 +23,7 @@ pub fn names_of(obstacles: [Int], plan: Plan) -> Text {
 }
 
 pub fn over_limit(laid: RunLayout, plan: Plan) -> Text {
-  limit = plan.crew.bend_limit * 10
+  limit = plan.crew.limit_in_tenths()
   "The bends add up to {angle_text(laid.total_bend)}, which is {angle_text(laid.total_bend - limit)} over the limit."
 }
 
