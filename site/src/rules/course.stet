@@ -74,7 +74,10 @@ fn shot_count(angle: Tenths, spare_radius: F64) -> Int {
   claim if spare_radius == 0.0 { (result == 1) == (angle <= 900) }
 
   var fewest = max(1, angle.ceil_div(widest_shot))
-  while fewest < angle and bulge(angle, fewest, spare_radius) > tolerance { fewest += 1 }
+  if spare_radius > 0.0 {
+    while fewest < angle and bulge(angle, fewest, spare_radius) > tolerance { fewest += 1 }
+  }
+
   for count in fewest..=fewest + fewest / 2 {
     if angle % (count * 5) == 0 { return count }
   }

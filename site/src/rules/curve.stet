@@ -2,8 +2,8 @@
 // pipes start and finish it abreast. With one-shot bends, a pipe makes a tighter curve of its own
 // between those two places.
 import ./geometry { Line, Point }
-import ./length { Tenths, slack_inches }
-import ./plan { BendStyle }
+import ./length { Tenths, slack_inches, to_tenths }
+import ./plan { BendStyle, Plan }
 import ./rack { Fine, Lane, Side, fine_to_inches, turning_radius }
 
 // How far a rounded angle may put a pipe off its place: 1/8" for every 10' of route after the
@@ -28,6 +28,23 @@ pub fn side_of(degrees: F64) -> Side {
 pub fn setback(lanes: [Lane], degrees: F64) -> F64 {
   radius = fine_to_inches(turning_radius(lanes, side_of(degrees)))
   radius * (degrees.abs() / 2.0).to_radians().tan()
+}
+
+// It has the tightest radius that the whole group can turn on, to its own side. A one-shot bend
+// takes the same room.
+pub spec fn Curve.suits(self, lanes: [Lane]) -> Bool {
+  (every lane in lanes { lane.radius(@radius, @side()) >= lane.shoe })
+    and any lane in lanes { lane.radius(@radius, @side()) == lane.shoe }
+}
+
+pub fn Curve.of(plan: Plan, node: Int, entry: Line, lanes: [Lane]) -> Curve {
+  require not lanes.is_empty()
+  claim result.suits(lanes) and result.style == plan.crew.bends
+  claim result.angle == plan.route.turn(node)
+
+  degrees = plan.route.exact_turn(node)
+  radius = turning_radius(lanes, side_of(degrees))
+  Curve { node, entry, radius, degrees, angle: to_tenths(degrees), style: plan.crew.bends }
 }
 
 // The claims have their own figure for this, so that a slip in the narrowest gap would break them.

@@ -5,13 +5,14 @@ import ./cutting { first_in_the_way }
 import ./flags { Flag }
 import ./footprint { Patch }
 import ./length { Tenths }
-import ./misfits { can_be_shaped, saddle_misfits, shape_misfits }
-import ./pieces { Piece, covers, cut_up, holds_its_marks, spares_the_bends, total_angle }
+import ./misfits { saddle_misfits, shape_misfits }
+import ./pieces { Piece, cut_up }
 import ./pinches { pinches }
 import ./plan { Crew, Part, Plan }
+import ./promises { has_marks_unless_stopped, has_room_for_fittings, is_misfit, keeps_every_rule }
 import ./rack { Lane }
 import ./route { Run }
-import ./track { Track, total_turn }
+import ./track { Track }
 
 // It has no pieces if it can't be cut.
 pub data CutPipe { pipe: Pipe, pieces: List<Piece> }
@@ -46,95 +47,19 @@ fn RunLayout.has_shape(self) -> Bool {
   not @flags.any(flag => flag.problem is :cramped(_) | :askew(_))
 }
 
-spec fn is_well_cut(cut: CutPipe, crew: Crew) -> Bool {
-  cut.pieces.is_empty()
-    or (covers(cut.pieces, cut.pipe, crew) and spares_the_bends(cut.pieces, cut.pipe, crew))
-}
-
-// The pieces' marks are clear of the couplings and the last box, and add up to the angle that's
-// held against the limit.
-spec fn is_well_marked(cut: CutPipe, crew: Crew, total_bend: Int) -> Bool {
-  (every piece in cut.pieces { holds_its_marks(piece, cut.pipe, crew) })
-    and cut.pipe.ends_straight(crew.margin)
-    and (cut.pieces.is_empty() or cut.pieces.sum(piece => total_angle(piece.bends)) == total_bend)
-}
-
-// The brief's three rules, for one run.
-spec fn keeps_the_rules(laid: RunLayout, plan: Plan, lanes: [Lane]) -> Bool {
-  laid.total_bend == plan.route.total_bend(laid.run.from, laid.run.to) + laid.track.saddle_bend()
-    and laid.is_over_limit == (laid.total_bend > plan.crew.bend_limit * 10)
-    and (every cut in laid.pipes { is_well_cut(cut, plan.crew) })
-    and (laid.pipes.is_empty() or laid.pipes.size == lanes.size)
-    and every i, cut in laid.pipes { cut.pipe.lane == lanes[i] }
-}
-
-// A pipe is never left without pieces unless a flag says why.
-spec fn is_accounted_for(laid: RunLayout) -> Bool {
-  laid.flags.size > 0 or (laid.pipes.size > 0 and every cut in laid.pipes { cut.pieces.size > 0 })
-}
-
-// With any other flag, the run could still be made as it's drawn.
-spec fn has_marks_unless_stopped(laid: RunLayout) -> Bool {
-  laid.has_marks() != any flag in laid.flags {
-    is_misfit(flag) or flag.problem is :crosses_itself | :uncuttable(_)
-  }
-}
-
-spec fn is_misfit(flag: Flag) -> Bool {
-  flag.problem is :cramped(_)
-    | :askew(_)
-    | :crowded_saddle(..)
-    | :shallow_saddle(..)
-    | :too_close(..)
-}
-
-// A coupling needs the crew's margin from the next coupling or box, as it does from a bend.
-spec fn has_room_for_fittings(pipes: [CutPipe], crew: Crew) -> Bool {
-  every cut in pipes {
-    every piece in cut.pieces { piece.to - piece.from >= crew.margin }
-  }
-}
-
-spec fn can_be_bent(plan: Plan, run: Run, track: Track, lanes: [Lane]) -> Bool {
-  can_be_shaped(plan, run, track)
-    and track.holds_its_saddles(plan.crew.margin)
-    and track.keeps_apart(lanes)
-}
-
+// The rules are in promises.stet.
 pub fn lay_out(plan: Plan) -> List<RunLayout> {
   claim result.size == plan.route.runs().size
-  claim every i, laid in result {
-    laid.run == plan.route.runs()[i] and keeps_the_rules(laid, plan, plan.rack.lanes())
-  }
-
-  claim every laid in result {
-    every cut in laid.pipes {
-      cut.pipe.follows(laid.track) and is_well_marked(cut, plan.crew, laid.total_bend)
-    }
-  }
-
-  claim every laid in result {
-    laid.track.suits(plan.rack.lanes()) and laid.track.has_every_turn()
-  }
-
-  claim every laid in result { laid.track.is_bent_as(plan.crew.bends) }
-  claim every laid in result { is_accounted_for(laid) }
-  claim every laid in result { has_marks_unless_stopped(laid) }
-  claim every laid in result {
-    laid.flags.size > 0 or has_room_for_fittings(laid.pipes, plan.crew)
-  }
-
-  claim every laid in result {
-    laid.pipes.is_empty() != can_be_bent(plan, laid.run, laid.track, plan.rack.lanes())
-  }
+  claim every i, laid in result { laid.run == plan.route.runs()[i] }
+  claim every laid in result { keeps_every_rule(laid, plan) }
 
   lanes = plan.rack.lanes()
-  drafts = plan.route.runs().map(run => lay_run(plan, run, lanes))
-  patches = drafts.map(laid => footprint_of(plan, laid))
-  shapeless = drafts.filter(laid => not laid.has_shape())
+  alone = plan.route.runs().map(run => lay_run(plan, run, lanes))
+  patches = alone.map(laid => footprint_of(plan, laid))
+  shapeless = alone.filter(laid => not laid.has_shape())
   all = patches.flat_map(own => own)
     + shapeless.flat_map(laid => footprint.of_sketch(plan, laid.run))
-  List.filled_by(drafts.size, i => drafts[i].with_clashes(plan, patches[i], all))
+  List.filled_by(alone.size, i => alone[i].with_clashes(plan, patches[i], all))
 }
 
 fn RunLayout.with_clashes(self, plan: Plan, own: [Patch], all: [Patch]) -> RunLayout {
@@ -148,17 +73,8 @@ fn RunLayout.with_clashes(self, plan: Plan, own: [Patch], all: [Patch]) -> RunLa
 // Finds all but the clashes, which depend on the other runs.
 fn lay_run(plan: Plan, run: Run, lanes: [Lane]) -> RunLayout {
   require 0 <= run.from < run.to < plan.route.nodes.size
-  claim result.run == run and keeps_the_rules(result, plan, lanes)
-  claim every cut in result.pipes {
-    cut.pipe.follows(result.track) and is_well_marked(cut, plan.crew, result.total_bend)
-  }
-
-  claim result.track.suits(plan.rack.lanes()) and result.track.has_every_turn()
-  claim result.track.is_bent_as(plan.crew.bends)
-  claim result.flags.size > 0 or has_room_for_fittings(result.pipes, plan.crew)
-  claim lanes.is_empty() or is_accounted_for(result)
-  claim lanes.is_empty() or has_marks_unless_stopped(result)
-  claim lanes.is_empty() or result.pipes.is_empty() != can_be_bent(plan, run, result.track, lanes)
+  proved require lanes == plan.rack.lanes()
+  claim result.run == run and keeps_every_rule(result, plan)
 
   track = Track.of(plan, run)
   flaws = shape_misfits(plan, run, track)
@@ -190,10 +106,6 @@ fn lay_run(plan: Plan, run: Run, lanes: [Lane]) -> RunLayout {
 }
 
 fn make_pipe(track: Track, lane: Lane, crew: Crew) -> CutPipe {
-  claim result.pipe.lane == lane and is_well_cut(result, crew)
-  claim result.pipe.follows(track)
-  claim is_well_marked(result, crew, total_turn(track.turns))
-
   pipe = Pipe.along(track, lane, crew.margin)
   CutPipe { pieces: cut_up(pipe, crew), pipe }
 }

@@ -1,10 +1,10 @@
 // A run's shape once its corners are rounded: straights and curves in turn. Every pipe follows it
 // at its own offset. A straight may dip under obstacles on its way.
-import ./curve { Curve, setback, side_of }
+import ./curve { Curve, setback }
 import ./geometry { Line, Point }
 import ./length { Tenths, is_bend, slack_inches, to_inches }
 import ./plan { BendStyle, Margin, Plan, SaddleAngle }
-import ./rack { Fine, Lane, turning_radius }
+import ./rack { Fine, Lane }
 import ./route { Run }
 import ./saddle { Saddle, saddles_along, shot_setback }
 
@@ -40,13 +40,8 @@ pub table Direction | hour: Int {
   up                | 12
 }
 
-// Each curve has the tightest radius that the whole group can turn on, to its own side. One-shot
-// bends take the same room.
 pub spec fn Track.suits(self, lanes: [Lane]) -> Bool {
-  every curve in @curves {
-    (every lane in lanes { lane.radius(curve.radius, curve.side()) >= lane.shoe })
-      and any lane in lanes { lane.radius(curve.radius, curve.side()) == lane.shoe }
-  }
+  every curve in @curves { curve.suits(lanes) }
 }
 
 pub spec fn Track.is_bent_as(self, style: BendStyle) -> Bool {
@@ -88,6 +83,7 @@ pub fn Track.of(plan: Plan, run: Run) -> Track {
     invariant total_turn(turns) == route.total_bend(run.from, leg + 1) + straights.sum(bend_of)
     invariant identical(sideways_among(turns), curves)
     invariant identical(upright_among(turns), saddle_turns(straights))
+    invariant every curve in curves { curve.suits(lanes) and curve.style == plan.crew.bends }
 
     (line, node) = (route.leg(leg), leg + 1)
     degrees = route.exact_turn(node)
@@ -100,9 +96,7 @@ pub fn Track.of(plan: Plan, run: Run) -> Track {
 
     if node == run.to { break }
 
-    radius = turning_radius(lanes, side_of(degrees))
-    entry = Line { ..line, origin: line.at(end) }
-    curve = Curve { node, entry, radius, degrees, angle: route.turn(node), style: plan.crew.bends }
+    curve = Curve.of(plan, node, Line { ..line, origin: line.at(end) }, lanes)
     curves.push(curve)
     turns.push(:sideways(curve))
     start = cut_back
