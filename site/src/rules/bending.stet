@@ -111,11 +111,11 @@ fn make_bend(turn: Turn, number: Int, lane: Lane, sweep: Sweep) -> Bend {
   (radius, angle) = (turn.radius_of(lane), turn.angle())
   angles = share_out(angle, sweep.shot_count)
   shots = List.filled_by(sweep.shot_count, i => Shot {
-    at: from_inches(sweep.start_of(i) + overrun(turn, angles, i, lane)),
+    at: from_inches(sweep.first_shot + sweep.pitch * F64(i) + overrun(turn, angles, i, lane)),
     angle: angles[i],
   })
 
-  span = widened(sweep.span(), shots, lane.shoe)
+  span = widened(sweep.span, shots, lane.shoe)
   Bend { turn: number, span, direction: turn.direction(), angle, radius, shots }
 }
 

@@ -14,9 +14,9 @@ const tolerance = 0.125
 
 const widest_shot = 900
 
-// The part of a pipe that follows one turn. It starts `from` inches along the pipe, and is divided
-// evenly among its shots. Each takes `pitch`, of which `spacer` is straight at either end.
-pub data Sweep { from: F64, length: F64, shot_count: Int, pitch: F64, spacer: F64 }
+// The part of a pipe that follows one turn. Its first shot's curve starts `first_shot` inches along
+// the pipe, and each of the others is `pitch` after the last.
+pub data Sweep { span: Span, shot_count: Int, first_shot: F64, pitch: F64 }
 
 // Sweep number i follows the track's turn number i.
 pub type Course { pub readonly sweeps: List<Sweep>, pub readonly length: Sixteenths, lane: Lane }
@@ -41,30 +41,38 @@ pub fn Course.along(track: Track, lane: Lane) -> Course {
   var sweeps = List<Sweep>(), reached = track.stretches[0].length
   for i, turn in track.turns {
     setback = turn.setback_of(lane)
-    sweep = Sweep.of(turn, lane, reached - setback)
-    reached += sweep.length - 2.0 * setback + track.stretches[i + 1].length
+    (sweep, taken) = sweep_of(turn, lane, reached - setback)
     sweeps.push(sweep)
+    reached += taken - 2.0 * setback + track.stretches[i + 1].length
   }
 
   Course { sweeps, length: from_inches(reached), lane }
 }
 
-fn Sweep.of(turn: Turn, lane: Lane, from: F64) -> Sweep {
-  claim if turn.is_bend() { result.can_make(turn, lane) }
+// Also returns the inches of pipe that it takes, before they're rounded.
+fn sweep_of(turn: Turn, lane: Lane, start: F64) -> (Sweep, F64) {
+  claim if turn.is_bend() { result.0.can_make(turn, lane) }
 
   (radius, radians) = (turn.radius_of(lane), turn.degrees().to_radians())
-  if not turn.is_bend() { return Sweep.unbent(from, fine_to_inches(radius) * radians) }
+  if not turn.is_bend() {
+    arc = fine_to_inches(radius) * radians
+    return (Sweep { span: span_of(start, arc), shot_count: 0, first_shot: start, pitch: arc }, arc)
+  }
 
   spare_radius = fine_to_inches(radius - lane.shoe)
   count = if turn is :sideways(_) { shot_count(turn.angle(), spare_radius) } else { 1 }
+
+  // Each shot has a spacer of straight pipe before it, and another after it.
   shot = radians / F64(count)
   spacer = spare_radius * (shot / 2.0).tan()
   pitch = 2.0 * spacer + fine_to_inches(lane.shoe) * shot
-  Sweep { from, length: pitch * F64(count), shot_count: count, pitch, spacer }
+  taken = pitch * F64(count)
+  span = span_of(start, taken)
+  (Sweep { span, shot_count: count, first_shot: start + spacer, pitch }, taken)
 }
 
-fn Sweep.unbent(from: F64, length: F64) -> Sweep {
-  Sweep { from, length, shot_count: 0, pitch: 0.0, spacer: 0.0 }
+fn span_of(start: F64, length: F64) -> Span {
+  Span { from: from_inches(start), to: from_inches(start + length) }
 }
 
 // The fewest shots that stay within the tolerance, or a few more if that gives each a round angle.
@@ -91,22 +99,15 @@ fn bulge(angle: Tenths, count: Int, spare_radius: F64) -> F64 {
   spare_radius * (1.0 / half_shot.cos() - 1.0)
 }
 
-pub fn Sweep.span(self) -> Span {
-  Span { from: from_inches(@from), to: from_inches(@from + @length) }
-}
-
-// How many inches along the pipe a shot's curve starts.
-pub fn Sweep.start_of(self, shot: Int) -> F64 { @from + @spacer + @pitch * F64(shot) }
-
 // How many of the track's turns have ended this far from the pipe's start.
 pub fn Course.turns_before(self, distance: Sixteenths) -> Int {
-  @sweeps.partition_point(sweep => sweep.span().to <= distance)
+  @sweeps.partition_point(sweep => sweep.span.to <= distance)
 }
 
 // Where the pipe is, this far from its start.
 pub fn Course.place_at(self, track: Track, distance: Sixteenths) -> Place {
   passed = @turns_before(distance)
-  if @sweeps.get(passed)?.span() is some(span) and span.from < distance {
+  if @sweeps.get(passed)?.span is some(span) and span.from < distance {
     return @place_in_turn(track, passed, F64(distance - span.from) / F64(span.to - span.from))
   }
 
@@ -121,7 +122,7 @@ fn Course.place_on_stretch(self, track: Track, number: Int, distance: Sixteenths
   along = if number == 0 {
     to_inches(distance)
   } else {
-    track.turns[number - 1].setback_of(@lane) + to_inches(distance - @sweeps[number - 1].span().to)
+    track.turns[number - 1].setback_of(@lane) + to_inches(distance - @sweeps[number - 1].span.to)
   }
 
   stretch = track.stretches[number]

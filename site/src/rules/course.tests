@@ -51,7 +51,7 @@ test "so can one along a saddle, with how low it is" {
   (distance, x, below) = each(
     (118 * inch + 11, 145.018, 6.397),
     (130 * inch, 155.96, 8.0),
-    (pipe.course.sweeps[2].span().to - 1, 163.2, 7.43),
+    (pipe.course.sweeps[2].span.to - 1, 163.2, 7.43),
     (pipe.length, 332.0, 0.0),
   )
   place = pipe.course.place_at(laid.track, distance)
@@ -68,7 +68,7 @@ test "each pipe is found in its own lane on the plan, at both boxes and in every
     for i, cut in laid.pipes {
       var expected: List<(Int, Line)> = [(0, places[0]), (cut.pipe.length, places[places.size - 1])]
       for k, sweep in cut.pipe.course.sweeps {
-        span = sweep.span()
+        span = sweep.span
         middle = 1 + k * (steps_in_a_curve + 1) + steps_in_a_curve / 2
         expected.push(((span.from + span.to) / 2, places[middle]))
       }
@@ -88,7 +88,7 @@ fn check_places(plan: Plan) {
       places = one_shot_line(plan, laid.run, i)
       var expected: List<(Int, Int)> = [(0, 0), (cut.pipe.length, places.size - 1)]
       for k, sweep in cut.pipe.course.sweeps {
-        (start, from, to) = (1 + k * (steps_in_a_curve + 1), sweep.span().from, sweep.span().to)
+        (start, from, to) = (1 + k * (steps_in_a_curve + 1), sweep.span.from, sweep.span.to)
         expected.extend([
           (from, start),
           ((from + to) / 2, start + steps_in_a_curve / 2),

@@ -9,7 +9,7 @@ import ./misfits { saddle_misfits, shape_misfits }
 import ./pieces { Piece, cut_up }
 import ./pinches { pinches }
 import ./plan { Crew, Part, Plan }
-import ./promises { has_marks_unless_stopped, has_room_for_fittings, is_misfit, keeps_every_rule }
+import ./promises { has_room_for_fittings, is_misfit, keeps_every_rule }
 import ./rack { Lane }
 import ./route { Run }
 import ./track { Track }
@@ -54,20 +54,26 @@ pub fn lay_out(plan: Plan) -> List<RunLayout> {
   claim every laid in result { keeps_every_rule(laid, plan) }
 
   lanes = plan.rack.lanes()
-  alone = plan.route.runs().map(run => lay_run(plan, run, lanes))
-  patches = alone.map(laid => footprint_of(plan, laid))
-  shapeless = alone.filter(laid => not laid.has_shape())
+  var runs = plan.route.runs().map(run => lay_run(plan, run, lanes))
+  patches = runs.map(laid => footprint_of(plan, laid))
+  shapeless = runs.filter(laid => not laid.has_shape())
   all = patches.flat_map(own => own)
     + shapeless.flat_map(laid => footprint.of_sketch(plan, laid.run))
-  List.filled_by(alone.size, i => alone[i].with_clashes(plan, patches[i], all))
+  for i in 0..runs.size {
+    invariant every laid in runs { keeps_every_rule(laid, plan) }
+
+    runs[i].add_clashes(plan, patches[i], all)
+  }
+
+  runs
 }
 
-fn RunLayout.with_clashes(self, plan: Plan, own: [Patch], all: [Patch]) -> RunLayout {
-  claim if has_marks_unless_stopped(self) { has_marks_unless_stopped(result) }
+fn RunLayout.add_clashes(edit self, plan: Plan, own: [Patch], all: [Patch]) {
+  claim @run == old @run
+  claim if keeps_every_rule(old self, plan) { keeps_every_rule(self, plan) }
 
-  clashes = clashes_of(plan, own)
-  flags = @flags + clash_flags(plan, clashes) + crossing_flags(own, all)
-  RunLayout { ..self, flags, clashes }
+  @clashes = clashes_of(plan, own)
+  @flags += clash_flags(plan, @clashes) + crossing_flags(own, all)
 }
 
 // Finds all but the clashes, which depend on the other runs.

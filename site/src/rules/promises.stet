@@ -7,6 +7,8 @@ import ./pieces { covers, holds_its_marks, spares_the_bends, total_angle }
 import ./plan { Crew, Plan }
 
 pub spec fn keeps_every_rule(laid: RunLayout, plan: Plan) -> Bool {
+  opaque
+
   fits_the_stock(laid, plan.crew)
     and keeps_couplings_off_bends(laid, plan.crew)
     and flags_short_pieces(laid, plan.crew)
