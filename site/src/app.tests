@@ -11,26 +11,6 @@ test "the first screen draws the sample's pipes, boxes and angles" {
   expect tab.texts(css(".angle")) == ["90°", "90°", "30°", "30°", "90°", "45°", "45°"]
 }
 
-test "each run shows its total bend against the limit" {
-  tab = open_tab("/")
-  expect tab.texts(css(".run-title")) == ["Run A–B 240° of 360°", "Run B–C 180° of 360°"]
-  expect tab.is_visible("Ready to bend") and flags_on(tab).is_empty()
-}
-
-test "a run's card counts its bends and pieces" {
-  tab = open_with(elbow())
-  expect tab.texts(css(".facts")) == [`1 bend · 2 pieces · longest pipe 14' 2 5/16"`]
-}
-
-test "a run with too much bend is flagged, in the list and on the plan" {
-  tab = open_tab("/")
-  expect tab.count(css(".over-limit")) == 0
-  choose(tab, "Plant room, with too many bends")
-  expect flags_on(tab) == ["The bends add up to 450°, which is 90° over the limit."]
-  expect tab.is_visible("1 flag") and not tab.is_visible("Ready to bend")
-  expect tab.count(css(".over-limit")) == 1
-}
-
 test "the plan is kept after a reload, and opening another can be undone" {
   tab = open_with(elbow())
   expect tab.is_disabled("Undo")

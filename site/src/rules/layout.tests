@@ -1,9 +1,10 @@
 import ../testing/flagging { flagged, problems }
-import ../testing/jobs { drawn_job }
-import ../testing/plans { elbow, plan_of, round_a_corner }
-import ./flags { Problem }
+import ../testing/jobs { drawn_job, job_going_under }
+import ../testing/plans { elbow, in_one_shot, plan_of, round_a_corner }
+import ./flags { Flag, Problem }
 import ./length { inch }
 import ./plan { Part }
+import ./rack { Gap, Rack }
 import ./route { Node }
 
 fn stairs(middle: Node) -> Plan {
@@ -96,4 +97,28 @@ test "a corner that rounds to 0° keeps no coupling off, and has no roll after i
   plan.crew.stock = 240 * inch
   steps = lay_out(plan)[0].pipes[0].pieces[0].steps()
   expect steps.map(step => (step.angle, step.roll)) == [(900, none)]
+}
+
+fn misfits(laid: RunLayout) -> List<Flag> {
+  laid.flags.filter(
+    flag => flag.problem is :cramped(_) | :askew(_) | :crowded_saddle(..) | :shallow_saddle(..)
+  )
+}
+
+// A wider gap takes more room than the job was drawn with.
+test "the same legs are too short, and the saddles and degrees are the same" (seed: Int, gap: Gap) {
+  var plan = job_going_under(seed, false)
+  plan.rack.gap = gap
+  (concentric, one_shot) = (lay_out(plan), lay_out(in_one_shot(plan)))
+  for i, laid in one_shot {
+    expect laid.track.straights == concentric[i].track.straights
+    expect misfits(laid) == misfits(concentric[i]) and laid.total_bend == concentric[i].total_bend
+  }
+}
+
+test "a lone pipe is the same either way" (seed: Int) {
+  var plan = job_going_under(seed, true)
+  plan.rack = Rack { ..plan.rack, pipes: plan.rack.pipes[..1] }
+  expect lay_out(in_one_shot(plan)).map(laid => laid.pipes) == lay_out(plan).map(laid => laid.pipes)
+  expect flagged(in_one_shot(plan)) == flagged(plan)
 }

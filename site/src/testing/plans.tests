@@ -102,3 +102,5 @@ pub fn two_ducts() -> Plan {
     obstacles: [obstacle(:duct, 10, 20, 30, 40), obstacle(:duct, 200, 20, 30, 40)],
   }
 }
+
+pub const square_corner: List<(Int, Int)> = [(24, 24), (84, 24), (84, 84)]

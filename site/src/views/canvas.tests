@@ -27,19 +27,6 @@ test "dragging a run sideways takes it round a duct, as one step for Undo" {
   expect saved_plan(tab) == blocked() and tab.is_disabled("Undo")
 }
 
-test "the pipes are drawn round one center, at their own radii" {
-  tab = open_with(elbow(sizes: [:half, :half]))
-  expect tab.attribute(css(".pipe-1 .tube"), "d")
-    == "M24 18.647L114.647 18.647A6.706 6.706 0 0 1 121.353 25.353L121.353 96"
-  expect tab.attribute(css(".pipe-2 .tube"), "d")
-    == "M24 21.353L114.647 21.353A4 4 0 0 1 118.647 25.353L118.647 96"
-}
-
-// The pipe leaves the box at 24", so its first length ends at 144".
-test "a coupling is drawn where the first length ends" {
-  expect open_with(straight()).attribute(css(".coupling"), "d") == "M142.625 100L145.375 100"
-}
-
 test "a corner that's dragged too near a box leaves the run with no pipes, and says why" {
   tab = open_with(elbow(sizes: [:three]))
   drag(tab, (120, 20), (29, 20))

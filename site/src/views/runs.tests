@@ -2,9 +2,31 @@ import test_tabs { css, open_tab }
 import ../rules/plan { Obstacle, Plan }
 import ../rules/route { Node }
 import ../testing/driving { choose, flags_on, open_with, saved_plan }
-import ../testing/plans { across, beam_at, elbow, obstacle, plan_of, straight, through, under }
+import ../testing/plans {
+  across, beam_at, elbow, obstacle, one_shot_through, plan_of, straight, through, under,
+}
 
 with test_tabs
+
+test "each run shows its total bend against the limit" {
+  tab = open_tab("/")
+  expect tab.texts(css(".run-title")) == ["Run A–B 240° of 360°", "Run B–C 180° of 360°"]
+  expect tab.is_visible("Ready to bend") and flags_on(tab).is_empty()
+}
+
+test "a run's card counts its bends and pieces" {
+  tab = open_with(elbow())
+  expect tab.texts(css(".facts")) == [`1 bend · 2 pieces · longest pipe 14' 2 5/16"`]
+}
+
+test "a run with too much bend is flagged, in the list and on the plan" {
+  tab = open_tab("/")
+  expect tab.count(css(".over-limit")) == 0
+  choose(tab, "Plant room, with too many bends")
+  expect flags_on(tab) == ["The bends add up to 450°, which is 90° over the limit."]
+  expect tab.is_visible("1 flag") and not tab.is_visible("Ready to bend")
+  expect tab.count(css(".over-limit")) == 1
+}
 
 test "the corridor's clashes are mended by their buttons" {
   tab = open_tab("/")
@@ -124,4 +146,10 @@ test "pipes that go through two walls have one flag, and keep their marks" {
   expect flags_on(tab) == ["Bend 1 goes through a wall."] and tab.texts(css(".total b")) == ["270°"]
   tab.click("Bend sheets")
   expect tab.count(css(".step")) == 9
+}
+
+test "a route that doubles straight back is flagged, and still drawn" {
+  tab = open_with(one_shot_through([(24, 24), (120, 24), (60, 24)], sizes: [:three, :half]))
+  expect flags_on(tab)[0] == "Leg 1 doubles back too sharply to bend."
+  expect tab.count(css(".unbuilt")) == 1 and tab.count(css(".tube")) == 0
 }

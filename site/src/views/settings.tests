@@ -1,6 +1,9 @@
 import test_tabs { BrowserTab, css, open_tab }
-import ../testing/driving { drag, enter, flags_on, open_with, saved_plan, unfold }
-import ../testing/plans { elbow, straight }
+import ../rules/plan { Crew, Plan }
+import ../testing/driving {
+  choose, drag, enter, figures_on, flags_on, open_with, pieces_on, saved_plan, totals_on, unfold,
+}
+import ../testing/plans { elbow, obstacle, one_shot_through, square_corner, straight }
 
 with test_tabs
 
@@ -77,4 +80,64 @@ test "a letter that's typed in a field doesn't pick a tool" {
   unfold(tab, "Ceiling")
   enter(tab, "Job name", "box bed")
   expect saved_plan(tab).name == "box bed" and tab.attribute("Move", "aria-pressed") == "true"
+}
+
+fn pick_bends(tab: BrowserTab, style: Str) {
+  unfold(tab, "Crew's rules")
+  tab.type("Bends", style)
+}
+
+fn printed_choice(tab: BrowserTab) -> Text { tab.texts(css(".paper > header dl div"))[4] }
+
+fn concentric(plan: Plan) -> Plan {
+  Plan { ..plan, crew: Crew { ..plan.crew, bends: :concentric } }
+}
+
+test "the choice is kept after a reload, and is printed at the top of the sheets" {
+  tab = open_with(concentric(one_shot_through(square_corner)))
+  pick_bends(tab, "One shot")
+  tab.reload()
+  unfold(tab, "Crew's rules")
+  expect tab.value("Bends") == "one_shot"
+  tab.click("Bend sheets")
+  tab.set_printing(true)
+  expect printed_choice(tab) == "Bends One shot"
+    and tab.has_text(css(".how-to"), "A bend is one shot")
+  expect figures_on(tab) == `111 15/16" 52 7/16" 106 1/16" 49 1/2" 100 1/4" 46 9/16"`
+}
+
+test "the choice can bring a clash, which its flag can mend" {
+  var plan = one_shot_through([(24, 40), (100, 40), (100, 140)], sizes: [:three_quarters; 6])
+  plan.obstacles = [obstacle(:duct, 105, 11, 24, 24)]
+  tab = open_with(concentric(plan))
+  expect flags_on(tab).is_empty()
+  pick_bends(tab, "One shot")
+  expect flags_on(tab) == ["Bend 1 runs into Duct 1."]
+  tab.click("Steer around Duct 1")
+  expect tab.is_visible("Ready to bend") and saved_plan(tab).crew.bends == :one_shot
+}
+
+test "the warehouse keeps its saddles and its degrees, and one Undo brings back its marks" {
+  tab = open_tab("/")
+  choose(tab, "Warehouse, with wall-to-wall beams")
+  tab.click("Bend sheets")
+  before = pieces_on(tab)
+  tab.click("Plan")
+  pick_bends(tab, "One shot")
+  expect tab.is_visible("Ready to bend") and tab.texts(css(".dip")) == [`↓8"`, `↓11"`]
+  tab.click("Bend sheets")
+  expect totals_on(tab) == ["210° of bend", "270° of bend"]
+  expect tab.texts(css(".marks small")).count(angle => angle == "90°") == 6
+  expect tab.count(css(".marks li")) == 6 + 3 * 8 and pieces_on(tab) != before
+  tab.click("Undo")
+  expect pieces_on(tab) == before and printed_choice(tab) == "Bends Concentric"
+}
+
+test "a new ceiling starts at concentric, and keeps the crew's other rules" {
+  var plan = one_shot_through(square_corner)
+  plan.crew.bend_limit = 270
+  tab = open_with(plan)
+  choose(tab, "New ceiling")
+  tab.click("Replace it")
+  expect saved_plan(tab).crew == Crew { bend_limit: 270, bends: :concentric }
 }

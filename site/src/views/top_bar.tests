@@ -1,7 +1,7 @@
 import json
 import test_tabs { BrowserTab, css, open_blank_tab, open_tab }
 import ../testing/driving { alerts_on, choose, open_with, pieces_on, saved_plan }
-import ../testing/plans { elbow, obstacle, straight, under }
+import ../testing/plans { elbow, obstacle, one_shot_through, square_corner, straight, under }
 
 with test_tabs
 
@@ -107,4 +107,14 @@ test "the help lists the shortcuts, and they're off while it's open" {
   tab.press("delete")
   tab.click("Close")
   expect tab.count(css("dialog")) == 0 and tab.is_disabled("Undo")
+}
+
+test "a job that was saved before there was a choice is concentric" {
+  older = json.encode(one_shot_through(square_corner)).replace(`,"bends":"one_shot"`, "")
+  expect not older.contains("bends")
+  tab = open_blank_tab()
+  tab.store(:local, "plan", older)
+  tab.visit("/")
+  tab.click("Bend sheets")
+  expect [1, 2, 3].map(pipe => tab.count(css(".pipe-{pipe} .marks li"))) == [4, 3, 1]
 }

@@ -1,17 +1,11 @@
-// Choosing one-shot bends, and what the sheets say for those that the owner worked out by hand.
-import json
-import test_tabs { BrowserTab, css, open_blank_tab, open_tab }
-import ../rules/plan { Crew, Plan }
+// What the sheets say for the one-shot bends that the owner worked out by hand.
+import test_tabs { css }
+import ../rules/plan { Plan }
 import ../rules/rack { Gap, TradeSize }
-import ../testing/driving {
-  alerts_on, choose, figures_on, flags_on, open_with, pieces_on, saved_plan, sheets_of, totals_on,
-  unfold,
-}
-import ../testing/plans { obstacle, one_shot_through }
+import ../testing/driving { alerts_on, flags_on, open_with, pieces_on, sheets_of, totals_on }
+import ../testing/plans { one_shot_through, square_corner }
 
 with test_tabs
-
-const square_corner: List<(Int, Int)> = [(24, 24), (84, 24), (84, 84)]
 
 test "each pipe has one mark for a 90° bend, and the marks are staggered" {
   expect pieces_on(sheets_of(one_shot_through(square_corner))) == [
@@ -19,16 +13,6 @@ test "each pipe has one mark for a 90° bend, and the marks are staggered" {
     `A2-1 Cut 106 1/16" 90° right 49 1/2" 90°`,
     `A3-1 Cut 100 1/4" 90° right 46 9/16" 90°`,
   ]
-}
-
-test "a job that was saved before there was a choice is concentric" {
-  older = json.encode(one_shot_through(square_corner)).replace(`,"bends":"one_shot"`, "")
-  expect not older.contains("bends")
-  tab = open_blank_tab()
-  tab.store(:local, "plan", older)
-  tab.visit("/")
-  tab.click("Bend sheets")
-  expect [1, 2, 3].map(pipe => tab.count(css(".pipe-{pipe} .marks li"))) == [4, 3, 1]
 }
 
 test "a sidestep leaves every pipe the same length" {
@@ -146,70 +130,4 @@ test "a piece's picture has the pipe's own curve" {
   for (point, x, y) in [(1, 52.422, 0.0), (5, 55.604, 1.318), (10, 56.922, 56.922)] {
     expect numbers[2 * point].is_near(x, 0.07) and numbers[2 * point + 1].is_near(y, 0.07)
   }
-}
-
-fn pick(tab: BrowserTab, style: Str) {
-  unfold(tab, "Crew's rules")
-  tab.type("Bends", style)
-}
-
-fn printed_choice(tab: BrowserTab) -> Text { tab.texts(css(".paper > header dl div"))[4] }
-
-fn concentric(plan: Plan) -> Plan {
-  Plan { ..plan, crew: Crew { ..plan.crew, bends: :concentric } }
-}
-
-test "the choice is kept after a reload, and is printed at the top of the sheets" {
-  tab = open_with(concentric(one_shot_through(square_corner)))
-  pick(tab, "One shot")
-  tab.reload()
-  unfold(tab, "Crew's rules")
-  expect tab.value("Bends") == "one_shot"
-  tab.click("Bend sheets")
-  tab.set_printing(true)
-  expect printed_choice(tab) == "Bends One shot"
-    and tab.has_text(css(".how-to"), "A bend is one shot")
-  expect figures_on(tab) == `111 15/16" 52 7/16" 106 1/16" 49 1/2" 100 1/4" 46 9/16"`
-}
-
-test "the choice can bring a clash, which its flag can mend" {
-  var plan = one_shot_through([(24, 40), (100, 40), (100, 140)], sizes: [:three_quarters; 6])
-  plan.obstacles = [obstacle(:duct, 105, 11, 24, 24)]
-  tab = open_with(concentric(plan))
-  expect flags_on(tab).is_empty()
-  pick(tab, "One shot")
-  expect flags_on(tab) == ["Bend 1 runs into Duct 1."]
-  tab.click("Steer around Duct 1")
-  expect tab.is_visible("Ready to bend") and saved_plan(tab).crew.bends == :one_shot
-}
-
-test "the warehouse keeps its saddles and its degrees, and one Undo brings back its marks" {
-  tab = open_tab("/")
-  choose(tab, "Warehouse, with wall-to-wall beams")
-  tab.click("Bend sheets")
-  before = pieces_on(tab)
-  tab.click("Plan")
-  pick(tab, "One shot")
-  expect tab.is_visible("Ready to bend") and tab.texts(css(".dip")) == [`↓8"`, `↓11"`]
-  tab.click("Bend sheets")
-  expect totals_on(tab) == ["210° of bend", "270° of bend"]
-  expect tab.texts(css(".marks small")).count(angle => angle == "90°") == 6
-  expect tab.count(css(".marks li")) == 6 + 3 * 8 and pieces_on(tab) != before
-  tab.click("Undo")
-  expect pieces_on(tab) == before and printed_choice(tab) == "Bends Concentric"
-}
-
-test "a new ceiling starts at concentric, and keeps the crew's other rules" {
-  var plan = one_shot_through(square_corner)
-  plan.crew.bend_limit = 270
-  tab = open_with(plan)
-  choose(tab, "New ceiling")
-  tab.click("Replace it")
-  expect saved_plan(tab).crew == Crew { bend_limit: 270, bends: :concentric }
-}
-
-test "a route that doubles straight back is flagged, and still drawn" {
-  tab = open_with(one_shot_through([(24, 24), (120, 24), (60, 24)], sizes: [:three, :half]))
-  expect flags_on(tab)[0] == "Leg 1 doubles back too sharply to bend."
-  expect tab.count(css(".unbuilt")) == 1 and tab.count(css(".tube")) == 0
 }
