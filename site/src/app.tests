@@ -42,7 +42,7 @@ test "every screen fits a phone" {
   expect not tab.overflows_horizontally(css(".order, .boxes"))
 }
 
-test "so do the sheets for saddles" {
+test "the sheets for saddles fit a phone" {
   tab = open_tab("/")
   choose(tab, "Warehouse, with wall-to-wall beams")
   tab.resize(360, 740)

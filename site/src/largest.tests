@@ -20,7 +20,7 @@ fn largest() -> Plan {
   }
 }
 
-test "it lays out, takes no more nodes, and prints" {
+test "the largest job lays out, takes no more nodes, and prints" {
   set_time_limit(2m)
   tab = open_with(largest())
   expect tab.is_visible("Ready to bend") and tab.count(css(".run")) == 30
@@ -46,7 +46,7 @@ fn under_beams() -> Plan {
   plan
 }
 
-test "so does one with 240 saddles" {
+test "the largest job lays out and prints with 240 saddles" {
   set_time_limit(2m)
   tab = open_with(under_beams())
   expect tab.is_visible("Ready to bend") and tab.count(css(".dip")) == 240
@@ -54,7 +54,7 @@ test "so does one with 240 saddles" {
   expect tab.count(css(".profile")) == 240 and tab.count(css(".pipe-sheet")) == 300
 }
 
-test "so does one with one-shot bends" {
+test "the largest job lays out and prints with one-shot bends" {
   set_time_limit(2m)
   tab = open_with(in_one_shot(largest()))
   expect tab.is_visible("Ready to bend")

@@ -195,30 +195,30 @@ test "pipes that are bent by their marks reach the next box in order, with even 
   check_on_the_bench(job.plan())
 }
 
-test "so do the widest of them, through a sidestep and a corner" {
+test "the widest group reaches its box through a sidestep and a corner" {
   turns: List<(Turn, u8)> = [(300, 0), (-300, 50), (-900, 7), (1200, 200)]
   check_on_the_bench(Job { sizes: [:three, :half, :three], gap: 192, turns }.plan())
 }
 
-test "so does a wide bend whose angle doesn't divide evenly among its shots" {
+test "pipes reach their box after a wide bend that doesn't divide evenly among its shots" {
   check_on_the_bench(Job { sizes: [:half, :half, :half], gap: 122, turns: [(-1095, 181)] }.plan())
 }
 
-test "so does a route that loops back to just beside its first leg" {
+test "pipes keep their gaps on a route that loops back to just beside its first leg" {
   turns: List<(Turn, u8)> = [(-519, 0), (-1178, 155), (-1048, 0), (-1139, 0)]
   check_on_the_bench(Job { sizes: [:two], gap: 61, turns }.plan())
 }
 
-test "so do those of a whole job, with its own boxes, stock, margin and benders" (seed: Int) {
+test "pipes reach their boxes in a whole job, with its own stock, margin and benders" (seed: Int) {
   check_drawn_job(seed)
 }
 
-test "one-shot pipes reach the next box too, and stay clear of their neighbors" (seed: Int) {
+test "one-shot pipes reach the next box, and stay clear of their neighbors" (seed: Int) {
   plan = in_one_shot(drawn_job(seed))
   for laid in lay_out(plan) { _ = check_run(plan, laid) }
 }
 
-test "so do pipes that go straight through corners that round to 0°" (
+test "pipes reach their box after going straight through corners that round to 0°" (
   seed: Int,
   is_one_shot: Bool,
 ) {
@@ -227,7 +227,7 @@ test "so do pipes that go straight through corners that round to 0°" (
   for laid in lay_out(plan) { _ = check_run(plan, laid) }
 }
 
-test "few of those jobs' runs are kept off the bench by a flag" {
+test "few of the generated jobs' runs are kept off the bench by a flag" {
   runs = List.filled_by(200, seed => lay_out(drawn_job(seed))).flat_map(job => job)
   expect runs.count(laid => laid.has_marks()) * 100 >= runs.size * 80
 }
@@ -253,7 +253,7 @@ test "an angle that's rounded moves the far end of a long leg, but by less than 
   check_on_the_bench(plan)
 }
 
-test "the limit holds for the most corners that a run can have, all rounded the same way" {
+test "the limit on rounding holds for a run's most corners, all rounded the same way" {
   degrees = each(0.549, 0.049)
   var nodes: List<Node> = [Node.box(20.0, 20.0)]
   for leg in 0..most_nodes - 1 {
@@ -264,7 +264,9 @@ test "the limit holds for the most corners that a run can have, all rounded the 
   check_on_the_bench(plan_of(nodes, sizes: [:half, :one]))
 }
 
-test "and for a wide, sharp bend whose angle is rounded" { check_drawn_job(3135047130993) }
+test "the limit on rounding holds for a wide, sharp bend whose angle is rounded" {
+  check_drawn_job(3135047130993)
+}
 
 test "an angle that's rounded up on a wide bender leaves the last box its margin" {
   check_drawn_job(122790162268729)
@@ -285,7 +287,7 @@ test "a wide group's outer pipe keeps to the limit in a sharp one-shot bend whos
 }
 
 // These corners aren't rounded, so the limit is just 1/16" for each leg.
-test "so does a wide bender's, when the angle doesn't divide evenly among its shots" {
+test "a one-shot pipe on a wide bender keeps to the limit when its shots are uneven" {
   var rack = Rack.of([:half])
   rack.shoes[:half] = widest_radius
   for tenths in 1501..1700 by 2 {

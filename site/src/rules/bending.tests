@@ -19,7 +19,7 @@ test "a pipe that turns on its bender's radius takes one shot" {
 // The outer pipe's radius is 6.706". Three shots of 30° stand 0.095" out, and two would stand
 // 0.22". Each has 0.725" of straight before and after its 2.094" of curve, and the bend starts at
 // 90.647".
-test "the pipe outside it takes several, evenly spaced" {
+test "the outer pipe of a concentric bend takes several shots, evenly spaced" {
   [outer, inner] = pipes_of(elbow(sizes: [:half, :half])) else panic("there are two")
   expect outer.bends[0].shots.map(shot => shot.angle) == [300, 300, 300]
   expect outer.bends[0].shots.map(shot => shot.at) == [91 * inch + 6, 94 * inch + 15, 98 * inch + 7]

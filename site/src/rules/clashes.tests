@@ -104,7 +104,7 @@ test "any duct that's within an inch of a pipe is flagged" (seed: Int) {
   }
 }
 
-test "so is one that's within an inch of a corner of either box" (seed: Int) {
+test "any duct that's within an inch of a corner of either box is flagged" (seed: Int) {
   plan = drawn_job(seed)
   for i, run in plan.route.runs() {
     ducts = [run.from, run.to].flat_map(box => [45.0, 135.0, 225.0, 315.0].filter_map(degrees => {
@@ -128,7 +128,7 @@ fn one_corner(seed: Int, degrees: Degrees) -> Plan {
 
 // The inch is added squarely, so it's 1.42" at a duct's corner. A curve's facets add 1% of its
 // radius.
-test "a duct that's clearly more than an inch away isn't" (seed: Int, degrees: Degrees) {
+test "a duct that's clearly more than an inch away isn't flagged" (seed: Int, degrees: Degrees) {
   plan = one_corner(seed, degrees)
   places = center_line(plan, Run { from: 0, to: 2 })
   room = 1.5 + (radius_of(plan.rack, F64(degrees)) + width_of(plan.rack) / 2.0) / 100.0
@@ -203,7 +203,7 @@ fn clear_ducts(plan: Plan, pipe: Int, side: F64) -> List<Obstacle> {
   ducts.filter(duct => points.all(point => distance_to(duct, point) > diameter(size) / 2.0 + room))
 }
 
-test "one that's clearly farther from the outer or the inner pipe isn't" (
+test "a duct that's clearly over an inch from every one-shot pipe isn't flagged" (
   seed: Int,
   degrees: Degrees,
 ) {
@@ -310,13 +310,13 @@ fn back_to_back(at: F64) -> List<Node> {
   ]
 }
 
-test "so are two curves that only graze each other" {
+test "two curves that only graze each other are a crossing" {
   expect crossing_parts(back_to_back(48.1)) == [Part.node(1)]
   expect crossing_parts(back_to_back(48.3)).is_empty()
 }
 
 // The corners are in one place. Each outer pipe reaches 0.61" past it, or stops 0.51" short.
-test "so are two one-shot curves that would be clear if they were concentric" {
+test "two one-shot curves can be a crossing where concentric ones would be clear" {
   plan = plan_of(back_to_back(50.0), sizes: [:half, :half])
   expect lay_out(plan)[0].has_marks() and has(lay_out(in_one_shot(plan))[0], :crosses_itself)
 }
@@ -365,14 +365,14 @@ test "a run gets no marks if it crosses one that can't be bent" {
   expect is_at(crossing.flags[0].at, 100.0, 100.0) and not crossing.has_marks()
 }
 
-test "nor if its box is in that run's way, though it may stop just short" {
+test "a box that's on a run that can't be bent is a crossing, though it may stop just short" {
   way_back: List<Node> = [Node.corner(300.0, 200.0), Node.corner(100.0, 200.0)]
   expect crossings_by_run(after_a_cramped_run(way_back + [Node.box(100.0, 105.0)]))
     == [none, Part.node(6)]
   expect crossings_by_run(after_a_cramped_run(way_back + [Node.box(100.0, 106.0)])) == [none, none]
 }
 
-test "nor if it doubles back along that run, or a later one leaves its box askew and crosses it" {
+test "it's a crossing to double back along a cramped run, or to be crossed by an askew one" {
   expect crossings_by_run(after_a_cramped_run([Node.box(250.0, 102.0)]))[1] is not none
   askew = plan_of([
     Node.box(10.0, 50.0), Node.box(90.0, 50.0), Node.corner(130.0, 90.0), Node.box(20.0, 20.0),

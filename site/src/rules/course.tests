@@ -45,7 +45,7 @@ test "a distance along the pipe can be found on the plan" {
 
 // The coupling is 2" before the second bend, which is 3.206" up the slope from the corner at
 // 147.794".
-test "so can one along a saddle, with how low it is" {
+test "a distance along a saddle can be found on the plan, with how low it is" {
   laid = lay_out(across(336, [beam_at(150)]))[0]
   pipe = laid.pipes[0].pipe
   (distance, x, below) = each(
@@ -104,12 +104,12 @@ fn check_places(plan: Plan) {
   }
 }
 
-test "each pipe is found on its own curve, at both boxes and in every bend" (seed: Int) {
+test "each one-shot pipe is found on its own curve, at both boxes and in every bend" (seed: Int) {
   check_places(in_one_shot(drawn_job(seed)))
 }
 
 // The corner is 169.956°, and the outer pipe's lines meet 54' beyond it.
-test "so is one whose curve is nudged" {
+test "a one-shot pipe is found on its curve when that's nudged" {
   var plan = one_shot_through([(0, 0), (1000, 0), (12, 175)], sizes: [:half; 10])
   (plan.rack.gap, plan.crew.stock) = (12 * inch, 240 * inch)
   expect lay_out(plan)[0].has_marks() and nudge_of(plan.rack, 0, plan.route.exact_turn(1)) > 0.5

@@ -27,7 +27,7 @@ test "the last piece isn't left as a stub" {
   expect in_inches(121, [(100, 112)]) == some([0, 98, 121])
 }
 
-test "where bends leave no way to make it a foot, it's made as long as it can be" {
+test "where bends leave no way to make a stub a foot, it's made as long as it can be" {
   expect in_inches(121, [(2, 109)]) == some([0, 111, 121])
   expect in_inches(121, [(2, 118)]) == some([0, 120, 121])
 }

@@ -15,7 +15,7 @@ test "a corner snaps to where both of its legs have a usual heading" {
   expect change.plan.route.turn(1) == 450 and change.part == Part.node(1)
 }
 
-test "without snapping it goes to the nearest inch" {
+test "without snapping, a corner goes to the nearest inch" {
   change = dragged(elbow(), :whole(:node(1)), (120.0, 20.0), (42.2, 20.9), reach: 0.0)
   expect sketch(change.plan.route) == "[20 20] (42 21) [120 100]"
 }

@@ -11,7 +11,7 @@ fn steered(plan: Plan) -> Plan? {
 }
 
 // The duct is grown by 3", and the pipe's center passes 0.35" outside that, rounded up to the inch.
-test "a straight run gets a 30° saddle, on the nearer side" {
+test "a straight run gets a 30° bypass, on the nearer side" {
   plan = Plan { ..straight(), obstacles: [obstacle(:duct, 110, 60, 20, 45)] }
   expect sketch(steered(plan)?.route)
     == "[20 100] (90.3 100) (105.9 109) (134.1 109) (149.7 100) [220 100]"
@@ -73,7 +73,7 @@ test "a way round a duct leaves room for the saddle beside it" {
   expect lay_out(fixed)[0].flags.is_empty() and lay_out(fixed)[0].track.saddle_bend() == 1200
 }
 
-test "of two ways round, it takes the one that needs no saddle" {
+test "of two ways round, steering takes the one that needs no saddle" {
   plan = across(336, [obstacle(:duct, 130, 40, 100, 40), under(obstacle(:duct, 175, 83, 10, 40))])
   fixed = steered(plan) else panic("the far side is clear")
   expect lay_out(fixed)[0].flags.is_empty() and lay_out(fixed)[0].total_bend == 1200
@@ -105,7 +105,7 @@ test "a way round takes an angle at which one-shot pipes stay apart" {
   expect laid.flags.is_empty() and laid.total_bend == 900
 }
 
-test "a box is added to a one-shot run too" {
+test "a box that's added to a one-shot run divides its bends evenly" {
   plan = in_one_shot(Sample.plant_room.plan())
   fixed = relieve(plan, lay_out(plan)[0]) else panic("there's room for a box")
   expect lay_out(fixed.plan).map(laid => (laid.total_bend, laid.flag_count()))

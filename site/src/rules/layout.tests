@@ -28,7 +28,7 @@ test "a run is flagged when its bends are over the limit, and not when they equa
   expect lay_out(plan)[0].is_over_limit and lay_out(plan)[0].has_marks()
 }
 
-test "a box starts the count again" {
+test "a box starts the count of degrees again" {
   runs = lay_out(stairs(Node.box(90.0, 50.0)))
   expect runs.map(laid => (laid.total_bend, laid.flag_count())) == [(1800, 0), (1800, 0)]
 }
@@ -41,7 +41,7 @@ test "a bend that's longer than the stock is flagged" {
 }
 
 // The corner fits on 30" of stock. The sidestep doesn't, and has no room for a coupling.
-test "that flag is on the bend that's in the way, which needn't be the largest" {
+test "an uncuttable pipe is flagged at the bend that's in the way, which needn't be the largest" {
   nodes: List<Node> = [
     Node.box(20.0, 20.0), Node.corner(120.0, 20.0), Node.corner(120.0, 100.0),
     Node.corner(134.0, 108.0), Node.box(134.0, 200.0),
@@ -51,7 +51,7 @@ test "that flag is on the bend that's in the way, which needn't be the largest" 
   expect flagged(plan) == [(:uncuttable(0), :node(2))]
 }
 
-test "a whole stock length from that bend has no place for a coupling" (
+test "a whole stock length from a bend that's flagged as uncuttable has no place for a coupling" (
   seed: Int,
   is_slight: Bool,
 ) {
@@ -106,7 +106,7 @@ fn misfits(laid: RunLayout) -> List<Flag> {
 }
 
 // A wider gap takes more room than the job was drawn with.
-test "the same legs are too short, and the saddles and degrees are the same" (seed: Int, gap: Gap) {
+test "one shot leaves a job's short legs, saddles and degrees as they were" (seed: Int, gap: Gap) {
   var plan = job_going_under(seed, false)
   plan.rack.gap = gap
   (concentric, one_shot) = (lay_out(plan), lay_out(in_one_shot(plan)))
@@ -116,7 +116,7 @@ test "the same legs are too short, and the saddles and degrees are the same" (se
   }
 }
 
-test "a lone pipe is the same either way" (seed: Int) {
+test "a lone pipe is the same with one-shot bends as with concentric ones" (seed: Int) {
   var plan = job_going_under(seed, true)
   plan.rack = Rack { ..plan.rack, pipes: plan.rack.pipes[..1] }
   expect lay_out(in_one_shot(plan)).map(laid => laid.pipes) == lay_out(plan).map(laid => laid.pipes)

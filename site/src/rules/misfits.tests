@@ -29,7 +29,7 @@ test "nodes on top of each other are flagged, and don't panic" {
 }
 
 // A ramp takes 16.268" at 30°, 11.728" at 45° and 9.815" at 60°. Box B's margin starts at 138".
-test "a saddle needs the margin at the last box too, and its flag has an angle that would fit" {
+test "a saddle needs the margin at the last box, and its flag has an angle that would fit" {
   (x, short_by, steeper) = each(
     (111, 5, some(SaddleAngle.forty_five)),
     (117, 101, some(SaddleAngle.sixty)),

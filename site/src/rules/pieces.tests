@@ -40,7 +40,7 @@ test "a piece is rolled over between a right bend and a left one" {
   expect piece.steps().map(step => step.roll) == [none, Roll.over]
 }
 
-test "between a sideways bend and a downward one, it's rolled a quarter turn" {
+test "between a sideways bend and a downward one, a piece is rolled a quarter turn" {
   expect roll_between(:right, :down) == Roll.counterclockwise
   expect roll_between(:left, :down) == Roll.clockwise
   expect roll_between(:down, :right) == Roll.clockwise

@@ -47,7 +47,7 @@ test "a bend is flagged just when two pipes would be under 1/4\" apart, and then
   check_flags(in_one_shot(drawn_job(seed)))
 }
 
-test "some of those jobs' runs are flagged for that, and most aren't" {
+test "some of the generated one-shot runs are too close, and most aren't" {
   runs = List.filled_by(200, seed => lay_out(in_one_shot(drawn_job(seed)))).flat_map(job => job)
   expect runs.size / 20 <= runs.count(is_too_close) <= runs.size / 2
 }
@@ -70,12 +70,12 @@ fn check_advice(plan: Plan) {
   }
 }
 
-test "the flag's gap is the least that leaves that much" (seed: Int) {
+test "the gap that a flag advises is the least that leaves 1/4\"" (seed: Int) {
   check_advice(in_one_shot(drawn_job(seed)))
 }
 
 // The outer two are nudged by different amounts, which moves them together or apart.
-test "both hold for a wide group in a sharp bend whose angle is rounded" {
+test "a wide group is flagged and advised rightly in a sharp bend whose angle is rounded" {
   rack = Rack.of([each(TradeSize.two, :three)] + List.filled(9, TradeSize.half))
   degrees = each(90.0, 150.0, 170.0, 176.0) + each(-0.049, 0.049)
   for gap in 4..=128 by 4 {
@@ -98,14 +98,14 @@ test "a large pipe runs into a small one that's inside it, and not one that's ou
 }
 
 // The radii are 16 3/16" and 10 1/2", so a gap of 1 3/8" leaves 2 3/4" less 2 1/2" at 120°.
-test "exactly 1/4\" is enough" {
+test "exactly 1/4\" between two pipes in a bend is enough" {
   var rack = Rack.of([:three, :two_and_a_half])
   (rack.gap, rack.shoes[:three]) = (22, 16 * inch + 3)
   expect lay_out(hairpin(rack, 120.0))[0].has_marks()
   expect not lay_out(hairpin(rack, 120.01))[0].has_marks()
 }
 
-test "nor does it bring one-shot pipes too close" {
+test "a corner that rounds to 0° doesn't bring one-shot pipes too close" {
   nodes: List<Node> = [Node.box(20.0, 20.0), Node.corner(120.0, 20.0), Node.box(220.0, 20.08)]
   var plan = plan_of(nodes, sizes: [:three, :half])
   (plan.crew.bends, plan.rack.gap, plan.rack.shoes[:three]) = (:one_shot, inch / 4, 60 * inch)

@@ -30,7 +30,7 @@ test "a click anywhere on any box only selects it" (seed: Int, along: i8, across
   }
 }
 
-test "anywhere else, the route is carried on to it" {
+test "the route is carried on to a box that's put away from it" {
   expect sketch(boxed(plan_of([]), 30.0, 30.0).route) == "[30 30]"
   expect sketch(boxed(straight(), 300.0, 103.0).route) == "[20 100] [220 100] [300 100]"
   expect sketch(boxed(straight(), 300.0, 50.0).route) == "[20 100] [220 100] (300 100) [300 50]"

@@ -15,7 +15,7 @@ test "the pipe on the inside sets the radius when the pipes are alike" {
   expect lanes.map(lane => lane.radius(radius, :right)) == [94_120, 67_060, 40_000]
 }
 
-test "a large pipe on the outside can set the radius instead" {
+test "a large pipe on the outside can set the radius" {
   lanes = Rack.of([:three, :half]).lanes()
   radius = turning_radius(lanes, :right)
   expect lanes.map(lane => lane.radius(radius, :right)) == [130_000, 88_970]

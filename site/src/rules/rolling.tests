@@ -156,16 +156,16 @@ test "pipes that are bent and rolled by their sheets clear what they go under, a
   check_on_the_bench(job_going_under(seed, true))
 }
 
-test "so do one-shot pipes" (seed: Int) {
+test "one-shot pipes clear what they go under, and reach the box" (seed: Int) {
   check_on_the_bench(in_one_shot(job_going_under(seed, true)))
 }
 
-test "so do the warehouse's" {
+test "the warehouse's pipes clear its beams, and reach their boxes" {
   check_on_the_bench(Sample.warehouse.plan())
   check_on_the_bench(in_one_shot(Sample.warehouse.plan()))
 }
 
-test "many of those jobs' runs have saddles, joined saddles and quarter turns" {
+test "many of the generated jobs' runs have saddles, joined saddles and quarter turns" {
   runs = List
     .filled_by(100, seed => lay_out(job_going_under(seed, true)))
     .flat_map(job => job.filter(laid => laid.flags.is_empty()))
@@ -175,7 +175,7 @@ test "many of those jobs' runs have saddles, joined saddles and quarter turns" {
   expect steps.count(step => step.roll is some(:clockwise | :counterclockwise)) >= 20
 }
 
-test "so do the owner's own, and the most saddles that the highest limit allows" {
+test "pipes clear the owner's saddles, and the most that the highest limit allows" {
   many = Plan {
     ..across(2300, List.filled_by(27, i => beam_at(80 + 81 * i, hang: 4, angle: :ten))),
     ceiling: Ceiling { width: longest_wall },

@@ -26,7 +26,7 @@ test "a route with fewer than two boxes has no runs" {
   expect Route { nodes: [Node.box(0.0, 0.0)] }.runs().is_empty()
 }
 
-test "the letters go on after Z" {
+test "the boxes' letters go on after Z" {
   route = Route { nodes: List.filled_by(most_nodes, i => Node.box(F64(i), 0.0)) }
   expect [25, 26, 27, 119].map(node => route.box_name(node)) == ["Z", "AA", "AB", "DP"]
 }

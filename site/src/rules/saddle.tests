@@ -19,7 +19,7 @@ fn gist(obstacles: List<Obstacle>) -> List<(List<Int>, Int, SaddleAngle)> {
 
 // A 30° curve reaches 1.206" from its corner on a 4 1/2" radius, and 2.546" on 9 1/2". The slope
 // takes 13.856".
-test "the level part is just long enough for the widest bender" {
+test "a saddle's level part is just long enough for the widest bender" {
   corners = saddles_under([beam_at(80)])[0].corners()
   expect is_at(corners[0], 63.938, 0.0) and is_at(corners[1], 77.794, 8.0)
   expect is_at(corners[2], 92.206, 8.0) and is_at(corners[3], 106.062, 0.0)
@@ -40,7 +40,7 @@ test "a straight that only passes beside a duct goes low if it's within an inch"
   expect gist([under(obstacle(:duct, 80, 74, 20, 20))]).is_empty()
 }
 
-test "one that's exactly an inch away stays up" {
+test "a straight that's exactly an inch from a duct stays up" {
   duct = Obstacle { ..under(obstacle(:duct, 80, 0, 20, 20)), y: 74 * inch + 12 }
   expect saddles_under([duct], sizes: [:three]).is_empty()
   expect saddles_under([Obstacle { ..duct, y: duct.y - 1 }], sizes: [:three]).size == 1
@@ -53,7 +53,7 @@ test "saddles that would overlap become one, with the deeper drop and the smalle
   expect gist([beam_at(120, hang: 11), beam_at(80, angle: :forty_five)]) == [([1, 0], 12, :thirty)]
 }
 
-test "that repeats, when a joined saddle reaches back to an earlier one" {
+test "a joined saddle that reaches back to an earlier one is joined to that too" {
   (first, second) = (beam_at(80), beam_at(140, hang: 11))
   expect gist([first, second]).size == 2
   expect gist([first, second, beam_at(170, hang: 1, angle: :ten)]) == [([0, 1, 2], 12, :ten)]

@@ -112,7 +112,7 @@ test "no fix takes the pipes into a wall or a duct that they were clear of" (see
   }
 }
 
-test "many of those jobs have a flagged box, and still get a fix" {
+test "many of the generated jobs have a flagged box, and still get a fix" {
   plans = List.filled_by(200, troubled_job).filter(plan => {
     lay_out(plan).any(laid => laid.flags.any(flag => plan.is_box(flag.part)))
   })
@@ -148,7 +148,7 @@ test "pipes that are through one wall aren't taken through another" {
   expect way_round(hemmed_in(Point { x: 300.0, y: 230.0 }, [], top: 0)) == "none"
 }
 
-test "nor into a duct in a second place, though another leg is in it already" {
+test "pipes aren't taken into a duct in a second place, though another leg is in it already" {
   expect way_round(hemmed_in(Point { x: 300.0, y: 40.0 }, [])) != "none"
   expect way_round(hemmed_in(Point { x: 300.0, y: 40.0 }, [obstacle(:duct, 60, 0, 250, 82)]))
     == "none"
@@ -164,7 +164,7 @@ test "a leg that crosses a beam may still cross it on the way round a duct" {
 }
 
 // The duct is outside the curve, and the box that would take its place is clear of it.
-test "nor does a new box straighten the pipes into a duct that another box is against" {
+test "a new box doesn't straighten the pipes into a duct that another box is against" {
   var plan = plan_of([Node.box(24.0, 34.0), Node.corner(90.0, 24.0), Node.box(100.0, 90.0)])
   (plan.rack.shoes[:half], plan.crew.bend_limit) = (60 * 16, 0)
   expect relieve(plan, lay_out(plan)[0]) is not none

@@ -5,7 +5,7 @@ fn turns(route: Route?) -> List<Int> {
   List.filled_by(found.nodes.size, node => found.turn(node)).filter(turn => turn != 0)
 }
 
-fn with_saddle() -> Plan {
+fn with_bypass() -> Plan {
   Plan { ..straight(), route: slide_leg(straight(), 0, 10.0) else panic("it's in range") }
 }
 
@@ -18,9 +18,9 @@ test "a leg between corners slides along its neighbors" {
 
 // A curve may start 10" from a box's center, and a 30° corner is 1.07" after that.
 test "a leg between boxes leaves them where they are, and sidesteps to them" {
-  expect sketch(with_saddle().route)
+  expect sketch(with_bypass().route)
     == "[20 100] (31.1 100) (48.4 110) (191.6 110) (208.9 100) [220 100]"
-  expect turns(with_saddle().route) == [300, -300, -300, 300]
+  expect turns(with_bypass().route) == [300, -300, -300, 300]
 }
 
 test "a sidestep is steeper where there's little room, and flatter where it's slight" {
@@ -29,8 +29,8 @@ test "a sidestep is steeper where there's little room, and flatter where it's sl
 }
 
 test "sliding a sidestep back removes it, and sliding further mirrors it" {
-  expect sketch(slide_leg(with_saddle(), 2, -10.0)) == "[20 100] [220 100]"
-  expect turns(slide_leg(with_saddle(), 2, -30.0)) == [-300, 300, 300, -300]
+  expect sketch(slide_leg(with_bypass(), 2, -10.0)) == "[20 100] [220 100]"
+  expect turns(slide_leg(with_bypass(), 2, -30.0)) == [-300, 300, 300, -300]
 }
 
 test "sliding a leg by nothing changes nothing" {

@@ -39,7 +39,7 @@ fn shortfalls(first: F64, middle: F64, last: F64, margin: Margin = 2 * inch) -> 
   List.filled_by(3, i => track.shortfall(i, plan).round_to(6))
 }
 
-test "the last box needs that room as much as the first" {
+test "the last box needs as much room as the first" {
   expect shortfalls(10.0, 8.0, 10.0) == [0.0, 0.0, 0.0]
   expect shortfalls(10.0, 8.0, 8.0) == [0.0, 0.0, 2.0]
 }

@@ -91,7 +91,7 @@ pub fn job_going_under(seed: Int, must_fit: Bool) -> Plan {
   var plan = drawn_job(seed), rng = random.new(seed)
   plan.crew.bend_limit = 90 * rng.between(4, 12)
 
-  // Most of those jobs' straights are too short for a saddle.
+  // Most of a drawn job's straights are too short for a saddle.
   (start, scale) = (plan.route.nodes[0].at, max(1.0, 4.0 * rng.float()))
   plan.route = Route {
     nodes: plan.route.nodes.map(node => Node { ..node, at: start + (node.at - start) * scale }),

@@ -1,4 +1,4 @@
-// Small plans for the tests of the rules.
+// Small plans, for the tests that work out their answers by hand.
 import ../rules/geometry { Point }
 import ../rules/length { inch }
 import ../rules/plan { Crew, Obstacle, ObstacleKind, Plan, SaddleAngle }

@@ -10,7 +10,7 @@ fn blocked() -> Plan { across(144, [obstacle(:beam, 80, 0, 10, 216)]) }
 
 fn total(tab: BrowserTab) -> Text { tab.texts(css(".total b")).join(" ") }
 
-test "a clash's flag leads to the depth, and stays until that's entered" {
+test "a clash's flag leads to the hang, and stays until that's entered" {
   tab = open_with(blocked())
   tab.click("Go under Beam 1")
   expect tab.is_focused(hang_field)
@@ -28,7 +28,7 @@ test "a clash's flag leads to the depth, and stays until that's entered" {
   expect tab.count(css(".gauge span")) == 4
 }
 
-test "the depth is from 1/4\" to 4'" {
+test "a hang is from 1/4\" to 4'" {
   (typed, kept) = each(("0", ""), ("3/16", ""), ("49", ""), ("1/4", `1/4"`), ("48", "4'"))
   tab = open_with(blocked())
   tab.click("Go under Beam 1")
@@ -39,7 +39,7 @@ test "the depth is from 1/4\" to 4'" {
     == (kept == "")
 }
 
-test "each choice is saved, and is one step for Undo" {
+test "each choice for going under is saved, and is one step for Undo" {
   tab = open_with(blocked())
   tab.focus("Beam 1")
   tab.type("Pipes go", "under")
@@ -57,7 +57,7 @@ test "each choice is saved, and is one step for Undo" {
   expect saved_plan(tab).obstacles == [beam_at(80, angle: :forty_five)] and total(tab) == "180°"
 }
 
-test "going round again brings the clash back, and remembers the depth" {
+test "going round again brings the clash back, and remembers the hang" {
   tab = open_with(across(144, [beam_at(80)]))
   tab.focus("Beam 1")
   tab.type("Pipes go", "round")
@@ -66,7 +66,7 @@ test "going round again brings the clash back, and remembers the depth" {
   expect tab.is_focused(hang_field) and tab.value(hang_field) == `7"` and flags_on(tab).is_empty()
 }
 
-test "the keyboard reaches all three, and an arrow in one doesn't move the beam" {
+test "the keyboard reaches each field for going under, and an arrow there doesn't move the beam" {
   tab = open_with(across(144, [beam_at(80)]))
   tab.press_in("Beam 1", "enter")
   for _ in 0..5 { tab.press("tab") }
@@ -81,7 +81,7 @@ test "the keyboard reaches all three, and an arrow in one doesn't move the beam"
   expect saved_plan(tab).obstacles.size == 1
 }
 
-test "on a phone, the flag's button brings the field into view" {
+test "on a phone, the button for going under brings the hang's field into view" {
   tab = open_with(blocked())
   tab.resize(360, 480)
   tab.tap("Go under Beam 1")

@@ -39,7 +39,7 @@ test "a flagged run is counted, with a warning" {
   expect tab.texts(css(".order td")) == [`1/2"`, "2", "1", "2"]
 }
 
-test "a run that crosses another is left out too" {
+test "a run that crosses another is left out of the order" {
   tab = open_with(crossed())
   tab.click("Materials")
   expect tab.count(css(".alert")) == 2 and tab.texts(css(".order td")) == [`3/4"`, "0", "0", "0"]

@@ -7,7 +7,7 @@ import ../testing/plans { one_shot_through, square_corner }
 
 with test_tabs
 
-test "each pipe has one mark for a 90° bend, and the marks are staggered" {
+test "each one-shot pipe has one mark for a 90° bend, and the marks are staggered" {
   expect pieces_on(sheets_of(one_shot_through(square_corner))) == [
     `A1-1 Cut 111 15/16" 90° right 52 7/16" 90°`,
     `A2-1 Cut 106 1/16" 90° right 49 1/2" 90°`,
@@ -15,7 +15,7 @@ test "each pipe has one mark for a 90° bend, and the marks are staggered" {
   ]
 }
 
-test "a sidestep leaves every pipe the same length" {
+test "a one-shot sidestep leaves every pipe the same length" {
   expect pieces_on(sheets_of(one_shot_through([(24, 72), (60, 72), (72, 84), (130, 84)]))) == [
     `A1-1 Cut 98 9/16" 45° right 29 3/8" 45° Roll over, then 45° left 46 1/8" 45°`,
     `A2-1 Cut 98 9/16" 45° right 28 1/8" 45° Roll over, then 45° left 44 15/16" 45°`,
@@ -23,12 +23,12 @@ test "a sidestep leaves every pipe the same length" {
   ]
 }
 
-test "each size bends on its own radius" {
+test "with one shot, each size bends on its own radius" {
   expect pieces_on(sheets_of(one_shot_through(square_corner, sizes: [:three_quarters, :two])))
     == [`A1-1 Cut 112 1/4" 90° right 52 5/8" 90°`, `A2-1 Cut 103" 90° right 44 1/16" 90°`]
 }
 
-test "a coupling is kept off its own pipe's curve, and Materials has those pieces" {
+test "a coupling is kept off a one-shot pipe's own curve, and Materials has those pieces" {
   tab = sheets_of(one_shot_through([(24, 24), (144, 24), (144, 140)]))
   expect pieces_on(tab) == [
     `A1-1 Cut 110 7/16" Straight, with no bends.`,
@@ -50,7 +50,7 @@ test "a coupling is kept off its own pipe's curve, and Materials has those piece
   ]
 }
 
-test "a bend of over 90° is split as a lone pipe's is" {
+test "a one-shot bend of over 90° is split as a lone pipe's is" {
   tab = sheets_of(one_shot_through([(24, 24), (120, 24), (60, 84)], sizes: [:three_quarters; 2]))
   expect tab.texts(css(".step"))
     == [`135° right 84 11/16" 67.5° 89 15/16" 67.5°`, `135° right 77 5/8" 67.5° 82 15/16" 67.5°`]
@@ -115,7 +115,7 @@ test "of two pairs of pipes that are too close, the flag names the closer" {
   expect wider.count(css(".marks li")) == 4 and wider.count(css(".alert")) == 0
 }
 
-test "the narrowest gap is enough if the bend doesn't narrow it" {
+test "the narrowest gap is enough if a one-shot bend doesn't narrow it" {
   sizes: List<TradeSize> = if each(true, false) { [:three_quarters; 3] } else { [:half, :two] }
   tab = sheets_of(with_gap(sizes, 4))
   expect tab.count(css(".marks li")) == sizes.size and tab.count(css(".alert")) == 0
@@ -123,7 +123,7 @@ test "the narrowest gap is enough if the bend doesn't narrow it" {
 
 // The pipe's two lines are each 56.922" long. Its curve starts at its mark, and is halfway round
 // 1.318" inside each of them.
-test "a piece's picture has the pipe's own curve" {
+test "a one-shot piece's picture has the pipe's own curve" {
   tab = sheets_of(one_shot_through(square_corner))
   shape = tab.attribute(css(".pipe-sheet.pipe-1 .shape path:first-child"), "d") else ""
   numbers = shape.replace("M", " ").replace("L", " ").words().list().filter_map(it => it.to_float())

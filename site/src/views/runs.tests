@@ -39,7 +39,7 @@ test "the corridor's clashes are mended by their buttons" {
   expect tab.is_visible("Ready to bend") and tab.texts(css(".total")) == ["180° of 360°"]
 }
 
-test "so is the plant room's excess" {
+test "the plant room's excess is mended by its button" {
   tab = open_tab("/")
   choose(tab, "Plant room, with too many bends")
   tab.click("Add a box for me")
@@ -119,7 +119,7 @@ test "a box that's in a wall doesn't let a way round leave the room" {
   ])
 }
 
-test "nor does it stop a good one" {
+test "a box that's in a wall doesn't stop a good way round" {
   tab = open_with(from_the_wall(obstacle(:duct, 170, 80, 24, 40)))
   tab.click("Steer around Duct 1")
   expect flags_on(tab) == ["Box A goes through a wall."] and tab.texts(css(".total b")) == ["120°"]
@@ -148,7 +148,7 @@ test "pipes that go through two walls have one flag, and keep their marks" {
   expect tab.count(css(".step")) == 9
 }
 
-test "a route that doubles straight back is flagged, and still drawn" {
+test "a one-shot route that doubles straight back is flagged, and still drawn" {
   tab = open_with(one_shot_through([(24, 24), (120, 24), (60, 24)], sizes: [:three, :half]))
   expect flags_on(tab)[0] == "Leg 1 doubles back too sharply to bend."
   expect tab.count(css(".unbuilt")) == 1 and tab.count(css(".tube")) == 0

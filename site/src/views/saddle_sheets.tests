@@ -25,19 +25,19 @@ test "a saddle's bends read down, up, up and down" {
   ]
 }
 
-test "a steeper one is shorter, and takes more bend" {
+test "a steeper saddle is shorter, and takes more bend" {
   tab = sheets_of(across(144, [beam_at(80, angle: :forty_five)]))
   expect totals_on(tab) == ["180° of bend"]
   expect figures_on(tab) == `117 7/8" 39 1/4" 50 3/8" 65 15/16" 77 1/16"`
 }
 
-test "each pipe has its own marks for the same corners" {
+test "each pipe has its own marks for a saddle's corners" {
   tab = sheets_of(across(144, [beam_at(80)], sizes: [:three_quarters, :two]))
   expect figures_on(tab)
     == `114 1/16" 32 3/8" 48 5/16" 65 3/8" 81 5/16" 113 13/16" 31 1/16" 46 15/16" 63 15/16" 79 13/16"`
 }
 
-test "a coupling can go on the slope, between two bends" {
+test "a coupling can go on a saddle's slope, between two bends" {
   expect sheets_of(across(336, [beam_at(150)])).texts(css(".piece")) == [
     `A1-1 Cut 118 11/16" 30° down 104 3/4" 30° from the side`,
     `A1-2 Full 120" 30° up 2" 30° 30° up 16 3/8" 30° Roll over, then 30° down 32 5/16" 30° from the side`,
@@ -85,7 +85,7 @@ test "a saddle that would start inside a box leaves its run with no marks" {
     and figures_on(moved) == `116 1/16" 2 3/4" 18 11/16" 33 1/16" 49"`
 }
 
-test "so does one that's too shallow for its angle" {
+test "a saddle that's too shallow for its angle leaves its run with no marks" {
   tab = sheets_of(across(144, [beam_at(80, hang: 2, angle: :sixty)], sizes: [:two]))
   expect alerts_on(tab)
     == ["The saddle under Beam 1 is too shallow for the bender's curves. Go under at 30° or less."]
@@ -114,7 +114,7 @@ test "each saddle is shown from the side, with its obstacles and its drop" {
 }
 
 // The straight starts at Box A's wall, 28" from the left one.
-test "that picture has the pipe level and an inch below the beam, from an inch before it" {
+test "a saddle's picture has the pipe level and an inch below the beam, from an inch before it" {
   tab = sheets_of(across(144, [beam_at(80)]))
   (x, width) = (number(tab, ".hanging", "x"), number(tab, ".hanging", "width"))
   bottom = number(tab, ".hanging", "y") + number(tab, ".hanging", "height")

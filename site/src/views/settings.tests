@@ -93,7 +93,7 @@ fn concentric(plan: Plan) -> Plan {
   Plan { ..plan, crew: Crew { ..plan.crew, bends: :concentric } }
 }
 
-test "the choice is kept after a reload, and is printed at the top of the sheets" {
+test "the choice of one shot is kept after a reload, and is printed at the top of the sheets" {
   tab = open_with(concentric(one_shot_through(square_corner)))
   pick_bends(tab, "One shot")
   tab.reload()
@@ -106,7 +106,7 @@ test "the choice is kept after a reload, and is printed at the top of the sheets
   expect figures_on(tab) == `111 15/16" 52 7/16" 106 1/16" 49 1/2" 100 1/4" 46 9/16"`
 }
 
-test "the choice can bring a clash, which its flag can mend" {
+test "choosing one shot can bring a clash, which its flag can mend" {
   var plan = one_shot_through([(24, 40), (100, 40), (100, 140)], sizes: [:three_quarters; 6])
   plan.obstacles = [obstacle(:duct, 105, 11, 24, 24)]
   tab = open_with(concentric(plan))
@@ -117,7 +117,7 @@ test "the choice can bring a clash, which its flag can mend" {
   expect tab.is_visible("Ready to bend") and saved_plan(tab).crew.bends == :one_shot
 }
 
-test "the warehouse keeps its saddles and its degrees, and one Undo brings back its marks" {
+test "one shot keeps the warehouse's saddles and degrees, and one Undo brings back its marks" {
   tab = open_tab("/")
   choose(tab, "Warehouse, with wall-to-wall beams")
   tab.click("Bend sheets")

@@ -109,7 +109,7 @@ test "the help lists the shortcuts, and they're off while it's open" {
   expect tab.count(css("dialog")) == 0 and tab.is_disabled("Undo")
 }
 
-test "a job that was saved before there was a choice is concentric" {
+test "a job that was saved before there was a choice of bends is concentric" {
   older = json.encode(one_shot_through(square_corner)).replace(`,"bends":"one_shot"`, "")
   expect not older.contains("bends")
   tab = open_blank_tab()

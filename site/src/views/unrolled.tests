@@ -12,13 +12,13 @@ test "the strip shows the pieces of the run that's selected" {
   expect tab.is_visible("Run B–C, laid straight") and tab.texts(css(".length")) == [`72"`]
 }
 
-test "it follows a drag before the drag ends" {
+test "the strip follows a drag before the drag ends" {
   tab = open_with(straight())
   start_drag(tab, (220, 100), (250, 100))
   expect tab.texts(css(".length")) == [`120"`, `102"`]
 }
 
-test "it has no pieces for a run that crosses another" {
+test "the strip has no pieces for a run that crosses another" {
   tab = open_with(crossed())
   tab.focus("Leg 6")
   expect tab.is_visible("Run B–C, laid straight") and tab.count(css(".length")) == 0

@@ -26,7 +26,7 @@ test "a corner of 0.03° gets no mark, and isn't counted" {
   expect tab.texts(css(".label b")) == List<Text>.filled(19, `120"`) + [`12"`]
 }
 
-test "one of 0.1° is a bend" {
+test "a corner of 0.1° is a bend" {
   tab = ending_at(24.0)
   expect tab.texts(css(".facts")) == ["1 bend · 20 pieces · longest pipe 191'"]
   tab.click("Bend sheets")
