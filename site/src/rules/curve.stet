@@ -20,7 +20,7 @@ pub data Curve {
   style: BendStyle,
 }
 
-pub fn side_of(degrees: F64) -> Side {
+fn side_of(degrees: F64) -> Side {
   if degrees < 0.0 { :left } else { :right }
 }
 
